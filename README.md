@@ -1,0 +1,3 @@
+# strainlog
+
+Shrinks a freight wagon's strain history to its significant reversals, in a fixed amount of memory.
