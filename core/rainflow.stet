@@ -1,0 +1,63 @@
+// Rainflow counting by the four-point rule, and the terms that the other modules share.
+
+// A reading, in any unit. Microstrain suits it well.
+pub type Strain = i16
+
+pub const max_range = 65_535
+
+// The distance between two strains.
+pub type StrainRange = Int where 0 <= it <= max_range
+
+// A time fits in seven bytes, so it can be read from any bit position by one 64-bit load. At a
+// million readings a second, that lasts for 2,000 years.
+pub const max_time = (1 << 56) - 1
+
+// A number of sample periods since the log began.
+pub type Time = Int where 0 <= it <= max_time
+
+// A peak or a valley. The two ends of a history count as reversals too.
+pub data Reversal { time: Time, strain: Strain }
+
+pub data Cycle { valley: Strain, peak: Strain }
+
+pub fn Cycle.range(self) -> StrainRange { distance(@valley, @peak) }
+
+// `closed` is in the order that the cycles closed. `open` has the swings that found no return, in
+// their own order. Each of those is usually charged as half a cycle.
+pub data Cycles { closed: List<Cycle>, open: List<Cycle> }
+
+pub fn distance(a: Strain, b: Strain) -> StrainRange { (Int(a) - Int(b)).abs() }
+
+// Whether the middle two of four successive reversals form a closed cycle.
+pub fn is_closed(a: Strain, b: Strain, c: Strain, d: Strain) -> Bool {
+  spec alternates = (a < b and b > c and c < d) or (a > b and b < c and c > d)
+
+  // A cycle is closed just when it lies within its neighbors, so removing it loses no extreme.
+  claim if alternates {
+    result == (min(a, d) <= min(b, c) and max(b, c) <= max(a, d))
+  }
+
+  distance(b, c) <= min(distance(a, b), distance(c, d))
+}
+
+// Pairs a history's peaks and valleys. It passes over any point that is neither.
+pub fn count_cycles(history: [Reversal]) -> Cycles {
+  var closed = List<Cycle>(), stack = List<Strain>()
+  for Reversal { strain, .. } in history {
+    if stack.last() == strain { continue }
+    if stack is [.., a, b] and (a < b) == (b < strain) { _ = stack.pop() }
+
+    while stack is [.., a, b, c] and is_closed(a, b, c, strain) {
+      closed.push(cycle_between(b, c))
+      stack.truncate(stack.size - 2)
+    }
+
+    stack.push(strain)
+  }
+
+  var open = List<Cycle>()
+  for i in 1..stack.size { open.push(cycle_between(stack[i - 1], stack[i])) }
+  Cycles { closed, open }
+}
+
+fn cycle_between(a: Strain, b: Strain) -> Cycle { Cycle { valley: min(a, b), peak: max(a, b) } }
