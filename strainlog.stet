@@ -2,6 +2,7 @@
 
 pub module
 
+import ./core/histogram
 import ./core/rainflow
 
 pub type Strain = rainflow.Strain
@@ -10,3 +11,4 @@ pub type Time = rainflow.Time
 pub type Reversal = rainflow.Reversal
 pub type Cycle = rainflow.Cycle
 pub type Cycles = rainflow.Cycles
+pub type Bin = histogram.Bin

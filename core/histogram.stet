@@ -1,0 +1,52 @@
+// Counts cycles by their range.
+//
+// The bins are spaced like floating-point numbers. Each range below 16 has its own, and after that
+// there are eight for each doubling.
+
+import ./rainflow { StrainRange }
+
+const bins_per_doubling = 8
+pub const bin_count = 112
+
+type BinIndex = Int where 0 <= it < bin_count
+
+// `count` cycles had a range from `low` to `high`, inclusive.
+pub data Bin { low: StrainRange, high: StrainRange, count: Int }
+
+pub data Histogram { counts: [Int; bin_count] = [0; bin_count] }
+
+pub fn Histogram.add(edit self, range: StrainRange) { @counts[bin_of(range)] += 1 }
+
+pub fn Histogram.total(self) -> Int { @counts.sum() }
+
+// Returns the bins that aren't empty, smallest first. `largest` is the largest range that was
+// added, which ends the last bin.
+pub fn Histogram.bins(self, largest: StrainRange) -> List<Bin> {
+  var bins = List<Bin>()
+  for index, count in @counts {
+    if count == 0 { continue }
+    bins.push(Bin { low: low_edge(index), high: min(high_edge(index), largest), count })
+  }
+
+  bins
+}
+
+fn bin_of(range: StrainRange) -> BinIndex {
+  claim low_edge(result) <= range <= high_edge(result)
+
+  // Damage grows with a high power of the range, so a wide bin would spoil an estimate of it.
+  claim 8 * (high_edge(result) - low_edge(result)) <= range
+
+  shift = (range | bins_per_doubling).bit_width() - 4
+  shift * bins_per_doubling + (range >> shift)
+}
+
+fn low_edge(index: BinIndex) -> StrainRange {
+  shift = dropped_bits(index)
+  (index - shift * bins_per_doubling) << shift
+}
+
+fn high_edge(index: BinIndex) -> StrainRange { low_edge(index) + (1 << dropped_bits(index)) - 1 }
+
+// Returns how many of a range's low bits this bin ignores.
+fn dropped_bits(index: BinIndex) -> Int { max(index / bins_per_doubling - 1, 0) }
