@@ -1,0 +1,104 @@
+// A bit-packed stack of swings in one block of memory, which can also be read from its start.
+//
+// Each swing has a one-byte header and a body. Bodies grow up from the start of the block, and
+// headers grow down from its end, so a body's size can be found from either side of it.
+//
+//   header, low 4 bits    r, the number of bits in the range after its leading 1
+//   header, high 4 bits   t, the number of hex digits in the ticks
+//   body                  those r bits, and then the ticks in 4t bits, lowest bit first
+
+import ./rainflow { StrainRange, Time }
+
+// With these, even the last field can be reached by a single 64-bit load.
+pub const spare_bytes = 8
+
+// The move from one reversal to the next. Swings rise and fall in turn, so no sign is stored.
+pub data Swing { range: StrainRange, ticks: Time } where range > 0
+
+// A place between two swings, given by what comes before it.
+pub data Position { swings: Size = 0, bits: Size = 0 }
+
+pub type PackedSwings { memory: List<u8>, end: Position = Position {} }
+
+type FieldWidth = Int where 0 <= it <= 56
+
+pub fn PackedSwings.new(bytes: Size) -> PackedSwings {
+  PackedSwings { memory: List.filled(bytes, u8(0)) }
+}
+
+pub fn PackedSwings.count(self) -> Size { @end.swings }
+
+// Returns false, and changes nothing, if the swing doesn't fit.
+pub fn PackedSwings.push(edit self, swing: Swing) -> Bool {
+  header = header_of(swing)
+  end = Position { swings: @end.swings + 1, bits: @end.bits + body_bits(header) }
+  if end.bits.ceil_div(8) + spare_bytes + end.swings > @memory.size { return false }
+
+  width = range_bits(header)
+  @memory[@memory.size - end.swings] = header
+  @write_field(@end.bits, width, swing.range - (1 << width))
+  @write_field(@end.bits + width, tick_bits(header), swing.ticks)
+  @end = end
+  true
+}
+
+pub fn PackedSwings.pop(edit self) -> Swing {
+  require @count() > 0
+
+  header = @memory[@memory.size - @end.swings]
+  @end = Position { swings: @end.swings - 1, bits: @end.bits - body_bits(header) }
+  @read_body(@end.bits, header)
+}
+
+// Returns the swing that starts at a position, and moves the position past it.
+pub fn PackedSwings.read(self, edit at: Position) -> Swing {
+  header = @memory[@memory.size - 1 - at.swings]
+  swing = @read_body(at.bits, header)
+  at = Position { swings: at.swings + 1, bits: at.bits + body_bits(header) }
+  swing
+}
+
+// Empties the stack, but leaves its swings readable until pushes overwrite them. So a caller can
+// rewrite them in place, provided that it never pushes more bits or swings than it has read.
+pub fn PackedSwings.rewind(edit self) { @end = Position {} }
+
+// Removing a closed cycle joins three swings into one. That one never takes more bits than the
+// three did, which is why cycles can be removed in place.
+pub proof fn joining_needs_no_more_room(before: Swing, cycle: Swing, after: Swing, joined: Swing) {
+  require cycle.range <= before.range, cycle.range <= after.range
+  require joined.range == before.range - cycle.range + after.range
+  require joined.ticks == before.ticks + cycle.ticks + after.ticks
+
+  claim body_bits(header_of(joined))
+    <= body_bits(header_of(before)) + body_bits(header_of(cycle)) + body_bits(header_of(after))
+}
+
+fn header_of(swing: Swing) -> u8 {
+  u8(swing.range.bit_width() - 1 + 16 * ((swing.ticks.bit_width() + 3) / 4))
+}
+
+fn range_bits(header: u8) -> Int { Int(header) % 16 }
+
+fn tick_bits(header: u8) -> Int { 4 * (Int(header) / 16) }
+
+fn body_bits(header: u8) -> Int { range_bits(header) + tick_bits(header) }
+
+fn PackedSwings.read_body(self, bit: Size, header: u8) -> Swing {
+  width = range_bits(header)
+  Swing {
+    range: (1 << width) + @read_field(bit, width),
+    ticks: @read_field(bit + width, tick_bits(header)),
+  }
+}
+
+fn PackedSwings.read_field(self, bit: Size, width: FieldWidth) -> Int {
+  Int((@memory.load_le64(bit / 8) >> (bit % 8)) & ones(width))
+}
+
+// This leaves the bits after the field alone, since a rewrite may not have read them yet.
+fn PackedSwings.write_field(edit self, bit: Size, width: FieldWidth, value: Size) {
+  others = @memory.load_le64(bit / 8) & ~(ones(width) << (bit % 8))
+  @memory.store_le64(bit / 8, others | (u64(value) << (bit % 8)))
+}
+
+fn ones(width: FieldWidth) -> u64 { (u64(1) << width) - 1 }
