@@ -25,6 +25,10 @@ pub fn reversals(readings: [i16]) -> List<Reversal> {
   found
 }
 
+pub fn rounded(history: [Reversal], tick: Int) -> List<Reversal> {
+  history.map(reversal => Reversal { ..reversal, time: reversal.time - reversal.time % tick })
+}
+
 // Counts by the three-point method of ASTM E1049, section 5.4.4, which isn't the package's method.
 // Returns the half cycles, sorted, so a whole cycle appears twice.
 pub fn half_cycles(history: [Reversal]) -> List<Cycle> {

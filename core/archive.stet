@@ -1,0 +1,93 @@
+// Stores reversals as packed swings, with exact strains and with times rounded down to a tick.
+
+import ./packed { PackedSwings, Position, Swing }
+import ./rainflow { Reversal, distance, max_time }
+
+// The number of sample periods in a tick.
+pub type Tick = Int where 1 <= it <= max_time
+
+// A reversal whose time is in ticks.
+type Point { ticks: Int = 0, strain: Int = 0 }
+
+pub type Archive {
+  pub readonly tick: Tick,
+  pub readonly size: Size = 0,
+  first: Point = Point {},
+  last: Point = Point {},
+  starts_rising: Bool = false,
+  swings: PackedSwings,
+}
+
+// Where a pass over an archive has got to. It holds no borrow, so a pass can rewrite the archive.
+pub type Bookmark {
+  pub readonly index: Size = 0,
+  previous: Point = Point {},
+  position: Position = Position {},
+}
+
+pub fn Bookmark.new() -> Bookmark { Bookmark {} }
+
+pub fn Archive.new(bytes: Size, tick: Tick) -> Archive {
+  Archive { tick, swings: PackedSwings.new(bytes) }
+}
+
+// Returns false, and changes nothing, if the reversal doesn't fit. Peaks and valleys have to come
+// in turn, and in order of time.
+pub fn Archive.push(edit self, reversal: Reversal) -> Bool {
+  point = Point { ticks: reversal.time / @tick, strain: reversal.strain }
+  if @size == 0 {
+    @first = point
+  } else {
+    range = (point.strain - @last.strain).abs()
+    if not @swings.push(Swing { range, ticks: point.ticks - @last.ticks }) { return false }
+    if @size == 1 { @starts_rising = point.strain > @first.strain }
+  }
+
+  @last = point
+  @size += 1
+  true
+}
+
+pub fn Archive.pop(edit self) -> Reversal {
+  require @size > 0
+
+  popped = @reversal_at(@last)
+  @size -= 1
+  if @size > 0 {
+    swing = @swings.pop()
+    @last.ticks -= swing.ticks
+    @last.strain -= @change(swing, @size)
+  }
+
+  popped
+}
+
+// Returns the reversal at a bookmark, and moves the bookmark past it.
+pub fn Archive.read(self, edit bookmark: Bookmark) -> Reversal {
+  if bookmark.index == 0 {
+    bookmark.previous = @first
+  } else {
+    swing = @swings.read(edit bookmark.position)
+    bookmark.previous.ticks += swing.ticks
+    bookmark.previous.strain += @change(swing, bookmark.index)
+  }
+
+  bookmark.index += 1
+  @reversal_at(bookmark.previous)
+}
+
+// Empties the archive, but leaves its reversals readable. A caller can read them in order and push
+// them back, leaving out any closed cycles.
+pub fn Archive.rewind(edit self) {
+  @size = 0
+  @swings.rewind()
+}
+
+// Returns the change in strain over a swing that ends at the reversal with this index.
+fn Archive.change(self, swing: Swing, index: Size) -> Int {
+  if (index % 2 == 1) == @starts_rising { swing.range } else { -swing.range }
+}
+
+fn Archive.reversal_at(self, point: Point) -> Reversal {
+  Reversal { time: point.ticks * @tick, strain: i16(point.strain) }
+}

@@ -1,0 +1,21 @@
+import ../tests/model
+
+test "reversals come back with exact strains and rounded times" (readings: List<i16>) {
+  tick = each(1, 3)
+  reversals = model.reversals(readings)
+  var archive = Archive.new(8 + 5 * reversals.size, tick), bookmark = Bookmark.new()
+  for reversal in reversals { expect archive.push(reversal) }
+
+  expected = model.rounded(reversals, tick)
+  for reversal in expected { expect archive.read(edit bookmark) == reversal }
+  for reversal in reverse expected { expect archive.pop() == reversal }
+  expect archive.size == 0
+}
+
+test "a reversal that doesn't fit changes nothing" {
+  var archive = Archive.new(10, 1)
+  expect archive.push(Reversal { time: 0, strain: 0 })
+  before = archive
+  expect not archive.push(Reversal { time: 1, strain: 1000 })
+  expect archive == before
+}
