@@ -2,13 +2,98 @@
 
 pub module
 
+import ./core/archive { Bookmark }
 import ./core/histogram
-import ./core/rainflow
+import ./core/history { History }
+import ./core/rainflow { max_time }
 
 pub type Strain = rainflow.Strain
 pub type StrainRange = rainflow.StrainRange
 pub type Time = rainflow.Time
+pub type Tick = archive.Tick
 pub type Reversal = rainflow.Reversal
 pub type Cycle = rainflow.Cycle
 pub type Cycles = rainflow.Cycles
 pub type Bin = histogram.Bin
+
+pub type Refusal = full | out_of_time
+
+Refusal is Shown {
+  fn text(self) -> Text {
+    match self {
+      :full => "the log is full of swings that haven't closed"
+      :out_of_time => "the log's clock has reached its limit"
+    }
+  }
+}
+
+// Which way the strain last moved. It's `level` until two readings have differed.
+type Trend = no_readings | level | rising | falling
+
+pub type StrainLog {
+  // The time that the next reading will have.
+  pub readonly now: Time = 0,
+
+  trend: Trend = :no_readings,
+
+  // The newest reading, which joins the history if the strain turns there.
+  latest: Reversal = Reversal { time: 0, strain: 0 },
+
+  history: History,
+}
+
+// Makes an empty log with `bytes` of room for packed reversals. Times are rounded down to a
+// multiple of `tick` sample periods, and a longer tick leaves room for more reversals.
+pub fn StrainLog.new(bytes: Size, tick: Tick = 1) -> StrainLog {
+  StrainLog { history: History.new(bytes, tick) }
+}
+
+// Records the next reading. A refusal changes nothing.
+pub fn StrainLog.add(edit self, strain: Strain) fails Refusal {
+  claim never allocates
+
+  if @now == max_time { fail :out_of_time }
+
+  if @trend is :no_readings {
+    @trend = :level
+  } else if strain != @latest.strain {
+    trend = if strain > @latest.strain { Trend.rising } else { :falling }
+    if trend != @trend and not @history.push(@latest) { fail :full }
+    @trend = trend
+  }
+
+  @latest = Reversal { time: @now, strain }
+  @now += 1
+}
+
+// Lets sample periods pass with no readings, as when the logger sleeps in a siding.
+pub fn StrainLog.skip(edit self, periods: Size) fails Refusal {
+  claim never allocates
+
+  @now = Time.of(@now + periods) else fail :out_of_time
+}
+
+// Iterates over the surviving reversals, oldest first, and ends with the newest reading.
+pub fn StrainLog.replay(self) -> Replay { Replay { log: self } }
+
+pub type Replay { log: read StrainLog, index: Size = 0, bookmark: Bookmark = Bookmark.new() }
+
+pub Replay is Iterator {
+  fn next(edit self) -> Reversal? {
+    claim never allocates
+
+    history = @log.history
+    if @index > history.size or @log.trend is :no_readings { return none }
+    reversal = if @index < history.size {
+      history.read(@index, edit @bookmark)
+    } else {
+      @log.latest
+    }
+
+    @index += 1
+    Reversal { ..reversal, time: reversal.time - reversal.time % history.tick() }
+  }
+}
+
+// Returns the rainflow count of the replay.
+pub fn StrainLog.kept_cycles(self) -> Cycles { rainflow.count_cycles(@replay().list()) }

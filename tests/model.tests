@@ -2,16 +2,11 @@
 
 import ../core/rainflow { Cycle, Reversal }
 
-// Finds the peaks, the valleys and the two ends. A run of equal readings is dated by its last,
-// unless the history starts with it.
+// Finds the peaks, the valleys and the two ends. A run of equal readings is dated by its last.
 pub fn reversals(readings: [i16]) -> List<Reversal> {
   var levels = List<Reversal>()
   for time, strain in readings {
-    if levels.last()?.strain != strain {
-      levels.push(Reversal { time, strain })
-    } else if levels.size > 1 {
-      levels[levels.size - 1].time = time
-    }
+    if readings.get(time + 1) != strain { levels.push(Reversal { time, strain }) }
   }
 
   var found = List<Reversal>()
