@@ -58,7 +58,7 @@ pub fn StrainLog.add(edit self, strain: Strain) fails Refusal {
     @trend = :level
   } else if strain != @latest.strain {
     trend = if strain > @latest.strain { Trend.rising } else { :falling }
-    if trend != @trend and not @history.push(@latest) { fail :full }
+    if trend != @trend and not @history.push(@latest, strain) { fail :full }
     @trend = trend
   }
 
@@ -97,3 +97,13 @@ pub Replay is Iterator {
 
 // Returns the rainflow count of the replay.
 pub fn StrainLog.kept_cycles(self) -> Cycles { rainflow.count_cycles(@replay().list()) }
+
+// Returns the range of the largest cycle that has been removed, or 0 if none has. Every larger
+// cycle is in the replay.
+pub fn StrainLog.cutoff(self) -> StrainRange { @history.cutoff }
+
+// Returns how many cycles have been removed.
+pub fn StrainLog.tallied_count(self) -> Int { @history.tally.total() }
+
+// Returns the removed cycles by range, smallest first, without the empty bins.
+pub fn StrainLog.histogram(self) -> List<Bin> { @history.tally.bins(@cutoff()) }

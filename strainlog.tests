@@ -43,3 +43,58 @@ test "the clock never overflows" {
   expect log.add(8) fails :out_of_time
   expect log.points() == [(0, 0), (max_time - 1, 7)]
 }
+
+// Returns readings that swing across zero, with these amplitudes.
+fn swinging(count: Size, amplitude: fn(Int) -> Int) -> List<Strain> {
+  List.filled_by(count, i => i16(amplitude(i) * (1 - 2 * (i % 2))))
+}
+
+test "the first thinning takes only the smallest cycles, even if the rest are close" {
+  var log = logged([-5000, 2000], 1000), cycles = 0
+  while log.cutoff() == 0 {
+    log.add(i16(1000 - cycles % 20))
+    log.add(2000)
+    cycles += 1
+  }
+
+  // Each swing takes 21 bits, so 377 fit, with 32 more reversals unpacked.
+  expect cycles == 205
+  expect log.histogram() == [Bin { low: 960, high: 1002, count: 33 }]
+}
+
+test "a log that's full of open swings refuses a reading, and is unchanged" {
+  // There's room for 21 packed reversals, 32 unpacked ones and the newest reading.
+  ring_down = swinging(100, i => 1000 - i)
+  var log = logged(ring_down[..54], 64)
+  before = log
+  expect log.add(ring_down[54]) fails :full
+  expect log == before and log.cutoff() == 0
+}
+
+test "a full log takes a new extreme in either direction" {
+  extreme = each(i16(2000), -2000)
+  var log = logged(swinging(54, i => 1000 - i), 64)
+  log.add(extreme)
+  log.add(0)
+  expect log.points().last_items(2) == [(54, Int(extreme)), (55, 0)]
+}
+
+test "a full log that recovers tallies every cycle up to its cutoff" {
+  var log = logged(swinging(100, _ => 1000) + swinging(32, i => 500 - i), 0)
+  expect log.add(0) fails :full
+  log.add(-600)
+  log.add(0)
+  expect log.points() == [(0, 1000), (99, -1000), (100, 500), (132, -600), (133, 0)]
+}
+
+test "one swing can close cycles that were packed long ago" {
+  var log = logged(swinging(2000, _ => 600), 2000)
+  expect log.cutoff() == 1200
+  for strain in swinging(500, i => 500 - i) { log.add(strain) }
+  expect log.replay().count() == 502
+
+  log.add(700)
+  log.add(0)
+  expect log.points() == [(0, 600), (1999, -600), (2500, 700), (2501, 0)]
+  expect log.tallied_count() == 999 + 250
+}

@@ -1,12 +1,32 @@
-// The reversals that survive, in their original order. The newest few are kept unpacked.
+// The reversals that survive, in their original order, and a tally of the cycles that didn't.
+//
+// The history is its own rainflow stack. A cycle that closes on top of it is popped and tallied if
+// its range is at most the cutoff, and is otherwise left where it is. That hides no small cycle,
+// since a cycle only ever waits for those inside it, which are no larger. So open swings need no
+// second stack, and share the memory with the cycles that are kept.
+//
+// Most cycles close within a few reversals, so the top of the stack is kept unpacked.
 
 import ./archive { Archive, Bookmark, Tick }
-import ./rainflow { Reversal }
+import ./histogram { Histogram }
+import ./rainflow { Reversal, Strain, StrainRange, distance, is_closed }
 
 const recent_size = 32
 
+// Each thinning reaches the smallest eighth of the swings that could go.
+const thinning_divisor = 8
+
 pub type History {
   pub readonly size: Size = 0,
+
+  // The range of the largest cycle that has been removed.
+  pub readonly cutoff: StrainRange = 0,
+
+  pub readonly tally: Histogram = Histogram {},
+
+  // The range of the smallest closed cycle that's still here.
+  smallest_closed: StrainRange? = none,
+
   older: Archive,
 
   // A ring of the reversals from `older.size` on. One slot is free unless the history is full.
@@ -19,12 +39,12 @@ pub fn History.new(bytes: Size, tick: Tick) -> History {
 
 pub fn History.tick(self) -> Tick { @older.tick }
 
-// Returns false, and changes nothing, if there's no room for the reversal.
-pub fn History.push(edit self, reversal: Reversal) -> Bool {
-  if @is_ring_full() { return false }
-  @recent[@size % recent_size] = reversal
-  @size += 1
-  if @is_ring_full() { _ = @older.push(@recent[@older.size % recent_size]) }
+// Adds a reversal, given the reading that followed it. Returns false, and changes nothing, if
+// there's no room and no closed cycle to remove.
+pub fn History.push(edit self, reversal: Reversal, next: Strain) -> Bool {
+  if @is_ring_full() { return @push_when_full(reversal, next) }
+  @place(reversal, @cutoff)
+  if @is_ring_full() { @make_room() }
   true
 }
 
@@ -33,4 +53,123 @@ pub fn History.read(self, index: Size, edit bookmark: Bookmark) -> Reversal {
   if index < @older.size { @older.read(edit bookmark) } else { @recent[index % recent_size] }
 }
 
+// A full history has no closed cycles, so the only way in is to close one.
+fn History.push_when_full(edit self, reversal: Reversal, next: Strain) -> Bool {
+  if @range_closed_by(reversal.strain) is some(range) {
+    @place(reversal, max(@cutoff, range))
+    return true
+  }
+
+  // The reversal's own cycle would usually wait for the next turn. Here that would refuse `next`,
+  // even if it were the highest strain yet.
+  if not is_closed(@from_top(2), @from_top(1), reversal.strain, next) { return false }
+  @count_removed(distance(@from_top(1), reversal.strain))
+  @size -= 1
+  true
+}
+
+// Puts a reversal on top, after removing the cycles that it closes, up to a range of `limit`.
+fn History.place(edit self, reversal: Reversal, limit: StrainRange) {
+  while @range_closed_by(reversal.strain) is some(range) {
+    if range > limit {
+      @smallest_closed = min(range, @smallest_closed else range)
+      break
+    }
+
+    @count_removed(range)
+    @size -= 2
+    @unpack_top_three()
+  }
+
+  @recent[@size % recent_size] = reversal
+  @size += 1
+}
+
+fn History.count_removed(edit self, range: StrainRange) {
+  @tally.add(range)
+  @cutoff = max(@cutoff, range)
+}
+
+fn History.range_closed_by(self, strain: Strain) -> StrainRange? {
+  if @size < 3 { return none }
+  (a, b, c) = (@from_top(3), @from_top(2), @from_top(1))
+  if is_closed(a, b, c, strain) { distance(b, c) } else { none }
+}
+
+fn History.from_top(self, depth: Size) -> Strain { @recent[(@size - depth) % recent_size].strain }
+
 fn History.is_ring_full(self) -> Bool { @size - @older.size == recent_size }
+
+fn History.unpack_top_three(edit self) {
+  while @size - @older.size < 3 and @older.size > 0 {
+    reversal = @older.pop()
+    @recent[@older.size % recent_size] = reversal
+  }
+}
+
+// Packs the ring's oldest reversal if its slot is needed. Returns whether a slot is now free.
+fn History.free_slot(edit self) -> Bool {
+  not @is_ring_full() or @older.push(@recent[@older.size % recent_size])
+}
+
+fn History.make_room(edit self) {
+  while not @free_slot() {
+    smallest = @smallest_closed else return
+    @thin(@thinning_limit(smallest))
+  }
+}
+
+// Removes every closed cycle up to a range of `limit`, by running the history through itself.
+fn History.thin(edit self, limit: StrainRange) {
+  (size, older_size, recent) = (@size, @older.size, @recent)
+  @size = 0
+  @smallest_closed = none
+  @older.rewind()
+
+  var bookmark = Bookmark.new()
+  for index in 0..size {
+    reversal = if index < older_size {
+      @older.read(edit bookmark)
+    } else {
+      recent[index % recent_size]
+    }
+
+    if not @free_slot() { panic("reversals that were packed before no longer fit") }
+    @place(reversal, limit)
+  }
+}
+
+// Returns the range that's an eighth of the way up the swings that are at least `smallest`. Going
+// by rank frees a similar share of the memory whether the ranges are bunched or spread out.
+//
+// It's a radix selection, which finds one hex digit in each pass and needs only 16 counters.
+fn History.thinning_limit(self, smallest: StrainRange) -> StrainRange {
+  var digits = 0, rank = 0
+  for shift in [12, 8, 4, 0] {
+    var counts = [0; 16]
+    @each_swing(range => {
+      if range >= smallest and range >> (shift + 4) == digits { counts[(range >> shift) % 16] += 1 }
+    })
+
+    if shift == 12 { rank = counts.sum().ceil_div(thinning_divisor) }
+    var digit = 0
+    while counts[digit] < rank {
+      rank -= counts[digit]
+      digit += 1
+    }
+
+    digits = 16 * digits + digit
+  }
+
+  digits
+}
+
+fn History.each_swing(self, visit: fn(StrainRange)) {
+  var bookmark = Bookmark.new()
+  var previous = @read(0, edit bookmark).strain
+  for index in 1..@size {
+    strain = @read(index, edit bookmark).strain
+    visit(distance(previous, strain))
+    previous = strain
+  }
+}

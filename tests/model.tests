@@ -52,3 +52,20 @@ fn span(a: Reversal, b: Reversal) -> Int { Int(max(a.strain, b.strain)) - min(a.
 fn cycle(a: Reversal, b: Reversal) -> Cycle {
   Cycle { valley: min(a.strain, b.strain), peak: max(a.strain, b.strain) }
 }
+
+// Removes closed cycles up to a range of `cutoff`, leftmost first, until there are none.
+pub fn without_cycles(history: [Reversal], cutoff: Int) -> List<Reversal> {
+  var left = List<Reversal>()
+  for reversal in history {
+    left.push(reversal)
+    while left is [.., a, b, c, d] and span(b, c) <= cutoff and encloses(cycle(a, d), cycle(b, c)) {
+      left.remove_range(left.size - 3, left.size - 1)
+    }
+  }
+
+  left
+}
+
+fn encloses(outer: Cycle, inner: Cycle) -> Bool {
+  outer.valley <= inner.valley and inner.peak <= outer.peak
+}
