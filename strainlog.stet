@@ -2,10 +2,12 @@
 
 pub module
 
+import masks
 import ./core/archive { Bookmark }
 import ./core/histogram
 import ./core/history { History }
 import ./core/rainflow { max_time }
+import ./core/turns { block_size }
 
 pub type Strain = rainflow.Strain
 pub type StrainRange = rainflow.StrainRange
@@ -64,6 +66,47 @@ pub fn StrainLog.add(edit self, strain: Strain) fails Refusal {
 
   @latest = Reversal { time: @now, strain }
   @now += 1
+}
+
+// Records readings just as `add` would, but faster. It stops at one that's refused, and keeps those
+// before it, so the change in `now` says how many it took.
+pub simd fn StrainLog.add_all(edit self, readings: [Strain]) fails Refusal {
+  claim never allocates
+
+  var at = 0
+  while at < readings.size {
+    has_block = at > 0 and block_size <= min(readings.size - at, max_time - @now)
+    if has_block and @trend is :rising | :falling {
+      @add_block(readings[at - 1..at + block_size])
+      at += block_size
+    } else {
+      @add(readings[at])
+      at += 1
+    }
+  }
+}
+
+// `window` is the latest reading, followed by a block of new ones.
+inline fn StrainLog.add_block(edit self, window: [Strain]) {
+  require window.size == block_size + 1
+
+  var is_rising = @trend is :rising, taken = block_size
+  var remaining = u64(turns.find(window, is_rising))
+  while remaining != 0 {
+    k = masks.first_set_bit(remaining)
+    if not @history.push(Reversal { time: @now - 1 + k, strain: window[k] }, window[k + 1]) {
+      taken = k
+      break
+    }
+
+    is_rising = not is_rising
+    remaining = masks.clear_first_set_bit(remaining)
+  }
+
+  @now += taken
+  @latest = Reversal { time: @now - 1, strain: window[taken] }
+  @trend = if is_rising { :rising } else { :falling }
+  if taken < block_size { fail Refusal.full }
 }
 
 // Lets sample periods pass with no readings, as when the logger sleeps in a siding.

@@ -1,4 +1,5 @@
 import ./tests/model
+import ./tests/signals { Shape }
 
 fn logged(readings: [Strain], bytes: Size, tick: Tick = 1) -> StrainLog {
   var log = StrainLog.new(bytes, tick)
@@ -97,4 +98,36 @@ test "one swing can close cycles that were packed long ago" {
   log.add(0)
   expect log.points() == [(0, 600), (1999, -600), (2500, 700), (2501, 0)]
   expect log.tallied_count() == 999 + 250
+}
+
+test "add_all does just what add does" (shape: Shape, seed: u32, bytes: u8, batch_size: u8) {
+  var batched = StrainLog.new(bytes), single = StrainLog.new(bytes)
+  for batch in signals.readings(shape, seed, 2000).chunks(1 + Int(batch_size)) {
+    var was_refused = false
+    for strain in batch {
+      single.add(strain) catch :full {
+        was_refused = true
+        break
+      }
+    }
+
+    if was_refused { expect batched.add_all(batch) fails :full } else { batched.add_all(batch) }
+    expect batched == single
+    batched.skip(seed % 3)
+    single.skip(seed % 3)
+  }
+}
+
+test "add_all follows a trend across whole blocks of equal readings" {
+  var log = StrainLog.new(64)
+  levels: List<Strain> = [3, 5, 9, 2, 1, 4]
+  log.add_all(levels.flat_map(level => List.filled(100, level)))
+  expect log.points() == [(99, 3), (299, 9), (499, 1), (599, 4)]
+}
+
+test "add_all stops where the clock does" {
+  var log = StrainLog.new(1000)
+  log.skip(max_time - each(30..70))
+  expect log.add_all(swinging(100, _ => 5)) fails :out_of_time
+  expect log.now == max_time
 }
