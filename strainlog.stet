@@ -2,11 +2,11 @@
 
 pub module
 
-import masks
 import ./core/archive { Bookmark }
 import ./core/histogram
 import ./core/history { History }
 import ./core/rainflow { max_time }
+import ./core/sieve { Sieve, max_readings }
 import ./core/turns { block_size }
 
 pub type Strain = rainflow.Strain
@@ -68,17 +68,18 @@ pub fn StrainLog.add(edit self, strain: Strain) fails Refusal {
   @now += 1
 }
 
-// Records readings just as `add` would, but faster. It stops at one that's refused, and keeps those
+// Records many readings, faster than `add` would. It stops at one that's refused, and keeps those
 // before it, so the change in `now` says how many it took.
-pub simd fn StrainLog.add_all(edit self, readings: [Strain]) fails Refusal {
+pub fn StrainLog.add_all(edit self, readings: [Strain]) fails Refusal {
   claim never allocates
 
-  var at = 0
+  var at = 0, scratch = Sieve.new()
   while at < readings.size {
-    has_block = at > 0 and block_size <= min(readings.size - at, max_time - @now)
-    if has_block and @trend is :rising | :falling {
-      @add_block(readings[at - 1..at + block_size])
-      at += block_size
+    available = min(min(readings.size - at, max_time - @now), max_readings)
+    run_size = available - available % block_size
+    if at > 0 and run_size > 0 and @trend is :rising | :falling {
+      @add_run(readings[at - 1..at + run_size], edit scratch)
+      at += run_size
     } else {
       @add(readings[at])
       at += 1
@@ -86,27 +87,29 @@ pub simd fn StrainLog.add_all(edit self, readings: [Strain]) fails Refusal {
   }
 }
 
-// `window` is the latest reading, followed by a block of new ones.
-inline fn StrainLog.add_block(edit self, window: [Strain]) {
-  require window.size == block_size + 1
-
-  var is_rising = @trend is :rising, taken = block_size
-  var remaining = u64(turns.find(window, is_rising))
-  while remaining != 0 {
-    k = masks.first_set_bit(remaining)
-    if not @history.push(Reversal { time: @now - 1 + k, strain: window[k] }, window[k + 1]) {
-      taken = k
+// `window` is the latest reading, followed by some whole blocks of new ones.
+fn StrainLog.add_run(edit self, window: [Strain], edit scratch: Sieve) {
+  var is_rising = @trend is :rising, taken = window.size - 1
+  scratch.sift(window, is_rising, @cutoff())
+  for offset in scratch.offsets[..scratch.size] {
+    reversal = Reversal { time: @now - 1 + offset, strain: window[offset] }
+    if not @history.push(reversal, window[offset + 1]) {
+      taken = offset
       break
     }
 
     is_rising = not is_rising
-    remaining = masks.clear_first_set_bit(remaining)
+  }
+
+  // The cycles are tallied last, so that those after a refusal can be left out.
+  for i in 0..scratch.cycle_count {
+    if scratch.cycle_offsets[i] < taken { @history.count_removed(scratch.cycle_ranges[i]) }
   }
 
   @now += taken
   @latest = Reversal { time: @now - 1, strain: window[taken] }
   @trend = if is_rising { :rising } else { :falling }
-  if taken < block_size { fail Refusal.full }
+  if taken < window.size - 1 { fail Refusal.full }
 }
 
 // Lets sample periods pass with no readings, as when the logger sleeps in a siding.

@@ -100,22 +100,23 @@ test "one swing can close cycles that were packed long ago" {
   expect log.tallied_count() == 999 + 250
 }
 
-test "add_all does just what add does" (shape: Shape, seed: u32, bytes: u8, batch_size: u8) {
-  var batched = StrainLog.new(bytes), single = StrainLog.new(bytes)
-  for batch in signals.readings(shape, seed, 2000).chunks(1 + Int(batch_size)) {
-    var was_refused = false
-    for strain in batch {
-      single.add(strain) catch :full {
-        was_refused = true
-        break
-      }
-    }
-
-    if was_refused { expect batched.add_all(batch) fails :full } else { batched.add_all(batch) }
+test "add_all does just what add does, until space runs low" (shape: Shape, seed: u32, size: u8) {
+  var batched = StrainLog.new(10_000), single = StrainLog.new(10_000)
+  for batch in signals.readings(shape, seed, 2000).chunks(1 + Int(size)) {
+    for strain in batch { single.add(strain) }
+    batched.add_all(batch)
     expect batched == single
     batched.skip(seed % 3)
     single.skip(seed % 3)
   }
+}
+
+test "add_all tallies nothing that comes after a refusal" {
+  accepted = swinging(100, _ => 1000) + swinging(32, i => 500 - i)
+  var log = logged(accepted[..50], 0)
+  expect log.add_all(accepted[50..] + swinging(400, _ => 5)) fails :full
+  expect log.now == accepted.size
+  expect log.histogram() == logged(accepted, 0).histogram()
 }
 
 test "add_all follows a trend across whole blocks of equal readings" {

@@ -7,6 +7,7 @@
 //
 // Most cycles close within a few reversals, so the top of the stack is kept unpacked.
 
+import hint
 import ./archive { Archive, Bookmark, Tick }
 import ./histogram { Histogram }
 import ./rainflow { Reversal, Strain, StrainRange, distance, is_closed }
@@ -48,6 +49,11 @@ pub fn History.push(edit self, reversal: Reversal, next: Strain) -> Bool {
   true
 }
 
+pub fn History.count_removed(edit self, range: StrainRange) {
+  @tally.add(range)
+  @cutoff = max(@cutoff, range)
+}
+
 // Returns the reversal with this index. A pass starts at 0 with a new bookmark, and goes in order.
 pub fn History.read(self, index: Size, edit bookmark: Bookmark) -> Reversal {
   if index < @older.size { @older.read(edit bookmark) } else { @recent[index % recent_size] }
@@ -55,6 +61,7 @@ pub fn History.read(self, index: Size, edit bookmark: Bookmark) -> Reversal {
 
 // A full history has no closed cycles, so the only way in is to close one.
 fn History.push_when_full(edit self, reversal: Reversal, next: Strain) -> Bool {
+  hint.no_inline()
   if @range_closed_by(reversal.strain) is some(range) {
     @place(reversal, max(@cutoff, range))
     return true
@@ -69,7 +76,7 @@ fn History.push_when_full(edit self, reversal: Reversal, next: Strain) -> Bool {
 }
 
 // Puts a reversal on top, after removing the cycles that it closes, up to a range of `limit`.
-fn History.place(edit self, reversal: Reversal, limit: StrainRange) {
+inline fn History.place(edit self, reversal: Reversal, limit: StrainRange) {
   while @range_closed_by(reversal.strain) is some(range) {
     if range > limit {
       @smallest_closed = min(range, @smallest_closed else range)
@@ -83,11 +90,6 @@ fn History.place(edit self, reversal: Reversal, limit: StrainRange) {
 
   @recent[@size % recent_size] = reversal
   @size += 1
-}
-
-fn History.count_removed(edit self, range: StrainRange) {
-  @tally.add(range)
-  @cutoff = max(@cutoff, range)
 }
 
 fn History.range_closed_by(self, strain: Strain) -> StrainRange? {
@@ -113,6 +115,7 @@ fn History.free_slot(edit self) -> Bool {
 }
 
 fn History.make_room(edit self) {
+  hint.no_inline()
   while not @free_slot() {
     smallest = @smallest_closed else return
     @thin(@thinning_limit(smallest))

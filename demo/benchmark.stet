@@ -28,12 +28,13 @@ fn measure(name: Str, next_hour: fn() -> List<Strain>) {
     batched_time += middle - start
   }
 
-  if batched.replay().list() != single.replay().list() { panic("the two logs differ") }
-  Console.print(
-    "{name}: {batched.now.with_commas()} readings, {batched.tallied_count().with_commas()} cycles tallied"
-  )
-  for (call, time) in [("add_all", batched_time), ("add", single_time)] {
-    nanoseconds = time.float_seconds() * 1e9 / F64(batched.now)
-    Console.print("  {call.pad_end(8)}{nanoseconds.to_fixed(2)} ns a reading")
-  }
+  Console.print("{name}, {batched.now.with_commas()} readings")
+  report("add_all", batched, batched_time)
+  report("add", single, single_time)
+}
+
+fn report(call: Str, log: StrainLog, time: Duration) {
+  nanoseconds = (time.float_seconds() * 1e9 / F64(log.now)).to_fixed(2).pad_start(6)
+  cycles = (log.tallied_count() + log.kept_cycles().closed.size).with_commas()
+  Console.print("  {call.pad_end(7)}{nanoseconds} ns each, {cycles} cycles, cutoff {log.cutoff()}")
 }
