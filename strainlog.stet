@@ -2,9 +2,15 @@
 
 pub module
 
-import ./core/archive { Bookmark }
-import ./core/histogram
+part saved
+
+import crc
+import cursor
+import leb128
+import ./core/archive { Archive, Bookmark }
+import ./core/histogram { Histogram }
 import ./core/history { History }
+import ./core/packed
 import ./core/rainflow { max_time }
 import ./core/sieve { Sieve, max_readings }
 import ./core/turns { block_size }

@@ -1,5 +1,7 @@
 // Stores reversals as packed swings, with exact strains and with times rounded down to a tick.
 
+import cursor { Cursor }
+import leb128
 import ./packed { PackedSwings, Position, Swing }
 import ./rainflow { Reversal, distance, max_time }
 
@@ -64,6 +66,50 @@ pub fn Archive.pop(edit self) -> Reversal {
 
 // Returns the reversal at a bookmark, and moves the bookmark past it.
 pub fn Archive.read(self, edit bookmark: Bookmark) -> Reversal {
+  @reversal_at(@read_point(edit bookmark))
+}
+
+// Empties the archive, but leaves its reversals readable. A caller can read them in order and push
+// them back, leaving out any closed cycles.
+pub fn Archive.rewind(edit self) {
+  @size = 0
+  @swings.rewind()
+}
+
+pub fn Archive.encode(self, edit output: List<u8>) {
+  leb128.put(edit output, u64(@tick))
+  output.push(if @size == 0 { 0 } else if @starts_rising { 1 } else { 2 })
+  if @size == 0 { return }
+
+  leb128.put(edit output, u64(@first.ticks))
+  output.put_le16(u16.wrap(@first.strain))
+  @swings.encode(edit output)
+}
+
+// Returns none if a field is impossible, or the swings lead out of the range of a strain or a time.
+pub fn Archive.decode(edit input: Cursor) -> Archive? {
+  tick = try Tick.of(input.varint_size())
+  starts_rising = match input.u8() {
+    0 => return Archive.new(0, tick)
+    1 => true
+    2 => false
+    else => return none
+  }
+
+  first = Point { ticks: input.varint_size(), strain: i16.wrap(input.le16()) }
+  swings = try PackedSwings.decode(edit input)
+  var archive = Archive { tick, size: swings.count() + 1, first, starts_rising, swings }
+  var bookmark = Bookmark.new()
+  for _ in 0..archive.size {
+    point = archive.read_point(edit bookmark)
+    if point.ticks > max_time / tick or i16.of(point.strain) is none { return none }
+  }
+
+  archive.last = bookmark.previous
+  archive
+}
+
+fn Archive.read_point(self, edit bookmark: Bookmark) -> Point {
   if bookmark.index == 0 {
     bookmark.previous = @first
   } else {
@@ -73,14 +119,7 @@ pub fn Archive.read(self, edit bookmark: Bookmark) -> Reversal {
   }
 
   bookmark.index += 1
-  @reversal_at(bookmark.previous)
-}
-
-// Empties the archive, but leaves its reversals readable. A caller can read them in order and push
-// them back, leaving out any closed cycles.
-pub fn Archive.rewind(edit self) {
-  @size = 0
-  @swings.rewind()
+  bookmark.previous
 }
 
 // Returns the change in strain over a swing that ends at the reversal with this index.

@@ -3,10 +3,12 @@
 // The bins are spaced like floating-point numbers. Each range below 16 has its own, and after that
 // there are eight for each doubling.
 
+import cursor { Cursor }
+import leb128
 import ./rainflow { StrainRange }
 
 const bins_per_doubling = 8
-pub const bin_count = 112
+const bin_count = 112
 
 type BinIndex = Int where 0 <= it < bin_count
 
@@ -29,6 +31,17 @@ pub fn Histogram.bins(self, largest: StrainRange) -> List<Bin> {
   }
 
   bins
+}
+
+// Writes the counts from range 1 up to `largest`, since all the others are zero.
+pub fn Histogram.encode(self, largest: StrainRange, edit output: List<u8>) {
+  for index in 1..=bin_of(largest) { leb128.put(edit output, u64(@counts[index])) }
+}
+
+pub fn Histogram.decode(largest: StrainRange, edit input: Cursor) -> Histogram {
+  var histogram = Histogram {}
+  for index in 1..=bin_of(largest) { histogram.counts[index] = input.varint_size() }
+  histogram
 }
 
 fn bin_of(range: StrainRange) -> BinIndex {

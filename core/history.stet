@@ -38,6 +38,11 @@ pub fn History.new(bytes: Size, tick: Tick) -> History {
   History { older: Archive.new(bytes, tick) }
 }
 
+// Starts a history that has already lost the cycles in `tally`.
+pub fn History.resume(bytes: Size, tick: Tick, cutoff: StrainRange, tally: Histogram) -> History {
+  History { cutoff, tally, older: Archive.new(bytes, tick) }
+}
+
 pub fn History.tick(self) -> Tick { @older.tick }
 
 // Adds a reversal, given the reading that followed it. Returns false, and changes nothing, if

@@ -7,10 +7,14 @@
 //   header, high 4 bits   t, the number of hex digits in the ticks
 //   body                  those r bits, and then the ticks in 4t bits, lowest bit first
 
+import cursor { Cursor }
 import ./rainflow { StrainRange, Time }
 
 // With these, even the last field can be reached by a single 64-bit load.
-pub const spare_bytes = 8
+const spare_bytes = 8
+
+// A header, 15 bits of range and 56 of ticks.
+const max_swing_bytes = 10
 
 // The move from one reversal to the next. Swings rise and fall in turn, so no sign is stored.
 pub data Swing { range: StrainRange, ticks: Time } where range > 0
@@ -20,7 +24,12 @@ pub data Position { swings: Size = 0, bits: Size = 0 }
 
 pub type PackedSwings { memory: List<u8>, end: Position = Position {} }
 
-type FieldWidth = Int where 0 <= it <= 56
+const max_field_width = 56
+
+type FieldWidth = Int where 0 <= it <= max_field_width
+
+// Returns enough bytes for this many swings of any size.
+pub fn room_for(swings: Size) -> Size { spare_bytes + swings * max_swing_bytes }
 
 pub fn PackedSwings.new(bytes: Size) -> PackedSwings {
   PackedSwings { memory: List.filled(bytes, u8(0)) }
@@ -61,6 +70,25 @@ pub fn PackedSwings.read(self, edit at: Position) -> Swing {
 // Empties the stack, but leaves its swings readable until pushes overwrite them. So a caller can
 // rewrite them in place, provided that it never pushes more bits or swings than it has read.
 pub fn PackedSwings.rewind(edit self) { @end = Position {} }
+
+// Writes the count, the headers and the bodies, without the free space between them.
+pub fn PackedSwings.encode(self, edit output: List<u8>) {
+  cursor.put_length_prefixed(edit output, @memory.last_items(@end.swings))
+  output.extend(@memory[..@end.bits.ceil_div(8)])
+}
+
+// Returns none if a header is impossible.
+pub fn PackedSwings.decode(edit input: Cursor) -> PackedSwings? {
+  headers = input.length_prefixed()
+  if headers.any(header => tick_bits(header) > max_field_width) { return none }
+
+  bits = headers.sum(header => body_bits(header))
+  bodies = input.bytes(bits.ceil_div(8))
+  PackedSwings {
+    memory: concat([bodies, [0; spare_bytes], headers]),
+    end: Position { swings: headers.size, bits },
+  }
+}
 
 // Removing a closed cycle joins three swings into one. That one never takes more bits than the
 // three did, which is why cycles can be removed in place.

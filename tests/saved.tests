@@ -1,0 +1,114 @@
+import crc
+import strainlog { StrainLog }
+import ./model
+import ./signals { Shape }
+
+// Like a real logger, this lets a refused reading's time pass.
+fn record(edit log: StrainLog, readings: [i16]) {
+  for strain in readings {
+    log.add(strain) catch :full { log.skip(1) }
+  }
+}
+
+fn sample(bytes: Size) -> StrainLog {
+  var log = StrainLog.new(bytes, tick: 3)
+  log.add_all(signals.readings(:drift, 1, 2000))
+  log
+}
+
+fn with_checksum(take contents: List<u8>) -> List<u8> {
+  contents.put_le32(crc.crc32(0, contents))
+  contents
+}
+
+fn expect_same(a: StrainLog, b: StrainLog) {
+  expect a.replay().list() == b.replay().list()
+  expect a.now == b.now and a.cutoff() == b.cutoff() and a.histogram() == b.histogram()
+}
+
+test "the format, worked by hand" {
+  var log = StrainLog.new(64)
+  expect log.save() == with_checksum(concat(["SLG1", [0, 0, 0, 1, 0]]))
+
+  // The swings are 0b1_01 and 0b1_1, and each takes one tick.
+  log.add_all([-1, 4, 1])
+  fields: List<u8> = [3, 0, 0, 1, 1, 0, 0xff, 0xff, 2, 0x11, 0x12, 0b1_1_0001_01, 0]
+  expect log.save() == with_checksum(concat(["SLG1", fields]))
+}
+
+test "a restored log carries on as if it had never stopped" (
+  shape: Shape,
+  seed: u32,
+  bytes: u8,
+  cut: u16,
+) {
+  readings = signals.readings(shape, seed, 1000)
+  var log = StrainLog.new(bytes, tick: 5)
+  record(edit log, readings[..cut % 1000])
+  expect_same(StrainLog.restore(log.save()), log)
+
+  var restored = StrainLog.restore(log.save(), bytes)
+  expect_same(restored, log)
+  record(edit log, readings[cut % 1000..])
+  record(edit restored, readings[cut % 1000..])
+  expect_same(restored, log)
+}
+
+test "restoring into less memory removes more cycles" {
+  log = sample(1000)
+  smaller = StrainLog.restore(log.save(), bytes: 100)
+  expect smaller.cutoff() > log.cutoff()
+  expect smaller.tallied_count() + smaller.kept_cycles().closed.size
+    == log.tallied_count() + log.kept_cycles().closed.size
+  expect model.without_cycles(smaller.replay().list(), smaller.cutoff())
+    == model.without_cycles(log.replay().list(), smaller.cutoff())
+}
+
+test "open swings are never dropped to fit" {
+  var log = StrainLog.new(1000)
+  for amplitude in reverse 1..100 { log.add_all([i16(amplitude), i16(-amplitude)]) }
+  expect StrainLog.restore(log.save(), bytes: 100) fails :no_room
+}
+
+test "a log that's cut short or has a flipped bit is refused" {
+  saved = sample(40).save()
+  for at in 0..saved.size {
+    var flipped = copy saved
+    flipped[at] ^= u8(1) << (at % 8)
+    for input in [saved[..at], flipped[..]] {
+      if at < 4 {
+        expect StrainLog.restore(input) fails :not_a_log
+      } else {
+        expect StrainLog.restore(input) fails :damaged
+      }
+    }
+  }
+}
+
+test "impossible fields are refused, even with a good checksum" {
+  cases: List<List<u8>> = [
+    [0, 0, 0, 0, 0],  // A tick of zero.
+    [0, 0, 0, 1, 3],  // An unknown start.
+    [0, 0, 0, 1, 0, 0],  // A byte too many.
+    [9, 1, 0, 5, 1, 0],  // Five cycles in nine readings.
+    [9, 0, 0, 1, 1, 9, 0, 0, 0],  // A reversal in the future.
+    [9, 0, 0, 1, 1, 0, 0xff, 0x7f, 1, 0x00],  // A rise from the highest strain.
+    [9, 0, 0, 1, 1, 0, 0, 0, 1, 0xf0, 0, 0, 0, 0, 0, 0, 0, 0],  // Ticks of 60 bits.
+    [9, 0, 0, 1, 1, 0, 0, 0, 0xff, 0xff, 0xff, 0xff, 0xff, 0x7f],  // Trillions of swings.
+  ]
+
+  for fields in cases {
+    expect StrainLog.restore(with_checksum(concat(["SLG1", fields]))) fails :damaged
+  }
+}
+
+test "a forged log is either refused or usable" (changes: List<(u16, u8)>, more: List<i16>) {
+  var contents = sample(40).save()
+  contents.truncate(contents.size - 4)
+  for (at, byte) in changes {
+    contents[4 + at % (contents.size - 4)] = byte
+    var log = StrainLog.restore(with_checksum(contents)) catch :damaged { continue }
+    record(edit log, more)
+    expect_same(StrainLog.restore(log.save()), log)
+  }
+}
