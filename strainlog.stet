@@ -59,6 +59,7 @@ pub fn StrainLog.new(bytes: Size, tick: Tick = 1) -> StrainLog {
 // Records the next reading. A refusal changes nothing.
 pub fn StrainLog.add(edit self, strain: Strain) fails Refusal {
   claim never allocates
+  claim if fails { identical(self, old self) }
 
   if @now == max_time { fail :out_of_time }
 
@@ -133,6 +134,7 @@ pub type Replay { log: read StrainLog, index: Size = 0, bookmark: Bookmark = Boo
 pub Replay is Iterator {
   fn next(edit self) -> Reversal? {
     claim never allocates
+    claim result is none or old @index < @index <= @log.history.size + 1
 
     history = @log.history
     if @index > history.size or @log.trend is :no_readings { return none }

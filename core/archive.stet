@@ -53,6 +53,8 @@ pub fn Archive.push(edit self, reversal: Reversal) -> Bool {
 pub fn Archive.pop(edit self) -> Reversal {
   require @size > 0
 
+  claim @size == old @size - 1
+
   popped = @reversal_at(@last)
   @size -= 1
   if @size > 0 {

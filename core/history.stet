@@ -45,9 +45,18 @@ pub fn History.resume(bytes: Size, tick: Tick, cutoff: StrainRange, tally: Histo
 
 pub fn History.tick(self) -> Tick { @older.tick }
 
+// Every reversal is either kept, or is one of the two in a tallied cycle.
+spec fn History.reversals_seen(self) -> Int { @size + 2 * @tally.counts.sum() }
+
 // Adds a reversal, given the reading that followed it. Returns false, and changes nothing, if
 // there's no room and no closed cycle to remove.
 pub fn History.push(edit self, reversal: Reversal, next: Strain) -> Bool {
+  claim if result {
+    @reversals_seen() == (old self).reversals_seen() + 1
+  } else {
+    identical(self, old self)
+  }
+
   if @is_ring_full() { return @push_when_full(reversal, next) }
   @place(reversal, @cutoff)
   if @is_ring_full() { @make_room() }
@@ -82,7 +91,11 @@ fn History.push_when_full(edit self, reversal: Reversal, next: Strain) -> Bool {
 
 // Puts a reversal on top, after removing the cycles that it closes, up to a range of `limit`.
 inline fn History.place(edit self, reversal: Reversal, limit: StrainRange) {
+  claim @reversals_seen() == (old self).reversals_seen() + 1
+
   while @range_closed_by(reversal.strain) is some(range) {
+    invariant @reversals_seen() == (old self).reversals_seen()
+
     if range > limit {
       @smallest_closed = min(range, @smallest_closed else range)
       break
@@ -122,13 +135,19 @@ fn History.free_slot(edit self) -> Bool {
 fn History.make_room(edit self) {
   hint.no_inline()
   while not @free_slot() {
+    invariant @reversals_seen() == (old self).reversals_seen()
+
     smallest = @smallest_closed else return
+    size_before = @size
     @thin(@thinning_limit(smallest))
+    if @size >= size_before { panic("thinning didn't find the smallest closed cycle") }
   }
 }
 
 // Removes every closed cycle up to a range of `limit`, by running the history through itself.
 fn History.thin(edit self, limit: StrainRange) {
+  claim @reversals_seen() == (old self).reversals_seen()
+
   (size, older_size, recent) = (@size, @older.size, @recent)
   @size = 0
   @smallest_closed = none
@@ -136,6 +155,8 @@ fn History.thin(edit self, limit: StrainRange) {
 
   var bookmark = Bookmark.new()
   for index in 0..size {
+    invariant @reversals_seen() + size - index == (old self).reversals_seen()
+
     reversal = if index < older_size {
       @older.read(edit bookmark)
     } else {
