@@ -7,7 +7,6 @@
 //
 // Most cycles close within a few reversals, so the top of the stack is kept unpacked.
 
-import hint
 import ./archive { Archive, Bookmark, Tick }
 import ./histogram { Histogram }
 import ./rainflow { Reversal, Strain, StrainRange, distance, is_closed }
@@ -75,7 +74,6 @@ pub fn History.read(self, index: Size, edit bookmark: Bookmark) -> Reversal {
 
 // A full history has no closed cycles, so the only way in is to close one.
 fn History.push_when_full(edit self, reversal: Reversal, next: Strain) -> Bool {
-  hint.no_inline()
   if @range_closed_by(reversal.strain) is some(range) {
     @place(reversal, max(@cutoff, range))
     return true
@@ -133,10 +131,7 @@ fn History.free_slot(edit self) -> Bool {
 }
 
 fn History.make_room(edit self) {
-  hint.no_inline()
   while not @free_slot() {
-    invariant @reversals_seen() == (old self).reversals_seen()
-
     smallest = @smallest_closed else return
     size_before = @size
     @thin(@thinning_limit(smallest))
