@@ -1,13 +1,27 @@
 # Notes
 
 ## Open questions
-- **What should happen when memory fills with swings that haven't closed?** SPEC.md only lets closed cycles go, and a long enough run of ever smaller or ever larger swings has none. The log then refuses the reading, and breaks no rule below.
+- **What should happen when memory fills with swings that haven't closed?** SPEC.md only lets closed cycles go, and a long enough run of ever smaller or ever larger swings has none. Such a run first pushes out every closed cycle, however large. The log then refuses each turn until a reading closes a cycle. A new extreme can only be refused if every swing in the log is larger than the one before.
+- **Should the cutoff ever come down?** It doesn't. Once a range has been removed, every cycle up to that range is tallied as it closes, even if there's room again. So one cutoff describes the whole log, but a history of identical cycles ends up almost all in the histogram.
 - **Is 16 bits enough for a strain?** SPEC.md gives no range. In microstrain, an i16 reaches far past the yield of steel. Raw counts from a 24-bit converter have to be scaled first.
 
 ## Rules that must always hold
+These are about the readings that the log accepted.
+
 1. Every cycle larger than the reported cutoff is in the replay, with its exact peak and valley.
 2. No cycle is lost or counted twice: the kept and the tallied ones add up to the original count.
 3. The highest and the lowest strain are always in the replay.
 4. The replay has only real reversals, in the order they happened, each with its time to within a tick.
-5. The log never takes more memory than it was given, however long it runs.
+5. The log's memory never grows, however long it runs.
 6. Only closed cycles are removed, smallest first, and none until space has run low.
+
+## Other rules
+- A swing is a closed cycle if it's no larger than the swings on both sides of it. Ties close.
+- The first and the newest reading count as reversals, and are always in the replay.
+- A run of equal readings is dated by its last.
+- If a strain, even the highest or lowest, is reached twice with only removed cycles in between, one of the two times is kept.
+- A small cycle that only the newest reading has closed stays in the replay until the strain next turns.
+- Each time space runs out, the log removes the closed cycles up to the range that's an eighth of the way up its swings, counting from the smallest closed one.
+- `add_all` may run out of space a little later than `add`, and may keep the other of two equal strains. So the cutoff and some times can depend on how the readings were batched.
+- The histogram counts by range alone. Each range below 16 has its own bin, and each doubling after that has eight.
+- The clock stops at 2^56 - 1 sample periods, and calls that would pass that fail with `:out_of_time`.
