@@ -32,7 +32,7 @@ RestoreError is Shown {
   }
 }
 
-type Saved { now: Time, cutoff: StrainRange, tally: Histogram, reversals: Archive }
+type Saved { now: Time, tally: Histogram, reversals: Archive }
 
 pub fn StrainLog.save(self) -> List<u8> {
   var reversals = Archive.new(packed.room_for(@history.size), @history.tick())
@@ -40,16 +40,14 @@ pub fn StrainLog.save(self) -> List<u8> {
     if not reversals.push(reversal) { panic("a swing took more than its largest size") }
   }
 
-  Saved { now: @now, cutoff: @cutoff(), tally: @history.tally, reversals }.encode()
+  Saved { now: @now, tally: @history.tally, reversals }.encode()
 }
 
 // Reads a saved log. To carry on logging, pass the same `bytes` as it was made with. With fewer, it
 // may remove more cycles to fit. With none, it takes about as much room as the saved log needs.
 pub fn StrainLog.restore(input: [u8], bytes: Size? = none) -> StrainLog fails RestoreError {
-  Saved { now, cutoff, tally, reversals } = Saved.decode(input)
-  var log = StrainLog {
-    history: History.resume(bytes else input.size, reversals.tick, cutoff, tally),
-  }
+  Saved { now, tally, reversals } = Saved.decode(input)
+  var log = StrainLog { history: History.resume(bytes else input.size, reversals.tick, tally) }
 
   // The reversals are logged again, so no input can put the stack in an impossible state.
   var bookmark = Bookmark.new()
@@ -70,8 +68,7 @@ pub fn StrainLog.restore(input: [u8], bytes: Size? = none) -> StrainLog fails Re
 fn Saved.encode(self) -> List<u8> {
   var output = copy magic.bytes
   leb128.put(edit output, u64(@now))
-  output.put_le16(u16(@cutoff))
-  @tally.encode(@cutoff, edit output)
+  @tally.encode(edit output)
   @reversals.encode(edit output)
   output.put_le32(crc.crc32(0, output))
   output
@@ -89,11 +86,10 @@ fn Saved.decode(input: [u8]) -> Saved fails RestoreError {
 fn Saved.decode_fields(fields: [u8]) -> Saved? {
   var input = cursor.new(fields)
   now = try Time.of(input.varint_size())
-  cutoff = input.le16()
-  tally = Histogram.decode(cutoff, edit input)
+  tally = Histogram.decode(edit input)
   reversals = try Archive.decode(edit input)
 
   // Each cycle took two readings.
   if tally.total() > now / 2 or not input.is_at_end() { return none }
-  Saved { now, cutoff, tally, reversals }
+  Saved { now, tally, reversals }
 }

@@ -154,10 +154,10 @@ pub fn StrainLog.kept_cycles(self) -> Cycles { rainflow.count_cycles(@replay().l
 
 // Returns the range of the largest cycle that has been removed, or 0 if none has. Every larger
 // cycle is in the replay.
-pub fn StrainLog.cutoff(self) -> StrainRange { @history.cutoff }
+pub fn StrainLog.cutoff(self) -> StrainRange { @history.cutoff() }
 
 // Returns how many cycles have been removed.
 pub fn StrainLog.tallied_count(self) -> Int { @history.tally.total() }
 
 // Returns the removed cycles by range, smallest first, without the empty bins.
-pub fn StrainLog.histogram(self) -> List<Bin> { @history.tally.bins(@cutoff()) }
+pub fn StrainLog.histogram(self) -> List<Bin> { @history.tally.bins() }

@@ -2,8 +2,9 @@
 
 import cursor { Cursor }
 import leb128
+import ./histogram { Histogram }
 import ./packed { PackedSwings, Position, Swing }
-import ./rainflow { Reversal, distance, max_time }
+import ./rainflow { Reversal, Strain, StrainRange, max_time }
 
 // The number of sample periods in a tick.
 pub type Tick = Int where 1 <= it <= max_time
@@ -20,7 +21,7 @@ pub type Archive {
   swings: PackedSwings,
 }
 
-// Where a pass over an archive has got to. It holds no borrow, so a pass can rewrite the archive.
+// Where a pass over an archive has got to.
 pub type Bookmark {
   pub readonly index: Size = 0,
   previous: Point = Point {},
@@ -71,11 +72,19 @@ pub fn Archive.read(self, edit bookmark: Bookmark) -> Reversal {
   @reversal_at(@read_point(edit bookmark))
 }
 
-// Empties the archive, but leaves its reversals readable. A caller can read them in order and push
-// them back, leaving out any closed cycles.
-pub fn Archive.rewind(edit self) {
-  @size = 0
-  @swings.rewind()
+pub fn Archive.last_strain(self) -> Strain { i16(@last.strain) }
+
+// Visits the range of each swing, oldest first. That's quicker than reading the reversals.
+pub inline fn Archive.each_range(self, visit: fn(StrainRange)) { @swings.each_range(visit) }
+
+// Moves every closed cycle up to a range of `limit` to `tally`. Returns the smallest that's left.
+pub fn Archive.remove_cycles(edit self, limit: StrainRange, edit tally: Histogram) -> StrainRange? {
+  claim @size + 2 * tally.counts.sum() == old @size + 2 * (old tally).counts.sum()
+
+  count_before = @swings.count()
+  smallest = @swings.remove_cycles(limit, edit tally)
+  @size -= count_before - @swings.count()
+  smallest
 }
 
 pub fn Archive.encode(self, edit output: List<u8>) {

@@ -15,32 +15,40 @@ type BinIndex = Int where 0 <= it < bin_count
 // `count` cycles had a range from `low` to `high`, inclusive.
 pub data Bin { low: StrainRange, high: StrainRange, count: Int }
 
-pub data Histogram { counts: [Int; bin_count] = [0; bin_count] }
+pub data Histogram {
+  counts: [Int; bin_count] = [0; bin_count],
 
-pub fn Histogram.add(edit self, range: StrainRange) { @counts[bin_of(range)] += 1 }
+  // The largest range that has been added, which ends the last bin.
+  largest: StrainRange = 0,
+}
+
+pub fn Histogram.add(edit self, range: StrainRange) {
+  @counts[bin_of(range)] += 1
+  @largest = max(@largest, range)
+}
 
 pub fn Histogram.total(self) -> Int { @counts.sum() }
 
-// Returns the bins that aren't empty, smallest first. `largest` is the largest range that was
-// added, which ends the last bin.
-pub fn Histogram.bins(self, largest: StrainRange) -> List<Bin> {
+// Returns the bins that aren't empty, smallest first.
+pub fn Histogram.bins(self) -> List<Bin> {
   var bins = List<Bin>()
   for index, count in @counts {
     if count == 0 { continue }
-    bins.push(Bin { low: low_edge(index), high: min(high_edge(index), largest), count })
+    bins.push(Bin { low: low_edge(index), high: min(high_edge(index), @largest), count })
   }
 
   bins
 }
 
-// Writes the counts from range 1 up to `largest`, since all the others are zero.
-pub fn Histogram.encode(self, largest: StrainRange, edit output: List<u8>) {
-  for index in 1..=bin_of(largest) { leb128.put(edit output, u64(@counts[index])) }
+// Writes the counts from range 1 up to the largest, since all the others are zero.
+pub fn Histogram.encode(self, edit output: List<u8>) {
+  output.put_le16(u16(@largest))
+  for index in 1..=bin_of(@largest) { leb128.put(edit output, u64(@counts[index])) }
 }
 
-pub fn Histogram.decode(largest: StrainRange, edit input: Cursor) -> Histogram {
-  var histogram = Histogram {}
-  for index in 1..=bin_of(largest) { histogram.counts[index] = input.varint_size() }
+pub fn Histogram.decode(edit input: Cursor) -> Histogram {
+  var histogram = Histogram { largest: input.le16() }
+  for index in 1..=bin_of(histogram.largest) { histogram.counts[index] = input.varint_size() }
   histogram
 }
 

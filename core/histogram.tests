@@ -7,7 +7,7 @@ test "small ranges are exact, and larger ones share a bin" {
   var histogram = Histogram {}
   for range in [1, 15, 15, 16, 17, 18, 1000] { histogram.add(range) }
   expect histogram.total() == 7
-  expect histogram.bins(1000) == [
+  expect histogram.bins() == [
     Bin { low: 1, high: 1, count: 1 },
     Bin { low: 15, high: 15, count: 2 },
     Bin { low: 16, high: 17, count: 2 },

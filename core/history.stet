@@ -16,12 +16,12 @@ const recent_size = 32
 // Each thinning reaches the smallest eighth of the swings that could go.
 const thinning_divisor = 8
 
+const radix = 256
+
+type Shift = Int where 0 <= it <= 8
+
 pub type History {
   pub readonly size: Size = 0,
-
-  // The range of the largest cycle that has been removed.
-  pub readonly cutoff: StrainRange = 0,
-
   pub readonly tally: Histogram = Histogram {},
 
   // The range of the smallest closed cycle that's still here.
@@ -38,11 +38,14 @@ pub fn History.new(bytes: Size, tick: Tick) -> History {
 }
 
 // Starts a history that has already lost the cycles in `tally`.
-pub fn History.resume(bytes: Size, tick: Tick, cutoff: StrainRange, tally: Histogram) -> History {
-  History { cutoff, tally, older: Archive.new(bytes, tick) }
+pub fn History.resume(bytes: Size, tick: Tick, tally: Histogram) -> History {
+  History { tally, older: Archive.new(bytes, tick) }
 }
 
 pub fn History.tick(self) -> Tick { @older.tick }
+
+// Returns the range of the largest cycle that has been removed.
+pub fn History.cutoff(self) -> StrainRange { @tally.largest }
 
 // Every reversal is either kept, or is one of the two in a tallied cycle.
 spec fn History.reversals_seen(self) -> Int { @size + 2 * @tally.counts.sum() }
@@ -57,15 +60,12 @@ pub fn History.push(edit self, reversal: Reversal, next: Strain) -> Bool {
   }
 
   if @is_ring_full() { return @push_when_full(reversal, next) }
-  @place(reversal, @cutoff)
+  @place(reversal, @cutoff())
   if @is_ring_full() { @make_room() }
   true
 }
 
-pub fn History.count_removed(edit self, range: StrainRange) {
-  @tally.add(range)
-  @cutoff = max(@cutoff, range)
-}
+pub fn History.count_removed(edit self, range: StrainRange) { @tally.add(range) }
 
 // Returns the reversal with this index. A pass starts at 0 with a new bookmark, and goes in order.
 pub fn History.read(self, index: Size, edit bookmark: Bookmark) -> Reversal {
@@ -75,7 +75,7 @@ pub fn History.read(self, index: Size, edit bookmark: Bookmark) -> Reversal {
 // A full history has no closed cycles, so the only way in is to close one.
 fn History.push_when_full(edit self, reversal: Reversal, next: Strain) -> Bool {
   if @range_closed_by(reversal.strain) is some(range) {
-    @place(reversal, max(@cutoff, range))
+    @place(reversal, max(@cutoff(), range))
     return true
   }
 
@@ -114,7 +114,9 @@ fn History.range_closed_by(self, strain: Strain) -> StrainRange? {
   if is_closed(a, b, c, strain) { distance(b, c) } else { none }
 }
 
-fn History.from_top(self, depth: Size) -> Strain { @recent[(@size - depth) % recent_size].strain }
+fn History.from_top(self, depth: Size) -> Strain { @strain_at(@size - depth) }
+
+fn History.strain_at(self, index: Size) -> Strain { @recent[index % recent_size].strain }
 
 fn History.is_ring_full(self) -> Bool { @size - @older.size == recent_size }
 
@@ -139,61 +141,64 @@ fn History.make_room(edit self) {
   }
 }
 
-// Removes every closed cycle up to a range of `limit`, by running the history through itself.
+// Removes every closed cycle up to a range of `limit`.
 fn History.thin(edit self, limit: StrainRange) {
   claim @reversals_seen() == (old self).reversals_seen()
 
   (size, older_size, recent) = (@size, @older.size, @recent)
-  @size = 0
-  @smallest_closed = none
-  @older.rewind()
+  @smallest_closed = @older.remove_cycles(limit, edit @tally)
+  @size = @older.size
+  @unpack_top_three()
 
-  var bookmark = Bookmark.new()
-  for index in 0..size {
+  for index in older_size..size {
     invariant @reversals_seen() + size - index == (old self).reversals_seen()
 
-    reversal = if index < older_size {
-      @older.read(edit bookmark)
-    } else {
-      recent[index % recent_size]
-    }
-
     if not @free_slot() { panic("reversals that were packed before no longer fit") }
-    @place(reversal, limit)
+    @place(recent[index % recent_size], limit)
   }
 }
 
 // Returns the range that's an eighth of the way up the swings that are at least `smallest`. Going
 // by rank frees a similar share of the memory whether the ranges are bunched or spread out.
 //
-// It's a radix selection, which finds one hex digit in each pass and needs only 16 counters.
+// It's a radix selection of two bytes. The high one is usually 0, which takes only one pass.
 fn History.thinning_limit(self, smallest: StrainRange) -> StrainRange {
-  var digits = 0, rank = 0
-  for shift in [12, 8, 4, 0] {
-    var counts = [0; 16]
-    @each_swing(range => {
-      if range >= smallest and range >> (shift + 4) == digits { counts[(range >> shift) % 16] += 1 }
-    })
-
-    if shift == 12 { rank = counts.sum().ceil_div(thinning_divisor) }
-    var digit = 0
-    while counts[digit] < rank {
-      rank -= counts[digit]
-      digit += 1
-    }
-
-    digits = 16 * digits + digit
+  var counts = [0; radix + 1]
+  @count_swings(smallest, 0, edit counts)
+  var rank = counts.sum().ceil_div(thinning_divisor), low = smallest
+  if counts[..radix].sum() < rank {
+    @count_swings(smallest, 8, edit counts)
+    low += radix * bucket_of(edit rank, counts)
+    @count_swings(low, 0, edit counts)
   }
 
-  digits
+  low + bucket_of(edit rank, counts)
 }
 
-fn History.each_swing(self, visit: fn(StrainRange)) {
-  var bookmark = Bookmark.new()
-  var previous = @read(0, edit bookmark).strain
-  for index in 1..@size {
-    strain = @read(index, edit bookmark).strain
-    visit(distance(previous, strain))
-    previous = strain
+// Counts the ranges from `low` up, in buckets of 2^`shift`. The last bucket takes all the rest.
+fn History.count_swings(self, low: StrainRange, shift: Shift, edit counts: [Int; radix + 1]) {
+  counts.fill(0)
+  @each_range(range => {
+    if range >= low { counts[min((range - low) >> shift, radix)] += 1 }
+  })
+}
+
+// Returns the bucket that has the item of this rank, and leaves its rank within the bucket.
+fn bucket_of(edit rank: Int, counts: [Int]) -> Size {
+  var bucket = 0
+  while counts[bucket] < rank {
+    rank -= counts[bucket]
+    bucket += 1
+  }
+
+  bucket
+}
+
+inline fn History.each_range(self, visit: fn(StrainRange)) {
+  @older.each_range(visit)
+  var previous = if @older.size > 0 { @older.last_strain() } else { @strain_at(0) }
+  for index in max(@older.size, 1)..@size {
+    visit(distance(previous, @strain_at(index)))
+    previous = @strain_at(index)
   }
 }

@@ -8,7 +8,8 @@
 //   body                  those r bits, and then the ticks in 4t bits, lowest bit first
 
 import cursor { Cursor }
-import ./rainflow { StrainRange, Time }
+import ./histogram { Histogram }
+import ./rainflow { StrainRange, Time, closed_range, max_range }
 
 // With these, even the last field can be reached by a single 64-bit load.
 const spare_bytes = 8
@@ -38,15 +39,13 @@ pub fn PackedSwings.new(bytes: Size) -> PackedSwings {
 pub fn PackedSwings.count(self) -> Size { @end.swings }
 
 // Returns false, and changes nothing, if the swing doesn't fit.
-pub fn PackedSwings.push(edit self, swing: Swing) -> Bool {
+pub inline fn PackedSwings.push(edit self, swing: Swing) -> Bool {
   header = header_of(swing)
   end = Position { swings: @end.swings + 1, bits: @end.bits + body_bits(header) }
   if end.bits.ceil_div(8) + spare_bytes + end.swings > @memory.size { return false }
 
-  width = range_bits(header)
   @memory[@memory.size - end.swings] = header
-  @write_field(@end.bits, width, swing.range - (1 << width))
-  @write_field(@end.bits + width, tick_bits(header), swing.ticks)
+  @write_body(@end.bits, header, swing)
   @end = end
   true
 }
@@ -60,16 +59,70 @@ pub fn PackedSwings.pop(edit self) -> Swing {
 }
 
 // Returns the swing that starts at a position, and moves the position past it.
-pub fn PackedSwings.read(self, edit at: Position) -> Swing {
+pub inline fn PackedSwings.read(self, edit at: Position) -> Swing {
   header = @memory[@memory.size - 1 - at.swings]
   swing = @read_body(at.bits, header)
   at = Position { swings: at.swings + 1, bits: at.bits + body_bits(header) }
   swing
 }
 
+pub inline fn PackedSwings.each_range(self, visit: fn(StrainRange)) {
+  var bit: Size = 0
+  for header in reverse @memory.last_items(@count()) {
+    visit(@read_range(bit, header))
+    bit += body_bits(header)
+  }
+}
+
+// Moves every closed cycle up to a range of `limit` to `tally`, by running the stack through
+// itself. Returns the range of the smallest closed cycle that's left.
+pub simd fn PackedSwings.remove_cycles(
+  edit self,
+  limit: StrainRange,
+  edit tally: Histogram,
+) -> StrainRange? {
+  claim @count() + 2 * tally.counts.sum() == (old self).count() + 2 * (old tally).counts.sum()
+
+  count = @count()
+  @rewind()
+
+  // These are the ranges of the top two swings. While there aren't two, `under` is less than `top`.
+  var under = -1, top = 0
+  var at = Position {}, smallest = max_range + 1
+  for index in 0..count {
+    invariant @count() + 2 * tally.counts.sum() == index + 2 * (old tally).counts.sum()
+
+    var swing = @read(edit at)
+    while top <= min(min(under, swing.range), limit) {
+      invariant @count() + 2 * tally.counts.sum() == index + 2 * (old tally).counts.sum()
+
+      tally.add(top)
+      ticks = @pop().ticks + @pop().ticks
+      swing = Swing { range: under - top + swing.range, ticks: ticks + swing.ticks }
+      (under, top) = @top_ranges()
+    }
+
+    smallest = min(smallest, closed_range(under, top, swing.range))
+    if not @push(swing) { panic("swings that were packed before no longer fit") }
+    (under, top) = (top, swing.range)
+  }
+
+  StrainRange.of(smallest)
+}
+
 // Empties the stack, but leaves its swings readable until pushes overwrite them. So a caller can
 // rewrite them in place, provided that it never pushes more bits or swings than it has read.
-pub fn PackedSwings.rewind(edit self) { @end = Position {} }
+fn PackedSwings.rewind(edit self) { @end = Position {} }
+
+inline fn PackedSwings.top_ranges(self) -> (Int, Int) {
+  if @count() == 0 { return (-1, 0) }
+  header = @memory[@memory.size - @count()]
+  bit = @end.bits - body_bits(header)
+  top = @read_range(bit, header)
+  if @count() == 1 { return (0, top) }
+  under = @memory[@memory.size - @count() + 1]
+  (@read_range(bit - body_bits(under), under), top)
+}
 
 // Writes the count, the headers and the bodies, without the free space between them.
 pub fn PackedSwings.encode(self, edit output: List<u8>) {
@@ -111,11 +164,29 @@ fn tick_bits(header: u8) -> Int { 4 * (Int(header) / 16) }
 
 fn body_bits(header: u8) -> Int { range_bits(header) + tick_bits(header) }
 
-fn PackedSwings.read_body(self, bit: Size, header: u8) -> Swing {
+inline fn PackedSwings.read_range(self, bit: Size, header: u8) -> StrainRange {
+  (1 << range_bits(header)) + @read_field(bit, range_bits(header))
+}
+
+// A body is one field, unless its swing took more than 2^40 ticks.
+inline fn PackedSwings.read_body(self, bit: Size, header: u8) -> Swing {
   width = range_bits(header)
-  Swing {
-    range: (1 << width) + @read_field(bit, width),
-    ticks: @read_field(bit + width, tick_bits(header)),
+  if body_bits(header) <= max_field_width {
+    body = @read_field(bit, body_bits(header))
+    Swing { range: (1 << width) + (body & Int(ones(width))), ticks: body >> width }
+  } else {
+    Swing { range: @read_range(bit, header), ticks: @read_field(bit + width, tick_bits(header)) }
+  }
+}
+
+inline fn PackedSwings.write_body(edit self, bit: Size, header: u8, swing: Swing) {
+  width = range_bits(header)
+  low_bits = swing.range - (1 << width)
+  if body_bits(header) <= max_field_width {
+    @write_field(bit, body_bits(header), low_bits | (swing.ticks << width))
+  } else {
+    @write_field(bit, width, low_bits)
+    @write_field(bit + width, tick_bits(header), swing.ticks)
   }
 }
 

@@ -40,6 +40,12 @@ pub fn is_closed(a: Strain, b: Strain, c: Strain, d: Strain) -> Bool {
   distance(b, c) <= min(distance(a, b), distance(c, d))
 }
 
+// Returns the middle one of three successive ranges if it's a closed cycle, and otherwise a number
+// above every range. It has no branch, since which of those it is can't be predicted.
+pub inline fn closed_range(before: Int, range: Int, after: Int) -> Int {
+  range | (Int(range > min(before, after)) * (max_range + 1))
+}
+
 // Pairs a history's peaks and valleys. It passes over any point that is neither.
 pub fn count_cycles(history: [Reversal]) -> Cycles {
   var closed = List<Cycle>(), stack = List<Strain>()
