@@ -32,28 +32,32 @@ RestoreError is Shown {
   }
 }
 
-type Saved { now: Time, tally: Histogram, reversals: Archive }
+type Saved { now: Time, tally: Histogram, reversals: Archive, survey: Survey }
 
 pub fn StrainLog.save(self) -> List<u8> {
-  var reversals = Archive.new(packed.room_for(@history.size), @history.tick())
-  for reversal in @replay() {
-    if not reversals.push(reversal) { panic("a swing took more than its largest size") }
-  }
+  var reversals = @history.archived(extra: 1)
+  if @trend is not :no_readings { reversals.push_into_room(@latest) }
 
-  Saved { now: @now, tally: @history.tally, reversals }.encode()
+  var output = copy magic.bytes
+  leb128.put(edit output, u64(@now))
+  @history.tally.encode(edit output)
+  output.reserve(reversals.max_encoded_size() + checksum_size)
+  reversals.encode(edit output)
+  output.put_le32(crc.crc32(0, output))
+  output
 }
 
 // Reads a saved log. To carry on logging, pass the same `bytes` as it was made with. With fewer, it
 // may remove more cycles to fit. With none, it takes about as much room as the saved log needs.
 pub fn StrainLog.restore(input: [u8], bytes: Size? = none) -> StrainLog fails RestoreError {
-  Saved { now, tally, reversals } = Saved.decode(input)
-  var log = StrainLog { history: History.resume(bytes else input.size, reversals.tick, tally) }
-
-  // The reversals are logged again, so no input can put the stack in an impossible state.
+  saved = Saved.decode(input)
   var bookmark = Bookmark.new()
-  for _ in 0..reversals.size {
-    reversal = reversals.read(edit bookmark)
-    if reversal.time >= now { fail :damaged }
+  var log = saved.head_start(bytes else input.size, edit bookmark)
+
+  // The rest is logged again, so no input can put the stack in an impossible state.
+  for _ in bookmark.index..saved.reversals.size {
+    reversal = saved.reversals.read(edit bookmark)
+    if reversal.time >= saved.now { fail :damaged }
     log.now = reversal.time
     log.add(reversal.strain) catch refusal {
       if refusal is :full { fail :no_room }
@@ -61,17 +65,30 @@ pub fn StrainLog.restore(input: [u8], bytes: Size? = none) -> StrainLog fails Re
     }
   }
 
-  log.now = now
+  log.now = saved.now
   log
 }
 
-fn Saved.encode(self) -> List<u8> {
-  var output = copy magic.bytes
-  leb128.put(edit output, u64(@now))
-  @tally.encode(edit output)
-  @reversals.encode(edit output)
-  output.put_le32(crc.crc32(0, output))
-  output
+// Returns a log with all but the last few reversals copied into it, if logging them again would
+// have left them as they are, and otherwise an empty one. It moves `rest` past those that it took.
+fn Saved.head_start(self, bytes: Size, edit rest: Bookmark) -> StrainLog {
+  has_small_cycle = @survey.smallest_closed is some(range) and range <= @tally.largest
+  if @reversals.size > 2 * recent_size and not has_small_cycle and not @survey.is_padded {
+    // The rest fit in the ring, so no thinning can look for a cycle that they have yet to close.
+    var end = @reversals.end()
+    for _ in 1..recent_size { _ = @reversals.read_back(edit end) }
+    after_latest = end
+    latest = @reversals.read_back(edit end)
+    if latest.time < @now and end.bytes_needed() <= bytes {
+      older = @reversals.prefix(end, bytes)
+      trend = if latest.strain > older.last_strain() { Trend.rising } else { :falling }
+      history = History.resume(@tally, older, @survey.smallest_closed)
+      rest = after_latest
+      return StrainLog { trend, latest, history }
+    }
+  }
+
+  StrainLog { history: History.resume(@tally, Archive.new(bytes, @reversals.tick), none) }
 }
 
 fn Saved.decode(input: [u8]) -> Saved fails RestoreError {
@@ -87,9 +104,9 @@ fn Saved.decode_fields(fields: [u8]) -> Saved? {
   var input = cursor.new(fields)
   now = try Time.of(input.varint_size())
   tally = Histogram.decode(edit input)
-  reversals = try Archive.decode(edit input)
+  (reversals, survey) = try Archive.decode(edit input)
 
   // Each cycle took two readings.
   if tally.total() > now / 2 or not input.is_at_end() { return none }
-  Saved { now, tally, reversals }
+  Saved { now, tally, reversals, survey }
 }

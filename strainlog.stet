@@ -9,8 +9,8 @@ import cursor
 import leb128
 import ./core/archive { Archive, Bookmark }
 import ./core/histogram { Histogram }
-import ./core/history { History }
-import ./core/packed
+import ./core/history { History, recent_size }
+import ./core/packed { Survey }
 import ./core/rainflow { max_time }
 import ./core/sieve { Sieve, max_readings }
 import ./core/turns { block_size }

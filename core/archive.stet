@@ -3,7 +3,7 @@
 import cursor { Cursor }
 import leb128
 import ./histogram { Histogram }
-import ./packed { PackedSwings, Position, Swing }
+import ./packed { PackedSwings, Position, Survey, Swing }
 import ./rainflow { Reversal, Strain, StrainRange, max_time }
 
 // The number of sample periods in a tick.
@@ -30,6 +30,9 @@ pub type Bookmark {
 
 pub fn Bookmark.new() -> Bookmark { Bookmark {} }
 
+// Returns the size of the smallest archive that holds the reversals before this bookmark.
+pub fn Bookmark.bytes_needed(self) -> Int { @position.bytes_needed() }
+
 pub fn Archive.new(bytes: Size, tick: Tick) -> Archive {
   Archive { tick, swings: PackedSwings.new(bytes) }
 }
@@ -51,25 +54,56 @@ pub fn Archive.push(edit self, reversal: Reversal) -> Bool {
   true
 }
 
+// Pushes a reversal that the caller has left room for.
+pub fn Archive.push_into_room(edit self, reversal: Reversal) {
+  if not @push(reversal) { panic("a swing took more than its largest size") }
+}
+
 pub fn Archive.pop(edit self) -> Reversal {
   require @size > 0
 
   claim @size == old @size - 1
 
-  popped = @reversal_at(@last)
-  @size -= 1
-  if @size > 0 {
-    swing = @swings.pop()
-    @last.ticks -= swing.ticks
-    @last.strain -= @change(swing, @size)
-  }
-
+  var end = @end()
+  popped = @read_back(edit end)
+  if end.index > 0 { _ = @swings.pop() }
+  (@size, @last) = (end.index, end.previous)
   popped
+}
+
+// Returns a bookmark that's past the last reversal.
+pub fn Archive.end(self) -> Bookmark {
+  Bookmark { index: @size, previous: @last, position: @swings.end }
 }
 
 // Returns the reversal at a bookmark, and moves the bookmark past it.
 pub fn Archive.read(self, edit bookmark: Bookmark) -> Reversal {
   @reversal_at(@read_point(edit bookmark))
+}
+
+// Returns the reversal before a bookmark, and moves the bookmark back to it.
+pub fn Archive.read_back(self, edit bookmark: Bookmark) -> Reversal {
+  reversal = @reversal_at(bookmark.previous)
+  bookmark.index -= 1
+  if bookmark.index > 0 {
+    swing = @swings.read_back(edit bookmark.position)
+    bookmark.previous.ticks -= swing.ticks
+    bookmark.previous.strain -= @change(swing, bookmark.index)
+  }
+
+  reversal
+}
+
+// Copies the reversals before a bookmark to a new archive of this size.
+pub fn Archive.prefix(self, end: Bookmark, bytes: Size) -> Archive {
+  Archive {
+    tick: @tick,
+    size: end.index,
+    first: @first,
+    last: end.previous,
+    starts_rising: @starts_rising and end.index > 1,
+    swings: @swings.prefix(end.position, bytes),
+  }
 }
 
 pub fn Archive.last_strain(self) -> Strain { i16(@last.strain) }
@@ -87,6 +121,9 @@ pub fn Archive.remove_cycles(edit self, limit: StrainRange, edit tally: Histogra
   smallest
 }
 
+// The swings come after three varints and three other bytes.
+pub fn Archive.max_encoded_size(self) -> Int { 3 * 8 + 3 + @end().bytes_needed() }
+
 pub fn Archive.encode(self, edit output: List<u8>) {
   leb128.put(edit output, u64(@tick))
   output.push(if @size == 0 { 0 } else if @starts_rising { 1 } else { 2 })
@@ -98,10 +135,10 @@ pub fn Archive.encode(self, edit output: List<u8>) {
 }
 
 // Returns none if a field is impossible, or the swings lead out of the range of a strain or a time.
-pub fn Archive.decode(edit input: Cursor) -> Archive? {
+pub fn Archive.decode(edit input: Cursor) -> (Archive, Survey)? {
   tick = try Tick.of(input.varint_size())
   starts_rising = match input.u8() {
-    0 => return Archive.new(0, tick)
+    0 => return (Archive.new(0, tick), Survey {})
     1 => true
     2 => false
     else => return none
@@ -109,15 +146,10 @@ pub fn Archive.decode(edit input: Cursor) -> Archive? {
 
   first = Point { ticks: input.varint_size(), strain: i16.wrap(input.le16()) }
   swings = try PackedSwings.decode(edit input)
-  var archive = Archive { tick, size: swings.count() + 1, first, starts_rising, swings }
-  var bookmark = Bookmark.new()
-  for _ in 0..archive.size {
-    point = archive.read_point(edit bookmark)
-    if point.ticks > max_time / tick or i16.of(point.strain) is none { return none }
-  }
-
-  archive.last = bookmark.previous
-  archive
+  survey = try swings.survey(i16(first.strain), starts_rising)
+  last = Point { ticks: first.ticks + survey.ticks, strain: survey.last_strain }
+  if last.ticks > max_time / tick { return none }
+  (Archive { tick, size: swings.count() + 1, first, last, starts_rising, swings }, survey)
 }
 
 fn Archive.read_point(self, edit bookmark: Bookmark) -> Point {

@@ -9,9 +9,10 @@
 
 import ./archive { Archive, Bookmark, Tick }
 import ./histogram { Histogram }
+import ./packed
 import ./rainflow { Reversal, Strain, StrainRange, distance, is_closed }
 
-const recent_size = 32
+pub const recent_size = 32
 
 // Each thinning reaches the smallest eighth of the swings that could go.
 const thinning_divisor = 8
@@ -37,9 +38,23 @@ pub fn History.new(bytes: Size, tick: Tick) -> History {
   History { older: Archive.new(bytes, tick) }
 }
 
-// Starts a history that has already lost the cycles in `tally`.
-pub fn History.resume(bytes: Size, tick: Tick, tally: Histogram) -> History {
-  History { tally, older: Archive.new(bytes, tick) }
+// Starts a history that has already lost the cycles in `tally`, and has the reversals in `older`.
+pub fn History.resume(
+  tally: Histogram,
+  take older: Archive,
+  smallest_closed: StrainRange?,
+) -> History {
+  var history = History { size: older.size, tally, smallest_closed, older }
+  history.unpack_top_three()
+  history
+}
+
+// Packs every reversal into a new archive, which has room for `extra` more.
+pub fn History.archived(self, extra: Size) -> Archive {
+  end = @older.end()
+  var all = @older.prefix(end, end.bytes_needed() + packed.room_for(recent_size + extra))
+  for index in @older.size..@size { all.push_into_room(@recent[index % recent_size]) }
+  all
 }
 
 pub fn History.tick(self) -> Tick { @older.tick }

@@ -7,9 +7,10 @@
 //   header, high 4 bits   t, the number of hex digits in the ticks
 //   body                  those r bits, and then the ticks in 4t bits, lowest bit first
 
+import arrays
 import cursor { Cursor }
 import ./histogram { Histogram }
-import ./rainflow { StrainRange, Time, closed_range, max_range }
+import ./rainflow { Strain, StrainRange, Time, closed_range, distance, max_range, max_time }
 
 // With these, even the last field can be reached by a single 64-bit load.
 const spare_bytes = 8
@@ -23,7 +24,12 @@ pub data Swing { range: StrainRange, ticks: Time } where range > 0
 // A place between two swings, given by what comes before it.
 pub data Position { swings: Size = 0, bits: Size = 0 }
 
-pub type PackedSwings { memory: List<u8>, end: Position = Position {} }
+// Returns the size of the smallest block that holds all that comes before this position.
+pub fn Position.bytes_needed(self) -> Int {
+  if @swings == 0 { 0 } else { @bits.ceil_div(8) + spare_bytes + @swings }
+}
+
+pub type PackedSwings { memory: List<u8>, pub readonly end: Position = Position {} }
 
 const max_field_width = 56
 
@@ -42,7 +48,7 @@ pub fn PackedSwings.count(self) -> Size { @end.swings }
 pub inline fn PackedSwings.push(edit self, swing: Swing) -> Bool {
   header = header_of(swing)
   end = Position { swings: @end.swings + 1, bits: @end.bits + body_bits(header) }
-  if end.bits.ceil_div(8) + spare_bytes + end.swings > @memory.size { return false }
+  if end.bytes_needed() > @memory.size { return false }
 
   @memory[@memory.size - end.swings] = header
   @write_body(@end.bits, header, swing)
@@ -50,12 +56,13 @@ pub inline fn PackedSwings.push(edit self, swing: Swing) -> Bool {
   true
 }
 
-pub fn PackedSwings.pop(edit self) -> Swing {
+pub inline fn PackedSwings.pop(edit self) -> Swing {
   require @count() > 0
 
-  header = @memory[@memory.size - @end.swings]
-  @end = Position { swings: @end.swings - 1, bits: @end.bits - body_bits(header) }
-  @read_body(@end.bits, header)
+  var end = @end
+  swing = @read_back(edit end)
+  @end = end
+  swing
 }
 
 // Returns the swing that starts at a position, and moves the position past it.
@@ -64,6 +71,26 @@ pub inline fn PackedSwings.read(self, edit at: Position) -> Swing {
   swing = @read_body(at.bits, header)
   at = Position { swings: at.swings + 1, bits: at.bits + body_bits(header) }
   swing
+}
+
+// Returns the swing that ends at a position, and moves the position before it.
+pub inline fn PackedSwings.read_back(self, edit at: Position) -> Swing {
+  header = @memory[@memory.size - at.swings]
+  at = Position { swings: at.swings - 1, bits: at.bits - body_bits(header) }
+  @read_body(at.bits, header)
+}
+
+// Copies the swings before `end` to a new block of this size.
+pub fn PackedSwings.prefix(self, end: Position, bytes: Size) -> PackedSwings {
+  require end.bytes_needed() <= bytes
+
+  var memory = List<u8>()
+  memory.reserve(bytes)
+  memory.extend(@memory[..end.bits / 8])
+  if end.bits % 8 != 0 { memory.push(@memory[end.bits / 8] & u8(ones(end.bits % 8))) }
+  memory.grow_to(bytes - end.swings, 0)
+  memory.extend(@memory.last_items(end.swings))
+  PackedSwings { memory, end }
 }
 
 pub inline fn PackedSwings.each_range(self, visit: fn(StrainRange)) {
@@ -131,17 +158,67 @@ pub fn PackedSwings.encode(self, edit output: List<u8>) {
 }
 
 // Returns none if a header is impossible.
-pub fn PackedSwings.decode(edit input: Cursor) -> PackedSwings? {
+pub simd fn PackedSwings.decode(edit input: Cursor) -> PackedSwings? {
   headers = input.length_prefixed()
-  if headers.any(header => tick_bits(header) > max_field_width) { return none }
+  var largest: u8 = 0, bits = 0
+  for header in headers {
+    largest = max(largest, header)
+    bits += header % 16 + 4 * (header / 16)
+  }
 
-  bits = headers.sum(header => body_bits(header))
+  if tick_bits(largest) > max_field_width { return none }
   bodies = input.bytes(bits.ceil_div(8))
   PackedSwings {
     memory: concat([bodies, [0; spare_bytes], headers]),
     end: Position { swings: headers.size, bits },
   }
 }
+
+// What a run of swings adds up to.
+pub data Survey {
+  ticks: Time = 0,
+  last_strain: Strain = 0,
+
+  // The smallest cycle that's closed without the last swing, which ends at the newest reading.
+  smallest_closed: StrainRange? = none,
+
+  // Whether some ticks have a leading zero, which `push` never writes.
+  is_padded: Bool = false,
+}
+
+// Follows the swings from a strain. Returns none if they lead out of the range of a strain or a
+// time.
+pub simd fn PackedSwings.survey(self, first: Strain, starts_rising: Bool) -> Survey? {
+  // This is how far the next swing can go. Measuring it from each end in turn needs no sign.
+  var room = if starts_rising { distance(first, highest) } else { distance(first, lowest) }
+  var bit: Size = 0, ticks: Time = 0, padding = 0
+  var under = -1, top = 0, closed = max_range + 1, smallest = max_range + 1
+  for header in reverse @memory.last_items(@count()) {
+    swing = @read_body(bit, header)
+    if swing.range > room or ticks + swing.ticks > max_time { return none }
+    room = max_range - (room - swing.range)
+    ticks += swing.ticks
+    bit += body_bits(header)
+    padding |= swing.ticks - least_ticks[header / 16]
+    smallest = min(smallest, closed)
+    closed = closed_range(under, top, swing.range)
+    (under, top) = (top, swing.range)
+  }
+
+  rises_next = starts_rising == (@count() % 2 == 0)
+  Survey {
+    ticks,
+    last_strain: i16(if rises_next { highest - room } else { lowest + room }),
+    smallest_closed: StrainRange.of(smallest),
+    is_padded: padding < 0,
+  }
+}
+
+const lowest = i16.min_value()
+const highest = i16.max_value()
+
+// The least number that needs each count of hex digits.
+const least_ticks: [Time; 16] = arrays.filled_by(digits => (1 << (4 * min(digits, 14))) / 16)
 
 // Removing a closed cycle joins three swings into one. That one never takes more bits than the
 // three did, which is why cycles can be removed in place.

@@ -112,3 +112,19 @@ test "a forged log is either refused or usable" (changes: List<(u16, u8)>, more:
     expect_same(StrainLog.restore(log.save()), log)
   }
 }
+
+// A log with 100 swings of 1 and these two fields, which are followed by zeros.
+fn forged(tally: [u8], header: u8, body_bytes: Size) -> List<u8> {
+  swings = concat([[100], List.filled(100, header), List.filled(body_bytes, u8(0))])
+  with_checksum(concat(["SLG1", [120], tally, [1, 1, 0, 0, 0], swings]))
+}
+
+test "ticks with leading zeros are packed again" {
+  log = StrainLog.restore(forged([0, 0], header: 0x10, body_bytes: 50))
+  expect log.save() == forged([0, 0], header: 0, body_bytes: 0)
+}
+
+test "saved cycles that are within the cutoff are tallied" {
+  log = StrainLog.restore(forged([1, 0, 1], header: 0, body_bytes: 0))
+  expect log.tallied_count() == 50 and log.replay().count() == 3
+}
