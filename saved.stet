@@ -35,12 +35,12 @@ RestoreError is Shown {
 type Saved { now: Time, tally: Histogram, reversals: Archive, survey: Survey }
 
 pub fn StrainLog.save(self) -> List<u8> {
-  var reversals = @history.archived(extra: 1)
-  if @trend is not :no_readings { reversals.push_into_room(@latest) }
+  var reversals = @recorder.history.archived(extra: 1)
+  if @recorder.trend is not :no_readings { reversals.push_into_room(@recorder.latest) }
 
   var output = copy magic.bytes
   leb128.put(edit output, u64(@now))
-  @history.tally.encode(edit output)
+  @recorder.history.tally.encode(edit output)
   output.reserve(reversals.max_encoded_size() + checksum_size)
   reversals.encode(edit output)
   output.put_le32(crc.crc32(0, output))
@@ -52,26 +52,22 @@ pub fn StrainLog.save(self) -> List<u8> {
 pub fn StrainLog.restore(input: [u8], bytes: Size? = none) -> StrainLog fails RestoreError {
   saved = Saved.decode(input)
   var bookmark = Bookmark.new()
-  var log = saved.head_start(bytes else input.size, edit bookmark)
+  var resumed = saved.head_start(bytes else input.size, edit bookmark)
 
   // The rest is logged again, so no input can put the stack in an impossible state.
   for _ in bookmark.index..saved.reversals.size {
     reversal = saved.reversals.read(edit bookmark)
     if reversal.time >= saved.now { fail :damaged }
-    log.now = reversal.time
-    log.add(reversal.strain) catch refusal {
-      if refusal is :full { fail :no_room }
-      panic("a time before the saved clock was refused")
-    }
+    if not resumed.add(reversal) { fail :no_room }
   }
 
-  log.now = saved.now
-  log
+  StrainLog { now: saved.now, recorder: resumed }
 }
 
-// Returns a log with all but the last few reversals copied into it, if logging them again would
-// have left them as they are, and otherwise an empty one. It moves `rest` past those that it took.
-fn Saved.head_start(self, bytes: Size, edit rest: Bookmark) -> StrainLog {
+// Returns a recorder with all but the last few reversals copied into it, if logging them again
+// would have left them as they are, and otherwise an empty one. It moves `rest` past those that it
+// took.
+fn Saved.head_start(self, bytes: Size, edit rest: Bookmark) -> Recorder {
   has_small_cycle = @survey.smallest_closed is some(range) and range <= @tally.largest
   if @reversals.size > 2 * recent_size and not has_small_cycle and not @survey.is_padded {
     // The rest fit in the ring, so no thinning can look for a cycle that they have yet to close.
@@ -84,11 +80,11 @@ fn Saved.head_start(self, bytes: Size, edit rest: Bookmark) -> StrainLog {
       trend = if latest.strain > older.last_strain() { Trend.rising } else { :falling }
       history = History.resume(@tally, older, @survey.smallest_closed)
       rest = after_latest
-      return StrainLog { trend, latest, history }
+      return Recorder { trend, latest, history }
     }
   }
 
-  StrainLog { history: History.resume(@tally, Archive.new(bytes, @reversals.tick), none) }
+  Recorder { history: History.resume(@tally, Archive.new(bytes, @reversals.tick), none) }
 }
 
 fn Saved.decode(input: [u8]) -> Saved fails RestoreError {
