@@ -111,6 +111,38 @@ pub fn Archive.last_strain(self) -> Strain { i16(@last.strain) }
 // Visits the range of each swing, oldest first. That's quicker than reading the reversals.
 pub inline fn Archive.each_range(self, visit: fn(StrainRange)) { @swings.each_range(visit) }
 
+pub fn Archive.capacity(self) -> Size { @swings.capacity() }
+
+// Returns a number of reversals that surely belong to closed cycles, and is at most two too low.
+//
+// The others are the ends, and the new extremes that lead up from each end to the largest swing.
+pub simd fn Archive.count_closed(self) -> Size {
+  var forward = Extremes {}, backward = Extremes {}
+  @swings.each_range(range => forward.follow(range))
+  @swings.each_range_back(range => backward.follow(range))
+  max(@size - 2 - forward.count - backward.count, 0)
+}
+
+// Counts the times that a new high follows a new low, or a new low follows a new high.
+type Extremes {
+  count: Size = 0,
+
+  // The distances to the extreme that the next swing heads for, and to the other.
+  ahead: Int = 0,
+  behind: Int = 0,
+
+  is_newest_ahead: Bool = false,
+}
+
+inline fn Extremes.follow(edit self, range: StrainRange) {
+  if range > @ahead {
+    @count += Int(not @is_newest_ahead)
+    (@ahead, @is_newest_ahead) = (range, true)
+  }
+
+  (@ahead, @behind, @is_newest_ahead) = (@behind + range, @ahead - range, not @is_newest_ahead)
+}
+
 // Moves every closed cycle up to a range of `limit` to `tally`. Returns the smallest that's left.
 pub fn Archive.remove_cycles(edit self, limit: StrainRange, edit tally: Histogram) -> StrainRange? {
   claim @size + 2 * tally.counts.sum() == old @size + 2 * (old tally).counts.sum()

@@ -19,3 +19,13 @@ test "a reversal that doesn't fit changes nothing" {
   expect not archive.push(Reversal { time: 1, strain: 1000 })
   expect archive == before
 }
+
+test "the count of closed reversals is never too high" (numbers: List<i16>) {
+  levels = each(i16(3), 30_000)  // Few levels make many ties.
+  reversals = model.reversals(numbers.map(number => number % levels))
+  var archive = Archive.new(8 + 5 * reversals.size, 1)
+  for reversal in reversals { expect archive.push(reversal) }
+
+  closed = reversals.size - model.without_cycles(reversals, 65_535).size
+  expect closed - 2 <= archive.count_closed() <= closed
+}

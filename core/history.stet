@@ -28,6 +28,11 @@ pub type History {
   // The range of the smallest closed cycle that's still here.
   smallest_closed: StrainRange? = none,
 
+  // How many reversals were in closed cycles when they were last counted, and the size at the time.
+  // Those cycles stay until the next thinning.
+  known_closed: Size = 0,
+  size_when_counted: Size = 0,
+
   older: Archive,
 
   // A ring of the reversals from `older.size` on. One slot is free unless the history is full.
@@ -87,6 +92,22 @@ pub fn History.read(self, index: Size, edit bookmark: Bookmark) -> Reversal {
   if index < @older.size { @older.read(edit bookmark) } else { @recent[index % recent_size] }
 }
 
+// Returns how many more readings in a row are sure to be accepted, up to `wanted`.
+pub fn History.promise(edit self, wanted: Size) -> Size {
+  // A count reads the whole archive, so it waits for the history to grow by a share of its size.
+  if @sure_readings() < wanted and @size > @size_when_counted + @size / 64 + recent_size {
+    (@known_closed, @size_when_counted) = (@older.count_closed(), @size)
+  }
+
+  @sure_readings().clamp(0, wanted)
+}
+
+// A reading is only refused once open swings fill the archive. This supposes that each is as large
+// as can be, and that every new reading adds one.
+fn History.sure_readings(self) -> Int {
+  8 * (@older.capacity() - packed.room_for(@size - @known_closed)) / packed.max_bits_per_reading
+}
+
 // A full history has no closed cycles, so the only way in is to close one.
 fn History.push_when_full(edit self, reversal: Reversal, next: Strain) -> Bool {
   if @range_closed_by(reversal.strain) is some(range) {
@@ -135,11 +156,13 @@ fn History.strain_at(self, index: Size) -> Strain { @recent[index % recent_size]
 
 fn History.is_ring_full(self) -> Bool { @size - @older.size == recent_size }
 
-fn History.unpack_top_three(edit self) {
-  while @size - @older.size < 3 and @older.size > 0 {
-    reversal = @older.pop()
-    @recent[@older.size % recent_size] = reversal
-  }
+inline fn History.unpack_top_three(edit self) {
+  while @size - @older.size < 3 and @older.size > 0 { @unpack_one() }
+}
+
+fn History.unpack_one(edit self) {
+  reversal = @older.pop()
+  @recent[@older.size % recent_size] = reversal
 }
 
 // Packs the ring's oldest reversal if its slot is needed. Returns whether a slot is now free.
@@ -162,7 +185,7 @@ fn History.thin(edit self, limit: StrainRange) {
 
   (size, older_size, recent) = (@size, @older.size, @recent)
   @smallest_closed = @older.remove_cycles(limit, edit @tally)
-  @size = @older.size
+  (@size, @known_closed, @size_when_counted) = (@older.size, 0, 0)
   @unpack_top_three()
 
   for index in older_size..size {

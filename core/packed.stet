@@ -18,6 +18,10 @@ const spare_bytes = 8
 // A header, 15 bits of range and 56 of ticks.
 const max_swing_bytes = 10
 
+// A swing over n readings in a row has a header, 15 bits of range and at most n hex digits of
+// ticks.
+pub const max_bits_per_reading = 27
+
 // The move from one reversal to the next. Swings rise and fall in turn, so no sign is stored.
 pub data Swing { range: StrainRange, ticks: Time } where range > 0
 
@@ -41,6 +45,8 @@ pub fn room_for(swings: Size) -> Size { spare_bytes + swings * max_swing_bytes }
 pub fn PackedSwings.new(bytes: Size) -> PackedSwings {
   PackedSwings { memory: List.filled(bytes, u8(0)) }
 }
+
+pub fn PackedSwings.capacity(self) -> Size { @memory.size }
 
 pub fn PackedSwings.count(self) -> Size { @end.swings }
 
@@ -98,6 +104,14 @@ pub inline fn PackedSwings.each_range(self, visit: fn(StrainRange)) {
   for header in reverse @memory.last_items(@count()) {
     visit(@read_range(bit, header))
     bit += body_bits(header)
+  }
+}
+
+pub inline fn PackedSwings.each_range_back(self, visit: fn(StrainRange)) {
+  var bit: Size = @end.bits
+  for header in @memory.last_items(@count()) {
+    bit -= body_bits(header)
+    visit(@read_range(bit, header))
   }
 }
 
