@@ -35,12 +35,12 @@ RestoreError is Shown {
 type Saved { now: Time, tally: Histogram, reversals: Archive, survey: Survey }
 
 pub fn StrainLog.save(self) -> List<u8> {
-  var reversals = @recorder.history.archived(extra: 1)
-  if @recorder.trend is not :no_readings { reversals.push_into_room(@recorder.latest) }
+  settled = @settled()
+  reversals = settled.archived()
 
   var output = copy magic.bytes
   leb128.put(edit output, u64(@now))
-  @recorder.history.tally.encode(edit output)
+  settled.history.tally.encode(edit output)
   output.reserve(reversals.max_encoded_size() + checksum_size)
   reversals.encode(edit output)
   output.put_le32(crc.crc32(0, output))
@@ -51,8 +51,9 @@ pub fn StrainLog.save(self) -> List<u8> {
 // may remove more cycles to fit. With none, it takes about as much room as the saved log needs.
 pub fn StrainLog.restore(input: [u8], bytes: Size? = none) -> StrainLog fails RestoreError {
   saved = Saved.decode(input)
+  size = bytes else input.size
   var bookmark = Bookmark.new()
-  var resumed = saved.head_start(bytes else input.size, edit bookmark)
+  var resumed = saved.head_start(size, edit bookmark)
 
   // The rest is logged again, so no input can put the stack in an impossible state.
   for _ in bookmark.index..saved.reversals.size {
@@ -61,7 +62,7 @@ pub fn StrainLog.restore(input: [u8], bytes: Size? = none) -> StrainLog fails Re
     if not resumed.add(reversal) { fail :no_room }
   }
 
-  StrainLog { now: saved.now, recorder: resumed }
+  StrainLog { now: saved.now, backlog: Backlog.new(size, start: saved.now), recorder: resumed }
 }
 
 // Returns a recorder with all but the last few reversals copied into it, if logging them again

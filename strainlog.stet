@@ -8,6 +8,7 @@ import crc
 import cursor
 import leb128
 import ./core/archive { Archive, Bookmark }
+import ./core/backlog { Backlog }
 import ./core/histogram { Histogram }
 import ./core/history { History, recent_size }
 import ./core/packed { Survey }
@@ -40,23 +41,47 @@ pub type StrainLog {
   // The time that the next reading will have.
   pub readonly now: Time = 0,
 
+  backlog: Backlog,
   recorder: Recorder,
 }
 
 // Makes an empty log with `bytes` of room for packed reversals. Times are rounded down to a
 // multiple of `tick` sample periods, and a longer tick leaves room for more reversals.
 pub fn StrainLog.new(bytes: Size, tick: Tick = 1) -> StrainLog {
-  StrainLog { recorder: Recorder { history: History.new(bytes, tick) } }
+  StrainLog {
+    backlog: Backlog.new(bytes, start: 0),
+    recorder: Recorder { history: History.new(bytes, tick) },
+  }
 }
 
 // Records the next reading. A refusal changes nothing.
-pub fn StrainLog.add(edit self, strain: Strain) fails Refusal {
+pub inline fn StrainLog.add(edit self, strain: Strain) fails Refusal {
   claim never allocates
   claim if fails { identical(self, old self) }
 
-  if @now == max_time { fail :out_of_time }
-  if not @recorder.add(Reversal { time: @now, strain }) { fail :full }
+  waiting = @waiting()
+  if not (0 <= waiting < @backlog.limit) {
+    @add_now(strain)
+    return
+  }
+
+  @backlog.put(waiting, strain)
   @now += 1
+}
+
+fn StrainLog.add_now(edit self, strain: Strain) fails Refusal {
+  claim if fails { identical(self, old self) }
+
+  if @backlog.limit > 0 {
+    @backlog.put(@waiting(), strain)
+    @backlog.settle(@waiting() + 1, edit @recorder)
+  } else {
+    if @now == max_time { fail :out_of_time }
+    if not @recorder.add(Reversal { time: @now, strain }) { fail :full }
+  }
+
+  @now += 1
+  @backlog.reopen(@now, edit @recorder)
 }
 
 // Records many readings, faster than `add` would. It stops at one that's refused, and keeps those
@@ -64,10 +89,24 @@ pub fn StrainLog.add(edit self, strain: Strain) fails Refusal {
 pub fn StrainLog.add_all(edit self, readings: [Strain]) fails Refusal {
   claim never allocates
 
+  waiting = @waiting()
+  if readings.size > min(@backlog.limit - waiting, max_readings) {
+    @add_in_runs(readings)
+    return
+  }
+
+  @backlog.put_all(waiting, readings)
+  if readings.size > block_size {
+    @backlog.mark_run(waiting + 1, whole_blocks(readings.size - 1))
+  }
+
+  @now += readings.size
+}
+
+fn StrainLog.add_in_runs(edit self, readings: [Strain]) fails Refusal {
   var at = 0
   while at < readings.size {
-    available = min(min(readings.size - at, max_time - @now), max_readings)
-    run_size = available - available % block_size
+    run_size = whole_blocks(min(min(readings.size - at, max_time - @now), max_readings))
     if at > 0 and run_size > 0 and @recorder.has_moved() {
       @add_run(readings[at - 1..at + run_size])
       at += run_size
@@ -78,40 +117,59 @@ pub fn StrainLog.add_all(edit self, readings: [Strain]) fails Refusal {
   }
 }
 
+fn whole_blocks(size: Size) -> Size { size - size % block_size }
+
 // `window` is the latest reading, followed by some whole blocks of new ones.
-fn StrainLog.add_run(edit self, window: [Strain]) {
-  taken = @recorder.add_run(window)
-  @now += taken
-  if taken < window.size - 1 { fail Refusal.full }
+fn StrainLog.add_run(edit self, window: [Strain]) fails Refusal {
+  size = window.size - 1
+  if @waiting() + size > @backlog.limit { @settle() }
+  if size <= @backlog.limit {
+    @backlog.put_all(@waiting(), window[1..])
+    @backlog.mark_run(@waiting(), size)
+    @now += size
+  } else {
+    taken = @recorder.add_run(window)
+    @now += taken
+    @backlog.reopen(@now, edit @recorder)
+    if taken < size { fail :full }
+  }
+}
+
+// Returns how many readings are in the backlog.
+fn StrainLog.waiting(self) -> Int { @now - @backlog.start }
+
+fn StrainLog.settle(edit self, then_skip: Size = 0) {
+  if @waiting() > 0 { @backlog.settle(@waiting(), edit @recorder) }
+  @now += then_skip
+  @backlog.reopen(@now, edit @recorder)
+}
+
+// Returns a copy of the recorder that has been given the backlog.
+fn StrainLog.settled(self) -> Recorder {
+  var settled = copy @recorder
+  if @waiting() > 0 { @backlog.settle(@waiting(), edit settled) }
+  settled
 }
 
 // Lets sample periods pass with no readings, as when the logger sleeps in a siding.
 pub fn StrainLog.skip(edit self, periods: Size) fails Refusal {
   claim never allocates
 
-  @now = Time.of(@now + periods) else fail :out_of_time
+  if periods > max_time - @now { fail :out_of_time }
+  @settle(then_skip: periods)
 }
 
 // Iterates over the surviving reversals, oldest first, and ends with the newest reading.
-pub fn StrainLog.replay(self) -> Replay { Replay { log: self } }
+pub fn StrainLog.replay(self) -> Replay { Replay { reversals: @settled().archived() } }
 
-pub type Replay { log: read StrainLog, index: Size = 0, bookmark: Bookmark = Bookmark.new() }
+pub type Replay { reversals: Archive, bookmark: Bookmark = Bookmark.new() }
 
 pub Replay is Iterator {
   fn next(edit self) -> Reversal? {
     claim never allocates
-    claim result is none or old @index < @index <= @log.recorder.history.size + 1
+    claim result is none or old @bookmark.index < @bookmark.index <= @reversals.size
 
-    history = @log.recorder.history
-    if @index > history.size or @log.recorder.trend is :no_readings { return none }
-    reversal = if @index < history.size {
-      history.read(@index, edit @bookmark)
-    } else {
-      @log.recorder.latest
-    }
-
-    @index += 1
-    Reversal { ..reversal, time: reversal.time - reversal.time % history.tick() }
+    if @bookmark.index < @reversals.size { @reversals.read(edit @bookmark) } else { none }
   }
 }
 
@@ -120,10 +178,10 @@ pub fn StrainLog.kept_cycles(self) -> Cycles { rainflow.count_cycles(@replay().l
 
 // Returns the range of the largest cycle that has been removed, or 0 if none has. Every larger
 // cycle is in the replay.
-pub fn StrainLog.cutoff(self) -> StrainRange { @recorder.history.cutoff() }
+pub fn StrainLog.cutoff(self) -> StrainRange { @settled().history.cutoff() }
 
 // Returns how many cycles have been removed.
-pub fn StrainLog.tallied_count(self) -> Int { @recorder.history.tally.total() }
+pub fn StrainLog.tallied_count(self) -> Int { @settled().history.tally.total() }
 
 // Returns the removed cycles by range, smallest first, without the empty bins.
-pub fn StrainLog.histogram(self) -> List<Bin> { @recorder.history.tally.bins() }
+pub fn StrainLog.histogram(self) -> List<Bin> { @settled().history.tally.bins() }

@@ -105,7 +105,7 @@ test "add_all does just what add does, until space runs low" (shape: Shape, seed
   for batch in signals.readings(shape, seed, 2000).chunks(1 + Int(size)) {
     for strain in batch { single.add(strain) }
     batched.add_all(batch)
-    expect batched == single
+    expect batched.save() == single.save()
     batched.skip(seed % 3)
     single.skip(seed % 3)
   }
@@ -131,4 +131,21 @@ test "add_all stops where the clock does" {
   log.skip(max_time - each(30..70))
   expect log.add_all(swinging(100, _ => 5)) fails :out_of_time
   expect log.now == max_time
+}
+
+test "readings that are held back stop where the clock does" {
+  left = each(60..70)
+  var log = StrainLog.new(1000)
+  log.skip(max_time - left)
+  for strain in swinging(left, _ => 5) { log.add(strain) }
+  expect log.add(0) fails :out_of_time
+  expect log.now == max_time and log.replay().count() == left
+}
+
+test "a log that holds readings back still refuses the first that doesn't fit" {
+  // Each swing takes 27 bits, so 590 fit, after the first reversal and before 32 more and the
+  // newest reading.
+  ring_down = swinging(700, i => 32_767 - i)
+  var log = logged(ring_down[..624], 2000)
+  expect log.add(ring_down[624]) fails :full
 }

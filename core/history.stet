@@ -7,7 +7,7 @@
 //
 // Most cycles close within a few reversals, so the top of the stack is kept unpacked.
 
-import ./archive { Archive, Bookmark, Tick }
+import ./archive { Archive, Tick }
 import ./histogram { Histogram }
 import ./packed
 import ./rainflow { Reversal, Strain, StrainRange, distance, is_closed }
@@ -86,11 +86,6 @@ pub fn History.push(edit self, reversal: Reversal, next: Strain) -> Bool {
 }
 
 pub fn History.count_removed(edit self, range: StrainRange) { @tally.add(range) }
-
-// Returns the reversal with this index. A pass starts at 0 with a new bookmark, and goes in order.
-pub fn History.read(self, index: Size, edit bookmark: Bookmark) -> Reversal {
-  if index < @older.size { @older.read(edit bookmark) } else { @recent[index % recent_size] }
-}
 
 // Returns how many more readings in a row are sure to be accepted, up to `wanted`.
 pub fn History.promise(edit self, wanted: Size) -> Size {

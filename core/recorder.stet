@@ -1,5 +1,6 @@
 // Finds the reversals in a run of readings, and puts them in the history.
 
+import ./archive { Archive }
 import ./history { History }
 import ./rainflow { Reversal, Strain }
 import ./sieve { Sieve }
@@ -55,7 +56,19 @@ pub fn Recorder.add_run(edit self, window: [Strain]) -> Size {
     if scratch.cycle_offsets[i] < taken { @history.count_removed(scratch.cycle_ranges[i]) }
   }
 
-  @latest = Reversal { time: start + taken, strain: window[taken] }
-  @trend = if is_rising { :rising } else { :falling }
+  @move_to(Reversal { time: start + taken, strain: window[taken] }, is_rising)
   taken
+}
+
+// Makes a reading the latest, once the history has every reversal before it.
+pub fn Recorder.move_to(edit self, latest: Reversal, is_rising: Bool) {
+  @latest = latest
+  @trend = if is_rising { :rising } else { :falling }
+}
+
+// Packs the history and the latest reading into a new archive.
+pub fn Recorder.archived(self) -> Archive {
+  var reversals = @history.archived(extra: 1)
+  if @trend is not :no_readings { reversals.push_into_room(@latest) }
+  reversals
 }

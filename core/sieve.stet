@@ -6,7 +6,7 @@
 
 import masks
 import ./rainflow { Strain, StrainRange, distance, is_closed }
-import ./turns { block_size }
+import ./turns { block_size, each_set_bit }
 
 pub const max_readings = 512
 
@@ -115,11 +115,3 @@ inline fn narrow_distance(a: Strain, b: Strain) -> u16 {
 
 // Returns a mask of the lanes whose index is below `count`.
 fn first_lanes(count: Int) -> u32 { u32((1 << count.clamp(0, block_size)) - 1) }
-
-inline fn each_set_bit(mask: u32, visit: fn(masks.Lane32)) {
-  var remaining = u64(mask)
-  while remaining != 0 {
-    visit(masks.first_set_bit(remaining))
-    remaining = masks.clear_first_set_bit(remaining)
-  }
-}

@@ -33,3 +33,11 @@ inline fn rising_before(rises: u32, falls: u32, was_rising: Bool) -> u32 {
 }
 
 spec fn has_bit(mask: u32, k: masks.Lane32) -> Bool { (mask >> k) & 1 == 1 }
+
+pub inline fn each_set_bit(mask: u32, visit: fn(masks.Lane32)) {
+  var remaining = u64(mask)
+  while remaining != 0 {
+    visit(masks.first_set_bit(remaining))
+    remaining = masks.clear_first_set_bit(remaining)
+  }
+}
