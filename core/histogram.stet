@@ -27,6 +27,11 @@ pub fn Histogram.add(edit self, range: StrainRange) {
   @largest = max(@largest, range)
 }
 
+// Adds cycles whose range is known to be no more than `largest`.
+pub inline fn Histogram.add_within(edit self, range: StrainRange, count: Size) {
+  @counts[bin_of(range)] += count
+}
+
 pub fn Histogram.total(self) -> Int { @counts.sum() }
 
 // Returns the bins that aren't empty, smallest first.

@@ -81,7 +81,7 @@ inline fn Sieve.remove_innermost_cycles(edit self, cutoff: u16) {
 }
 
 // Bit k of the result is set if strains k + 1 and k + 2 can be taken out.
-inline fn find_cycles(strains: [Strain], cutoff: u16) -> u32 {
+pub inline fn find_cycles(strains: [Strain], cutoff: u16) -> u32 {
   require strains.size == block_size + 3
 
   masks.bitmask_x32(
@@ -91,7 +91,7 @@ inline fn find_cycles(strains: [Strain], cutoff: u16) -> u32 {
 
 // Equal swings in a row are all closed, but neighbors share a reversal, so only one of each two can
 // go. The previous block's choice comes first, and then the even lanes.
-inline fn without_overlaps(closed: u32, previous: u32) -> u32 {
+pub inline fn without_overlaps(closed: u32, previous: u32) -> u32 {
   claim result & ~closed == 0 by bits
   claim result & ((result <<% 1) | (previous >> 31)) == 0 by bits
 
@@ -107,11 +107,11 @@ inline fn can_remove(a: Strain, b: Strain, c: Strain, d: Strain, cutoff: u16) ->
 }
 
 // This stays in 16 bits, so that a vector holds as many as possible.
-inline fn narrow_distance(a: Strain, b: Strain) -> u16 {
+pub inline fn narrow_distance(a: Strain, b: Strain) -> u16 {
   claim result == distance(a, b)
 
   u16.wrap(max(a, b) -% min(a, b))
 }
 
 // Returns a mask of the lanes whose index is below `count`.
-fn first_lanes(count: Int) -> u32 { u32((1 << count.clamp(0, block_size)) - 1) }
+pub fn first_lanes(count: Int) -> u32 { u32((1 << count.clamp(0, block_size)) - 1) }

@@ -4,6 +4,7 @@ import masks
 import ./rainflow { Strain }
 
 pub const block_size = 32
+pub const row_size = 64
 
 // `window` is a block, with the reading before it in front. Bit k of the result is set if window[k]
 // is a peak or a valley.
@@ -14,6 +15,18 @@ pub inline fn find(window: [Strain], was_rising: Bool) -> u32 {
   falls = masks.bitmask_x32(k => window[k + 1] < window[k])
   rising = rising_before(rises, falls, was_rising)
   (rising & falls) | (~rising & rises)
+}
+
+// Does the same for a row, and leaves the trend at its end in `is_rising`.
+pub inline fn find_in_row(window: [Strain], edit is_rising: Bool) -> u64 {
+  require window.size == row_size + 1
+
+  rises = masks.bitmask_x64(k => window[k + 1] > window[k])
+  holds = masks.bitmask_x64(k => window[k + 1] >= window[k])
+  before = (rises +% holds +% u64(Int(is_rising))) ^ rises ^ holds
+  after = rises | (holds & before)
+  is_rising = after >> 63 == 1
+  before ^ after
 }
 
 // Bit k of the result says whether the last move before step k was a rise.
@@ -34,8 +47,8 @@ inline fn rising_before(rises: u32, falls: u32, was_rising: Bool) -> u32 {
 
 spec fn has_bit(mask: u32, k: masks.Lane32) -> Bool { (mask >> k) & 1 == 1 }
 
-pub inline fn each_set_bit(mask: u32, visit: fn(masks.Lane32)) {
-  var remaining = u64(mask)
+pub inline fn each_set_bit(mask: u64, visit: fn(masks.Lane64)) {
+  var remaining = mask
   while remaining != 0 {
     visit(masks.first_set_bit(remaining))
     remaining = masks.clear_first_set_bit(remaining)

@@ -1,0 +1,36 @@
+// Packs chosen strains together, by one shuffle for each eight.
+
+import arrays
+import ./rainflow { Strain }
+
+pub const group_size = 8
+
+// For each mask, the positions of its set bits.
+const set_bits: [[u16; group_size]; 256] = arrays.filled_by(mask => positions_in(mask))
+
+fn positions_in(mask: Int) -> [u16; group_size] {
+  var positions = [u16(0); group_size], count = 0
+  for k in 0..group_size {
+    if (mask >> k) % 2 == 0 { continue }
+    positions[count] = u16(k)
+    count += 1
+  }
+
+  positions
+}
+
+// Returns the strains from `at` on whose bits are set in `mask`, followed by filler.
+pub inline fn chosen(strains: [Strain], at: Size, mask: u8) -> [Strain; group_size] {
+  require at + group_size <= strains.size
+
+  var group = [i16(0); group_size], packed = [i16(0); group_size]
+  for k in 0..group_size { group[k] = strains[at + k] }
+  for k in 0..group_size { packed[k] = group[set_bits[mask][k] % group_size] }
+  packed
+}
+
+pub inline fn store(edit strains: [Strain], at: Size, group: [Strain; group_size]) {
+  require at + group_size <= strains.size
+
+  for k in 0..group_size { strains[at + k] = group[k] }
+}
