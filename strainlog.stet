@@ -14,6 +14,7 @@ import ./core/history { History, recent_size }
 import ./core/packed { Survey }
 import ./core/rainflow { max_time }
 import ./core/recorder { Recorder, Trend }
+import ./core/shortcut { Outcome }
 import ./core/sieve { max_readings }
 import ./core/turns { block_size }
 
@@ -36,6 +37,9 @@ Refusal is Shown {
     }
   }
 }
+
+// For fewer readings than this, setting up the shortcut takes longer than it saves.
+const min_shortcut = 32
 
 pub type StrainLog {
   // The time that the next reading will have.
@@ -74,7 +78,7 @@ fn StrainLog.add_now(edit self, strain: Strain) fails Refusal {
 
   if @backlog.limit > 0 {
     @backlog.put(@waiting(), strain)
-    @backlog.settle(@waiting() + 1, edit @recorder)
+    @record_backlog(@waiting() + 1)
   } else {
     if @now == max_time { fail :out_of_time }
     if not @recorder.add(Reversal { time: @now, strain }) { fail :full }
@@ -139,9 +143,21 @@ fn StrainLog.add_run(edit self, window: [Strain]) fails Refusal {
 fn StrainLog.waiting(self) -> Int { @now - @backlog.start }
 
 fn StrainLog.settle(edit self, then_skip: Size = 0) {
-  if @waiting() > 0 { @backlog.settle(@waiting(), edit @recorder) }
+  if @waiting() > 0 { @record_backlog(@waiting()) }
   @now += then_skip
   @backlog.reopen(@now, edit @recorder)
+}
+
+fn StrainLog.record_backlog(edit self, count: Size) {
+  if count >= min_shortcut {
+    var outcome = Outcome.new(@recorder)
+    if outcome.follow(@backlog, count, @recorder) {
+      outcome.apply(@backlog, count, edit @recorder)
+      return
+    }
+  }
+
+  @backlog.settle(count, edit @recorder)
 }
 
 // Returns a copy of the recorder that has been given the backlog.

@@ -40,18 +40,29 @@ pub fn Archive.new(bytes: Size, tick: Tick) -> Archive {
 // Returns false, and changes nothing, if the reversal doesn't fit. Peaks and valleys have to come
 // in turn, and in order of time.
 pub fn Archive.push(edit self, reversal: Reversal) -> Bool {
-  point = Point { ticks: reversal.time / @tick, strain: reversal.strain }
+  point = @point_of(reversal)
   if @size == 0 {
     @first = point
   } else {
-    range = (point.strain - @last.strain).abs()
-    if not @swings.push(Swing { range, ticks: point.ticks - @last.ticks }) { return false }
+    if not @swings.push(swing_between(@last, point)) { return false }
     if @size == 1 { @starts_rising = point.strain > @first.strain }
   }
 
   @last = point
   @size += 1
   true
+}
+
+// Whether this many more reversals could be pushed.
+pub fn Archive.would_fit(self, count: Size, reversal_at: fn(Size) -> Reversal) -> Bool {
+  var end = @swings.end, last = @last
+  for index in 0..count {
+    point = @point_of(reversal_at(index))
+    if @size + index > 0 { end = end.after(swing_between(last, point)) }
+    last = point
+  }
+
+  end.bytes_needed() <= @capacity()
 }
 
 // Pushes a reversal that the caller has left room for.
@@ -204,4 +215,12 @@ fn Archive.change(self, swing: Swing, index: Size) -> Int {
 
 fn Archive.reversal_at(self, point: Point) -> Reversal {
   Reversal { time: point.ticks * @tick, strain: i16(point.strain) }
+}
+
+fn Archive.point_of(self, reversal: Reversal) -> Point {
+  Point { ticks: reversal.time / @tick, strain: reversal.strain }
+}
+
+fn swing_between(a: Point, b: Point) -> Swing {
+  Swing { range: (b.strain - a.strain).abs(), ticks: b.ticks - a.ticks }
 }

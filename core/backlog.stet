@@ -3,19 +3,19 @@
 // Whether a noisy reading is a reversal can't be predicted, so it's far quicker to handle thousands
 // together. They only wait here if the history has promised to accept them all.
 
+import ./archive { Tick }
+import ./funnel { Count }
 import ./rainflow { Reversal, Strain, Time, max_time }
 import ./recorder { Recorder }
-import ./turns { block_size }
+import ./turns { block_size, row_size }
 
-pub const max_size = 4096
+const max_size = funnel.max_readings
 
 // A small log could never promise many readings, so its backlog is smaller too.
 const log_bytes_per_reading = 4
 
 // It isn't worth holding back fewer than this, and the window grows in these steps.
-pub const min_size = 2 * block_size
-
-pub type Count = Int where 0 <= it <= max_size
+const min_size = row_size
 
 // A part of the window that came from `add_all`, and has to be sieved as one. It has the readings
 // after `start`, up to and including `end`.
@@ -62,6 +62,22 @@ pub inline fn Backlog.put_all(edit self, size: Count, readings: [Strain]) {
 pub inline fn Backlog.mark_run(edit self, start: Count, size: Count) {
   @runs[@run_count] = Run { start: u16(start), end: u16(start + size) }
   @run_count += 1
+}
+
+pub fn Backlog.reading(self, offset: Size) -> Reversal {
+  Reversal { time: @start - 1 + offset, strain: @window[offset] }
+}
+
+// Returns whether the strain last rose or fell up to an offset, or none if it has been level.
+pub fn Backlog.is_rising_at(self, offset: Size) -> Bool? {
+  earlier = try @window[..offset].last_where(strain => strain != @window[offset])
+  earlier < @window[offset]
+}
+
+// Returns the run that would find a reversal at this offset, if it began in an earlier tick.
+pub inline fn Backlog.run_with_earlier_tick(self, offset: Size, tick: Tick) -> Run? {
+  run = try @runs[..@run_count].last_where(each => each.start <= offset)
+  if offset < run.end and offset - run.start > @reading(offset).time % tick { run } else { none }
 }
 
 // Gives the first `size` readings to the recorder, just as they were given to the log.

@@ -87,6 +87,28 @@ pub fn History.push(edit self, reversal: Reversal, next: Strain) -> Bool {
 
 pub fn History.count_removed(edit self, range: StrainRange) { @tally.add(range) }
 
+pub fn History.unpacked_size(self) -> Size { @size - @older.size }
+
+pub fn History.unpacked(self, index: Size) -> Reversal {
+  @recent[(@older.size + index) % recent_size]
+}
+
+// Whether the history could keep `kept` of its unpacked reversals, and grow from there by any
+// swings until those and the new ones came to `size`, without running out of space.
+pub inline fn History.has_room(self, size: Size, kept: Size) -> Bool {
+  to_pack = size - (recent_size - 1)
+  to_pack <= 0
+    or @older.end().bytes_needed() + packed.room_for(to_pack) <= @older.capacity()
+    or (to_pack <= kept and @older.would_fit(to_pack, index => @unpacked(index)))
+}
+
+// Drops all but `kept` of the unpacked reversals, given a tally that accounts for the others.
+pub fn History.cut_back(edit self, kept: Size, tally: Histogram) {
+  require kept <= @unpacked_size(), kept >= 3 or @older.size == 0
+
+  (@size, @tally) = (@older.size + kept, tally)
+}
+
 // Returns how many more readings in a row are sure to be accepted, up to `wanted`.
 pub fn History.promise(edit self, wanted: Size) -> Size {
   // A count reads the whole archive, so it waits for the history to grow by a share of its size.

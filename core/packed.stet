@@ -33,6 +33,10 @@ pub fn Position.bytes_needed(self) -> Int {
   if @swings == 0 { 0 } else { @bits.ceil_div(8) + spare_bytes + @swings }
 }
 
+pub inline fn Position.after(self, swing: Swing) -> Position {
+  Position { swings: @swings + 1, bits: @bits + body_bits(header_of(swing)) }
+}
+
 pub type PackedSwings { memory: List<u8>, pub readonly end: Position = Position {} }
 
 const max_field_width = 56
@@ -53,7 +57,7 @@ pub fn PackedSwings.count(self) -> Size { @end.swings }
 // Returns false, and changes nothing, if the swing doesn't fit.
 pub inline fn PackedSwings.push(edit self, swing: Swing) -> Bool {
   header = header_of(swing)
-  end = Position { swings: @end.swings + 1, bits: @end.bits + body_bits(header) }
+  end = @end.after(swing)
   if end.bytes_needed() > @memory.size { return false }
 
   @memory[@memory.size - end.swings] = header

@@ -17,7 +17,7 @@ pub type Wagon {
   velocity: F64 = 0.0,
 }
 
-pub fn Wagon.new() -> Wagon { Wagon { rng: random.new(1) } }
+pub fn Wagon.new(hour: Size = 0) -> Wagon { Wagon { rng: random.new(1), hour } }
 
 pub fn Wagon.next_hour(edit self) -> List<Strain> {
   hour_of_day = @hour % 24

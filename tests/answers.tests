@@ -2,6 +2,7 @@
 
 import random
 import strainlog { StrainLog }
+import ../demo/wagon { Wagon }
 import ./model
 import ./plain { PlainLog }
 import ./signals { Shape }
@@ -84,4 +85,11 @@ test "a long history of each shape gets the plain log's answers" {
   set_time_limit(120s)
   readings = signals.readings(each(Shape.all), 1, 12_000)
   expect_same_answers(readings, 2000, each(1, 100), each(Feed.all), 1)
+}
+
+test "a wagon gets the plain log's answers as it sets off, with full backlogs" {
+  set_time_limit(120s)
+  var gauge = Wagon.new(hour: 5)
+  readings = gauge.next_hour().last_items(10_000) + gauge.next_hour().first_items(50_000)
+  expect_same_answers(readings, 16_384, 100, each(Feed.all), 1)
 }
