@@ -35,12 +35,10 @@ RestoreError is Shown {
 type Saved { now: Time, tally: Histogram, reversals: Archive, survey: Survey }
 
 pub fn StrainLog.save(self) -> List<u8> {
-  settled = @settled()
-  reversals = settled.archived()
-
+  reversals = @snapshot().joined()
   var output = copy magic.bytes
   leb128.put(edit output, u64(@now))
-  settled.history.tally.encode(edit output)
+  @tally().encode(edit output)
   output.reserve(reversals.max_encoded_size() + checksum_size)
   reversals.encode(edit output)
   output.put_le32(crc.crc32(0, output))

@@ -12,10 +12,11 @@ import ./core/backlog { Backlog }
 import ./core/histogram { Histogram }
 import ./core/history { History, recent_size }
 import ./core/packed { Survey }
-import ./core/rainflow { max_time }
+import ./core/rainflow { CycleCounter, max_time }
 import ./core/recorder { Recorder, Trend }
 import ./core/shortcut { Outcome }
 import ./core/sieve { max_readings }
+import ./core/snapshot { Snapshot }
 import ./core/turns { block_size }
 
 pub type Strain = rainflow.Strain
@@ -160,12 +161,9 @@ fn StrainLog.record_backlog(edit self, count: Size) {
   @backlog.settle(count, edit @recorder)
 }
 
-// Returns a copy of the recorder that has been given the backlog.
-fn StrainLog.settled(self) -> Recorder {
-  var settled = copy @recorder
-  if @waiting() > 0 { @backlog.settle(@waiting(), edit settled) }
-  settled
-}
+fn StrainLog.snapshot(self) -> Snapshot { Snapshot.of(@recorder, @backlog, @waiting()) }
+
+fn StrainLog.tally(self) -> Histogram { snapshot.tally(@recorder, @backlog, @waiting()) }
 
 // Lets sample periods pass with no readings, as when the logger sleeps in a siding.
 pub fn StrainLog.skip(edit self, periods: Size) fails Refusal {
@@ -176,28 +174,41 @@ pub fn StrainLog.skip(edit self, periods: Size) fails Refusal {
 }
 
 // Iterates over the surviving reversals, oldest first, and ends with the newest reading.
-pub fn StrainLog.replay(self) -> Replay { Replay { reversals: @settled().archived() } }
+pub fn StrainLog.replay(self) -> Replay { Replay { source: @snapshot() } }
 
-pub type Replay { reversals: Archive, bookmark: Bookmark = Bookmark.new() }
+pub type Replay {
+  source: Snapshot,
+  in_older: Bookmark = Bookmark.new(),
+  in_rest: Bookmark = Bookmark.new(),
+}
+  claim @in_older.index <= @source.shared.index and @in_rest.index <= @source.rest.size
+
+spec fn Replay.index(self) -> Int { @in_older.index + @in_rest.index }
 
 pub Replay is Iterator {
-  fn next(edit self) -> Reversal? {
+  inline fn next(edit self) -> Reversal? {
     claim never allocates
-    claim result is none or old @bookmark.index < @bookmark.index <= @reversals.size
+    claim result is none or (old self).index() < @index() <= @source.size()
 
-    if @bookmark.index < @reversals.size { @reversals.read(edit @bookmark) } else { none }
+    if @in_older.index < @source.shared.index { return @source.older.read(edit @in_older) }
+    if @in_rest.index < @source.rest.size { @source.rest.read(edit @in_rest) } else { none }
   }
 }
 
 // Returns the rainflow count of the replay.
-pub fn StrainLog.kept_cycles(self) -> Cycles { rainflow.count_cycles(@replay().list()) }
+pub simd fn StrainLog.kept_cycles(self) -> Cycles {
+  source = @snapshot()
+  var counter = CycleCounter.new(source.size())
+  source.each_strain(strain => counter.push(strain))
+  counter.finish()
+}
 
 // Returns the range of the largest cycle that has been removed, or 0 if none has. Every larger
 // cycle is in the replay.
-pub fn StrainLog.cutoff(self) -> StrainRange { @settled().history.cutoff() }
+pub fn StrainLog.cutoff(self) -> StrainRange { @tally().largest }
 
 // Returns how many cycles have been removed.
-pub fn StrainLog.tallied_count(self) -> Int { @settled().history.tally.total() }
+pub fn StrainLog.tallied_count(self) -> Int { @tally().total() }
 
 // Returns the removed cycles by range, smallest first, without the empty bins.
-pub fn StrainLog.histogram(self) -> List<Bin> { @settled().history.tally.bins() }
+pub fn StrainLog.histogram(self) -> List<Bin> { @tally().bins() }

@@ -122,6 +122,17 @@ pub fn Archive.last_strain(self) -> Strain { i16(@last.strain) }
 // Visits the range of each swing, oldest first. That's quicker than reading the reversals.
 pub inline fn Archive.each_range(self, visit: fn(StrainRange)) { @swings.each_range(visit) }
 
+pub inline fn Archive.each_strain(self, visit: fn(Strain)) {
+  if @size == 0 { return }
+  var strain = i16(@first.strain), sign = if @starts_rising { 1 } else { -1 }
+  visit(strain)
+  @each_range(range => {
+    strain = i16(strain + sign * range)
+    sign = -sign
+    visit(strain)
+  })
+}
+
 pub fn Archive.capacity(self) -> Size { @swings.capacity() }
 
 // Returns a number of reversals that surely belong to closed cycles, and is at most two too low.

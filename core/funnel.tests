@@ -1,4 +1,4 @@
-import ./rainflow { Reversal, count_cycles }
+import ./rainflow { CycleCounter, Reversal }
 import ../tests/model
 import ../tests/signals { Shape }
 
@@ -8,7 +8,9 @@ fn undated(strains: [Strain]) -> List<Reversal> {
 
 // Returns what's left of some reversals and a tally, once every small cycle has been moved across.
 fn finished(reversals: [Reversal], take tally: Histogram) -> (List<Reversal>, Histogram) {
-  for cycle in count_cycles(reversals).closed {
+  var counter = CycleCounter.new(reversals.size)
+  for reversal in reversals { counter.push(reversal.strain) }
+  for cycle in counter.finish().closed {
     if cycle.range() <= tally.largest { tally.add(cycle.range()) }
   }
 

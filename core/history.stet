@@ -33,7 +33,7 @@ pub type History {
   known_closed: Size = 0,
   size_when_counted: Size = 0,
 
-  older: Archive,
+  pub readonly older: Archive,
 
   // A ring of the reversals from `older.size` on. One slot is free unless the history is full.
   recent: [Reversal; recent_size] = [Reversal { time: 0, strain: 0 }; recent_size],

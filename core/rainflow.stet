@@ -46,24 +46,28 @@ pub inline fn closed_range(before: Int, range: Int, after: Int) -> Int {
   range | (Int(range > min(before, after)) * (max_range + 1))
 }
 
-// Pairs a history's peaks and valleys. It passes over any point that is neither.
-pub fn count_cycles(history: [Reversal]) -> Cycles {
-  var closed = List<Cycle>(), stack = List<Strain>()
-  for Reversal { strain, .. } in history {
-    if stack.last() == strain { continue }
-    if stack is [.., a, b] and (a < b) == (b < strain) { _ = stack.pop() }
+// Pairs a history's peaks and valleys, which have to come in turn.
+pub type CycleCounter { closed: List<Cycle> = [], stack: List<Strain> = [] }
 
-    while stack is [.., a, b, c] and is_closed(a, b, c, strain) {
-      closed.push(cycle_between(b, c))
-      stack.truncate(stack.size - 2)
-    }
+pub fn CycleCounter.new(reversals: Size) -> CycleCounter {
+  var counter = CycleCounter {}
+  counter.closed.reserve(reversals / 2)
+  counter
+}
 
-    stack.push(strain)
+pub inline fn CycleCounter.push(edit self, strain: Strain) {
+  while @stack is [.., a, b, c] and is_closed(a, b, c, strain) {
+    @closed.push(cycle_between(b, c))
+    @stack.truncate(@stack.size - 2)
   }
 
+  @stack.push(strain)
+}
+
+pub fn CycleCounter.finish(take self) -> Cycles {
   var open = List<Cycle>()
-  for i in 1..stack.size { open.push(cycle_between(stack[i - 1], stack[i])) }
-  Cycles { closed, open }
+  for i in 1..@stack.size { open.push(cycle_between(@stack[i - 1], @stack[i])) }
+  Cycles { closed: @closed, open }
 }
 
 fn cycle_between(a: Strain, b: Strain) -> Cycle { Cycle { valley: min(a, b), peak: max(a, b) } }

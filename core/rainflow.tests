@@ -1,7 +1,9 @@
 import ../tests/model
 
 fn count(readings: [Strain]) -> Cycles {
-  count_cycles(List.filled_by(readings.size, time => Reversal { time, strain: readings[time] }))
+  var counter = CycleCounter.new(readings.size)
+  for reversal in model.reversals(readings) { counter.push(reversal.strain) }
+  counter.finish()
 }
 
 test "the example in ASTM E1049" {

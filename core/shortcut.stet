@@ -28,7 +28,7 @@ pub type Outcome {
   // The stack starts with the history's unpacked reversals, of which `kept` are left.
   strains: [Strain; stack_size] = [0; stack_size],
   kept: Size = 0,
-  size: Size = 0,
+  pub readonly size: Size = 0,
 
   // The places of the others in the backlog's window.
   offsets: [u16; stack_size] = [0; stack_size],
@@ -54,6 +54,10 @@ pub simd fn Outcome.follow(edit self, backlog: Backlog, count: Count, recorder: 
 
   @date(backlog, count, recorder)
   true
+}
+
+pub fn Outcome.reversal(self, index: Size, backlog: Backlog, recorder: Recorder) -> Reversal {
+  if index < @kept { recorder.history.unpacked(index) } else { backlog.reading(@offsets[index]) }
 }
 
 // Leaves a recorder as it would be after the readings that were followed.
