@@ -91,7 +91,7 @@ fn StrainLog.add_now(edit self, strain: Strain) fails Refusal {
 
 // Records many readings, faster than `add` would. It stops at one that's refused, and keeps those
 // before it, so the change in `now` says how many it took.
-pub fn StrainLog.add_all(edit self, readings: [Strain]) fails Refusal {
+pub inline fn StrainLog.add_all(edit self, readings: [Strain]) fails Refusal {
   claim never allocates
 
   waiting = @waiting()
@@ -108,7 +108,7 @@ pub fn StrainLog.add_all(edit self, readings: [Strain]) fails Refusal {
   @now += readings.size
 }
 
-fn StrainLog.add_in_runs(edit self, readings: [Strain]) fails Refusal {
+simd fn StrainLog.add_in_runs(edit self, readings: [Strain]) fails Refusal {
   var at = 0
   while at < readings.size {
     run_size = whole_blocks(min(min(readings.size - at, max_time - @now), max_readings))

@@ -56,7 +56,20 @@ pub inline fn Backlog.reopen(edit self, now: Time, edit recorder: Recorder) {
 pub inline fn Backlog.put(edit self, size: Count, strain: Strain) { @window[size + 1] = strain }
 
 pub inline fn Backlog.put_all(edit self, size: Count, readings: [Strain]) {
-  @window[size + 1..size + 1 + readings.size].copy_from(readings)
+  edit slots = @window[size + 1..size + 1 + readings.size]
+  if readings.size < block_size {
+    slots.copy_from(readings)
+    return
+  }
+
+  // Whole blocks are copied without a call. The last may overlap the one before it.
+  last = readings.size - block_size
+  for start in 0..last by block_size { copy_block(readings, start, edit slots) }
+  copy_block(readings, last, edit slots)
+}
+
+inline fn copy_block(source: [Strain], start: Size, edit target: [Strain]) {
+  target[start..start + block_size].copy_from(source[start..start + block_size])
 }
 
 pub inline fn Backlog.mark_run(edit self, start: Count, size: Count) {

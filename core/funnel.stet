@@ -30,7 +30,7 @@ const min_full_pass = 24
 const long_swing = 255
 
 // Gauge noise makes most of the cycles, so the ranges up to this are counted by vector compares.
-const noise_range = 10
+const noise_range = 8
 
 // The first `size` strains are the reversals that are left.
 pub type Funnel {

@@ -28,8 +28,7 @@ pub type History {
   // The range of the smallest closed cycle that's still here.
   smallest_closed: StrainRange? = none,
 
-  // How many reversals were in closed cycles when they were last counted, and the size at the time.
-  // Those cycles stay until the next thinning.
+  // At least this many reversals are in closed cycles. The other is the size at the last count.
   known_closed: Size = 0,
   size_when_counted: Size = 0,
 
@@ -119,10 +118,13 @@ pub fn History.promise(edit self, wanted: Size) -> Size {
   @sure_readings().clamp(0, wanted)
 }
 
-// A reading is only refused once open swings fill the archive. This supposes that each is as large
-// as can be, and that every new reading adds one.
+// A reading is only refused once open swings fill the archive. This supposes that every new reading
+// adds one, and that each is as large as can be.
 fn History.sure_readings(self) -> Int {
-  8 * (@older.capacity() - packed.room_for(@size - @known_closed)) / packed.max_bits_per_reading
+  // Removing a reversal frees its header, at least.
+  by_removal = @older.end().bytes_needed() + packed.room_for(recent_size) - @known_closed
+  open_bytes = min(by_removal, packed.room_for(@size - @known_closed))
+  8 * (@older.capacity() - open_bytes) / packed.max_bits_per_reading
 }
 
 // A full history has no closed cycles, so the only way in is to close one.
@@ -202,7 +204,7 @@ fn History.thin(edit self, limit: StrainRange) {
 
   (size, older_size, recent) = (@size, @older.size, @recent)
   @smallest_closed = @older.remove_cycles(limit, edit @tally)
-  (@size, @known_closed, @size_when_counted) = (@older.size, 0, 0)
+  @size = @older.size
   @unpack_top_three()
 
   for index in older_size..size {
@@ -211,6 +213,8 @@ fn History.thin(edit self, limit: StrainRange) {
     if not @free_slot() { panic("reversals that were packed before no longer fit") }
     @place(recent[index % recent_size], limit)
   }
+
+  (@known_closed, @size_when_counted) = (max(@known_closed - (size - @size), 0), 0)
 }
 
 // Returns the range that's an eighth of the way up the swings that are at least `smallest`. Going
