@@ -40,7 +40,13 @@ Refusal is Shown {
 }
 
 // For fewer readings than this, setting up the shortcut takes longer than it saves.
-const min_shortcut = 32
+const min_shortcut = 128
+
+// The shortcut may have to sieve a run again, so runs only wait if there's room for this many.
+const min_runs = 4
+
+// While readings can't wait, the log asks again after this many.
+const reopen_interval = 64
 
 pub type StrainLog {
   // The time that the next reading will have.
@@ -79,14 +85,16 @@ fn StrainLog.add_now(edit self, strain: Strain) fails Refusal {
 
   if @backlog.limit > 0 {
     @backlog.put(@waiting(), strain)
-    @record_backlog(@waiting() + 1)
-  } else {
-    if @now == max_time { fail :out_of_time }
-    if not @recorder.add(Reversal { time: @now, strain }) { fail :full }
+    @now += 1
+    @settle()
+    return
   }
 
+  if @now == max_time { fail :out_of_time }
+  if not @recorder.add(Reversal { time: @now, strain }) { fail :full }
   @now += 1
-  @backlog.reopen(@now, edit @recorder)
+  @backlog.close(@now)
+  if @now % reopen_interval == 0 { @settle() }
 }
 
 // Records many readings, faster than `add` would. It stops at one that's refused, and keeps those
@@ -127,15 +135,15 @@ fn whole_blocks(size: Size) -> Size { size - size % block_size }
 // `window` is the latest reading, followed by some whole blocks of new ones.
 fn StrainLog.add_run(edit self, window: [Strain]) fails Refusal {
   size = window.size - 1
-  if @waiting() + size > @backlog.limit { @settle() }
-  if size <= @backlog.limit {
+  if max(@waiting() + size, min_runs * size) > @backlog.limit { @settle() }
+  if min_runs * size <= @backlog.limit {
     @backlog.put_all(@waiting(), window[1..])
     @backlog.mark_run(@waiting(), size)
     @now += size
   } else {
     taken = @recorder.add_run(window)
     @now += taken
-    @backlog.reopen(@now, edit @recorder)
+    @backlog.close(@now)
     if taken < size { fail :full }
   }
 }
@@ -143,22 +151,15 @@ fn StrainLog.add_run(edit self, window: [Strain]) fails Refusal {
 // Returns how many readings are in the backlog.
 fn StrainLog.waiting(self) -> Int { @now - @backlog.start }
 
-fn StrainLog.settle(edit self, then_skip: Size = 0) {
-  if @waiting() > 0 { @record_backlog(@waiting()) }
-  @now += then_skip
-  @backlog.reopen(@now, edit @recorder)
-}
-
-fn StrainLog.record_backlog(edit self, count: Size) {
-  if count >= min_shortcut {
-    var outcome = Outcome.new(@recorder)
-    if outcome.follow(@backlog, count, @recorder) {
-      outcome.apply(@backlog, count, edit @recorder)
-      return
-    }
+// Gives the backlog to the recorder, and opens it for more if that's safe.
+simd fn StrainLog.settle(edit self) {
+  count = @waiting()
+  if count > 0
+      and not (count >= min_shortcut and shortcut.take_if_safe(@backlog, count, edit @recorder)) {
+    @backlog.settle(count, edit @recorder)
   }
 
-  @backlog.settle(count, edit @recorder)
+  @backlog.reopen(@now, edit @recorder)
 }
 
 fn StrainLog.snapshot(self) -> Snapshot { Snapshot.of(@recorder, @backlog, @waiting()) }
@@ -170,7 +171,9 @@ pub fn StrainLog.skip(edit self, periods: Size) fails Refusal {
   claim never allocates
 
   if periods > max_time - @now { fail :out_of_time }
-  @settle(then_skip: periods)
+  if @waiting() > 0 { @settle() }
+  @now += periods
+  @backlog.close(@now)
 }
 
 // Iterates over the surviving reversals, oldest first, and ends with the newest reading.

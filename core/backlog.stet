@@ -7,15 +7,15 @@ import ./archive { Tick }
 import ./funnel { Count }
 import ./rainflow { Reversal, Strain, Time, max_time }
 import ./recorder { Recorder }
-import ./turns { block_size, row_size }
+import ./turns { block_size }
 
 const max_size = funnel.max_readings
 
 // A small log could never promise many readings, so its backlog is smaller too.
 const log_bytes_per_reading = 4
 
-// It isn't worth holding back fewer than this, and the window grows in these steps.
-const min_size = row_size
+// It isn't worth holding back fewer than this.
+const min_size = 128
 
 // A part of the window that came from `add_all`, and has to be sieved as one. It has the readings
 // after `start`, up to and including `end`.
@@ -52,6 +52,9 @@ pub inline fn Backlog.reopen(edit self, now: Time, edit recorder: Recorder) {
   @window[0] = recorder.latest.strain
 }
 
+// Empties the backlog, and lets nothing wait.
+pub inline fn Backlog.close(edit self, now: Time) { (@start, @limit, @run_count) = (now, 0, 0) }
+
 // Stores a reading, after the `size` that are waiting.
 pub inline fn Backlog.put(edit self, size: Count, strain: Strain) { @window[size + 1] = strain }
 
@@ -87,10 +90,12 @@ pub fn Backlog.is_rising_at(self, offset: Size) -> Bool? {
   earlier < @window[offset]
 }
 
-// Returns the run that would find a reversal at this offset, if it began in an earlier tick.
-pub inline fn Backlog.run_with_earlier_tick(self, offset: Size, tick: Tick) -> Run? {
+// Returns the run that has a reversal at this offset, if it has an equal strain in an earlier tick.
+pub inline fn Backlog.run_with_tie(self, offset: Size, tick: Tick) -> Run? {
   run = try @runs[..@run_count].last_where(each => each.start <= offset)
-  if offset < run.end and offset - run.start > @reading(offset).time % tick { run } else { none }
+  tick_start = offset - @reading(offset).time % tick
+  if offset >= run.end or tick_start <= run.start { return none }
+  if @window[run.start..tick_start].has(@window[offset]) { run } else { none }
 }
 
 // Gives the first `size` readings to the recorder, just as they were given to the log.

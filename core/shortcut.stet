@@ -21,6 +21,14 @@ const max_survivors = 256
 
 const stack_size = recent_size + max_survivors
 
+// Gives a backlog's first `count` readings to the recorder, or returns false and changes nothing.
+pub fn take_if_safe(backlog: Backlog, count: Count, edit recorder: Recorder) -> Bool {
+  var outcome = Outcome.new(recorder)
+  if not outcome.follow(backlog, count, recorder) { return false }
+  outcome.apply(backlog, count, edit recorder)
+  true
+}
+
 // The top of the history, as it would be after the backlog.
 pub type Outcome {
   pub readonly tally: Histogram,
@@ -40,11 +48,12 @@ pub inline fn Outcome.new(recorder: Recorder) -> Outcome {
 
 // Follows the first `count` readings of a backlog. Returns false if the shortcut can't be taken.
 pub simd fn Outcome.follow(edit self, backlog: Backlog, count: Count, recorder: Recorder) -> Bool {
+  history = recorder.history
+  if count == 0 { return @stack_up([], history) is not none }
+
   var funnel = Funnel.new()
   funnel.pour(backlog.window, count, recorder.trend is :rising, edit @tally)
   if funnel.size > max_survivors { return false }
-
-  history = recorder.history
   highest = @stack_up(funnel.strains[..funnel.size], history) else return false
 
   // On the way, the stack would also have held one cycle from each of the funnel's passes.
@@ -61,7 +70,7 @@ pub fn Outcome.reversal(self, index: Size, backlog: Backlog, recorder: Recorder)
 }
 
 // Leaves a recorder as it would be after the readings that were followed.
-pub fn Outcome.apply(self, backlog: Backlog, count: Count, edit recorder: Recorder) {
+fn Outcome.apply(self, backlog: Backlog, count: Count, edit recorder: Recorder) {
   recorder.history.cut_back(@kept, @tally)
   latest = backlog.reading(count)
   for offset in @offsets[@kept..@size] {
@@ -113,7 +122,7 @@ inline fn Outcome.date(edit self, backlog: Backlog, count: Count, recorder: Reco
   var undated = @size, end = count
   while undated > @kept {
     offset = find_last(backlog.window, end, @strains[undated - 1])
-    if backlog.run_with_earlier_tick(offset, recorder.history.tick()) is some(run) {
+    if backlog.run_with_tie(offset, recorder.history.tick()) is some(run) {
       undated = @date_in_run(backlog, run, offset, undated, recorder)
       end = run.start
     } else {
