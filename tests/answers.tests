@@ -81,10 +81,21 @@ test "generated histories get the plain log's answers" (shape: Shape, feed: Feed
   expect_same_answers(readings, bytes, tick, feed, seed)
 }
 
+test "so do those that are long enough to fill a log with a backlog" (
+  shape: Shape,
+  feed: Feed,
+  seed: u32,
+) {
+  var rng = random.new(seed)
+  readings = signals.readings(shape, seed, 6000 + rng.below(10_000))
+  (bytes, tick) = (1700 + rng.below(1000), 1 + rng.below(1 << rng.below(9)))
+  expect_same_answers(readings, bytes, tick, feed, seed)
+}
+
 test "a long history of each shape gets the plain log's answers" {
   set_time_limit(120s)
-  readings = signals.readings(each(Shape.all), 1, 12_000)
-  expect_same_answers(readings, 2000, each(1, 100), each(Feed.all), 1)
+  readings = signals.readings(each(Shape.all), 1, 30_000)
+  expect_same_answers(readings, each(2000, 9000), each(1, 100), each(Feed.all), 1)
 }
 
 test "a wagon gets the plain log's answers as it sets off, with full backlogs" {

@@ -128,3 +128,13 @@ test "saved cycles that are within the cutoff are tallied" {
   log = StrainLog.restore(forged([1, 0, 1], header: 0, body_bytes: 0))
   expect log.tallied_count() == 50 and log.replay().count() == 3
 }
+
+test "swings that grow within a saved cutoff keep the first of two equal strains" {
+  empty = with_checksum(concat(["SLG1", [0, 9, 0], [0; 9], [1, 0]]))
+  var log = StrainLog.restore(empty, bytes: 4000), readings: List<i16> = [0]
+  readings.grow_by(100, 1)
+  for _ in 0..200 { readings.extend([-2, 3]) }
+  readings.push(0)
+  record(edit log, readings)
+  expect log.replay().list() == model.without_cycles(model.reversals(readings), 9)
+}
