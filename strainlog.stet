@@ -14,7 +14,7 @@ import ./core/history { History, recent_size }
 import ./core/packed { Survey }
 import ./core/rainflow { CycleCounter, max_time }
 import ./core/recorder { Recorder, Trend }
-import ./core/shortcut { Outcome }
+import ./core/shortcut
 import ./core/sieve { max_readings }
 import ./core/snapshot { Snapshot }
 import ./core/turns { block_size }
@@ -80,6 +80,7 @@ pub inline fn StrainLog.add(edit self, strain: Strain) fails Refusal {
   @now += 1
 }
 
+// Takes a reading that can't wait, because it fills the backlog or the backlog is closed.
 fn StrainLog.add_now(edit self, strain: Strain) fails Refusal {
   claim if fails { identical(self, old self) }
 
@@ -108,6 +109,7 @@ pub inline fn StrainLog.add_all(edit self, readings: [Strain]) fails Refusal {
     return
   }
 
+  // This has the same effect as `add_in_runs`, which would find at most one run.
   @backlog.put_all(waiting, readings)
   if readings.size > block_size {
     @backlog.mark_run(waiting + 1, whole_blocks(readings.size - 1))

@@ -138,13 +138,13 @@ inline fn Funnel.choose_by_bytes(edit self, edit tally: Histogram) {
       wide[k] = narrow_distance(@strains[start + k], @strains[start + k + 1])
     }
 
-    for k in 0..block_size { @ranges[start + k] = u8(min(wide[k], long_swing)) }
+    for k in 0..block_size { @ranges[start + k] = range_byte(wide[k]) }
   }
 
   // Swings of 0 close nothing.
   for k in 0..2 * row_size + 1 { @ranges[@size - 1 + k] = 0 }
 
-  cutoff = u8(min(tally.largest, long_swing - 1))
+  cutoff = cutoff_byte(u16(tally.largest))
   var previous = u64(0)
   for row in 0..rows {
     start = row * row_size
@@ -166,12 +166,45 @@ inline fn Funnel.choose_by_bytes(edit self, edit tally: Histogram) {
   tally_bytes(@ranges, (rows + 1) / 2, edit tally)
 }
 
+inline fn range_byte(range: u16) -> u8 { u8(min(range, long_swing)) }
+
+inline fn cutoff_byte(cutoff: u16) -> u8 { u8(min(cutoff, long_swing - 1)) }
+
 const parities: [u8; row_size] = arrays.filled_by(k => u8(k % 2))
 
 // Returns the middle one of three ranges if it's a cycle to take out, and otherwise 0. Equal swings
 // in a row are all closed, but they share reversals, so an odd lane loses a tie.
 inline fn taken_range(before: u8, range: u8, after: u8, cutoff: u8, parity: u8) -> u8 {
   if range <= min(min(before, after).saturating_sub(parity), cutoff) { range } else { 0 }
+}
+
+// Though long swings are cut down to a byte, what's taken is a small closed cycle, at its true
+// range.
+pub proof fn bytes_take_only_small_cycles(
+  before: u16,
+  range: u16,
+  after: u16,
+  cutoff: u16,
+  parity: u8,
+) {
+  spec taken = taken_range(
+    range_byte(before),
+    range_byte(range),
+    range_byte(after),
+    cutoff_byte(cutoff),
+    parity,
+  )
+
+  claim taken == 0
+    or (u16(taken) == range and range <= before and range <= after and range <= cutoff)
+}
+
+// No reversal is tallied twice, by two cycles that share it.
+pub proof fn neighbors_are_never_both_taken(ranges: [u8; 4], cutoff: u8, parity: u8) {
+  require parity <= 1
+
+  claim taken_range(ranges[0], ranges[1], ranges[2], cutoff, parity) == 0
+    or taken_range(ranges[1], ranges[2], ranges[3], cutoff, 1 - parity) == 0
 }
 
 inline fn tally_bytes(taken: [u8; padded_size], row_pairs: Size, edit tally: Histogram) {

@@ -200,6 +200,8 @@ fn History.make_room(edit self) {
 
 // Removes every closed cycle up to a range of `limit`.
 fn History.thin(edit self, limit: StrainRange) {
+  require @older.size <= @size
+
   claim @reversals_seen() == (old self).reversals_seen()
 
   (size, older_size, recent) = (@size, @older.size, @recent)

@@ -140,6 +140,7 @@ pub simd fn PackedSwings.remove_cycles(
     var swing = @read(edit at)
     while top <= min(min(under, swing.range), limit) {
       invariant @count() + 2 * tally.counts.sum() == index + 2 * (old tally).counts.sum()
+      decreases @count()
 
       tally.add(top)
       ticks = @pop().ticks + @pop().ticks

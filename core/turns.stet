@@ -23,10 +23,21 @@ pub inline fn find_in_row(window: [Strain], edit is_rising: Bool) -> u64 {
 
   rises = masks.bitmask_x64(k => window[k + 1] > window[k])
   holds = masks.bitmask_x64(k => window[k + 1] >= window[k])
-  before = (rises +% holds +% u64(Int(is_rising))) ^ rises ^ holds
-  after = rises | (holds & before)
+  (before, after) = row_trends(rises, holds, is_rising)
   is_rising = after >> 63 == 1
   before ^ after
+}
+
+// Bit k of the two results says whether the trend is a rise before step k, and after it. `holds`
+// has the steps that don't fall.
+inline fn row_trends(rises: u64, holds: u64, was_rising: Bool) -> (u64, u64) {
+  claim if rises & ~holds == 0 {
+    result.0 == ((result.1 <<% 1) | u64(Int(was_rising)))
+      and result.1 == (rises | (holds & result.0))
+  } by bits
+
+  before = (rises +% holds +% u64(Int(was_rising))) ^ rises ^ holds
+  (before, rises | (holds & before))
 }
 
 // Bit k of the result says whether the last move before step k was a rise.
