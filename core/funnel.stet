@@ -6,7 +6,6 @@
 // Each pass chooses its survivors in one loop and moves them in another. In a single loop, each
 // load can end up waiting to learn where the last store went, which took nearly twice as long.
 
-import arrays
 import masks
 import ./histogram { Histogram }
 import ./lanes { group_size }
@@ -170,7 +169,13 @@ inline fn range_byte(range: u16) -> u8 { u8(min(range, long_swing)) }
 
 inline fn cutoff_byte(cutoff: u16) -> u8 { u8(min(cutoff, long_swing - 1)) }
 
-const parities: [u8; row_size] = arrays.filled_by(k => u8(k % 2))
+const parities = lane_parities()
+
+fn lane_parities() -> [u8; row_size] {
+  var row = [u8(0); row_size]
+  for k in 1..row_size by 2 { row[k] = 1 }
+  row
+}
 
 // Returns the middle one of three ranges if it's a cycle to take out, and otherwise 0. Equal swings
 // in a row are all closed, but they share reversals, so an odd lane loses a tie.

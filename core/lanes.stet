@@ -1,19 +1,18 @@
 // Packs chosen strains together, by one shuffle for each eight.
 
-import arrays
 import ./rainflow { Strain }
 
 pub const group_size = 8
 
 // For each mask, the positions of its set bits.
-const set_bits: [[u16; group_size]; 256] = arrays.filled_by(mask => positions_in(mask))
+const set_bits = find_set_bits()
 
-fn positions_in(mask: Int) -> [u16; group_size] {
-  var positions = [u16(0); group_size], count = 0
-  for k in 0..group_size {
-    if (mask >> k) % 2 == 0 { continue }
-    positions[count] = u16(k)
-    count += 1
+fn find_set_bits() -> [[u16; group_size]; 256] {
+  var positions = [[u16(0); group_size]; 256]
+  for mask in 0..256 {
+    for k in 0..group_size {
+      if (mask >> k) % 2 == 1 { positions[mask][(mask % (1 << k)).count_ones()] = u16(k) }
+    }
   }
 
   positions

@@ -7,7 +7,6 @@
 //   header, high 4 bits   t, the number of hex digits in the ticks
 //   body                  those r bits, and then the ticks in 4t bits, lowest bit first
 
-import arrays
 import cursor { Cursor }
 import ./histogram { Histogram }
 import ./rainflow { Strain, StrainRange, Time, closed_range, distance, max_range, max_time }
@@ -218,7 +217,7 @@ pub simd fn PackedSwings.survey(self, first: Strain, starts_rising: Bool) -> Sur
     room = max_range - (room - swing.range)
     ticks += swing.ticks
     bit += body_bits(header)
-    padding |= swing.ticks - least_ticks[header / 16]
+    padding |= swing.ticks - (1 << tick_bits(header)) / 16
     smallest = min(smallest, closed)
     closed = closed_range(under, top, swing.range)
     (under, top) = (top, swing.range)
@@ -235,9 +234,6 @@ pub simd fn PackedSwings.survey(self, first: Strain, starts_rising: Bool) -> Sur
 
 const lowest = i16.min_value()
 const highest = i16.max_value()
-
-// The least number that needs each count of hex digits.
-const least_ticks: [Time; 16] = arrays.filled_by(digits => (1 << (4 * min(digits, 14))) / 16)
 
 // Removing a closed cycle joins three swings into one. That one never takes more bits than the
 // three did, which is why cycles can be removed in place.
