@@ -111,9 +111,11 @@ inline fn pack(
 ) -> Int {
   var size = 0
   for row in 0..rows_in(count) {
+    // Writing never gets ahead of reading, so a pass can work in place.
     invariant 0 <= size <= row * row_size
 
     for group in 0..row_size / group_size {
+      // This also spares each store a bounds check.
       invariant 0 <= size <= row * row_size + group * group_size
 
       mask = survivors[8 * row + group]

@@ -134,8 +134,6 @@ pub simd fn PackedSwings.remove_cycles(
   var under = -1, top = 0
   var at = Position {}, smallest = max_range + 1
   for index in 0..count {
-    invariant @count() + 2 * tally.counts.sum() == index + 2 * (old tally).counts.sum()
-
     var swing = @read(edit at)
     while top <= min(min(under, swing.range), limit) {
       invariant @count() + 2 * tally.counts.sum() == index + 2 * (old tally).counts.sum()
