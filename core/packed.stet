@@ -93,13 +93,19 @@ pub inline fn PackedSwings.read_back(self, edit at: Position) -> Swing {
 pub fn PackedSwings.prefix(self, end: Position, bytes: Size) -> PackedSwings {
   require end.bytes_needed() <= bytes
 
+  var memory = lay_out(@memory[..end.bits.ceil_div(8)], @memory.last_items(end.swings), bytes)
+  if end.bits % 8 != 0 { memory[end.bits / 8] &= u8(ones(end.bits % 8)) }
+  PackedSwings { memory, end }
+}
+
+// Makes a block of this size in one allocation, since a list that grew would take up to twice that.
+fn lay_out(bodies: [u8], headers: [u8], bytes: Size) -> List<u8> {
   var memory = List<u8>()
   memory.reserve(bytes)
-  memory.extend(@memory[..end.bits / 8])
-  if end.bits % 8 != 0 { memory.push(@memory[end.bits / 8] & u8(ones(end.bits % 8))) }
-  memory.grow_to(bytes - end.swings, 0)
-  memory.extend(@memory.last_items(end.swings))
-  PackedSwings { memory, end }
+  memory.extend(bodies)
+  memory.grow_to(bytes - headers.size, 0)
+  memory.extend(headers)
+  memory
 }
 
 pub inline fn PackedSwings.each_range(self, visit: fn(StrainRange)) {
@@ -185,7 +191,7 @@ pub simd fn PackedSwings.decode(edit input: Cursor) -> PackedSwings? {
   if tick_bits(largest) > max_field_width { return none }
   bodies = input.bytes(bits.ceil_div(8))
   PackedSwings {
-    memory: concat([bodies, [0; spare_bytes], headers]),
+    memory: lay_out(bodies, headers, bodies.size + spare_bytes + headers.size),
     end: Position { swings: headers.size, bits },
   }
 }
