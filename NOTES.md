@@ -4,6 +4,7 @@
 - **What should happen when memory fills with swings that haven't closed?** SPEC.md only lets closed cycles go, and a long enough run of ever smaller or ever larger swings has none. Such a run first pushes out every closed cycle, however large. The log then refuses each turn until a reading closes a cycle. A new extreme can only be refused if every swing in the log is larger than the one before.
 - **Should the cutoff ever come down?** It doesn't. Once a range has been removed, every cycle up to that range is tallied as it closes, even if there's room again. So one cutoff describes the whole log, but a history of identical cycles ends up almost all in the histogram.
 - **Is 16 bits enough for a strain?** SPEC.md gives no range. In microstrain, an i16 reaches far past the yield of steel. Raw counts from a 24-bit converter have to be scaled first.
+- **Can the logger spare the memory that speed takes?** The tuning ticket puts time first, so a log has a backlog of up to 8 KiB beyond `bytes`, and some calls need about 20 KB of stack. Halving `max_readings` in core/funnel.stet saves 4 KiB and 6 KB of those, and makes logging 5 to 10% slower.
 
 ## Rules that must always hold
 These are about the readings that the log accepted.
@@ -14,6 +15,7 @@ These are about the readings that the log accepted.
 4. The replay has only real reversals, in the order they happened, each with its time to within a tick.
 5. The log's memory never grows, however long it runs.
 6. Only closed cycles are removed, smallest first, and none until space has run low.
+7. Holding readings back changes no answer, and delays no refusal.
 
 ## Other rules
 - A swing is a closed cycle if it's no larger than the swings on both sides of it. Ties close.

@@ -36,7 +36,7 @@ fn main() {
 
 | Call | What it does |
 |-|-|
-| `StrainLog.new(bytes, tick)` | Makes a log. It takes `bytes` of heap, once, and about 1.4 KB for itself |
+| `StrainLog.new(bytes, tick)` | Makes a log. It takes `bytes` of heap and up to 8 KiB more, once, and about 2 KB for itself |
 | `add(strain)`, `add_all(readings)` | Record i16 readings, taken at a steady rate |
 | `skip(periods)`, `now` | Move and read the clock, which counts sample periods |
 | `replay()` | Iterates over the surviving reversals |
@@ -62,25 +62,44 @@ demo/main.stet logs 90 days of a simulated wagon at 100 Hz in 16 KiB.
 
 ## Speed
 
-A reading that isn't a reversal costs a few compares and stores. demo/benchmark.stet, which is built in the same way, gave these times for each of 777.6 million readings on a Xeon server.
+`add` and `add_all` usually just store their readings in a backlog. The log then handles up to 4,096 at once, with vector code. A reading only waits if it's sure to be accepted, and every query takes the backlog into account, so the wait changes no answer.
 
-| Signal | Readings that are reversals | `add` | `add_all` |
+demo/season.stet, which is built in the same way, logs the wagon's 777.6 million readings. At the end of each day it saves the log, restores it, replays it and counts its cycles. These are its times on a shared Xeon server with AVX-512, where they vary by a quarter from run to run.
+
+| Log | By `add` | By `add_all`, 100 at a time | All 90 downloads |
 |-|-:|-:|-:|
-| A clean 2 Hz wave | 4% | 1.9 ns | 0.4 ns |
-| The wagon, with a noisy gauge | 40% | 14 ns | 3.3 ns |
-| White noise | 67% | 19 ns | 6.0 ns |
+| 16 KiB | 1.1 s | 0.5 s | 0.01 s |
+| 256 KiB | 1.2 s | 0.6 s | 0.2 s |
 
-The call that finds the log full rewrites it in place, which takes up to about 1 ms for 16 KiB.
+With only AVX2, logging takes about 0.15 s longer. demo/benchmark.stet gives these times for each reading, in 16 KiB.
+
+| Signal | Readings that are reversals | `add` | `add_all`, an hour at a time |
+|-|-:|-:|-:|
+| A clean 2 Hz wave | 4% | 0.8 ns | 0.3 ns |
+| The wagon, with a noisy gauge | 40% | 1.2 ns | 0.8 ns |
+| White noise | 67% | 2.6 ns | 2.4 ns |
+
+A log of a few hundred bytes has no backlog, and `skip` empties it. So in such a log, or with a `skip` after every reading, the wagon takes 11 or 12 ns by `add`.
+
+The call that finds the log full rewrites it in place, which takes roughly 0.1 ms for 16 KiB. A query such as `cutoff()` works through the backlog each time, which usually takes a microsecond or two.
+
+## Memory
+
+- The backlog takes half of `bytes`, up to 8 KiB.
+- The call that handles the backlog, and any query, needs about 20 KB of stack.
+- `replay()` allocates a few hundred bytes for the newest reversals, and at most 3 KB.
+- `save()` and `restore()` each need one temporary copy of the packed reversals.
+- A query works on a temporary copy of the log if space is about to run low, if the backlog has hundreds of reversals to keep, or if it closes a long run of shrinking swings. That can take twice `bytes` of heap. To avoid it, call `skip(0)` first, which empties the backlog.
 
 ## What's proved and what's tested
 
 These are proved, for calls that return:
 - `add`, `add_all`, `skip` and each step of a replay never allocate.
 - An `add` that's refused changes nothing.
-- When the stack takes a reversal, its size plus twice its tally goes up by exactly one, however many cycles are removed.
-- The rule for a closed cycle accepts just the pairs that lie within their neighbors, and the vector code's rule agrees with it.
+- When the stack takes a reversal, its size plus twice its tally goes up by exactly one, however many cycles are removed. Most small cycles are tallied by the vector code and never reach the stack, and their count is only tested.
+- The rule for a closed cycle accepts just the pairs that lie within their neighbors, and the vector code's rules accept no others.
 - The swing that's left by removing a cycle needs no more bits than the three that it replaces.
 - The bin that's chosen for a range contains it, and its edges are within an eighth of that range of each other.
 - In the vector code, a trend carries across equal readings, and no two cycles that are picked together share a reversal.
 
-The promises about a whole log are only tested: cycles above the cutoff are exact, kept and tallied cycles add up, the extremes survive, and the order is kept. tests/rules.tests checks them against the three-point method of ASTM E1049 on generated histories, and test/months.stet checks the first two on the full 90 days. Packing, saving and the refusal of damaged bytes are only tested too. Many indexes and ranges inside the package are checked at run time.
+The promises about a whole log are only tested: cycles above the cutoff are exact, kept and tallied cycles add up, the extremes survive, and the order is kept. tests/rules.tests checks them against the three-point method of ASTM E1049 on generated histories, and test/months.stet checks the first two on the full 90 days. tests/answers.tests checks that the answers, refusals and saved bytes are exactly those of a plain log with no backlog. That a waiting reading is never refused is only tested, and the log would panic if one were. Packing, saving and the refusal of damaged bytes are only tested too. Many indexes and ranges inside the package are checked at run time.
