@@ -101,7 +101,10 @@ fn Saved.decode_fields(fields: [u8]) -> Saved? {
   tally = Histogram.decode(edit input)
   (reversals, survey) = try Archive.decode(edit input)
 
-  // Each cycle took two readings.
-  if tally.total() > now / 2 or not input.is_at_end() { return none }
+  // Each reversal took a reading, and each cycle took two.
+  if reversals.size > now or tally.total() > (now - reversals.size) / 2 or not input.is_at_end() {
+    return none
+  }
+
   Saved { now, tally, reversals, survey }
 }

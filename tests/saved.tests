@@ -91,6 +91,8 @@ test "impossible fields are refused, even with a good checksum" {
     [0, 0, 0, 1, 3],  // An unknown start.
     [0, 0, 0, 1, 0, 0],  // A byte too many.
     [9, 1, 0, 5, 1, 0],  // Five cycles in nine readings.
+    [8, 1, 0, 4, 1, 1, 0, 0, 0, 0],  // Four cycles and a reversal in eight readings.
+    [2, 0, 0, 9, 1, 0, 0, 0, 2, 0x00, 0x00],  // Three reversals in two readings.
     [9, 0, 0, 1, 1, 9, 0, 0, 0],  // A reversal in the future.
     [9, 0, 0, 1, 1, 0, 0xff, 0x7f, 1, 0x00],  // A rise from the highest strain.
     [9, 0, 0, 1, 1, 0, 0, 0, 1, 0xf0, 0, 0, 0, 0, 0, 0, 0, 0],  // Ticks of 60 bits.
@@ -127,6 +129,25 @@ test "ticks with leading zeros are packed again" {
 test "saved cycles that are within the cutoff are tallied" {
   log = StrainLog.restore(forged([1, 0, 1], header: 0, body_bytes: 0))
   expect log.tallied_count() == 50 and log.replay().count() == 3
+}
+
+test "a forged tally is refused, unless the log's own save would be accepted too" {
+  // The clock is at 120, and 101 of those readings are kept.
+  tallied = each(0..=61)
+  input = forged([1, 0, u8(tallied)], header: 0, body_bytes: 0)
+  if tallied > 9 {
+    expect StrainLog.restore(input) fails :damaged
+  } else {
+    log = StrainLog.restore(input)
+    expect_same(StrainLog.restore(log.save()), log)
+  }
+}
+
+test "a log is restored even if every reading was a reversal" {
+  var log = StrainLog.new(each(0, 1000))
+  for _ in 0..100 { log.add_all([0, 1]) }
+  expect log.replay().count() + 2 * log.tallied_count() == log.now
+  expect_same(StrainLog.restore(log.save()), log)
 }
 
 test "swings that grow within a saved cutoff keep the first of two equal strains" {
