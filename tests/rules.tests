@@ -1,5 +1,6 @@
 // Checks the rules in NOTES.md through the public calls.
 
+import random
 import strainlog { Cycle, Reversal, StrainLog }
 import ./model
 import ./signals { Shape }
@@ -8,49 +9,69 @@ type SmallTick = Int where 1 <= it <= 50
 type BatchSize = Int where 1 <= it <= 1500
 type Length = Int where 0 <= it <= 1500
 
-// Logs the readings in batches, and returns those that weren't refused.
-fn record(edit log: StrainLog, readings: [i16], bytes: Size, batch_size: BatchSize) -> List<i16> {
-  var accepted = List<i16>(), at = 0
-  while at < readings.size {
-    batch = readings[at..].first_items(batch_size)
-    start = log.now
-    (if batch_size == 1 { log.add(batch[0]) } else { log.add_all(batch) }) catch :full {
-      // A refusal is only allowed if no cycle has closed, even with the refused reading.
-      reversals = log.replay().list() + [Reversal { time: log.now, strain: batch[log.now - start] }]
-      expect model.without_cycles(reversals, 65_535) == reversals
-      expect reversals.size >= (bytes - 8) / 5
-      accepted.extend(batch[..log.now - start])
-      at += log.now - start + 1
-      continue
-    }
-
-    accepted.extend(batch)
-    at += batch.size
-  }
-
-  accepted
+// A log, and every reading that it has accepted.
+type Trial {
+  log: StrainLog,
+  bytes: Size,
+  tick: SmallTick,
+  accepted: List<Reversal> = [],
+  has_had_batch: Bool = false,
 }
 
-fn expect_rules(readings: [i16], bytes: Size, tick: SmallTick, batch_size: BatchSize) {
-  var log = StrainLog.new(bytes, tick)
-  accepted = record(edit log, readings, bytes, batch_size)
-  original = model.rounded(model.reversals(accepted), tick)
-  replay = log.replay().list()
-  expect_cycles_add_up(log, removed(model.half_cycles(original), model.half_cycles(replay)))
+fn Trial.new(bytes: Size, tick: SmallTick) -> Trial {
+  Trial { log: StrainLog.new(bytes, tick), bytes, tick }
+}
 
-  expect strains(replay).max() == accepted.max() and strains(replay).min() == accepted.min()
-  expect removed(original, replay).size == 2 * log.tallied_count()
+// Logs the readings in batches, and passes over those that are refused.
+fn Trial.record(edit self, readings: [i16], batch_size: BatchSize) {
+  @has_had_batch = @has_had_batch or batch_size > 1
+  var at = 0
+  while at < readings.size {
+    batch = readings[at..].first_items(batch_size)
+    start = @log.now
+    var taken = batch.size
+    (if batch_size == 1 { @log.add(batch[0]) } else { @log.add_all(batch) }) catch :full {
+      taken = @log.now - start
+
+      // A refusal is only allowed if no cycle has closed, even with the refused reading.
+      reversals = @log.replay().list() + [Reversal { time: @log.now, strain: batch[taken] }]
+      expect model.without_cycles(reversals, 65_535) == reversals
+      expect reversals.size >= (@bytes - 8) / 5
+      at += 1
+    }
+
+    expect @log.now == start + taken
+    for i, strain in batch[..taken] { @accepted.push(Reversal { time: start + i, strain }) }
+    at += taken
+  }
+}
+
+fn Trial.expect_rules(self) {
+  reversals = model.reversals(strains(@accepted)).map(found => @accepted[found.time])
+  original = model.rounded(reversals, @tick)
+  replay = @log.replay().list()
+  expect_cycles_add_up(@log, removed(model.half_cycles(original), model.half_cycles(replay)))
+
+  expect strains(replay).max() == strains(@accepted).max()
+  expect strains(replay).min() == strains(@accepted).min()
+  expect removed(original, replay).size == 2 * @log.tallied_count()
   expect replay.first() == original.first() and replay.last() == original.last()
 
   // Where a removed cycle joins two equal strains, a batch may keep either, so times can differ.
-  kept = model.without_cycles(replay, log.cutoff())
-  expected = model.without_cycles(original, log.cutoff())
+  kept = model.without_cycles(replay, @log.cutoff())
+  expected = model.without_cycles(original, @log.cutoff())
   expect strains(kept) == strains(expected)
-  if batch_size == 1 { expect kept == expected }
+  if not @has_had_batch { expect kept == expected }
 
   // Only the newest reading, which may yet go further, can have closed a small cycle that's kept.
   settled = replay[..max(replay.size - 1, 0)]
-  expect model.without_cycles(settled, log.cutoff()) == settled
+  expect model.without_cycles(settled, @log.cutoff()) == settled
+}
+
+fn expect_rules(readings: [i16], bytes: Size, tick: SmallTick, batch_size: BatchSize) {
+  var trial = Trial.new(bytes, tick)
+  trial.record(readings, batch_size)
+  trial.expect_rules()
 }
 
 fn strains(history: [Reversal]) -> List<i16> { history.map(reversal => reversal.strain) }
@@ -92,4 +113,39 @@ test "the rules hold for a long history of each shape" {
 
 test "the rules hold whatever follows a log's first thinning" (seed: u32, rest: List<i16>) {
   expect_rules(signals.readings(:drift, seed, 200) + rest, 24, 1, each(1, 180))
+}
+
+test "the rules hold while readings wait, and across skips and restores" (
+  shapes: [Shape; 3],
+  seed: u32,
+  tick: SmallTick,
+) {
+  set_time_limit(120s)
+  var rng = random.new(seed)
+  var trial = Trial.new(800 + rng.below(3000), tick)
+  for shape in shapes {
+    for piece in signals.readings(shape, seed, rng.below(5000)).chunks(500 + rng.below(2000)) {
+      trial.record(piece, [1, 1, 100, 1 + rng.below(1500)][rng.below(4)])
+      trial.expect_rules()
+      match rng.below(4) {
+        0 => trial.log.skip(rng.below(1 << rng.below(30)))
+        1 => trial.log = StrainLog.restore(trial.log.save(), trial.bytes)
+        else => {}
+      }
+    }
+  }
+
+  trial.expect_rules()
+}
+
+test "the rules hold in a log with the largest backlog, once it has filled up" {
+  set_time_limit(120s)
+  var trial = Trial.new(16_384, 7)
+  (shape, batch_size) = (each(Shape.all), each(1, 100, 1500))
+  for seed in u32(0)..3 {
+    trial.record(signals.readings(shape, seed, 20_000), batch_size)
+  }
+
+  expect trial.log.cutoff() > 0
+  trial.expect_rules()
 }
