@@ -102,4 +102,4 @@ These are proved, for calls that return:
 - The bin that's chosen for a range contains it, and its edges are within an eighth of that range of each other.
 - In the vector code, a trend carries across equal readings, and the rules for ties never pick two cycles that share a reversal. The loops that apply those rules are only tested.
 
-The promises about a whole log are only tested: cycles above the cutoff are exact, kept and tallied cycles add up, the extremes survive, and the order is kept. tests/rules.tests checks them against the three-point method of ASTM E1049 on generated histories, and test/months.stet checks the first two on the full 90 days. tests/answers.tests checks that the answers, refusals and saved bytes are exactly those of a plain log with no backlog. That a waiting reading is never refused is only tested, and the log would panic if one were. Packing, saving and the refusal of damaged bytes are only tested too. Many indexes and ranges inside the package are checked at run time.
+The promises about a whole log are only tested: cycles above the cutoff are exact, kept and tallied cycles add up, the extremes survive, and the order is kept. tests/rules.tests checks them against the three-point method of ASTM E1049 on generated histories, and slow/months.stet checks them on the full 90 days. tests/answers.tests checks that the answers, refusals and saved bytes are exactly those of a plain log with no backlog. That a waiting reading is never refused is only tested, and the log would panic if one were. Packing, saving and the refusal of damaged bytes are only tested too. Many indexes and ranges inside the package are checked at run time.
