@@ -1,0 +1,235 @@
+// Lemmas that put small steps of thinning together.
+
+part of thinning
+
+// Returns where a thinning can begin.
+pub spec fn first_cycle(original: [Strain], kept: [Strain], cutoff: Int) -> Int {
+  opaque
+
+  require thins_to(original, kept, cutoff), original != kept
+
+  claim is_small_cycle(original, result, cutoff)
+    and thins_to(without_cycle(original, result), kept, cutoff)
+
+  unfold thins_to(original, kept, cutoff)
+  for at in 0..original.size {
+    invariant every i in 0..at {
+      not (is_small_cycle(original, i, cutoff)
+        and thins_to(without_cycle(original, i), kept, cutoff))
+    }
+
+    if is_small_cycle(original, at, cutoff)
+        and thins_to(without_cycle(original, at), kept, cutoff) {
+      return at
+    }
+  }
+
+  0
+}
+
+pub proof fn thins_to_itself(strains: [Strain], cutoff: Int) {
+  about thins_to(strains, strains, cutoff)
+
+  claim thins_to(strains, strains, cutoff)
+
+  unfold thins_to(strains, strains, cutoff)
+}
+
+proof fn thins_from(original: [Strain], at: Int, kept: [Strain], cutoff: Int) {
+  require is_small_cycle(original, at, cutoff), thins_to(without_cycle(original, at), kept, cutoff)
+
+  claim thins_to(original, kept, cutoff)
+
+  unfold thins_to(original, kept, cutoff)
+}
+
+pub proof fn thins_twice(
+  original: [Strain],
+  middle: [Strain],
+  kept: [Strain],
+  low: Int,
+  high: Int,
+) {
+  require thins_to(original, middle, low), thins_to(middle, kept, high), low <= high
+  decreases original.size
+
+  claim thins_to(original, kept, high)
+
+  if original == middle { return }
+  at = first_cycle(original, middle, low)
+  thins_twice(without_cycle(original, at), middle, kept, low, high)
+  thins_from(original, at, kept, high)
+}
+
+pub proof fn thins_further(original: [Strain], kept: [Strain], at: Int, low: Int, high: Int) {
+  require thins_to(original, kept, low), is_small_cycle(kept, at, high), low <= high
+
+  claim thins_to(original, without_cycle(kept, at), high)
+
+  thins_from(kept, at, without_cycle(kept, at), high)
+  thins_twice(original, kept, without_cycle(kept, at), low, high)
+}
+
+// A cycle is closed whatever comes before and after it.
+pub proof fn thins_between(
+  before: [Strain],
+  original: [Strain],
+  kept: [Strain],
+  after: [Strain],
+  cutoff: Int,
+) {
+  require thins_to(original, kept, cutoff)
+  decreases original.size
+
+  claim thins_to(before + original + after, before + kept + after, cutoff)
+
+  if original == kept { return }
+  at = first_cycle(original, kept, cutoff)
+  thins_between(before, without_cycle(original, at), kept, after, cutoff)
+  prove without_cycle(before + original + after, before.size + at)
+    == before + without_cycle(original, at) + after
+  thins_from(before + original + after, before.size + at, before + kept + after, cutoff)
+}
+
+pub proof fn thins_before(original: [Strain], kept: [Strain], after: [Strain], cutoff: Int) {
+  require thins_to(original, kept, cutoff)
+
+  claim thins_to(original + after, kept + after, cutoff)
+
+  thins_between([], original, kept, after, cutoff)
+}
+
+// Whether two histories start and end at the same strains, and in the same directions.
+pub spec fn has_same_ends(a: [Strain], b: [Strain]) -> Bool {
+  2 <= b.size <= a.size
+    and a[0] == b[0]
+    and (a[0] < a[1]) == (b[0] < b[1])
+    and a[a.size - 1] == b[b.size - 1]
+    and (a[a.size - 2] < a[a.size - 1]) == (b[b.size - 2] < b[b.size - 1])
+}
+
+pub proof fn thinning_keeps_shape(original: [Strain], kept: [Strain], cutoff: Int) {
+  require thins_to(original, kept, cutoff)
+  decreases original.size
+
+  claim original == kept or (has_same_ends(original, kept) and kept.size < original.size)
+  claim if zigzags(original) { zigzags(kept) }
+
+  if original == kept { return }
+  at = first_cycle(original, kept, cutoff)
+  removal_keeps_shape(original, at, cutoff)
+  thinning_keeps_shape(without_cycle(original, at), kept, cutoff)
+}
+
+pub proof fn removal_keeps_shape(strains: [Strain], at: Int, cutoff: Int) {
+  require is_small_cycle(strains, at, cutoff)
+
+  claim has_same_ends(strains, without_cycle(strains, at))
+  claim if zigzags(strains) { zigzags(without_cycle(strains, at)) }
+
+  prove has_same_ends(strains, without_cycle(strains, at))
+
+  unfold zigzags(strains)
+  unfold zigzags(without_cycle(strains, at))
+}
+
+pub proof fn zigzag_grows(strains: [Strain], next: Strain) {
+  claim zigzags(strains + [next]) == (zigzags(strains) and turns_to(strains, next))
+
+  unfold zigzags(strains)
+  unfold zigzags(strains + [next])
+  prove every i in 0..strains.size { (strains + [next])[i] == strains[i] }
+}
+
+pub proof fn zigzag_turns(strains: [Strain], at: Int) {
+  require zigzags(strains), 0 <= at < strains.size
+
+  claim zigzags(strains[..at]) and turns_to(strains[..at], strains[at])
+
+  unfold zigzags(strains)
+  unfold zigzags(strains[..at])
+}
+
+// In a zigzag, the ranges alone show whether a cycle is closed.
+pub proof fn closed_by_ranges(strains: [Strain], at: Int) {
+  require zigzags(strains), 0 <= at < strains.size - 3
+
+  claim rainflow.is_closed(strains[at], strains[at + 1], strains[at + 2], strains[at + 3])
+    == encloses(strains[at], strains[at + 1], strains[at + 2], strains[at + 3])
+
+  zigzag_turns(strains, at + 1)
+  zigzag_turns(strains, at + 2)
+  zigzag_turns(strains, at + 3)
+}
+
+// A cycle that the newest reading closed stays closed, however the strain goes on.
+proof fn thins_when_extended(original: [Strain], kept: [Strain], reading: Strain, cutoff: Int) {
+  require thins_to(original, kept, cutoff)
+  decreases original.size
+
+  claim thins_to(extended(original, reading), extended(kept, reading), cutoff)
+  claim turns_to(original, reading) == turns_to(kept, reading)
+
+  if original == kept { return }
+  at = first_cycle(original, kept, cutoff)
+  shorter = without_cycle(original, at)
+  thins_when_extended(shorter, kept, reading, cutoff)
+  removal_keeps_shape(original, at, cutoff)
+  prove turns_to(original, reading) == turns_to(shorter, reading)
+  prove without_cycle(extended(original, reading), at) == extended(shorter, reading)
+  thins_from(extended(original, reading), at, extended(kept, reading), cutoff)
+}
+
+proof fn thins_when_followed(original: [Strain], kept: [Strain], readings: [Strain], cutoff: Int) {
+  require thins_to(original, kept, cutoff)
+  decreases readings.size
+
+  claim thins_to(followed_by(original, readings), followed_by(kept, readings), cutoff)
+  claim followed_by(original, readings).size - followed_by(kept, readings).size
+    == original.size - kept.size
+
+  if readings.size == 0 { return }
+  earlier = readings[..readings.size - 1]
+  thins_when_followed(original, kept, earlier, cutoff)
+  thins_when_extended(
+    followed_by(original, earlier),
+    followed_by(kept, earlier),
+    readings[readings.size - 1],
+    cutoff,
+  )
+}
+
+pub proof fn followed_in_two_parts(strains: [Strain], first: [Strain], second: [Strain]) {
+  decreases second.size
+
+  claim followed_by(strains, first + second) == followed_by(followed_by(strains, first), second)
+
+  if second.size == 0 { return }
+  followed_in_two_parts(strains, first, second[..second.size - 1])
+  prove (first + second)[..first.size + second.size - 1] == first + second[..second.size - 1]
+}
+
+pub proof fn leads_to_itself(summary: Summary) {
+  claim summary.leads_to([], summary)
+
+  unfold summary.leads_to([], summary)
+}
+
+pub proof fn leads_on(a: Summary, first: [Strain], b: Summary, second: [Strain], c: Summary) {
+  require a.leads_to(first, b), b.leads_to(second, c)
+
+  claim a.leads_to(first + second, c)
+
+  unfold a.leads_to(first, b)
+  unfold b.leads_to(second, c)
+  unfold a.leads_to(first + second, c)
+  followed_in_two_parts(a.strains, first, second)
+  thins_when_followed(followed_by(a.strains, first), b.strains, second, b.cutoff)
+  thins_twice(
+    followed_by(a.strains, first + second),
+    followed_by(b.strains, second),
+    c.strains,
+    b.cutoff,
+    c.cutoff,
+  )
+}
