@@ -1,0 +1,254 @@
+// Why taking out one closed cycle changes nothing else that the promises speak of.
+
+part of promises
+
+pub spec fn has_no_cycle(strains: [Strain]) -> Bool {
+  opaque
+
+  every i in 3..strains.size {
+    not encloses(strains[i - 3], strains[i - 2], strains[i - 1], strains[i])
+  }
+}
+
+pub proof fn popping_ends(stack: [Strain], strain: Strain) {
+  decreases stack.size
+
+  claim not closes(popped(stack, strain), strain)
+  claim stack.size == popped(stack, strain).size + 2 * closed_by(stack, strain).size
+
+  if closes(stack, strain) { popping_ends(stack[..stack.size - 2], strain) }
+}
+
+pub proof fn all_are_closed_or_open(reversals: [Strain]) {
+  decreases reversals.size
+
+  claim reversals.size == left_open(reversals).size + 2 * closed_cycles(reversals).size
+
+  if reversals.size == 0 { return }
+  all_are_closed_or_open(reversals[..reversals.size - 1])
+  popping_ends(left_open(reversals[..reversals.size - 1]), reversals[reversals.size - 1])
+}
+
+proof fn start_has_no_cycle(stack: [Strain], size: Int) {
+  require has_no_cycle(stack), 0 <= size <= stack.size
+
+  claim has_no_cycle(stack[..size])
+  claim size == stack.size or not closes(stack[..size], stack[size])
+
+  unfold has_no_cycle(stack)
+  unfold has_no_cycle(stack[..size])
+}
+
+proof fn open_swings_have_no_cycle(reversals: [Strain]) {
+  decreases reversals.size
+
+  claim has_no_cycle(left_open(reversals))
+
+  unfold has_no_cycle(left_open(reversals))
+  if reversals.size == 0 { return }
+  earlier = reversals[..reversals.size - 1]
+  open_swings_have_no_cycle(earlier)
+  popping_ends(left_open(earlier), reversals[reversals.size - 1])
+  unfold has_no_cycle(left_open(earlier))
+}
+
+// `d` goes further than `b`, so it first closes all that `b` does.
+proof fn further_closes_more(stack: [Strain], b: Strain, c: Strain, d: Strain) {
+  require stack.size > 0, encloses(stack[stack.size - 1], b, c, d)
+  decreases stack.size
+
+  spec rest = popped(stack, b)
+
+  claim rest.size > 0 and encloses(rest[rest.size - 1], b, c, d)
+  claim popped(stack, d) == popped(rest, d)
+  claim closed_by(stack, d) == closed_by(stack, b) + closed_by(rest, d)
+
+  if closes(stack, b) {
+    prove closes(stack, d)
+    further_closes_more(stack[..stack.size - 2], b, c, d)
+  }
+}
+
+// The cycle is closed by `d`, unless `c` ties with the top of the stack and closes an equal one.
+proof fn cycle_closes_once(stack: [Strain], b: Strain, c: Strain, d: Strain) {
+  require stack.size > 0, encloses(stack[stack.size - 1], b, c, d), has_no_cycle(stack)
+
+  spec after_c = popped(stack + [b], c) + [c]
+
+  claim popped(after_c, d) == popped(stack, d)
+  claim closed_by(stack + [b], c) + closed_by(after_c, d)
+    == [Cycle { valley: min(b, c), peak: max(b, c) }] + closed_by(stack, d)
+
+  if closes(stack + [b], c) {
+    start_has_no_cycle(stack, stack.size - 1)
+    prove c == stack[stack.size - 1]
+    prove (stack + [b])[..stack.size - 1] == stack[..stack.size - 1]
+    prove popped(stack + [b], c) == stack[..stack.size - 1]
+    prove closed_by(stack + [b], c) == [Cycle { valley: min(b, c), peak: max(b, c) }]
+    prove after_c == stack
+  } else {
+    prove after_c == stack + [b] + [c]
+    prove closes(after_c, d) and after_c[..after_c.size - 2] == stack
+  }
+}
+
+pub proof fn count_goes_on(reversals: [Strain], at: Int) {
+  require 0 <= at < reversals.size
+
+  spec stack = left_open(reversals[..at])
+
+  claim left_open(reversals[..at + 1]) == popped(stack, reversals[at]) + [reversals[at]]
+  claim closed_cycles(reversals[..at + 1])
+    == closed_cycles(reversals[..at]) + closed_by(stack, reversals[at])
+
+  prove reversals[..at + 1][..at] == reversals[..at]
+}
+
+pub proof fn removal_takes_one_cycle(strains: [Strain], at: Int, cutoff: Int, cycle: Cycle) {
+  require is_small_cycle(strains, at, cutoff)
+  decreases strains.size
+
+  spec kept = without_cycle(strains, at)
+  spec b = strains[at + 1]
+  spec c = strains[at + 2]
+
+  claim left_open(kept) == left_open(strains)
+  claim closed_cycles(strains).count_of(cycle)
+    == closed_cycles(kept).count_of(cycle)
+      + Int(cycle == Cycle { valley: min(b, c), peak: max(b, c) })
+
+  if strains.size > at + 4 {
+    earlier = strains[..strains.size - 1]
+    removal_takes_one_cycle(earlier, at, cutoff, cycle)
+    prove without_cycle(earlier, at) == kept[..kept.size - 1]
+    prove kept[kept.size - 1] == strains[strains.size - 1]
+    return
+  }
+
+  (stack, d) = (left_open(strains[..at + 1]), strains[at + 3])
+  count_goes_on(strains, at)
+  count_goes_on(strains, at + 1)
+  count_goes_on(strains, at + 2)
+  count_goes_on(strains, at + 3)
+  count_goes_on(kept, at + 1)
+  prove strains[..at + 4] == strains and kept[..at + 2] == kept
+  prove kept[..at + 1] == strains[..at + 1] and kept[at + 1] == d
+  open_swings_have_no_cycle(strains[..at + 1])
+  further_closes_more(stack, b, c, d)
+  start_has_no_cycle(stack, popped(stack, b).size)
+  cycle_closes_once(popped(stack, b), b, c, d)
+}
+
+pub proof fn thinning_keeps_large_cycles(original: [Strain], kept: [Strain], cutoff: Int) {
+  require thins_to(original, kept, cutoff)
+  decreases original.size
+
+  claim keeps_large_cycles(original, kept, cutoff)
+
+  if original == kept { return }
+  at = first_cycle(original, kept, cutoff)
+  shorter = without_cycle(original, at)
+  thinning_keeps_large_cycles(shorter, kept, cutoff)
+  removal_takes_one_cycle(original, at, cutoff, Cycle { valley: 0, peak: 0 })
+  prove every cycle: Cycle {
+    if cycle.peak - cycle.valley > cutoff {
+      closed_cycles(shorter).count_of(cycle) == closed_cycles(original).count_of(cycle)
+    }
+  } by {
+    removal_takes_one_cycle(original, at, cutoff, cycle)
+  }
+}
+
+proof fn thinning_keeps_span(strain: Strain, original: [Strain], kept: [Strain], cutoff: Int) {
+  require thins_to(original, kept, cutoff), is_spanned(strain, original)
+  decreases original.size
+
+  claim is_spanned(strain, kept)
+
+  if original == kept { return }
+  at = first_cycle(original, kept, cutoff)
+  shorter = without_cycle(original, at)
+  prove shorter.has(original[at]) and shorter[at + 1] == original[at + 3]
+  prove every i in 0..at + 1 { shorter[i] == original[i] }
+  prove every i in at + 3..original.size { shorter[i - 2] == original[i] }
+  thinning_keeps_span(strain, shorter, kept, cutoff)
+}
+
+pub proof fn reversals_zigzag(start: [Strain], readings: [Strain]) {
+  require zigzags(start)
+  decreases readings.size
+
+  claim zigzags(followed_by(start, readings))
+
+  if readings.size == 0 { return }
+  reversals_zigzag(start, readings[..readings.size - 1])
+  (earlier, last) = (followed_by(start, readings[..readings.size - 1]), readings[readings.size - 1])
+  if thinning.turns_to(earlier, last) {
+    thinning.zigzag_grows(earlier, last)
+  } else {
+    thinning.zigzag_turns(earlier, earlier.size - 1)
+    thinning.zigzag_grows(earlier[..earlier.size - 1], last)
+  }
+}
+
+proof fn reversals_span_readings(readings: [Strain], at: Int) {
+  require 0 <= at < readings.size
+  decreases readings.size
+
+  claim is_spanned(readings[at], reversals_of(readings))
+
+  (all, earlier) = (reversals_of(readings), reversals_of(readings[..readings.size - 1]))
+  prove all == thinning.extended(earlier, readings[readings.size - 1])
+  prove all[all.size - 1] == readings[readings.size - 1]
+  if at == readings.size - 1 { return }
+  reversals_span_readings(readings[..readings.size - 1], at)
+  reversals_zigzag([], readings[..readings.size - 1])
+  thinning.zigzag_turns(earlier, earlier.size - 1)
+  prove every i in 0..all.size - 1 { all[i] == earlier[i] }
+}
+
+proof fn all_are_in_order(strains: [Strain]) {
+  decreases strains.size
+
+  claim is_in_order(strains, strains)
+
+  if strains.size > 0 { all_are_in_order(strains[..strains.size - 1]) }
+}
+
+proof fn order_survives_a_cycle(kept: [Strain], strains: [Strain], at: Int) {
+  require 0 <= at <= strains.size - 2, is_in_order(kept, strains[..at] + strains[at + 2..])
+  decreases strains.size
+
+  claim is_in_order(kept, strains)
+
+  (shorter, earlier) = (strains[..at] + strains[at + 2..], strains[..strains.size - 1])
+  if kept.size == 0 { return }
+  if at == strains.size - 2 {
+    prove shorter == earlier[..earlier.size - 1]
+    prove is_in_order(kept, earlier)
+    return
+  }
+
+  prove shorter[..shorter.size - 1] == earlier[..at] + earlier[at + 2..]
+  if is_in_order(kept, shorter[..shorter.size - 1]) {
+    order_survives_a_cycle(kept, earlier, at)
+  } else {
+    order_survives_a_cycle(kept[..kept.size - 1], earlier, at)
+  }
+}
+
+proof fn thinning_keeps_order(original: [Strain], kept: [Strain], cutoff: Int) {
+  require thins_to(original, kept, cutoff)
+  decreases original.size
+
+  claim is_in_order(kept, original)
+
+  if original == kept {
+    all_are_in_order(kept)
+    return
+  }
+
+  at = first_cycle(original, kept, cutoff)
+  thinning_keeps_order(without_cycle(original, at), kept, cutoff)
+  order_survives_a_cycle(kept, original, at + 1)
+}
