@@ -18,6 +18,9 @@ pub type Time = Int where 0 <= it <= max_time
 // A peak or a valley. The two ends of a history count as reversals too.
 pub data Reversal { time: Time, strain: Strain }
 
+// A reversal whose time is in ticks.
+pub data Point { ticks: Time = 0, strain: Strain = 0 }
+
 pub data Cycle { valley: Strain, peak: Strain }
 
 pub fn Cycle.range(self) -> StrainRange { distance(@valley, @peak) }

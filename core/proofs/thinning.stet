@@ -35,7 +35,7 @@ pub proof fn thins_to_itself(strains: [Strain], cutoff: Int) {
   unfold thins_to(strains, strains, cutoff)
 }
 
-proof fn thins_from(original: [Strain], at: Int, kept: [Strain], cutoff: Int) {
+pub proof fn thins_from(original: [Strain], at: Int, kept: [Strain], cutoff: Int) {
   require is_small_cycle(original, at, cutoff), thins_to(without_cycle(original, at), kept, cutoff)
 
   claim thins_to(original, kept, cutoff)
