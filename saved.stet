@@ -69,7 +69,6 @@ pub fn StrainLog.restore(input: [u8], bytes: Size? = none) -> StrainLog fails Re
 fn Saved.head_start(self, bytes: Size, edit rest: Bookmark) -> Recorder {
   has_small_cycle = @survey.smallest_closed is some(range) and range <= @tally.largest
   if @reversals.size > 2 * recent_size and not has_small_cycle and not @survey.is_padded {
-    // The rest fit in the ring, so no thinning can look for a cycle that they have yet to close.
     var end = @reversals.end()
     for _ in 1..recent_size { _ = @reversals.read_back(edit end) }
     after_latest = end
@@ -99,7 +98,7 @@ fn Saved.decode_fields(fields: [u8]) -> Saved? {
   var input = cursor.new(fields)
   now = try Time.of(input.varint_size())
   tally = Histogram.decode(edit input)
-  (reversals, survey) = try Archive.decode(edit input)
+  (reversals, survey) = try Archive.decode(edit input, newest: recent_size)
 
   // Each reversal took a reading, and each cycle took two.
   if reversals.size > now or tally.total() > (now - reversals.size) / 2 or not input.is_at_end() {

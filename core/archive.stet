@@ -1,16 +1,19 @@
 // Stores reversals as packed swings, with exact strains and with times rounded down to a tick.
 
+must not panic
+
 import cursor { Cursor }
 import leb128
+import ./extremes { Extremes }
 import ./histogram { Histogram }
-import ./packed { PackedSwings, Position, Survey, Swing }
-import ./rainflow { Reversal, Strain, StrainRange, max_time }
+import ./packed { PackedSwings, Position, Survey, Swing, bits_for, bytes_for, path_from, spans }
+import ./pile { Pile, can_follow, is_course, smallest_cycle, strains_of }
+import ./promises { closed_cycles }
+import ./rainflow { Point, Reversal, Strain, StrainRange, Time, distance, max_time, no_cycle }
+import ./thinning
 
 // The number of sample periods in a tick.
 pub type Tick = Int where 1 <= it <= max_time
-
-// A reversal whose time is in ticks.
-type Point { ticks: Int = 0, strain: Int = 0 }
 
 pub type Archive {
   pub readonly tick: Tick,
@@ -19,6 +22,53 @@ pub type Archive {
   last: Point = Point {},
   starts_rising: Bool = false,
   swings: PackedSwings,
+}
+  claim @swings.count() == max(@size - 1, 0)
+  claim @size == 0
+    or (spans(@swings.items(), path_from(@first, @starts_rising, @swings.items()))
+      and @last == path_from(@first, @starts_rising, @swings.items())[@size - 1]
+      and @last.ticks <= max_time / @tick)
+
+// The reversals that the packed bytes stand for, oldest first.
+pub spec fn Archive.points(self) -> [Point] {
+  claim result.size == @size and is_course(result) and @size <= 1 << 48
+
+  if @size == 0 { return [] }
+  path = path_from(@first, @starts_rising, @swings.items())
+  packed.path_is_course(@first, @starts_rising, @swings.items(), @size - 1)
+  prove path[..@size] == path
+  path
+}
+
+pub spec fn Archive.is_tight(self) -> Bool { @swings.is_tight() }
+
+pub spec fn Archive.has_bookmark(self, bookmark: Bookmark) -> Bool {
+  bookmark.index <= @size
+    and @swings.has_position(bookmark.position)
+    and bookmark.position.swings == max(bookmark.index - 1, 0)
+    and (bookmark.index == 0 or bookmark.previous == @points()[bookmark.index - 1])
+}
+
+pub proof fn tight_size(archive: Archive) {
+  require archive.is_tight()
+
+  claim archive.end().bytes_needed() == bytes_for(archive.points())
+  claim bytes_for(archive.points()) <= archive.capacity()
+
+  if archive.size > 0 { packed.tight_size(archive.swings, archive.points()) }
+}
+
+pub spec fn in_ticks(reversal: Reversal, tick: Tick) -> Point {
+  opaque
+
+  claim result.strain == reversal.strain
+
+  Point { ticks: reversal.time / tick, strain: reversal.strain }
+}
+
+// Whether a reversal is what a point reads back as.
+pub spec fn stands_for(reversal: Reversal, point: Point, tick: Tick) -> Bool {
+  in_ticks(reversal, tick) == point and reversal.time == point.ticks * tick
 }
 
 // Where a pass over an archive has got to.
@@ -34,13 +84,36 @@ pub fn Bookmark.new() -> Bookmark { Bookmark {} }
 pub fn Bookmark.bytes_needed(self) -> Int { @position.bytes_needed() }
 
 pub fn Archive.new(bytes: Size, tick: Tick) -> Archive {
+  claim result.size == 0
+    and result.tick == tick
+    and result.capacity() == bytes
+    and result.is_tight()
+
   Archive { tick, swings: PackedSwings.new(bytes) }
 }
 
 // Returns false, and changes nothing, if the reversal doesn't fit. Peaks and valleys have to come
 // in turn, and in order of time.
 pub fn Archive.push(edit self, reversal: Reversal) -> Bool {
+  spec before = (old self).points()
+  spec all = before + [in_ticks(reversal, old @tick)]
+
+  proved require can_follow(before, in_ticks(reversal, @tick)), @is_tight()
+
+  claim result == (bytes_for(all) <= @capacity())
+  claim if result { @points() == all } else { identical(self, old self) }
+  claim @tick == old @tick and @capacity() == (old self).capacity() and @is_tight()
+
   point = @point_of(reversal)
+  proof {
+    pile.course_grows(before, point)
+    prove all[..@size] == before
+    if @size > 0 {
+      packed.tight_size(@swings, before)
+      packed.size_of_swing(@swings.end, swing_between(@last, point))
+    }
+  }
+
   if @size == 0 {
     @first = point
   } else {
@@ -50,14 +123,50 @@ pub fn Archive.push(edit self, reversal: Reversal) -> Bool {
 
   @last = point
   @size += 1
+  prove all[0] == @first and all[@size - 1] == point
+  prove spans(@swings.items(), all) by {
+    if before.size > 0 {
+      packed.span_grows((old @swings).items(), before, swing_between(old @last, point), point)
+    }
+  }
+
+  proof if before.size > 1 {
+    packed.path_goes_on(@first, @starts_rising, (old @swings).items(), 0)
+  }
+
+  proof packed.path_is_unique(all, @starts_rising, @swings.items())
   true
 }
 
 // Whether this many more reversals could be pushed.
-pub fn Archive.would_fit(self, count: Size, reversal_at: fn(Size) -> Reversal) -> Bool {
+pub fn Archive.would_fit(
+  self,
+  count: Size,
+  reversal_at: fn(Size) -> Reversal,
+  all: ProofOnly<List<Point>>,
+) -> Bool {
+  proved require @is_tight(),
+    is_course(all),
+    @size + count <= all.size <= 1 << 49,
+    all[..@size] == @points()
+  proved require every i in 0..count { in_ticks(reversal_at(i), @tick) == all[@size + i] }
+  proved require count <= 1 << 32
+
+  claim result == (bytes_for(all[..@size + count]) <= @capacity())
+
+  proof if @size > 0 { packed.tight_size(@swings, @points()) }
   var end = @swings.end, last = @last
   for index in 0..count {
+    invariant end.swings == max(@size + index - 1, 0) and end.bits == bits_for(all[..@size + index])
+    invariant @size + index == 0 or last == all[@size + index - 1]
+
     point = @point_of(reversal_at(index))
+    proof {
+      pile.course_starts(all, @size + index)
+      prove all[..@size + index + 1][..@size + index] == all[..@size + index]
+      if @size + index > 0 { packed.size_of_swing(end, swing_between(last, point)) }
+    }
+
     if @size + index > 0 { end = end.after(swing_between(last, point)) }
     last = point
   }
@@ -67,39 +176,79 @@ pub fn Archive.would_fit(self, count: Size, reversal_at: fn(Size) -> Reversal) -
 
 // Pushes a reversal that the caller has left room for.
 pub fn Archive.push_into_room(edit self, reversal: Reversal) {
+  spec all = (old self).points() + [in_ticks(reversal, old @tick)]
+
+  proved require can_follow(@points(), in_ticks(reversal, @tick)),
+    @is_tight(),
+    bytes_for(all) <= @capacity()
+
+  claim @points() == all
+    and @tick == old @tick
+    and @capacity() == (old self).capacity()
+    and @is_tight()
+
   if not @push(reversal) { panic("a swing took more than its largest size") }
 }
 
 pub fn Archive.pop(edit self) -> Reversal {
   require @size > 0
 
+  spec before = (old self).points()
+
   claim @size == old @size - 1
+  claim @points() == before[..@size] and stands_for(result, before[@size], @tick)
+  claim @tick == old @tick
+    and @capacity() == (old self).capacity()
+    and (@is_tight() or not (old self).is_tight())
 
   var end = @end()
   popped = @read_back(edit end)
   if end.index > 0 { _ = @swings.pop() }
   (@size, @last) = (end.index, end.previous)
+  proof if @size > 0 {
+    pile.course_starts(before, @size)
+    packed.path_goes_on(@first, @starts_rising, (old @swings).items(), 0)
+    packed.path_is_unique(before[..@size], @starts_rising, @swings.items())
+  }
+
   popped
 }
 
 // Returns a bookmark that's past the last reversal.
 pub fn Archive.end(self) -> Bookmark {
+  claim @has_bookmark(result)
+    and result.index == @size
+    and 0 <= result.bytes_needed() <= @capacity()
+
   Bookmark { index: @size, previous: @last, position: @swings.end }
 }
 
 // Returns the reversal at a bookmark, and moves the bookmark past it.
 pub fn Archive.read(self, edit bookmark: Bookmark) -> Reversal {
+  proved require @has_bookmark(bookmark), bookmark.index < @size
+
+  claim stands_for(result, @points()[old bookmark.index], @tick)
+  claim bookmark.index == old bookmark.index + 1 and @has_bookmark(bookmark)
+
+  proof pile.time_goes_on(@points(), bookmark.index, @size - 1)
   @reversal_at(@read_point(edit bookmark))
 }
 
 // Returns the reversal before a bookmark, and moves the bookmark back to it.
 pub fn Archive.read_back(self, edit bookmark: Bookmark) -> Reversal {
+  proved require @has_bookmark(bookmark), bookmark.index > 0
+
+  claim bookmark.index == old bookmark.index - 1 and @has_bookmark(bookmark)
+  claim stands_for(result, @points()[bookmark.index], @tick)
+
+  proof pile.time_goes_on(@points(), bookmark.index - 1, @size - 1)
   reversal = @reversal_at(bookmark.previous)
   bookmark.index -= 1
   if bookmark.index > 0 {
+    proof packed.path_goes_on(@first, @starts_rising, @swings.items(), bookmark.index - 1)
     swing = @swings.read_back(edit bookmark.position)
     bookmark.previous.ticks -= swing.ticks
-    bookmark.previous.strain -= @change(swing, bookmark.index)
+    bookmark.previous.strain = i16(bookmark.previous.strain - @change(swing, bookmark.index))
   }
 
   reversal
@@ -107,6 +256,25 @@ pub fn Archive.read_back(self, edit bookmark: Bookmark) -> Reversal {
 
 // Copies the reversals before a bookmark to a new archive of this size.
 pub fn Archive.prefix(self, end: Bookmark, bytes: Size) -> Archive {
+  proved require @has_bookmark(end), end.bytes_needed() <= bytes
+
+  claim result.points() == @points()[..end.index] and result.tick == @tick
+  claim result.capacity() == bytes and (result.is_tight() or not @is_tight())
+
+  proof if end.index > 0 {
+    pile.course_starts(@points(), end.index)
+    pile.time_goes_on(@points(), end.index - 1, @size - 1)
+    if @size > 1 {
+      packed.path_goes_on(@first, @starts_rising, @swings.items(), 0)
+    }
+
+    packed.path_is_unique(
+      @points()[..end.index],
+      @starts_rising and end.index > 1,
+      @swings.items()[..end.index - 1],
+    )
+  }
+
   Archive {
     tick: @tick,
     size: end.index,
@@ -117,19 +285,31 @@ pub fn Archive.prefix(self, end: Bookmark, bytes: Size) -> Archive {
   }
 }
 
-pub fn Archive.last_strain(self) -> Strain { i16(@last.strain) }
+pub fn Archive.last_strain(self) -> Strain {
+  claim @size == 0 or result == @points()[@size - 1].strain
+
+  @last.strain
+}
 
 // Visits the range of each swing, oldest first. That's quicker than reading the reversals.
-pub inline fn Archive.each_range(self, visit: fn(StrainRange)) { @swings.each_range(visit) }
+pub inline fn Archive.each_range(self, visit: fn(StrainRange)) {
+  @swings.each_range((_, range) => visit(range))
+}
 
-pub inline fn Archive.each_strain(self, visit: fn(Strain)) {
+pub inline fn Archive.each_strain(self, visit: fn(Int, Strain)) {
   if @size == 0 { return }
-  var strain = i16(@first.strain), sign = if @starts_rising { 1 } else { -1 }
-  visit(strain)
-  @each_range(range => {
+  var strain = @first.strain, sign = if @starts_rising { 1 } else { -1 }
+  visit(0, strain)
+  @swings.each_range((index, range) => {
+    invariant strain == @points()[index].strain
+    invariant sign == if (index % 2 == 0) == @starts_rising { 1 } else { -1 }
+
+    proof packed.path_goes_on(@first, @starts_rising, @swings.items(), index)
+    prove range == @swings.items()[index].range
+    prove strain + sign * range == @points()[index + 1].strain by { cases sign == 1 }
     strain = i16(strain + sign * range)
     sign = -sign
-    visit(strain)
+    visit(index + 1, strain)
   })
 }
 
@@ -139,39 +319,57 @@ pub fn Archive.capacity(self) -> Size { @swings.capacity() }
 //
 // The others are the ends, and the new extremes that lead up from each end to the largest swing.
 pub simd fn Archive.count_closed(self) -> Size {
-  var forward = Extremes {}, backward = Extremes {}
-  @swings.each_range(range => forward.follow(range))
-  @swings.each_range_back(range => backward.follow(range))
+  spec strains = strains_of(@points())
+
+  claim result <= 2 * closed_cycles(strains).size
+
+  if @size == 0 { return 0 }
+  proof extremes.open_reversals_are_extremes(strains)
+  in_order: ProofOnly<List<Strain>> = proof_only(strains)
+  in_reverse: ProofOnly<List<Strain>> = proof_only(strains.reversed())
+  var forward = Extremes.new(), backward = Extremes.new()
+  @swings.each_range((done, range) => {
+    invariant forward.has_followed(strains, done)
+
+    forward.follow(range, in_order, done)
+  })
+
+  @swings.each_range_back((done, range) => {
+    invariant backward.has_followed(strains.reversed(), done)
+
+    backward.follow(range, in_reverse, done)
+  })
+
   max(@size - 2 - forward.count - backward.count, 0)
-}
-
-// Counts the times that a new high follows a new low, or a new low follows a new high.
-type Extremes {
-  count: Size = 0,
-
-  // The distances to the extreme that the next swing heads for, and to the other.
-  ahead: Int = 0,
-  behind: Int = 0,
-
-  is_newest_ahead: Bool = false,
-}
-
-inline fn Extremes.follow(edit self, range: StrainRange) {
-  if range > @ahead {
-    @count += Int(not @is_newest_ahead)
-    (@ahead, @is_newest_ahead) = (range, true)
-  }
-
-  (@ahead, @behind, @is_newest_ahead) = (@behind + range, @ahead - range, not @is_newest_ahead)
 }
 
 // Moves every closed cycle up to a range of `limit` to `tally`. Returns the smallest that's left.
 pub fn Archive.remove_cycles(edit self, limit: StrainRange, edit tally: Histogram) -> StrainRange? {
-  claim @size + 2 * tally.counts.sum() == old @size + 2 * (old tally).counts.sum()
+  spec before = (old self).points()
+  spec empty = Pile { points: [], tallied: (old tally).cycles(), cutoff: old tally.largest }
+  spec left = empty.stacked_all(before, limit)
+
+  proved require @size > 0, @size + 2 * tally.cycles() <= max_time
+
+  claim @points() == left.points and tally.cycles() == left.tallied and tally.largest == left.cutoff
+  claim (result else no_cycle) == smallest_cycle(strains_of(left.points))
+    and (result else no_cycle) > limit
+  claim @tick == old @tick and @capacity() == (old self).capacity() and @is_tight()
 
   count_before = @swings.count()
-  smallest = @swings.remove_cycles(limit, edit tally)
+  smallest = @swings.remove_cycles(limit, edit tally, proof_only(before))
   @size -= count_before - @swings.count()
+  proof {
+    pile.stacking_all_thins(empty, before, before.size, limit)
+    prove before[..before.size] == before
+    thinning.thinning_keeps_shape(strains_of(before), strains_of(left.points), left.cutoff)
+    if before.size > 1 {
+      packed.path_goes_on(@first, @starts_rising, (old @swings).items(), 0)
+    }
+
+    packed.path_is_unique(left.points, @starts_rising, @swings.items())
+  }
+
   smallest
 }
 
@@ -189,7 +387,7 @@ pub fn Archive.encode(self, edit output: List<u8>) {
 }
 
 // Returns none if a field is impossible, or the swings lead out of the range of a strain or a time.
-pub fn Archive.decode(edit input: Cursor) -> (Archive, Survey)? {
+pub fn Archive.decode(edit input: Cursor, newest: Size) -> (Archive, Survey)? {
   tick = try Tick.of(input.varint_size())
   starts_rising = match input.u8() {
     0 => return (Archive.new(0, tick), Survey {})
@@ -198,21 +396,27 @@ pub fn Archive.decode(edit input: Cursor) -> (Archive, Survey)? {
     else => return none
   }
 
-  first = Point { ticks: input.varint_size(), strain: i16.wrap(input.le16()) }
+  first = Point { ticks: try Time.of(input.varint_size()), strain: i16.wrap(input.le16()) }
   swings = try PackedSwings.decode(edit input)
-  survey = try swings.survey(i16(first.strain), starts_rising)
-  last = Point { ticks: first.ticks + survey.ticks, strain: survey.last_strain }
+  survey = try swings.survey(first, starts_rising, newest)
+  last = survey.last
   if last.ticks > max_time / tick { return none }
   (Archive { tick, size: swings.count() + 1, first, last, starts_rising, swings }, survey)
 }
 
 fn Archive.read_point(self, edit bookmark: Bookmark) -> Point {
+  proved require @has_bookmark(bookmark), bookmark.index < @size
+
+  claim result == @points()[old bookmark.index]
+  claim bookmark.index == old bookmark.index + 1 and @has_bookmark(bookmark)
+
   if bookmark.index == 0 {
     bookmark.previous = @first
   } else {
+    proof packed.path_goes_on(@first, @starts_rising, @swings.items(), bookmark.index - 1)
     swing = @swings.read(edit bookmark.position)
     bookmark.previous.ticks += swing.ticks
-    bookmark.previous.strain += @change(swing, bookmark.index)
+    bookmark.previous.strain = i16(bookmark.previous.strain + @change(swing, bookmark.index))
   }
 
   bookmark.index += 1
@@ -225,13 +429,21 @@ fn Archive.change(self, swing: Swing, index: Size) -> Int {
 }
 
 fn Archive.reversal_at(self, point: Point) -> Reversal {
-  Reversal { time: point.ticks * @tick, strain: i16(point.strain) }
+  proved require point.ticks <= max_time / @tick
+
+  claim stands_for(result, point, @tick)
+
+  Reversal { time: point.ticks * @tick, strain: point.strain }
 }
 
 fn Archive.point_of(self, reversal: Reversal) -> Point {
+  claim result == in_ticks(reversal, @tick) and result.ticks <= max_time / @tick
+
   Point { ticks: reversal.time / @tick, strain: reversal.strain }
 }
 
 fn swing_between(a: Point, b: Point) -> Swing {
-  Swing { range: (b.strain - a.strain).abs(), ticks: b.ticks - a.ticks }
+  proved require a.strain != b.strain, a.ticks <= b.ticks
+
+  Swing { range: distance(a.strain, b.strain), ticks: b.ticks - a.ticks }
 }

@@ -3,9 +3,11 @@
 // The bins are spaced like floating-point numbers. Each range below 16 has its own, and after that
 // there are eight for each doubling.
 
+must not panic
+
 import cursor { Cursor }
 import leb128
-import ./rainflow { StrainRange }
+import ./rainflow { StrainRange, max_time }
 
 const bins_per_doubling = 8
 const bin_count = 112
@@ -16,23 +18,41 @@ type BinIndex = Int where 0 <= it < bin_count
 pub data Bin { low: StrainRange, high: StrainRange, count: Int }
 
 pub data Histogram {
-  counts: [Int; bin_count] = [0; bin_count],
+  counts: [Size; bin_count] = [0; bin_count],
 
   // The largest range that has been added, which ends the last bin.
   largest: StrainRange = 0,
 }
 
+pub spec fn Histogram.cycles(self) -> Int {
+  claim result >= 0
+
+  @counts.sum()
+}
+
 pub fn Histogram.add(edit self, range: StrainRange) {
+  proved require @cycles() < max_time
+
+  claim @cycles() == (old self).cycles() + 1 and @largest == max(old @largest, range)
+
   @counts[bin_of(range)] += 1
   @largest = max(@largest, range)
 }
 
 // Adds cycles whose range is known to be no more than `largest`.
 pub inline fn Histogram.add_within(edit self, range: StrainRange, count: Size) {
+  proved require @cycles() + count <= max_time
+
+  claim @cycles() == (old self).cycles() + count and @largest == old @largest
+
   @counts[bin_of(range)] += count
 }
 
-pub fn Histogram.total(self) -> Int { @counts.sum() }
+pub fn Histogram.total(self) -> Int {
+  claim result == @cycles()
+
+  @counts.sum()
+}
 
 // Returns the bins that aren't empty, smallest first.
 pub fn Histogram.bins(self) -> List<Bin> {

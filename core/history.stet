@@ -98,7 +98,7 @@ pub inline fn History.has_room(self, size: Size, kept: Size) -> Bool {
   to_pack = size - (recent_size - 1)
   to_pack <= 0
     or @older.end().bytes_needed() + packed.room_for(to_pack) <= @older.capacity()
-    or (to_pack <= kept and @older.would_fit(to_pack, index => @unpacked(index)))
+    or (to_pack <= kept and @older.would_fit(to_pack, index => @unpacked(index), proof_only([])))
 }
 
 // Drops all but `kept` of the unpacked reversals, given a tally that accounts for the others.

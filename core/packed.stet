@@ -7,9 +7,18 @@
 //   header, high 4 bits   t, the number of hex digits in the ticks
 //   body                  those r bits, and then the ticks in 4t bits, lowest bit first
 
+must not panic
+
+part proofs/packed, proofs/paths
+
 import cursor { Cursor }
+import ./fields { has_same_bits, is_readable, ones, value_at }
 import ./histogram { Histogram }
-import ./rainflow { Strain, StrainRange, Time, closed_range, distance, max_range, max_time }
+import ./pile { Pile, can_follow, is_course, smallest_cycle, strains_of, top_cycle }
+import ./rainflow {
+  Point, Strain, StrainRange, Time, closed_range, distance, max_range, max_time, no_cycle,
+}
+import ./thinning
 
 // With these, even the last field can be reached by a single 64-bit load.
 const spare_bytes = 8
@@ -33,19 +42,38 @@ pub fn Position.bytes_needed(self) -> Int {
 }
 
 pub inline fn Position.after(self, swing: Swing) -> Position {
+  proved require @swings < 1 << 55, @bits < 1 << 55
+
   Position { swings: @swings + 1, bits: @bits + body_bits(header_of(swing)) }
 }
 
 pub type PackedSwings { memory: List<u8>, pub readonly end: Position = Position {} }
+  claim @end.bytes_needed() <= @memory.size and @end.bits == bits_before(@memory, @end.swings)
+  claim every i in 0..@end.swings { tick_bits(header_at(@memory, i)) <= fields.max_width }
 
-const max_field_width = 56
+// The swings that the memory stands for, oldest first.
+pub spec fn PackedSwings.items(self) -> [Swing] { swings_in(@memory, @end.swings) }
 
-type FieldWidth = Int where 0 <= it <= max_field_width
+// Whether a position is at the start of a swing, or at the end of the last.
+pub spec fn PackedSwings.has_position(self, at: Position) -> Bool {
+  at.swings <= @end.swings and at.bits == bits_before(@memory, at.swings)
+}
+
+// Whether no swing takes more bits than it needs. Only a forged save has one that does.
+pub spec fn PackedSwings.is_tight(self) -> Bool {
+  every i in 0..@end.swings { header_at(@memory, i) == header_of(@items()[i]) }
+}
 
 // Returns enough bytes for this many swings of any size.
-pub fn room_for(swings: Size) -> Size { spare_bytes + swings * max_swing_bytes }
+pub fn room_for(swings: Size) -> Size {
+  proved require swings <= 1 << 50
+
+  spare_bytes + swings * max_swing_bytes
+}
 
 pub fn PackedSwings.new(bytes: Size) -> PackedSwings {
+  claim result.count() == 0 and result.capacity() == bytes
+
   PackedSwings { memory: List.filled(bytes, u8(0)) }
 }
 
@@ -55,12 +83,31 @@ pub fn PackedSwings.count(self) -> Size { @end.swings }
 
 // Returns false, and changes nothing, if the swing doesn't fit.
 pub inline fn PackedSwings.push(edit self, swing: Swing) -> Bool {
+  claim result == ((old @end).after(swing).bytes_needed() <= @capacity())
+  claim if result {
+    @items() == (old self).items() + [swing] and @end == (old @end).after(swing)
+  } else {
+    identical(self, old self)
+  }
+
+  claim @capacity() == (old self).capacity() and (@is_tight() or not (old self).is_tight())
+
+  // The free space is left alone.
+  claim has_same_bits(old @memory, @memory, @end.bits, 8 * (@memory.size - @end.swings))
+
   header = header_of(swing)
   end = @end.after(swing)
   if end.bytes_needed() > @memory.size { return false }
 
   @memory[@memory.size - end.swings] = header
-  @write_body(@end.bits, header, swing)
+  spec with_header = @memory
+  write_body(edit @memory, @end.bits, header, swing)
+  proof {
+    fields.same_bits_same_byte(with_header, @memory, @memory.size - end.swings)
+    same_headers(old @memory, @memory, 0, @end.swings)
+    same_start(old @memory, @memory, @end.swings)
+  }
+
   @end = end
   true
 }
@@ -68,38 +115,83 @@ pub inline fn PackedSwings.push(edit self, swing: Swing) -> Bool {
 pub inline fn PackedSwings.pop(edit self) -> Swing {
   require @count() > 0
 
+  claim (old self).items() == @items() + [result] and @count() == (old self).count() - 1
+  claim @memory == old @memory and (@is_tight() or not (old self).is_tight())
+  claim @end.after(result).bits <= old @end.bits
+
   var end = @end
   swing = @read_back(edit end)
+  proof header_is_smallest(@memory, end.bits, header_at(@memory, end.swings))
   @end = end
   swing
 }
 
 // Returns the swing that starts at a position, and moves the position past it.
 pub inline fn PackedSwings.read(self, edit at: Position) -> Swing {
-  header = @memory[@memory.size - 1 - at.swings]
-  swing = @read_body(at.bits, header)
+  proved require @has_position(at), at.swings < @count()
+
+  claim result == @items()[old at.swings] and at.swings == old at.swings + 1 and @has_position(at)
+
+  proof bits_grow(@memory, at.swings + 1, @count())
+  read_next(@memory, edit at)
+}
+
+inline fn read_next(memory: [u8], edit at: Position) -> Swing {
+  spec next_header = header_at(memory, old at.swings)
+
+  proved require at.swings < memory.size, has_body(memory, at.bits, next_header)
+
+  claim result == swing_in(memory, old at.bits, next_header)
+  claim at.swings == old at.swings + 1 and at.bits == old at.bits + body_bits(next_header)
+
+  header = memory[memory.size - 1 - at.swings]
+  swing = read_body(memory, at.bits, header)
   at = Position { swings: at.swings + 1, bits: at.bits + body_bits(header) }
   swing
 }
 
 // Returns the swing that ends at a position, and moves the position before it.
 pub inline fn PackedSwings.read_back(self, edit at: Position) -> Swing {
+  proved require @has_position(at), at.swings > 0
+
+  claim at.swings == old at.swings - 1 and result == @items()[at.swings] and @has_position(at)
+
+  proof bits_grow(@memory, at.swings, @count())
   header = @memory[@memory.size - at.swings]
   at = Position { swings: at.swings - 1, bits: at.bits - body_bits(header) }
-  @read_body(at.bits, header)
+  read_body(@memory, at.bits, header)
 }
 
 // Copies the swings before `end` to a new block of this size.
 pub fn PackedSwings.prefix(self, end: Position, bytes: Size) -> PackedSwings {
   require end.bytes_needed() <= bytes
+  proved require @has_position(end)
 
+  claim result.items() == @items()[..end.swings] and result.end == end
+  claim result.capacity() == bytes and (result.is_tight() or not @is_tight())
+
+  proof bits_grow(@memory, end.swings, @count())
   var memory = lay_out(@memory[..end.bits.ceil_div(8)], @memory.last_items(end.swings), bytes)
   if end.bits % 8 != 0 { memory[end.bits / 8] &= u8(ones(end.bits % 8)) }
+  proof {
+    if end.bits % 8 != 0 {
+      fields.mask_keeps_low_bits(@memory[end.bits / 8], end.bits % 8)
+    }
+
+    if end.swings > 0 { same_start(@memory, memory, end.swings) }
+  }
+
   PackedSwings { memory, end }
 }
 
 // Makes a block of this size in one allocation, since a list that grew would take up to twice that.
 fn lay_out(bodies: [u8], headers: [u8], bytes: Size) -> List<u8> {
+  proved require bodies.size + headers.size <= bytes
+
+  claim result.size == bytes
+  claim every i in 0..bodies.size { result[i] == bodies[i] }
+  claim every i in bytes - headers.size..bytes { result[i] == headers[i - (bytes - headers.size)] }
+
   var memory = List<u8>()
   memory.reserve(bytes)
   memory.extend(bodies)
@@ -108,19 +200,28 @@ fn lay_out(bodies: [u8], headers: [u8], bytes: Size) -> List<u8> {
   memory
 }
 
-pub inline fn PackedSwings.each_range(self, visit: fn(StrainRange)) {
+pub inline fn PackedSwings.each_range(self, visit: fn(Int, StrainRange)) {
   var bit: Size = 0
-  for header in reverse @memory.last_items(@count()) {
-    visit(@read_range(bit, header))
+  headers = @memory.last_items(@count())
+  for index in 0..headers.size {
+    invariant bit == bits_before(@memory, index)
+
+    header = headers[headers.size - 1 - index]
+    proof bits_grow(@memory, index + 1, @count())
+    visit(index, read_range(@memory, bit, header))
     bit += body_bits(header)
   }
 }
 
-pub inline fn PackedSwings.each_range_back(self, visit: fn(StrainRange)) {
+// Visits the ranges newest first, each with how many came before it in that order.
+pub inline fn PackedSwings.each_range_back(self, visit: fn(Int, StrainRange)) {
   var bit: Size = @end.bits
-  for header in @memory.last_items(@count()) {
+  for later, header in @memory.last_items(@count()) {
+    invariant bit == bits_before(@memory, @count() - later)
+
+    proof bits_grow(@memory, @count() - later, @count())
     bit -= body_bits(header)
-    visit(@read_range(bit, header))
+    visit(later, read_range(@memory, bit, header))
   }
 }
 
@@ -130,33 +231,148 @@ pub simd fn PackedSwings.remove_cycles(
   edit self,
   limit: StrainRange,
   edit tally: Histogram,
+  path: ProofOnly<List<Point>>,
 ) -> StrainRange? {
-  claim @count() + 2 * tally.counts.sum() == (old self).count() + 2 * (old tally).counts.sum()
+  spec empty = Pile { points: [], tallied: (old tally).cycles(), cutoff: old tally.largest }
+  spec left = empty.stacked_all(path, limit)
+
+  proved require spans(@items(), path), is_course(path), path.size + 2 * tally.cycles() <= max_time
+
+  claim spans(@items(), left.points)
+    and tally.cycles() == left.tallied
+    and tally.largest == left.cutoff
+  claim (result else no_cycle) == smallest_cycle(strains_of(left.points))
+    and (result else no_cycle) > limit
+  claim @is_tight() and @capacity() == (old self).capacity()
 
   count = @count()
   @rewind()
 
   // These are the ranges of the top two swings. While there aren't two, `under` is less than `top`.
   var under = -1, top = 0
-  var at = Position {}, smallest = max_range + 1
+  var at = Position {}, smallest = no_cycle
+  proof pile.stacking_goes_on(empty, path, 0, limit)
+  proof unfold empty.stacked(path[0], limit)
   for index in 0..count {
-    var swing = @read(edit at)
-    while top <= min(min(under, swing.range), limit) {
-      invariant @count() + 2 * tally.counts.sum() == index + 2 * (old tally).counts.sum()
-      decreases @count()
+    spec done = empty.stacked_all(path[..index + 1], limit)
 
-      tally.add(top)
-      ticks = @pop().ticks + @pop().ticks
-      swing = Swing { range: under - top + swing.range, ticks: ticks + swing.ticks }
-      (under, top) = @top_ranges()
+    invariant spans(@items(), done.points)
+      and tally.cycles() == done.tallied
+      and tally.largest == done.cutoff
+    invariant @has_on_top(under, top) and @is_tight()
+    invariant smallest == smallest_cycle(strains_of(done.points)) and smallest > limit
+
+    // Writing never gets ahead of reading.
+    invariant at.swings == index and at.bits == bits_before(old @memory, index)
+    invariant @count() <= index and @end.bits <= at.bits and @memory.size == old @memory.size
+    invariant has_same_bits(old @memory, @memory, at.bits, 8 * (@memory.size - index))
+
+    proof {
+      bits_grow(old @memory, index + 1, count)
+      same_headers(old @memory, @memory, index, index + 1)
+      same_body(old @memory, @memory, at.bits, header_at(@memory, index))
+      pile.stacking_all_thins(empty, path, index + 1, limit)
+      pile.stacking_goes_on(empty, path, index + 1, limit)
+      pile.smallest_after_stacking(done, path[index + 1], limit)
     }
 
-    smallest = min(smallest, closed_range(under, top, swing.range))
-    if not @push(swing) { panic("swings that were packed before no longer fit") }
-    (under, top) = (top, swing.range)
+    swing = read_next(@memory, edit at)
+    proof header_is_smallest(@memory, bits_before(old @memory, index), header_at(@memory, index))
+    prove swing == (old self).items()[index]
+    joined = @pop_cycles(
+      swing,
+      limit,
+      edit tally,
+      edit under,
+      edit top,
+      proof_only(done),
+      proof_only(path[index + 1]),
+    )
+    smallest = min(smallest, closed_range(under, top, joined.range))
+    prove @end.after(joined).bytes_needed() <= @capacity()
+    if not @push(joined) { panic("swings that were packed before no longer fit") }
+    (under, top) = (top, joined.range)
   }
 
+  prove path[..count + 1] == path
   StrainRange.of(smallest)
+}
+
+// Pops and tallies the cycles that a swing closes, and returns the swing that replaces them all.
+inline fn PackedSwings.pop_cycles(
+  edit self,
+  swing: Swing,
+  limit: StrainRange,
+  edit tally: Histogram,
+  edit under: Int,
+  edit top: Int,
+  before: ProofOnly<Pile>,
+  point: ProofOnly<Point>,
+) -> Swing {
+  spec points = before.points
+  spec after = before.stacked(point, limit)
+
+  proved require spans(@items(), points), joins(swing, points[@count()], point)
+  proved require is_course(points), can_follow(points, point), @has_on_top(under, top), @is_tight()
+  proved require tally.cycles() == before.tallied, tally.largest == before.cutoff
+  proved require points.size + 2 * before.tallied <= max_time
+
+  claim spans(@items() + [result], after.points)
+  claim tally.cycles() == after.tallied and tally.largest == after.cutoff
+  claim @has_on_top(under, top) and @is_tight() and @memory == old @memory
+  claim @end.after(result).bits <= (old @end).after(swing).bits
+  claim min(closed_range(under, top, result.range), no_cycle)
+    == top_cycle(strains_of(points[..@count() + 1]), point.strain)
+
+  var joined = swing
+  proof top_by_swings(@items(), joined, points, point)
+  prove points[..@count() + 1] == points
+  while top <= min(min(under, joined.range), limit) {
+    spec now = Pile {
+      points: points[..@count() + 1],
+      tallied: tally.cycles(),
+      cutoff: tally.largest,
+    }
+
+    invariant @count() < points.size
+    invariant spans(@items(), now.points) and joins(joined, points[@count()], point)
+    invariant is_course(now.points)
+      and can_follow(now.points, point)
+      and now.stacked(point, limit) == after
+    invariant @has_on_top(under, top) and @is_tight() and @memory == old @memory
+    invariant @end.after(joined).bits <= (old @end).after(swing).bits
+    invariant min(closed_range(under, top, joined.range), no_cycle)
+      == top_cycle(strains_of(now.points), point.strain)
+    decreases @count()
+
+    spec stack = points[..@count() + 1]
+    proof unfold Pile { points: stack, tallied: tally.cycles(), cutoff: tally.largest }.stacked(
+      point, limit,
+    )
+    proof pile.course_pops(stack, point)
+    tally.add(top)
+    (cycle, earlier) = (@pop(), @pop())
+    spec later = joined
+    joined = Swing {
+      range: under - top + joined.range,
+      ticks: earlier.ticks + cycle.ticks + joined.ticks,
+    }
+
+    (under, top) = @top_ranges()
+    proof {
+      joining_needs_no_more_room(earlier, cycle, later, joined)
+      prove stack[..stack.size - 2] == points[..@count() + 1]
+      top_by_swings(@items(), joined, points[..@count() + 1], point)
+    }
+  }
+
+  joined
+}
+
+spec fn PackedSwings.has_on_top(self, under: Int, top: Int) -> Bool {
+  (count, items) = (@end.swings, @items())
+  top == (if count > 0 { items[count - 1].range } else { 0 })
+    and under == if count > 1 { items[count - 2].range } else { count - 1 }
 }
 
 // Empties the stack, but leaves its swings readable until pushes overwrite them. So a caller can
@@ -164,13 +380,15 @@ pub simd fn PackedSwings.remove_cycles(
 fn PackedSwings.rewind(edit self) { @end = Position {} }
 
 inline fn PackedSwings.top_ranges(self) -> (Int, Int) {
+  claim @has_on_top(result.0, result.1)
+
   if @count() == 0 { return (-1, 0) }
   header = @memory[@memory.size - @count()]
   bit = @end.bits - body_bits(header)
-  top = @read_range(bit, header)
+  top = read_range(@memory, bit, header)
   if @count() == 1 { return (0, top) }
   under = @memory[@memory.size - @count() + 1]
-  (@read_range(bit - body_bits(under), under), top)
+  (read_range(@memory, bit - body_bits(under), under), top)
 }
 
 // Writes the count, the headers and the bodies, without the free space between them.
@@ -183,54 +401,86 @@ pub fn PackedSwings.encode(self, edit output: List<u8>) {
 pub simd fn PackedSwings.decode(edit input: Cursor) -> PackedSwings? {
   headers = input.length_prefixed()
   var largest: u8 = 0, bits = 0
-  for header in headers {
+  for index, header in headers {
+    invariant bits == headers[..index].sum(each => body_bits(each)) and 0 <= bits <= 75 * index
+    invariant every i in 0..index { headers[i] <= largest }
+
     largest = max(largest, header)
     bits += header % 16 + 4 * (header / 16)
   }
 
-  if tick_bits(largest) > max_field_width { return none }
+  if tick_bits(largest) > fields.max_width { return none }
   bodies = input.bytes(bits.ceil_div(8))
-  PackedSwings {
-    memory: lay_out(bodies, headers, bodies.size + spare_bytes + headers.size),
-    end: Position { swings: headers.size, bits },
-  }
+  memory = lay_out(bodies, headers, bodies.size + spare_bytes + headers.size)
+  proof bits_in_headers(memory, headers, headers.size)
+  PackedSwings { memory, end: Position { swings: headers.size, bits } }
 }
 
 // What a run of swings adds up to.
 pub data Survey {
-  ticks: Time = 0,
-  last_strain: Strain = 0,
+  last: Point = Point {},
 
-  // The smallest cycle that's closed without the last swing, which ends at the newest reading.
+  // The smallest cycle that's closed without the newest few swings.
   smallest_closed: StrainRange? = none,
 
   // Whether some ticks have a leading zero, which `push` never writes.
   is_padded: Bool = false,
 }
 
-// Follows the swings from a strain. Returns none if they lead out of the range of a strain or a
-// time.
-pub simd fn PackedSwings.survey(self, first: Strain, starts_rising: Bool) -> Survey? {
+// Follows the swings from a point. Returns none if they lead out of the range of a strain or a
+// time. It looks for cycles in all but the `newest` swings.
+pub simd fn PackedSwings.survey(self, first: Point, starts_rising: Bool, newest: Size) -> Survey? {
+  spec path = path_from(first, starts_rising, @items())
+
+  claim (result is not none) == spans(@items(), path)
+  claim if result is some(survey) {
+    survey.last == path[@count()]
+      and (survey.is_padded or @is_tight())
+      and (survey.smallest_closed else no_cycle)
+        == smallest_cycle(strains_of(path[..max(path.size - newest, 1)]))
+  }
+
   // This is how far the next swing can go. Measuring it from each end in turn needs no sign.
-  var room = if starts_rising { distance(first, highest) } else { distance(first, lowest) }
-  var bit: Size = 0, ticks: Time = 0, padding = 0
-  var under = -1, top = 0, closed = max_range + 1, smallest = max_range + 1
-  for header in reverse @memory.last_items(@count()) {
-    swing = @read_body(bit, header)
+  var room = distance(first.strain, if starts_rising { highest } else { lowest })
+  var bit: Size = 0, ticks = first.ticks, padding = 0
+  var under = -1, top = 0, smallest = no_cycle
+  for later, header in reverse @memory.last_items(@count()) {
+    spec done = @count() - later
+
+    invariant bit == bits_before(@memory, done) and ticks == path[done].ticks
+    invariant room == distance(
+      path[done].strain,
+      if starts_rising == (done % 2 == 0) { highest } else { lowest },
+    )
+    invariant every i in 0..done { joins(@items()[i], path[i], path[i + 1]) }
+    invariant padding < 0 or every i in 0..done { header_at(@memory, i) == header_of(@items()[i]) }
+    invariant top == (if done > 0 { @items()[done - 1].range } else { 0 })
+    invariant under == if done > 1 { @items()[done - 2].range } else { done - 1 }
+    invariant smallest == smallest_cycle(strains_of(path[..max(path.size - max(later, newest), 1)]))
+
+    spec index = @count() - 1 - later
+    prove header == header_at(@memory, index)
+    proof bits_grow(@memory, index + 1, @count())
+    swing = read_body(@memory, bit, header)
+    prove swing == @items()[index]
+    proof path_goes_on(first, starts_rising, @items(), index)
     if swing.range > room or ticks + swing.ticks > max_time { return none }
+    proof header_is_smallest(@memory, bit, header)
+    proof smallest_on_path(first, starts_rising, @items(), index)
     room = max_range - (room - swing.range)
     ticks += swing.ticks
     bit += body_bits(header)
-    padding |= swing.ticks - (1 << tick_bits(header)) / 16
-    smallest = min(smallest, closed)
-    closed = closed_range(under, top, swing.range)
+    padding = min(padding, swing.ticks - (1 << tick_bits(header)) / 16)
+    if later >= newest {
+      smallest = min(smallest, closed_range(under, top, swing.range))
+    }
+
     (under, top) = (top, swing.range)
   }
 
   rises_next = starts_rising == (@count() % 2 == 0)
   Survey {
-    ticks,
-    last_strain: i16(if rises_next { highest - room } else { lowest + room }),
+    last: Point { ticks, strain: i16(if rises_next { highest - room } else { lowest + room }) },
     smallest_closed: StrainRange.of(smallest),
     is_padded: padding < 0,
   }
@@ -251,6 +501,10 @@ pub proof fn joining_needs_no_more_room(before: Swing, cycle: Swing, after: Swin
 }
 
 fn header_of(swing: Swing) -> u8 {
+  claim range_bits(result) == swing.range.bit_width() - 1
+  claim tick_bits(result) == 4 * ((swing.ticks.bit_width() + 3) / 4)
+  claim tick_bits(result) <= fields.max_width
+
   u8(swing.range.bit_width() - 1 + 16 * ((swing.ticks.bit_width() + 3) / 4))
 }
 
@@ -260,40 +514,55 @@ fn tick_bits(header: u8) -> Int { 4 * (Int(header) / 16) }
 
 fn body_bits(header: u8) -> Int { range_bits(header) + tick_bits(header) }
 
-inline fn PackedSwings.read_range(self, bit: Size, header: u8) -> StrainRange {
-  (1 << range_bits(header)) + @read_field(bit, range_bits(header))
+inline fn read_range(memory: [u8], bit: Size, header: u8) -> StrainRange {
+  proved require has_body(memory, bit, header)
+
+  claim result == swing_in(memory, bit, header).range
+
+  proof unfold swing_in(memory, bit, header)
+  (1 << range_bits(header)) + fields.read(memory, bit, range_bits(header))
 }
 
 // A body is one field, unless its swing took more than 2^40 ticks.
-inline fn PackedSwings.read_body(self, bit: Size, header: u8) -> Swing {
+inline fn read_body(memory: [u8], bit: Size, header: u8) -> Swing {
+  proved require has_body(memory, bit, header)
+
+  claim result == swing_in(memory, bit, header)
+
+  proof unfold swing_in(memory, bit, header)
   width = range_bits(header)
-  if body_bits(header) <= max_field_width {
-    body = @read_field(bit, body_bits(header))
+  if body_bits(header) <= fields.max_width {
+    body = fields.read(memory, bit, body_bits(header))
+    proof fields.field_splits(memory, bit, width, tick_bits(header))
     Swing { range: (1 << width) + (body & Int(ones(width))), ticks: body >> width }
   } else {
-    Swing { range: @read_range(bit, header), ticks: @read_field(bit + width, tick_bits(header)) }
+    Swing {
+      range: read_range(memory, bit, header),
+      ticks: fields.read(memory, bit + width, tick_bits(header)),
+    }
   }
 }
 
-inline fn PackedSwings.write_body(edit self, bit: Size, header: u8, swing: Swing) {
+inline fn write_body(edit memory: [u8], bit: Size, header: u8, swing: Swing) {
+  proved require header == header_of(swing), has_body(memory, bit, header)
+
+  claim swing_in(memory, bit, header) == swing
+  claim has_same_bits(old memory, memory, 0, bit)
+  claim has_same_bits(old memory, memory, bit + body_bits(header), 8 * memory.size)
+
   width = range_bits(header)
   low_bits = swing.range - (1 << width)
-  if body_bits(header) <= max_field_width {
-    @write_field(bit, body_bits(header), low_bits | (swing.ticks << width))
+  proof header_has_room(swing)
+  if body_bits(header) <= fields.max_width {
+    proof fields.fields_join(low_bits, width, swing.ticks, tick_bits(header))
+    fields.write(edit memory, bit, body_bits(header), low_bits | (swing.ticks << width))
+    proof fields.field_splits(memory, bit, width, tick_bits(header))
   } else {
-    @write_field(bit, width, low_bits)
-    @write_field(bit + width, tick_bits(header), swing.ticks)
+    fields.write(edit memory, bit, width, low_bits)
+    spec halfway = memory
+    fields.write(edit memory, bit + width, tick_bits(header), swing.ticks)
+    proof fields.same_bits_same_value(halfway, memory, bit, width)
   }
-}
 
-fn PackedSwings.read_field(self, bit: Size, width: FieldWidth) -> Int {
-  Int((@memory.load_le64(bit / 8) >> (bit % 8)) & ones(width))
+  proof unfold swing_in(memory, bit, header)
 }
-
-// This leaves the bits after the field alone, since a rewrite may not have read them yet.
-fn PackedSwings.write_field(edit self, bit: Size, width: FieldWidth, value: Size) {
-  others = @memory.load_le64(bit / 8) & ~(ones(width) << (bit % 8))
-  @memory.store_le64(bit / 8, others | (u64(value) << (bit % 8)))
-}
-
-fn ones(width: FieldWidth) -> u64 { (u64(1) << width) - 1 }

@@ -3,7 +3,7 @@
 part proofs/pile
 
 import ./promises { closed_cycles, closes, has_no_cycle, left_open }
-import ./rainflow { Cycle, Point, Strain, StrainRange, max_range }
+import ./rainflow { Cycle, Point, Strain, StrainRange, max_range, no_cycle }
 import ./thinning {
   Summary, first_cycle, followed_by, is_small_cycle, thins_to, turns_to, without_cycle, zigzags,
 }
@@ -40,8 +40,6 @@ pub spec fn can_follow(points: [Point], next: Point) -> Bool {
   turns_to(strains_of(points), next.strain)
     and (points.size == 0 or points[points.size - 1].ticks <= next.ticks)
 }
-
-pub const no_cycle = max_range + 1
 
 // Returns the range of the cycle that a strain closes on top of a stack, or `no_cycle`.
 pub spec fn top_cycle(stack: [Strain], strain: Strain) -> Int {

@@ -5,6 +5,9 @@ pub type Strain = i16
 
 pub const max_range = 65_535
 
+// This stands for the range of a cycle that isn't there.
+pub const no_cycle = max_range + 1
+
 // The distance between two strains.
 pub type StrainRange = Int where 0 <= it <= max_range
 
@@ -46,7 +49,11 @@ pub fn is_closed(a: Strain, b: Strain, c: Strain, d: Strain) -> Bool {
 // Returns the middle one of three successive ranges if it's a closed cycle, and otherwise a number
 // above every range. It has no branch, since which of those it is can't be predicted.
 pub inline fn closed_range(before: Int, range: Int, after: Int) -> Int {
-  range | (Int(range > min(before, after)) * (max_range + 1))
+  claim if 0 <= range <= max_range {
+    if range <= min(before, after) { result == range } else { result >= no_cycle }
+  }
+
+  range | (Int(range > min(before, after)) * no_cycle)
 }
 
 // Pairs a history's peaks and valleys, which have to come in turn.

@@ -56,8 +56,8 @@ fn settled(recorder: Recorder, backlog: Backlog, count: Count) -> Recorder {
 pub fn Snapshot.size(self) -> Int { @shared.index + @rest.size }
 
 pub inline fn Snapshot.each_strain(self, visit: fn(Strain)) {
-  if @shared.index > 0 { @older.each_strain(visit) }
-  @rest.each_strain(visit)
+  if @shared.index > 0 { @older.each_strain((_, strain) => visit(strain)) }
+  @rest.each_strain((_, strain) => visit(strain))
 }
 
 // Packs all the reversals into one archive.

@@ -29,7 +29,7 @@ pub proof fn all_are_closed_or_open(reversals: [Strain]) {
   popping_ends(left_open(reversals[..reversals.size - 1]), reversals[reversals.size - 1])
 }
 
-proof fn start_has_no_cycle(stack: [Strain], size: Int) {
+pub proof fn start_has_no_cycle(stack: [Strain], size: Int) {
   require has_no_cycle(stack), 0 <= size <= stack.size
 
   claim has_no_cycle(stack[..size])
@@ -39,7 +39,7 @@ proof fn start_has_no_cycle(stack: [Strain], size: Int) {
   unfold has_no_cycle(stack[..size])
 }
 
-proof fn open_swings_have_no_cycle(reversals: [Strain]) {
+pub proof fn open_swings_have_no_cycle(reversals: [Strain]) {
   decreases reversals.size
 
   claim has_no_cycle(left_open(reversals))
@@ -53,7 +53,7 @@ proof fn open_swings_have_no_cycle(reversals: [Strain]) {
 }
 
 // `d` goes further than `b`, so it first closes all that `b` does.
-proof fn further_closes_more(stack: [Strain], b: Strain, c: Strain, d: Strain) {
+pub proof fn further_closes_more(stack: [Strain], b: Strain, c: Strain, d: Strain) {
   require stack.size > 0, encloses(stack[stack.size - 1], b, c, d)
   decreases stack.size
 
@@ -70,7 +70,7 @@ proof fn further_closes_more(stack: [Strain], b: Strain, c: Strain, d: Strain) {
 }
 
 // The cycle is closed by `d`, unless `c` ties with the top of the stack and closes an equal one.
-proof fn cycle_closes_once(stack: [Strain], b: Strain, c: Strain, d: Strain) {
+pub proof fn cycle_closes_once(stack: [Strain], b: Strain, c: Strain, d: Strain) {
   require stack.size > 0, encloses(stack[stack.size - 1], b, c, d), has_no_cycle(stack)
 
   spec after_c = popped(stack + [b], c) + [c]
