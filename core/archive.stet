@@ -66,6 +66,15 @@ pub spec fn in_ticks(reversal: Reversal, tick: Tick) -> Point {
   Point { ticks: reversal.time / tick, strain: reversal.strain }
 }
 
+pub proof fn ticks_keep_pace(early: Reversal, late: Reversal, tick: Tick) {
+  require early.time <= late.time
+
+  claim 0 <= in_ticks(late, tick).ticks - in_ticks(early, tick).ticks <= late.time - early.time
+
+  unfold in_ticks(early, tick)
+  unfold in_ticks(late, tick)
+}
+
 // Whether a reversal is what a point reads back as.
 pub spec fn stands_for(reversal: Reversal, point: Point, tick: Tick) -> Bool {
   in_ticks(reversal, tick) == point and reversal.time == point.ticks * tick
@@ -292,9 +301,7 @@ pub fn Archive.last_strain(self) -> Strain {
 }
 
 // Visits the range of each swing, oldest first. That's quicker than reading the reversals.
-pub inline fn Archive.each_range(self, visit: fn(StrainRange)) {
-  @swings.each_range((_, range) => visit(range))
-}
+pub inline fn Archive.each_range(self, visit: fn(Int, StrainRange)) { @swings.each_range(visit) }
 
 pub inline fn Archive.each_strain(self, visit: fn(Int, Strain)) {
   if @size == 0 { return }

@@ -33,8 +33,24 @@ spec fn by_removal(points: [Point], since: Time) -> Int {
 spec fn by_count(strains: [Strain], older: Int) -> Int {
   require 0 <= older <= strains.size
 
-  bits_per_reversal * left_open(strains).size
-    + 56 * min(most_open(strains[..older]), most_open(strains[..min(older + 1, strains.size)]))
+  bits_per_reversal * left_open(strains).size + 56 * most_open(strains[..best_cut(strains, older)])
+}
+
+// Returns the place from `older` on that has the fewest open reversals before it.
+spec fn best_cut(strains: [Strain], older: Int) -> Int {
+  opaque
+
+  require 0 <= older <= strains.size
+  decreases strains.size - older
+
+  claim older <= result <= strains.size
+  claim every cut in older..strains.size + 1 {
+    most_open(strains[..result]) <= most_open(strains[..cut])
+  }
+
+  if older == strains.size { return older }
+  later = best_cut(strains, older + 1)
+  if most_open(strains[..older]) <= most_open(strains[..later]) { older } else { later }
 }
 
 spec fn count_before(points: [Point], since: Time) -> Int {

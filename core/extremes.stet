@@ -7,7 +7,7 @@ part proofs/extremes
 import ./pile { smallest_cycle }
 import ./promises
 import ./rainflow { Cycle, Strain, StrainRange, distance, no_cycle }
-import ./thinning { is_small_cycle, without_cycle, zigzags }
+import ./thinning { is_small_cycle, range_at, without_cycle, zigzags }
 
 pub type Extremes {
   pub readonly count: Size = 0,

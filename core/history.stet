@@ -7,10 +7,20 @@
 //
 // Most cycles close within a few reversals, so the top of the stack is kept unpacked.
 
-import ./archive { Archive, Tick }
+must not panic
+
+part proofs/history
+
+import ./archive { Archive, Tick, in_ticks }
+import ./burden as burdens { bits_per_reversal, burden }
 import ./histogram { Histogram }
-import ./packed
-import ./rainflow { Reversal, Strain, StrainRange, distance, is_closed }
+import ./packed { bytes_for }
+import ./pile { Pile, can_follow, is_course, smallest_cycle, strains_of, top_cycle }
+import ./promises { closed_cycles }
+import ./rainflow {
+  Point, Reversal, Strain, StrainRange, Time, distance, is_closed, max_range, max_time, no_cycle,
+}
+import ./thinning { Summary, range_at, thins_to, turns_to }
 
 pub const recent_size = 32
 
@@ -38,7 +48,81 @@ pub type History {
   recent: [Reversal; recent_size] = [Reversal { time: 0, strain: 0 }; recent_size],
 }
 
+// The reversals, packed and unpacked, oldest first.
+pub spec fn History.points(self) -> [Point] { points_in(@older, @recent, @size) }
+
+pub spec fn History.strains(self) -> [Strain] { strains_of(@points()) }
+
+pub spec fn History.pile(self) -> Pile {
+  Pile { points: @points(), tallied: @tally.cycles(), cutoff: @tally.largest }
+}
+
+// Every reversal is either kept, or is one of the two in a tallied cycle.
+pub spec fn History.reversals_seen(self) -> Int { @size + 2 * @tally.cycles() }
+
+// What holds between calls.
+pub spec fn History.is_sound(self) -> Bool {
+  @is_stack()
+    and @knows_smallest(@tally.largest)
+    and @known_closed <= 2 * closed_cycles(@strains()).size
+    and (@has_free_slot() or (@smallest_closed is none and @is_out_of_room()))
+}
+
+// What holds during a call too.
+pub spec fn History.is_stack(self) -> Bool {
+  @has_shape() and (@size - @older.size >= 3 or @older.size == 0)
+}
+
+spec fn History.has_shape(self) -> Bool {
+  0 <= @size - @older.size <= recent_size
+    and @older.is_tight()
+    and is_course(@points())
+    and @reversals_seen() <= max_time
+}
+
+pub spec fn History.smallest(self) -> Int { @smallest_closed else no_cycle }
+
+spec fn History.knows_smallest(self, limit: Int) -> Bool {
+  @smallest() == smallest_cycle(@strains()) and @smallest() > limit
+}
+
+pub spec fn History.has_free_slot(self) -> Bool { @size - @older.size < recent_size }
+
+spec fn History.is_out_of_room(self) -> Bool {
+  @older.size < @size and bytes_for(@points()[..@older.size + 1]) > @older.capacity()
+}
+
+pub spec fn History.has_memory_of(self, other: History) -> Bool {
+  @older.tick == other.older.tick and @older.capacity() == other.older.capacity()
+}
+
+// Whether the two differ only in which reversals are packed.
+spec fn History.is_repacked(self, other: History) -> Bool {
+  @points() == other.points()
+    and @has_memory_of(other)
+    and identical(self, History { ..other, older: @older, recent: @recent })
+}
+
+// The times of some readings that have to be accepted: those after `since`, up to `until`.
+pub data Promise { since: Time, until: Time }
+
+// Whether the history has room for a reversal at each time that's left of a promise.
+pub spec fn History.is_sure(self, promise: Promise, next: Int) -> Bool {
+  promise.since <= next
+    and burden(@points(), @tick_at(promise.since))
+        + bits_per_reversal * (promise.until - next)
+        + 4 * (promise.until - promise.since)
+      <= 8 * @older.capacity()
+}
+
+pub spec fn History.tick_at(self, time: Time) -> Time {
+  in_ticks(Reversal { time, strain: 0 }, @older.tick).ticks
+}
+
 pub fn History.new(bytes: Size, tick: Tick) -> History {
+  claim result.is_sound() and result.pile() == Pile { points: [], tallied: 0, cutoff: 0 }
+
+  proof pile.empty_is_course()
   History { older: Archive.new(bytes, tick) }
 }
 
@@ -48,6 +132,13 @@ pub fn History.resume(
   take older: Archive,
   smallest_closed: StrainRange?,
 ) -> History {
+  proved require older.is_tight(), older.size + 2 * tally.cycles() <= max_time
+  proved require (smallest_closed else no_cycle) == smallest_cycle(strains_of(older.points()))
+  proved require (smallest_closed else no_cycle) > tally.largest
+
+  claim result.is_sound() and result.points() == older.points() and result.tally == tally
+  claim result.older.tick == older.tick and result.older.capacity() == older.capacity()
+
   var history = History { size: older.size, tally, smallest_closed, older }
   history.unpack_top_three()
   history
@@ -55,9 +146,24 @@ pub fn History.resume(
 
 // Packs every reversal into a new archive, which has room for `extra` more.
 pub fn History.archived(self, extra: Size) -> Archive {
+  proved require @is_sound(), extra <= recent_size
+
+  claim result.points() == @points() and result.tick == @older.tick and result.is_tight()
+  claim result.capacity()
+    >= bytes_for(@points()[..@older.size]) + packed.room_for(recent_size + extra)
+
+  proof archive.tight_size(@older)
   end = @older.end()
   var all = @older.prefix(end, end.bytes_needed() + packed.room_for(recent_size + extra))
-  for index in @older.size..@size { all.push_into_room(@recent[index % recent_size]) }
+  for index in @older.size..@size {
+    invariant all.points() == @points()[..index] and all.tick == @older.tick and all.is_tight()
+    invariant all.capacity() == end.bytes_needed() + packed.room_for(recent_size + extra)
+
+    proof next_point(@points(), index)
+    proof packed.bytes_grow(@points(), @older.size, index + 1)
+    all.push_into_room(@recent[index % recent_size])
+  }
+
   all
 }
 
@@ -66,134 +172,380 @@ pub fn History.tick(self) -> Tick { @older.tick }
 // Returns the range of the largest cycle that has been removed.
 pub fn History.cutoff(self) -> StrainRange { @tally.largest }
 
-// Every reversal is either kept, or is one of the two in a tallied cycle.
-spec fn History.reversals_seen(self) -> Int { @size + 2 * @tally.counts.sum() }
-
 // Adds a reversal, given the reading that followed it. Returns false, and changes nothing, if
 // there's no room and no closed cycle to remove.
 pub fn History.push(edit self, reversal: Reversal, next: Strain) -> Bool {
-  claim if result {
-    @reversals_seen() == (old self).reversals_seen() + 1
-  } else {
-    identical(self, old self)
+  spec point = in_ticks(reversal, old @older.tick)
+
+  proved require @is_sound(), @reversals_seen() < max_time, @can_take(point, next)
+
+  claim @is_sound() and @has_memory_of(old self)
+  claim if result { (old self).takes(point, next, self) } else { identical(self, old self) }
+
+  // A promise is never broken.
+  claim every promise: Promise {
+    if (old self).is_sure(promise, reversal.time) and reversal.time < promise.until {
+      result and @is_sure(promise, reversal.time + 1)
+    }
   }
 
-  if @is_ring_full() { return @push_when_full(reversal, next) }
+  if @is_ring_full() {
+    prove every promise: Promise {
+      not @is_sure(promise, reversal.time) or reversal.time >= promise.until
+    } by {
+      full_is_never_sure(self, promise, reversal)
+    }
+
+    return @push_when_full(reversal, next)
+  }
+
   @place(reversal, @cutoff())
+  spec placed = self
+  proof placing_is_taking(old self, point, next, self)
   if @is_ring_full() { @make_room() }
+  proof taking_then_thinning(old self, point, next, placed, self)
+  prove every promise: Promise {
+    if (old self).is_sure(promise, reversal.time) { @is_sure(promise, reversal.time + 1) }
+  } by {
+    placing_keeps_promise(old self, reversal, placed, promise)
+  }
+
   true
 }
 
-pub fn History.count_removed(edit self, range: StrainRange) { @tally.add(range) }
+// Whether a point can go on top, and the strain turns there to reach `next`.
+pub spec fn History.can_take(self, point: Point, next: Strain) -> Bool {
+  can_follow(@points(), point) and turns_to(@strains() + [point.strain], next)
+}
 
-pub fn History.unpacked_size(self) -> Size { @size - @older.size }
+// Whether `after` is this history with one more point, and with only small cycles tallied.
+pub spec fn History.takes(self, point: Point, next: Strain, after: History) -> Bool {
+  thins_to(@strains() + [point.strain] + [next], after.strains() + [next], after.tally.largest)
+    and after.reversals_seen() == @reversals_seen() + 1
+    and after.tally.largest >= @tally.largest
+    and after.size > 0
+    and after.points()[after.size - 1].ticks <= point.ticks
+}
+
+// Tallies a cycle that never reached the stack.
+pub fn History.count_removed(edit self, range: StrainRange) {
+  proved require @is_sound(), range <= @tally.largest, @reversals_seen() + 2 <= max_time
+
+  claim @is_sound() and @has_memory_of(old self) and @points() == (old self).points()
+  claim @tally.cycles() == (old @tally).cycles() + 1 and @tally.largest == old @tally.largest
+
+  @tally.add(range)
+}
+
+pub fn History.unpacked_size(self) -> Size {
+  proved require @older.size <= @size
+
+  @size - @older.size
+}
 
 pub fn History.unpacked(self, index: Size) -> Reversal {
+  claim @older.size + index >= @size
+    or in_ticks(result, @older.tick) == @points()[@older.size + index]
+
   @recent[(@older.size + index) % recent_size]
 }
 
 // Whether the history could keep `kept` of its unpacked reversals, and grow from there by any
 // swings until those and the new ones came to `size`, without running out of space.
 pub inline fn History.has_room(self, size: Size, kept: Size) -> Bool {
+  proved require @is_sound(), @older.size + kept <= @size, size <= 1 << 32
+
+  claim not result or @has_room_for(size, kept)
+
   to_pack = size - (recent_size - 1)
+  proof archive.tight_size(@older)
   to_pack <= 0
     or @older.end().bytes_needed() + packed.room_for(to_pack) <= @older.capacity()
-    or (to_pack <= kept and @older.would_fit(to_pack, index => @unpacked(index), proof_only([])))
+    or (to_pack <= kept
+      and @older.would_fit(to_pack, index => @unpacked(index), proof_only(@points())))
+}
+
+pub spec fn History.has_room_for(self, size: Int, kept: Int) -> Bool {
+  to_pack = size - (recent_size - 1)
+  to_pack <= 0
+    or bytes_for(@older.points()) + 8 + 10 * to_pack <= @older.capacity()
+    or (to_pack <= kept <= @size - @older.size
+      and bytes_for(@points()[..@older.size + to_pack]) <= @older.capacity())
 }
 
 // Drops all but `kept` of the unpacked reversals, given a tally that accounts for the others.
 pub fn History.cut_back(edit self, kept: Size, tally: Histogram) {
-  require kept <= @unpacked_size(), kept >= 3 or @older.size == 0
+  require @older.size + kept <= @size, kept >= 3 or @older.size == 0
+  proved require @is_stack(), @older.size + kept + 2 * tally.cycles() <= max_time
 
+  claim identical(self, History { ..old self, size: @older.size + kept, tally })
+  claim @points() == (old self).points()[..@size] and @is_stack()
+
+  proof pile.course_starts(@points(), @older.size + kept)
   (@size, @tally) = (@older.size + kept, tally)
+  prove @points() == (old self).points()[..@size]
+}
+
+// Adds a reversal that closes no small cycle, and that the caller has found room for.
+pub fn History.push_into_room(edit self, reversal: Reversal) {
+  spec point = in_ticks(reversal, old @older.tick)
+  spec all = (old self).points() + [point]
+
+  proved require @is_stack(),
+    @has_free_slot(),
+    @reversals_seen() < max_time,
+    can_follow(@points(), point)
+  proved require top_cycle(@strains(), point.strain) > @tally.largest
+  proved require bytes_for(all[..max(all.size - (recent_size - 1), 0)]) <= @older.capacity()
+
+  claim @is_stack() and @has_free_slot() and @has_memory_of(old self)
+  claim @pile() == Pile { ..(old self).pile(), points: all } and @known_closed == old @known_closed
+  claim @smallest() == min((old self).smallest(), top_cycle((old self).strains(), point.strain))
+
+  proof unfold @pile().stacked(point, @tally.largest)
+  prove @points()[..@size] == @points()
+  @place(reversal, @cutoff())
+  if not @free_slot() { panic("a history that had room is full") }
 }
 
 // Returns how many more readings in a row are sure to be accepted, up to `wanted`.
 pub fn History.promise(edit self, wanted: Size) -> Size {
+  proved require @is_sound()
+
+  claim @is_sound()
+    and @pile() == (old self).pile()
+    and @has_memory_of(old self)
+    and result <= wanted
+  claim result == 0 or @is_sure_of(result)
+
   // A count reads the whole archive, so it waits for the history to grow by a share of its size.
   if @sure_readings() < wanted and @size > @size_when_counted + @size / 64 + recent_size {
     (@known_closed, @size_when_counted) = (@older.count_closed(), @size)
+    proof pile.strains_start(@points(), @older.size)
+    proof promises.closed_cycles_stay(@strains(), @older.size)
   }
 
   @sure_readings().clamp(0, wanted)
 }
 
+pub spec fn History.is_sure_of(self, readings: Int) -> Bool {
+  every since: Time {
+    burden(@points(), since) + packed.max_bits_per_reading * readings <= 8 * @older.capacity()
+  }
+}
+
 // A reading is only refused once open swings fill the archive. This supposes that every new reading
 // adds one, and that each is as large as can be.
 fn History.sure_readings(self) -> Int {
+  proved require @is_sound()
+
+  claim result <= 0 or @is_sure_of(result)
+
+  proof {
+    archive.tight_size(@older)
+    packed.bytes_grow(@points(), @older.size, @size)
+    prove @points()[..@size] == @points()
+    promises.all_are_closed_or_open(@strains())
+  }
+
   // Removing a reversal frees its header, at least.
   by_removal = @older.end().bytes_needed() + packed.room_for(recent_size) - @known_closed
   open_bytes = min(by_removal, packed.room_for(@size - @known_closed))
+  prove every since: Time { burden(@points(), since) <= 8 * open_bytes } by {
+    burdens.burden_is_limited(@points(), since)
+  }
+
   8 * (@older.capacity() - open_bytes) / packed.max_bits_per_reading
 }
 
 // A full history has no closed cycles, so the only way in is to close one.
 fn History.push_when_full(edit self, reversal: Reversal, next: Strain) -> Bool {
-  if @range_closed_by(reversal.strain) is some(range) {
+  spec point = in_ticks(reversal, old @older.tick)
+
+  proved require @is_sound(),
+    not @has_free_slot(),
+    @reversals_seen() < max_time,
+    @can_take(point, next)
+
+  claim @is_sound() and @has_memory_of(old self)
+  claim if result { (old self).takes(point, next, self) } else { identical(self, old self) }
+
+  prove @known_closed == 0 by {
+    burdens.all_are_open(@strains(), @size)
+    prove @strains()[..@size] == @strains()
+  }
+
+  if @range_closed_by(reversal) is some(range) {
+    proof unfold @pile().stacked(point, max(@tally.largest, range))
+    proof pile.smallest_after_stacking(@pile(), point, max(@tally.largest, range))
+    proof pile.stacking_thins(@pile(), point, max(@tally.largest, range))
     @place(reversal, max(@cutoff(), range))
+    proof thinning.thins_before(
+      (old self).strains() + [point.strain],
+      @strains(),
+      [next],
+      @tally.largest,
+    )
     return true
   }
 
   // The reversal's own cycle would usually wait for the next turn. Here that would refuse `next`,
   // even if it were the highest strain yet.
   if not is_closed(@from_top(2), @from_top(1), reversal.strain, next) { return false }
-  @count_removed(distance(@from_top(1), reversal.strain))
+  @tally.add(distance(@from_top(1), reversal.strain))
   @size -= 1
+  proof {
+    prove @points() == (old self).points()[..@size]
+    own_cycle_can_go((old self).points(), point, next, @tally.largest)
+  }
+
   true
 }
 
 // Puts a reversal on top, after removing the cycles that it closes, up to a range of `limit`.
 inline fn History.place(edit self, reversal: Reversal, limit: StrainRange) {
-  claim @reversals_seen() == (old self).reversals_seen() + 1
+  spec point = in_ticks(reversal, old @older.tick)
+  spec goal = (old self).pile().stacked(point, limit)
 
-  while @range_closed_by(reversal.strain) is some(range) {
-    invariant @reversals_seen() == (old self).reversals_seen()
+  proved require @is_stack(), can_follow(@points(), point), @reversals_seen() < max_time
+  proved require @has_free_slot() or top_cycle(@strains(), point.strain) <= limit
+
+  claim @pile() == goal
+    and @is_stack()
+    and @has_memory_of(old self)
+    and @known_closed == old @known_closed
+  claim @has_free_slot() or @size == old @size + 1
+  claim @smallest() == min(
+    (old self).smallest(),
+    top_cycle(strains_of((old self).points()[..goal.points.size - 1]), point.strain),
+  )
+
+  prove @points()[..@size] == @points()
+  while @range_closed_by(reversal) is some(range) {
+    invariant @is_stack() and can_follow(@points(), point) and @pile().stacked(point, limit) == goal
+    invariant @size <= old @size and @points() == (old self).points()[..@size]
+    invariant @has_free_slot() or top_cycle(@strains(), point.strain) <= limit
+    invariant @size == old @size or @size - @older.size < recent_size - 1
+    invariant @has_memory_of(old self)
+      and @smallest_closed == old @smallest_closed
+      and @known_closed == old @known_closed
+    decreases @size
 
     if range > limit {
       @smallest_closed = min(range, @smallest_closed else range)
       break
     }
 
-    @count_removed(range)
+    spec stack = @points()
+    proof unfold @pile().stacked(point, limit)
+    proof pile.course_pops(stack, point)
+    @tally.add(range)
     @size -= 2
+    prove @points() == stack[..@size]
     @unpack_top_three()
   }
 
+  spec below = @points()
+  proof unfold @pile().stacked(point, limit)
+  proof pile.course_grows(below, point)
   @recent[@size % recent_size] = reversal
   @size += 1
+  prove @points() == below + [point]
 }
 
-fn History.range_closed_by(self, strain: Strain) -> StrainRange? {
+fn History.range_closed_by(self, reversal: Reversal) -> StrainRange? {
+  proved require @is_stack(), can_follow(@points(), in_ticks(reversal, @older.tick))
+
+  claim (result else no_cycle) == top_cycle(@strains(), reversal.strain)
+
   if @size < 3 { return none }
+  proof pile.top_by_ranges(@points(), in_ticks(reversal, @older.tick))
   (a, b, c) = (@from_top(3), @from_top(2), @from_top(1))
-  if is_closed(a, b, c, strain) { distance(b, c) } else { none }
+  if is_closed(a, b, c, reversal.strain) { distance(b, c) } else { none }
 }
 
-fn History.from_top(self, depth: Size) -> Strain { @strain_at(@size - depth) }
+fn History.from_top(self, depth: Size) -> Strain {
+  proved require 0 < depth <= @size - @older.size
+
+  claim result == @strains()[@size - depth]
+
+  @strain_at(@size - depth)
+}
 
 fn History.strain_at(self, index: Size) -> Strain { @recent[index % recent_size].strain }
 
 fn History.is_ring_full(self) -> Bool { @size - @older.size == recent_size }
 
 inline fn History.unpack_top_three(edit self) {
-  while @size - @older.size < 3 and @older.size > 0 { @unpack_one() }
+  proved require @has_shape()
+
+  claim @is_stack()
+    and @is_repacked(old self)
+    and @size - @older.size <= max(@size - old @older.size, 3)
+
+  while @size - @older.size < 3 and @older.size > 0 {
+    invariant @has_shape()
+      and @is_repacked(old self)
+      and @size - @older.size <= max(@size - old @older.size, 3)
+    decreases @older.size
+
+    @unpack_one()
+  }
 }
 
 fn History.unpack_one(edit self) {
+  proved require @has_shape(), @has_free_slot(), @older.size > 0
+
+  claim @has_shape() and @is_repacked(old self) and @older.size == old @older.size - 1
+
   reversal = @older.pop()
   @recent[@older.size % recent_size] = reversal
+  prove @points() == (old self).points()
 }
 
 // Packs the ring's oldest reversal if its slot is needed. Returns whether a slot is now free.
 fn History.free_slot(edit self) -> Bool {
-  not @is_ring_full() or @older.push(@recent[@older.size % recent_size])
+  proved require @is_stack()
+
+  claim @is_stack()
+    and @is_repacked(old self)
+    and result == @has_free_slot()
+    and (result or @is_out_of_room())
+
+  if not @is_ring_full() { return true }
+  proof next_point(@points(), @older.size)
+  is_packed = @older.push(@recent[@older.size % recent_size])
+  prove @points() == (old self).points()
+  is_packed
 }
 
 fn History.make_room(edit self) {
+  proved require @is_stack(),
+    @knows_smallest(@tally.largest),
+    @known_closed <= 2 * closed_cycles(@strains()).size
+
+  claim @is_sound() and (old self).thins_to(self)
+
   while not @free_slot() {
+    invariant @is_stack() and @knows_smallest(@tally.largest) and (old self).thins_to(self)
+    invariant @known_closed <= 2 * closed_cycles(@strains()).size
+    decreases @size
+
     smallest = @smallest_closed else return
-    size_before = @size
-    @thin(@thinning_limit(smallest))
+    (size_before, limit) = (@size, @thinning_limit(smallest))
+    spec before = self
+    @thin(limit)
+    proof {
+      restacking_thins(before.pile(), limit)
+      thinning.thins_twice(
+        (old self).strains(),
+        before.strains(),
+        @strains(),
+        before.tally.largest,
+        @tally.largest,
+      )
+    }
+
     if @size >= size_before { panic("thinning didn't find the smallest closed cycle") }
   }
 }
@@ -202,20 +554,49 @@ fn History.make_room(edit self) {
 fn History.thin(edit self, limit: StrainRange) {
   require @older.size <= @size
 
-  claim @reversals_seen() == (old self).reversals_seen()
+  spec all = (old self).points()
+  spec empty = Pile { ..(old self).pile(), points: [] }
+
+  proved require @is_stack(), @older.size > 0
+
+  claim @pile() == empty.stacked_all(all, limit) and @is_stack() and @knows_smallest(limit)
+  claim @has_memory_of(old self)
+    and @known_closed == max(old @known_closed - (old @size - @size), 0)
 
   (size, older_size, recent) = (@size, @older.size, @recent)
   @smallest_closed = @older.remove_cycles(limit, edit @tally)
   @size = @older.size
+  spec repacked = @older.points()
+  prove @points() == repacked
+  proof archive.tight_size(@older)
   @unpack_top_three()
 
   for index in older_size..size {
-    invariant @reversals_seen() + size - index == (old self).reversals_seen()
+    invariant @pile() == empty.stacked_all(all[..index], limit)
+      and @is_stack()
+      and @knows_smallest(limit)
+    invariant @has_memory_of(old self) and @known_closed == old @known_closed
+
+    // Only reversals that were packed a moment ago can need packing again.
+    invariant @size - (index - older_size) <= repacked.size
+    invariant every i in 0..@size - (index - older_size) { @points()[i] == repacked[i] }
+
+    proof {
+      pile.stacking_all_thins(empty, all, index, limit)
+      pile.stacking_goes_on(empty, all, index, limit)
+      pile.smallest_after_stacking(@pile(), all[index], limit)
+      if @size >= recent_size {
+        prove @points()[..@size - (recent_size - 1)] == repacked[..@size - (recent_size - 1)]
+        prove repacked[..repacked.size] == repacked
+        packed.bytes_grow(repacked, @size - (recent_size - 1), repacked.size)
+      }
+    }
 
     if not @free_slot() { panic("reversals that were packed before no longer fit") }
     @place(recent[index % recent_size], limit)
   }
 
+  prove all[..size] == all
   (@known_closed, @size_when_counted) = (max(@known_closed - (size - @size), 0), 0)
 }
 
@@ -224,6 +605,10 @@ fn History.thin(edit self, limit: StrainRange) {
 //
 // It's a radix selection of two bytes. The high one is usually 0, which takes only one pass.
 fn History.thinning_limit(self, smallest: StrainRange) -> StrainRange {
+  proved require @is_stack()
+
+  claim result >= smallest
+
   var counts = [0; radix + 1]
   @count_swings(smallest, 0, edit counts)
   var rank = counts.sum().ceil_div(thinning_divisor), low = smallest
@@ -238,16 +623,32 @@ fn History.thinning_limit(self, smallest: StrainRange) -> StrainRange {
 
 // Counts the ranges from `low` up, in buckets of 2^`shift`. The last bucket takes all the rest.
 fn History.count_swings(self, low: StrainRange, shift: Shift, edit counts: [Int; radix + 1]) {
+  proved require @is_stack()
+
+  claim has_counted(counts, @strains(), max(@size - 1, 0), low, shift)
+
   counts.fill(0)
-  @each_range(range => {
+  @each_range((done, range) => {
+    invariant has_counted(counts, @strains(), done, low, shift)
+
+    prove range == range_at(@strains(), done) and done < @size
+    proof bucket_starts_below(range, low, shift)
     if range >= low { counts[min((range - low) >> shift, radix)] += 1 }
   })
 }
 
 // Returns the bucket that has the item of this rank, and leaves its rank within the bucket.
 fn bucket_of(edit rank: Int, counts: [Int]) -> Size {
+  proved require counts.size > 0, 0 <= rank <= counts.sum(), every count in counts { count >= 0 }
+
+  claim result < counts.size and 0 <= rank <= counts[result] and (rank > 0 or result == 0)
+
   var bucket = 0
   while counts[bucket] < rank {
+    invariant 0 <= bucket < counts.size
+      and 0 <= rank <= counts[bucket..].sum()
+      and (rank > 0 or bucket == 0)
+
     rank -= counts[bucket]
     bucket += 1
   }
@@ -255,11 +656,15 @@ fn bucket_of(edit rank: Int, counts: [Int]) -> Size {
   bucket
 }
 
-inline fn History.each_range(self, visit: fn(StrainRange)) {
+inline fn History.each_range(self, visit: fn(Int, StrainRange)) {
+  proved require @is_stack()
+
   @older.each_range(visit)
   var previous = if @older.size > 0 { @older.last_strain() } else { @strain_at(0) }
   for index in max(@older.size, 1)..@size {
-    visit(distance(previous, @strain_at(index)))
+    invariant index > @size or previous == @strains()[index - 1]
+
+    visit(index - 1, distance(previous, @strain_at(index)))
     previous = @strain_at(index)
   }
 }

@@ -5,7 +5,7 @@
 
 part proofs/thinning
 
-import ./rainflow { Strain }
+import ./rainflow { Strain, distance }
 
 // Whether peaks and valleys come in turn.
 pub spec fn zigzags(strains: [Strain]) -> Bool {
@@ -37,6 +37,10 @@ pub spec fn extended(reversals: [Strain], reading: Strain) -> [Strain] {
 pub spec fn followed_by(reversals: [Strain], readings: [Strain]) -> [Strain] {
   if readings.size == 0 { return reversals }
   extended(followed_by(reversals, readings[..readings.size - 1]), readings[readings.size - 1])
+}
+
+pub spec fn range_at(strains: [Strain], at: Int) -> Int {
+  if 0 <= at < strains.size - 1 { distance(strains[at], strains[at + 1]) } else { 0 }
 }
 
 // Whether `b` and `c` are a peak and a valley that lie within the swing from `a` to `d`.

@@ -235,8 +235,7 @@ proof fn removal_adds_no_burden(points: [Point], at: Int, since: Time) {
   }
 
   prove by_count(strains_of(kept), left) <= by_count(strains, older) by {
-    removal_leaves_no_more(strains, at, older)
-    removal_leaves_no_more(strains, at, min(older + 1, strains.size))
+    removal_leaves_no_more(strains, at, best_cut(strains, older))
   }
 
   unfold burden(points, since)
@@ -304,8 +303,8 @@ pub proof fn burden_of_new_point(points: [Point], point: Point, since: Time) {
     (points + [point], strains_of(points + [point]), count_before(points, since))
   prove all[..points.size] == points and strains[..points.size] == strains_of(points)
   prove count_before(all, since) == older
-  prove strains[..older] == strains_of(points)[..older]
-  prove older == points.size or strains[..older + 1] == strains_of(points)[..older + 1]
+  cut = best_cut(strains_of(points), older)
+  prove strains[..cut] == strains_of(points)[..cut]
   prove by_removal(all, since) <= by_removal(points, since) + bits_per_reversal
   unfold burden(points, since)
   unfold burden(all, since)
@@ -401,7 +400,7 @@ pub proof fn burden_holds_open_swings(points: [Point], since: Time) {
 }
 
 pub proof fn burden_is_limited(points: [Point], since: Time) {
-  require is_course(points), points.size == 0 or points[points.size - 1].ticks < since
+  require is_course(points)
 
   spec open = points.size - 2 * closed_cycles(strains_of(points)).size
 
@@ -410,7 +409,7 @@ pub proof fn burden_is_limited(points: [Point], since: Time) {
   (strains, older) = (strains_of(points), count_before(points, since))
   promises.all_are_closed_or_open(strains)
   if points.size > 0 { weight_is_size(points, since) }
-  prove strains[..older] == strains
+  prove most_open(strains[..best_cut(strains, older)]) <= most_open(strains[..strains.size])
   unfold burden(points, since)
 }
 

@@ -19,10 +19,6 @@ spec fn Walk.after(self, range: Int) -> Walk {
   }
 }
 
-pub spec fn range_at(strains: [Strain], at: Int) -> Int {
-  if 0 <= at < strains.size - 1 { distance(strains[at], strains[at + 1]) } else { 0 }
-}
-
 pub spec fn walk(strains: [Strain], swings: Int) -> Walk {
   decreases swings
 

@@ -222,3 +222,5 @@ pub proof fn none_is_smaller(strains: [Strain], at: Int, range: Int) {
 
   if at < strains.size - 4 { none_is_smaller(strains[..strains.size - 1], at, range) }
 }
+
+pub proof fn empty_is_course() { claim is_course([]) }

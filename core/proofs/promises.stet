@@ -252,3 +252,14 @@ proof fn thinning_keeps_order(original: [Strain], kept: [Strain], cutoff: Int) {
   thinning_keeps_order(without_cycle(original, at), kept, cutoff)
   order_survives_a_cycle(kept, original, at + 1)
 }
+
+pub proof fn closed_cycles_stay(strains: [Strain], size: Int) {
+  require 0 <= size <= strains.size
+  decreases strains.size - size
+
+  claim closed_cycles(strains[..size]).size <= closed_cycles(strains).size
+
+  if size == strains.size { return }
+  closed_cycles_stay(strains, size + 1)
+  count_goes_on(strains, size)
+}

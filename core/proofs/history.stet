@@ -1,0 +1,187 @@
+// The steps of a push, put together.
+
+part of history
+
+spec fn points_in(older: Archive, recent: [Reversal; recent_size], size: Size) -> [Point] {
+  opaque
+
+  claim result.size == size
+  claim every i in 0..size {
+    result[i]
+      == if i < older.size {
+        older.points()[i]
+      } else {
+        in_ticks(recent[i % recent_size], older.tick)
+      }
+  }
+
+  range_list(0, size).map(i => if i < older.size {
+    older.points()[i]
+  } else {
+    in_ticks(recent[i % recent_size], older.tick)
+  })
+}
+
+spec fn History.thins_to(self, after: History) -> Bool {
+  thins_to(@strains(), after.strains(), after.tally.largest)
+    and after.reversals_seen() == @reversals_seen()
+    and after.tally.largest >= @tally.largest
+    and after.has_memory_of(self)
+    and (@size == 0 or (after.size > 0 and after.points()[after.size - 1] == @points()[@size - 1]))
+    and every since: Time { burden(after.points(), since) <= burden(@points(), since) }
+}
+
+pub proof fn next_point(points: [Point], at: Int) {
+  require is_course(points), 0 <= at < points.size
+
+  claim can_follow(points[..at], points[at]) and points[..at] + [points[at]] == points[..at + 1]
+
+  pile.course_starts(points, at)
+}
+
+proof fn full_is_never_sure(history: History, promise: Promise, reversal: Reversal) {
+  require history.is_sound(), not history.has_free_slot()
+  require can_follow(history.points(), in_ticks(reversal, history.older.tick))
+
+  claim not history.is_sure(promise, reversal.time) or reversal.time >= promise.until
+
+  if reversal.time < promise.since { return }
+  archive.ticks_keep_pace(Reversal { time: promise.since, strain: 0 }, reversal, history.older.tick)
+  burdens.burden_holds_open_swings(history.points(), history.tick_at(promise.since))
+  packed.bytes_grow(history.points(), history.older.size + 1, history.size)
+  prove history.points()[..history.size] == history.points()
+}
+
+proof fn placing_is_taking(before: History, point: Point, next: Strain, after: History) {
+  spec cutoff = before.tally.largest
+
+  require before.is_sound(),
+    before.can_take(point, next),
+    after.pile() == before.pile().stacked(point, cutoff)
+  require after.smallest() == min(
+    before.smallest(),
+    top_cycle(strains_of(before.points()[..after.size - 1]), point.strain),
+  )
+
+  claim before.takes(point, next, after) and after.knows_smallest(after.tally.largest)
+  claim closed_cycles(before.strains()).size <= closed_cycles(after.strains()).size
+
+  pile.stacking_thins(before.pile(), point, cutoff)
+  pile.smallest_after_stacking(before.pile(), point, cutoff)
+  thinning.thins_before(before.strains() + [point.strain], after.strains(), [next], cutoff)
+  burdens.large_cycles_stay_closed(before.strains(), [point.strain], after.strains(), cutoff)
+}
+
+proof fn taking_then_thinning(
+  before: History,
+  point: Point,
+  next: Strain,
+  placed: History,
+  after: History,
+) {
+  require before.takes(point, next, placed), placed.thins_to(after)
+
+  claim before.takes(point, next, after)
+
+  thinning.thins_before(placed.strains(), after.strains(), [next], after.tally.largest)
+  thinning.thins_twice(
+    before.strains() + [point.strain] + [next],
+    placed.strains() + [next],
+    after.strains() + [next],
+    placed.tally.largest,
+    after.tally.largest,
+  )
+}
+
+proof fn placing_keeps_promise(
+  before: History,
+  reversal: Reversal,
+  after: History,
+  promise: Promise,
+) {
+  spec point = in_ticks(reversal, before.older.tick)
+
+  require before.is_sound(),
+    can_follow(before.points(), point),
+    before.is_sure(promise, reversal.time)
+  require after.pile() == before.pile().stacked(point, before.tally.largest),
+    after.has_memory_of(before)
+
+  claim after.is_sure(promise, reversal.time + 1)
+
+  since = before.tick_at(promise.since)
+  archive.ticks_keep_pace(Reversal { time: promise.since, strain: 0 }, reversal, before.older.tick)
+  pile.course_grows(before.points(), point)
+  burdens.burden_of_new_point(before.points(), point, since)
+  burdens.stacking_adds_no_burden(before.pile(), point, [], before.tally.largest, since)
+}
+
+proof fn own_cycle_can_go(points: [Point], point: Point, next: Strain, cutoff: Int) {
+  spec strains = strains_of(points)
+  spec kept = points[..points.size - 1]
+
+  require points.size >= 2, is_course(points), smallest_cycle(strains) == no_cycle
+  require can_follow(points, point), turns_to(strains + [point.strain], next)
+  require is_closed(strains[points.size - 2], strains[points.size - 1], point.strain, next)
+  require distance(strains[points.size - 1], point.strain) <= cutoff
+
+  claim is_course(kept) and smallest_cycle(strains_of(kept)) == no_cycle
+  claim thins_to(strains + [point.strain] + [next], strains_of(kept) + [next], cutoff)
+  claim kept[kept.size - 1].ticks <= point.ticks
+
+  all = strains + [point.strain] + [next]
+  pile.course_starts(points, points.size - 1)
+  prove thinning.without_cycle(all, points.size - 2) == strains_of(kept) + [next]
+  thinning.thins_from(all, points.size - 2, strains_of(kept) + [next], cutoff)
+}
+
+proof fn restacking_thins(before: Pile, limit: StrainRange) {
+  spec all = before.points
+  spec after = Pile { ..before, points: [] }.stacked_all(all, limit)
+  spec kept = after.points
+
+  require is_course(all), all.size > 0
+
+  claim thins_to(strains_of(all), strains_of(kept), after.cutoff)
+  claim kept.size > 0 and kept[kept.size - 1] == all[all.size - 1]
+  claim kept.size < all.size or strains_of(kept) == strains_of(all)
+  claim kept.size - 2 * closed_cycles(strains_of(kept)).size
+    == all.size - 2 * closed_cycles(strains_of(all)).size
+  claim every since: Time { burden(kept, since) <= burden(all, since) }
+
+  empty = Pile { ..before, points: [] }
+  prove all[..all.size] == all and empty.points + all == all
+  pile.stacking_all_thins(empty, all, all.size, limit)
+  thinning.thinning_keeps_shape(strains_of(all), strains_of(kept), after.cutoff)
+  promises.thinning_keeps_large_cycles(strains_of(all), strains_of(kept), after.cutoff)
+  promises.all_are_closed_or_open(strains_of(all))
+  promises.all_are_closed_or_open(strains_of(kept))
+  prove every since: Time { burden(kept, since) <= burden(all, since) } by {
+    burdens.stacking_all_adds_no_burden(empty, all, all.size, limit, since)
+  }
+}
+
+// Returns how many of the first swings have a range of at least `low`.
+spec fn count_from(low: Int, strains: [Strain], swings: Int) -> Int {
+  decreases swings
+
+  claim 0 <= result <= max(swings, 0) and (low <= max_range or result == 0)
+
+  if swings <= 0 {
+    0
+  } else {
+    count_from(low, strains, swings - 1) + Int(range_at(strains, swings - 1) >= low)
+  }
+}
+
+spec fn has_counted(counts: [Int], strains: [Strain], swings: Int, low: Int, shift: Shift) -> Bool {
+  counts.sum() == count_from(low, strains, swings) and every bucket in 0..counts.size {
+    0 <= counts[bucket] <= count_from(low + (bucket << shift), strains, swings)
+  }
+}
+
+proof fn bucket_starts_below(range: StrainRange, low: StrainRange, shift: Shift) {
+  claim range < low or low + (min((range - low) >> shift, radix) << shift) <= range by {
+    cases shift
+  }
+}
