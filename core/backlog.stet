@@ -115,7 +115,7 @@ simd fn add_each(window: [Strain], edit recorder: Recorder) {
   start = recorder.latest.time
   var at = 0, is_rising = recorder.trend is :rising
   while at + block_size < window.size {
-    turns.each_set_bit(turns.find(window[at..at + block_size + 1], is_rising), k => {
+    turns.each_set_bit(turns.find(window[at..at + block_size + 1], is_rising), (_, k) => {
       reversal = Reversal { time: start + at + k, strain: window[at + k] }
       keep_promise(recorder.history.push(reversal, window[at + k + 1]))
       is_rising = not is_rising

@@ -227,7 +227,7 @@ inline fn tally_bytes(taken: [u8; padded_size], row_pairs: Size, edit tally: His
       counts[i] += masks.bitmask_x64(k => ranges[k] == u8(i + 1)).count_ones()
     }
 
-    each_set_bit(masks.bitmask_x64(k => ranges[k] > noise_range), k => {
+    each_set_bit(masks.bitmask_x64(k => ranges[k] > noise_range), (_, k) => {
       tally.add_within(taken[start + 2 * k] | taken[start + 2 * k + 1], 1)
     })
   }
@@ -245,7 +245,7 @@ inline fn Funnel.choose_by_ranges(edit self, edit tally: Histogram) {
     found = without_overlaps(closed & first_lanes(@size - 3 - start), previous: found)
     removed = (removed >> block_size) | (u64(found) << 1) | (u64(found) << 2)
     @survivors.store_le32(4 * block, ~u32.wrap(removed))
-    each_set_bit(found, k => {
+    each_set_bit(found, (_, k) => {
       tally.add_within(narrow_distance(@strains[start + k + 1], @strains[start + k + 2]), 1)
     })
   }

@@ -46,7 +46,7 @@ inline fn Sieve.collect_reversals(edit self, window: [Strain], was_rising: Bool)
   var size = 0
   for start in 0..window.size - 1 by block_size {
     block = window[start..start + block_size + 1]
-    each_set_bit(turns.find(block, was_rising == (size % 2 == 0)), k => {
+    each_set_bit(turns.find(block, was_rising == (size % 2 == 0)), (_, k) => {
       @strains[size] = block[k]
       @offsets[size] = u16(start + k)
       size += 1
@@ -62,14 +62,14 @@ inline fn Sieve.remove_innermost_cycles(edit self, cutoff: u16) {
   for start in 0..@size by block_size {
     closed = find_cycles(@strains[start..start + block_size + 3], cutoff)
     found = without_overlaps(closed & first_lanes(@size - 3 - start), previous: found)
-    each_set_bit(found, k => {
+    each_set_bit(found, (_, k) => {
       @cycle_ranges[cycle_count] = narrow_distance(@strains[start + k + 1], @strains[start + k + 2])
       @cycle_offsets[cycle_count] = @offsets[start + k + 1]
       cycle_count += 1
     })
 
     removed = (removed >> block_size) | (u64(found) << 1) | (u64(found) << 2)
-    each_set_bit(~u32.wrap(removed) & first_lanes(@size - start), k => {
+    each_set_bit(~u32.wrap(removed) & first_lanes(@size - start), (_, k) => {
       @strains[kept] = @strains[start + k]
       @offsets[kept] = @offsets[start + k]
       kept += 1
