@@ -53,6 +53,17 @@ pub spec fn selected<T: Exact>(items: [T], marks: [Bool], end: Int) -> [T] {
   range_list(0, rank(marks, end)).map(i => items[place(marks, i)])
 }
 
+// Whether the first `count` marked items have been moved to the front, and the rest left alone.
+pub spec fn has_moved_up<T: Exact>(before: [T], after: [T], marks: [Bool], count: Int) -> Bool {
+  before.size == after.size and every i in 0..after.size {
+    if i < count {
+      place(marks, i) < before.size and identical(after[i], before[place(marks, i)])
+    } else {
+      identical(after[i], before[i])
+    }
+  }
+}
+
 pub spec fn bits_of(mask: u64) -> [Bool] {
   opaque
 
@@ -191,4 +202,14 @@ pub proof fn next_set_bit(mask: u64, from: Int, lane: Int) {
   place_of_mark(lanes, lane)
   rank_goes_on(lanes, lane)
   rank_grows(lanes, lane + 1, 64)
+}
+
+pub proof fn place_is_before(marks: [Bool], index: Int, end: Int, limit: Int) {
+  require 0 <= index < rank(marks, end)
+
+  claim (place(marks, index) < limit) == (index < rank(marks, limit))
+
+  place_is_marked(marks, index, end)
+  if index < rank(marks, limit) { place_is_marked(marks, index, limit) }
+  if place(marks, index) < limit { rank_grows(marks, place(marks, index) + 1, limit) }
 }

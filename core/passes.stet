@@ -28,7 +28,7 @@ pub spec fn spared_by(picks: [Bool]) -> [Bool] {
   range_list(0, picks.size + 64).map(i => not (is_marked(picks, i - 1) or is_marked(picks, i - 2)))
 }
 
-proof fn pick_is_fair(picks: [Bool], strains: [Strain], cutoff: Int, at: Int) {
+pub proof fn pick_is_fair(picks: [Bool], strains: [Strain], cutoff: Int, at: Int) {
   require are_fair(picks, strains, cutoff)
 
   claim not is_marked(picks, at)
@@ -117,4 +117,38 @@ pub proof fn pass_thins(picks: [Bool], strains: [Strain], cutoff: Int) {
   prove strains[..size] == strains
   marks.rank_goes_on(spared_by(picks), size - 1)
   marks.rank_grows(picks, size - 2, size)
+}
+
+// Whether a swing from `from` passes `via` on its way to `to`.
+pub spec fn passes_through(from: Strain, via: Strain, to: Strain) -> Bool {
+  from < via <= to or from > via >= to
+}
+
+pub proof fn survivor_goes_further(
+  picks: [Bool],
+  strains: [Strain],
+  cutoff: Int,
+  from: Strain,
+  at: Int,
+) {
+  require are_fair(picks, strains, cutoff), picks.size == strains.size
+  require 0 < at < strains.size, not is_marked(picks, at - 2)
+  require from <= strains[at - 1] < strains[at] or from >= strains[at - 1] > strains[at]
+  decreases strains.size - at
+
+  spec kept = selected(strains, spared_by(picks), strains.size)
+  spec index = rank(spared_by(picks), at)
+
+  claim index < kept.size and passes_through(from, strains[at], kept[index])
+
+  marks.rank_goes_on(spared_by(picks), at)
+  if is_marked(picks, at - 1) {
+    pick_is_fair(picks, strains, cutoff, at - 1)
+    pick_is_fair(picks, strains, cutoff, at)
+    marks.rank_goes_on(spared_by(picks), at + 1)
+    survivor_goes_further(picks, strains, cutoff, from, at + 2)
+  } else {
+    marks.place_of_mark(spared_by(picks), at)
+    marks.rank_grows(spared_by(picks), at + 1, strains.size)
+  }
 }

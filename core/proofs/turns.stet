@@ -122,3 +122,21 @@ proof fn row_trends_by_lane(rises: u64, holds: u64, was_rising: Bool, before: u6
     has_bit(before ^ after, k) == (has_bit(before, k) != has_bit(after, k))
   } by bits
 }
+
+pub proof fn trend_goes_on(window: [Strain], was_rising: Bool, start: Int, end: Int) {
+  require 0 <= start <= end < window.size
+  require rank(turns_in(window, was_rising), start) == rank(turns_in(window, was_rising), end)
+  decreases end
+
+  claim rises_at(window, was_rising, end) == rises_at(window, was_rising, start)
+  claim if rises_at(window, was_rising, start) {
+    window[start] <= window[end]
+  } else {
+    window[start] >= window[end]
+  }
+
+  if start == end { return }
+  marks.rank_grows(turns_in(window, was_rising), start, end - 1)
+  marks.rank_goes_on(turns_in(window, was_rising), end - 1)
+  trend_goes_on(window, was_rising, start, end - 1)
+}
