@@ -1,7 +1,5 @@
 // Stores reversals as packed swings, with exact strains and with times rounded down to a tick.
 
-must not panic
-
 import cursor { Cursor }
 import leb128
 import ./extremes { Extremes }

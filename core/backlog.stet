@@ -3,11 +3,17 @@
 // Whether a noisy reading is a reversal can't be predicted, so it's far quicker to handle thousands
 // together. They only wait here if the history has promised to accept them all.
 
+part proofs/backlog
+
 import ./archive { Tick }
 import ./funnel { Count }
+import ./history { Promise }
+import ./marks { rank }
 import ./rainflow { Reversal, Strain, Time, max_time }
 import ./recorder { Recorder }
-import ./turns { block_size }
+import ./sieve
+import ./thinning
+import ./turns { block_size, rises_at, turns_in }
 
 const max_size = funnel.max_readings
 
@@ -35,13 +41,64 @@ pub type Backlog {
   run_count: Size = 0,
 } where limit < window.size and start + limit <= max_time
 
+// Whether this many readings are waiting for a recorder, which is sure to accept all that can.
+pub spec fn Backlog.waits_for(self, recorder: Recorder, size: Int) -> Bool {
+  recorder.is_sound()
+    and recorder.reversals_seen() <= @start
+    and (recorder.trend is :no_readings or recorder.latest.time < @start)
+    and @has_runs_in(size)
+    and @has_whole_rows()
+    and if @limit == 0 {
+      size == 0
+    } else {
+      0 <= size <= @limit + 1 < @window.size
+        and @start + @limit < max_time
+        and recorder.has_moved()
+        and recorder.latest.time == @start - 1
+        and recorder.latest.strain == @window[0]
+        and recorder.is_sure(@promise())
+    }
+}
+
+pub spec fn Backlog.has_whole_rows(self) -> Bool {
+  @window.size % min_size == 1 and @window.size <= max_size + 1
+}
+
+spec fn Backlog.promise(self) -> Promise {
+  Promise { since: max(@start - 1, 0), until: @start + @limit }
+}
+
+// Whether the runs are in order, and among the first `size` readings.
+pub spec fn Backlog.has_runs_in(self, size: Int) -> Bool {
+  @run_count * block_size <= min(size, max_size) and every i in 0..@run_count {
+    @runs[i].can_be_sieved()
+      and @runs[i].end <= size
+      and (i == 0 or @runs[i - 1].end <= @runs[i].start)
+  }
+}
+
+pub spec fn Run.can_be_sieved(self) -> Bool {
+  0 < Int(@end) - @start <= sieve.max_readings and (Int(@end) - @start) % block_size == 0
+}
+
 pub fn Backlog.new(log_bytes: Size, start: Time) -> Backlog {
+  claim result.start == start
+    and result.limit == 0
+    and result.has_runs_in(0)
+    and result.has_whole_rows()
+
   size = min(log_bytes / log_bytes_per_reading, max_size) / min_size * min_size
   Backlog { start, window: List.filled(1 + size, i16(0)) }
 }
 
 // Empties the backlog, and lets as many readings wait as the recorder is sure to accept.
 pub inline fn Backlog.reopen(edit self, now: Time, edit recorder: Recorder) {
+  proved require recorder.is_sound(), recorder.reversals_seen() <= now, @has_whole_rows()
+  proved require recorder.trend is :no_readings or recorder.latest.time < now
+
+  claim never panics
+  claim @waits_for(recorder, 0) and @start == now and recorder.summary() == (old recorder).summary()
+
   var limit = 0
   if @window.size > min_size and recorder.has_moved() and recorder.latest.time == now - 1 {
     promised = recorder.history.promise(min(@window.size - 1, max_time - now))
@@ -59,6 +116,10 @@ pub inline fn Backlog.close(edit self, now: Time) { (@start, @limit, @run_count)
 pub inline fn Backlog.put(edit self, size: Count, strain: Strain) { @window[size + 1] = strain }
 
 pub inline fn Backlog.put_all(edit self, size: Count, readings: [Strain]) {
+  proved require size + readings.size < @window.size
+
+  claim @window == (old @window)[..size + 1] + readings + (old @window)[size + 1 + readings.size..]
+
   edit slots = @window[size + 1..size + 1 + readings.size]
   if readings.size < block_size {
     slots.copy_from(readings)
@@ -67,7 +128,12 @@ pub inline fn Backlog.put_all(edit self, size: Count, readings: [Strain]) {
 
   // Whole blocks are copied without a call. The last may overlap the one before it.
   last = readings.size - block_size
-  for start in 0..last by block_size { copy_block(readings, start, edit slots) }
+  for block in 0..(last + block_size - 1) / block_size {
+    invariant every i in 0..block * block_size { slots[i] == readings[i] }
+
+    copy_block(readings, block * block_size, edit slots)
+  }
+
   copy_block(readings, last, edit slots)
 }
 
@@ -76,6 +142,11 @@ inline fn copy_block(source: [Strain], start: Size, edit target: [Strain]) {
 }
 
 pub inline fn Backlog.mark_run(edit self, start: Count, size: Count) {
+  proved require @has_runs_in(start), start + size <= max_size
+  proved require 0 < size <= sieve.max_readings, size % block_size == 0
+
+  claim @has_runs_in(start + size)
+
   @runs[@run_count] = Run { start: u16(start), end: u16(start + size) }
   @run_count += 1
 }
@@ -100,37 +171,117 @@ pub inline fn Backlog.run_with_tie(self, offset: Size, tick: Tick) -> Run? {
 
 // Gives the first `size` readings to the recorder, just as they were given to the log.
 pub fn Backlog.settle(self, size: Count, edit recorder: Recorder) {
+  proved require @waits_for(recorder, size), size > 0
+
+  claim never panics
+  claim (old recorder).advances_to(recorder, @window, size)
+
   var at = 0
-  for run in @runs[..@run_count] {
+  proof thinning.leads_to_itself(recorder.summary())
+  prove @window[1..1] == []
+  for index, run in @runs[..@run_count] {
+    invariant at == (if index == 0 { 0 } else { @runs[index - 1].end }) and at <= size
+    invariant (old recorder).advances_to(recorder, @window, at) and recorder.is_sure(@promise())
+
+    spec before = recorder
     add_each(@window[at..run.start + 1], edit recorder)
+    proof advances_on(old recorder, before, recorder, @window, at, run.start)
+    spec at_start = recorder
     keep_promise(recorder.add_run(@window[run.start..run.end + 1]) == run.end - run.start)
+    proof advances_on(old recorder, at_start, recorder, @window, run.start, run.end)
     at = run.end
   }
 
+  spec before = recorder
   add_each(@window[at..size + 1], edit recorder)
+  proof advances_on(old recorder, before, recorder, @window, at, size)
 }
 
 // `window` is the recorder's latest reading, followed by new ones.
 simd fn add_each(window: [Strain], edit recorder: Recorder) {
+  spec end = old recorder.latest.time + window.size - 1
+
+  proved require is_promised(recorder, window)
+
+  claim never panics
+  claim (old recorder).advances_to(recorder, window, window.size - 1)
+  claim (old recorder).keeps_promises(recorder, end)
+
   start = recorder.latest.time
-  var at = 0, is_rising = recorder.trend is :rising
+  spec was_rising = old recorder.trend is :rising
+  spec found = turns_in(window, was_rising)
+  first: ProofOnly<Recorder> = proof_only(recorder)
+  proof following_starts(recorder, window)
+  var at = 0
   while at + block_size < window.size {
-    turns.each_set_bit(turns.find(window[at..at + block_size + 1], is_rising), (_, k) => {
-      reversal = Reversal { time: start + at + k, strain: window[at + k] }
-      keep_promise(recorder.history.push(reversal, window[at + k + 1]))
-      is_rising = not is_rising
+    invariant 0 <= at < window.size and recorder.latest.time <= start + at
+    invariant has_followed(old recorder, recorder, window, rank(found, at))
+
+    proof following_keeps_trend(old recorder, recorder, window, at)
+    turning = turns.find(window[at..at + block_size + 1], recorder.trend is :rising)
+    proof turns.turns_in_part(window, was_rising, at, at + block_size, turning)
+    proof marks.places_in_mask(turning, found, at, at + block_size)
+    turns.each_set_bit(turning, (done, k) => {
+      invariant recorder.latest.time <= start + at + block_size
+      invariant has_followed(old recorder, recorder, window, rank(found, at) + done)
+
+      prove at + k == marks.place(found, rank(found, at) + done) and k < block_size
+      proof marks.place_is_marked(found, rank(found, at) + done, at + block_size)
+      add_turn(window, start, at + k, edit recorder, first)
     })
 
     at += block_size
   }
 
-  recorder.move_to(Reversal { time: start + at, strain: window[at] }, is_rising)
+  proof following_keeps_trend(old recorder, recorder, window, at)
+  spec at_last_turn = recorder
+  recorder.move_to(Reversal { time: start + at, strain: window[at] })
+  proof following_moves(old recorder, at_last_turn, recorder, window, at)
   for offset in at + 1..window.size {
+    invariant (old recorder).advances_to(recorder, window, offset - 1)
+    invariant (old recorder).keeps_promises(recorder, recorder.latest.time)
+
+    spec before = recorder
     keep_promise(recorder.add(Reversal { time: start + offset, strain: window[offset] }))
+    proof advances_by_one(old recorder, before, recorder, window, offset - 1)
+  }
+}
+
+// Takes the next reversal in a window, and the reading after it.
+inline fn add_turn(
+  window: [Strain],
+  start: Time,
+  offset: Int,
+  edit recorder: Recorder,
+  first: ProofOnly<Recorder>,
+) {
+  spec found = turns_in(window, first.trend is :rising)
+
+  proved require is_promised(first, window), start == first.latest.time
+  proved require marks.is_marked(found, offset),
+    has_followed(first, recorder, window, rank(found, offset))
+
+  claim never panics
+  claim has_followed(first, recorder, window, rank(found, offset) + 1)
+  claim recorder.latest.time == start + offset + 1
+
+  proof following_keeps_trend(first, recorder, window, offset)
+  recorder.move_to(Reversal { time: start + offset, strain: window[offset] })
+  proof following_moves(first, old recorder, recorder, window, offset)
+  spec at_turn = recorder
+  keep_promise(recorder.add(Reversal { time: start + offset + 1, strain: window[offset + 1] }))
+  proof following_turns(first, at_turn, recorder, window, offset)
+}
+
+spec fn is_promised(recorder: Recorder, window: [Strain]) -> Bool {
+  recorder.can_go_through(window) and any promise: Promise {
+    recorder.is_sure(promise) and recorder.latest.time + window.size - 1 <= promise.until
   }
 }
 
 fn keep_promise(is_accepted: Bool) {
+  proved require is_accepted
+
   if not is_accepted {
     panic("the history refused a reading that it had promised to accept")
   }

@@ -7,8 +7,6 @@
 //
 // Most cycles close within a few reversals, so the top of the stack is kept unpacked.
 
-must not panic
-
 part proofs/history
 
 import ./archive { Archive, Tick, in_ticks }
@@ -179,6 +177,7 @@ pub fn History.push(edit self, reversal: Reversal, next: Strain) -> Bool {
 
   proved require @is_sound(), @reversals_seen() < max_time, @can_take(point, next)
 
+  claim never panics
   claim @is_sound() and @has_memory_of(old self)
   claim if result { (old self).takes(point, next, self) } else { identical(self, old self) }
 

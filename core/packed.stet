@@ -7,8 +7,6 @@
 //   header, high 4 bits   t, the number of hex digits in the ticks
 //   body                  those r bits, and then the ticks in 4t bits, lowest bit first
 
-must not panic
-
 part proofs/packed, proofs/paths
 
 import cursor { Cursor }

@@ -79,7 +79,8 @@ fn Outcome.apply(self, backlog: Backlog, count: Count, edit recorder: Recorder) 
     }
   }
 
-  recorder.move_to(latest, is_rising: latest.strain > @strains[@size - 1])
+  recorder.latest = latest
+  recorder.trend = if latest.strain > @strains[@size - 1] { :rising } else { :falling }
 }
 
 // Puts the survivors on the stack, and returns the greatest size that it reached. Returns none if

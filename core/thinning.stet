@@ -80,6 +80,10 @@ pub spec fn thins_to(original: [Strain], kept: [Strain], cutoff: Int) -> Bool {
 // All that the promises say of a log.
 pub spec data Summary { strains: List<Strain>, tallied: Int, cutoff: Int }
 
+pub spec fn Summary.followed_by(self, readings: [Strain]) -> Summary {
+  Summary { ..self, strains: followed_by(@strains, readings) }
+}
+
 // Whether a log may get from this summary to `next` by accepting these readings.
 pub spec fn Summary.leads_to(self, readings: [Strain], next: Summary) -> Bool {
   opaque

@@ -1,7 +1,5 @@
 // Finds where the strain turns in a block of readings, with vector compares and no branches.
 
-must not panic
-
 part proofs/turns
 
 import masks

@@ -310,3 +310,12 @@ proof fn others_are_spared(removed: u64, lanes: u32) {
     has_bit(~u32.wrap(removed) & lanes, k) == (has_bit(lanes, k) and not has_bit(removed, k))
   } by bits
 }
+
+pub proof fn count_grows(offsets: [u16], few: Int, many: Int, limit: Int) {
+  require 0 <= few <= many <= offsets.size
+  decreases many
+
+  claim count_below(offsets, few, limit) <= count_below(offsets, many, limit)
+
+  if few < many { count_grows(offsets, few, many - 1, limit) }
+}

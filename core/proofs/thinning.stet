@@ -233,3 +233,23 @@ pub proof fn leads_on(a: Summary, first: [Strain], b: Summary, second: [Strain],
     c.cutoff,
   )
 }
+
+pub proof fn leads_by_one(before: Summary, reading: Strain, after: Summary) {
+  spec all = extended(before.strains, reading)
+
+  claim before.leads_to([reading], after)
+    == (thins_to(all, after.strains, after.cutoff)
+      and all.size + 2 * before.tallied == after.strains.size + 2 * after.tallied
+      and before.cutoff <= after.cutoff)
+
+  unfold before.leads_to([reading], after)
+  prove followed_by(before.strains, [reading]) == all
+}
+
+// It makes no difference whether readings are counted as waiting, or as part of a summary.
+pub proof fn readings_can_wait(before: Summary, readings: [Strain], after: Summary) {
+  claim before.leads_to(readings, after) == before.followed_by(readings).leads_to([], after)
+
+  unfold before.leads_to(readings, after)
+  unfold before.followed_by(readings).leads_to([], after)
+}

@@ -140,3 +140,25 @@ pub proof fn trend_goes_on(window: [Strain], was_rising: Bool, start: Int, end: 
   marks.rank_goes_on(turns_in(window, was_rising), end - 1)
   trend_goes_on(window, was_rising, start, end - 1)
 }
+
+pub proof fn no_turn_adds_nothing(
+  before: [Strain],
+  window: [Strain],
+  was_rising: Bool,
+  start: Int,
+  end: Int,
+) {
+  require 0 <= start <= end < window.size,
+    heads_for(before, window[start], rises_at(window, was_rising, start))
+  require rank(turns_in(window, was_rising), start) == rank(turns_in(window, was_rising), end)
+  decreases end
+
+  claim followed_by(before + [window[start]], window[start + 1..end + 1]) == before + [window[end]]
+
+  if start == end { return }
+  marks.rank_grows(turns_in(window, was_rising), start, end - 1)
+  marks.rank_goes_on(turns_in(window, was_rising), end - 1)
+  no_turn_adds_nothing(before, window, was_rising, start, end - 1)
+  trend_goes_on(window, was_rising, start, end - 1)
+  prove window[start + 1..end + 1][..end - start - 1] == window[start + 1..end]
+}
