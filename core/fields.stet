@@ -62,6 +62,31 @@ pub fn write(edit memory: [u8], bit: Size, width: Width, value: Size) {
   }
 }
 
+pub inline fn write_word(edit memory: [u8], at: Size, word: u64) {
+  require at + 8 <= memory.size
+
+  claim every bit in 0..8 * at + 64 {
+    is_set(memory, bit)
+      == if bit < 8 * at { is_set(old memory, bit) } else { has_bit(word, bit - 8 * at) }
+  }
+
+  memory.store_le64(at, word)
+  prove memory.load_le64(at) == word
+  proof word_has_bits(memory, at)
+}
+
+pub inline fn write_half_word(edit memory: [u8], at: Size, half: u32) {
+  require at + 4 <= memory.size
+
+  claim every bit in 0..8 * at + 32 {
+    is_set(memory, bit)
+      == if bit < 8 * at { is_set(old memory, bit) } else { has_bit(half, bit - 8 * at) }
+  }
+
+  memory.store_le32(at, half)
+  prove every k in 0..32 { has_bit(half, k) == has_bit(memory[at + k / 8], k % 8) } by { cases k }
+}
+
 type Shift = Int where 0 <= it < 8
 
 inline fn extract(word: u64, shift: Shift, width: Width) -> u64 {

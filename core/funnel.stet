@@ -6,12 +6,18 @@
 // Each pass chooses its survivors in one loop and moves them in another. In a single loop, each
 // load can end up waiting to learn where the last store went, which took nearly twice as long.
 
+part proofs/funnel
+
 import masks
+import ./fields { is_set }
 import ./histogram { Histogram }
 import ./lanes { group_size }
-import ./rainflow { Strain }
-import ./sieve { find_cycles, first_lanes, narrow_distance, without_overlaps }
-import ./turns { block_size, each_set_bit, row_size }
+import ./marks { bits_of, is_marked, is_mask_of, place, rank, selected }
+import ./passes { are_fair, spared_by }
+import ./rainflow { Strain, StrainRange, max_time }
+import ./sieve { Picked, narrow_distance, picks_in }
+import ./thinning { range_at, thins_to, zigzags }
+import ./turns { block_size, each_set_bit, reversals_in, rises_at, row_size, turns_in }
 
 pub const max_readings = 4096
 
@@ -57,14 +63,39 @@ pub simd fn Funnel.pour(
   edit tally: Histogram,
 ) {
   require rows_in(count) * row_size < window.size
+  proved require 2 * tally.cycles() + count <= max_time
+
+  spec original = reversals_in(window, was_rising, count)
+  spec cutoff = old tally.largest
+
+  claim never panics
+  claim thins_to(original, @strains[..@size], cutoff) and tally.largest == cutoff
+  claim @size + 2 * tally.cycles() == original.size + 2 * (old tally).cycles()
+  claim @size + @depth <= original.size
 
   @collect_reversals(window, count, was_rising)
+  proof turns.turns_zigzag(window, was_rising, count)
   var by_bytes = true
   while @size >= min_full_pass {
+    invariant thins_to(original, @strains[..@size], cutoff) and tally.largest == cutoff
+    invariant @size + 2 * tally.cycles() == original.size + 2 * (old tally).cycles()
+    invariant @size + @depth <= original.size
+    decreases @size + Int(by_bytes)
+
     size_before = @size
     by_bytes = by_bytes and @size >= min_byte_pass
+    spec all = @strains[..@size]
+    spec picks = if by_bytes { byte_picks(all, cutoff) } else { picks_in(all, cutoff) }
+    proof {
+      thinning.thinning_keeps_shape(original, all, cutoff)
+      byte_picks_are_fair(all, cutoff)
+      sieve.picks_are_fair(all, cutoff)
+      passes.pass_thins(picks, all, cutoff)
+    }
+
     if by_bytes { @choose_by_bytes(edit tally) } else { @choose_by_ranges(edit tally) }
-    @keep_survivors()
+    @keep_survivors(proof_only(picks))
+    proof thinning.thins_twice(original, all, @strains[..@size], cutoff, cutoff)
     @depth += Int(@size < size_before)
 
     // A method is dropped once it takes out less than an eighth.
@@ -77,49 +108,98 @@ pub simd fn Funnel.pour(
 inline fn rows_in(count: Count) -> Int { (count + row_size - 1) / row_size }
 
 inline fn Funnel.collect_reversals(edit self, window: [Strain], count: Count, was_rising: Bool) {
+  proved require rows_in(count) * row_size < window.size
+
+  claim @strains[..@size] == reversals_in(window, was_rising, count) and @depth == 0
+
+  found: ProofOnly<List<Bool>> = proof_only(turns_in(window, was_rising))
   var is_rising = was_rising
   for row in 0..rows_in(count) {
+    invariant is_rising == rises_at(window, was_rising, row * row_size)
+    invariant has_marks(@survivors, row * row_size, found, row * row_size)
+
     start = row * row_size
-    @survivors.store_le64(
-      8 * row,
-      turns.find_in_row(window[start..start + row_size + 1], edit is_rising),
-    )
+    turning = turns.find_in_row(window[start..start + row_size + 1], edit is_rising)
+    proof turns.turns_in_part(window, was_rising, start, start + row_size, turning)
+    fields.write_word(edit @survivors, 8 * row, turning)
   }
 
-  @survivors.store_le64(count / 8, u64(@survivors[count / 8]) & ((u64(1) << (count % 8)) - 1))
-  @size = pack(edit @strains, @survivors, count, (_, at, mask) => lanes.chosen(window, at, mask))
+  fields.write_word(edit @survivors, count / 8, low_bits(@survivors[count / 8], count % 8))
+  @size = pack(edit @strains, @survivors, count, window, found, proof_only(count))
   @depth = 0
 }
 
-inline fn Funnel.keep_survivors(edit self) {
-  // The lanes past the last reversal all survive.
-  filler = rows_in(@size) * row_size - @size
-  @size = pack(
-    edit @strains,
-    @survivors,
-    @size,
-    (strains, at, mask) => lanes.chosen(strains, at, mask),
-  ) - filler
+inline fn low_bits(byte: u8, count: Size) -> u64 {
+  require count < 8
+
+  claim every k in 0..64 { has_bit(result, k) == (k < count and has_bit(byte, k)) } by bits
+
+  u64(byte) & ((u64(1) << count) - 1)
 }
 
-// Fills `strains` with what `choose` picks for each group's mask, and returns how many that is.
+inline fn Funnel.keep_survivors(edit self, picks: ProofOnly<List<Bool>>) {
+  proved require @has_chosen(picks),
+    not is_marked(picks, @size - 1),
+    not is_marked(picks, @size - 2)
+
+  claim @strains[..@size] == selected((old @strains)[..old @size], spared_by(picks), old @size)
+  claim @depth == old @depth
+
+  // The lanes past the last reversal all survive.
+  end = rows_in(@size) * row_size
+  proof marks.rank_grows(spared_by(picks), @size, end)
+  packed =
+    pack(edit @strains, @survivors, @size, none, proof_only(spared_by(picks)), proof_only(end))
+  @size = packed - (end - @size)
+}
+
+// Fills `strains` with the survivors among the readings, or else among its own strains. Returns how
+// many there are.
 inline fn pack(
   edit strains: [Strain; padded_size],
   survivors: [u8; padded_size / 8],
   count: Count,
-  choose: fn([Strain], Size, u8) -> [Strain; group_size],
+  readings: [Strain]?,
+  kept: ProofOnly<List<Bool>>,
+  end: ProofOnly<Int>,
 ) -> Int {
+  spec source = readings else (old strains)[..]
+
+  proved require 0 <= end <= rows_in(count) * row_size <= source.size
+  proved require has_marks(survivors, rows_in(count) * row_size, kept, end)
+
+  claim result == rank(kept, end) and strains[..result] == selected(source, kept, end)
+
   var size = 0
   for row in 0..rows_in(count) {
     // Writing never gets ahead of reading, so a pass can work in place.
     invariant 0 <= size <= row * row_size
+    invariant size == rank(kept, min(row * row_size, end))
+    invariant every i in 0..size { source.get(place(kept, i)) == strains[i] }
+    invariant every i in row * row_size..padded_size { strains[i] == (old strains)[i] }
 
     for group in 0..row_size / group_size {
       // This also spares each store a bounds check.
       invariant 0 <= size <= row * row_size + group * group_size
+      invariant size == rank(kept, min(row * row_size + group * group_size, end))
+      invariant every i in 0..size { source.get(place(kept, i)) == strains[i] }
+      invariant every i in row * row_size + group * group_size..padded_size {
+        strains[i] == (old strains)[i]
+      }
 
-      mask = survivors[8 * row + group]
-      lanes.store(edit strains, size, choose(strains, row * row_size + group * group_size, mask))
+      (mask, at) = (survivors[8 * row + group], row * row_size + group * group_size)
+      proof places_in_byte(survivors, rows_in(count) * row_size, kept, end, 8 * row + group)
+      chosen = if readings is some(window) {
+        lanes.chosen(window, at, mask)
+      } else {
+        lanes.chosen(strains, at, mask)
+      }
+
+      prove every i in size..size + mask.count_ones() {
+        source.get(place(kept, i)) == chosen.get(i - size)
+      }
+
+      lanes.store(edit strains, size, chosen)
       size += mask.count_ones()
     }
   }
@@ -129,42 +209,132 @@ inline fn pack(
 
 // Tallies the innermost cycles whose ranges fit in a byte, 64 at a time.
 inline fn Funnel.choose_by_bytes(edit self, edit tally: Histogram) {
+  spec all = (old @strains)[..old @size]
+  spec picks = byte_picks(all, old tally.largest)
+
+  proved require zigzags(all), @size > 0, 2 * tally.cycles() + @size <= max_time
+
+  claim @has_chosen(picks) and has_tallied(old tally, tally, rank(picks, @size))
+  claim @strains == old @strains and @size == old @size and @depth == old @depth
+
+  proof byte_picks_are_fair(all, tally.largest)
+  @measure_swings()
   rows = rows_in(@size)
-  for block in 0..2 * rows {
-    start = block * block_size
-
-    // Without this row, the compiler makes no AVX-512 version of `pour`.
-    var wide = [u16(0); block_size]
-    for k in 0..block_size {
-      wide[k] = narrow_distance(@strains[start + k], @strains[start + k + 1])
-    }
-
-    for k in 0..block_size { @ranges[start + k] = range_byte(wide[k]) }
-  }
-
-  // Swings of 0 close nothing.
-  for k in 0..2 * row_size + 1 { @ranges[@size - 1 + k] = 0 }
-
   cutoff = cutoff_byte(u16(tally.largest))
   var previous = u64(0)
   for row in 0..rows {
-    start = row * row_size
-    var taken = [u8(0); row_size]
-    for k in 0..row_size {
-      at = start + k
-      taken[k] = taken_range(@ranges[at], @ranges[at + 1], @ranges[at + 2], cutoff, parities[k])
+    invariant every i in 0..(rows + 1) * row_size {
+      @ranges[i]
+        == if i < row * row_size { taken_at(all, tally.largest, i) } else { byte_at(all, i) }
     }
 
-    for k in 0..row_size { @ranges[start + k] = taken[k] }
+    invariant has_marks(@survivors, row * row_size, spared_by(picks), row * row_size)
+    invariant is_mask_of(previous, picks, (row - 1) * row_size, row * row_size)
 
-    // Lane k's cycle is strains k + 1 and k + 2, which may be in the next row.
-    found = masks.bitmask_x64(k => taken[k] != 0)
-    removed = (found <<% 1) | (found <<% 2) | (previous >> 63) | (previous >> 62)
-    @survivors.store_le64(8 * row, ~removed)
+    start = row * row_size
+    found = take_row(edit @ranges, start, cutoff)
+    prove every i in start..start + row_size { @ranges[i] == taken_at(all, tally.largest, i) } by {
+      unfold taken_at(all, tally.largest, i)
+    }
+
+    prove is_mask_of(found, picks, start, start + row_size)
+    fields.write_word(edit @survivors, 8 * row, spared_in_row(found, previous))
     previous = found
   }
 
-  tally_bytes(@ranges, (rows + 1) / 2, edit tally)
+  proof marks.rank_grows(picks, @size, (rows + 1) / 2 * 2 * row_size)
+  tally_bytes(@ranges, (rows + 1) / 2, edit tally, proof_only(picks))
+}
+
+inline fn Funnel.measure_swings(edit self) {
+  require @size > 0
+
+  claim every i in 0..@size + 2 * row_size { @ranges[i] == byte_at(@strains[..@size], i) }
+  claim identical(self, Funnel { ..old self, ranges: @ranges })
+
+  for block in 0..2 * rows_in(@size) {
+    invariant every i in 0..block * block_size { @ranges[i] == byte_at(@strains, i) }
+
+    measure_block(@strains, block * block_size, edit @ranges)
+  }
+
+  // Swings of 0 close nothing.
+  for k in 0..2 * row_size + 1 {
+    invariant every i in 0..@size - 1 + k { @ranges[i] == byte_at(@strains[..@size], i) }
+
+    @ranges[@size - 1 + k] = 0
+  }
+}
+
+inline fn measure_block(
+  strains: [Strain; padded_size],
+  start: Size,
+  edit ranges: [u8; padded_size],
+) {
+  require start + block_size <= max_readings
+
+  claim every i in 0..start + block_size {
+    ranges[i] == if i < start { (old ranges)[i] } else { byte_at(strains, i) }
+  }
+
+  // Without this row, the compiler makes no AVX-512 version of `pour`.
+  var wide = [u16(0); block_size]
+  for k in 0..block_size {
+    wide[k] = narrow_distance(strains[start + k], strains[start + k + 1])
+  }
+
+  for k in 0..block_size { ranges[start + k] = range_byte(wide[k]) }
+}
+
+// Replaces a row of ranges with those of the cycles to take out, and returns a mask of them.
+inline fn take_row(edit ranges: [u8; padded_size], start: Size, cutoff: u8) -> u64 {
+  require start + row_size <= max_readings
+
+  spec before = old ranges
+
+  claim every i in 0..padded_size {
+    ranges[i]
+      == if start <= i < start + row_size {
+        taken_range(before[i], before[i + 1], before[i + 2], cutoff, u8((i - start) % 2))
+      } else {
+        before[i]
+      }
+  }
+
+  claim every k in 0..row_size { has_bit(result, k) == (ranges[start + k] != 0) }
+
+  var taken = [u8(0); row_size]
+  for k in 0..row_size {
+    invariant every i in 0..k {
+      taken[i] == taken_range(
+        before[start + i],
+        before[start + i + 1],
+        before[start + i + 2],
+        cutoff,
+        u8(i % 2),
+      )
+    }
+
+    at = start + k
+    prove parities[k] == k % 2 by { cases k }
+    taken[k] = taken_range(ranges[at], ranges[at + 1], ranges[at + 2], cutoff, parities[k])
+  }
+
+  for k in 0..row_size { ranges[start + k] = taken[k] }
+  masks.bitmask_x64(k => taken[k] != 0)
+}
+
+// Lane k's cycle is strains k + 1 and k + 2, which may be in the next row.
+inline fn spared_in_row(found: u64, previous: u64) -> u64 {
+  claim every k in 0..64 {
+    has_bit(result, k)
+      == not (has_bit(found, k - 1)
+        or has_bit(found, k - 2)
+        or has_bit(previous, k + 63)
+        or has_bit(previous, k + 62))
+  } by bits
+
+  ~((found <<% 1) | (found <<% 2) | (previous >> 63) | (previous >> 62))
 }
 
 inline fn range_byte(range: u16) -> u8 { u8(min(range, long_swing)) }
@@ -214,39 +384,109 @@ pub proof fn neighbors_are_never_both_taken(ranges: [u8; 4], cutoff: u8, parity:
     or taken_range(ranges[1], ranges[2], ranges[3], cutoff, 1 - parity) == 0
 }
 
-inline fn tally_bytes(taken: [u8; padded_size], row_pairs: Size, edit tally: Histogram) {
+inline fn tally_bytes(
+  taken: [u8; padded_size],
+  row_pairs: Size,
+  edit tally: Histogram,
+  picks: ProofOnly<List<Bool>>,
+) {
+  spec end = 2 * row_pairs * row_size
+
   require 2 * row_pairs * row_size <= max_readings
+  proved require tally.cycles() + rank(picks, end) <= max_time
+  proved require every i in 0..end { (taken[i] != 0) == is_marked(picks, i) }
+  proved require are_apart(picks)
+
+  claim has_tallied(old tally, tally, rank(picks, end))
 
   var counts = [0; noise_range]
   for pair in 0..row_pairs {
+    invariant has_tallied(old tally, tally, rank(picks, 2 * pair * row_size) - counts.sum())
+    invariant every i in 0..noise_range { 0 <= counts[i] <= pair * row_size }
+
     // At least one of two neighbors is 0, so two rows fit in one.
     start = 2 * pair * row_size
     var ranges = [u8(0); row_size]
     for k in 0..row_size { ranges[k] = taken[start + 2 * k] | taken[start + 2 * k + 1] }
-    for i in 0..noise_range {
-      counts[i] += masks.bitmask_x64(k => ranges[k] == u8(i + 1)).count_ones()
+    prove every k in 0..row_size {
+      (ranges[k] > 0) == (is_marked(picks, start + 2 * k) or is_marked(picks, start + 2 * k + 1))
     }
 
-    each_set_bit(masks.bitmask_x64(k => ranges[k] > noise_range), (_, k) => {
+    proof two_rows_fit_in_one(ranges, picks, start, row_size)
+    proof marks.rank_grows(picks, start + 2 * row_size, end)
+    count_noise(ranges, edit counts)
+    larger = masks.bitmask_x64(k => ranges[k] > noise_range)
+    prove bits_of(larger) == above(ranges, noise_range)
+    spec before = tally
+    each_set_bit(larger, (done, k) => {
+      invariant has_tallied(before, tally, done)
+
       tally.add_within(taken[start + 2 * k] | taken[start + 2 * k + 1], 1)
     })
   }
 
-  for i, count in counts { tally.add_within(i + 1, count) }
+  spec before = tally
+  for i, count in counts {
+    invariant has_tallied(before, tally, counts[..i].sum())
+
+    prove counts[..i].sum() + count <= counts.sum()
+    tally.add_within(i + 1, count)
+  }
+}
+
+inline fn count_noise(ranges: [u8; row_size], edit counts: [Int; noise_range]) {
+  proved require every i in 0..noise_range { 0 <= counts[i] <= max_readings }
+
+  claim counts.sum() + rank(above(ranges, noise_range), 64)
+    == (old counts).sum() + rank(above(ranges, 0), 64)
+  claim every i in 0..noise_range { 0 <= counts[i] - (old counts)[i] <= row_size }
+
+  for i in 0..noise_range {
+    invariant counts.sum() + rank(above(ranges, i), 64)
+      == (old counts).sum() + rank(above(ranges, 0), 64)
+    invariant every j in 0..noise_range {
+      0 <= counts[j] - (old counts)[j] <= if j < i { row_size } else { 0 }
+    }
+
+    equal = masks.bitmask_x64(k => ranges[k] == u8(i + 1))
+    proof marks.ones_are_marks(equal)
+    proof marks.rank_splits(above(ranges, i), bits_of(equal), above(ranges, i + 1), 64)
+    counts[i] += equal.count_ones()
+  }
 }
 
 // Tallies the innermost cycles of any range, 32 at a time.
 inline fn Funnel.choose_by_ranges(edit self, edit tally: Histogram) {
+  spec picks = picks_in((old @strains)[..old @size], old tally.largest)
+
+  proved require zigzags(@strains[..@size]), 2 * tally.cycles() + @size <= max_time
+
+  claim @has_chosen(picks) and has_tallied(old tally, tally, rank(picks, @size))
+  claim @strains == old @strains and @size == old @size and @depth == old @depth
+
+  all: ProofOnly<List<Strain>> = proof_only(@strains[..@size])
   cutoff = u16(tally.largest)
-  var found = u32(0), removed = u64(0)
+  var picked = Picked {}
   for block in 0..2 * rows_in(@size) {
+    invariant picked.is_at(picks, (block - 1) * block_size)
+    invariant has_marks(@survivors, block * block_size, spared_by(picks), block * block_size)
+    invariant has_tallied(old tally, tally, rank(picks, block * block_size))
+
     start = block * block_size
-    closed = find_cycles(@strains[start..start + block_size + 3], cutoff)
-    found = without_overlaps(closed & first_lanes(@size - 3 - start), previous: found)
-    removed = (removed >> block_size) | (u64(found) << 1) | (u64(found) << 2)
-    @survivors.store_le32(4 * block, ~u32.wrap(removed))
-    each_set_bit(found, (_, k) => {
+    picked.go_on(@strains, @size, start, cutoff, all)
+    prove every k in 0..32 {
+      has_bit(~u32.wrap(picked.removed), k) != has_bit(picked.removed, k)
+    } by bits
+
+    fields.write_half_word(edit @survivors, 4 * block, ~u32.wrap(picked.removed))
+    proof marks.places_in_mask(picked.cycles, picks, start, start + block_size)
+    proof marks.rank_grows(picks, min(@size, start + block_size), start + block_size)
+    each_set_bit(picked.cycles, (done, k) => {
+      invariant has_tallied(old tally, tally, rank(picks, start) + done)
+
       tally.add_within(narrow_distance(@strains[start + k + 1], @strains[start + k + 2]), 1)
     })
   }
+
+  proof marks.rank_grows(picks, @size, rows_in(@size) * row_size)
 }

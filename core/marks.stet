@@ -213,3 +213,36 @@ pub proof fn place_is_before(marks: [Bool], index: Int, end: Int, limit: Int) {
   if index < rank(marks, limit) { place_is_marked(marks, index, limit) }
   if place(marks, index) < limit { rank_grows(marks, place(marks, index) + 1, limit) }
 }
+
+pub proof fn ones_are_marks(mask: u64) {
+  claim mask.count_ones() == rank(bits_of(mask), 64)
+
+  ones_are_marks_below(mask, 64)
+}
+
+proof fn ones_are_marks_below(mask: u64, lane: Int) {
+  require 0 <= lane <= 64
+  decreases lane
+
+  claim count_ones(mask, lane) == rank(bits_of(mask), lane)
+
+  if lane == 0 { return }
+  ones_are_marks_below(mask, lane - 1)
+  rank_goes_on(bits_of(mask), lane - 1)
+}
+
+pub proof fn rank_splits(all: [Bool], some_of: [Bool], others: [Bool], end: Int) {
+  require every i in 0..end {
+    Int(is_marked(all, i)) == Int(is_marked(some_of, i)) + Int(is_marked(others, i))
+  }
+
+  decreases end
+
+  claim rank(all, end) == rank(some_of, end) + rank(others, end)
+
+  if end <= 0 { return }
+  rank_splits(all, some_of, others, end - 1)
+  rank_goes_on(all, end - 1)
+  rank_goes_on(some_of, end - 1)
+  rank_goes_on(others, end - 1)
+}

@@ -1,0 +1,117 @@
+// What the funnel's bytes and bits stand for.
+
+part of funnel
+
+// Whether the first `size` bits have just the marks before `end`.
+spec fn has_marks(bytes: [u8], size: Int, kept: [Bool], end: Int) -> Bool {
+  every i in 0..size { is_set(bytes, i) == (i < end and is_marked(kept, i)) }
+}
+
+spec fn Funnel.has_chosen(self, picks: [Bool]) -> Bool {
+  end = rows_in(@size) * row_size
+  picks.size == @size and has_marks(@survivors, end, spared_by(picks), end)
+}
+
+spec fn has_tallied(before: Histogram, after: Histogram, count: Int) -> Bool {
+  after.cycles() == before.cycles() + count and after.largest == before.largest
+}
+
+spec fn byte_at(strains: [Strain], at: Int) -> u8 { u8(min(range_at(strains, at), long_swing)) }
+
+spec fn taken_at(strains: [Strain], cutoff: StrainRange, at: Int) -> u8 {
+  opaque
+
+  claim result == 0 or 0 <= at < strains.size - 3
+
+  taken_range(
+    byte_at(strains, at),
+    byte_at(strains, at + 1),
+    byte_at(strains, at + 2),
+    cutoff_byte(u16(cutoff)),
+    u8(max(at, 0) % 2),
+  )
+}
+
+spec fn byte_picks(strains: [Strain], cutoff: StrainRange) -> [Bool] {
+  opaque
+
+  claim result.size == strains.size
+  claim every i in 0..result.size { result[i] == (taken_at(strains, cutoff, i) != 0) }
+
+  range_list(0, strains.size).map(i => taken_at(strains, cutoff, i) != 0)
+}
+
+spec fn are_apart(picks: [Bool]) -> Bool {
+  opaque
+
+  every i in 0..picks.size { not (picks[i] and is_marked(picks, i - 1)) }
+}
+
+proof fn byte_picks_are_fair(strains: [Strain], cutoff: StrainRange) {
+  require zigzags(strains)
+
+  spec picks = byte_picks(strains, cutoff)
+
+  claim are_fair(picks, strains, cutoff) and are_apart(picks)
+
+  prove every k in 0..picks.size {
+    if picks[k] {
+      thinning.is_small_cycle(strains, k, cutoff) and not is_marked(picks, k - 1)
+    }
+  } by {
+    unfold taken_at(strains, cutoff, k)
+    unfold taken_at(strains, cutoff, k - 1)
+    thinning.closed_by_ranges(strains, k)
+  }
+
+  unfold are_fair(picks, strains, cutoff)
+  unfold are_apart(picks)
+}
+
+proof fn places_in_byte(bytes: [u8], size: Int, kept: [Bool], end: Int, at: Int) {
+  require has_marks(bytes, size, kept, end), 0 <= at < bytes.size, 8 * at + 8 <= size
+
+  spec bits = bits_of(bytes[at])
+  spec first = rank(kept, min(8 * at, end))
+
+  claim bytes[at].count_ones() == rank(bits, 64)
+  claim rank(kept, min(8 * at + 8, end)) == first + rank(bits, 64)
+  claim every i in first..first + rank(bits, 64) {
+    place(kept, i) == 8 * at + place(bits, i - first)
+  }
+
+  marks.ones_are_marks(bytes[at])
+  prove every k in 0..8 { has_bit(bytes[at], k) == is_set(bytes, 8 * at + k) }
+  if end <= 8 * at {
+    marks.rank_grows(bits, 0, 64)
+  } else {
+    marks.places_in_mask(bytes[at], kept, 8 * at, min(8 * at + 8, end))
+  }
+}
+
+spec fn above(ranges: [u8], limit: Int) -> [Bool] {
+  opaque
+
+  claim result.size == ranges.size
+    and every k in 0..ranges.size { result[k] == (ranges[k] > limit) }
+
+  ranges.map(range => range > limit)
+}
+
+proof fn two_rows_fit_in_one(ranges: [u8], picks: [Bool], start: Int, count: Int) {
+  require are_apart(picks), 0 <= count <= ranges.size
+  require every k in 0..count {
+    (ranges[k] > 0) == (is_marked(picks, start + 2 * k) or is_marked(picks, start + 2 * k + 1))
+  }
+
+  decreases count
+
+  claim rank(picks, start + 2 * count) == rank(picks, start) + rank(above(ranges, 0), count)
+
+  if count == 0 { return }
+  two_rows_fit_in_one(ranges, picks, start, count - 1)
+  unfold are_apart(picks)
+  marks.rank_goes_on(above(ranges, 0), count - 1)
+  marks.rank_goes_on(picks, start + 2 * count - 2)
+  marks.rank_goes_on(picks, start + 2 * count - 1)
+}
