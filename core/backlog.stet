@@ -151,18 +151,32 @@ pub inline fn Backlog.mark_run(edit self, start: Count, size: Count) {
   @run_count += 1
 }
 
+pub spec fn Backlog.has_reading(self, offset: Int) -> Bool {
+  0 <= offset < @window.size and 0 <= @start - 1 + offset <= max_time
+}
+
 pub fn Backlog.reading(self, offset: Size) -> Reversal {
+  proved require @has_reading(offset)
+
   Reversal { time: @start - 1 + offset, strain: @window[offset] }
 }
 
 // Returns whether the strain last rose or fell up to an offset, or none if it has been level.
 pub fn Backlog.is_rising_at(self, offset: Size) -> Bool? {
+  proved require offset < @window.size
+
   earlier = try @window[..offset].last_where(strain => strain != @window[offset])
   earlier < @window[offset]
 }
 
 // Returns the run that has a reversal at this offset, if it has an equal strain in an earlier tick.
 pub inline fn Backlog.run_with_tie(self, offset: Size, tick: Tick) -> Run? {
+  proved require @has_reading(offset), @run_count <= @runs.size
+
+  claim if result is some(run) {
+    run.start < offset < run.end and @runs[..@run_count].has(run)
+  }
+
   run = try @runs[..@run_count].last_where(each => each.start <= offset)
   tick_start = offset - @reading(offset).time % tick
   if offset >= run.end or tick_start <= run.start { return none }

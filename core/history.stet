@@ -80,6 +80,8 @@ spec fn History.has_shape(self) -> Bool {
 
 pub spec fn History.smallest(self) -> Int { @smallest_closed else no_cycle }
 
+pub spec fn History.closed_reversals(self) -> Int { @known_closed }
+
 spec fn History.knows_smallest(self, limit: Int) -> Bool {
   @smallest() == smallest_cycle(@strains()) and @smallest() > limit
 }

@@ -17,13 +17,14 @@ pub fn Snapshot.of(recorder: Recorder, backlog: Backlog, count: Count) -> Snapsh
   from recorder
 
   older = recorder.history.older
-  var outcome = Outcome.new(recorder)
-  if not outcome.follow(backlog, count, recorder) {
-    return Snapshot {
-      older,
-      shared: Bookmark.new(),
-      rest: settled(recorder, backlog, count).archived(),
-    }
+  if count == 0 {
+    return Snapshot { older, shared: older.end(), rest: unpacked(recorder) }
+  }
+
+  outcome = Outcome.of(backlog, count, recorder) else return Snapshot {
+    older,
+    shared: Bookmark.new(),
+    rest: settled(recorder, backlog, count).archived(),
   }
 
   var rest = Archive.new(packed.room_for(outcome.size), older.tick)
@@ -31,19 +32,22 @@ pub fn Snapshot.of(recorder: Recorder, backlog: Backlog, count: Count) -> Snapsh
     rest.push_into_room(outcome.reversal(index, backlog, recorder))
   }
 
-  if count > 0 {
-    rest.push_into_room(backlog.reading(count))
-  } else if recorder.trend is not :no_readings {
-    rest.push_into_room(recorder.latest)
-  }
-
+  rest.push_into_room(backlog.reading(count))
   Snapshot { older, shared: older.end(), rest }
+}
+
+// Packs the reversals that a recorder hasn't, and its latest reading.
+fn unpacked(recorder: Recorder) -> Archive {
+  history = recorder.history
+  var rest = Archive.new(packed.room_for(history.unpacked_size()), history.tick())
+  for index in 0..history.unpacked_size() { rest.push_into_room(history.unpacked(index)) }
+  if recorder.trend is not :no_readings { rest.push_into_room(recorder.latest) }
+  rest
 }
 
 pub fn tally(recorder: Recorder, backlog: Backlog, count: Count) -> Histogram {
   if count == 0 { return recorder.history.tally }
-  var outcome = Outcome.new(recorder)
-  if outcome.follow(backlog, count, recorder) { return outcome.tally }
+  if Outcome.of(backlog, count, recorder) is some(outcome) { return outcome.tally }
   settled(recorder, backlog, count).history.tally
 }
 

@@ -128,3 +128,13 @@ proof fn following_turns(
   advances_by_one(start, before, after, window, at)
   marks.rank_goes_on(found, at)
 }
+
+pub proof fn promise_leaves_a_slot(backlog: Backlog, recorder: Recorder, size: Int) {
+  require backlog.waits_for(recorder, size), size > 0
+
+  claim recorder.history.has_free_slot()
+
+  if not recorder.history.has_free_slot() {
+    history.full_is_never_sure(recorder.history, backlog.promise(), recorder.latest)
+  }
+}

@@ -310,47 +310,6 @@ pub proof fn burden_of_new_point(points: [Point], point: Point, since: Time) {
   unfold burden(all, since)
 }
 
-pub proof fn burden_of_new_points(points: [Point], more: [Point], since: Time) {
-  require every i in 0..more.size { more[i].ticks >= since }
-  decreases more.size
-
-  claim burden(points + more, since) <= burden(points, since) + bits_per_reversal * more.size
-
-  if more.size == 0 { return }
-  burden_of_new_points(points, more[..more.size - 1], since)
-  burden_of_new_point(points + more[..more.size - 1], more[more.size - 1], since)
-  prove points + more[..more.size - 1] + [more[more.size - 1]] == points + more
-}
-
-pub proof fn new_ticks_are_no_burden(a: [Point], b: [Point], since: Time) {
-  require a.size == b.size
-  require every i in 0..a.size {
-    a[i].strain == b[i].strain and min(a[i].ticks, since) == min(b[i].ticks, since)
-  }
-
-  claim burden(a, since) == burden(b, since)
-
-  new_ticks_have_no_weight(a, b, since)
-  prove strains_of(a) == strains_of(b)
-  unfold burden(a, since)
-  unfold burden(b, since)
-}
-
-proof fn new_ticks_have_no_weight(a: [Point], b: [Point], since: Time) {
-  require a.size == b.size
-  require every i in 0..a.size {
-    a[i].strain == b[i].strain and min(a[i].ticks, since) == min(b[i].ticks, since)
-  }
-
-  decreases a.size
-
-  claim weight(a, since) == weight(b, since) and count_before(a, since) == count_before(b, since)
-
-  if a.size > 0 {
-    new_ticks_have_no_weight(a[..a.size - 1], b[..a.size - 1], since)
-  }
-}
-
 proof fn weight_is_size(points: [Point], since: Time) {
   require is_course(points), points.size > 0
   decreases points.size

@@ -39,7 +39,7 @@ pub proof fn next_point(points: [Point], at: Int) {
   pile.course_starts(points, at)
 }
 
-proof fn full_is_never_sure(history: History, promise: Promise, reversal: Reversal) {
+pub proof fn full_is_never_sure(history: History, promise: Promise, reversal: Reversal) {
   require history.is_sound(), not history.has_free_slot()
   require can_follow(history.points(), in_ticks(reversal, history.older.tick))
 

@@ -224,3 +224,41 @@ pub proof fn none_is_smaller(strains: [Strain], at: Int, range: Int) {
 }
 
 pub proof fn empty_is_course() { claim is_course([]) }
+
+pub proof fn smallest_goes_on(points: [Point], at: Int) {
+  require 0 <= at < points.size
+
+  spec earlier = strains_of(points[..at])
+
+  claim smallest_cycle(strains_of(points[..at + 1]))
+    == min(smallest_cycle(earlier), top_cycle(earlier, points[at].strain))
+
+  prove strains_of(points[..at + 1]) == earlier + [points[at].strain]
+  smallest_grows(earlier, points[at].strain)
+}
+
+pub proof fn start_has_no_smaller(points: [Point], size: Int) {
+  require 0 <= size <= points.size
+  decreases points.size - size
+
+  claim smallest_cycle(strains_of(points[..size])) >= smallest_cycle(strains_of(points))
+
+  if size == points.size { return }
+  start_has_no_smaller(points, size + 1)
+  smallest_goes_on(points, size)
+}
+
+pub proof fn smallest_after_stacking_all(pile: Pile, points: [Point], limit: StrainRange) {
+  require smallest_cycle(strains_of(pile.points)) > limit
+  decreases points.size
+
+  claim limit
+    < smallest_cycle(strains_of(pile.stacked_all(points, limit).points))
+    <= smallest_cycle(strains_of(pile.points))
+
+  if points.size == 0 { return }
+  earlier = points[..points.size - 1]
+  unfold pile.stacked_all(points, limit)
+  smallest_after_stacking_all(pile, earlier, limit)
+  smallest_after_stacking(pile.stacked_all(earlier, limit), points[points.size - 1], limit)
+}
