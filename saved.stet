@@ -33,6 +33,34 @@ RestoreError is Shown {
 }
 
 type Saved { now: Time, tally: Histogram, reversals: Archive, survey: Survey }
+  claim @reversals.size + 2 * @tally.cycles() <= @now
+    and @reversals.is_surveyed(@survey, recent_size)
+
+// The tally, and the first `count` reversals.
+spec fn Saved.summary(self, count: Size) -> Summary {
+  require count <= @reversals.size
+
+  Summary {
+    strains: strains_of(@reversals.points()[..count]),
+    tallied: @tally.cycles(),
+    cutoff: @tally.largest,
+  }
+}
+
+// Whether a recorder has had the reversals before a bookmark.
+spec fn Saved.is_resumed(self, resumed: Recorder, rest: Bookmark) -> Bool {
+  @reversals.has_bookmark(rest)
+    and resumed.is_sound()
+    and resumed.history.older.tick == @reversals.tick
+    and @summary(rest.index).leads_to([], resumed.summary())
+    and resumed.reversals_seen() <= rest.index + 2 * @tally.cycles()
+    and if rest.index == 0 {
+      resumed.trend is :no_readings
+    } else {
+      resumed.latest.time < @now
+        and stands_for(resumed.latest, @reversals.points()[rest.index - 1], @reversals.tick)
+    }
+}
 
 pub fn StrainLog.save(self) -> List<u8> {
   reversals = @snapshot().joined()
@@ -48,16 +76,29 @@ pub fn StrainLog.save(self) -> List<u8> {
 // Reads a saved log. To carry on logging, pass the same `bytes` as it was made with. With fewer, it
 // may remove more cycles to fit. With none, it takes about as much room as the saved log needs.
 pub fn StrainLog.restore(input: [u8], bytes: Size? = none) -> StrainLog fails RestoreError {
+  claim never panics
+  claim terminates
+  claim if succeeds {
+    Saved.decode(input) returns saved
+      and saved.summary(saved.reversals.size).leads_to([], result.summary())
+      and result.now == saved.now
+  }
+
   saved = Saved.decode(input)
   size = bytes else input.size
   var bookmark = Bookmark.new()
   var resumed = saved.head_start(size, edit bookmark)
 
   // The rest is logged again, so no input can put the stack in an impossible state.
-  for _ in bookmark.index..saved.reversals.size {
+  for index in bookmark.index..saved.reversals.size {
+    invariant saved.is_resumed(resumed, bookmark) and bookmark.index == index
+
+    spec before = resumed.summary()
+    proof pile.course_starts(saved.reversals.points(), index)
     reversal = saved.reversals.read(edit bookmark)
     if reversal.time >= saved.now { fail :damaged }
     if not resumed.add(reversal) { fail :no_room }
+    proof resuming_goes_on(saved, index, before, resumed.summary())
   }
 
   StrainLog { now: saved.now, backlog: Backlog.new(size, start: saved.now), recorder: resumed }
@@ -67,10 +108,20 @@ pub fn StrainLog.restore(input: [u8], bytes: Size? = none) -> StrainLog fails Re
 // would have left them as they are, and otherwise an empty one. It moves `rest` past those that it
 // took.
 fn Saved.head_start(self, bytes: Size, edit rest: Bookmark) -> Recorder {
+  proved require rest == Bookmark.new()
+
+  claim never panics
+  claim @is_resumed(result, rest)
+
   has_small_cycle = @survey.smallest_closed is some(range) and range <= @tally.largest
   if @reversals.size > 2 * recent_size and not has_small_cycle and not @survey.is_padded {
     var end = @reversals.end()
-    for _ in 1..recent_size { _ = @reversals.read_back(edit end) }
+    for passed in 0..recent_size - 1 {
+      invariant @reversals.has_bookmark(end) and end.index == @reversals.size - passed
+
+      _ = @reversals.read_back(edit end)
+    }
+
     after_latest = end
     latest = @reversals.read_back(edit end)
     if latest.time < @now and end.bytes_needed() <= bytes {
@@ -78,10 +129,14 @@ fn Saved.head_start(self, bytes: Size, edit rest: Bookmark) -> Recorder {
       trend = if latest.strain > older.last_strain() { Trend.rising } else { :falling }
       history = History.resume(@tally, older, @survey.smallest_closed)
       rest = after_latest
+      proof pile.course_starts(@reversals.points(), end.index)
+      prove @summary(rest.index).strains == history.strains() + [latest.strain]
+      proof thinning.leads_to_itself(@summary(rest.index))
       return Recorder { trend, latest, history }
     }
   }
 
+  proof thinning.leads_to_itself(@summary(0))
   Recorder { history: History.resume(@tally, Archive.new(bytes, @reversals.tick), none) }
 }
 

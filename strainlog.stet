@@ -2,21 +2,24 @@
 
 pub module
 
-part saved
+part saved, proofs/strainlog
 
 import crc
 import cursor
 import leb128
-import ./core/archive { Archive, Bookmark }
+import ./core/archive { Archive, Bookmark, stands_for }
 import ./core/backlog { Backlog }
 import ./core/histogram { Histogram }
 import ./core/history { History, recent_size }
-import ./core/packed { Survey }
-import ./core/rainflow { CycleCounter, max_time }
+import ./core/packed { Survey, bytes_for }
+import ./core/pile { smallest_cycle, strains_of }
+import ./core/promises
+import ./core/rainflow { Point, max_time, no_cycle }
 import ./core/recorder { Recorder, Trend }
 import ./core/shortcut
 import ./core/sieve { max_readings }
 import ./core/snapshot { Snapshot }
+import ./core/thinning { Summary }
 import ./core/turns { block_size }
 
 pub type Strain = rainflow.Strain
@@ -55,10 +58,49 @@ pub type StrainLog {
   backlog: Backlog,
   recorder: Recorder,
 }
+  // The readings that wait are sure to be accepted.
+  claim @backlog.waits_for(@recorder, @now - @backlog.start)
+    and @now - @backlog.start <= @backlog.limit
+
+// What the log would hold if it kept every reversal in its backlog.
+spec fn StrainLog.summary(self) -> Summary { summary_of(@backlog, @recorder, @now) }
+
+spec fn summary_of(waiting: Backlog, settled: Recorder, now: Int) -> Summary {
+  require 0 <= now - waiting.start < waiting.window.size
+
+  settled.summary().followed_by(waiting.window[1..now - waiting.start + 1])
+}
+
+// Whether the log has the reversals of these readings, apart from small cycles that it has tallied.
+pub spec fn StrainLog.has_logged(self, readings: [Strain]) -> Bool {
+  promises.empty_log().leads_to(readings, @summary())
+}
+
+// Whether `after` is what this log may become by accepting these readings.
+pub spec fn StrainLog.accepts(self, readings: [Strain], after: StrainLog) -> Bool {
+  @summary().leads_to(readings, after.summary())
+    and after.recorder.history.has_memory_of(@recorder.history)
+}
+
+// Whether the log is out of memory, and has no closed cycle to remove.
+pub spec fn StrainLog.is_full(self) -> Bool {
+  kept = @recorder.history
+  @now == @backlog.start
+    and smallest_cycle(kept.strains()) == no_cycle
+    and kept.older.size < kept.size
+    and bytes_for(kept.points()[..kept.older.size + 1]) > @bytes()
+}
+
+pub spec fn StrainLog.bytes(self) -> Int { @recorder.history.older.capacity() }
 
 // Makes an empty log with `bytes` of room for packed reversals. Times are rounded down to a
 // multiple of `tick` sample periods, and a longer tick leaves room for more reversals.
 pub fn StrainLog.new(bytes: Size, tick: Tick = 1) -> StrainLog {
+  claim never panics
+  claim terminates
+  claim result.has_logged([]) and result.now == 0 and result.bytes() == bytes
+
+  proof thinning.leads_to_itself(promises.empty_log())
   StrainLog {
     backlog: Backlog.new(bytes, start: 0),
     recorder: Recorder { history: History.new(bytes, tick) },
@@ -68,7 +110,15 @@ pub fn StrainLog.new(bytes: Size, tick: Tick = 1) -> StrainLog {
 // Records the next reading. A refusal changes nothing.
 pub inline fn StrainLog.add(edit self, strain: Strain) fails Refusal {
   claim never allocates
+  claim never panics
+  claim terminates
+  claim if succeeds {
+    (old self).accepts([strain], self) and @now == old @now + 1 and @has_just_had(strain)
+  }
+
   claim if fails { identical(self, old self) }
+  claim if fails :full { @is_full() }
+  claim if fails :out_of_time { @now == max_time }
 
   waiting = @waiting()
   if not (0 <= waiting < @backlog.limit) {
@@ -78,16 +128,28 @@ pub inline fn StrainLog.add(edit self, strain: Strain) fails Refusal {
 
   @backlog.put(waiting, strain)
   @now += 1
+  proof waiting_is_accepting(old @backlog, @backlog, @recorder, waiting, [strain])
 }
 
 // Takes a reading that can't wait, because it fills the backlog or the backlog is closed.
 fn StrainLog.add_now(edit self, strain: Strain) fails Refusal {
+  claim never panics
+  claim if succeeds {
+    (old self).accepts([strain], self) and @now == old @now + 1 and @has_just_had(strain)
+  }
+
   claim if fails { identical(self, old self) }
+  claim if fails :full { @is_full() }
+  claim if fails :out_of_time { @now == max_time }
 
   if @backlog.limit > 0 {
-    @backlog.put(@waiting(), strain)
+    waiting = @waiting()
+    @backlog.put(waiting, strain)
     @now += 1
-    @settle()
+    proof waiting_is_accepting(old @backlog, @backlog, @recorder, waiting, [strain])
+    spec filled = summary_of(@backlog, @recorder, @now)
+    settle(edit @backlog, edit @recorder, @now)
+    proof thinning.leads_on((old self).summary(), [strain], filled, [], @summary())
     return
   }
 
@@ -95,13 +157,20 @@ fn StrainLog.add_now(edit self, strain: Strain) fails Refusal {
   if not @recorder.add(Reversal { time: @now, strain }) { fail :full }
   @now += 1
   @backlog.close(@now)
-  if @now % reopen_interval == 0 { @settle() }
+  if @now % reopen_interval == 0 { @backlog.reopen(@now, edit @recorder) }
 }
 
 // Records many readings, faster than `add` would. It stops at one that's refused, and keeps those
 // before it, so the change in `now` says how many it took.
 pub inline fn StrainLog.add_all(edit self, readings: [Strain]) fails Refusal {
   claim never allocates
+  claim never panics
+  claim terminates
+  claim 0 <= @now - old @now <= readings.size
+    and (old self).accepts(readings[..@now - old @now], self)
+  claim succeeds == (@now == old @now + readings.size)
+  claim if fails :full { @is_full() }
+  claim if fails :out_of_time { @now == max_time }
 
   waiting = @waiting()
   if readings.size > min(@backlog.limit - waiting, max_readings) {
@@ -116,17 +185,37 @@ pub inline fn StrainLog.add_all(edit self, readings: [Strain]) fails Refusal {
   }
 
   @now += readings.size
+  proof waiting_is_accepting(old @backlog, @backlog, @recorder, waiting, readings)
 }
 
 simd fn StrainLog.add_in_runs(edit self, readings: [Strain]) fails Refusal {
+  claim never panics
+  claim 0 <= @now - old @now <= readings.size
+    and (old self).accepts(readings[..@now - old @now], self)
+  claim succeeds == (@now == old @now + readings.size)
+  claim if fails :full { @is_full() }
+  claim if fails :out_of_time { @now == max_time }
+
   var at = 0
+  proof thinning.leads_to_itself(@summary())
   while at < readings.size {
+    invariant 0 <= at <= readings.size
+      and @now == old @now + at
+      and (old self).accepts(readings[..at], self)
+    invariant at == 0 or @has_just_had(readings[at - 1])
+
+    spec before = @summary()
     run_size = whole_blocks(min(min(readings.size - at, max_time - @now), max_readings))
     if at > 0 and run_size > 0 and @recorder.has_moved() {
-      @add_run(readings[at - 1..at + run_size])
+      accepted = @add_run(readings[at - 1..at + run_size])
+      prove readings[at - 1..at + run_size][1..accepted + 1] == readings[at..at + accepted]
+      proof accepts_more((old self).summary(), before, @summary(), readings, at, at + accepted)
+      if accepted < run_size { fail :full }
       at += run_size
     } else {
       @add(readings[at])
+      prove [readings[at]] == readings[at..at + 1]
+      proof accepts_more((old self).summary(), before, @summary(), readings, at, at + 1)
       at += 1
     }
   }
@@ -134,34 +223,74 @@ simd fn StrainLog.add_in_runs(edit self, readings: [Strain]) fails Refusal {
 
 fn whole_blocks(size: Size) -> Size { size - size % block_size }
 
-// `window` is the latest reading, followed by some whole blocks of new ones.
-fn StrainLog.add_run(edit self, window: [Strain]) fails Refusal {
-  size = window.size - 1
-  if max(@waiting() + size, min_runs * size) > @backlog.limit { @settle() }
-  if min_runs * size <= @backlog.limit {
-    @backlog.put_all(@waiting(), window[1..])
-    @backlog.mark_run(@waiting(), size)
-    @now += size
-  } else {
-    taken = @recorder.add_run(window)
-    @now += taken
-    @backlog.close(@now)
-    if taken < size { fail :full }
+// `window` is the latest reading, followed by some whole blocks of new ones. Returns how many of
+// those it took before the log was full.
+fn StrainLog.add_run(edit self, window: [Strain]) -> Size {
+  proved require window.size % block_size == 1, 1 < window.size <= max_readings + 1
+  proved require @now + window.size - 1 <= max_time, @recorder.has_moved(), @has_just_had(window[0])
+
+  claim never panics
+  claim result < window.size
+    and (old self).accepts(window[1..result + 1], self)
+    and @has_just_had(window[result])
+  claim @now == old @now + result and (result == window.size - 1 or @is_full())
+
+  (start, size) = (@now, window.size - 1)
+  proof thinning.leads_to_itself(@summary())
+  if max(@waiting() + size, min_runs * size) > @backlog.limit {
+    settle(edit @backlog, edit @recorder, @now)
   }
+
+  spec ready = self
+  if min_runs * size <= @backlog.limit {
+    waiting = @waiting()
+    @backlog.put_all(waiting, window[1..])
+    @backlog.mark_run(waiting, size)
+    @now += size
+    proof waiting_is_accepting(ready.backlog, @backlog, @recorder, waiting, window[1..])
+  } else {
+    @now += @recorder.add_run(window)
+    @backlog.close(@now)
+  }
+
+  proof thinning.leads_on(
+    (old self).summary(),
+    [],
+    ready.summary(),
+    window[1..@now - start + 1],
+    @summary(),
+  )
+  @now - start
 }
 
 // Returns how many readings are in the backlog.
 fn StrainLog.waiting(self) -> Int { @now - @backlog.start }
 
-// Gives the backlog to the recorder, and opens it for more if that's safe.
-simd fn StrainLog.settle(edit self) {
-  count = @waiting()
+// Gives a backlog to its recorder, and opens it for more if that's safe.
+simd fn settle(edit waiting: Backlog, edit target: Recorder, now: Time) {
+  proved require waiting.waits_for(target, now - waiting.start)
+
+  claim never panics
+  claim waiting.waits_for(target, 0)
+    and waiting.start == now
+    and target.history.has_memory_of(old target.history)
+  claim summary_of(old waiting, old target, now).leads_to([], summary_of(waiting, target, now))
+  claim newest(waiting, target, now) == newest(old waiting, old target, now)
+  claim target.has_moved() or not (old target).has_moved()
+
+  count = now - waiting.start
   if count > 0
-      and not (count >= min_shortcut and shortcut.take_if_safe(@backlog, count, edit @recorder)) {
-    @backlog.settle(count, edit @recorder)
+      and not (count >= min_shortcut and shortcut.take_if_safe(waiting, count, edit target)) {
+    waiting.settle(count, edit target)
   }
 
-  @backlog.reopen(@now, edit @recorder)
+  proof thinning.leads_to_itself(target.summary())
+  proof thinning.readings_can_wait(
+    (old target).summary(),
+    waiting.window[1..count + 1],
+    target.summary(),
+  )
+  waiting.reopen(now, edit target)
 }
 
 fn StrainLog.snapshot(self) -> Snapshot { Snapshot.of(@recorder, @backlog, @waiting()) }
@@ -171,15 +300,29 @@ fn StrainLog.tally(self) -> Histogram { snapshot.tally(@recorder, @backlog, @wai
 // Lets sample periods pass with no readings, as when the logger sleeps in a siding.
 pub fn StrainLog.skip(edit self, periods: Size) fails Refusal {
   claim never allocates
+  claim never panics
+  claim terminates
+  claim if old @now + periods > max_time {
+    fails :out_of_time and identical(self, old self)
+  } else {
+    succeeds and (old self).accepts([], self) and @now == old @now + periods
+  }
 
   if periods > max_time - @now { fail :out_of_time }
-  if @waiting() > 0 { @settle() }
+  proof thinning.leads_to_itself(@summary())
+  if @waiting() > 0 { settle(edit @backlog, edit @recorder, @now) }
   @now += periods
   @backlog.close(@now)
 }
 
 // Iterates over the surviving reversals, oldest first, and ends with the newest reading.
-pub fn StrainLog.replay(self) -> Replay { Replay { source: @snapshot() } }
+pub fn StrainLog.replay(self) -> Replay {
+  claim never panics
+  claim terminates
+  claim result.points() == @snapshot().points() and result.tick() == @recorder.history.older.tick
+
+  Replay { source: @snapshot() }
+}
 
 pub type Replay {
   source: Snapshot,
@@ -187,13 +330,34 @@ pub type Replay {
   in_rest: Bookmark = Bookmark.new(),
 }
   claim @in_older.index <= @source.shared.index and @in_rest.index <= @source.rest.size
+  claim @in_older.index == @source.shared.index or @in_rest.index == 0
+  claim @source.is_sound()
+    and @source.older.has_bookmark(@in_older)
+    and @source.rest.has_bookmark(@in_rest)
 
 spec fn Replay.index(self) -> Int { @in_older.index + @in_rest.index }
 
+// The reversals that are still to come, with their times in ticks.
+internal spec fn Replay.points(self) -> [Point] { @source.points()[@index()..] }
+
+internal spec fn Replay.tick(self) -> Tick { @source.older.tick }
+
 pub Replay is Iterator {
   inline fn next(edit self) -> Reversal? {
+    spec remaining = (old self).points()
+
     claim never allocates
+    claim never panics
+    claim terminates
     claim result is none or (old self).index() < @index() <= @source.size()
+    claim @tick() == (old self).tick()
+    claim if result is some(reversal) {
+      remaining.size > 0
+        and stands_for(reversal, remaining[0], @tick())
+        and @points() == remaining[1..]
+    } else {
+      remaining.size == 0 and @points().size == 0
+    }
 
     if @in_older.index < @source.shared.index { return @source.older.read(edit @in_older) }
     if @in_rest.index < @source.rest.size { @source.rest.read(edit @in_rest) } else { none }
@@ -202,18 +366,35 @@ pub Replay is Iterator {
 
 // Returns the rainflow count of the replay.
 pub simd fn StrainLog.kept_cycles(self) -> Cycles {
-  source = @snapshot()
-  var counter = CycleCounter.new(source.size())
-  source.each_strain(strain => counter.push(strain))
-  counter.finish()
+  claim never panics
+  claim terminates
+  claim promises.is_count_of(result, strains_of(@replay().points()))
+
+  @snapshot().cycles()
 }
 
 // Returns the range of the largest cycle that has been removed, or 0 if none has. Every larger
 // cycle is in the replay.
-pub fn StrainLog.cutoff(self) -> StrainRange { @tally().largest }
+pub fn StrainLog.cutoff(self) -> StrainRange {
+  claim never panics
+  claim terminates
+
+  @tally().largest
+}
 
 // Returns how many cycles have been removed.
-pub fn StrainLog.tallied_count(self) -> Int { @tally().total() }
+pub fn StrainLog.tallied_count(self) -> Int {
+  claim never panics
+  claim terminates
+
+  @tally().total()
+}
 
 // Returns the removed cycles by range, smallest first, without the empty bins.
-pub fn StrainLog.histogram(self) -> List<Bin> { @tally().bins() }
+pub fn StrainLog.histogram(self) -> List<Bin> {
+  claim never panics
+  claim terminates
+  claim result.sum(bin => bin.count) == @tallied_count()
+
+  @tally().bins()
+}

@@ -391,8 +391,17 @@ pub fn Archive.encode(self, edit output: List<u8>) {
   @swings.encode(edit output)
 }
 
+pub spec fn Archive.is_surveyed(self, survey: Survey, newest: Size) -> Bool {
+  (survey.is_padded or @is_tight())
+    and (@size <= newest
+      or (survey.smallest_closed else no_cycle)
+        == smallest_cycle(strains_of(@points()[..@size - newest])))
+}
+
 // Returns none if a field is impossible, or the swings lead out of the range of a strain or a time.
 pub fn Archive.decode(edit input: Cursor, newest: Size) -> (Archive, Survey)? {
+  claim if succeeds and result is some((decoded, survey)) { decoded.is_surveyed(survey, newest) }
+
   tick = try Tick.of(input.varint_size())
   starts_rising = match input.u8() {
     0 => return (Archive.new(0, tick), Survey {})

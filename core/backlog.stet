@@ -5,6 +5,7 @@
 
 part proofs/backlog
 
+import masks
 import ./archive { Tick }
 import ./funnel { Count }
 import ./history { Promise }
@@ -98,6 +99,7 @@ pub inline fn Backlog.reopen(edit self, now: Time, edit recorder: Recorder) {
 
   claim never panics
   claim @waits_for(recorder, 0) and @start == now and recorder.summary() == (old recorder).summary()
+  claim recorder.history.has_memory_of(old recorder.history)
 
   var limit = 0
   if @window.size > min_size and recorder.has_moved() and recorder.latest.time == now - 1 {
@@ -232,18 +234,24 @@ simd fn add_each(window: [Strain], edit recorder: Recorder) {
     invariant has_followed(old recorder, recorder, window, rank(found, at))
 
     proof following_keeps_trend(old recorder, recorder, window, at)
-    turning = turns.find(window[at..at + block_size + 1], recorder.trend is :rising)
+    var turning = u64(turns.find(window[at..at + block_size + 1], recorder.trend is :rising))
     proof turns.turns_in_part(window, was_rising, at, at + block_size, turning)
-    proof marks.places_in_mask(turning, found, at, at + block_size)
-    turns.each_set_bit(turning, (done, k) => {
-      invariant recorder.latest.time <= start + at + block_size
-      invariant has_followed(old recorder, recorder, window, rank(found, at) + done)
+    spec var from = 0
+    while turning != 0 {
+      invariant 0 <= from <= block_size and recorder.latest.time <= start + at + from
+      invariant has_followed(old recorder, recorder, window, rank(found, at + from))
+      invariant every k in 0..64 {
+        has_bit(turning, k) == (from <= k < block_size and marks.is_marked(found, at + k))
+      }
 
-      prove at + k == marks.place(found, rank(found, at) + done) and k < block_size
-      proof marks.place_is_marked(found, rank(found, at) + done, at + block_size)
-      add_turn(window, start, at + k, edit recorder, first)
-    })
+      lane = masks.first_set_bit(turning)
+      proof marks.no_bits_no_marks(turning, found, at, from, lane)
+      add_turn(window, start, at + lane, edit recorder, first)
+      turning = masks.clear_first_set_bit(turning)
+      spec from = lane + 1
+    }
 
+    proof marks.no_bits_no_marks(turning, found, at, from, block_size)
     at += block_size
   }
 

@@ -56,8 +56,12 @@ pub fn Histogram.total(self) -> Int {
 
 // Returns the bins that aren't empty, smallest first.
 pub fn Histogram.bins(self) -> List<Bin> {
+  claim result.sum(bin => bin.count) == @cycles()
+
   var bins = List<Bin>()
   for index, count in @counts {
+    invariant bins.sum(bin => bin.count) == @counts[..index].sum()
+
     if count == 0 { continue }
     bins.push(Bin { low: low_edge(index), high: min(high_edge(index), @largest), count })
   }

@@ -121,6 +121,7 @@ pub spec fn History.tick_at(self, time: Time) -> Time {
 
 pub fn History.new(bytes: Size, tick: Tick) -> History {
   claim result.is_sound() and result.pile() == Pile { points: [], tallied: 0, cutoff: 0 }
+  claim result.older.tick == tick and result.older.capacity() == bytes
 
   proof pile.empty_is_course()
   History { older: Archive.new(bytes, tick) }
@@ -183,6 +184,8 @@ pub fn History.push(edit self, reversal: Reversal, next: Strain) -> Bool {
   claim @is_sound() and @has_memory_of(old self)
   claim if result { (old self).takes(point, next, self) } else { identical(self, old self) }
 
+  claim result or not @has_free_slot()
+
   // A promise is never broken.
   claim every promise: Promise {
     if (old self).is_sure(promise, reversal.time) and reversal.time < promise.until {
@@ -233,6 +236,7 @@ pub fn History.count_removed(edit self, range: StrainRange) {
   proved require @is_sound(), range <= @tally.largest, @reversals_seen() + 2 <= max_time
 
   claim @is_sound() and @has_memory_of(old self) and @points() == (old self).points()
+  claim @older.size == old @older.size
   claim @tally.cycles() == (old @tally).cycles() + 1 and @tally.largest == old @tally.largest
 
   @tally.add(range)

@@ -246,3 +246,16 @@ pub proof fn rank_splits(all: [Bool], some_of: [Bool], others: [Bool], end: Int)
   rank_goes_on(some_of, end - 1)
   rank_goes_on(others, end - 1)
 }
+
+pub proof fn no_bits_no_marks(mask: u64, marks: [Bool], start: Int, from: Int, to: Int) {
+  require from <= to,
+    every k in from..to { not has_bit(mask, k) and not is_marked(marks, start + k) }
+
+  claim rank(marks, start + from) == rank(marks, start + to)
+
+  prove every i in start + from..start + to {
+    not has_bit(mask, i - start) and not is_marked(marks, i)
+  }
+
+  rank_grows(marks, start + from, start + to)
+}

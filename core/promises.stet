@@ -2,7 +2,7 @@
 
 part proofs/promises
 
-import ./rainflow { Cycle, Strain }
+import ./rainflow { Cycle, Cycles, Strain, max_range }
 import ./thinning {
   Summary, encloses, first_cycle, followed_by, is_small_cycle, thins_to, without_cycle, zigzags,
 }
@@ -40,6 +40,16 @@ pub spec fn closed_cycles(reversals: [Strain]) -> [Cycle] {
   if reversals.size == 0 { return [] }
   earlier = reversals[..reversals.size - 1]
   closed_cycles(earlier) + closed_by(left_open(earlier), reversals[reversals.size - 1])
+}
+
+pub spec fn is_count_of(cycles: Cycles, reversals: [Strain]) -> Bool {
+  open = left_open(reversals)
+  cycles.closed == closed_cycles(reversals)
+    and cycles.open.size == max(open.size - 1, 0)
+    and every i in 1..open.size {
+      cycles.open[i - 1]
+        == Cycle { valley: min(open[i - 1], open[i]), peak: max(open[i - 1], open[i]) }
+    }
 }
 
 // Whether all of `kept` is in `original`, in the same order.

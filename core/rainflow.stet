@@ -1,5 +1,8 @@
 // Rainflow counting by the four-point rule, and the terms that the other modules share.
 
+import ./promises { closed_by, closed_cycles, left_open, popped }
+import ./thinning { zigzags }
+
 // A reading, in any unit. Microstrain suits it well.
 pub type Strain = i16
 
@@ -59,22 +62,52 @@ pub inline fn closed_range(before: Int, range: Int, after: Int) -> Int {
 // Pairs a history's peaks and valleys, which have to come in turn.
 pub type CycleCounter { closed: List<Cycle> = [], stack: List<Strain> = [] }
 
+pub spec fn CycleCounter.has_counted(self, reversals: [Strain]) -> Bool {
+  @closed == closed_cycles(reversals) and @stack == left_open(reversals)
+}
+
 pub fn CycleCounter.new(reversals: Size) -> CycleCounter {
+  claim result.has_counted([])
+
   var counter = CycleCounter {}
   counter.closed.reserve(reversals / 2)
   counter
 }
 
 pub inline fn CycleCounter.push(edit self, strain: Strain) {
+  proved require zigzags(@stack + [strain])
+
+  claim @stack == popped(old @stack, strain) + [strain]
+    and @closed == old @closed + closed_by(old @stack, strain)
+
   while @stack is [.., a, b, c] and is_closed(a, b, c, strain) {
+    invariant zigzags(@stack + [strain]) and popped(@stack, strain) == popped(old @stack, strain)
+    invariant @closed + closed_by(@stack, strain) == old @closed + closed_by(old @stack, strain)
+
+    proof {
+      thinning.closed_by_ranges(@stack + [strain], @stack.size - 3)
+      thinning.removal_keeps_shape(@stack + [strain], @stack.size - 3, max_range)
+      prove thinning.without_cycle(@stack + [strain], @stack.size - 3)
+        == @stack[..@stack.size - 2] + [strain]
+    }
+
     @closed.push(cycle_between(b, c))
     @stack.truncate(@stack.size - 2)
+  }
+
+  proof if @stack.size >= 3 {
+    thinning.closed_by_ranges(@stack + [strain], @stack.size - 3)
   }
 
   @stack.push(strain)
 }
 
 pub fn CycleCounter.finish(take self) -> Cycles {
+  claim result.closed == @closed and result.open.size == max(@stack.size - 1, 0)
+  claim every i in 1..@stack.size {
+    result.open[i - 1] == cycle_between(@stack[i - 1], @stack[i])
+  }
+
   var open = List<Cycle>()
   for i in 1..@stack.size { open.push(cycle_between(@stack[i - 1], @stack[i])) }
   Cycles { closed: @closed, open }

@@ -102,7 +102,7 @@ pub inline fn Recorder.add(edit self, reading: Reversal) -> Bool {
     @trend is :no_readings or @latest.time <= reading.time
 
   claim never panics
-  claim result or identical(self, old self)
+  claim result or (identical(self, old self) and not @history.has_free_slot())
   claim not result or ((old self).leads_to([reading.strain], self) and @latest == reading)
   claim if result and old @trend is not :no_readings and reading.strain != old @latest.strain {
     @has_moved() and (@trend is :rising) == (reading.strain > old @latest.strain)
@@ -157,6 +157,7 @@ pub fn Recorder.add_run(edit self, window: [Strain]) -> Size {
 
   claim never panics
   claim (old self).advances_to(self, window, result)
+  claim result == window.size - 1 or not @history.has_free_slot()
   claim (old self).keeps_promises(self, old @latest.time + window.size - 1)
 
   var scratch = Sieve.new()
@@ -171,6 +172,7 @@ pub fn Recorder.add_run(edit self, window: [Strain]) -> Size {
     invariant @history.is_sound() and @history.points() == stacked.history.points()
     invariant @history.has_memory_of(stacked.history)
       and @history.tally.largest == stacked.history.tally.largest
+    invariant @history.older.size == stacked.history.older.size
     invariant @history.tally.cycles()
       == stacked.history.tally.cycles() + count_below(cycles, i, taken)
 
@@ -187,6 +189,7 @@ inline fn Recorder.add_survivors(edit self, scratch: Sieve, window: [Strain]) ->
 
   proved require @can_go_through(window), scratch.has_sifted(window, was_rising, cutoff)
 
+  claim result == window.size - 1 or not @history.has_free_slot()
   claim (old self).skims_to(self, scratch.sifting(), window, result)
   claim (old self).keeps_promises(self, old @latest.time + window.size - 1)
 

@@ -155,7 +155,7 @@ pub spec fn bits_for_ticks(ticks: Int) -> Int {
 
 // Returns the size of the bodies of the swings between some points.
 pub spec fn bits_for(points: [Point]) -> Int {
-  claim 0 <= result <= 71 * points.size
+  claim 0 <= result <= 71 * max(points.size - 1, 0)
 
   if points.size < 2 { return 0 }
   (from, to) = (points[points.size - 2], points[points.size - 1])

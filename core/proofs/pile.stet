@@ -262,3 +262,16 @@ pub proof fn smallest_after_stacking_all(pile: Pile, points: [Point], limit: Str
   smallest_after_stacking_all(pile, earlier, limit)
   smallest_after_stacking(pile.stacked_all(earlier, limit), points[points.size - 1], limit)
 }
+
+pub proof fn course_ends(points: [Point], start: Int) {
+  require is_course(points), 0 <= start <= points.size
+
+  claim is_course(points[start..])
+
+  prove strains_of(points[start..]) == strains_of(points)[start..]
+
+  unfold zigzags(strains_of(points))
+  unfold zigzags(strains_of(points[start..]))
+  unfold is_in_time_order(points)
+  unfold is_in_time_order(points[start..])
+}

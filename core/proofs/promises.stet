@@ -263,3 +263,52 @@ pub proof fn closed_cycles_stay(strains: [Strain], size: Int) {
   closed_cycles_stay(strains, size + 1)
   count_goes_on(strains, size)
 }
+
+pub proof fn stack_zigzags(strains: [Strain], at: Int) {
+  require zigzags(strains), 0 <= at < strains.size
+
+  claim zigzags(left_open(strains[..at]) + [strains[at]])
+
+  counting_thins(strains, at)
+  thinning.thins_before(strains[..at], left_open(strains[..at]), [strains[at]], max_range)
+  thinning.zigzag_turns(strains, at)
+  thinning.zigzag_grows(strains[..at], strains[at])
+  thinning.thinning_keeps_shape(
+    strains[..at] + [strains[at]],
+    left_open(strains[..at]) + [strains[at]],
+    max_range,
+  )
+}
+
+proof fn counting_thins(strains: [Strain], size: Int) {
+  require 0 <= size <= strains.size
+  decreases size
+
+  claim thins_to(strains[..size], left_open(strains[..size]), max_range)
+
+  if size == 0 { return }
+  (stack, last) = (left_open(strains[..size - 1]), strains[size - 1])
+  counting_thins(strains, size - 1)
+  count_goes_on(strains, size - 1)
+  thinning.thins_before(strains[..size - 1], stack, [last], max_range)
+  prove strains[..size - 1] + [last] == strains[..size]
+  popping_thins(stack, last)
+  thinning.thins_twice(
+    strains[..size],
+    stack + [last],
+    popped(stack, last) + [last],
+    max_range,
+    max_range,
+  )
+}
+
+proof fn popping_thins(stack: [Strain], strain: Strain) {
+  decreases stack.size
+
+  claim thins_to(stack + [strain], popped(stack, strain) + [strain], max_range)
+
+  if not closes(stack, strain) { return }
+  popping_thins(stack[..stack.size - 2], strain)
+  prove without_cycle(stack + [strain], stack.size - 3) == stack[..stack.size - 2] + [strain]
+  thinning.thins_from(stack + [strain], stack.size - 3, popped(stack, strain) + [strain], max_range)
+}

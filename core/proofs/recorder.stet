@@ -174,3 +174,16 @@ proof fn sieved_cycles_add_up(
   )
   unfold start.summary().leads_to(window[1..taken + 1], whole)
 }
+
+pub proof fn points_are_summary(recorder: Recorder) {
+  require recorder.is_sound()
+
+  claim pile.is_course(recorder.points())
+    and pile.strains_of(recorder.points()) == recorder.summary().strains
+
+  pile.empty_is_course()
+  pile.course_grows(
+    recorder.history.points(),
+    in_ticks(recorder.latest, recorder.history.older.tick),
+  )
+}

@@ -1,0 +1,74 @@
+// A reading that waits counts as accepted, and the queries answer for it.
+
+part of strainlog
+
+spec fn newest(waiting: Backlog, settled: Recorder, now: Time) -> Reversal {
+  require 0 <= now - waiting.start < waiting.window.size
+
+  if now == waiting.start { return settled.latest }
+  Reversal { time: now - 1, strain: waiting.window[now - waiting.start] }
+}
+
+spec fn StrainLog.has_just_had(self, strain: Strain) -> Bool {
+  reading = newest(@backlog, @recorder, @now)
+  reading.time == @now - 1 and reading.strain == strain
+}
+
+proof fn waiting_is_accepting(
+  before: Backlog,
+  after: Backlog,
+  settled: Recorder,
+  count: Int,
+  readings: [Strain],
+) {
+  spec total = count + readings.size
+
+  require 0 <= count,
+    total < after.window.size,
+    after.window.size == before.window.size,
+    after.start == before.start
+  require after.window[1..total + 1] == before.window[1..count + 1] + readings
+
+  spec earlier = summary_of(before, settled, before.start + count)
+  spec later = summary_of(after, settled, after.start + total)
+
+  claim earlier.leads_to(readings, later)
+
+  thinning.followed_in_two_parts(settled.summary().strains, before.window[1..count + 1], readings)
+  unfold earlier.leads_to(readings, later)
+}
+
+proof fn accepts_more(
+  first: Summary,
+  middle: Summary,
+  last: Summary,
+  readings: [Strain],
+  from: Int,
+  to: Int,
+) {
+  require 0 <= from <= to <= readings.size
+  require first.leads_to(readings[..from], middle), middle.leads_to(readings[from..to], last)
+
+  claim first.leads_to(readings[..to], last)
+
+  thinning.leads_on(first, readings[..from], middle, readings[from..to], last)
+  prove readings[..from] + readings[from..to] == readings[..to]
+}
+
+proof fn resuming_goes_on(saved: Saved, index: Size, before: Summary, after: Summary) {
+  spec points = saved.reversals.points()
+
+  require index < points.size,
+    saved.summary(index).leads_to([], before),
+    before.leads_to([points[index].strain], after)
+
+  claim saved.summary(index + 1).leads_to([], after)
+
+  (earlier, strain) = (saved.summary(index), points[index].strain)
+  thinning.leads_on(earlier, [], before, [strain], after)
+  thinning.readings_can_wait(earlier, [strain], after)
+  pile.course_starts(points, index)
+  prove thinning.followed_by(earlier.strains, [strain])
+    == thinning.extended(earlier.strains, strain)
+  prove earlier.strains + [strain] == saved.summary(index + 1).strains
+}
