@@ -72,3 +72,37 @@ proof fn resuming_goes_on(saved: Saved, index: Size, before: Summary, after: Sum
     == thinning.extended(earlier.strains, strain)
   prove earlier.strains + [strain] == saved.summary(index + 1).strains
 }
+
+// Carries what a log has had through one call.
+pub proof fn logging_goes_on(
+  before: StrainLog,
+  earlier: [Strain],
+  readings: [Strain],
+  after: StrainLog,
+) {
+  require before.has_logged(earlier), before.accepts(readings, after)
+
+  claim after.has_logged(earlier + readings)
+
+  thinning.leads_on(promises.empty_log(), earlier, before.summary(), readings, after.summary())
+}
+
+pub proof fn answers_keep_promises(log: StrainLog, readings: [Strain]) {
+  require log.has_logged(readings)
+
+  spec answers = Summary {
+    strains: strains_of(log.replay().points()),
+    tallied: log.tallied_count(),
+    cutoff: log.cutoff(),
+  }
+
+  claim promises.keeps_promises(readings, answers)
+
+  thinning.readings_can_wait(
+    log.recorder.summary(),
+    log.backlog.window[1..log.waiting() + 1],
+    answers,
+  )
+  thinning.leads_on(promises.empty_log(), readings, log.summary(), [], answers)
+  promises.thinning_keeps_promises(readings, answers)
+}
