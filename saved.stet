@@ -62,14 +62,58 @@ spec fn Saved.is_resumed(self, resumed: Recorder, rest: Bookmark) -> Bool {
     }
 }
 
+spec fn Saved.has(self, now: Time, tally: Histogram, reversals: Archive) -> Bool {
+  @now == now
+    and @tally == tally
+    and @reversals.points() == reversals.points()
+    and @reversals.tick == reversals.tick
+}
+
+spec fn Saved.is_in_the_past(self) -> Bool {
+  @reversals.size == 0 or @reversals.points()[@reversals.size - 1].ticks * @reversals.tick < @now
+}
+
+spec fn fields_of(now: Time, tally: Histogram, reversals: Archive) -> [u8] {
+  opaque
+
+  varints.encoded(now) + tally.encoded() + reversals.encoded()
+}
+
 pub fn StrainLog.save(self) -> List<u8> {
-  reversals = @snapshot().joined()
+  claim never panics
+  claim terminates
+
+  // The bytes read back as the same clock, the same histogram and the same replay.
+  claim Saved.decode(result) returns saved
+    and saved.now == @now
+    and saved.tally == @tally()
+    and saved.reversals.points() == @replay().points()
+    and saved.reversals.tick == @replay().tick()
+    and saved.is_in_the_past()
+
+  proof answers_fit_the_clock(self)
+  encode(@now, @tally(), @snapshot().joined())
+}
+
+fn encode(now: Time, tally: Histogram, reversals: Archive) -> List<u8> {
+  proved require reversals.size + 2 * tally.cycles() <= now
+
+  claim never panics
+  claim Saved.decode(result) returns saved and saved.has(now, tally, reversals)
+
   var output = copy magic.bytes
-  leb128.put(edit output, u64(@now))
-  @tally().encode(edit output)
+  varints.put(edit output, now)
+  tally.encode(edit output)
   output.reserve(reversals.max_encoded_size() + checksum_size)
   reversals.encode(edit output)
+  spec contents = output
+  prove contents == magic.bytes + fields_of(now, tally, reversals) by {
+    unfold fields_of(now, tally, reversals)
+  }
+
   output.put_le32(crc.crc32(0, output))
+  prove output[..contents.size] == contents and output.starts_with(magic)
+  prove output[magic.size..contents.size] == fields_of(now, tally, reversals)
   output
 }
 
@@ -84,6 +128,11 @@ pub fn StrainLog.restore(input: [u8], bytes: Size? = none) -> StrainLog fails Re
       and result.now == saved.now
   }
 
+  // So a log's own save is never refused as damaged.
+  claim if Saved.decode(input) returns saved and saved.is_in_the_past() {
+    succeeds or fails :no_room
+  }
+
   saved = Saved.decode(input)
   size = bytes else input.size
   var bookmark = Bookmark.new()
@@ -96,6 +145,7 @@ pub fn StrainLog.restore(input: [u8], bytes: Size? = none) -> StrainLog fails Re
     spec before = resumed.summary()
     proof pile.course_starts(saved.reversals.points(), index)
     reversal = saved.reversals.read(edit bookmark)
+    proof pile.time_goes_on(saved.reversals.points(), index, saved.reversals.size - 1)
     if reversal.time >= saved.now { fail :damaged }
     if not resumed.add(reversal) { fail :no_room }
     proof resuming_goes_on(saved, index, before, resumed.summary())
@@ -141,6 +191,9 @@ fn Saved.head_start(self, bytes: Size, edit rest: Bookmark) -> Recorder {
 }
 
 fn Saved.decode(input: [u8]) -> Saved fails RestoreError {
+  claim never panics
+  claim terminates
+
   if not input.starts_with(magic) { fail :not_a_log }
   end = input.size - checksum_size
   if end < magic.size or input.le32(end) != crc.crc32(0, input[..end]) { fail :damaged }
@@ -150,8 +203,32 @@ fn Saved.decode(input: [u8]) -> Saved fails RestoreError {
 }
 
 fn Saved.decode_fields(fields: [u8]) -> Saved? {
+  claim every time: Time {
+    every counts: Histogram {
+      every kept: Archive {
+        if fields == fields_of(time, counts, kept) and kept.size + 2 * counts.cycles() <= time {
+          succeeds and result is some(saved) and saved.has(time, counts, kept)
+        }
+      }
+    }
+  }
+
+  prove every time: Time {
+    every counts: Histogram {
+      every kept: Archive {
+        if fields == fields_of(time, counts, kept) {
+          varints.encoded(time).is_prefix_of(fields)
+            and counts.encoded().is_prefix_of(fields[varints.encoded(time).size..])
+            and fields[varints.encoded(time).size..][counts.encoded().size..] == kept.encoded()
+        }
+      }
+    }
+  } by {
+    unfold fields_of(time, counts, kept)
+  }
+
   var input = cursor.new(fields)
-  now = try Time.of(input.varint_size())
+  now = try Time.of(varints.read(edit input))
   tally = Histogram.decode(edit input)
   (reversals, survey) = try Archive.decode(edit input, newest: recent_size)
 

@@ -6,7 +6,6 @@ part saved, proofs/strainlog
 
 import crc
 import cursor
-import leb128
 import ./core/archive { Archive, Bookmark, stands_for }
 import ./core/backlog { Backlog }
 import ./core/histogram { Histogram }
@@ -21,6 +20,7 @@ import ./core/sieve { max_readings }
 import ./core/snapshot { Snapshot }
 import ./core/thinning { Summary }
 import ./core/turns { block_size }
+import ./core/varints
 
 pub type Strain = rainflow.Strain
 pub type StrainRange = rainflow.StrainRange

@@ -1,7 +1,6 @@
 // Stores reversals as packed swings, with exact strains and with times rounded down to a tick.
 
 import cursor { Cursor }
-import leb128
 import ./extremes { Extremes }
 import ./histogram { Histogram }
 import ./packed { PackedSwings, Position, Survey, Swing, bits_for, bytes_for, path_from, spans }
@@ -9,6 +8,7 @@ import ./pile { Pile, can_follow, is_course, smallest_cycle, strains_of }
 import ./promises { closed_cycles }
 import ./rainflow { Point, Reversal, Strain, StrainRange, Time, distance, max_time, no_cycle }
 import ./thinning
+import ./varints
 
 // The number of sample periods in a tick.
 pub type Tick = Int where 1 <= it <= max_time
@@ -59,7 +59,7 @@ pub proof fn tight_size(archive: Archive) {
 pub spec fn in_ticks(reversal: Reversal, tick: Tick) -> Point {
   opaque
 
-  claim result.strain == reversal.strain
+  claim result.strain == reversal.strain and result.ticks * tick <= reversal.time
 
   Point { ticks: reversal.time / tick, strain: reversal.strain }
 }
@@ -381,12 +381,29 @@ pub fn Archive.remove_cycles(edit self, limit: StrainRange, edit tally: Histogra
 // The swings come after three varints and three other bytes.
 pub fn Archive.max_encoded_size(self) -> Int { 3 * 8 + 3 + @end().bytes_needed() }
 
+pub spec fn Archive.encoded(self) -> [u8] {
+  opaque
+
+  varints.encoded(@tick) + @encoded_points()
+}
+
+spec fn Archive.encoded_points(self) -> [u8] {
+  if @size == 0 { return [0] }
+  [u8(if @starts_rising { 1 } else { 2 })]
+    + varints.encoded(@first.ticks)
+    + varints.encoded_pair(u16.wrap(@first.strain))
+    + @swings.encoded()
+}
+
 pub fn Archive.encode(self, edit output: List<u8>) {
-  leb128.put(edit output, u64(@tick))
+  claim output == old output + @encoded()
+
+  proof unfold @encoded()
+  varints.put(edit output, @tick)
   output.push(if @size == 0 { 0 } else if @starts_rising { 1 } else { 2 })
   if @size == 0 { return }
 
-  leb128.put(edit output, u64(@first.ticks))
+  varints.put(edit output, @first.ticks)
   output.put_le16(u16.wrap(@first.strain))
   @swings.encode(edit output)
 }
@@ -401,8 +418,32 @@ pub spec fn Archive.is_surveyed(self, survey: Survey, newest: Size) -> Bool {
 // Returns none if a field is impossible, or the swings lead out of the range of a strain or a time.
 pub fn Archive.decode(edit input: Cursor, newest: Size) -> (Archive, Survey)? {
   claim if succeeds and result is some((decoded, survey)) { decoded.is_surveyed(survey, newest) }
+  claim every original: Archive {
+    if old input.rest == original.encoded() {
+      succeeds
+        and result is some((decoded, _))
+        and decoded.points() == original.points()
+        and decoded.tick == original.tick
+        and input.rest.size == 0
+    }
+  }
 
-  tick = try Tick.of(input.varint_size())
+  prove every original: Archive {
+    if input.rest == original.encoded() {
+      varints.encoded(original.tick).is_prefix_of(input.rest)
+        and input.rest[varints.encoded(original.tick).size..] == original.encoded_points()
+    }
+  } by {
+    unfold original.encoded()
+  }
+
+  tick = try Tick.of(varints.read(edit input))
+  prove every original: Archive {
+    if old input.rest == original.encoded() {
+      tick == original.tick and input.rest == original.encoded_points()
+    }
+  }
+
   starts_rising = match input.u8() {
     0 => return (Archive.new(0, tick), Survey {})
     1 => true
@@ -410,7 +451,29 @@ pub fn Archive.decode(edit input: Cursor, newest: Size) -> (Archive, Survey)? {
     else => return none
   }
 
-  first = Point { ticks: try Time.of(input.varint_size()), strain: i16.wrap(input.le16()) }
+  prove every original: Archive {
+    if old input.rest == original.encoded() {
+      original.size > 0
+        and starts_rising == original.starts_rising
+        and varints.encoded(original.first.ticks).is_prefix_of(input.rest)
+    }
+  }
+
+  ticks = try Time.of(varints.read(edit input))
+  prove every original: Archive {
+    if old input.rest == original.encoded() {
+      input.rest
+        == varints.encoded_pair(u16.wrap(original.first.strain)) + original.swings.encoded()
+    }
+  }
+
+  first = Point { ticks, strain: i16.wrap(varints.read_pair(edit input)) }
+  prove every original: Archive {
+    if old input.rest == original.encoded() {
+      first == original.first and input.rest == original.swings.encoded()
+    }
+  }
+
   swings = try PackedSwings.decode(edit input)
   survey = try swings.survey(first, starts_rising, newest)
   last = survey.last

@@ -17,7 +17,7 @@ import ./passes { are_fair, spared_by }
 import ./rainflow { Strain, StrainRange, max_time }
 import ./sieve { Picked, narrow_distance, picks_in }
 import ./thinning { range_at, thins_to, zigzags }
-import ./turns { block_size, each_set_bit, reversals_in, rises_at, row_size, turns_in }
+import ./turns { block_size, reversals_in, rises_at, row_size, turns_in }
 
 pub const max_readings = 4096
 
@@ -395,7 +395,7 @@ inline fn tally_bytes(
   require 2 * row_pairs * row_size <= max_readings
   proved require tally.cycles() + rank(picks, end) <= max_time
   proved require every i in 0..end { (taken[i] != 0) == is_marked(picks, i) }
-  proved require are_apart(picks)
+  proved require are_apart(picks), every i in 0..end { taken[i] <= tally.largest }
 
   claim has_tallied(old tally, tally, rank(picks, end))
 
@@ -403,6 +403,7 @@ inline fn tally_bytes(
   for pair in 0..row_pairs {
     invariant has_tallied(old tally, tally, rank(picks, 2 * pair * row_size) - counts.sum())
     invariant every i in 0..noise_range { 0 <= counts[i] <= pair * row_size }
+    invariant every i in tally.largest..noise_range { counts[i] == 0 }
 
     // At least one of two neighbors is 0, so two rows fit in one.
     start = 2 * pair * row_size
@@ -414,15 +415,35 @@ inline fn tally_bytes(
 
     proof two_rows_fit_in_one(ranges, picks, start, row_size)
     proof marks.rank_grows(picks, start + 2 * row_size, end)
-    count_noise(ranges, edit counts)
-    larger = masks.bitmask_x64(k => ranges[k] > noise_range)
-    prove bits_of(larger) == above(ranges, noise_range)
-    spec before = tally
-    each_set_bit(larger, (done, k) => {
-      invariant has_tallied(before, tally, done)
+    prove every k in 0..row_size {
+      ranges[k] == taken[start + 2 * k] | taken[start + 2 * k + 1] and ranges[k] <= tally.largest
+    } by {
+      unfold are_apart(picks)
+    }
 
-      tally.add_within(taken[start + 2 * k] | taken[start + 2 * k + 1], 1)
-    })
+    count_noise(ranges, edit counts, proof_only(tally.largest))
+    var larger = masks.bitmask_x64(k => ranges[k] > noise_range)
+    spec before = tally
+    spec large = above(ranges, noise_range)
+    spec var from = 0
+    while larger != 0 {
+      invariant 0 <= from <= row_size and has_tallied(before, tally, rank(large, from))
+      invariant every k in 0..64 { has_bit(larger, k) == (from <= k and is_marked(large, k)) }
+
+      lane = masks.first_set_bit(larger)
+      proof {
+        marks.no_bits_no_marks(larger, large, 0, from, lane)
+        marks.rank_goes_on(large, lane)
+        marks.rank_grows(large, lane + 1, row_size)
+      }
+
+      prove ranges[lane] > noise_range
+      tally.add_within(taken[start + 2 * lane] | taken[start + 2 * lane + 1], 1)
+      larger = masks.clear_first_set_bit(larger)
+      spec from = lane + 1
+    }
+
+    proof marks.no_bits_no_marks(larger, large, 0, from, row_size)
   }
 
   spec before = tally
@@ -434,12 +455,18 @@ inline fn tally_bytes(
   }
 }
 
-inline fn count_noise(ranges: [u8; row_size], edit counts: [Int; noise_range]) {
+inline fn count_noise(
+  ranges: [u8; row_size],
+  edit counts: [Int; noise_range],
+  largest: ProofOnly<Size>,
+) {
+  proved require every k in 0..row_size { ranges[k] <= largest }
   proved require every i in 0..noise_range { 0 <= counts[i] <= max_readings }
 
   claim counts.sum() + rank(above(ranges, noise_range), 64)
     == (old counts).sum() + rank(above(ranges, 0), 64)
   claim every i in 0..noise_range { 0 <= counts[i] - (old counts)[i] <= row_size }
+  claim every i in largest..noise_range { counts[i] == (old counts)[i] }
 
   for i in 0..noise_range {
     invariant counts.sum() + rank(above(ranges, i), 64)
@@ -448,9 +475,12 @@ inline fn count_noise(ranges: [u8; row_size], edit counts: [Int; noise_range]) {
       0 <= counts[j] - (old counts)[j] <= if j < i { row_size } else { 0 }
     }
 
+    invariant every j in largest..noise_range { counts[j] == (old counts)[j] }
+
     equal = masks.bitmask_x64(k => ranges[k] == u8(i + 1))
     proof marks.ones_are_marks(equal)
     proof marks.rank_splits(above(ranges, i), bits_of(equal), above(ranges, i + 1), 64)
+    proof marks.rank_grows(bits_of(equal), 0, 64)
     counts[i] += equal.count_ones()
   }
 }
@@ -466,6 +496,7 @@ inline fn Funnel.choose_by_ranges(edit self, edit tally: Histogram) {
 
   all: ProofOnly<List<Strain>> = proof_only(@strains[..@size])
   cutoff = u16(tally.largest)
+  proof sieve.picks_are_fair(all, cutoff)
   var picked = Picked {}
   for block in 0..2 * rows_in(@size) {
     invariant picked.is_at(picks, (block - 1) * block_size)
@@ -479,13 +510,27 @@ inline fn Funnel.choose_by_ranges(edit self, edit tally: Histogram) {
     } by bits
 
     fields.write_half_word(edit @survivors, 4 * block, ~u32.wrap(picked.removed))
-    proof marks.places_in_mask(picked.cycles, picks, start, start + block_size)
-    proof marks.rank_grows(picks, min(@size, start + block_size), start + block_size)
-    each_set_bit(picked.cycles, (done, k) => {
-      invariant has_tallied(old tally, tally, rank(picks, start) + done)
+    var remaining = u64(picked.cycles)
+    spec var from = 0
+    while remaining != 0 {
+      invariant 0 <= from <= block_size and has_tallied(old tally, tally, rank(picks, start + from))
+      invariant every k in 0..64 {
+        has_bit(remaining, k) == (from <= k < block_size and is_marked(picks, start + k))
+      }
 
-      tally.add_within(narrow_distance(@strains[start + k + 1], @strains[start + k + 2]), 1)
-    })
+      lane = masks.first_set_bit(remaining)
+      proof {
+        marks.no_bits_no_marks(remaining, picks, start, from, lane)
+        marks.rank_goes_on(picks, start + lane)
+        passes.pick_is_fair(picks, all, cutoff, start + lane)
+      }
+
+      tally.add_within(narrow_distance(@strains[start + lane + 1], @strains[start + lane + 2]), 1)
+      remaining = masks.clear_first_set_bit(remaining)
+      spec from = lane + 1
+    }
+
+    proof marks.no_bits_no_marks(remaining, picks, start, from, block_size)
   }
 
   proof marks.rank_grows(picks, @size, rows_in(@size) * row_size)

@@ -21,13 +21,13 @@ fn finished(reversals: [Reversal], take tally: Histogram) -> (List<Reversal>, Hi
 fn expect_only_small_cycles_go(shape: Shape, seed: u32, count: Count, cutoff: u16) -> Size {
   // The readings after `count` are there to be ignored.
   window = signals.readings(shape, seed, count + row_size).map(strain => max(strain, -32_767))
-  var funnel = Funnel.new(), tally = Histogram { largest: cutoff }
+  var funnel = Funnel.new(), tally = Histogram.new(cutoff)
   funnel.pour(window, count, was_rising: true, edit tally)
 
   lead_in: List<Strain> = [-32_768]
   all = model.reversals(lead_in + window[..count + 1]).map(reversal => reversal.strain)
   expect finished(undated(funnel.strains[..funnel.size]), tally)
-    == finished(undated(all[1..all.size - 1]), Histogram { largest: cutoff })
+    == finished(undated(all[1..all.size - 1]), Histogram.new(cutoff))
   funnel.size
 }
 

@@ -6,8 +6,8 @@
 must not panic
 
 import cursor { Cursor }
-import leb128
 import ./rainflow { StrainRange, max_time }
+import ./varints { has_read }
 
 const bins_per_doubling = 8
 const bin_count = 112
@@ -17,11 +17,18 @@ type BinIndex = Int where 0 <= it < bin_count
 // `count` cycles had a range from `low` to `high`, inclusive.
 pub data Bin { low: StrainRange, high: StrainRange, count: Int }
 
-pub data Histogram {
+pub type Histogram {
   counts: [Size; bin_count] = [0; bin_count],
 
   // The largest range that has been added, which ends the last bin.
-  largest: StrainRange = 0,
+  pub readonly largest: StrainRange = 0,
+}
+  claim every i in 0..bin_count { @counts[i] == 0 or 1 <= i <= bin_of(@largest) }
+
+pub fn Histogram.new(largest: StrainRange = 0) -> Histogram {
+  claim result.cycles() == 0 and result.largest == largest
+
+  Histogram { largest }
 }
 
 pub spec fn Histogram.cycles(self) -> Int {
@@ -31,20 +38,22 @@ pub spec fn Histogram.cycles(self) -> Int {
 }
 
 pub fn Histogram.add(edit self, range: StrainRange) {
-  proved require @cycles() < max_time
+  proved require @cycles() < max_time, range > 0
 
   claim @cycles() == (old self).cycles() + 1 and @largest == max(old @largest, range)
 
+  proof bins_are_in_order(min(range, @largest), max(range, @largest))
   @counts[bin_of(range)] += 1
   @largest = max(@largest, range)
 }
 
 // Adds cycles whose range is known to be no more than `largest`.
 pub inline fn Histogram.add_within(edit self, range: StrainRange, count: Size) {
-  proved require @cycles() + count <= max_time
+  proved require @cycles() + count <= max_time, count == 0 or 0 < range <= @largest
 
   claim @cycles() == (old self).cycles() + count and @largest == old @largest
 
+  proof bins_are_in_order(min(range, @largest), @largest)
   @counts[bin_of(range)] += count
 }
 
@@ -69,16 +78,96 @@ pub fn Histogram.bins(self) -> List<Bin> {
   bins
 }
 
+pub spec fn Histogram.encoded(self) -> [u8] {
+  opaque
+
+  varints.encoded_pair(u16(@largest)) + @encoded_from(1)
+}
+
+spec fn Histogram.encoded_from(self, index: Int) -> [u8] {
+  decreases bin_count - index
+
+  if index < 0 or index > bin_of(@largest) { return [] }
+  varints.encoded(@counts[index]) + @encoded_from(index + 1)
+}
+
 // Writes the counts from range 1 up to the largest, since all the others are zero.
 pub fn Histogram.encode(self, edit output: List<u8>) {
+  claim output == old output + @encoded()
+
+  proof unfold @encoded()
   output.put_le16(u16(@largest))
-  for index in 1..=bin_of(@largest) { leb128.put(edit output, u64(@counts[index])) }
+  for index in 1..bin_of(@largest) + 1 {
+    invariant output + @encoded_from(index) == old output + @encoded()
+
+    varints.put(edit output, @counts[index])
+  }
 }
 
 pub fn Histogram.decode(edit input: Cursor) -> Histogram {
-  var histogram = Histogram { largest: input.le16() }
-  for index in 1..=bin_of(histogram.largest) { histogram.counts[index] = input.varint_size() }
-  histogram
+  claim every original: Histogram {
+    if original.encoded().is_prefix_of(old input.rest) {
+      succeeds and result == original and has_read(old input, original.encoded(), input)
+    }
+  }
+
+  prove every original: Histogram {
+    if original.encoded().is_prefix_of(input.rest) {
+      varints.encoded_pair(u16(original.largest)).is_prefix_of(input.rest)
+        and original.encoded_from(1).is_prefix_of(input.rest[2..])
+        and original.encoded().size == 2 + original.encoded_from(1).size
+    }
+  } by {
+    unfold original.encoded()
+    varints.prefix_splits(
+      varints.encoded_pair(u16(original.largest)),
+      original.encoded_from(1),
+      input.rest,
+    )
+  }
+
+  largest = varints.read_pair(edit input)
+  var counts: [Size; bin_count] = [0; bin_count]
+  for index in 1..bin_of(largest) + 1 {
+    invariant every i in 0..bin_count { counts[i] == 0 or 1 <= i < index }
+    invariant input.rest.size <= old input.rest.size
+      and input.rest == (old input.rest)[old input.rest.size - input.rest.size..]
+    invariant every original: Histogram {
+      if original.encoded().is_prefix_of(old input.rest) {
+        largest == original.largest
+          and (every i in 0..index { counts[i] == original.counts[i] })
+          and original.encoded_from(index).is_prefix_of(input.rest)
+          and old input.rest.size - input.rest.size
+            == original.encoded().size - original.encoded_from(index).size
+      }
+    }
+
+    prove every original: Histogram {
+      if original.encoded().is_prefix_of(old input.rest) {
+        varints.encoded(original.counts[index]).is_prefix_of(input.rest)
+          and original.encoded_from(index + 1)
+            .is_prefix_of(input.rest[varints.encoded(original.counts[index]).size..])
+      }
+    } by {
+      varints.prefix_splits(
+        varints.encoded(original.counts[index]),
+        original.encoded_from(index + 1),
+        input.rest,
+      )
+    }
+
+    counts[index] = varints.read(edit input)
+  }
+
+  Histogram { counts, largest }
+}
+
+proof fn bins_are_in_order(small: StrainRange, large: StrainRange) {
+  require small <= large
+
+  claim bin_of(small) <= bin_of(large)
+    and (small == 0 or bin_of(small) > 0)
+    and (large == 0 or bin_of(large) > 0)
 }
 
 fn bin_of(range: StrainRange) -> BinIndex {

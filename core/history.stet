@@ -31,7 +31,7 @@ type Shift = Int where 0 <= it <= 8
 
 pub type History {
   pub readonly size: Size = 0,
-  pub readonly tally: Histogram = Histogram {},
+  pub readonly tally: Histogram = Histogram.new(),
 
   // The range of the smallest closed cycle that's still here.
   smallest_closed: StrainRange? = none,
@@ -233,7 +233,7 @@ pub spec fn History.takes(self, point: Point, next: Strain, after: History) -> B
 
 // Tallies a cycle that never reached the stack.
 pub fn History.count_removed(edit self, range: StrainRange) {
-  proved require @is_sound(), range <= @tally.largest, @reversals_seen() + 2 <= max_time
+  proved require @is_sound(), 0 < range <= @tally.largest, @reversals_seen() + 2 <= max_time
 
   claim @is_sound() and @has_memory_of(old self) and @points() == (old self).points()
   claim @older.size == old @older.size

@@ -51,8 +51,9 @@ pub inline fn chosen(strains: [Strain], at: Size, mask: u8) -> [Strain; group_si
 
   spec lanes = bits_of(mask)
 
-  claim rank(lanes, 64) <= group_size
-  claim every i in 0..rank(lanes, 64) { result.get(i) == strains.get(at + place(lanes, i)) }
+  claim every i in 0..rank(lanes, 64) {
+    i < group_size and result[i] == strains.get(at + place(lanes, i))
+  }
 
   proof marks.rank_grows(lanes, group_size, 64)
   prove every i in 0..rank(lanes, group_size) {

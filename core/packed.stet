@@ -17,6 +17,7 @@ import ./rainflow {
   Point, Strain, StrainRange, Time, closed_range, distance, max_range, max_time, no_cycle,
 }
 import ./thinning
+import ./varints
 
 // With these, even the last field can be reached by a single 64-bit load.
 const spare_bytes = 8
@@ -389,28 +390,86 @@ inline fn PackedSwings.top_ranges(self) -> (Int, Int) {
   (read_range(@memory, bit - body_bits(under), under), top)
 }
 
+spec fn PackedSwings.headers(self) -> [u8] { @memory[@memory.size - @end.swings..] }
+
+spec fn PackedSwings.bodies(self) -> [u8] { @memory[..(@end.bits + 7) / 8] }
+
+pub spec fn PackedSwings.encoded(self) -> [u8] {
+  opaque
+
+  varints.encoded(@end.swings) + @headers() + @bodies()
+}
+
 // Writes the count, the headers and the bodies, without the free space between them.
 pub fn PackedSwings.encode(self, edit output: List<u8>) {
-  cursor.put_length_prefixed(edit output, @memory.last_items(@end.swings))
+  claim output == old output + @encoded()
+
+  proof unfold @encoded()
+  varints.put(edit output, @end.swings)
+  output.extend(@memory.last_items(@end.swings))
   output.extend(@memory[..@end.bits.ceil_div(8)])
 }
 
 // Returns none if a header is impossible.
 pub simd fn PackedSwings.decode(edit input: Cursor) -> PackedSwings? {
-  headers = input.length_prefixed()
+  claim every original: PackedSwings {
+    if old input.rest == original.encoded() {
+      succeeds
+        and result is some(decoded)
+        and decoded.items() == original.items()
+        and input.rest.size == 0
+    }
+  }
+
+  prove every original: PackedSwings {
+    if input.rest == original.encoded() {
+      varints.encoded(original.end.swings).is_prefix_of(input.rest)
+        and input.rest[varints.encoded(original.end.swings).size..]
+          == original.headers() + original.bodies()
+    }
+  } by {
+    unfold original.encoded()
+  }
+
+  count = varints.read(edit input)
+  headers = input.bytes(count)
+  prove every original: PackedSwings {
+    if old input.rest == original.encoded() {
+      headers == original.headers() and input.rest == original.bodies()
+    }
+  }
+
   var largest: u8 = 0, bits = 0
   for index, header in headers {
     invariant bits == headers[..index].sum(each => body_bits(each)) and 0 <= bits <= 75 * index
     invariant every i in 0..index { headers[i] <= largest }
+    invariant largest == 0 or headers.has(largest)
 
     largest = max(largest, header)
     bits += header % 16 + 4 * (header / 16)
+  }
+
+  prove every original: PackedSwings {
+    if old input.rest == original.encoded() {
+      bits == original.end.bits and tick_bits(largest) <= fields.max_width
+    }
+  } by {
+    bits_in_headers(original.memory, headers, headers.size)
+    prove every i in 0..headers.size {
+      headers[i] == header_at(original.memory, headers.size - 1 - i)
+    }
   }
 
   if tick_bits(largest) > fields.max_width { return none }
   bodies = input.bytes(bits.ceil_div(8))
   memory = lay_out(bodies, headers, bodies.size + spare_bytes + headers.size)
   proof bits_in_headers(memory, headers, headers.size)
+  prove every original: PackedSwings {
+    if old input.rest == original.encoded() { swings_in(memory, headers.size) == original.items() }
+  } by {
+    if headers.size > 0 { same_start(original.memory, memory, headers.size) }
+  }
+
   PackedSwings { memory, end: Position { swings: headers.size, bits } }
 }
 

@@ -35,7 +35,7 @@ pub fn Sieve.new() -> Sieve { Sieve {} }
 
 pub spec fn Sieve.has_sifted(self, window: [Strain], was_rising: Bool, cutoff: Int) -> Bool {
   @size + 2 * @cycle_count <= max_readings
-    and (every i in 0..@cycle_count { @cycle_ranges[i] <= cutoff })
+    and (every i in 0..@cycle_count { 0 < @cycle_ranges[i] <= cutoff })
     and @sifting().is_of(window, was_rising, cutoff)
 }
 
@@ -116,11 +116,11 @@ inline fn Sieve.collect_reversals(edit self, window: [Strain], was_rising: Bool)
 
 inline fn Sieve.remove_innermost_cycles(edit self, cutoff: u16) {
   proved require @size + 2 * @cycle_count <= max_readings, zigzags(@strains[..@size])
-  proved require every i in 0..@cycle_count { @cycle_ranges[i] <= cutoff }
+  proved require every i in 0..@cycle_count { 0 < @cycle_ranges[i] <= cutoff }
 
   claim @size + 2 * @cycle_count <= max_readings
     and @sifting().is_pass_over((old self).sifting(), cutoff)
-  claim every i in 0..@cycle_count { @cycle_ranges[i] <= cutoff }
+  claim every i in 0..@cycle_count { 0 < @cycle_ranges[i] <= cutoff }
 
   all: ProofOnly<List<Strain>> = proof_only(@strains[..@size])
   spec picks = picks_in(all, cutoff)
@@ -143,7 +143,7 @@ inline fn Sieve.remove_innermost_cycles(edit self, cutoff: u16) {
       old @offsets,
       picks,
     )
-    invariant every i in 0..cycle_count { @cycle_ranges[i] <= cutoff }
+    invariant every i in 0..cycle_count { 0 < @cycle_ranges[i] <= cutoff }
 
     start = block * block_size
     picked.go_on(@strains, @size, start, cutoff, all)
@@ -166,7 +166,7 @@ inline fn Sieve.remove_innermost_cycles(edit self, cutoff: u16) {
         old @offsets,
         picks,
       )
-      invariant every i in 0..cycle_count { @cycle_ranges[i] <= cutoff }
+      invariant every i in 0..cycle_count { 0 < @cycle_ranges[i] <= cutoff }
 
       prove start + k == place(picks, cycle_count - @cycle_count) and is_marked(picks, start + k)
       proof passes.pick_is_fair(picks, all, cutoff, start + k)

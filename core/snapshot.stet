@@ -38,6 +38,13 @@ pub fn Snapshot.of(recorder: Recorder, backlog: Backlog, count: Count) -> Snapsh
 
   claim never panics
   claim result.is_sound() and result.older.tick == recorder.history.older.tick
+  claim result.points().last()
+    == if count == 0 {
+      recorder.points().last()
+    } else {
+      in_ticks(backlog.reading(count), result.older.tick)
+    }
+
   claim recorder.summary().leads_to(backlog.window[1..count + 1], Summary {
     strains: strains_of(result.points()),
     tallied: removed.cycles(),

@@ -35,6 +35,8 @@ pub spec fn extended(reversals: [Strain], reading: Strain) -> [Strain] {
 }
 
 pub spec fn followed_by(reversals: [Strain], readings: [Strain]) -> [Strain] {
+  claim result.size <= reversals.size + readings.size
+
   if readings.size == 0 { return reversals }
   extended(followed_by(reversals, readings[..readings.size - 1]), readings[readings.size - 1])
 }

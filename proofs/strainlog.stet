@@ -106,3 +106,15 @@ pub proof fn answers_keep_promises(log: StrainLog, readings: [Strain]) {
   thinning.leads_on(promises.empty_log(), readings, log.summary(), [], answers)
   promises.thinning_keeps_promises(readings, answers)
 }
+
+proof fn answers_fit_the_clock(log: StrainLog) {
+  spec answers = Summary {
+    strains: strains_of(log.snapshot().points()),
+    tallied: log.tally().cycles(),
+    cutoff: log.tally().largest,
+  }
+
+  claim answers.strains.size + 2 * answers.tallied <= log.now
+
+  unfold log.recorder.summary().leads_to(log.backlog.window[1..log.waiting() + 1], answers)
+}
