@@ -4,7 +4,7 @@ import ./core/pile { strains_of }
 import ./core/promises { closed_cycles, is_count_of, is_in_order, reversals_of }
 import ./strainlog { Cycle, Cycles, Strain, StrainLog, Tick }
 
-pub type Call = add(Strain) | add_all(List<Strain>) | skip(Size)
+pub type Call = add(Strain) | add_all(List<Strain>) | skip(Size) | save_and_restore(Size?)
 
 // The readings that a log accepted, and what it says of them.
 pub data Report {
@@ -80,6 +80,10 @@ fn make(call: Call, edit log: StrainLog, edit accepted: List<Strain>) {
     :skip(periods) => {
       log.skip(periods) catch _ { return }
       proof strainlog.logging_goes_on(old log, accepted, [], log)
+    }
+    :save_and_restore(bytes) => {
+      proof strainlog.restoring_loses_nothing(log, accepted, bytes)
+      log = StrainLog.restore(log.save(), bytes) catch _ { return }
     }
   }
 }

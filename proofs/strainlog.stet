@@ -118,3 +118,30 @@ proof fn answers_fit_the_clock(log: StrainLog) {
 
   unfold log.recorder.summary().leads_to(log.backlog.window[1..log.waiting() + 1], answers)
 }
+
+// A log's own save is only refused if it doesn't fit, and otherwise has had the same readings.
+pub proof fn restoring_loses_nothing(log: StrainLog, readings: [Strain], bytes: Size?) {
+  require log.has_logged(readings)
+
+  claim if StrainLog.restore(log.save(), bytes) fails problem { problem is :no_room }
+  claim if StrainLog.restore(log.save(), bytes) returns restored {
+    restored.has_logged(readings) and restored.now == log.now
+  }
+
+  answers = Summary {
+    strains: strains_of(log.replay().points()),
+    tallied: log.tallied_count(),
+    cutoff: log.cutoff(),
+  }
+
+  thinning.readings_can_wait(
+    log.recorder.summary(),
+    log.backlog.window[1..log.waiting() + 1],
+    answers,
+  )
+  thinning.leads_on(promises.empty_log(), readings, log.summary(), [], answers)
+  if StrainLog.restore(log.save(), bytes) returns restored {
+    prove log.replay().points()[..log.replay().points().size] == log.replay().points()
+    thinning.leads_on(promises.empty_log(), readings, answers, [], restored.summary())
+  }
+}
