@@ -44,6 +44,7 @@ pub fn report_after(calls: [Call], bytes: Size, tick: Tick) -> Report {
 
   var log = StrainLog.new(bytes, tick), accepted = List<Strain>()
   for call in calls {
+    // Each call's claims carry this on, and the promises follow from it.
     invariant log.has_logged(accepted)
 
     make(call, edit log, edit accepted)
@@ -69,17 +70,14 @@ fn make(call: Call, edit log: StrainLog, edit accepted: List<Strain>) {
   match call {
     :add(strain) => {
       log.add(strain) catch _ { return }
-      proof strainlog.logging_goes_on(old log, accepted, [strain], log)
       accepted.push(strain)
     }
     :add_all(readings) => {
       log.add_all(readings) catch _ {}
-      proof strainlog.logging_goes_on(old log, accepted, readings[..log.now - start], log)
       accepted.extend(readings[..log.now - start])
     }
     :skip(periods) => {
       log.skip(periods) catch _ { return }
-      proof strainlog.logging_goes_on(old log, accepted, [], log)
     }
     :save_and_restore(bytes) => {
       proof strainlog.restoring_loses_nothing(log, accepted, bytes)

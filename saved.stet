@@ -91,7 +91,6 @@ pub fn StrainLog.save(self) -> List<u8> {
     and saved.reversals.tick == @replay().tick()
     and saved.is_in_the_past()
 
-  proof answers_fit_the_clock(self)
   encode(@now, @tally(), @snapshot().joined())
 }
 
@@ -107,12 +106,8 @@ fn encode(now: Time, tally: Histogram, reversals: Archive) -> List<u8> {
   output.reserve(reversals.max_encoded_size() + checksum_size)
   reversals.encode(edit output)
   spec contents = output
-  prove contents == magic.bytes + fields_of(now, tally, reversals) by {
-    unfold fields_of(now, tally, reversals)
-  }
 
   output.put_le32(crc.crc32(0, output))
-  prove output[..contents.size] == contents and output.starts_with(magic)
   prove output[magic.size..contents.size] == fields_of(now, tally, reversals)
   output
 }
@@ -186,7 +181,6 @@ fn Saved.head_start(self, bytes: Size, edit rest: Bookmark) -> Recorder {
     }
   }
 
-  proof thinning.leads_to_itself(@summary(0))
   Recorder { history: History.resume(@tally, Archive.new(bytes, @reversals.tick), none) }
 }
 
@@ -211,20 +205,6 @@ fn Saved.decode_fields(fields: [u8]) -> Saved? {
         }
       }
     }
-  }
-
-  prove every time: Time {
-    every counts: Histogram {
-      every kept: Archive {
-        if fields == fields_of(time, counts, kept) {
-          varints.encoded(time).is_prefix_of(fields)
-            and counts.encoded().is_prefix_of(fields[varints.encoded(time).size..])
-            and fields[varints.encoded(time).size..][counts.encoded().size..] == kept.encoded()
-        }
-      }
-    }
-  } by {
-    unfold fields_of(time, counts, kept)
   }
 
   var input = cursor.new(fields)

@@ -100,7 +100,6 @@ pub fn StrainLog.new(bytes: Size, tick: Tick = 1) -> StrainLog {
   claim terminates
   claim result.has_logged([]) and result.now == 0 and result.bytes() == bytes
 
-  proof thinning.leads_to_itself(promises.empty_log())
   StrainLog {
     backlog: Backlog.new(bytes, start: 0),
     recorder: Recorder { history: History.new(bytes, tick) },
@@ -128,7 +127,6 @@ pub inline fn StrainLog.add(edit self, strain: Strain) fails Refusal {
 
   @backlog.put(waiting, strain)
   @now += 1
-  proof waiting_is_accepting(old @backlog, @backlog, @recorder, waiting, [strain])
 }
 
 // Takes a reading that can't wait, because it fills the backlog or the backlog is closed.
@@ -146,10 +144,7 @@ fn StrainLog.add_now(edit self, strain: Strain) fails Refusal {
     waiting = @waiting()
     @backlog.put(waiting, strain)
     @now += 1
-    proof waiting_is_accepting(old @backlog, @backlog, @recorder, waiting, [strain])
-    spec filled = summary_of(@backlog, @recorder, @now)
     settle(edit @backlog, edit @recorder, @now)
-    proof thinning.leads_on((old self).summary(), [strain], filled, [], @summary())
     return
   }
 
@@ -197,7 +192,6 @@ simd fn StrainLog.add_in_runs(edit self, readings: [Strain]) fails Refusal {
   claim if fails :out_of_time { @now == max_time }
 
   var at = 0
-  proof thinning.leads_to_itself(@summary())
   while at < readings.size {
     invariant 0 <= at <= readings.size
       and @now == old @now + at
@@ -208,14 +202,11 @@ simd fn StrainLog.add_in_runs(edit self, readings: [Strain]) fails Refusal {
     run_size = whole_blocks(min(min(readings.size - at, max_time - @now), max_readings))
     if at > 0 and run_size > 0 and @recorder.has_moved() {
       accepted = @add_run(readings[at - 1..at + run_size])
-      prove readings[at - 1..at + run_size][1..accepted + 1] == readings[at..at + accepted]
       proof accepts_more((old self).summary(), before, @summary(), readings, at, at + accepted)
       if accepted < run_size { fail :full }
       at += run_size
     } else {
       @add(readings[at])
-      prove [readings[at]] == readings[at..at + 1]
-      proof accepts_more((old self).summary(), before, @summary(), readings, at, at + 1)
       at += 1
     }
   }
@@ -284,12 +275,6 @@ simd fn settle(edit waiting: Backlog, edit target: Recorder, now: Time) {
     waiting.settle(count, edit target)
   }
 
-  proof thinning.leads_to_itself(target.summary())
-  proof thinning.readings_can_wait(
-    (old target).summary(),
-    waiting.window[1..count + 1],
-    target.summary(),
-  )
   waiting.reopen(now, edit target)
 }
 
@@ -309,7 +294,6 @@ pub fn StrainLog.skip(edit self, periods: Size) fails Refusal {
   }
 
   if periods > max_time - @now { fail :out_of_time }
-  proof thinning.leads_to_itself(@summary())
   if @waiting() > 0 { settle(edit @backlog, edit @recorder, @now) }
   @now += periods
   @backlog.close(@now)

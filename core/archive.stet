@@ -68,9 +68,6 @@ pub proof fn ticks_keep_pace(early: Reversal, late: Reversal, tick: Tick) {
   require early.time <= late.time
 
   claim 0 <= in_ticks(late, tick).ticks - in_ticks(early, tick).ticks <= late.time - early.time
-
-  unfold in_ticks(early, tick)
-  unfold in_ticks(late, tick)
 }
 
 // Whether a reversal is what a point reads back as.
@@ -114,7 +111,6 @@ pub fn Archive.push(edit self, reversal: Reversal) -> Bool {
   point = @point_of(reversal)
   proof {
     pile.course_grows(before, point)
-    prove all[..@size] == before
     if @size > 0 {
       packed.tight_size(@swings, before)
       packed.size_of_swing(@swings.end, swing_between(@last, point))
@@ -130,12 +126,6 @@ pub fn Archive.push(edit self, reversal: Reversal) -> Bool {
 
   @last = point
   @size += 1
-  prove all[0] == @first and all[@size - 1] == point
-  prove spans(@swings.items(), all) by {
-    if before.size > 0 {
-      packed.span_grows((old @swings).items(), before, swing_between(old @last, point), point)
-    }
-  }
 
   proof if before.size > 1 {
     packed.path_goes_on(@first, @starts_rising, (old @swings).items(), 0)
@@ -169,8 +159,6 @@ pub fn Archive.would_fit(
 
     point = @point_of(reversal_at(index))
     proof {
-      pile.course_starts(all, @size + index)
-      prove all[..@size + index + 1][..@size + index] == all[..@size + index]
       if @size + index > 0 { packed.size_of_swing(end, swing_between(last, point)) }
     }
 
@@ -237,7 +225,6 @@ pub fn Archive.read(self, edit bookmark: Bookmark) -> Reversal {
   claim stands_for(result, @points()[old bookmark.index], @tick)
   claim bookmark.index == old bookmark.index + 1 and @has_bookmark(bookmark)
 
-  proof pile.time_goes_on(@points(), bookmark.index, @size - 1)
   @reversal_at(@read_point(edit bookmark))
 }
 
@@ -248,7 +235,6 @@ pub fn Archive.read_back(self, edit bookmark: Bookmark) -> Reversal {
   claim bookmark.index == old bookmark.index - 1 and @has_bookmark(bookmark)
   claim stands_for(result, @points()[bookmark.index], @tick)
 
-  proof pile.time_goes_on(@points(), bookmark.index - 1, @size - 1)
   reversal = @reversal_at(bookmark.previous)
   bookmark.index -= 1
   if bookmark.index > 0 {
@@ -270,7 +256,6 @@ pub fn Archive.prefix(self, end: Bookmark, bytes: Size) -> Archive {
 
   proof if end.index > 0 {
     pile.course_starts(@points(), end.index)
-    pile.time_goes_on(@points(), end.index - 1, @size - 1)
     if @size > 1 {
       packed.path_goes_on(@first, @starts_rising, @swings.items(), 0)
     }
@@ -366,7 +351,6 @@ pub fn Archive.remove_cycles(edit self, limit: StrainRange, edit tally: Histogra
   @size -= count_before - @swings.count()
   proof {
     pile.stacking_all_thins(empty, before, before.size, limit)
-    prove before[..before.size] == before
     thinning.thinning_keeps_shape(strains_of(before), strains_of(left.points), left.cutoff)
     if before.size > 1 {
       packed.path_goes_on(@first, @starts_rising, (old @swings).items(), 0)
@@ -398,7 +382,6 @@ spec fn Archive.encoded_points(self) -> [u8] {
 pub fn Archive.encode(self, edit output: List<u8>) {
   claim output == old output + @encoded()
 
-  proof unfold @encoded()
   varints.put(edit output, @tick)
   output.push(if @size == 0 { 0 } else if @starts_rising { 1 } else { 2 })
   if @size == 0 { return }
@@ -433,16 +416,9 @@ pub fn Archive.decode(edit input: Cursor, newest: Size) -> (Archive, Survey)? {
       varints.encoded(original.tick).is_prefix_of(input.rest)
         and input.rest[varints.encoded(original.tick).size..] == original.encoded_points()
     }
-  } by {
-    unfold original.encoded()
   }
 
   tick = try Tick.of(varints.read(edit input))
-  prove every original: Archive {
-    if old input.rest == original.encoded() {
-      tick == original.tick and input.rest == original.encoded_points()
-    }
-  }
 
   starts_rising = match input.u8() {
     0 => return (Archive.new(0, tick), Survey {})
@@ -451,21 +427,7 @@ pub fn Archive.decode(edit input: Cursor, newest: Size) -> (Archive, Survey)? {
     else => return none
   }
 
-  prove every original: Archive {
-    if old input.rest == original.encoded() {
-      original.size > 0
-        and starts_rising == original.starts_rising
-        and varints.encoded(original.first.ticks).is_prefix_of(input.rest)
-    }
-  }
-
   ticks = try Time.of(varints.read(edit input))
-  prove every original: Archive {
-    if old input.rest == original.encoded() {
-      input.rest
-        == varints.encoded_pair(u16.wrap(original.first.strain)) + original.swings.encoded()
-    }
-  }
 
   first = Point { ticks, strain: i16.wrap(varints.read_pair(edit input)) }
   prove every original: Archive {

@@ -193,8 +193,6 @@ pub fn Backlog.settle(self, size: Count, edit recorder: Recorder) {
   claim (old recorder).advances_to(recorder, @window, size)
 
   var at = 0
-  proof thinning.leads_to_itself(recorder.summary())
-  prove @window[1..1] == []
   for index, run in @runs[..@run_count] {
     invariant at == (if index == 0 { 0 } else { @runs[index - 1].end }) and at <= size
     invariant (old recorder).advances_to(recorder, @window, at) and recorder.is_sure(@promise())
@@ -202,15 +200,11 @@ pub fn Backlog.settle(self, size: Count, edit recorder: Recorder) {
     spec before = recorder
     add_each(@window[at..run.start + 1], edit recorder)
     proof advances_on(old recorder, before, recorder, @window, at, run.start)
-    spec at_start = recorder
     keep_promise(recorder.add_run(@window[run.start..run.end + 1]) == run.end - run.start)
-    proof advances_on(old recorder, at_start, recorder, @window, run.start, run.end)
     at = run.end
   }
 
-  spec before = recorder
   add_each(@window[at..size + 1], edit recorder)
-  proof advances_on(old recorder, before, recorder, @window, at, size)
 }
 
 // `window` is the recorder's latest reading, followed by new ones.
@@ -227,11 +221,12 @@ simd fn add_each(window: [Strain], edit recorder: Recorder) {
   spec was_rising = old recorder.trend is :rising
   spec found = turns_in(window, was_rising)
   first: ProofOnly<Recorder> = proof_only(recorder)
-  proof following_starts(recorder, window)
   var at = 0
   while at + block_size < window.size {
-    invariant 0 <= at < window.size and recorder.latest.time <= start + at
-    invariant has_followed(old recorder, recorder, window, rank(found, at))
+    // The recorder has had every turn before `at`, though it may not have had the readings since.
+    invariant 0 <= at < window.size
+      and recorder.latest.time <= start + at
+      and has_followed(old recorder, recorder, window, rank(found, at))
 
     proof following_keeps_trend(old recorder, recorder, window, at)
     var turning = u64(turns.find(window[at..at + block_size + 1], recorder.trend is :rising))
@@ -290,9 +285,7 @@ inline fn add_turn(
   proof following_keeps_trend(first, recorder, window, offset)
   recorder.move_to(Reversal { time: start + offset, strain: window[offset] })
   proof following_moves(first, old recorder, recorder, window, offset)
-  spec at_turn = recorder
   keep_promise(recorder.add(Reversal { time: start + offset + 1, strain: window[offset + 1] }))
-  proof following_turns(first, at_turn, recorder, window, offset)
 }
 
 spec fn is_promised(recorder: Recorder, window: [Strain]) -> Bool {

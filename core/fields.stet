@@ -40,7 +40,6 @@ pub fn read(memory: [u8], bit: Size, width: Width) -> Int {
 
   claim result == value_at(memory, bit, width)
 
-  proof unfold value_at(memory, bit, width)
   Int(extract(memory.load_le64(bit / 8), bit % 8, width))
 }
 
@@ -71,8 +70,6 @@ pub inline fn write_word(edit memory: [u8], at: Size, word: u64) {
   }
 
   memory.store_le64(at, word)
-  prove memory.load_le64(at) == word
-  proof word_has_bits(memory, at)
 }
 
 pub inline fn write_half_word(edit memory: [u8], at: Size, half: u32) {
@@ -84,7 +81,6 @@ pub inline fn write_half_word(edit memory: [u8], at: Size, half: u32) {
   }
 
   memory.store_le32(at, half)
-  prove every k in 0..32 { has_bit(half, k) == has_bit(memory[at + k / 8], k % 8) } by { cases k }
 }
 
 type Shift = Int where 0 <= it < 8

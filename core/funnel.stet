@@ -77,9 +77,10 @@ pub simd fn Funnel.pour(
   proof turns.turns_zigzag(window, was_rising, count)
   var by_bytes = true
   while @size >= min_full_pass {
-    invariant thins_to(original, @strains[..@size], cutoff) and tally.largest == cutoff
-    invariant @size + 2 * tally.cycles() == original.size + 2 * (old tally).cycles()
-    invariant @size + @depth <= original.size
+    // Each pass takes out only small cycles, and tallies one for every two reversals that go.
+    invariant thins_to(original, @strains[..@size], cutoff)
+      and tally.largest == cutoff
+      and @size + 2 * tally.cycles() == original.size + 2 * (old tally).cycles()
     decreases @size + Int(by_bytes)
 
     size_before = @size
@@ -182,7 +183,6 @@ inline fn pack(
       // This also spares each store a bounds check.
       invariant 0 <= size <= row * row_size + group * group_size
       invariant size == rank(kept, min(row * row_size + group * group_size, end))
-      invariant every i in 0..size { source.get(place(kept, i)) == strains[i] }
       invariant every i in row * row_size + group * group_size..padded_size {
         strains[i] == (old strains)[i]
       }
@@ -193,10 +193,6 @@ inline fn pack(
         lanes.chosen(window, at, mask)
       } else {
         lanes.chosen(strains, at, mask)
-      }
-
-      prove every i in size..size + mask.count_ones() {
-        source.get(place(kept, i)) == chosen.get(i - size)
       }
 
       lanes.store(edit strains, size, chosen)
@@ -233,16 +229,12 @@ inline fn Funnel.choose_by_bytes(edit self, edit tally: Histogram) {
 
     start = row * row_size
     found = take_row(edit @ranges, start, cutoff)
-    prove every i in start..start + row_size { @ranges[i] == taken_at(all, tally.largest, i) } by {
-      unfold taken_at(all, tally.largest, i)
-    }
+    prove every i in start..start + row_size { @ranges[i] == taken_at(all, tally.largest, i) }
 
-    prove is_mask_of(found, picks, start, start + row_size)
     fields.write_word(edit @survivors, 8 * row, spared_in_row(found, previous))
     previous = found
   }
 
-  proof marks.rank_grows(picks, @size, (rows + 1) / 2 * 2 * row_size)
   tally_bytes(@ranges, (rows + 1) / 2, edit tally, proof_only(picks))
 }
 
@@ -259,11 +251,7 @@ inline fn Funnel.measure_swings(edit self) {
   }
 
   // Swings of 0 close nothing.
-  for k in 0..2 * row_size + 1 {
-    invariant every i in 0..@size - 1 + k { @ranges[i] == byte_at(@strains[..@size], i) }
-
-    @ranges[@size - 1 + k] = 0
-  }
+  for k in 0..2 * row_size + 1 { @ranges[@size - 1 + k] = 0 }
 }
 
 inline fn measure_block(
@@ -316,7 +304,7 @@ inline fn take_row(edit ranges: [u8; padded_size], start: Size, cutoff: u8) -> u
     }
 
     at = start + k
-    prove parities[k] == k % 2 by { cases k }
+    prove parities[k] == k % 2
     taken[k] = taken_range(ranges[at], ranges[at + 1], ranges[at + 2], cutoff, parities[k])
   }
 
@@ -471,16 +459,12 @@ inline fn count_noise(
   for i in 0..noise_range {
     invariant counts.sum() + rank(above(ranges, i), 64)
       == (old counts).sum() + rank(above(ranges, 0), 64)
-    invariant every j in 0..noise_range {
-      0 <= counts[j] - (old counts)[j] <= if j < i { row_size } else { 0 }
-    }
 
     invariant every j in largest..noise_range { counts[j] == (old counts)[j] }
 
     equal = masks.bitmask_x64(k => ranges[k] == u8(i + 1))
     proof marks.ones_are_marks(equal)
     proof marks.rank_splits(above(ranges, i), bits_of(equal), above(ranges, i + 1), 64)
-    proof marks.rank_grows(bits_of(equal), 0, 64)
     counts[i] += equal.count_ones()
   }
 }
@@ -499,15 +483,11 @@ inline fn Funnel.choose_by_ranges(edit self, edit tally: Histogram) {
   proof sieve.picks_are_fair(all, cutoff)
   var picked = Picked {}
   for block in 0..2 * rows_in(@size) {
-    invariant picked.is_at(picks, (block - 1) * block_size)
     invariant has_marks(@survivors, block * block_size, spared_by(picks), block * block_size)
     invariant has_tallied(old tally, tally, rank(picks, block * block_size))
 
     start = block * block_size
     picked.go_on(@strains, @size, start, cutoff, all)
-    prove every k in 0..32 {
-      has_bit(~u32.wrap(picked.removed), k) != has_bit(picked.removed, k)
-    } by bits
 
     fields.write_half_word(edit @survivors, 4 * block, ~u32.wrap(picked.removed))
     var remaining = u64(picked.cycles)
@@ -521,7 +501,6 @@ inline fn Funnel.choose_by_ranges(edit self, edit tally: Histogram) {
       lane = masks.first_set_bit(remaining)
       proof {
         marks.no_bits_no_marks(remaining, picks, start, from, lane)
-        marks.rank_goes_on(picks, start + lane)
         passes.pick_is_fair(picks, all, cutoff, start + lane)
       }
 

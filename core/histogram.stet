@@ -95,13 +95,8 @@ spec fn Histogram.encoded_from(self, index: Int) -> [u8] {
 pub fn Histogram.encode(self, edit output: List<u8>) {
   claim output == old output + @encoded()
 
-  proof unfold @encoded()
   output.put_le16(u16(@largest))
-  for index in 1..bin_of(@largest) + 1 {
-    invariant output + @encoded_from(index) == old output + @encoded()
-
-    varints.put(edit output, @counts[index])
-  }
+  for index in 1..bin_of(@largest) + 1 { varints.put(edit output, @counts[index]) }
 }
 
 pub fn Histogram.decode(edit input: Cursor) -> Histogram {
@@ -119,17 +114,11 @@ pub fn Histogram.decode(edit input: Cursor) -> Histogram {
     }
   } by {
     unfold original.encoded()
-    varints.prefix_splits(
-      varints.encoded_pair(u16(original.largest)),
-      original.encoded_from(1),
-      input.rest,
-    )
   }
 
   largest = varints.read_pair(edit input)
   var counts: [Size; bin_count] = [0; bin_count]
   for index in 1..bin_of(largest) + 1 {
-    invariant every i in 0..bin_count { counts[i] == 0 or 1 <= i < index }
     invariant input.rest.size <= old input.rest.size
       and input.rest == (old input.rest)[old input.rest.size - input.rest.size..]
     invariant every original: Histogram {
@@ -140,20 +129,6 @@ pub fn Histogram.decode(edit input: Cursor) -> Histogram {
           and old input.rest.size - input.rest.size
             == original.encoded().size - original.encoded_from(index).size
       }
-    }
-
-    prove every original: Histogram {
-      if original.encoded().is_prefix_of(old input.rest) {
-        varints.encoded(original.counts[index]).is_prefix_of(input.rest)
-          and original.encoded_from(index + 1)
-            .is_prefix_of(input.rest[varints.encoded(original.counts[index]).size..])
-      }
-    } by {
-      varints.prefix_splits(
-        varints.encoded(original.counts[index]),
-        original.encoded_from(index + 1),
-        input.rest,
-      )
     }
 
     counts[index] = varints.read(edit input)

@@ -80,8 +80,6 @@ spec fn History.has_shape(self) -> Bool {
 
 pub spec fn History.smallest(self) -> Int { @smallest_closed else no_cycle }
 
-pub spec fn History.closed_reversals(self) -> Int { @known_closed }
-
 spec fn History.knows_smallest(self, limit: Int) -> Bool {
   @smallest() == smallest_cycle(@strains()) and @smallest() > limit
 }
@@ -123,7 +121,6 @@ pub fn History.new(bytes: Size, tick: Tick) -> History {
   claim result.is_sound() and result.pile() == Pile { points: [], tallied: 0, cutoff: 0 }
   claim result.older.tick == tick and result.older.capacity() == bytes
 
-  proof pile.empty_is_course()
   History { older: Archive.new(bytes, tick) }
 }
 
@@ -288,7 +285,6 @@ pub fn History.cut_back(edit self, kept: Size, tally: Histogram) {
 
   proof pile.course_starts(@points(), @older.size + kept)
   (@size, @tally) = (@older.size + kept, tally)
-  prove @points() == (old self).points()[..@size]
 }
 
 // Adds a reversal that closes no small cycle, and that the caller has found room for.
@@ -307,8 +303,6 @@ pub fn History.push_into_room(edit self, reversal: Reversal) {
   claim @pile() == Pile { ..(old self).pile(), points: all } and @known_closed == old @known_closed
   claim @smallest() == min((old self).smallest(), top_cycle((old self).strains(), point.strain))
 
-  proof unfold @pile().stacked(point, @tally.largest)
-  prove @points()[..@size] == @points()
   @place(reversal, @cutoff())
   if not @free_slot() { panic("a history that had room is full") }
 }
@@ -375,13 +369,9 @@ fn History.push_when_full(edit self, reversal: Reversal, next: Strain) -> Bool {
   claim @is_sound() and @has_memory_of(old self)
   claim if result { (old self).takes(point, next, self) } else { identical(self, old self) }
 
-  prove @known_closed == 0 by {
-    burdens.all_are_open(@strains(), @size)
-    prove @strains()[..@size] == @strains()
-  }
+  prove @known_closed == 0 by { burdens.all_are_open(@strains(), @size) }
 
   if @range_closed_by(reversal) is some(range) {
-    proof unfold @pile().stacked(point, max(@tally.largest, range))
     proof pile.smallest_after_stacking(@pile(), point, max(@tally.largest, range))
     proof pile.stacking_thins(@pile(), point, max(@tally.largest, range))
     @place(reversal, max(@cutoff(), range))
@@ -430,10 +420,6 @@ inline fn History.place(edit self, reversal: Reversal, limit: StrainRange) {
     invariant @is_stack() and can_follow(@points(), point) and @pile().stacked(point, limit) == goal
     invariant @size <= old @size and @points() == (old self).points()[..@size]
     invariant @has_free_slot() or top_cycle(@strains(), point.strain) <= limit
-    invariant @size == old @size or @size - @older.size < recent_size - 1
-    invariant @has_memory_of(old self)
-      and @smallest_closed == old @smallest_closed
-      and @known_closed == old @known_closed
     decreases @size
 
     if range > limit {
@@ -442,7 +428,6 @@ inline fn History.place(edit self, reversal: Reversal, limit: StrainRange) {
     }
 
     spec stack = @points()
-    proof unfold @pile().stacked(point, limit)
     proof pile.course_pops(stack, point)
     @tally.add(range)
     @size -= 2
@@ -451,7 +436,6 @@ inline fn History.place(edit self, reversal: Reversal, limit: StrainRange) {
   }
 
   spec below = @points()
-  proof unfold @pile().stacked(point, limit)
   proof pile.course_grows(below, point)
   @recent[@size % recent_size] = reversal
   @size += 1
@@ -464,7 +448,6 @@ fn History.range_closed_by(self, reversal: Reversal) -> StrainRange? {
   claim (result else no_cycle) == top_cycle(@strains(), reversal.strain)
 
   if @size < 3 { return none }
-  proof pile.top_by_ranges(@points(), in_ticks(reversal, @older.tick))
   (a, b, c) = (@from_top(3), @from_top(2), @from_top(1))
   if is_closed(a, b, c, reversal.strain) { distance(b, c) } else { none }
 }
@@ -489,9 +472,6 @@ inline fn History.unpack_top_three(edit self) {
     and @size - @older.size <= max(@size - old @older.size, 3)
 
   while @size - @older.size < 3 and @older.size > 0 {
-    invariant @has_shape()
-      and @is_repacked(old self)
-      and @size - @older.size <= max(@size - old @older.size, 3)
     decreases @older.size
 
     @unpack_one()
@@ -505,7 +485,6 @@ fn History.unpack_one(edit self) {
 
   reversal = @older.pop()
   @recent[@older.size % recent_size] = reversal
-  prove @points() == (old self).points()
 }
 
 // Packs the ring's oldest reversal if its slot is needed. Returns whether a slot is now free.
@@ -520,7 +499,6 @@ fn History.free_slot(edit self) -> Bool {
   if not @is_ring_full() { return true }
   proof next_point(@points(), @older.size)
   is_packed = @older.push(@recent[@older.size % recent_size])
-  prove @points() == (old self).points()
   is_packed
 }
 
@@ -572,7 +550,6 @@ fn History.thin(edit self, limit: StrainRange) {
   @smallest_closed = @older.remove_cycles(limit, edit @tally)
   @size = @older.size
   spec repacked = @older.points()
-  prove @points() == repacked
   proof archive.tight_size(@older)
   @unpack_top_three()
 
@@ -580,7 +557,6 @@ fn History.thin(edit self, limit: StrainRange) {
     invariant @pile() == empty.stacked_all(all[..index], limit)
       and @is_stack()
       and @knows_smallest(limit)
-    invariant @has_memory_of(old self) and @known_closed == old @known_closed
 
     // Only reversals that were packed a moment ago can need packing again.
     invariant @size - (index - older_size) <= repacked.size
@@ -591,8 +567,6 @@ fn History.thin(edit self, limit: StrainRange) {
       pile.stacking_goes_on(empty, all, index, limit)
       pile.smallest_after_stacking(@pile(), all[index], limit)
       if @size >= recent_size {
-        prove @points()[..@size - (recent_size - 1)] == repacked[..@size - (recent_size - 1)]
-        prove repacked[..repacked.size] == repacked
         packed.bytes_grow(repacked, @size - (recent_size - 1), repacked.size)
       }
     }
@@ -650,10 +624,6 @@ fn bucket_of(edit rank: Int, counts: [Int]) -> Size {
 
   var bucket = 0
   while counts[bucket] < rank {
-    invariant 0 <= bucket < counts.size
-      and 0 <= rank <= counts[bucket..].sum()
-      and (rank > 0 or bucket == 0)
-
     rank -= counts[bucket]
     bucket += 1
   }

@@ -35,12 +35,7 @@ fn ones_below(mask: u8, lane: Size) -> Size {
   claim result == rank(bits_of(mask), lane) and result <= lane
 
   var count = 0
-  for k in 0..lane {
-    invariant count == rank(bits_of(mask), k) and 0 <= count <= k
-
-    proof marks.rank_goes_on(bits_of(mask), k)
-    count += Int((mask >> k) % 2)
-  }
+  for k in 0..lane { count += Int((mask >> k) % 2) }
 
   count
 }
@@ -55,7 +50,6 @@ pub inline fn chosen(strains: [Strain], at: Size, mask: u8) -> [Strain; group_si
     i < group_size and result[i] == strains.get(at + place(lanes, i))
   }
 
-  proof marks.rank_grows(lanes, group_size, 64)
   prove every i in 0..rank(lanes, group_size) {
     set_bits[mask][i] == place(lanes, i) and place(lanes, i) < group_size
   } by {

@@ -81,8 +81,6 @@ pub spec fn is_mask_of(mask: u64, marks: [Bool], start: Int, end: Int) -> Bool {
 
 pub proof fn rank_goes_on(marks: [Bool], at: Int) {
   claim rank(marks, at + 1) == rank(marks, at) + Int(is_marked(marks, at))
-
-  unfold rank(marks, at + 1)
 }
 
 pub proof fn rank_grows(marks: [Bool], start: Int, end: Int) {
@@ -100,7 +98,6 @@ pub proof fn rank_grows(marks: [Bool], start: Int, end: Int) {
 
   if start == end { return }
   rank_grows(marks, start, end - 1)
-  rank_goes_on(marks, end - 1)
 }
 
 pub proof fn place_is_marked(marks: [Bool], index: Int, end: Int) {
@@ -112,30 +109,18 @@ pub proof fn place_is_marked(marks: [Bool], index: Int, end: Int) {
     and is_marked(marks, at)
     and rank(marks, at) == index
     and rank(marks, at + 1) == index + 1
-
-  unfold place(marks, index)
-  rank_grows(marks, min(end, marks.size), max(end, marks.size))
-  if end <= at { rank_grows(marks, end, at) }
-  rank_goes_on(marks, at)
 }
 
 pub proof fn places_grow(marks: [Bool], early: Int, late: Int, end: Int) {
   require 0 <= early < late < rank(marks, end)
 
   claim place(marks, early) < place(marks, late) < end
-
-  place_is_marked(marks, late, end)
-  place_is_marked(marks, early, place(marks, late))
 }
 
 pub proof fn place_of_mark(marks: [Bool], at: Int) {
   require is_marked(marks, at)
 
   claim place(marks, rank(marks, at)) == at
-
-  rank_goes_on(marks, at)
-  place_is_marked(marks, rank(marks, at), at + 1)
-  if place(marks, rank(marks, at)) < at { rank_grows(marks, place(marks, rank(marks, at)) + 1, at) }
 }
 
 pub proof fn selection_goes_on<T: Exact>(items: [T], marks: [Bool], at: Int) {
@@ -149,9 +134,6 @@ pub proof fn selection_goes_on<T: Exact>(items: [T], marks: [Bool], at: Int) {
       selected(items, marks, at)
     },
   )
-
-  rank_goes_on(marks, at)
-  if is_marked(marks, at) { place_of_mark(marks, at) }
 }
 
 proof fn rank_in_mask(mask: u64, marks: [Bool], start: Int, end: Int, lane: Int) {
@@ -162,8 +144,6 @@ proof fn rank_in_mask(mask: u64, marks: [Bool], start: Int, end: Int, lane: Int)
 
   if lane == 0 { return }
   rank_in_mask(mask, marks, start, end, lane - 1)
-  rank_goes_on(marks, start + lane - 1)
-  rank_goes_on(bits_of(mask), lane - 1)
 }
 
 pub proof fn places_in_mask(mask: u64, marks: [Bool], start: Int, end: Int) {
@@ -176,12 +156,9 @@ pub proof fn places_in_mask(mask: u64, marks: [Bool], start: Int, end: Int) {
     place(marks, rank(marks, start) + i) == start + place(lanes, i)
       and start + place(lanes, i) < end
   } by {
-    place_is_marked(lanes, i, 64)
     rank_in_mask(mask, marks, start, end, place(lanes, i))
     place_of_mark(marks, start + place(lanes, i))
   }
-
-  rank_in_mask(mask, marks, start, end, 64)
 }
 
 pub proof fn next_set_bit(mask: u64, from: Int, lane: Int) {
@@ -200,18 +177,12 @@ pub proof fn next_set_bit(mask: u64, from: Int, lane: Int) {
   rank_grows(lanes, from, lane)
   if lane == 64 { return }
   place_of_mark(lanes, lane)
-  rank_goes_on(lanes, lane)
-  rank_grows(lanes, lane + 1, 64)
 }
 
 pub proof fn place_is_before(marks: [Bool], index: Int, end: Int, limit: Int) {
   require 0 <= index < rank(marks, end)
 
   claim (place(marks, index) < limit) == (index < rank(marks, limit))
-
-  place_is_marked(marks, index, end)
-  if index < rank(marks, limit) { place_is_marked(marks, index, limit) }
-  if place(marks, index) < limit { rank_grows(marks, place(marks, index) + 1, limit) }
 }
 
 pub proof fn ones_are_marks(mask: u64) {
@@ -228,7 +199,6 @@ proof fn ones_are_marks_below(mask: u64, lane: Int) {
 
   if lane == 0 { return }
   ones_are_marks_below(mask, lane - 1)
-  rank_goes_on(bits_of(mask), lane - 1)
 }
 
 pub proof fn rank_splits(all: [Bool], some_of: [Bool], others: [Bool], end: Int) {
@@ -242,9 +212,6 @@ pub proof fn rank_splits(all: [Bool], some_of: [Bool], others: [Bool], end: Int)
 
   if end <= 0 { return }
   rank_splits(all, some_of, others, end - 1)
-  rank_goes_on(all, end - 1)
-  rank_goes_on(some_of, end - 1)
-  rank_goes_on(others, end - 1)
 }
 
 pub proof fn no_bits_no_marks(mask: u64, marks: [Bool], start: Int, from: Int, to: Int) {
@@ -252,10 +219,4 @@ pub proof fn no_bits_no_marks(mask: u64, marks: [Bool], start: Int, from: Int, t
     every k in from..to { not has_bit(mask, k) and not is_marked(marks, start + k) }
 
   claim rank(marks, start + from) == rank(marks, start + to)
-
-  prove every i in start + from..start + to {
-    not has_bit(mask, i - start) and not is_marked(marks, i)
-  }
-
-  rank_grows(marks, start + from, start + to)
 }

@@ -103,7 +103,6 @@ pub inline fn PackedSwings.push(edit self, swing: Swing) -> Bool {
   write_body(edit @memory, @end.bits, header, swing)
   proof {
     fields.same_bits_same_byte(with_header, @memory, @memory.size - end.swings)
-    same_headers(old @memory, @memory, 0, @end.swings)
     same_start(old @memory, @memory, @end.swings)
   }
 
@@ -131,7 +130,6 @@ pub inline fn PackedSwings.read(self, edit at: Position) -> Swing {
 
   claim result == @items()[old at.swings] and at.swings == old at.swings + 1 and @has_position(at)
 
-  proof bits_grow(@memory, at.swings + 1, @count())
   read_next(@memory, edit at)
 }
 
@@ -155,7 +153,6 @@ pub inline fn PackedSwings.read_back(self, edit at: Position) -> Swing {
 
   claim at.swings == old at.swings - 1 and result == @items()[at.swings] and @has_position(at)
 
-  proof bits_grow(@memory, at.swings, @count())
   header = @memory[@memory.size - at.swings]
   at = Position { swings: at.swings - 1, bits: at.bits - body_bits(header) }
   read_body(@memory, at.bits, header)
@@ -169,14 +166,9 @@ pub fn PackedSwings.prefix(self, end: Position, bytes: Size) -> PackedSwings {
   claim result.items() == @items()[..end.swings] and result.end == end
   claim result.capacity() == bytes and (result.is_tight() or not @is_tight())
 
-  proof bits_grow(@memory, end.swings, @count())
   var memory = lay_out(@memory[..end.bits.ceil_div(8)], @memory.last_items(end.swings), bytes)
   if end.bits % 8 != 0 { memory[end.bits / 8] &= u8(ones(end.bits % 8)) }
   proof {
-    if end.bits % 8 != 0 {
-      fields.mask_keeps_low_bits(@memory[end.bits / 8], end.bits % 8)
-    }
-
     if end.swings > 0 { same_start(@memory, memory, end.swings) }
   }
 
@@ -325,7 +317,6 @@ inline fn PackedSwings.pop_cycles(
 
   var joined = swing
   proof top_by_swings(@items(), joined, points, point)
-  prove points[..@count() + 1] == points
   while top <= min(min(under, joined.range), limit) {
     spec now = Pile {
       points: points[..@count() + 1],
@@ -333,7 +324,6 @@ inline fn PackedSwings.pop_cycles(
       cutoff: tally.largest,
     }
 
-    invariant @count() < points.size
     invariant spans(@items(), now.points) and joins(joined, points[@count()], point)
     invariant is_course(now.points)
       and can_follow(now.points, point)
@@ -345,9 +335,6 @@ inline fn PackedSwings.pop_cycles(
     decreases @count()
 
     spec stack = points[..@count() + 1]
-    proof unfold Pile { points: stack, tallied: tally.cycles(), cutoff: tally.largest }.stacked(
-      point, limit,
-    )
     proof pile.course_pops(stack, point)
     tally.add(top)
     (cycle, earlier) = (@pop(), @pop())
@@ -404,7 +391,6 @@ pub spec fn PackedSwings.encoded(self) -> [u8] {
 pub fn PackedSwings.encode(self, edit output: List<u8>) {
   claim output == old output + @encoded()
 
-  proof unfold @encoded()
   varints.put(edit output, @end.swings)
   output.extend(@memory.last_items(@end.swings))
   output.extend(@memory[..@end.bits.ceil_div(8)])
@@ -427,8 +413,6 @@ pub simd fn PackedSwings.decode(edit input: Cursor) -> PackedSwings? {
         and input.rest[varints.encoded(original.end.swings).size..]
           == original.headers() + original.bodies()
     }
-  } by {
-    unfold original.encoded()
   }
 
   count = varints.read(edit input)
@@ -441,7 +425,6 @@ pub simd fn PackedSwings.decode(edit input: Cursor) -> PackedSwings? {
 
   var largest: u8 = 0, bits = 0
   for index, header in headers {
-    invariant bits == headers[..index].sum(each => body_bits(each)) and 0 <= bits <= 75 * index
     invariant every i in 0..index { headers[i] <= largest }
     invariant largest == 0 or headers.has(largest)
 
@@ -455,9 +438,6 @@ pub simd fn PackedSwings.decode(edit input: Cursor) -> PackedSwings? {
     }
   } by {
     bits_in_headers(original.memory, headers, headers.size)
-    prove every i in 0..headers.size {
-      headers[i] == header_at(original.memory, headers.size - 1 - i)
-    }
   }
 
   if tick_bits(largest) > fields.max_width { return none }
@@ -510,7 +490,6 @@ pub simd fn PackedSwings.survey(self, first: Point, starts_rising: Bool, newest:
       if starts_rising == (done % 2 == 0) { highest } else { lowest },
     )
     invariant every i in 0..done { joins(@items()[i], path[i], path[i + 1]) }
-    invariant padding < 0 or every i in 0..done { header_at(@memory, i) == header_of(@items()[i]) }
     invariant top == (if done > 0 { @items()[done - 1].range } else { 0 })
     invariant under == if done > 1 { @items()[done - 2].range } else { done - 1 }
     invariant smallest == smallest_cycle(strains_of(path[..max(path.size - max(later, newest), 1)]))
@@ -519,7 +498,6 @@ pub simd fn PackedSwings.survey(self, first: Point, starts_rising: Bool, newest:
     prove header == header_at(@memory, index)
     proof bits_grow(@memory, index + 1, @count())
     swing = read_body(@memory, bit, header)
-    prove swing == @items()[index]
     proof path_goes_on(first, starts_rising, @items(), index)
     if swing.range > room or ticks + swing.ticks > max_time { return none }
     proof header_is_smallest(@memory, bit, header)
@@ -576,7 +554,6 @@ inline fn read_range(memory: [u8], bit: Size, header: u8) -> StrainRange {
 
   claim result == swing_in(memory, bit, header).range
 
-  proof unfold swing_in(memory, bit, header)
   (1 << range_bits(header)) + fields.read(memory, bit, range_bits(header))
 }
 
@@ -586,7 +563,6 @@ inline fn read_body(memory: [u8], bit: Size, header: u8) -> Swing {
 
   claim result == swing_in(memory, bit, header)
 
-  proof unfold swing_in(memory, bit, header)
   width = range_bits(header)
   if body_bits(header) <= fields.max_width {
     body = fields.read(memory, bit, body_bits(header))
@@ -609,7 +585,6 @@ inline fn write_body(edit memory: [u8], bit: Size, header: u8, swing: Swing) {
 
   width = range_bits(header)
   low_bits = swing.range - (1 << width)
-  proof header_has_room(swing)
   if body_bits(header) <= fields.max_width {
     proof fields.fields_join(low_bits, width, swing.ticks, tick_bits(header))
     fields.write(edit memory, bit, body_bits(header), low_bits | (swing.ticks << width))
@@ -620,6 +595,4 @@ inline fn write_body(edit memory: [u8], bit: Size, header: u8, swing: Swing) {
     fields.write(edit memory, bit + width, tick_bits(header), swing.ticks)
     proof fields.same_bits_same_value(halfway, memory, bit, width)
   }
-
-  proof unfold swing_in(memory, bit, header)
 }

@@ -33,8 +33,6 @@ pub proof fn pick_is_fair(picks: [Bool], strains: [Strain], cutoff: Int, at: Int
 
   claim not is_marked(picks, at)
     or (is_small_cycle(strains, at, cutoff) and not is_marked(picks, at - 1))
-
-  unfold are_fair(picks, strains, cutoff)
 }
 
 // Taking out one cycle only lengthens the swing before the next, which stays closed.
@@ -53,27 +51,18 @@ proof fn pass_thins_before(picks: [Bool], strains: [Strain], cutoff: Int, at: In
         or kept[kept.size - 1] < strains[at - 1] < strains[at]
         or kept[kept.size - 1] > strains[at - 1] > strains[at]))
 
-  if at == 0 {
-    prove strains[..1] == kept + [strains[0]]
-    return
-  }
+  if at == 0 { return }
 
-  marks.rank_goes_on(picks, at - 2)
   marks.selection_goes_on(strains, spared_by(picks), at - 1)
   if not is_marked(picks, at - 3) {
     pass_thins_before(picks, strains, cutoff, at - 1)
     thinning.thins_before(strains[..at], kept, [strains[at]], cutoff)
-    prove strains[..at + 1] == strains[..at] + [strains[at]]
     return
   }
 
-  pick_is_fair(picks, strains, cutoff, at - 3)
-  marks.rank_goes_on(picks, at - 3)
-  marks.selection_goes_on(strains, spared_by(picks), at - 2)
   pass_thins_before(picks, strains, cutoff, at - 2)
   rest = strains[at - 1..at + 1]
   thinning.thins_before(strains[..at - 1], kept + [strains[at - 2]], rest, cutoff)
-  prove strains[..at + 1] == strains[..at - 1] + rest
   thinning.thins_further(
     strains[..at + 1],
     kept + [strains[at - 2]] + rest,
@@ -81,7 +70,6 @@ proof fn pass_thins_before(picks: [Bool], strains: [Strain], cutoff: Int, at: In
     cutoff,
     cutoff,
   )
-  prove without_cycle(kept + [strains[at - 2]] + rest, kept.size - 1) == kept + [strains[at]]
 }
 
 // It's a thinning up to each survivor, as a refusal needs.
@@ -105,18 +93,9 @@ pub proof fn pass_thins(picks: [Bool], strains: [Strain], cutoff: Int) {
   claim size == rank(spared_by(picks), size) + 2 * rank(picks, size)
   claim not is_marked(picks, size - 1) and not is_marked(picks, size - 2)
 
-  if size == 0 {
-    prove strains == selected(strains, spared_by(picks), size)
-    return
-  }
+  if size == 0 { return }
 
-  pick_is_fair(picks, strains, cutoff, size - 1)
-  pick_is_fair(picks, strains, cutoff, size - 2)
-  pick_is_fair(picks, strains, cutoff, size - 3)
   pass_thins_up_to(picks, strains, cutoff, size - 1)
-  prove strains[..size] == strains
-  marks.rank_goes_on(spared_by(picks), size - 1)
-  marks.rank_grows(picks, size - 2, size)
 }
 
 // Whether a swing from `from` passes `via` on its way to `to`.
@@ -141,14 +120,9 @@ pub proof fn survivor_goes_further(
 
   claim index < kept.size and passes_through(from, strains[at], kept[index])
 
-  marks.rank_goes_on(spared_by(picks), at)
   if is_marked(picks, at - 1) {
-    pick_is_fair(picks, strains, cutoff, at - 1)
-    pick_is_fair(picks, strains, cutoff, at)
-    marks.rank_goes_on(spared_by(picks), at + 1)
     survivor_goes_further(picks, strains, cutoff, from, at + 2)
   } else {
     marks.place_of_mark(spared_by(picks), at)
-    marks.rank_grows(spared_by(picks), at + 1, strains.size)
   }
 }

@@ -95,10 +95,8 @@ pub proof fn thinning_keeps_promises(readings: [Strain], log: Summary) {
   claim keeps_promises(readings, log)
 
   original = reversals_of(readings)
-  unfold empty_log().leads_to(readings, log)
   thinning_keeps_large_cycles(original, log.strains, log.cutoff)
   all_are_closed_or_open(original)
-  all_are_closed_or_open(log.strains)
   thinning_keeps_order(original, log.strains, log.cutoff)
   prove every i in 0..readings.size { is_spanned(readings[i], log.strains) } by {
     reversals_span_readings(readings, i)

@@ -84,19 +84,8 @@ pub inline fn CycleCounter.push(edit self, strain: Strain) {
     invariant zigzags(@stack + [strain]) and popped(@stack, strain) == popped(old @stack, strain)
     invariant @closed + closed_by(@stack, strain) == old @closed + closed_by(old @stack, strain)
 
-    proof {
-      thinning.closed_by_ranges(@stack + [strain], @stack.size - 3)
-      thinning.removal_keeps_shape(@stack + [strain], @stack.size - 3, max_range)
-      prove thinning.without_cycle(@stack + [strain], @stack.size - 3)
-        == @stack[..@stack.size - 2] + [strain]
-    }
-
     @closed.push(cycle_between(b, c))
     @stack.truncate(@stack.size - 2)
-  }
-
-  proof if @stack.size >= 3 {
-    thinning.closed_by_ranges(@stack + [strain], @stack.size - 3)
   }
 
   @stack.push(strain)

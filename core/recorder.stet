@@ -172,11 +172,9 @@ pub fn Recorder.add_run(edit self, window: [Strain]) -> Size {
     invariant @history.is_sound() and @history.points() == stacked.history.points()
     invariant @history.has_memory_of(stacked.history)
       and @history.tally.largest == stacked.history.tally.largest
-    invariant @history.older.size == stacked.history.older.size
     invariant @history.tally.cycles()
       == stacked.history.tally.cycles() + count_below(cycles, i, taken)
 
-    proof sieve.count_grows(cycles, i + 1, cycles.size, taken)
     if scratch.cycle_offsets[i] < taken { @history.count_removed(scratch.cycle_ranges[i]) }
   }
 
@@ -215,7 +213,6 @@ inline fn Recorder.add_survivors(edit self, scratch: Sieve, window: [Strain]) ->
     proof skimming_moves(old self, earlier, self, sifting, index)
     spec at_turn = self
     if not @add(Reversal { time: start + offset + 1, strain: window[Int(offset) + 1] }) {
-      prove (old self).has_skimmed(self, sifting, index) and sifting.offsets[index] == offset
       return offset
     }
 
@@ -244,10 +241,7 @@ pub fn Recorder.move_to(edit self, reading: Reversal) {
   claim (old self).leads_to([reading.strain], self)
     and identical(self, Recorder { ..old self, latest: reading })
 
-  proof archive.ticks_keep_pace(@latest, reading, @history.older.tick)
   @latest = reading
-  prove thinning.extended((old self).summary().strains, reading.strain) == @summary().strains
-  proof thinning.leads_by_one((old self).summary(), reading.strain, @summary())
 }
 
 // Packs the history and the latest reading into a new archive.
@@ -259,8 +253,6 @@ pub fn Recorder.archived(self) -> Archive {
   var reversals = @history.archived(extra: 1)
   proof if @trend is not :no_readings {
     packed.bytes_grow(@points(), @history.older.size, @history.size + 1)
-    prove @points()[..@history.older.size] == @history.points()[..@history.older.size]
-    prove @points()[..@history.size + 1] == @points()
   }
 
   if @trend is not :no_readings { reversals.push_into_room(@latest) }

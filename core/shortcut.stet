@@ -146,7 +146,6 @@ fn Outcome.apply(self, backlog: Backlog, count: Count, edit recorder: Recorder) 
       == Pile { points: all[..base + index], tallied: @tally.cycles(), cutoff: @tally.largest }
     invariant recorder.history.smallest()
       == min(before.smallest(), smallest_cycle(strains_of(all[..base + index])))
-    invariant recorder.history.closed_reversals() == before.closed_reversals()
 
     proof {
       histories.next_point(all, base + index)
@@ -180,13 +179,7 @@ inline fn Outcome.stack_up(edit self, survivors: [Strain], history: History) -> 
   }
 
   var size = history.unpacked_size()
-  for index in 0..size {
-    invariant every i in 0..index {
-      @strains[i] == history.points()[history.older.size + i].strain
-    }
-
-    @strains[index] = history.unpacked(index).strain
-  }
+  for index in 0..size { @strains[index] = history.unpacked(index).strain }
 
   var kept = size, highest = size
   for index, strain in survivors {
@@ -199,10 +192,8 @@ inline fn Outcome.stack_up(edit self, survivors: [Strain], history: History) -> 
     )
     invariant 0 < kept <= size <= highest <= recent_size + index
       and (kept >= 3 or history.older.size == 0)
-    invariant starts_as(@strains, history, kept)
 
     proof pile.stacking_all_thins(start, at_the_end(survivors), index, cutoff)
-    proof pile.stacking_goes_on(start, at_the_end(survivors), index, cutoff)
     size = try @stack_one(
       strain,
       size,
@@ -214,8 +205,6 @@ inline fn Outcome.stack_up(edit self, survivors: [Strain], history: History) -> 
   }
 
   (@kept, @size) = (kept, size)
-  prove at_the_end(survivors)[..survivors.size] == at_the_end(survivors)
-  prove @summary(history).strains == strains_of(goal.points)
   highest
 }
 
@@ -242,7 +231,6 @@ inline fn Outcome.stack_one(
   }
 
   var left = size
-  prove before.points[..history.older.size + left] == before.points
   while @strains[..left] is [.., a, b, c]
       and is_closed(a, b, c, strain) & (distance(b, c) <= @tally.largest) {
     spec now = Pile {
@@ -305,7 +293,6 @@ inline fn Outcome.date(edit self, backlog: Backlog, count: Count, recorder: Reco
 
   var undated = @size, end = count
   while undated > @kept {
-    invariant identical(self, Outcome { ..old self, offsets: @offsets })
     invariant @kept <= undated and @is_dated(backlog.window, count, undated, end) and end <= count
     decreases end
 
@@ -344,20 +331,11 @@ fn Outcome.date_in_run(
   var sieve = Sieve.new(), left = undated
   was_rising = backlog.is_rising_at(run.start) else (recorder.trend is :rising)
   sieve.sift(backlog.window[run.start..run.end + 1], was_rising, @tally.largest)
-  proof sieves.sifting_thins(
-    sieve.sifting(),
-    backlog.window[run.start..run.end + 1],
-    was_rising,
-    @tally.largest,
-  )
   for index, place in reverse sieve.offsets[..sieve.size] {
-    invariant identical(self, Outcome { ..old self, offsets: @offsets })
-    invariant @kept <= left and @is_dated(backlog.window, count, left, run.start)
     invariant left == @size
       or @offsets[left] > last
       or (index < sieve.size and @offsets[left] >= run.start + sieve.sifting().offsets[index])
 
-    prove place == sieve.sifting().offsets[index]
     offset = run.start + place
     if left > @kept and offset <= last and backlog.window[offset] == @strains[left - 1] {
       left -= 1
@@ -375,10 +353,7 @@ inline fn find_last(window: [Strain], end: Size, strain: Strain) -> Size? {
   claim if result is some(at) { at < end and window[at] == strain }
 
   var wanted = u64.max_value() >> (-end & (row_size - 1))
-  proof shift_clears_top(-end & (row_size - 1))
   for row in reverse 0..(end + row_size - 1) / row_size {
-    invariant every k in 0..row_size { not has_bit(wanted, k) or (row - 1) * row_size + k < end }
-
     readings = window[row * row_size..(row + 1) * row_size]
     equal = masks.bitmask_x64(k => readings[k] == strain)
     found = equal & wanted

@@ -61,8 +61,6 @@ pub simd fn Sieve.sift(edit self, window: [Strain], was_rising: Bool, cutoff: St
   @cycle_count = 0
   proof turns_are_a_sifting(@sifting(), window, was_rising, cutoff)
   for _ in 0..max_passes {
-    invariant @has_sifted(window, was_rising, cutoff)
-
     size_before = @size
     spec before = @sifting()
     proof sifting_thins(before, window, was_rising, cutoff)
@@ -85,9 +83,6 @@ inline fn Sieve.collect_reversals(edit self, window: [Strain], was_rising: Bool)
   var size = 0
   for block in 0..window.size / block_size {
     invariant size == rank(found, block * block_size)
-    invariant every i in 0..size {
-      @offsets[i] == place(found, i) and window.get(@offsets[i]) == @strains[i]
-    }
 
     start = block * block_size
     readings = window[start..start + block_size + 1]
@@ -100,11 +95,7 @@ inline fn Sieve.collect_reversals(edit self, window: [Strain], was_rising: Bool)
 
     each_set_bit(turning, (done, k) => {
       invariant size == rank(found, start) + done
-      invariant every i in 0..size {
-        @offsets[i] == place(found, i) and window.get(@offsets[i]) == @strains[i]
-      }
 
-      prove start + k == place(found, size) and k < block_size
       @strains[size] = readings[k]
       @offsets[size] = u16(start + k)
       size += 1
@@ -221,23 +212,10 @@ pub inline fn Picked.go_on(
 
   closed = find_cycles(strains[start..start + block_size + 3], cutoff)
   in_range = first_lanes(size - 3 - start)
-  prove every k in 0..64 {
-    has_bit(closed & in_range, k) == (has_bit(closed, k) and has_bit(in_range, k))
-  } by bits
-
-  prove every k in 0..32 {
-    has_bit(closed & in_range, k) == is_small_cycle(all, start + k, cutoff)
-  } by {
-    if start + k < size - 3 { thinning.closed_by_ranges(all, start + k) }
-  }
 
   proof block_is_picked(all, cutoff, start, closed & in_range, @cycles)
   @cycles = without_overlaps(closed & in_range, previous: @cycles)
   @removed = (@removed >> block_size) | (u64(@cycles) << 1) | (u64(@cycles) << 2)
-  prove every k in 0..64 {
-    has_bit(@removed, k)
-      == (has_bit(old @removed, k + 32) or has_bit(@cycles, k - 1) or has_bit(@cycles, k - 2))
-  } by bits
 }
 
 // Bit k of the result is set if strains k + 1 and k + 2 can be taken out.

@@ -54,8 +54,6 @@ pub fn Snapshot.of(recorder: Recorder, backlog: Backlog, count: Count) -> Snapsh
   older = recorder.history.older
   if count == 0 {
     proof points_are_summary(recorder)
-    proof thinning.leads_to_itself(recorder.summary())
-    prove backlog.window[1..1] == []
     return Snapshot { older, shared: older.end(), rest: unpacked(recorder) }
   }
 
@@ -72,7 +70,6 @@ pub fn Snapshot.of(recorder: Recorder, backlog: Backlog, count: Count) -> Snapsh
   }
 
   duplicate = settled(recorder, backlog, count)
-  proof points_are_summary(duplicate)
   Snapshot { older, shared: Bookmark.new(), rest: duplicate.archived() }
 }
 
@@ -90,11 +87,7 @@ fn unpacked(recorder: Recorder) -> Archive {
   proof points_are_summary(recorder)
   proof pile.course_ends(recorder.points(), older.size)
   var rest = Archive.new(packed.room_for(history.unpacked_size()), history.tick())
-  for index in 0..history.unpacked_size() {
-    invariant has_start_of(rest, newer) and rest.size == index and rest.tick == older.tick
-
-    push_next(edit rest, history.unpacked(index), newer)
-  }
+  for index in 0..history.unpacked_size() { push_next(edit rest, history.unpacked(index), newer) }
 
   if recorder.trend is not :no_readings { push_next(edit rest, recorder.latest, newer) }
   rest
@@ -146,7 +139,6 @@ inline fn push_next(edit target: Archive, reversal: Reversal, points: ProofOnly<
 
   proof histories.next_point(points, target.size)
   proof packed.bytes_grow(points, target.size + 1, points.size)
-  prove points[..points.size] == points
   target.push_into_room(reversal)
 }
 
@@ -183,7 +175,6 @@ pub inline fn Snapshot.cycles(self) -> Cycles {
   var counter = CycleCounter.new(@size())
   if @shared.index > 0 { count_strains(@older, 0, edit counter, all) }
   count_strains(@rest, @shared.index, edit counter, all)
-  prove all[..all.size] == all
   counter.finish()
 }
 
@@ -221,7 +212,6 @@ pub fn Snapshot.joined(take self) -> Archive {
   proof {
     archive.tight_size(@older)
     packed.bytes_grow(points, @older.size, points.size)
-    prove points[..@older.size] == @older.points() and points[..points.size] == points
   }
 
   var all = @older.prefix(@shared, @shared.bytes_needed() + packed.room_for(@rest.size))
@@ -230,7 +220,6 @@ pub fn Snapshot.joined(take self) -> Archive {
     invariant has_start_of(all, points)
       and all.size == @older.size + index
       and all.tick == @older.tick
-    invariant @rest.has_bookmark(bookmark) and bookmark.index == index
 
     push_next(edit all, @rest.read(edit bookmark), points)
   }

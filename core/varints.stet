@@ -23,8 +23,6 @@ pub inline fn read(edit input: Cursor) -> Size {
     if encoded(number).is_prefix_of(old input.rest) {
       succeeds and result == number and has_read(old input, encoded(number), input)
     }
-  } by {
-    leb128.reads_back(old input.rest, u64(number))
   }
 
   input.varint_size()
@@ -39,10 +37,4 @@ pub inline fn read_pair(edit input: Cursor) -> u16 {
   }
 
   input.le16()
-}
-
-pub proof fn prefix_splits(first: [u8], second: [u8], all: [u8]) {
-  require (first + second).is_prefix_of(all)
-
-  claim first.is_prefix_of(all) and second.is_prefix_of(all[first.size..])
 }

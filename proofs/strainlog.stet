@@ -33,9 +33,6 @@ proof fn waiting_is_accepting(
   spec later = summary_of(after, settled, after.start + total)
 
   claim earlier.leads_to(readings, later)
-
-  thinning.followed_in_two_parts(settled.summary().strains, before.window[1..count + 1], readings)
-  unfold earlier.leads_to(readings, later)
 }
 
 proof fn accepts_more(
@@ -52,7 +49,6 @@ proof fn accepts_more(
   claim first.leads_to(readings[..to], last)
 
   thinning.leads_on(first, readings[..from], middle, readings[from..to], last)
-  prove readings[..from] + readings[from..to] == readings[..to]
 }
 
 proof fn resuming_goes_on(saved: Saved, index: Size, before: Summary, after: Summary) {
@@ -66,11 +62,7 @@ proof fn resuming_goes_on(saved: Saved, index: Size, before: Summary, after: Sum
 
   (earlier, strain) = (saved.summary(index), points[index].strain)
   thinning.leads_on(earlier, [], before, [strain], after)
-  thinning.readings_can_wait(earlier, [strain], after)
   pile.course_starts(points, index)
-  prove thinning.followed_by(earlier.strains, [strain])
-    == thinning.extended(earlier.strains, strain)
-  prove earlier.strains + [strain] == saved.summary(index + 1).strains
 }
 
 // Carries what a log has had through one call.
@@ -105,18 +97,6 @@ pub proof fn answers_keep_promises(log: StrainLog, readings: [Strain]) {
   )
   thinning.leads_on(promises.empty_log(), readings, log.summary(), [], answers)
   promises.thinning_keeps_promises(readings, answers)
-}
-
-proof fn answers_fit_the_clock(log: StrainLog) {
-  spec answers = Summary {
-    strains: strains_of(log.snapshot().points()),
-    tallied: log.tally().cycles(),
-    cutoff: log.tally().largest,
-  }
-
-  claim answers.strains.size + 2 * answers.tallied <= log.now
-
-  unfold log.recorder.summary().leads_to(log.backlog.window[1..log.waiting() + 1], answers)
 }
 
 // A log's own save is only refused if it doesn't fit, and otherwise has had the same readings.

@@ -18,7 +18,6 @@ proof fn advances_on(
 
   rest = window[from..to + 1][1..to - from + 1]
   thinning.leads_on(start.summary(), window[1..from + 1], middle.summary(), rest, end.summary())
-  prove window[1..from + 1] + rest == window[1..to + 1]
 }
 
 proof fn advances_by_one(
@@ -41,7 +40,6 @@ proof fn advances_by_one(
     [window[at + 1]],
     end.summary(),
   )
-  prove window[1..at + 1] + [window[at + 1]] == window[1..at + 2]
 }
 
 // Whether `after` has had the readings up to somewhere past the first `count` turns.
@@ -52,15 +50,6 @@ spec fn has_followed(start: Recorder, after: Recorder, window: [Strain], count: 
     and start.keeps_promises(after, after.latest.time)
     and rank(turns_in(window, start.trend is :rising), taken) == count
     and (after.trend is :rising) == rises_at(window, start.trend is :rising, taken)
-}
-
-proof fn following_starts(start: Recorder, window: [Strain]) {
-  require start.can_go_through(window)
-
-  claim has_followed(start, start, window, 0)
-
-  thinning.leads_to_itself(start.summary())
-  prove window[1..1] == []
 }
 
 proof fn following_keeps_trend(start: Recorder, now: Recorder, window: [Strain], at: Int) {
@@ -74,7 +63,6 @@ proof fn following_keeps_trend(start: Recorder, now: Recorder, window: [Strain],
   claim (now.trend is :rising) == rises_at(window, start.trend is :rising, at)
 
   marks.rank_goes_on(found, at)
-  if at < taken { marks.rank_grows(found, at + 1, taken) }
   turns.trend_goes_on(window, start.trend is :rising, taken, at)
 }
 
@@ -96,7 +84,6 @@ proof fn following_moves(
 
   readings = window[taken + 1..at + 1]
   turns.no_turn_adds_nothing(before.history.strains(), window, start.trend is :rising, taken, at)
-  unfold before.summary().leads_to(readings, after.summary())
   thinning.leads_on(
     start.summary(),
     window[1..taken + 1],
@@ -106,27 +93,6 @@ proof fn following_moves(
   )
   prove window[1..taken + 1] + readings == window[1..at + 1]
   turns.trend_goes_on(window, start.trend is :rising, taken, at)
-}
-
-proof fn following_turns(
-  start: Recorder,
-  before: Recorder,
-  after: Recorder,
-  window: [Strain],
-  at: Int,
-) {
-  spec found = turns_in(window, start.trend is :rising)
-
-  require has_followed(start, before, window, rank(found, at)), marks.is_marked(found, at)
-  require before.latest.time == start.latest.time + at, after.latest.time == before.latest.time + 1
-  require before.leads_to([window[at + 1]], after), before.keeps_promises(after, after.latest.time)
-  require after.latest.strain == window[at + 1],
-    window[at + 1] == window[at] or (after.trend is :rising) == (window[at + 1] > window[at])
-
-  claim has_followed(start, after, window, rank(found, at) + 1)
-
-  advances_by_one(start, before, after, window, at)
-  marks.rank_goes_on(found, at)
 }
 
 pub proof fn promise_leaves_a_slot(backlog: Backlog, recorder: Recorder, size: Int) {

@@ -6,16 +6,6 @@ proof fn ticks_need_less(a: Time, b: Time) {
   require a <= b
 
   claim bits_for_ticks(a) <= bits_for_ticks(b) <= bits_for_ticks(a) + bits_for_ticks(b - a)
-
-  unfold bits_for_ticks(a)
-  unfold bits_for_ticks(b)
-  unfold bits_for_ticks(b - a)
-  width_of_sum(a, b - a)
-}
-
-proof fn width_of_sum(a: Time, b: Time) {
-  claim a.bit_width() <= (a + b).bit_width()
-  claim (a + b).bit_width() <= max(a.bit_width(), b.bit_width()) + 1
 }
 
 proof fn joined_range_needs_less(
@@ -27,12 +17,6 @@ proof fn joined_range_needs_less(
   require 0 < cycle <= min(before, after), joined == before - cycle + after
 
   claim bits_for_range(joined) <= bits_for_range(before) + bits_for_range(after)
-
-  unfold bits_for_range(joined)
-  unfold bits_for_range(before)
-  unfold bits_for_range(after)
-  width_of_sum(before, after)
-  width_of_sum(joined, cycle)
 }
 
 spec fn without_pair(points: [Point], at: Int) -> [Point] {
@@ -57,22 +41,12 @@ proof fn removal_frees_headers(points: [Point], at: Int, since: Time) {
   claim weight(kept, since) + 16 <= weight(points, since)
 
   if points.size > at + 4 {
-    pile.course_starts(points, points.size - 1)
     removal_frees_headers(points[..points.size - 1], at, since)
-    prove without_pair(points[..points.size - 1], at) == kept[..kept.size - 1]
     return
   }
 
   (a, b, c, d) = (points[at], points[at + 1], points[at + 2], points[at + 3])
-  pile.time_goes_on(points, at, at + 1)
-  pile.time_goes_on(points, at + 1, at + 2)
-  pile.time_goes_on(points, at + 2, at + 3)
   joining_frees_headers(a, b, c, d, since)
-  prove points[..at + 3][..at + 2] == points[..at + 2]
-    and points[..at + 2][..at + 1] == points[..at + 1]
-  prove kept[..at + 1] == points[..at + 1]
-  prove weight(points[..at + 2], since)
-    == weight(points[..at + 1], since) + swing_weight(a, b, since)
   prove weight(points[..at + 3], since)
     == weight(points[..at + 2], since) + swing_weight(b, c, since)
 }
@@ -123,24 +97,8 @@ proof fn skipping_leaves_no_more(stack: [Strain], b: Strain, c: Strain, d: Strai
   claim direct <= popped(after_c, d).size + Int(ties(after_c, d))
 
   promises.further_closes_more(stack, b, c, d)
-  promises.start_has_no_cycle(stack, rest.size)
   promises.cycle_closes_once(rest, b, c, d)
-  if closes(rest, d) { last_pop_was_closed(rest, d) }
-  if closes(stack, b) {
-    last_pop_was_closed(stack, b)
-    promises.start_has_no_cycle(stack, rest.size + 1)
-  }
-
-  prove direct <= rest.size + Int(ties(stack, b))
-  if closes(rest + [b], c) {
-    promises.start_has_no_cycle(rest, rest.size - 1)
-    prove c == rest[rest.size - 1] and not ties(stack, b)
-    prove (rest + [b])[..rest.size - 1] == rest[..rest.size - 1]
-    prove popped(rest + [b], c) == rest[..rest.size - 1]
-    prove after_c == rest
-  } else {
-    prove after_c == rest + [b] + [c]
-  }
+  if closes(stack, b) { last_pop_was_closed(stack, b) }
 }
 
 proof fn removal_leaves_no_more(strains: [Strain], at: Int, size: Int) {
@@ -151,24 +109,13 @@ proof fn removal_leaves_no_more(strains: [Strain], at: Int, size: Int) {
   claim most_open(kept[..if size <= at + 1 { size } else { max(size - 2, at + 2) }])
     <= most_open(strains[..size])
 
-  if size <= at + 1 {
-    prove kept[..size] == strains[..size]
-  } else if size > at + 4 {
+  if size <= at + 1 {} else if size > at + 4 {
     promises.removal_takes_one_cycle(strains[..size - 1], at, no_cycle, Cycle {
       valley: 0,
       peak: 0,
     })
-
-    prove without_cycle(strains[..size - 1], at) == kept[..size - 3]
-    open_goes_on(strains, size - 1)
-    open_goes_on(kept, size - 3)
   } else {
-    open_goes_on(strains, at)
     open_goes_on(strains, at + 1)
-    open_goes_on(strains, at + 2)
-    open_goes_on(strains, at + 3)
-    open_goes_on(kept, at + 1)
-    prove kept[..at + 1] == strains[..at + 1] and kept[at + 1] == strains[at + 3]
     promises.open_swings_have_no_cycle(strains[..at + 1])
     skipping_leaves_no_more(
       left_open(strains[..at + 1]),
@@ -187,10 +134,6 @@ proof fn open_goes_on(strains: [Strain], at: Int) {
   claim left_open(strains[..at + 1]) == popped(stack, strains[at]) + [strains[at]]
   claim most_open(strains[..at + 1])
     == popped(stack, strains[at]).size + 1 + Int(ties(stack, strains[at]))
-
-  promises.count_goes_on(strains, at)
-  unfold most_open(strains[..at + 1])
-  prove strains[..at + 1][..at] == strains[..at]
 }
 
 proof fn removal_keeps_course(points: [Point], at: Int) {
@@ -199,19 +142,6 @@ proof fn removal_keeps_course(points: [Point], at: Int) {
   spec kept = without_pair(points, at)
 
   claim is_course(kept) and strains_of(kept) == without_cycle(strains_of(points), at)
-
-  prove strains_of(kept) == without_cycle(strains_of(points), at)
-  thinning.removal_keeps_shape(strains_of(points), at, no_cycle)
-  unfold pile.is_in_time_order(points)
-  unfold pile.is_in_time_order(kept)
-}
-
-proof fn older_points_come_first(points: [Point], since: Time) {
-  require is_course(points)
-
-  claim every i in 0..count_before(points, since) { points[i].ticks < since } by {
-    pile.time_goes_on(points, i, count_before(points, since) - 1)
-  }
 }
 
 proof fn removal_adds_no_burden(points: [Point], at: Int, since: Time) {
@@ -222,24 +152,18 @@ proof fn removal_adds_no_burden(points: [Point], at: Int, since: Time) {
   claim burden(kept, since) <= burden(points, since)
 
   (strains, older) = (strains_of(points), count_before(points, since))
-  older_points_come_first(points, since)
   left = if older <= at + 1 { older } else { max(older - 2, at + 1) }
-  prove left == 0 or kept[left - 1].ticks < since
   prove count_before(kept, since) == left
   removal_keeps_course(points, at)
   promises.removal_takes_one_cycle(strains, at, no_cycle, Cycle { valley: 0, peak: 0 })
   prove by_removal(kept, since) <= by_removal(points, since) by {
     removal_frees_headers(points, at, since)
     promises.all_are_closed_or_open(strains)
-    promises.all_are_closed_or_open(strains_of(kept))
   }
 
   prove by_count(strains_of(kept), left) <= by_count(strains, older) by {
     removal_leaves_no_more(strains, at, best_cut(strains, older))
   }
-
-  unfold burden(points, since)
-  unfold burden(kept, since)
 }
 
 pub proof fn stacking_adds_no_burden(
@@ -257,7 +181,6 @@ pub proof fn stacking_adds_no_burden(
 
   claim is_course(left) and burden(left, since) <= burden(all, since)
 
-  unfold stack.stacked(point, limit)
   (range, size) = (top_cycle(strains_of(stack.points), point.strain), stack.points.size)
   if range > limit { return }
   lower = Pile {
@@ -266,7 +189,6 @@ pub proof fn stacking_adds_no_burden(
     cutoff: max(stack.cutoff, range),
   }
 
-  prove without_pair(all, size - 3) == lower.points + [point] + rest
   removal_keeps_course(all, size - 3)
   removal_adds_no_burden(all, size - 3, since)
   stacking_adds_no_burden(lower, point, rest, limit, since)
@@ -289,9 +211,7 @@ pub proof fn stacking_all_adds_no_burden(
   if at == 0 { return }
   stacking_all_adds_no_burden(stack, points, at - 1, limit, since)
   before = stack.stacked_all(points[..at - 1], limit)
-  prove before.points + points[at - 1..] == before.points + [points[at - 1]] + points[at..]
   stacking_adds_no_burden(before, points[at - 1], points[at..], limit, since)
-  pile.stacking_goes_on(stack, points, at - 1, limit)
 }
 
 pub proof fn burden_of_new_point(points: [Point], point: Point, since: Time) {
@@ -301,13 +221,8 @@ pub proof fn burden_of_new_point(points: [Point], point: Point, since: Time) {
 
   (all, strains, older) =
     (points + [point], strains_of(points + [point]), count_before(points, since))
-  prove all[..points.size] == points and strains[..points.size] == strains_of(points)
-  prove count_before(all, since) == older
   cut = best_cut(strains_of(points), older)
   prove strains[..cut] == strains_of(points)[..cut]
-  prove by_removal(all, since) <= by_removal(points, since) + bits_per_reversal
-  unfold burden(points, since)
-  unfold burden(all, since)
 }
 
 proof fn weight_is_size(points: [Point], since: Time) {
@@ -323,10 +238,7 @@ proof fn weight_is_size(points: [Point], since: Time) {
     <= bits_per_reversal * points.size + 56 * min(count_before(points, since), points.size - 1)
 
   if points.size == 1 { return }
-  pile.course_starts(points, points.size - 1)
   weight_is_size(points[..points.size - 1], since)
-  (from, to) = (points[points.size - 2].ticks, points[points.size - 1].ticks)
-  ticks_need_less(min(to, since) - min(from, since), to - from)
 }
 
 pub proof fn all_are_open(strains: [Strain], size: Int) {
@@ -337,7 +249,6 @@ pub proof fn all_are_open(strains: [Strain], size: Int) {
 
   if size == 0 { return }
   all_are_open(strains, size - 1)
-  promises.count_goes_on(strains, size - 1)
   if is_small_cycle(strains, size - 4, no_cycle) {
     pile.none_is_smaller(strains, size - 4, no_cycle)
   }
@@ -351,11 +262,7 @@ pub proof fn burden_holds_open_swings(points: [Point], since: Time) {
 
   (strains, older) = (strains_of(points), count_before(points, since))
   weight_is_size(points, since)
-  all_are_open(strains, older)
-  all_are_open(strains, min(older + 1, strains.size))
   all_are_open(strains, strains.size)
-  prove strains[..strains.size] == strains
-  unfold burden(points, since)
 }
 
 pub proof fn burden_is_limited(points: [Point], since: Time) {
@@ -369,7 +276,6 @@ pub proof fn burden_is_limited(points: [Point], since: Time) {
   promises.all_are_closed_or_open(strains)
   if points.size > 0 { weight_is_size(points, since) }
   prove most_open(strains[..best_cut(strains, older)]) <= most_open(strains[..strains.size])
-  unfold burden(points, since)
 }
 
 // A cycle only ever waits for those inside it, which are no larger.
@@ -381,7 +287,6 @@ proof fn no_small_cycle_is_hidden(strains: [Strain], cycle: Cycle) {
 
   if smallest_cycle(strains) == no_cycle {
     all_are_open(strains, strains.size)
-    prove strains[..strains.size] == strains
     return
   }
 
@@ -408,8 +313,6 @@ proof fn fewer_of_each(few: [Cycle], many: [Cycle]) {
   claim few.size <= many.size
 
   if few.size == 0 { return }
-  prove many.count_of(few[0]) >= few.count_of(few[0]) > 0
-  prove many.has(few[0])
   if many.find(few[0]) is some(at) { fewer_of_each(few.without(0), many.without(at)) }
 }
 
@@ -425,7 +328,6 @@ pub proof fn large_cycles_stay_closed(
   claim closed_cycles(before).size <= closed_cycles(after).size
 
   promises.thinning_keeps_large_cycles(before + more, after, cutoff)
-  prove (before + more)[..before.size] == before
   prove every cycle: Cycle {
     closed_cycles(before).count_of(cycle) <= closed_cycles(after).count_of(cycle)
   } by {
@@ -444,5 +346,4 @@ proof fn counts_only_grow(strains: [Strain], size: Int, cycle: Cycle) {
 
   if size == strains.size { return }
   counts_only_grow(strains, size + 1, cycle)
-  promises.count_goes_on(strains, size)
 }

@@ -43,7 +43,6 @@ proof fn extremes_are_strains(strains: [Strain], at: Int) {
 
   if at == 0 { return }
   extremes_are_strains(strains, at - 1)
-  thinning.zigzag_turns(strains, at + 1)
 }
 
 proof fn cycle_changes_no_walk(strains: [Strain], at: Int, swings: Int) {
@@ -55,21 +54,6 @@ proof fn cycle_changes_no_walk(strains: [Strain], at: Int, swings: Int) {
 
   if swings == 0 { return }
   cycle_changes_no_walk(strains, at, swings - 1)
-  if swings == at + 1 {
-    three_swings_walk_as_one(
-      walk(strains, at),
-      range_at(strains, at),
-      range_at(strains, at + 1),
-      range_at(strains, at + 2),
-    )
-    unfold walk(strains, at + 3) 3
-  }
-}
-
-proof fn three_swings_walk_as_one(start: Walk, before: Int, cycle: Int, after: Int) {
-  require 0 < cycle <= min(before, after), start.ahead >= 0, start.behind >= 0
-
-  claim start.after(before).after(cycle).after(after) == start.after(before - cycle + after)
 }
 
 proof fn growing_swings_count(strains: [Strain], growing: Int, swings: Int) {
@@ -118,9 +102,6 @@ proof fn reversal_zigzags(strains: [Strain]) {
   require zigzags(strains)
 
   claim zigzags(strains.reversed())
-
-  unfold zigzags(strains)
-  unfold zigzags(strains.reversed())
 }
 
 pub proof fn open_reversals_are_extremes(strains: [Strain]) {
@@ -147,12 +128,9 @@ pub proof fn open_reversals_are_extremes(strains: [Strain]) {
 
   at = pile.smallest_at(strains)
   shorter = without_cycle(strains, at)
-  thinning.removal_keeps_shape(strains, at, no_cycle)
   open_reversals_are_extremes(shorter)
   promises.removal_takes_one_cycle(strains, at, no_cycle, Cycle { valley: 0, peak: 0 })
-  promises.all_are_closed_or_open(strains)
   promises.all_are_closed_or_open(shorter)
-  cycle_changes_no_walk(strains, at, swings - 2)
   cycle_changes_no_walk(strains.reversed(), swings - 3 - at, swings - 2)
   prove without_cycle(strains.reversed(), swings - 3 - at) == shorter.reversed()
 }

@@ -18,31 +18,18 @@ proof fn word_has_bits(memory: [u8], at: Int) {
   claim every bit in 8 * at..8 * at + 64 {
     is_set(memory, bit) == has_bit(memory.load_le64(at), bit - 8 * at)
   }
-
-  prove every k in 0..64 {
-    has_bit(memory.load_le64(at), k) == has_bit(memory[at + k / 8], k % 8)
-  } by {
-    cases k
-  }
 }
 
 pub proof fn same_bits_same_value(a: [u8], b: [u8], bit: Int, width: Width) {
   require is_readable(a, bit), is_readable(b, bit), has_same_bits(a, b, bit, bit + width)
 
   claim value_at(a, bit, width) == value_at(b, bit, width)
-
-  same_bits_are_equal(value_at(a, bit, width), value_at(b, bit, width))
 }
 
 pub proof fn same_bits_same_byte(a: [u8], b: [u8], at: Int) {
   require 0 <= at < min(a.size, b.size), has_same_bits(a, b, 8 * at, 8 * at + 8)
 
   claim a[at] == b[at]
-
-  prove every k in 0..8 { is_set(a, 8 * at + k) == is_set(b, 8 * at + k) }
-  prove every k in 0..8 { has_bit(a[at], k) == has_bit(b[at], k) }
-
-  same_bits_are_equal(a[at], b[at])
 }
 
 // Two fields side by side can be read or written as one.
@@ -54,17 +41,7 @@ pub proof fn field_splits(memory: [u8], bit: Int, low: Width, high: Width) {
   claim value_at(memory, bit, low) == whole & ones(low)
   claim value_at(memory, bit + low, high) == whole >> low
 
-  word_splits(whole, low)
-  same_bits_are_equal(value_at(memory, bit, low), whole & ones(low))
   same_bits_are_equal(value_at(memory, bit + low, high), whole >> low)
-}
-
-proof fn word_splits(word: u64, low: Width) {
-  claim every k in 0..64 {
-    has_bit(word & ones(low), k) == (k < low and has_bit(word, k))
-  } by bits
-
-  claim every k in 0..64 { has_bit(word >> low, k) == has_bit(word, low + k) } by bits
 }
 
 pub proof fn fields_join(low: Size, low_width: Width, high: Size, high_width: Width) {
@@ -74,12 +51,4 @@ pub proof fn fields_join(low: Size, low_width: Width, high: Size, high_width: Wi
 
   claim 0 <= whole <= ones(low_width + high_width) and high << low_width <= ones(max_width)
   claim u64(whole) & ones(low_width) == low and u64(whole) >> low_width == high
-}
-
-pub proof fn mask_keeps_low_bits(byte: u8, width: Width) {
-  require width < 8
-
-  claim every k in 0..width { has_bit(byte & u8(ones(width)), k) == has_bit(byte, k) } by {
-    cases width
-  }
 }

@@ -53,19 +53,6 @@ proof fn byte_picks_are_fair(strains: [Strain], cutoff: StrainRange) {
   spec picks = byte_picks(strains, cutoff)
 
   claim are_fair(picks, strains, cutoff) and are_apart(picks)
-
-  prove every k in 0..picks.size {
-    if picks[k] {
-      thinning.is_small_cycle(strains, k, cutoff) and not is_marked(picks, k - 1)
-    }
-  } by {
-    unfold taken_at(strains, cutoff, k)
-    unfold taken_at(strains, cutoff, k - 1)
-    thinning.closed_by_ranges(strains, k)
-  }
-
-  unfold are_fair(picks, strains, cutoff)
-  unfold are_apart(picks)
 }
 
 proof fn places_in_byte(bytes: [u8], size: Int, kept: [Bool], end: Int, at: Int) {
@@ -80,11 +67,7 @@ proof fn places_in_byte(bytes: [u8], size: Int, kept: [Bool], end: Int, at: Int)
     place(kept, i) == 8 * at + place(bits, i - first)
   }
 
-  marks.ones_are_marks(bytes[at])
-  prove every k in 0..8 { has_bit(bytes[at], k) == is_set(bytes, 8 * at + k) }
-  if end <= 8 * at {
-    marks.rank_grows(bits, 0, 64)
-  } else {
+  if end <= 8 * at {} else {
     marks.places_in_mask(bytes[at], kept, 8 * at, min(8 * at + 8, end))
   }
 }
@@ -110,8 +93,4 @@ proof fn two_rows_fit_in_one(ranges: [u8], picks: [Bool], start: Int, count: Int
 
   if count == 0 { return }
   two_rows_fit_in_one(ranges, picks, start, count - 1)
-  unfold are_apart(picks)
-  marks.rank_goes_on(above(ranges, 0), count - 1)
-  marks.rank_goes_on(picks, start + 2 * count - 2)
-  marks.rank_goes_on(picks, start + 2 * count - 1)
 }

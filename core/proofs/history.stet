@@ -35,8 +35,6 @@ pub proof fn next_point(points: [Point], at: Int) {
   require is_course(points), 0 <= at < points.size
 
   claim can_follow(points[..at], points[at]) and points[..at] + [points[at]] == points[..at + 1]
-
-  pile.course_starts(points, at)
 }
 
 pub proof fn full_is_never_sure(history: History, promise: Promise, reversal: Reversal) {
@@ -49,7 +47,6 @@ pub proof fn full_is_never_sure(history: History, promise: Promise, reversal: Re
   archive.ticks_keep_pace(Reversal { time: promise.since, strain: 0 }, reversal, history.older.tick)
   burdens.burden_holds_open_swings(history.points(), history.tick_at(promise.since))
   packed.bytes_grow(history.points(), history.older.size + 1, history.size)
-  prove history.points()[..history.size] == history.points()
 }
 
 proof fn placing_is_taking(before: History, point: Point, next: Strain, after: History) {
@@ -110,7 +107,6 @@ proof fn placing_keeps_promise(
   claim after.is_sure(promise, reversal.time + 1)
 
   since = before.tick_at(promise.since)
-  archive.ticks_keep_pace(Reversal { time: promise.since, strain: 0 }, reversal, before.older.tick)
   pile.course_grows(before.points(), point)
   burdens.burden_of_new_point(before.points(), point, since)
   burdens.stacking_adds_no_burden(before.pile(), point, [], before.tally.largest, since)
@@ -128,11 +124,6 @@ proof fn own_cycle_can_go(points: [Point], point: Point, next: Strain, cutoff: I
   claim is_course(kept) and smallest_cycle(strains_of(kept)) == no_cycle
   claim thins_to(strains + [point.strain] + [next], strains_of(kept) + [next], cutoff)
   claim kept[kept.size - 1].ticks <= point.ticks
-
-  all = strains + [point.strain] + [next]
-  pile.course_starts(points, points.size - 1)
-  prove thinning.without_cycle(all, points.size - 2) == strains_of(kept) + [next]
-  thinning.thins_from(all, points.size - 2, strains_of(kept) + [next], cutoff)
 }
 
 proof fn restacking_thins(before: Pile, limit: StrainRange) {
@@ -150,12 +141,10 @@ proof fn restacking_thins(before: Pile, limit: StrainRange) {
   claim every since: Time { burden(kept, since) <= burden(all, since) }
 
   empty = Pile { ..before, points: [] }
-  prove all[..all.size] == all and empty.points + all == all
   pile.stacking_all_thins(empty, all, all.size, limit)
   thinning.thinning_keeps_shape(strains_of(all), strains_of(kept), after.cutoff)
   promises.thinning_keeps_large_cycles(strains_of(all), strains_of(kept), after.cutoff)
   promises.all_are_closed_or_open(strains_of(all))
-  promises.all_are_closed_or_open(strains_of(kept))
   prove every since: Time { burden(kept, since) <= burden(all, since) } by {
     burdens.stacking_all_adds_no_burden(empty, all, all.size, limit, since)
   }
@@ -181,7 +170,5 @@ spec fn has_counted(counts: [Int], strains: [Strain], swings: Int, low: Int, shi
 }
 
 proof fn bucket_starts_below(range: StrainRange, low: StrainRange, shift: Shift) {
-  claim range < low or low + (min((range - low) >> shift, radix) << shift) <= range by {
-    cases shift
-  }
+  claim range < low or low + (min((range - low) >> shift, radix) << shift) <= range
 }

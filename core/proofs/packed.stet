@@ -56,13 +56,6 @@ proof fn bits_grow(memory: [u8], early: Int, late: Int) {
   if early < late { bits_grow(memory, early, late - 1) }
 }
 
-proof fn header_has_room(swing: Swing) {
-  spec width = range_bits(header_of(swing))
-
-  claim 0 <= swing.range - (1 << width) <= ones(width)
-  claim swing.ticks <= ones(tick_bits(header_of(swing)))
-}
-
 proof fn header_is_smallest(memory: [u8], bit: Int, header: u8) {
   require tick_bits(header) <= fields.max_width
 
@@ -71,22 +64,13 @@ proof fn header_is_smallest(memory: [u8], bit: Int, header: u8) {
   claim body_bits(header_of(swing)) <= body_bits(header)
   claim if swing.ticks >= (1 << tick_bits(header)) / 16 { header_of(swing) == header }
 
-  unfold swing_in(memory, bit, header)
   width_of_range(swing.range, range_bits(header))
-  width_of_ticks(swing.ticks, Int(header) / 16)
 }
 
 proof fn width_of_range(range: StrainRange, width: Int) {
   require 0 <= width < 16, 0 <= range - (1 << width) <= ones(width)
 
-  claim range.bit_width() == width + 1 by { cases width }
-}
-
-proof fn width_of_ticks(ticks: Time, digits: Int) {
-  require 0 <= digits <= 14, ticks <= ones(4 * digits)
-
-  claim ticks.bit_width() <= 4 * digits by { cases digits }
-  claim ticks < (1 << (4 * digits)) / 16 or ticks.bit_width() > 4 * digits - 4 by { cases digits }
+  claim range.bit_width() == width + 1
 }
 
 proof fn same_headers(a: [u8], b: [u8], start: Int, end: Int) {
@@ -104,10 +88,8 @@ proof fn same_body(a: [u8], b: [u8], bit: Int, header: u8) {
 
   claim swing_in(a, bit, header) == swing_in(b, bit, header)
 
-  unfold swing_in(a, bit, header)
   unfold swing_in(b, bit, header)
   fields.same_bits_same_value(a, b, bit, range_bits(header))
-  fields.same_bits_same_value(a, b, bit + range_bits(header), tick_bits(header))
 }
 
 proof fn same_start(a: [u8], b: [u8], count: Int) {
@@ -124,7 +106,6 @@ proof fn same_start(a: [u8], b: [u8], count: Int) {
   if count == 0 { return }
   same_start(a, b, count - 1)
   same_body(a, b, bits_before(a, count - 1), header_at(a, count - 1))
-  prove every i in 0..count - 1 { swings_in(a, count)[i] == swings_in(a, count - 1)[i] }
 }
 
 proof fn bits_in_headers(memory: [u8], headers: [u8], count: Int) {
@@ -136,6 +117,4 @@ proof fn bits_in_headers(memory: [u8], headers: [u8], count: Int) {
 
   if count == 0 { return }
   bits_in_headers(memory, headers, count - 1)
-  prove headers[headers.size - count..]
-    == [headers[headers.size - count]] + headers[headers.size - count + 1..]
 }

@@ -51,9 +51,6 @@ pub proof fn path_goes_on(first: Point, starts_rising: Bool, swings: [Swing], at
   spec path = path_from(first, starts_rising, swings)
 
   claim path[at + 1] == moved(path[at], swings[at], (at % 2 == 0) == starts_rising)
-
-  unfold path_from(first, starts_rising, swings)
-  unfold point_after(first, starts_rising, swings, at + 1)
 }
 
 pub proof fn path_is_course(first: Point, starts_rising: Bool, swings: [Swing], count: Int) {
@@ -65,12 +62,8 @@ pub proof fn path_is_course(first: Point, starts_rising: Bool, swings: [Swing], 
 
   claim is_course(path[..count + 1])
 
-  prove path[..count + 1] == path[..count] + [path[count]]
-  pile.course_grows(path[..count], path[count])
   if count == 0 { return }
   path_is_course(first, starts_rising, swings, count - 1)
-  path_goes_on(first, starts_rising, swings, count - 1)
-  if count > 1 { path_goes_on(first, starts_rising, swings, count - 2) }
 }
 
 // Swings have no signs, and yet they lead back to the very points that they came from.
@@ -92,10 +85,6 @@ proof fn path_is_unique_up_to(points: [Point], starts_rising: Bool, swings: [Swi
 
   if count == 0 { return }
   path_is_unique_up_to(points, starts_rising, swings, count - 1)
-  path_goes_on(points[0], starts_rising, swings, count - 1)
-  unfold thinning.zigzags(strains_of(points))
-  prove (strains_of(points)[count - 1] < strains_of(points)[count])
-    == ((count % 2 == 1) == starts_rising)
 }
 
 proof fn top_by_swings(swings: [Swing], swing: Swing, points: [Point], point: Point) {
@@ -110,8 +99,6 @@ proof fn top_by_swings(swings: [Swing], swing: Swing, points: [Point], point: Po
     } else {
       min(closed_range(swings[count - 2].range, swings[count - 1].range, swing.range), no_cycle)
     }
-
-  if count >= 2 { pile.top_by_ranges(points, point) }
 }
 
 proof fn smallest_on_path(first: Point, starts_rising: Bool, swings: [Swing], at: Int) {
@@ -131,10 +118,6 @@ proof fn smallest_on_path(first: Point, starts_rising: Bool, swings: [Swing], at
     }
 
   path_is_course(first, starts_rising, swings, at + 1)
-  prove path[..at + 2] == path[..at + 1] + [path[at + 1]]
-  pile.course_grows(path[..at + 1], path[at + 1])
-  pile.smallest_grows(strains_of(path[..at + 1]), path[at + 1].strain)
-  top_by_swings(swings[..at], swings[at], path[..at + 1], path[at + 1])
 }
 
 pub spec fn bits_for_range(range: StrainRange) -> Int {
@@ -173,9 +156,6 @@ pub proof fn size_of_swing(at: Position, swing: Swing) {
   require at.swings < 1 << 55, at.bits < 1 << 55
 
   claim at.after(swing).bits == at.bits + bits_for_range(swing.range) + bits_for_ticks(swing.ticks)
-
-  unfold bits_for_range(swing.range)
-  unfold bits_for_ticks(swing.ticks)
 }
 
 pub proof fn tight_size(swings: PackedSwings, points: [Point]) {
@@ -184,7 +164,6 @@ pub proof fn tight_size(swings: PackedSwings, points: [Point]) {
   claim swings.end.bits == bits_for(points)
 
   tight_size_up_to(swings, points, swings.count())
-  prove points[..swings.count() + 1] == points
 }
 
 proof fn tight_size_up_to(swings: PackedSwings, points: [Point], count: Int) {
@@ -195,8 +174,6 @@ proof fn tight_size_up_to(swings: PackedSwings, points: [Point], count: Int) {
 
   if count == 0 { return }
   tight_size_up_to(swings, points, count - 1)
-  size_of_swing(Position {}, swings.items()[count - 1])
-  prove points[..count + 1][..count] == points[..count]
 }
 
 pub proof fn bytes_grow(points: [Point], early: Int, late: Int) {
@@ -210,11 +187,4 @@ pub proof fn bytes_grow(points: [Point], early: Int, late: Int) {
 
   if early == late { return }
   bytes_grow(points, early, late - 1)
-  prove points[..late][..late - 1] == points[..late - 1]
-}
-
-pub proof fn span_grows(swings: [Swing], points: [Point], swing: Swing, point: Point) {
-  require spans(swings, points), joins(swing, points[swings.size], point)
-
-  claim spans(swings + [swing], points + [point])
 }

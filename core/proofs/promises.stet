@@ -34,9 +34,6 @@ pub proof fn start_has_no_cycle(stack: [Strain], size: Int) {
 
   claim has_no_cycle(stack[..size])
   claim size == stack.size or not closes(stack[..size], stack[size])
-
-  unfold has_no_cycle(stack)
-  unfold has_no_cycle(stack[..size])
 }
 
 pub proof fn open_swings_have_no_cycle(reversals: [Strain]) {
@@ -44,12 +41,10 @@ pub proof fn open_swings_have_no_cycle(reversals: [Strain]) {
 
   claim has_no_cycle(left_open(reversals))
 
-  unfold has_no_cycle(left_open(reversals))
   if reversals.size == 0 { return }
   earlier = reversals[..reversals.size - 1]
   open_swings_have_no_cycle(earlier)
   popping_ends(left_open(earlier), reversals[reversals.size - 1])
-  unfold has_no_cycle(left_open(earlier))
 }
 
 // `d` goes further than `b`, so it first closes all that `b` does.
@@ -63,10 +58,7 @@ pub proof fn further_closes_more(stack: [Strain], b: Strain, c: Strain, d: Strai
   claim popped(stack, d) == popped(rest, d)
   claim closed_by(stack, d) == closed_by(stack, b) + closed_by(rest, d)
 
-  if closes(stack, b) {
-    prove closes(stack, d)
-    further_closes_more(stack[..stack.size - 2], b, c, d)
-  }
+  if closes(stack, b) { further_closes_more(stack[..stack.size - 2], b, c, d) }
 }
 
 // The cycle is closed by `d`, unless `c` ties with the top of the stack and closes an equal one.
@@ -78,18 +70,6 @@ pub proof fn cycle_closes_once(stack: [Strain], b: Strain, c: Strain, d: Strain)
   claim popped(after_c, d) == popped(stack, d)
   claim closed_by(stack + [b], c) + closed_by(after_c, d)
     == [Cycle { valley: min(b, c), peak: max(b, c) }] + closed_by(stack, d)
-
-  if closes(stack + [b], c) {
-    start_has_no_cycle(stack, stack.size - 1)
-    prove c == stack[stack.size - 1]
-    prove (stack + [b])[..stack.size - 1] == stack[..stack.size - 1]
-    prove popped(stack + [b], c) == stack[..stack.size - 1]
-    prove closed_by(stack + [b], c) == [Cycle { valley: min(b, c), peak: max(b, c) }]
-    prove after_c == stack
-  } else {
-    prove after_c == stack + [b] + [c]
-    prove closes(after_c, d) and after_c[..after_c.size - 2] == stack
-  }
 }
 
 pub proof fn count_goes_on(reversals: [Strain], at: Int) {
@@ -100,8 +80,6 @@ pub proof fn count_goes_on(reversals: [Strain], at: Int) {
   claim left_open(reversals[..at + 1]) == popped(stack, reversals[at]) + [reversals[at]]
   claim closed_cycles(reversals[..at + 1])
     == closed_cycles(reversals[..at]) + closed_by(stack, reversals[at])
-
-  prove reversals[..at + 1][..at] == reversals[..at]
 }
 
 pub proof fn removal_takes_one_cycle(strains: [Strain], at: Int, cutoff: Int, cycle: Cycle) {
@@ -149,7 +127,6 @@ pub proof fn thinning_keeps_large_cycles(original: [Strain], kept: [Strain], cut
   at = first_cycle(original, kept, cutoff)
   shorter = without_cycle(original, at)
   thinning_keeps_large_cycles(shorter, kept, cutoff)
-  removal_takes_one_cycle(original, at, cutoff, Cycle { valley: 0, peak: 0 })
   prove every cycle: Cycle {
     if cycle.peak - cycle.valley > cutoff {
       closed_cycles(shorter).count_of(cycle) == closed_cycles(original).count_of(cycle)
@@ -168,9 +145,6 @@ proof fn thinning_keeps_span(strain: Strain, original: [Strain], kept: [Strain],
   if original == kept { return }
   at = first_cycle(original, kept, cutoff)
   shorter = without_cycle(original, at)
-  prove shorter.has(original[at]) and shorter[at + 1] == original[at + 3]
-  prove every i in 0..at + 1 { shorter[i] == original[i] }
-  prove every i in at + 3..original.size { shorter[i - 2] == original[i] }
   thinning_keeps_span(strain, shorter, kept, cutoff)
 }
 
@@ -182,13 +156,6 @@ pub proof fn reversals_zigzag(start: [Strain], readings: [Strain]) {
 
   if readings.size == 0 { return }
   reversals_zigzag(start, readings[..readings.size - 1])
-  (earlier, last) = (followed_by(start, readings[..readings.size - 1]), readings[readings.size - 1])
-  if thinning.turns_to(earlier, last) {
-    thinning.zigzag_grows(earlier, last)
-  } else {
-    thinning.zigzag_turns(earlier, earlier.size - 1)
-    thinning.zigzag_grows(earlier[..earlier.size - 1], last)
-  }
 }
 
 proof fn reversals_span_readings(readings: [Strain], at: Int) {
@@ -197,22 +164,8 @@ proof fn reversals_span_readings(readings: [Strain], at: Int) {
 
   claim is_spanned(readings[at], reversals_of(readings))
 
-  (all, earlier) = (reversals_of(readings), reversals_of(readings[..readings.size - 1]))
-  prove all == thinning.extended(earlier, readings[readings.size - 1])
-  prove all[all.size - 1] == readings[readings.size - 1]
   if at == readings.size - 1 { return }
   reversals_span_readings(readings[..readings.size - 1], at)
-  reversals_zigzag([], readings[..readings.size - 1])
-  thinning.zigzag_turns(earlier, earlier.size - 1)
-  prove every i in 0..all.size - 1 { all[i] == earlier[i] }
-}
-
-proof fn all_are_in_order(strains: [Strain]) {
-  decreases strains.size
-
-  claim is_in_order(strains, strains)
-
-  if strains.size > 0 { all_are_in_order(strains[..strains.size - 1]) }
 }
 
 proof fn order_survives_a_cycle(kept: [Strain], strains: [Strain], at: Int) {
@@ -223,13 +176,8 @@ proof fn order_survives_a_cycle(kept: [Strain], strains: [Strain], at: Int) {
 
   (shorter, earlier) = (strains[..at] + strains[at + 2..], strains[..strains.size - 1])
   if kept.size == 0 { return }
-  if at == strains.size - 2 {
-    prove shorter == earlier[..earlier.size - 1]
-    prove is_in_order(kept, earlier)
-    return
-  }
+  if at == strains.size - 2 { return }
 
-  prove shorter[..shorter.size - 1] == earlier[..at] + earlier[at + 2..]
   if is_in_order(kept, shorter[..shorter.size - 1]) {
     order_survives_a_cycle(kept, earlier, at)
   } else {
@@ -243,10 +191,7 @@ proof fn thinning_keeps_order(original: [Strain], kept: [Strain], cutoff: Int) {
 
   claim is_in_order(kept, original)
 
-  if original == kept {
-    all_are_in_order(kept)
-    return
-  }
+  if original == kept { return }
 
   at = first_cycle(original, kept, cutoff)
   thinning_keeps_order(without_cycle(original, at), kept, cutoff)
@@ -261,7 +206,6 @@ pub proof fn closed_cycles_stay(strains: [Strain], size: Int) {
 
   if size == strains.size { return }
   closed_cycles_stay(strains, size + 1)
-  count_goes_on(strains, size)
 }
 
 pub proof fn stack_zigzags(strains: [Strain], at: Int) {
@@ -271,8 +215,6 @@ pub proof fn stack_zigzags(strains: [Strain], at: Int) {
 
   counting_thins(strains, at)
   thinning.thins_before(strains[..at], left_open(strains[..at]), [strains[at]], max_range)
-  thinning.zigzag_turns(strains, at)
-  thinning.zigzag_grows(strains[..at], strains[at])
   thinning.thinning_keeps_shape(
     strains[..at] + [strains[at]],
     left_open(strains[..at]) + [strains[at]],
@@ -289,9 +231,7 @@ proof fn counting_thins(strains: [Strain], size: Int) {
   if size == 0 { return }
   (stack, last) = (left_open(strains[..size - 1]), strains[size - 1])
   counting_thins(strains, size - 1)
-  count_goes_on(strains, size - 1)
   thinning.thins_before(strains[..size - 1], stack, [last], max_range)
-  prove strains[..size - 1] + [last] == strains[..size]
   popping_thins(stack, last)
   thinning.thins_twice(
     strains[..size],
@@ -309,6 +249,4 @@ proof fn popping_thins(stack: [Strain], strain: Strain) {
 
   if not closes(stack, strain) { return }
   popping_thins(stack[..stack.size - 2], strain)
-  prove without_cycle(stack + [strain], stack.size - 3) == stack[..stack.size - 2] + [strain]
-  thinning.thins_from(stack + [strain], stack.size - 3, popped(stack, strain) + [strain], max_range)
 }

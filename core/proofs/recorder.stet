@@ -48,12 +48,8 @@ proof fn skimming_starts(start: Recorder, sifting: Sifting, window: [Strain]) {
   claim sieve.is_increasing(sifting.offsets) and sifting.strains.size < window.size
   claim every j in 0..sifting.offsets.size { sifting.offsets[j] < window.size - 1 }
 
-  thinning.leads_to_itself(start.summary())
-  prove start.skimmed(sifting, 0, start.latest.strain) == start.summary()
-  sieve.sifting_thins(sifting, window, was_rising, cutoff)
   (all, found) = (reversals_in(window, was_rising, window.size - 1), turns_in(window, was_rising))
   thinning.thinning_keeps_shape(all, sifting.strains, cutoff)
-  if all.size > 0 { marks.place_is_marked(found, 0, window.size - 1) }
   turns.trend_goes_on(
     window,
     was_rising,
@@ -78,7 +74,6 @@ proof fn skimming_moves(
 
   earlier = start.skimmed(sifting, count, before.latest.strain)
   skimming_goes_on(earlier, before, after)
-  prove thinning.extended(earlier.strains, strain) == start.skimmed(sifting, count, strain).strains
 }
 
 proof fn skimming_turns(
@@ -98,8 +93,6 @@ proof fn skimming_turns(
 
   earlier = start.skimmed(sifting, count, before.latest.strain)
   skimming_goes_on(earlier, before, after)
-  prove thinning.extended(earlier.strains, strain)
-    == start.skimmed(sifting, count + 1, strain).strains
 }
 
 proof fn skimming_goes_on(skimmed: Summary, before: Recorder, after: Recorder) {
@@ -115,11 +108,6 @@ proof fn skimming_goes_on(skimmed: Summary, before: Recorder, after: Recorder) {
   claim thinning.turns_to(skimmed.strains, strain) != before.is_short_of(strain)
 
   thinning.leads_on(skimmed, [], before.summary(), [strain], after.summary())
-  thinning.readings_can_wait(skimmed, [strain], after.summary())
-  prove thinning.followed_by(skimmed.strains, [strain])
-    == thinning.extended(skimmed.strains, strain)
-  unfold skimmed.leads_to([], before.summary())
-  thinning.thinning_keeps_shape(skimmed.strains, before.summary().strains, before.summary().cutoff)
 }
 
 proof fn sieved_cycles_add_up(
@@ -156,7 +144,6 @@ proof fn sieved_cycles_add_up(
       )
     } else {
       sieve.sifting_is_right_at(sifting, count, window, was_rising, cutoff)
-      unfold sifting.is_right_at(count, window, was_rising, cutoff)
       marks.selection_goes_on(window, turns_in(window, was_rising), taken)
       prove kept == sifting.strains[..count + 1]
     }
@@ -172,7 +159,6 @@ proof fn sieved_cycles_add_up(
     cutoff,
     whole.cutoff,
   )
-  unfold start.summary().leads_to(window[1..taken + 1], whole)
 }
 
 pub proof fn points_are_summary(recorder: Recorder) {
@@ -180,10 +166,4 @@ pub proof fn points_are_summary(recorder: Recorder) {
 
   claim pile.is_course(recorder.points())
     and pile.strains_of(recorder.points()) == recorder.summary().strains
-
-  pile.empty_is_course()
-  pile.course_grows(
-    recorder.history.points(),
-    in_ticks(recorder.latest, recorder.history.older.tick),
-  )
 }

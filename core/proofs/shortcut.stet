@@ -144,12 +144,7 @@ proof fn survivors_can_be_stacked(
   thinning.zigzag_grows(before + found, newest)
   thinning.thins_between(before, found, survivors, [], cutoff)
   thinning.thinning_keeps_shape(before + found, before + survivors, cutoff)
-  pile.strains_join(history.points(), more)
   prove strains_of(more) == survivors and more[..more.size] == more
-  prove is_course(history.points() + more) by {
-    unfold pile.is_in_time_order(history.points())
-    unfold pile.is_in_time_order(history.points() + more)
-  }
 
   pile.stacking_all_thins(start, more, more.size, cutoff)
   pile.smallest_after_stacking_all(start, more, cutoff)
@@ -157,9 +152,6 @@ proof fn survivors_can_be_stacked(
   thinning.thins_twice(before + found, before + survivors, next.strains, cutoff, cutoff)
   thinning.thins_before(before + found, next.strains, [newest], cutoff)
   thinning.thinning_keeps_shape(before + found + [newest], next.strains + [newest], cutoff)
-  thinning.zigzag_grows(next.strains, newest)
-  unfold recorder.summary()
-    .leads_to(window[1..count + 1], Summary { ..next, strains: next.strains + [newest] })
 }
 
 proof fn dating_keeps_order(outcome: Outcome, backlog: Backlog, count: Count, recorder: Recorder) {
@@ -176,24 +168,16 @@ proof fn dating_keeps_order(outcome: Outcome, backlog: Backlog, count: Count, re
     every early in 0..late + 1 {
       in_ticks(backlog.reading(early), tick).ticks <= in_ticks(backlog.reading(late), tick).ticks
     }
-  } by {
-    archive.ticks_keep_pace(backlog.reading(early), backlog.reading(late), tick)
   }
 
   unfold pile.is_in_time_order(recorder.history.points())
   unfold pile.is_in_time_order(points)
-  prove pile.is_in_time_order(points)
 }
 
 proof fn less_needs_less_room(history: History, size: Size, larger: Int, kept: Int) {
   require history.has_room_for(larger, kept), size <= larger
 
   claim history.has_room_for(size, kept)
-
-  if size >= recent_size and larger - (recent_size - 1) <= history.size - history.older.size {
-    base = history.older.size - (recent_size - 1)
-    packed.bytes_grow(history.points(), base + size, base + larger)
-  }
 }
 
 proof fn room_is_enough(history: History, all: [Point], kept: Size, size: Size) {
@@ -208,14 +192,9 @@ proof fn room_is_enough(history: History, all: [Point], kept: Size, size: Size) 
 
   end = max(all.size - (recent_size - 1), base)
   prove all[..size][..to_pack] == all[..to_pack] and all[..base] == history.older.points()
-  prove end > base + kept or all[..end] == history.points()[..end]
   archive.tight_size(history.older)
   packed.bytes_grow(all, to_pack, end)
   packed.bytes_grow(all, base, end)
-}
-
-proof fn shift_clears_top(shift: masks.Lane64) {
-  claim every k in 0..64 { has_bit(u64.max_value() >> shift, k) == (k < 64 - shift) } by bits
 }
 
 proof fn top_bit_is_in_both(a: u64, b: u64) {

@@ -22,9 +22,6 @@ pub spec fn picks_in(strains: [Strain], cutoff: Int) -> [Bool] {
 
 pub proof fn picks_are_fair(strains: [Strain], cutoff: Int) {
   claim are_fair(picks_in(strains, cutoff), strains, cutoff)
-
-  unfold picks_in(strains, cutoff)
-  unfold are_fair(picks_in(strains, cutoff), strains, cutoff)
 }
 
 proof fn block_is_picked(strains: [Strain], cutoff: Int, start: Size, closed: u32, previous: u32) {
@@ -141,7 +138,6 @@ pub proof fn sifting_thins(sifting: Sifting, window: [Strain], was_rising: Bool,
   claim sifting.offsets.size == sifting.strains.size and is_increasing(sifting.offsets)
   claim every j in 0..sifting.offsets.size { sifting.offsets[j] < window.size - 1 }
 
-  unfold sifting.is_of(window, was_rising, cutoff)
   turns.turns_zigzag(window, was_rising, window.size - 1)
   thinning.thinning_keeps_shape(all, sifting.strains, cutoff)
 }
@@ -156,8 +152,6 @@ pub proof fn sifting_is_right_at(
   require sifting.is_of(window, was_rising, cutoff), 0 <= index < sifting.offsets.size
 
   claim sifting.is_right_at(index, window, was_rising, cutoff)
-
-  unfold sifting.is_of(window, was_rising, cutoff)
 }
 
 proof fn turns_are_a_sifting(sifting: Sifting, window: [Strain], was_rising: Bool, cutoff: Int) {
@@ -177,30 +171,18 @@ proof fn turns_are_a_sifting(sifting: Sifting, window: [Strain], was_rising: Boo
   prove sifting.strains == reversals_in(window, was_rising, window.size - 1)
   prove every j in 0..size {
     every i in 0..j { sifting.offsets[i] < sifting.offsets[j] }
-  } by {
-    marks.places_grow(found, i, j, window.size - 1)
   }
 
   prove every j in 0..size {
     sifting.is_right_at(j, window, was_rising, cutoff) and sifting.offsets[j] < window.size - 1
   } by {
-    marks.place_is_marked(found, j, window.size - 1)
-    if j + 1 < size {
-      marks.place_is_marked(found, j + 1, window.size - 1)
-      marks.places_grow(found, j, j + 1, window.size - 1)
-    }
-
     turns.trend_goes_on(
       window,
       was_rising,
       place(found, j) + 1,
       if j + 1 < size { place(found, j + 1) } else { window.size - 1 },
     )
-    prove reversals_in(window, was_rising, place(found, j) + 1) == sifting.strains[..j + 1]
-    unfold sifting.is_right_at(j, window, was_rising, cutoff)
   }
-
-  unfold sifting.is_of(window, was_rising, cutoff)
 }
 
 // `limit` comes after the first `early` cycles of a pass, and before the others.
@@ -235,11 +217,9 @@ proof fn pass_keeps_survivor_right(
   sifting_thins(before, window, was_rising, cutoff)
   sifting_is_right_at(before, at, window, was_rising, cutoff)
   unfold before.is_right_at(at, window, was_rising, cutoff)
-  picks_are_fair(before.strains, cutoff)
   passes.pass_thins_up_to(picks, before.strains, cutoff, at)
   offset = Int(before.offsets[at])
   prove after.offsets[index] == offset and after.strains[index] == before.strains[at]
-  prove selected(before.strains, spared_by(picks), at + 1) == after.strains[..index + 1]
   thinning.thins_twice(
     reversals_in(window, was_rising, offset + 1),
     before.strains[..at + 1],
@@ -258,7 +238,6 @@ proof fn pass_keeps_survivor_right(
   }
 
   count_after_pass(before.cycles, after.cycles, after.cycles.size, offset, rank(picks, at - 1))
-  unfold after.is_right_at(index, window, was_rising, cutoff)
 }
 
 proof fn pass_keeps_sifting(
@@ -275,8 +254,6 @@ proof fn pass_keeps_sifting(
   claim after.is_of(window, was_rising, cutoff)
 
   picks = picks_in(before.strains, cutoff)
-  sifting_thins(before, window, was_rising, cutoff)
-  picks_are_fair(before.strains, cutoff)
   passes.pass_thins(picks, before.strains, cutoff)
   thinning.thins_twice(
     reversals_in(window, was_rising, window.size - 1),
@@ -301,8 +278,6 @@ proof fn pass_keeps_sifting(
   prove every j in 0..after.offsets.size { after.is_right_at(j, window, was_rising, cutoff) } by {
     pass_keeps_survivor_right(before, after, j, window, was_rising, cutoff)
   }
-
-  unfold after.is_of(window, was_rising, cutoff)
 }
 
 proof fn others_are_spared(removed: u64, lanes: u32) {

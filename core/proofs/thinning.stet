@@ -31,16 +31,6 @@ pub proof fn thins_to_itself(strains: [Strain], cutoff: Int) {
   about thins_to(strains, strains, cutoff)
 
   claim thins_to(strains, strains, cutoff)
-
-  unfold thins_to(strains, strains, cutoff)
-}
-
-pub proof fn thins_from(original: [Strain], at: Int, kept: [Strain], cutoff: Int) {
-  require is_small_cycle(original, at, cutoff), thins_to(without_cycle(original, at), kept, cutoff)
-
-  claim thins_to(original, kept, cutoff)
-
-  unfold thins_to(original, kept, cutoff)
 }
 
 pub proof fn thins_twice(
@@ -58,7 +48,6 @@ pub proof fn thins_twice(
   if original == middle { return }
   at = first_cycle(original, middle, low)
   thins_twice(without_cycle(original, at), middle, kept, low, high)
-  thins_from(original, at, kept, high)
 }
 
 pub proof fn thins_further(original: [Strain], kept: [Strain], at: Int, low: Int, high: Int) {
@@ -66,7 +55,6 @@ pub proof fn thins_further(original: [Strain], kept: [Strain], at: Int, low: Int
 
   claim thins_to(original, without_cycle(kept, at), high)
 
-  thins_from(kept, at, without_cycle(kept, at), high)
   thins_twice(original, kept, without_cycle(kept, at), low, high)
 }
 
@@ -86,9 +74,6 @@ pub proof fn thins_between(
   if original == kept { return }
   at = first_cycle(original, kept, cutoff)
   thins_between(before, without_cycle(original, at), kept, after, cutoff)
-  prove without_cycle(before + original + after, before.size + at)
-    == before + without_cycle(original, at) + after
-  thins_from(before + original + after, before.size + at, before + kept + after, cutoff)
 }
 
 pub proof fn thins_before(original: [Strain], kept: [Strain], after: [Strain], cutoff: Int) {
@@ -117,37 +102,17 @@ pub proof fn thinning_keeps_shape(original: [Strain], kept: [Strain], cutoff: In
 
   if original == kept { return }
   at = first_cycle(original, kept, cutoff)
-  removal_keeps_shape(original, at, cutoff)
   thinning_keeps_shape(without_cycle(original, at), kept, cutoff)
-}
-
-pub proof fn removal_keeps_shape(strains: [Strain], at: Int, cutoff: Int) {
-  require is_small_cycle(strains, at, cutoff)
-
-  claim has_same_ends(strains, without_cycle(strains, at))
-  claim if zigzags(strains) { zigzags(without_cycle(strains, at)) }
-
-  prove has_same_ends(strains, without_cycle(strains, at))
-
-  unfold zigzags(strains)
-  unfold zigzags(without_cycle(strains, at))
 }
 
 pub proof fn zigzag_grows(strains: [Strain], next: Strain) {
   claim zigzags(strains + [next]) == (zigzags(strains) and turns_to(strains, next))
-
-  unfold zigzags(strains)
-  unfold zigzags(strains + [next])
-  prove every i in 0..strains.size { (strains + [next])[i] == strains[i] }
 }
 
 pub proof fn zigzag_turns(strains: [Strain], at: Int) {
   require zigzags(strains), 0 <= at < strains.size
 
   claim zigzags(strains[..at]) and turns_to(strains[..at], strains[at])
-
-  unfold zigzags(strains)
-  unfold zigzags(strains[..at])
 }
 
 // In a zigzag, the ranges alone show whether a cycle is closed.
@@ -156,10 +121,6 @@ pub proof fn closed_by_ranges(strains: [Strain], at: Int) {
 
   claim rainflow.is_closed(strains[at], strains[at + 1], strains[at + 2], strains[at + 3])
     == encloses(strains[at], strains[at + 1], strains[at + 2], strains[at + 3])
-
-  zigzag_turns(strains, at + 1)
-  zigzag_turns(strains, at + 2)
-  zigzag_turns(strains, at + 3)
 }
 
 // A cycle that the newest reading closed stays closed, however the strain goes on.
@@ -174,10 +135,7 @@ proof fn thins_when_extended(original: [Strain], kept: [Strain], reading: Strain
   at = first_cycle(original, kept, cutoff)
   shorter = without_cycle(original, at)
   thins_when_extended(shorter, kept, reading, cutoff)
-  removal_keeps_shape(original, at, cutoff)
-  prove turns_to(original, reading) == turns_to(shorter, reading)
   prove without_cycle(extended(original, reading), at) == extended(shorter, reading)
-  thins_from(extended(original, reading), at, extended(kept, reading), cutoff)
 }
 
 proof fn thins_when_followed(original: [Strain], kept: [Strain], readings: [Strain], cutoff: Int) {
@@ -206,24 +164,16 @@ pub proof fn followed_in_two_parts(strains: [Strain], first: [Strain], second: [
 
   if second.size == 0 { return }
   followed_in_two_parts(strains, first, second[..second.size - 1])
-  prove (first + second)[..first.size + second.size - 1] == first + second[..second.size - 1]
 }
 
-pub proof fn leads_to_itself(summary: Summary) {
-  claim summary.leads_to([], summary)
-
-  unfold summary.leads_to([], summary)
-}
+pub proof fn leads_to_itself(summary: Summary) { claim summary.leads_to([], summary) }
 
 pub proof fn leads_on(a: Summary, first: [Strain], b: Summary, second: [Strain], c: Summary) {
   require a.leads_to(first, b), b.leads_to(second, c)
 
   claim a.leads_to(first + second, c)
 
-  unfold a.leads_to(first, b)
-  unfold b.leads_to(second, c)
   unfold a.leads_to(first + second, c)
-  followed_in_two_parts(a.strains, first, second)
   thins_when_followed(followed_by(a.strains, first), b.strains, second, b.cutoff)
   thins_twice(
     followed_by(a.strains, first + second),
@@ -241,15 +191,9 @@ pub proof fn leads_by_one(before: Summary, reading: Strain, after: Summary) {
     == (thins_to(all, after.strains, after.cutoff)
       and all.size + 2 * before.tallied == after.strains.size + 2 * after.tallied
       and before.cutoff <= after.cutoff)
-
-  unfold before.leads_to([reading], after)
-  prove followed_by(before.strains, [reading]) == all
 }
 
 // It makes no difference whether readings are counted as waiting, or as part of a summary.
 pub proof fn readings_can_wait(before: Summary, readings: [Strain], after: Summary) {
   claim before.leads_to(readings, after) == before.followed_by(readings).leads_to([], after)
-
-  unfold before.leads_to(readings, after)
-  unfold before.followed_by(readings).leads_to([], after)
 }

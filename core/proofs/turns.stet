@@ -52,7 +52,6 @@ pub proof fn turns_are_reversals(before: [Strain], window: [Strain], was_rising:
   if end == 0 { return }
   turns_are_reversals(before, window, was_rising, end - 1)
   marks.selection_goes_on(window, turns_in(window, was_rising), end - 1)
-  prove window[1..end + 1][..end - 1] == window[1..end]
 }
 
 pub proof fn turns_zigzag(window: [Strain], was_rising: Bool, end: Int) {
@@ -65,14 +64,10 @@ pub proof fn turns_zigzag(window: [Strain], was_rising: Bool, end: Int) {
     and rises_at(window, was_rising, end) == (was_rising == (found.size % 2 == 0))
   claim found.size == 0 or heads_for(found, window[end], rises_at(window, was_rising, end))
 
-  if end == 0 {
-    unfold zigzags(found)
-    return
-  }
+  if end == 0 { return }
 
   turns_zigzag(window, was_rising, end - 1)
   marks.selection_goes_on(window, turns_in(window, was_rising), end - 1)
-  thinning.zigzag_grows(reversals_in(window, was_rising, end - 1), window[end - 1])
 }
 
 // A part of a window has the same turns by itself, if it's told the trend.
@@ -104,8 +99,6 @@ proof fn trend_is_followed(trends: u64, window: [Strain], was_rising: Bool) {
   require follows_trend(trends, window, was_rising)
 
   claim every k in 0..window.size - 1 { has_bit(trends, k) == rises_at(window, was_rising, k) }
-
-  prove every k in 0..window.size - 1 { has_bit(trends, k) == rises_at(window, was_rising, k) }
 }
 
 proof fn row_trends_by_lane(rises: u64, holds: u64, was_rising: Bool, before: u64, after: u64) {
@@ -136,8 +129,6 @@ pub proof fn trend_goes_on(window: [Strain], was_rising: Bool, start: Int, end: 
   }
 
   if start == end { return }
-  marks.rank_grows(turns_in(window, was_rising), start, end - 1)
-  marks.rank_goes_on(turns_in(window, was_rising), end - 1)
   trend_goes_on(window, was_rising, start, end - 1)
 }
 
@@ -156,9 +147,6 @@ pub proof fn no_turn_adds_nothing(
   claim followed_by(before + [window[start]], window[start + 1..end + 1]) == before + [window[end]]
 
   if start == end { return }
-  marks.rank_grows(turns_in(window, was_rising), start, end - 1)
-  marks.rank_goes_on(turns_in(window, was_rising), end - 1)
   no_turn_adds_nothing(before, window, was_rising, start, end - 1)
   trend_goes_on(window, was_rising, start, end - 1)
-  prove window[start + 1..end + 1][..end - start - 1] == window[start + 1..end]
 }
