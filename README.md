@@ -86,7 +86,7 @@ The call that finds the log full rewrites it in place, which takes roughly 0.1 m
 ## Memory
 
 - The backlog takes at most half of `bytes`, up to 8 KiB, and two bytes more.
-- The call that handles the backlog, and any query, needs about 20 KB of stack.
+- The call that handles the backlog, and any query, needs about 20 KB of stack, and at most 24 KiB.
 - `replay()` allocates a few hundred bytes for the newest reversals, and at most 3 KB, unless it works on a copy.
 - `save()` and `restore()` each need one temporary copy of the packed reversals, and up to 1 KiB more.
 - A query works on a temporary copy of the log if space is about to run low, if the backlog has hundreds of reversals to keep, or if it closes a long run of shrinking swings. Then `cutoff()` asks the heap for `bytes` and up to 400 more, `replay()` for twice `bytes` and 400, and `save()` for twice what `replay()` does, on top of its usual needs. To avoid it, call `skip(0)` first, which empties the backlog.

@@ -1,0 +1,19 @@
+// Makes every public call, so that test/stack.sh can ask the compiler how much stack they take.
+
+import strainlog { StrainLog }
+
+export fn make_every_call(edit log: StrainLog, readings: [i16]) -> Int {
+  log.add_all(readings) catch _ {}
+  for strain in readings {
+    log.add(strain) catch _ {}
+  }
+
+  answers = log.cutoff()
+    + log.tallied_count()
+    + log.histogram().size
+    + log.kept_cycles().closed.size
+    + log.replay().count()
+  log = StrainLog.restore(log.save()) catch _ { return 0 }
+  log.skip(1) catch _ {}
+  answers
+}
