@@ -16,6 +16,8 @@ These are about the readings that the log accepted.
 5. The log's memory never grows, however long it runs.
 6. Only closed cycles are removed, smallest first, and none until space has run low.
 7. Holding readings back changes no answer, and delays no refusal.
+8. No call panics or runs forever, whatever it's given.
+9. A log's own save is never refused as damaged.
 
 ## Other rules
 - A swing is a closed cycle if it's no larger than the swings on both sides of it. Ties close.
@@ -25,5 +27,6 @@ These are about the readings that the log accepted.
 - A small cycle that only the newest reading has closed stays in the replay until the strain next turns.
 - Each time space runs out, the log removes the closed cycles up to the range that's an eighth of the way up its swings, counting from the smallest closed one.
 - `add_all` may run out of space a little later than `add`, and may keep the other of two equal strains. So the cutoff and some times can depend on how the readings were batched.
+- A save is refused as damaged, even with a good checksum, if it has too few readings for its contents: one for each reversal, and two for each tallied cycle.
 - The histogram counts by range alone. Each range below 16 has its own bin, and each doubling after that has eight.
 - The clock stops at 2^56 - 1 sample periods, and calls that would pass that fail with `:out_of_time`.

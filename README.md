@@ -93,13 +93,31 @@ The call that finds the log full rewrites it in place, which takes roughly 0.1 m
 
 ## What's proved and what's tested
 
-These are proved, for calls that return:
-- `add`, `add_all`, `skip` and each step of a replay never allocate.
-- An `add` that's refused changes nothing.
-- When the stack takes a reversal, its size plus twice its tally goes up by exactly one, however many cycles are removed. Most small cycles are tallied by the vector code and never reach the stack, and their count is only tested.
-- The rule for a closed cycle accepts just the pairs that lie within their neighbors, and the vector code's rules accept no others.
-- The swing that's left by removing a cycle needs no more bits than the three that it replaces.
-- The bin that's chosen for a range contains it, and its edges are within an eighth of that range of each other.
-- In the vector code, a trend carries across equal readings, and the rules for ties never pick two cycles that share a reversal. The loops that apply those rules are only tested.
+proved.stet proves the four promises for a log of any size and tick, after any mix of `add`, `add_all`, `skip`, and saving and restoring. They're about the readings that the log accepted, and the proof covers the code that ships, with its backlog, vector code and packing.
+- Every cycle larger than `cutoff()` is in `kept_cycles()`, with its exact peak and valley, as often as it happened. Every swing that hasn't closed is there too.
+- The kept cycles and `tallied_count()` add up to the original number of cycles.
+- The highest and the lowest strain are in the replay.
+- The replay's strains are those of real reversals, in their original order.
 
-The promises about a whole log are only tested: cycles above the cutoff are exact, kept and tallied cycles add up, the extremes survive, and the order is kept. tests/rules.tests checks them against the three-point method of ASTM E1049 on generated histories, and slow/months.stet checks them on the full 90 days. tests/answers.tests checks that the answers, refusals and saved bytes are exactly those of a plain log with no backlog. That a waiting reading is never refused is only tested, and the log would panic if one were. Packing, saving and the refusal of damaged bytes are only tested too. Many indexes and ranges inside the package are checked at run time.
+The original cycles are those of a plain four-point rainflow count, which is written out in core/promises.stet.
+
+These are proved of single calls, in strainlog.stet, saved.stet and proofs/strainlog.stet:
+- No call panics or loops forever, even `restore` of forged bytes. So a reading that's waiting is never refused. That leaves out running out of heap or stack. The built code still has run-time checks and calls of `panic`, which `stet add` counts, but none can be set off.
+- `add`, `add_all`, `skip` and each step of a replay never allocate.
+- A refused `add` or `skip` changes nothing. `add_all` stops at a refusal, keeps just the readings before it, and moves the clock by that many.
+- A call only fails with `:full` if the reversals before the newest reading have no closed cycle and don't fit in `bytes`. It only fails with `:out_of_time` if the clock would pass its limit.
+- A packed reversal reads back with the same strain and tick.
+- A save decodes to the same clock, histogram and replay, with the same times. `restore` never calls a log's own save damaged, and only changes its strains by tallying more cycles.
+- The histogram's counts add up to `tallied_count()`. The bin that's chosen for a range contains it, and its edges are within an eighth of that range of each other.
+
+The proofs stop short of these, which are only tested:
+- That each reversal has the right time, to within a tick.
+- That each removed cycle is counted in its own range's bin.
+- That the cutoff is no higher than it has to be: cycles go smallest first, and none until space runs low. A log that tallied every closed cycle would keep the four promises too.
+- That a full log accepts a reading that closes a cycle.
+- That the backlog changes no answer.
+- That a log which is restored into the same `bytes` fits, and carries on exactly as it would have.
+- That damaged bytes are refused.
+- The limits under Memory.
+
+tests/rules.tests checks generated histories against the three-point method of ASTM E1049, in logs with and without a backlog. tests/answers.tests checks that the answers, refusals and saved bytes are exactly those of a plain log with no backlog. tests/memory.tests and test/stack.sh check the heap and the stack. test/week.stet checks the four promises and the times on the built code, fed singly, by the second and by the hour, and slow/months.stet does that for the full 90 days.
