@@ -102,7 +102,7 @@ proved.stet proves the four promises for a log of any size and tick, after any m
 The original cycles are those of a plain four-point rainflow count, which is written out in core/promises.stet.
 
 These are proved of single calls, in strainlog.stet, saved.stet and proofs/strainlog.stet:
-- No call panics or loops forever, even `restore` of forged bytes. So a reading that's waiting is never refused. That leaves out running out of heap or stack. The built code still has run-time checks and calls of `panic`, which `stet add` counts, but none can be set off.
+- None of the log's calls panics or loops forever, even `restore` of forged bytes. So a reading that's waiting is never refused. That leaves out running out of heap or stack. The built code still has run-time checks and calls of `panic`, which `stet add` counts, but none can be set off.
 - `add`, `add_all`, `skip` and each step of a replay never allocate.
 - A refused `add` or `skip` changes nothing. `add_all` stops at a refusal, keeps just the readings before it, and moves the clock by that many.
 - A call only fails with `:full` if the reversals before the newest reading have no closed cycle and don't fit in `bytes`. It only fails with `:out_of_time` if the clock would pass its limit.

@@ -121,6 +121,7 @@ pub fn StrainLog.restore(input: [u8], bytes: Size? = none) -> StrainLog fails Re
     Saved.decode(input) returns saved
       and saved.summary(saved.reversals.size).leads_to([], result.summary())
       and result.now == saved.now
+      and result.bytes() == (bytes else input.size)
   }
 
   // So a log's own save is never refused as damaged.
@@ -136,6 +137,7 @@ pub fn StrainLog.restore(input: [u8], bytes: Size? = none) -> StrainLog fails Re
   // The rest is logged again, so no input can put the stack in an impossible state.
   for index in bookmark.index..saved.reversals.size {
     invariant saved.is_resumed(resumed, bookmark) and bookmark.index == index
+    invariant resumed.history.older.capacity() == size
 
     spec before = resumed.summary()
     proof pile.course_starts(saved.reversals.points(), index)
@@ -156,7 +158,7 @@ fn Saved.head_start(self, bytes: Size, edit rest: Bookmark) -> Recorder {
   proved require rest == Bookmark.new()
 
   claim never panics
-  claim @is_resumed(result, rest)
+  claim @is_resumed(result, rest) and result.history.older.capacity() == bytes
 
   has_small_cycle = @survey.smallest_closed is some(range) and range <= @tally.largest
   if @reversals.size > 2 * recent_size and not has_small_cycle and not @survey.is_padded {
