@@ -64,6 +64,27 @@ test "restoring into less memory removes more cycles" {
     == model.without_cycles(log.replay().list(), smaller.cutoff())
 }
 
+// Twenty loads, and a shunt that rings down over 400 swings. The last load closes them all.
+fn loads_and_a_shunt() -> StrainLog {
+  var log = StrainLog.new(16_384)
+  for load in 3000..3020 { log.add_all([i16(-load), 3000]) }
+  for amplitude in reverse 300..500 { log.add_all([i16(-amplitude), i16(amplitude)]) }
+  log.add_all([-4000, 0])
+  log
+}
+
+test "a ring-down that has closed doesn't push larger cycles out of a smaller log" {
+  smaller = StrainLog.restore(loads_and_a_shunt().save(), bytes: 1000)
+  expect smaller.kept_cycles().closed.count(cycle => cycle.range() >= 6000) == 20
+  expect 0 < smaller.cutoff() < 1000
+}
+
+test "a ring-down that has closed doesn't count as open swings" {
+  log = loads_and_a_shunt()
+  expect log.kept_cycles().open.size == 3
+  expect StrainLog.restore(log.save(), bytes: 500).kept_cycles().open == log.kept_cycles().open
+}
+
 test "open swings are never dropped to fit" {
   var log = StrainLog.new(1000)
   for amplitude in reverse 1..100 { log.add_all([i16(amplitude), i16(-amplitude)]) }
