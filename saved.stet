@@ -69,6 +69,10 @@ spec fn Saved.has(self, now: Time, tally: Histogram, reversals: Archive) -> Bool
     and @reversals.tick == reversals.tick
 }
 
+spec fn Saved.open_swings(self) -> Int {
+  promises.left_open(strains_of(@reversals.points())).size - 1
+}
+
 spec fn Saved.is_in_the_past(self) -> Bool {
   @reversals.size == 0 or @reversals.points()[@reversals.size - 1].ticks * @reversals.tick < @now
 }
@@ -127,6 +131,12 @@ pub fn StrainLog.restore(input: [u8], bytes: Size? = none) -> StrainLog fails Re
   // So a log's own save is never refused as damaged.
   claim if Saved.decode(input) returns saved and saved.is_in_the_past() {
     succeeds or fails :no_room
+  }
+
+  // Only open swings can leave it short of room, and none of those takes more than ten bytes.
+  claim if fails :no_room {
+    Saved.decode(input) returns saved
+      and saved.open_swings() > recent_size + (bytes else input.size) / 10
   }
 
   saved = Saved.decode(input)

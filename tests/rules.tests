@@ -149,3 +149,33 @@ test "the rules hold in a log with the largest backlog, once it has filled up" {
   expect trial.log.cutoff() > 0
   trial.expect_rules()
 }
+
+test "a log that's restored into any memory only loses what it has no room for" (
+  shapes: [Shape; 3],
+  seed: u32,
+  tick: SmallTick,
+) {
+  var rng = random.new(seed), trial = Trial.new(10_000, tick)
+  for shape in shapes {
+    // What comes next usually closes this ring-down, but it was open while it was being logged.
+    swings = rng.below(400)
+    trial.record(List.filled_by(swings, i => i16((swings - i) * (1 - 2 * (i % 2)) / 2)), 1)
+    trial.record(signals.readings(shape, seed, rng.below(200)), 1)
+  }
+
+  (saved, replay) = (trial.log.save(), trial.log.replay().list())
+  bytes = rng.below(1 + saved.size) >> rng.below(4)
+
+  // No swing in these histories takes more than five bytes.
+  sure_to_fit = (bytes - 8) / 5
+  trial.log = StrainLog.restore(saved, bytes) catch :no_room {
+    expect trial.log.kept_cycles().open.size > sure_to_fit
+    return
+  }
+
+  // A thinning reaches an eighth of the swings, so it stops within a quarter of the reversals,
+  // apart from those at the cutoff itself.
+  cutoff = trial.log.cutoff()
+  expect cutoff == 0 or 4 * model.without_cycles(replay, cutoff - 1).size >= 3 * sure_to_fit
+  trial.expect_rules()
+}
