@@ -18,16 +18,10 @@ import ./promises { closed_cycles }
 import ./rainflow {
   Point, Reversal, Strain, StrainRange, Time, distance, is_closed, max_range, max_time, no_cycle,
 }
-import ./thinning { Summary, range_at, thins_to, turns_to }
+import ./reach
+import ./thinning { Summary, thins_to, turns_to }
 
 pub const recent_size = 32
-
-// Each thinning reaches the smallest eighth of the swings that could go.
-const thinning_divisor = 8
-
-const radix = 256
-
-type Shift = Int where 0 <= it <= 8
 
 pub type History {
   pub readonly size: Size = 0,
@@ -579,67 +573,12 @@ fn History.thin(edit self, limit: StrainRange) {
   (@known_closed, @size_when_counted) = (max(@known_closed - (size - @size), 0), 0)
 }
 
-// Returns the range that's an eighth of the way up the swings that are at least `smallest`. Going
-// by rank frees a similar share of the memory whether the ranges are bunched or spread out.
-//
-// It's a radix selection of two bytes. The high one is usually 0, which takes only one pass.
 fn History.thinning_limit(self, smallest: StrainRange) -> StrainRange {
-  proved require @is_stack()
+  proved require @is_stack(), @older.size > 0
 
   claim result >= smallest
 
-  var counts = [0; radix + 1]
-  @count_swings(smallest, 0, edit counts)
-  var rank = counts.sum().ceil_div(thinning_divisor), low = smallest
-  if counts[..radix].sum() < rank {
-    @count_swings(smallest, 8, edit counts)
-    low += radix * bucket_of(edit rank, counts)
-    @count_swings(low, 0, edit counts)
-  }
-
-  low + bucket_of(edit rank, counts)
-}
-
-// Counts the ranges from `low` up, in buckets of 2^`shift`. The last bucket takes all the rest.
-fn History.count_swings(self, low: StrainRange, shift: Shift, edit counts: [Int; radix + 1]) {
-  proved require @is_stack()
-
-  claim has_counted(counts, @strains(), max(@size - 1, 0), low, shift)
-
-  counts.fill(0)
-  @each_range((done, range) => {
-    invariant has_counted(counts, @strains(), done, low, shift)
-
-    prove range == range_at(@strains(), done) and done < @size
-    proof bucket_starts_below(range, low, shift)
-    if range >= low { counts[min((range - low) >> shift, radix)] += 1 }
-  })
-}
-
-// Returns the bucket that has the item of this rank, and leaves its rank within the bucket.
-fn bucket_of(edit rank: Int, counts: [Int]) -> Size {
-  proved require counts.size > 0, 0 <= rank <= counts.sum(), every count in counts { count >= 0 }
-
-  claim result < counts.size and 0 <= rank <= counts[result] and (rank > 0 or result == 0)
-
-  var bucket = 0
-  while counts[bucket] < rank {
-    rank -= counts[bucket]
-    bucket += 1
-  }
-
-  bucket
-}
-
-inline fn History.each_range(self, visit: fn(Int, StrainRange)) {
-  proved require @is_stack()
-
-  @older.each_range(visit)
-  var previous = if @older.size > 0 { @older.last_strain() } else { @strain_at(0) }
-  for index in max(@older.size, 1)..@size {
-    invariant index > @size or previous == @strains()[index - 1]
-
-    visit(index - 1, distance(previous, @strain_at(index)))
-    previous = @strain_at(index)
-  }
+  var newer = [i16(0); recent_size]
+  for index in 0..@unpacked_size() { newer[index] = @unpacked(index).strain }
+  reach.thinning_limit(@older, newer[..@unpacked_size()], smallest)
 }
