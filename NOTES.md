@@ -24,7 +24,7 @@ These are about the readings that the log accepted.
 - The first and the newest reading count as reversals, and are always in the replay.
 - A run of equal readings is dated by its last.
 - If a strain, even the highest or lowest, is reached twice with only removed cycles in between, one of the two times is kept.
-- A small cycle that only the newest reading has closed stays in the replay until the strain next turns.
+- A small cycle that only the newest reading has closed stays in the replay until the strain next turns, or the log is restored into too little memory to hold it as it is.
 - Each time space runs out, the log removes the closed cycles up to the range that's an eighth of the way up its swings, counting from the smallest closed one.
 - `add_all` may run out of space a little later than `add`, and may keep the other of two equal strains. So the cutoff and some times can depend on how the readings were batched.
 - A save is refused as damaged, even with a good checksum, if it has too few readings for its contents: one for each reversal, and two for each tallied cycle.

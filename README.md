@@ -42,7 +42,7 @@ fn main() {
 | `replay()` | Iterates over the surviving reversals |
 | `kept_cycles()` | Pairs them into closed cycles and open half cycles |
 | `cutoff()`, `tallied_count()`, `histogram()` | Describe the cycles that were removed |
-| `save()`, `StrainLog.restore(saved, bytes)` | Convert to and from checksummed bytes. Pass `bytes` to carry on logging |
+| `save()`, `StrainLog.restore(saved, bytes)` | Convert to and from checksummed bytes. Pass `bytes` to carry on logging. If that's too few, the smallest cycles are tallied until the rest fit |
 
 Only closed cycles can be removed. If the memory fills with swings that haven't closed, `add` fails with `:full`. In 16 KiB, that takes thousands of swings in a row that only grow or only shrink. Call `skip(1)` to keep the clock right, and carry on: a reading that closes a cycle is always accepted.
 
@@ -108,6 +108,7 @@ These are proved of single calls, in strainlog.stet, saved.stet and proofs/strai
 - A call only fails with `:full` if the reversals before the newest reading have no closed cycle and don't fit in `bytes`. It only fails with `:out_of_time` if the clock would pass its limit.
 - A packed reversal reads back with the same strain and tick.
 - A save decodes to the same clock, histogram and replay, with the same times. `restore` never calls a log's own save damaged, and only changes its strains by tallying more cycles.
+- `restore` only fails with `:no_room` if the save has more than 32 + `bytes` / 10 open swings.
 - The histogram's counts add up to `tallied_count()`. The bin that's chosen for a range contains it, and its edges are within an eighth of that range of each other.
 
 The proofs stop short of these, which are only tested:

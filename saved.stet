@@ -33,33 +33,30 @@ RestoreError is Shown {
 }
 
 type Saved { now: Time, tally: Histogram, reversals: Archive, survey: Survey }
-  claim @reversals.size + 2 * @tally.cycles() <= @now
-    and @reversals.is_surveyed(@survey, recent_size)
+  claim @reversals.size + 2 * @tally.cycles() <= @now and @reversals.is_surveyed(@survey)
 
-// The tally, and the first `count` reversals.
-spec fn Saved.summary(self, count: Size) -> Summary {
-  require count <= @reversals.size
-
+spec fn Saved.summary(self) -> Summary {
   Summary {
-    strains: strains_of(@reversals.points()[..count]),
+    strains: strains_of(@reversals.points()),
     tallied: @tally.cycles(),
     cutoff: @tally.largest,
   }
 }
 
-// Whether a recorder has had the reversals before a bookmark.
-spec fn Saved.is_resumed(self, resumed: Recorder, rest: Bookmark) -> Bool {
-  @reversals.has_bookmark(rest)
-    and resumed.is_sound()
-    and resumed.history.older.tick == @reversals.tick
-    and @summary(rest.index).leads_to([], resumed.summary())
-    and resumed.reversals_seen() <= rest.index + 2 * @tally.cycles()
-    and if rest.index == 0 {
-      resumed.trend is :no_readings
-    } else {
-      resumed.latest.time < @now
-        and stands_for(resumed.latest, @reversals.points()[rest.index - 1], @reversals.tick)
-    }
+// Whether `after` is the same log, with only small cycles tallied.
+spec fn Saved.thins_to(self, after: Saved) -> Bool {
+  @summary().leads_to([], after.summary())
+    and after.now == @now
+    and after.open_swings() == @open_swings()
+    and after.is_in_the_past() == @is_in_the_past()
+}
+
+// The reversals before the newest reading.
+spec fn Saved.history(self) -> [Point] { @reversals.points()[..max(@reversals.size - 1, 0)] }
+
+// Whether it's packed and thinned as a log's own save is.
+spec fn Saved.is_tidy(self) -> Bool {
+  @reversals.is_tight() and smallest_cycle(strains_of(@history())) > @tally.largest
 }
 
 spec fn Saved.has(self, now: Time, tally: Histogram, reversals: Archive) -> Bool {
@@ -117,13 +114,14 @@ fn encode(now: Time, tally: Histogram, reversals: Archive) -> List<u8> {
 }
 
 // Reads a saved log. To carry on logging, pass the same `bytes` as it was made with. With fewer, it
-// may remove more cycles to fit. With none, it takes about as much room as the saved log needs.
+// removes the smallest cycles to fit. With none, it takes about as much room as the saved log
+// needs.
 pub fn StrainLog.restore(input: [u8], bytes: Size? = none) -> StrainLog fails RestoreError {
   claim never panics
   claim terminates
   claim if succeeds {
     Saved.decode(input) returns saved
-      and saved.summary(saved.reversals.size).leads_to([], result.summary())
+      and saved.summary().leads_to([], result.summary())
       and result.now == saved.now
       and result.bytes() == (bytes else input.size)
   }
@@ -139,61 +137,108 @@ pub fn StrainLog.restore(input: [u8], bytes: Size? = none) -> StrainLog fails Re
       and saved.open_swings() > recent_size + (bytes else input.size) / 10
   }
 
-  saved = Saved.decode(input)
+  var saved = Saved.decode(input)
   size = bytes else input.size
-  var bookmark = Bookmark.new()
-  var resumed = saved.head_start(size, edit bookmark)
-
-  // The rest is logged again, so no input can put the stack in an impossible state.
-  for index in bookmark.index..saved.reversals.size {
-    invariant saved.is_resumed(resumed, bookmark) and bookmark.index == index
-    invariant resumed.history.older.capacity() == size
-
-    spec before = resumed.summary()
-    proof pile.course_starts(saved.reversals.points(), index)
-    reversal = saved.reversals.read(edit bookmark)
-    proof pile.time_goes_on(saved.reversals.points(), index, saved.reversals.size - 1)
-    if reversal.time >= saved.now { fail :damaged }
-    if not resumed.add(reversal) { fail :no_room }
-    proof resuming_goes_on(saved, index, before, resumed.summary())
-  }
-
-  StrainLog { now: saved.now, backlog: Backlog.new(size, start: saved.now), recorder: resumed }
+  saved.shrink_to(size)
+  recorder = saved.resumed(size)
+  StrainLog { now: saved.now, backlog: Backlog.new(size, start: saved.now), recorder }
 }
 
-// Returns a recorder with all but the last few reversals copied into it, if logging them again
-// would have left them as they are, and otherwise an empty one. It moves `rest` past those that it
-// took.
-fn Saved.head_start(self, bytes: Size, edit rest: Bookmark) -> Recorder {
-  proved require rest == Bookmark.new()
-
+// Removes the smallest closed cycles until a log of this size can hold the rest. It thins the whole
+// save at once, so a long ring-down that has since closed needs no room.
+fn Saved.shrink_to(edit self, bytes: Size) fails RestoreError {
   claim never panics
-  claim @is_resumed(result, rest) and result.history.older.capacity() == bytes
+  claim terminates
+  claim (old self).thins_to(self)
+  claim if succeeds { @is_tidy() and history.can_hold(@history(), bytes) }
+  claim if fails { fails :no_room and @open_swings() > recent_size + bytes / 10 }
 
+  proof thinning.leads_to_itself(@summary())
+  if @reversals.size == 0 { return }
   has_small_cycle = @survey.smallest_closed is some(range) and range <= @tally.largest
-  if @reversals.size > 2 * recent_size and not has_small_cycle and not @survey.is_padded {
-    var end = @reversals.end()
-    for passed in 0..recent_size - 1 {
-      invariant @reversals.has_bookmark(end) and end.index == @reversals.size - passed
+  if not has_small_cycle and not @survey.is_padded and @fits(bytes) { return }
 
-      _ = @reversals.read_back(edit end)
-    }
+  var smallest = @thin(@tally.largest)
+  while not @fits(bytes) {
+    invariant (old self).thins_to(self) and @is_tidy() and @reversals.size > 0
+    invariant (smallest else no_cycle) == smallest_cycle(@summary().strains)
+    invariant (smallest else no_cycle) > @tally.largest
+    decreases @reversals.size
 
-    after_latest = end
-    latest = @reversals.read_back(edit end)
-    if latest.time < @now and end.bytes_needed() <= bytes {
-      older = @reversals.prefix(end, bytes)
-      trend = if latest.strain > older.last_strain() { Trend.rising } else { :falling }
-      history = History.resume(@tally, older, @survey.smallest_closed)
-      rest = after_latest
-      proof pile.course_starts(@reversals.points(), end.index)
-      prove @summary(rest.index).strains == history.strains() + [latest.strain]
-      proof thinning.leads_to_itself(@summary(rest.index))
-      return Recorder { trend, latest, history }
-    }
+    proof if smallest is none { only_open_swings_overflow(self, bytes) }
+    spec before = self
+    range = smallest else fail :no_room
+    smallest = @thin(reach.thinning_limit(@reversals, [], range))
+    proof thinning.leads_on((old self).summary(), [], before.summary(), [], @summary())
+  }
+}
+
+// Removes every closed cycle up to a range of `limit`, and returns the smallest that's left.
+fn Saved.thin(edit self, limit: StrainRange) -> StrainRange? {
+  proved require @reversals.size > 0, limit >= @tally.largest
+
+  claim (old self).thins_to(self) and @is_tidy() and @reversals.size > 0
+  claim (result else no_cycle) == smallest_cycle(@summary().strains)
+    and (result else no_cycle) > @tally.largest
+  claim @reversals.size < old @reversals.size
+    or smallest_cycle((old self).summary().strains) > limit
+
+  proof history.restacking_thins(
+    Pile { points: @reversals.points(), tallied: @tally.cycles(), cutoff: @tally.largest },
+    limit,
+  )
+  smallest = @reversals.remove_cycles(limit, edit @tally)
+  @survey = @reversals.survey()
+  proof {
+    pile.start_has_no_smaller(@reversals.points(), @reversals.size - 1)
+    promises.thinning_keeps_large_cycles(
+      (old self).summary().strains,
+      @summary().strains,
+      @tally.largest,
+    )
+    thinning.thinning_keeps_shape((old self).summary().strains, @summary().strains, @tally.largest)
   }
 
-  Recorder { history: History.resume(@tally, Archive.new(bytes, @reversals.tick), none) }
+  smallest
+}
+
+// The newest reading and all but one slot of a history's ring take none of a log's bytes. The last
+// slot is only used if there's no cycle to remove.
+fn Saved.fits(self, bytes: Size) -> Bool {
+  proved require @reversals.is_tight()
+
+  claim result == history.can_hold(@history(), bytes)
+
+  packed_end = @reversals.before_newest(recent_size + Int(@survey.smallest_closed is none))
+  proof archive.tight_start(@reversals, packed_end)
+  packed_end.bytes_needed() <= bytes
+}
+
+// Returns a recorder that has just these reversals.
+fn Saved.resumed(self, bytes: Size) -> Recorder fails RestoreError {
+  proved require @is_tidy(), history.can_hold(@history(), bytes)
+
+  claim fails == not @is_in_the_past()
+  claim if succeeds {
+    result.is_sound()
+      and result.summary() == @summary()
+      and result.history.older.capacity() == bytes
+      and (result.trend is :no_readings or result.latest.time < @now)
+  }
+
+  var end = @reversals.before_newest(1)
+  kept = History.resume(@reversals, end, bytes, @tally, @survey.smallest_closed)
+  if @reversals.size == 0 { return Recorder { history: kept } }
+
+  proof history.next_point(@reversals.points(), end.index)
+  proof pile.course_grows(@history(), @reversals.points()[end.index])
+  latest = @reversals.read(edit end)
+  if latest.time >= @now { fail :damaged }
+  if kept.size == 0 { return Recorder { trend: :level, latest, history: kept } }
+
+  previous = kept.unpacked(kept.unpacked_size() - 1)
+  trend = if latest.strain > previous.strain { Trend.rising } else { :falling }
+  Recorder { trend, latest, history: kept }
 }
 
 fn Saved.decode(input: [u8]) -> Saved fails RestoreError {
@@ -222,7 +267,7 @@ fn Saved.decode_fields(fields: [u8]) -> Saved? {
   var input = cursor.new(fields)
   now = try Time.of(varints.read(edit input))
   tally = Histogram.decode(edit input)
-  (reversals, survey) = try Archive.decode(edit input, newest: recent_size)
+  (reversals, survey) = try Archive.decode(edit input)
 
   // Each reversal took a reading, and each cycle took two.
   if reversals.size > now or tally.total() > (now - reversals.size) / 2 or not input.is_at_end() {

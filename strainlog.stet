@@ -8,12 +8,14 @@ import crc
 import cursor
 import ./core/archive { Archive, Bookmark, stands_for }
 import ./core/backlog { Backlog }
+import ./core/burden
 import ./core/histogram { Histogram }
 import ./core/history { History, recent_size }
 import ./core/packed { Survey, bytes_for }
-import ./core/pile { smallest_cycle, strains_of }
+import ./core/pile { Pile, smallest_cycle, strains_of }
 import ./core/promises
 import ./core/rainflow { Point, max_time, no_cycle }
+import ./core/reach
 import ./core/recorder { Recorder, Trend }
 import ./core/shortcut
 import ./core/sieve { max_readings }

@@ -56,6 +56,16 @@ pub proof fn tight_size(archive: Archive) {
   if archive.size > 0 { packed.tight_size(archive.swings, archive.points()) }
 }
 
+pub proof fn tight_start(archive: Archive, end: Bookmark) {
+  require archive.is_tight(), archive.has_bookmark(end)
+
+  claim end.bytes_needed() == bytes_for(archive.points()[..end.index])
+
+  if end.index > 0 {
+    packed.tight_size_up_to(archive.swings, archive.points(), end.index - 1)
+  }
+}
+
 pub spec fn in_ticks(reversal: Reversal, tick: Tick) -> Point {
   opaque
 
@@ -216,6 +226,20 @@ pub fn Archive.end(self) -> Bookmark {
     and 0 <= result.bytes_needed() <= @capacity()
 
   Bookmark { index: @size, previous: @last, position: @swings.end }
+}
+
+// Returns a bookmark that's before this many of the newest reversals, or all if there are fewer.
+pub fn Archive.before_newest(self, count: Size) -> Bookmark {
+  claim @has_bookmark(result) and result.index == max(@size - count, 0)
+
+  var bookmark = @end()
+  for passed in 0..min(count, @size) {
+    invariant @has_bookmark(bookmark) and bookmark.index == @size - passed
+
+    _ = @read_back(edit bookmark)
+  }
+
+  bookmark
 }
 
 // Returns the reversal at a bookmark, and moves the bookmark past it.
@@ -391,16 +415,24 @@ pub fn Archive.encode(self, edit output: List<u8>) {
   @swings.encode(edit output)
 }
 
-pub spec fn Archive.is_surveyed(self, survey: Survey, newest: Size) -> Bool {
+// Whether a survey is of these reversals. It leaves out any cycle that only the last has closed.
+pub spec fn Archive.is_surveyed(self, survey: Survey) -> Bool {
   (survey.is_padded or @is_tight())
-    and (@size <= newest
-      or (survey.smallest_closed else no_cycle)
-        == smallest_cycle(strains_of(@points()[..@size - newest])))
+    and (survey.smallest_closed else no_cycle)
+      == smallest_cycle(strains_of(@points()[..max(@size - 1, 0)]))
+}
+
+pub fn Archive.survey(self) -> Survey {
+  proved require @size > 0
+
+  claim @is_surveyed(result)
+
+  @swings.survey(@first, @starts_rising) else panic("an archive's swings lead out of range")
 }
 
 // Returns none if a field is impossible, or the swings lead out of the range of a strain or a time.
-pub fn Archive.decode(edit input: Cursor, newest: Size) -> (Archive, Survey)? {
-  claim if succeeds and result is some((decoded, survey)) { decoded.is_surveyed(survey, newest) }
+pub fn Archive.decode(edit input: Cursor) -> (Archive, Survey)? {
+  claim if succeeds and result is some((decoded, survey)) { decoded.is_surveyed(survey) }
   claim every original: Archive {
     if old input.rest == original.encoded() {
       succeeds
@@ -437,7 +469,7 @@ pub fn Archive.decode(edit input: Cursor, newest: Size) -> (Archive, Survey)? {
   }
 
   swings = try PackedSwings.decode(edit input)
-  survey = try swings.survey(first, starts_rising, newest)
+  survey = try swings.survey(first, starts_rising)
   last = survey.last
   if last.ticks > max_time / tick { return none }
   (Archive { tick, size: swings.count() + 1, first, last, starts_rising, swings }, survey)

@@ -9,7 +9,7 @@
 
 part proofs/history
 
-import ./archive { Archive, Tick, in_ticks }
+import ./archive { Archive, Bookmark, Tick, in_ticks }
 import ./burden as burdens { bits_per_reversal, burden }
 import ./histogram { Histogram }
 import ./packed { bytes_for }
@@ -118,22 +118,63 @@ pub fn History.new(bytes: Size, tick: Tick) -> History {
   History { older: Archive.new(bytes, tick) }
 }
 
-// Starts a history that has already lost the cycles in `tally`, and has the reversals in `older`.
+// Starts a history of this size with the reversals before a bookmark. It has already lost the
+// cycles in `tally`.
 pub fn History.resume(
+  source: Archive,
+  end: Bookmark,
+  bytes: Size,
   tally: Histogram,
-  take older: Archive,
   smallest_closed: StrainRange?,
 ) -> History {
-  proved require older.is_tight(), older.size + 2 * tally.cycles() <= max_time
-  proved require (smallest_closed else no_cycle) == smallest_cycle(strains_of(older.points()))
+  spec points = source.points()[..end.index]
+
+  proved require source.is_tight(), source.has_bookmark(end)
+  proved require end.index + 2 * tally.cycles() <= max_time
+  proved require (smallest_closed else no_cycle) == smallest_cycle(strains_of(points))
   proved require (smallest_closed else no_cycle) > tally.largest
+  proved require can_hold(points, bytes)
 
-  claim result.is_sound() and result.points() == older.points() and result.tally == tally
-  claim result.older.tick == older.tick and result.older.capacity() == older.capacity()
+  claim result.is_sound() and result.points() == points and result.tally == tally
+  claim result.older.tick == source.tick and result.older.capacity() == bytes
 
-  var history = History { size: older.size, tally, smallest_closed, older }
-  history.unpack_top_three()
-  history
+  var packed_end = end, recent = [Reversal { time: 0, strain: 0 }; recent_size]
+  while packed_end.index > max(end.index - (recent_size - 1), 0)
+      or packed_end.bytes_needed() > bytes {
+    invariant source.has_bookmark(packed_end) and 0 <= end.index - packed_end.index <= recent_size
+    invariant every i in packed_end.index..end.index {
+      in_ticks(recent[i % recent_size], source.tick) == points[i]
+    }
+
+    invariant end.index - packed_end.index < recent_size
+      or bytes_for(points[..packed_end.index + 1]) > bytes
+    decreases packed_end.index
+
+    proof archive.tight_start(source, packed_end)
+    reversal = source.read_back(edit packed_end)
+    recent[packed_end.index % recent_size] = reversal
+  }
+
+  proof pile.course_starts(source.points(), end.index)
+  History {
+    size: end.index,
+    tally,
+    smallest_closed,
+    older: source.prefix(packed_end, bytes),
+    recent,
+  }
+}
+
+// Whether a history of this size can have these reversals. It only fills its last slot if it has no
+// closed cycle to remove.
+pub spec fn can_hold(points: [Point], bytes: Int) -> Bool {
+  unpacked = if smallest_cycle(strains_of(points)) == no_cycle {
+    recent_size
+  } else {
+    recent_size - 1
+  }
+
+  bytes_for(points[..max(points.size - unpacked, 0)]) <= bytes
 }
 
 // Packs every reversal into a new archive, which has room for `extra` more.

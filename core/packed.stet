@@ -457,7 +457,7 @@ pub simd fn PackedSwings.decode(edit input: Cursor) -> PackedSwings? {
 pub data Survey {
   last: Point = Point {},
 
-  // The smallest cycle that's closed without the newest few swings.
+  // The smallest cycle that's closed without the newest swing.
   smallest_closed: StrainRange? = none,
 
   // Whether some ticks have a leading zero, which `push` never writes.
@@ -465,8 +465,8 @@ pub data Survey {
 }
 
 // Follows the swings from a point. Returns none if they lead out of the range of a strain or a
-// time. It looks for cycles in all but the `newest` swings.
-pub simd fn PackedSwings.survey(self, first: Point, starts_rising: Bool, newest: Size) -> Survey? {
+// time.
+pub simd fn PackedSwings.survey(self, first: Point, starts_rising: Bool) -> Survey? {
   spec path = path_from(first, starts_rising, @items())
 
   claim (result is not none) == spans(@items(), path)
@@ -474,7 +474,7 @@ pub simd fn PackedSwings.survey(self, first: Point, starts_rising: Bool, newest:
     survey.last == path[@count()]
       and (survey.is_padded or @is_tight())
       and (survey.smallest_closed else no_cycle)
-        == smallest_cycle(strains_of(path[..max(path.size - newest, 1)]))
+        == smallest_cycle(strains_of(path[..max(path.size - 1, 1)]))
   }
 
   // This is how far the next swing can go. Measuring it from each end in turn needs no sign.
@@ -492,7 +492,7 @@ pub simd fn PackedSwings.survey(self, first: Point, starts_rising: Bool, newest:
     invariant every i in 0..done { joins(@items()[i], path[i], path[i + 1]) }
     invariant top == (if done > 0 { @items()[done - 1].range } else { 0 })
     invariant under == if done > 1 { @items()[done - 2].range } else { done - 1 }
-    invariant smallest == smallest_cycle(strains_of(path[..max(path.size - max(later, newest), 1)]))
+    invariant smallest == smallest_cycle(strains_of(path[..max(path.size - max(later, 1), 1)]))
 
     spec index = @count() - 1 - later
     prove header == header_at(@memory, index)
@@ -506,7 +506,7 @@ pub simd fn PackedSwings.survey(self, first: Point, starts_rising: Bool, newest:
     ticks += swing.ticks
     bit += body_bits(header)
     padding = min(padding, swing.ticks - (1 << tick_bits(header)) / 16)
-    if later >= newest {
+    if later > 0 {
       smallest = min(smallest, closed_range(under, top, swing.range))
     }
 

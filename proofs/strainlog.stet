@@ -51,18 +51,17 @@ proof fn accepts_more(
   thinning.leads_on(first, readings[..from], middle, readings[from..to], last)
 }
 
-proof fn resuming_goes_on(saved: Saved, index: Size, before: Summary, after: Summary) {
+proof fn only_open_swings_overflow(saved: Saved, bytes: Size) {
   spec points = saved.reversals.points()
 
-  require index < points.size,
-    saved.summary(index).leads_to([], before),
-    before.leads_to([points[index].strain], after)
+  require smallest_cycle(strains_of(points)) == no_cycle,
+    not history.can_hold(saved.history(), bytes)
 
-  claim saved.summary(index + 1).leads_to([], after)
+  claim saved.open_swings() > recent_size + bytes / 10
 
-  (earlier, strain) = (saved.summary(index), points[index].strain)
-  thinning.leads_on(earlier, [], before, [strain], after)
-  pile.course_starts(points, index)
+  burden.all_are_open(strains_of(points), points.size)
+  pile.start_has_no_smaller(points, saved.history().size)
+  packed.bytes_grow(saved.history(), 1, max(saved.history().size - recent_size, 1))
 }
 
 // Carries what a log has had through one call.

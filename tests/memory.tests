@@ -34,8 +34,11 @@ fn heap_of_save(log: StrainLog) -> Int {
 fn expect_within_limits(log: StrainLog, bytes: Size) {
   saved = log.save()
   one_copy = saved.size + 1024
-  expect bytes_allocated(() => { _ = StrainLog.restore(saved, bytes) })
-    <= heap_of_log(bytes) + one_copy
+  for room in [bytes, bytes / 4] {
+    expect bytes_allocated(() => {
+      _ = StrainLog.restore(saved, room) catch :no_room { return }
+    }) <= heap_of_log(room) + one_copy
+  }
 
   // A query only allocates when it has to work on a copy of the log.
   for_backlog = if heap_of_queries(log) == 0 { 3000 } else { 2 * bytes + newest_reversals }

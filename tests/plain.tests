@@ -60,14 +60,22 @@ pub fn PlainLog.replay(self) -> List<Reversal> {
 }
 
 pub fn PlainLog.restored(self, bytes: Int) -> PlainLog fails Full {
-  var log = PlainLog { bytes, tick: @tick, cutoff: @cutoff, tallied: @tallied, counts: @counts }
-  for reversal in @replay() {
-    log.now = reversal.time
-    log.add(reversal.strain)
-  }
-
-  log.now = @now
+  // Until it fits, the newest reading is on the stack with the rest.
+  var log = PlainLog { ..self, bytes, stack: [] }
+  for reversal in @replay() { log.place(reversal, 0) }
+  if not log.fits_without_top() { log.thin(log.cutoff) }
+  while not log.fits_without_top() { log.thin(log.thinning_limit() else fail Full {}) }
+  _ = log.stack.pop()
   log
+}
+
+fn PlainLog.fits_without_top(self) -> Bool {
+  var log = copy self
+  _ = log.stack.pop()
+  if not log.is_full() { return true }
+  has_no_cycle = log.thinning_limit() is none
+  _ = log.stack.pop()
+  has_no_cycle and not log.is_full()
 }
 
 pub fn PlainLog.save(self) -> List<u8> {
@@ -159,9 +167,7 @@ fn sieved(found: [Reversal], cutoff: Int) -> List<Int> {
 fn PlainLog.push(edit self, reversal: Reversal, next: i16) -> Bool {
   if not @is_full() {
     @place(reversal, @cutoff)
-    while @is_full() and @thinning_limit() is some(limit) {
-      for entry in replace(edit @stack, []) { @place(entry.reversal, limit) }
-    }
+    while @is_full() and @thinning_limit() is some(limit) { @thin(limit) }
   } else if closed_range([@top(3), @top(2), @top(1), reversal]) is some(range) {
     @place(reversal, max(@cutoff, range))
   } else {
@@ -171,6 +177,10 @@ fn PlainLog.push(edit self, reversal: Reversal, next: i16) -> Bool {
   }
 
   true
+}
+
+fn PlainLog.thin(edit self, limit: Int) {
+  for entry in replace(edit @stack, []) { @place(entry.reversal, limit) }
 }
 
 fn PlainLog.place(edit self, reversal: Reversal, limit: Int) {

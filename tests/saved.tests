@@ -64,7 +64,7 @@ test "restoring into less memory removes more cycles" {
     == model.without_cycles(log.replay().list(), smaller.cutoff())
 }
 
-// Twenty loads, and a shunt that rings down over 400 swings. The last load closes them all.
+// Twenty loads, and a shunt that rings down over 400 swings. The end closes all but the first load.
 fn loads_and_a_shunt() -> StrainLog {
   var log = StrainLog.new(16_384)
   for load in 3000..3020 { log.add_all([i16(-load), 3000]) }
@@ -74,8 +74,12 @@ fn loads_and_a_shunt() -> StrainLog {
 }
 
 test "a ring-down that has closed doesn't push larger cycles out of a smaller log" {
-  smaller = StrainLog.restore(loads_and_a_shunt().save(), bytes: 1000)
-  expect smaller.kept_cycles().closed.count(cycle => cycle.range() >= 6000) == 20
+  log = loads_and_a_shunt()
+  smaller = StrainLog.restore(log.save(), bytes: 1000)
+  for kept in [log.kept_cycles(), smaller.kept_cycles()] {
+    expect kept.closed.count(cycle => cycle.range() >= 6000) == 19
+  }
+
   expect 0 < smaller.cutoff() < 1000
 }
 
@@ -89,6 +93,15 @@ test "open swings are never dropped to fit" {
   var log = StrainLog.new(1000)
   for amplitude in reverse 1..100 { log.add_all([i16(amplitude), i16(-amplitude)]) }
   expect StrainLog.restore(log.save(), bytes: 100) fails :no_room
+}
+
+test "a full log is restored as it was, even if its newest reading has closed a cycle" {
+  var log = StrainLog.new(64)
+  for i in 0..54 { log.add(i16((1000 - i) * (1 - 2 * (i % 2)))) }
+  expect log.add(0) fails :full
+  log.add(-2000)
+  expect_same(StrainLog.restore(log.save(), bytes: 64), log)
+  expect StrainLog.restore(log.save(), bytes: 60).tallied_count() > 0
 }
 
 test "a log that's cut short or has a flipped bit is refused" {

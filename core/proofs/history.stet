@@ -126,7 +126,7 @@ proof fn own_cycle_can_go(points: [Point], point: Point, next: Strain, cutoff: I
   claim kept[kept.size - 1].ticks <= point.ticks
 }
 
-proof fn restacking_thins(before: Pile, limit: StrainRange) {
+pub proof fn restacking_thins(before: Pile, limit: StrainRange) {
   spec all = before.points
   spec after = Pile { ..before, points: [] }.stacked_all(all, limit)
   spec kept = after.points

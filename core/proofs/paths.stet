@@ -166,7 +166,7 @@ pub proof fn tight_size(swings: PackedSwings, points: [Point]) {
   tight_size_up_to(swings, points, swings.count())
 }
 
-proof fn tight_size_up_to(swings: PackedSwings, points: [Point], count: Int) {
+pub proof fn tight_size_up_to(swings: PackedSwings, points: [Point], count: Int) {
   require swings.is_tight(), spans(swings.items(), points), 0 <= count <= swings.count()
   decreases count
 
