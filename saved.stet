@@ -153,7 +153,6 @@ fn Saved.shrink_to(edit self, bytes: Size) fails RestoreError {
   claim if succeeds { @is_tidy() and history.can_hold(@history(), bytes) }
   claim if fails { fails :no_room and @open_swings() > recent_size + bytes / 10 }
 
-  proof thinning.leads_to_itself(@summary())
   if @reversals.size == 0 { return }
   has_small_cycle = @survey.smallest_closed is some(range) and range <= @tally.largest
   if not has_small_cycle and not @survey.is_padded and @fits(bytes) { return }
@@ -161,6 +160,8 @@ fn Saved.shrink_to(edit self, bytes: Size) fails RestoreError {
   var smallest = @thin(@tally.largest)
   while not @fits(bytes) {
     invariant (old self).thins_to(self) and @is_tidy() and @reversals.size > 0
+
+    // So each pass removes a cycle, and the last finds only open swings.
     invariant (smallest else no_cycle) == smallest_cycle(@summary().strains)
     invariant (smallest else no_cycle) > @tally.largest
     decreases @reversals.size
@@ -196,7 +197,6 @@ fn Saved.thin(edit self, limit: StrainRange) -> StrainRange? {
       @summary().strains,
       @tally.largest,
     )
-    thinning.thinning_keeps_shape((old self).summary().strains, @summary().strains, @tally.largest)
   }
 
   smallest
@@ -231,7 +231,6 @@ fn Saved.resumed(self, bytes: Size) -> Recorder fails RestoreError {
   if @reversals.size == 0 { return Recorder { history: kept } }
 
   proof history.next_point(@reversals.points(), end.index)
-  proof pile.course_grows(@history(), @reversals.points()[end.index])
   latest = @reversals.read(edit end)
   if latest.time >= @now { fail :damaged }
   if kept.size == 0 { return Recorder { trend: :level, latest, history: kept } }

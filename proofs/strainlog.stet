@@ -60,8 +60,6 @@ proof fn only_open_swings_overflow(saved: Saved, bytes: Size) {
   claim saved.open_swings() > recent_size + bytes / 10
 
   burden.all_are_open(strains_of(points), points.size)
-  pile.start_has_no_smaller(points, saved.history().size)
-  packed.bytes_grow(saved.history(), 1, max(saved.history().size - recent_size, 1))
 }
 
 // Carries what a log has had through one call.
@@ -119,8 +117,4 @@ pub proof fn restoring_loses_nothing(log: StrainLog, readings: [Strain], bytes: 
     answers,
   )
   thinning.leads_on(promises.empty_log(), readings, log.summary(), [], answers)
-  if StrainLog.restore(log.save(), bytes) returns restored {
-    prove log.replay().points()[..log.replay().points().size] == log.replay().points()
-    thinning.leads_on(promises.empty_log(), readings, answers, [], restored.summary())
-  }
 }
