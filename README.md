@@ -44,7 +44,12 @@ fn main() {
 | `cutoff()`, `tallied_count()`, `histogram()` | Describe the cycles that were removed |
 | `save()`, `StrainLog.restore(saved, bytes)` | Convert to and from checksummed bytes. Pass `bytes` to carry on logging. If that's too few, the smallest cycles are tallied until the rest fit |
 
-Only closed cycles can be removed. If the memory fills with swings that haven't closed, `add` fails with `:full`. In 16 KiB, that takes thousands of swings in a row that only grow or only shrink. Call `skip(1)` to keep the clock right, and carry on: a reading that closes a cycle is always accepted.
+Only closed cycles can be removed. If the memory fills with swings that haven't closed, `add` fails with `:full`, and `add_all` stops at that reading. In 16 KiB, that takes thousands of swings that keep growing or shrinking, not counting smaller cycles between them. By then every closed cycle has been tallied, however large, and the cutoff never comes back down.
+
+- If the last swings were shrinking, call `skip(1)` to keep the clock right, and carry on. A reading that closes a cycle is always accepted.
+- If they were all growing, no reading can close one, so the log refuses every later turn, even to a new highest or lowest strain. Save it, and then restore it into more `bytes` or start a new log.
+
+A save doesn't record `bytes`. Without that argument, `restore` only makes room for what was saved, which suits reading a download but not logging more.
 
 ## The demo
 
@@ -114,10 +119,10 @@ These are proved of single calls, in strainlog.stet, saved.stet and proofs/strai
 The proofs stop short of these, which are only tested:
 - That each reversal has the right time, to within a tick.
 - That each removed cycle is counted in its own range's bin.
-- That the cutoff is no higher than it has to be: cycles go smallest first, and none until space runs low. A log that tallied every closed cycle would keep the four promises too.
+- That the cutoff is no higher than it has to be, in logging or in a restore: cycles go smallest first, and none until space runs low. A log that tallied every closed cycle would keep the four promises too.
 - That a full log accepts a reading that closes a cycle.
 - That the backlog changes no answer.
-- That a log which is restored into the same `bytes` fits, and carries on exactly as it would have.
+- That a log which is restored with the same `bytes`, or with none, fits and gives the same answers. With the same `bytes`, it carries on exactly as it would have.
 - That damaged bytes are refused.
 - The limits under Memory.
 

@@ -80,6 +80,15 @@ test "a full log takes a new extreme in either direction" {
   expect log.points().last_items(2) == [(54, Int(extreme)), (55, 0)]
 }
 
+test "a log that's full of growing swings can only turn again in more memory" {
+  var log = logged(swinging(54, i => 1000 + i), 64)
+  expect log.add(each(i16(-1052), 0, 32_767)) fails :full
+
+  log = StrainLog.restore(log.save(), bytes: 128)
+  log.add(32_767)
+  expect log.replay().count() == 55
+}
+
 test "a full log that recovers tallies every cycle up to its cutoff" {
   var log = logged(swinging(100, _ => 1000) + swinging(32, i => 500 - i), 0)
   expect log.add(0) fails :full
