@@ -157,6 +157,7 @@ fn Saved.shrink_to(edit self, bytes: Size) fails RestoreError {
   has_small_cycle = @survey.smallest_closed is some(range) and range <= @tally.largest
   if not has_small_cycle and not @survey.is_padded and @fits(bytes) { return }
 
+  // This first pass tidies a forged save, and takes in the cycles that the newest reading closed.
   var smallest = @thin(@tally.largest)
   while not @fits(bytes) {
     invariant (old self).thins_to(self) and @is_tidy() and @reversals.size > 0
