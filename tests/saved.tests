@@ -54,6 +54,15 @@ test "a restored log carries on as if it had never stopped" (
   expect_same(restored, log)
 }
 
+test "a log carries on in its own memory after a power cut" {
+  var log = StrainLog.new(16_384, tick: 100)
+  log.add_all([0, 500, 0])
+  log = StrainLog.restore(log.save())
+  for _ in 0..1000 { log.add_all([100, 300]) }
+  expect log.cutoff() == 0 and log.tallied_count() == 0
+  expect log.kept_cycles().closed.size == 999
+}
+
 test "restoring into less memory removes more cycles" {
   log = sample(1000)
   smaller = StrainLog.restore(log.save(), bytes: 100)
