@@ -105,6 +105,11 @@ pub proof fn restoring_loses_nothing(log: StrainLog, readings: [Strain], bytes: 
     restored.has_logged(readings) and restored.now == log.now
   }
 
+  // Unless it's given other bytes, a log of up to 16 MiB carries on in the memory that it had.
+  claim if StrainLog.restore(log.save(), none) returns restored {
+    log.bytes() > 16 * 1024 * 1024 or restored.bytes() == log.bytes()
+  }
+
   answers = Summary {
     strains: strains_of(log.replay().points()),
     tallied: log.tallied_count(),

@@ -45,9 +45,7 @@ test "a restored log carries on as if it had never stopped" (
   readings = signals.readings(shape, seed, 1000)
   var log = StrainLog.new(bytes, tick: 5)
   record(edit log, readings[..cut % 1000])
-  expect_same(StrainLog.restore(log.save()), log)
-
-  var restored = StrainLog.restore(log.save(), bytes)
+  var restored = StrainLog.restore(log.save(), each(none, some(Size(bytes))))
   expect_same(restored, log)
   record(edit log, readings[cut % 1000..])
   record(edit restored, readings[cut % 1000..])
