@@ -3,7 +3,6 @@
 ## Open questions
 - **What should happen when memory fills with swings that haven't closed?** SPEC.md only lets closed cycles go, and a long enough run of ever smaller or ever larger swings has none. Such a run first pushes out every closed cycle, however large. The log then refuses each turn until a reading closes a cycle. If every swing in it is larger than the one before, no reading ever can, so it refuses every later turn, even to a new extreme. In 16 KiB, about 5,500 such swings do that, as a ramp on a test rig might. The alternative is to tally the smallest open swings as half cycles, which would keep the log going but loosen the rule that only closed cycles go.
 - **Should the cutoff ever come down?** It doesn't. Once a range has been removed, every cycle up to that range is tallied as it closes, even if there's room again. So one cutoff describes the whole log, but a history of identical cycles ends up almost all in the histogram: 16 KiB keeps 3,000 of them, but only one of 4,000. An hour of a faulty gauge can also lift the cutoff above every real cycle that follows. The alternative is a cutoff for each stretch of time.
-- **Should a save record the log's `bytes`?** It doesn't, so a logger that calls `restore(saved)` after a power cut, without `bytes`, carries on in only as much memory as the save took, and gets no warning. Recording it would change the format, and a forged save could then ask for any amount of memory.
 - **Is 16 bits enough for a strain?** SPEC.md gives no range. In microstrain, an i16 reaches far past the yield of steel. Raw counts from a 24-bit converter have to be scaled first.
 - **Can the logger spare the memory that speed takes?** The tuning ticket puts time first, so a log has a backlog of up to 8 KiB beyond `bytes`, and some calls need about 20 KB of stack. Halving `max_readings` in core/funnel.stet saves 4 KiB and 6 KB of those, and makes logging 5 to 10% slower.
 
@@ -19,6 +18,7 @@ These are about the readings that the log accepted.
 7. Holding readings back changes no answer, and delays no refusal.
 8. No call panics or runs forever, whatever it's given.
 9. A log's own save is never refused as damaged.
+10. In a log of up to 16 MiB, saving and restoring without `bytes` changes no later answer.
 
 ## Other rules
 - A swing is a closed cycle if it's no larger than the swings on both sides of it. Ties close.

@@ -42,14 +42,14 @@ fn main() {
 | `replay()` | Iterates over the surviving reversals |
 | `kept_cycles()` | Pairs them into closed cycles and open half cycles |
 | `cutoff()`, `tallied_count()`, `histogram()` | Describe the cycles that were removed |
-| `save()`, `StrainLog.restore(saved, bytes)` | Convert to and from checksummed bytes. Pass `bytes` to carry on logging. If that's too few, the smallest cycles are tallied until the rest fit |
+| `save()`, `StrainLog.restore(saved, bytes)` | Convert to and from checksummed bytes. Pass `bytes` to change the log's size. If that's too few, the smallest cycles are tallied until the rest fit |
 
 Only closed cycles can be removed. If the memory fills with swings that haven't closed, `add` fails with `:full`, and `add_all` stops at that reading. In 16 KiB, that takes thousands of swings that keep growing or shrinking, not counting smaller cycles between them. By then every closed cycle has been tallied, however large, and the cutoff never comes back down.
 
 - If the last swings were shrinking, call `skip(1)` to keep the clock right, and carry on. A reading that closes a cycle is always accepted.
 - If they were all growing, no reading can close one, so the log refuses every later turn, even to a new highest or lowest strain. Save it, and then restore it into more `bytes` or start a new log.
 
-A save doesn't record `bytes`. Without that argument, `restore` only makes room for what was saved, which suits reading a download but not logging more.
+A save records the log's `bytes`, and `restore` carries on in that much memory unless it's given another size. So that forged bytes can't demand any amount, it takes on its own no more than 16 MiB or the save's length, whichever is larger. Pass `bytes` to restore a larger log in full. An older save, which starts with `SLG1`, has no size in it, and gets only its own length.
 
 ## The demo
 
@@ -112,7 +112,8 @@ These are proved of single calls, in strainlog.stet, saved.stet and proofs/strai
 - A refused `add` or `skip` changes nothing. `add_all` stops at a refusal, keeps just the readings before it, and moves the clock by that many.
 - A call only fails with `:full` if the reversals before the newest reading have no closed cycle and don't fit in `bytes`. It only fails with `:out_of_time` if the clock would pass its limit.
 - A packed reversal reads back with the same strain and tick.
-- A save decodes to the same clock, histogram and replay, with the same times. `restore` never calls a log's own save damaged, and only changes its strains by tallying more cycles.
+- A save decodes to the same size, clock, histogram and replay, with the same times. `restore` never calls a log's own save damaged, and only changes its strains by tallying more cycles.
+- A log of up to 16 MiB that's restored without `bytes` has the `bytes` that it had.
 - `restore` only fails with `:no_room` if the save has more than 32 + `bytes` / 10 open swings.
 - The histogram's counts add up to `tallied_count()`. The bin that's chosen for a range contains it, and its edges are within an eighth of that range of each other.
 

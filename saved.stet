@@ -1,6 +1,7 @@
 // A log as bytes, for downloading it or for carrying on after a power cut.
 //
-//   4 bytes   "SLG1"
+//   4 bytes   "SLG2"
+//   varint    the log's bytes
 //   varint    the time of the next reading
 //   2 bytes   the cutoff
 //   varints   the histogram's counts, from range 1 to the cutoff's bin
@@ -13,12 +14,17 @@
 //   bytes     their bodies, padded to a whole byte
 //   4 bytes   the CRC-32 of all the above
 //
-// Varints are LEB128, and other numbers are little-endian.
+// Varints are LEB128, and other numbers are little-endian. An older save starts with "SLG1", and
+// goes straight on to the time.
 
 part of strainlog
 
-const magic = "SLG1"
+const magic = "SLG2"
+const old_magic = "SLG1"
 const checksum_size = 4
+
+// A save could be forged, so it only gets more memory than this if it's that long itself.
+const max_trusted_bytes = 16 * 1024 * 1024
 
 pub type RestoreError = not_a_log | damaged | no_room
 
@@ -32,7 +38,7 @@ RestoreError is Shown {
   }
 }
 
-type Saved { now: Time, tally: Histogram, reversals: Archive, survey: Survey }
+type Saved { bytes: Size?, now: Time, tally: Histogram, reversals: Archive, survey: Survey }
   claim @reversals.size + 2 * @tally.cycles() <= @now and @reversals.is_surveyed(@survey)
 
 spec fn Saved.summary(self) -> Summary {
@@ -59,8 +65,9 @@ spec fn Saved.is_tidy(self) -> Bool {
   @reversals.is_tight() and smallest_cycle(strains_of(@history())) > @tally.largest
 }
 
-spec fn Saved.has(self, now: Time, tally: Histogram, reversals: Archive) -> Bool {
-  @now == now
+spec fn Saved.has(self, bytes: Size, now: Time, tally: Histogram, reversals: Archive) -> Bool {
+  @bytes == bytes
+    and @now == now
     and @tally == tally
     and @reversals.points() == reversals.points()
     and @reversals.tick == reversals.tick
@@ -74,34 +81,36 @@ spec fn Saved.is_in_the_past(self) -> Bool {
   @reversals.size == 0 or @reversals.points()[@reversals.size - 1].ticks * @reversals.tick < @now
 }
 
-spec fn fields_of(now: Time, tally: Histogram, reversals: Archive) -> [u8] {
+spec fn fields_of(bytes: Size, now: Time, tally: Histogram, reversals: Archive) -> [u8] {
   opaque
 
-  varints.encoded(now) + tally.encoded() + reversals.encoded()
+  varints.encoded(bytes) + varints.encoded(now) + tally.encoded() + reversals.encoded()
 }
 
 pub fn StrainLog.save(self) -> List<u8> {
   claim never panics
   claim terminates
 
-  // The bytes read back as the same clock, the same histogram and the same replay.
+  // The bytes read back as the same size, clock, histogram and replay.
   claim Saved.decode(result) returns saved
+    and saved.bytes == @bytes()
     and saved.now == @now
     and saved.tally == @tally()
     and saved.reversals.points() == @replay().points()
     and saved.reversals.tick == @replay().tick()
     and saved.is_in_the_past()
 
-  encode(@now, @tally(), @snapshot().joined())
+  encode(@recorder.history.older.capacity(), @now, @tally(), @snapshot().joined())
 }
 
-fn encode(now: Time, tally: Histogram, reversals: Archive) -> List<u8> {
+fn encode(bytes: Size, now: Time, tally: Histogram, reversals: Archive) -> List<u8> {
   proved require reversals.size + 2 * tally.cycles() <= now
 
   claim never panics
-  claim Saved.decode(result) returns saved and saved.has(now, tally, reversals)
+  claim Saved.decode(result) returns saved and saved.has(bytes, now, tally, reversals)
 
   var output = copy magic.bytes
+  varints.put(edit output, bytes)
   varints.put(edit output, now)
   tally.encode(edit output)
   output.reserve(reversals.max_encoded_size() + checksum_size)
@@ -109,13 +118,12 @@ fn encode(now: Time, tally: Histogram, reversals: Archive) -> List<u8> {
   spec contents = output
 
   output.put_le32(crc.crc32(0, output))
-  prove output[magic.size..contents.size] == fields_of(now, tally, reversals)
+  prove output[magic.size..contents.size] == fields_of(bytes, now, tally, reversals)
   output
 }
 
-// Reads a saved log. To carry on logging, pass the same `bytes` as it was made with. With fewer, it
-// removes the smallest cycles to fit. With none, it takes about as much room as the saved log
-// needs.
+// Reads a saved log, and carries on in the memory that it had, up to 16 MiB or the length of
+// `input`. Pass `bytes` for any other size. If that's too few, it removes the smallest cycles.
 pub fn StrainLog.restore(input: [u8], bytes: Size? = none) -> StrainLog fails RestoreError {
   claim never panics
   claim terminates
@@ -123,7 +131,7 @@ pub fn StrainLog.restore(input: [u8], bytes: Size? = none) -> StrainLog fails Re
     Saved.decode(input) returns saved
       and saved.summary().leads_to([], result.summary())
       and result.now == saved.now
-      and result.bytes() == (bytes else input.size)
+      and result.bytes() == (bytes else saved.default_bytes(input.size))
   }
 
   // So a log's own save is never refused as damaged.
@@ -134,14 +142,19 @@ pub fn StrainLog.restore(input: [u8], bytes: Size? = none) -> StrainLog fails Re
   // Only open swings can leave it short of room, and none of those takes more than ten bytes.
   claim if fails :no_room {
     Saved.decode(input) returns saved
-      and saved.open_swings() > recent_size + (bytes else input.size) / 10
+      and saved.open_swings() > recent_size + (bytes else saved.default_bytes(input.size)) / 10
   }
 
   var saved = Saved.decode(input)
-  size = bytes else input.size
+  size = bytes else saved.default_bytes(input.size)
   saved.shrink_to(size)
   recorder = saved.resumed(size)
   StrainLog { now: saved.now, backlog: Backlog.new(size, start: saved.now), recorder }
+}
+
+// An older save doesn't say how much memory its log had, so it gets enough for what it holds.
+fn Saved.default_bytes(self, length: Size) -> Size {
+  min(@bytes else length, max(max_trusted_bytes, length))
 }
 
 // Removes the smallest closed cycles until a log of this size can hold the rest. It thins the whole
@@ -245,26 +258,35 @@ fn Saved.decode(input: [u8]) -> Saved fails RestoreError {
   claim never panics
   claim terminates
 
-  if not input.starts_with(magic) { fail :not_a_log }
+  is_old = input.starts_with(old_magic)
+  if not is_old and not input.starts_with(magic) { fail :not_a_log }
   end = input.size - checksum_size
   if end < magic.size or input.le32(end) != crc.crc32(0, input[..end]) { fail :damaged }
 
-  saved = Saved.decode_fields(input[magic.size..end]) catch cursor.Error(_) { fail :damaged }
+  saved = Saved.decode_fields(input[magic.size..end], is_old) catch cursor.Error(_) {
+    fail :damaged
+  }
+
   saved else fail :damaged
 }
 
-fn Saved.decode_fields(fields: [u8]) -> Saved? {
-  claim every time: Time {
-    every counts: Histogram {
-      every kept: Archive {
-        if fields == fields_of(time, counts, kept) and kept.size + 2 * counts.cycles() <= time {
-          succeeds and result is some(saved) and saved.has(time, counts, kept)
+fn Saved.decode_fields(fields: [u8], is_old: Bool) -> Saved? {
+  claim every size: Size {
+    every time: Time {
+      every counts: Histogram {
+        every kept: Archive {
+          if not is_old
+              and fields == fields_of(size, time, counts, kept)
+              and kept.size + 2 * counts.cycles() <= time {
+            succeeds and result is some(saved) and saved.has(size, time, counts, kept)
+          }
         }
       }
     }
   }
 
   var input = cursor.new(fields)
+  bytes: Size? = if is_old { none } else { varints.read(edit input) }
   now = try Time.of(varints.read(edit input))
   tally = Histogram.decode(edit input)
   (reversals, survey) = try Archive.decode(edit input)
@@ -274,5 +296,5 @@ fn Saved.decode_fields(fields: [u8]) -> Saved? {
     return none
   }
 
-  Saved { now, tally, reversals, survey }
+  Saved { bytes, now, tally, reversals, survey }
 }

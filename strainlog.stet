@@ -93,7 +93,7 @@ pub spec fn StrainLog.is_full(self) -> Bool {
     and bytes_for(kept.points()[..kept.older.size + 1]) > @bytes()
 }
 
-pub spec fn StrainLog.bytes(self) -> Int { @recorder.history.older.capacity() }
+pub spec fn StrainLog.bytes(self) -> Size { @recorder.history.older.capacity() }
 
 // Makes an empty log with `bytes` of room for packed reversals. Times are rounded down to a
 // multiple of `tick` sample periods, and a longer tick leaves room for more reversals.

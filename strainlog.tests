@@ -158,3 +158,23 @@ test "a log that holds readings back still refuses the first that doesn't fit" {
   var log = logged(ring_down[..624], 2000)
   expect log.add(ring_down[624]) fails :full
 }
+
+fn StrainLog.capacity(self) -> Size { @recorder.history.older.capacity() }
+
+test "a restore takes no more than 16 MiB, unless it's told to" {
+  var log = logged([0, 500, 0], 32 << 20)
+  saved = log.save()
+  expect StrainLog.restore(saved).capacity() == 16 << 20
+  expect StrainLog.restore(saved, 32 << 20).capacity() == 32 << 20
+
+  var small = StrainLog.restore(saved, 64)
+  expect small.capacity() == 64 and StrainLog.restore(small.save()).capacity() == 64
+}
+
+test "a save that's longer than 16 MiB may have its own length, and an older save gets just that" {
+  var log = StrainLog.new(0)
+  saved = Saved.decode(log.save())
+  expect Saved { ..saved, bytes: 1 << 56 }.default_bytes(20 << 20) == 20 << 20
+  expect Saved { ..saved, bytes: 18 << 20 }.default_bytes(20 << 20) == 18 << 20
+  expect Saved { ..saved, bytes: none }.default_bytes(21) == 21
+}

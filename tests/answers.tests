@@ -28,8 +28,8 @@ fn Pair.skip(edit self, periods: Size) {
   @log.skip(periods)
 }
 
-fn Pair.restore(edit self, bytes: Size) {
-  @plain = @plain.restored(bytes) catch _ {
+fn Pair.restore(edit self, bytes: Size?) {
+  @plain = @plain.restored(bytes else @plain.bytes) catch _ {
     expect StrainLog.restore(@log.save(), bytes) fails :no_room
     return
   }
@@ -64,6 +64,7 @@ fn expect_same_answers(readings: [i16], bytes: Size, tick: Int, feed: Feed, seed
       0 | 1 => pair.skip(rng.below(1 << rng.below(40)))
       2 => pair.restore(bytes)
       3 => pair.restore(rng.below(1 + 2 * bytes))
+      4 => pair.restore(none)
       else => {}
     }
   }

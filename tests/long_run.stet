@@ -59,7 +59,7 @@ pub fn check(days: Size) {
     for strain in readings { original.add(strain) }
     for i, size in batch_sizes {
       record(edit logs[i], readings, size)
-      if hour % 24 == 23 { logs[i] = StrainLog.restore(logs[i].save(), bytes) }
+      if hour % 24 == 23 { logs[i] = StrainLog.restore(logs[i].save()) }
     }
   }
 

@@ -15,7 +15,7 @@ pub type Full {}
 type Entry { reversal: Reversal, bits: Int }
 
 pub type PlainLog {
-  bytes: Int,
+  pub bytes: Int,
   tick: Int,
   pub now: Int = 0,
   pub cutoff: Int = 0,
@@ -79,7 +79,8 @@ fn PlainLog.fits_without_top(self) -> Bool {
 }
 
 pub fn PlainLog.save(self) -> List<u8> {
-  var output = copy "SLG1".bytes
+  var output = copy "SLG2".bytes
+  leb128.put(edit output, u64(@bytes))
   leb128.put(edit output, u64(@now))
   output.put_le16(u16(@cutoff))
   for bin in 1..=bin_of(@cutoff) { leb128.put(edit output, u64(@counts[bin])) }

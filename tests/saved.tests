@@ -1,3 +1,4 @@
+import codec
 import crc
 import strainlog { StrainLog }
 import ./model
@@ -28,12 +29,19 @@ fn expect_same(a: StrainLog, b: StrainLog) {
 
 test "the format, worked by hand" {
   var log = StrainLog.new(64)
-  expect log.save() == with_checksum(concat(["SLG1", [0, 0, 0, 1, 0]]))
+  expect log.save() == with_checksum(concat(["SLG2", [64, 0, 0, 0, 1, 0]]))
 
   // The swings are 0b1_01 and 0b1_1, and each takes one tick.
   log.add_all([-1, 4, 1])
-  fields: List<u8> = [3, 0, 0, 1, 1, 0, 0xff, 0xff, 2, 0x11, 0x12, 0b1_1_0001_01, 0]
-  expect log.save() == with_checksum(concat(["SLG1", fields]))
+  fields: List<u8> = [64, 3, 0, 0, 1, 1, 0, 0xff, 0xff, 2, 0x11, 0x12, 0b1_1_0001_01, 0]
+  expect log.save() == with_checksum(concat(["SLG2", fields]))
+}
+
+test "an older save still opens" {
+  var log = StrainLog.restore(try codec.from_hex("534c47310300006401000000020808f4f42b46c737"))
+  expect log.now == 3 and log.cutoff() == 0 and log.tallied_count() == 0
+  expect log.replay().map(reversal => (Int(reversal.time), Int(reversal.strain)))
+    == [(0, 0), (0, 500), (0, 0)]
 }
 
 test "a restored log carries on as if it had never stopped" (
@@ -140,8 +148,9 @@ test "impossible fields are refused, even with a good checksum" {
     [9, 0, 0, 1, 1, 0, 0, 0, 0xff, 0xff, 0xff, 0xff, 0xff, 0x7f],  // Trillions of swings.
   ]
 
+  start = each(concat(["SLG1"]), concat(["SLG2", [64]]))
   for fields in cases {
-    expect StrainLog.restore(with_checksum(concat(["SLG1", fields]))) fails :damaged
+    expect StrainLog.restore(with_checksum(start + fields)) fails :damaged
   }
 }
 
@@ -156,10 +165,10 @@ test "a forged log is either refused or usable" (changes: List<(u16, u8)>, more:
   }
 }
 
-// A log with 100 swings of 1 and these two fields, which are followed by zeros.
+// A log of 127 bytes with 100 swings of 1 and these two fields, which are followed by zeros.
 fn forged(tally: [u8], header: u8, body_bytes: Size) -> List<u8> {
   swings = concat([[100], List.filled(100, header), List.filled(body_bytes, u8(0))])
-  with_checksum(concat(["SLG1", [120], tally, [1, 1, 0, 0, 0], swings]))
+  with_checksum(concat(["SLG2", [127, 120], tally, [1, 1, 0, 0, 0], swings]))
 }
 
 test "ticks with leading zeros are packed again" {
