@@ -74,3 +74,21 @@ test "a replay keeps within its limit, however many reversals are waiting" {
   // Both sides of the change to a copy were tried.
   expect largest_without_copy > 2500 and heap_of_queries(log) > 0
 }
+
+fn log_with_readings_waiting() -> StrainLog {
+  var log = StrainLog.new(262_144, tick: 100)
+  for _ in 0..500 {
+    log.add(100)
+    log.add(300)
+  }
+
+  log
+}
+
+test "a question doesn't copy a large log" {
+  var log = log_with_readings_waiting()
+  expect bytes_allocated(() => { expect log.cutoff() == 0 }) == 0
+
+  log = log_with_readings_waiting()
+  expect bytes_allocated(() => { expect log.replay().count() == 1000 }) <= 4096
+}
