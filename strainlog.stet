@@ -362,6 +362,7 @@ pub simd fn StrainLog.kept_cycles(self) -> Cycles {
 // Returns the range of the largest cycle that has been removed, or 0 if none has. Every larger
 // cycle is in the replay.
 pub fn StrainLog.cutoff(self) -> StrainRange {
+  claim never allocates
   claim never panics
   claim terminates
 
@@ -370,6 +371,7 @@ pub fn StrainLog.cutoff(self) -> StrainRange {
 
 // Returns how many cycles have been removed.
 pub fn StrainLog.tallied_count(self) -> Int {
+  claim never allocates
   claim never panics
   claim terminates
 

@@ -5,8 +5,11 @@ import sim { bytes_allocated }
 import strainlog { StrainLog }
 import ./signals { Shape }
 
-// What README.md calls a few hundred bytes.
-const newest_reversals = 400
+// What a replay may take, and a save on top of its result and one copy of the reversals.
+const working_room = 4096
+
+// Three numbers.
+const bin_size = 24
 
 test "a new log takes its bytes and a backlog" {
   bytes = each(0, 64, 511, 512, 2000, 16_384, 262_144)
@@ -15,23 +18,23 @@ test "a new log takes its bytes and a backlog" {
 
 fn heap_of_log(bytes: Size) -> Int { bytes + min(bytes / 2, 8192) + 2 }
 
-fn heap_of_replay(log: StrainLog) -> Int {
-  bytes_allocated(() => { _ = log.replay().count() })
+// Each question gets its own copy of the log, so that no earlier one has done its work for it.
+fn heap_of(take log: StrainLog, ask: fn(edit StrainLog)) -> Int {
+  bytes_allocated(() => ask(edit log))
 }
 
-fn heap_of_queries(log: StrainLog) -> Int {
-  max(
-    bytes_allocated(() => { _ = log.cutoff() }),
-    bytes_allocated(() => { _ = log.tallied_count() }),
-  )
+fn expect_questions_within_limits(log: StrainLog) {
+  var asked = copy log
+  (bins, saved, reversals) = (asked.histogram(), asked.save(), asked.replay().count())
+  expect heap_of(log, (edit it) => { _ = it.cutoff() }) == 0
+  expect heap_of(log, (edit it) => { _ = it.tallied_count() }) == 0
+  expect heap_of(log, (edit it) => { _ = it.histogram() }) <= bin_size * bins.size
+  expect heap_of(log, (edit it) => { _ = it.replay().count() }) <= working_room
+  expect heap_of(log, (edit it) => { _ = it.save() }) <= 2 * saved.size + working_room
+  expect heap_of(log, (edit it) => { _ = it.kept_cycles() }) <= working_room + 32 * reversals
 }
 
-// This leaves out the saved bytes themselves.
-fn heap_of_save(log: StrainLog) -> Int {
-  bytes_allocated(() => { _ = log.save() }) - log.save().size
-}
-
-fn expect_within_limits(log: StrainLog, bytes: Size) {
+fn expect_restore_within_limit(take log: StrainLog, bytes: Size) {
   saved = log.save()
   one_copy = saved.size + 1024
   for room in [bytes, bytes / 4] {
@@ -39,40 +42,26 @@ fn expect_within_limits(log: StrainLog, bytes: Size) {
       _ = StrainLog.restore(saved, room) catch :no_room { return }
     }) <= heap_of_log(room) + one_copy
   }
-
-  // A query only allocates when it has to work on a copy of the log.
-  for_backlog = if heap_of_queries(log) == 0 { 3000 } else { 2 * bytes + newest_reversals }
-  expect heap_of_queries(log) <= bytes + newest_reversals
-  expect heap_of_replay(log) <= for_backlog
-  expect heap_of_save(log) <= one_copy + 2 * for_backlog
-
-  var settled = copy log
-  settled.skip(0)
-  expect heap_of_queries(settled) == 0
-  expect heap_of_replay(settled) <= newest_reversals
-  expect heap_of_save(settled) <= one_copy
 }
 
 test "every call keeps within its limit, as a log fills up and goes on" {
   set_time_limit(120s)
-  bytes = each(0, 100, 2000, 16_384)
+  bytes = each(0, 100, 2000, 16_384, 262_144)
   var log = StrainLog.new(bytes, tick: 7)
   for piece in signals.readings(each(Shape.all), 1, 30_000).chunks(1777) {
     expect bytes_allocated(() => log.add_all(piece) catch :full {}) == 0
-    expect_within_limits(log, bytes)
+    expect_questions_within_limits(log)
+    expect_restore_within_limit(log, bytes)
   }
 }
 
-test "a replay keeps within its limit, however many reversals are waiting" {
-  var log = StrainLog.new(16_384), largest_without_copy = 0
+test "every call keeps within its limit, however many reversals are waiting" {
+  var log = StrainLog.new(16_384)
   for strain in signals.readings(:noise, 1, 600) {
     log.add(strain)
-    expect_within_limits(log, 16_384)
-    if heap_of_queries(log) == 0 { largest_without_copy = heap_of_replay(log) }
+    expect_questions_within_limits(log)
+    expect_restore_within_limit(log, 16_384)
   }
-
-  // Both sides of the change to a copy were tried.
-  expect largest_without_copy > 2500 and heap_of_queries(log) > 0
 }
 
 fn log_with_readings_waiting() -> StrainLog {
