@@ -1,6 +1,7 @@
 # Notes
 
 ## Open questions
+- **Is it acceptable that `replay` takes a closure?** To stay within 4 KiB it has to change the log, and Stet doesn't let such a call return an iterator that borrows the log. So `log.replay().list()` is now `log.replay(all => all.list())`, and the compiler points out each old call. Keeping the old form would take a second implementation of the whole log that only reads.
 - **What should happen when memory fills with swings that haven't closed?** SPEC.md only lets closed cycles go, and a long enough run of ever smaller or ever larger swings has none. Such a run first pushes out every closed cycle, however large. The log then refuses each turn until a reading closes a cycle. If every swing in it is larger than the one before, no reading ever can, so it refuses every later turn, even to a new extreme. In 16 KiB, about 5,500 such swings do that, as a ramp on a test rig might. The alternative is to tally the smallest open swings as half cycles, which would keep the log going but loosen the rule that only closed cycles go.
 - **Should the cutoff ever come down?** It doesn't. Once a range has been removed, every cycle up to that range is tallied as it closes, even if there's room again. So one cutoff describes the whole log, but a history of identical cycles ends up almost all in the histogram: 16 KiB keeps 3,000 of them, but only one of 4,000. An hour of a faulty gauge can also lift the cutoff above every real cycle that follows. The alternative is a cutoff for each stretch of time.
 - **Is 16 bits enough for a strain?** SPEC.md gives no range. In microstrain, an i16 reaches far past the yield of steel. Raw counts from a 24-bit converter have to be scaled first.
@@ -18,7 +19,8 @@ These are about the readings that the log accepted.
 7. Holding readings back changes no answer, and delays no refusal.
 8. No call panics or runs forever, whatever it's given.
 9. A log's own save is never refused as damaged.
-10. In a log of up to 16 MiB, saving and restoring without `bytes` changes no later answer.
+10. Asking a question changes no later answer. Nor does saving and restoring without `bytes`, in a log of up to 16 MiB.
+11. No question copies the log, apart from the one copy of its packed reversals that `save` makes.
 
 ## Other rules
 - A swing is a closed cycle if it's no larger than the swings on both sides of it. Ties close.

@@ -21,8 +21,11 @@ fn main() {
   log.add(-40)
   log.add(0)
 
-  downloaded = StrainLog.restore(log.save())
-  for reversal in downloaded.replay() { Console.print("{reversal.strain} at {reversal.time}") }
+  var downloaded = StrainLog.restore(log.save())
+  downloaded.replay(reversals => {
+    for reversal in reversals { Console.print("{reversal.strain} at {reversal.time}") }
+  })
+
   Console.print("{downloaded.tallied_count()} cycles of up to {downloaded.cutoff()} were tallied")
 }
 ```
@@ -39,10 +42,12 @@ fn main() {
 | `StrainLog.new(bytes, tick)` | Makes a log. It takes `bytes` of heap and a backlog of up to 8,194 more, once, and about 2 KB for itself |
 | `add(strain)`, `add_all(readings)` | Record i16 readings, taken at a steady rate |
 | `skip(periods)`, `now` | Move and read the clock, which counts sample periods |
-| `replay()` | Iterates over the surviving reversals |
+| `replay(reversals => …)` | Lends a closure an iterator over the surviving reversals, and returns what the closure does |
 | `kept_cycles()` | Pairs them into closed cycles and open half cycles |
 | `cutoff()`, `tallied_count()`, `histogram()` | Describe the cycles that were removed |
 | `save()`, `StrainLog.restore(saved, bytes)` | Convert to and from checksummed bytes. Pass `bytes` to change the log's size. If that's too few, the smallest cycles are tallied until the rest fit |
+
+The calls from `replay` to `save` need a log that can be changed, such as a `var` or an `edit` parameter, because each first takes in the readings that are waiting. That changes no later answer. It's also why `replay` takes a closure, since a call that changes a log can't return a borrow of it. For a list, write `log.replay(all => all.list())`.
 
 Only closed cycles can be removed. If the memory fills with swings that haven't closed, `add` fails with `:full`, and `add_all` stops at that reading. In 16 KiB, that takes thousands of swings that keep growing or shrinking, not counting smaller cycles between them. By then every closed cycle has been tallied, however large, and the cutoff never comes back down.
 
@@ -67,7 +72,7 @@ demo/main.stet logs 90 days of a simulated wagon at 100 Hz in 16 KiB.
 
 ## Speed
 
-`add` and `add_all` usually just store their readings in a backlog. The log then handles up to 4,096 at once, with vector code. A reading only waits if it's sure to be accepted, and every query takes the backlog into account, so the wait changes no answer.
+`add` and `add_all` usually just store their readings in a backlog. The log then handles up to 4,096 at once, with vector code. A reading only waits if it's sure to be accepted, and every query empties the backlog first, so the wait changes no answer.
 
 demo/season.stet, which is built in the same way, logs the wagon's 777.6 million readings. At the end of each day it saves the log, restores it, replays it and counts its cycles. These are its times on a shared Xeon server with AVX-512, where they vary by a quarter from run to run.
 
@@ -86,19 +91,20 @@ With only AVX2, logging takes about 0.15 s longer. demo/benchmark.stet gives the
 
 A log of a few hundred bytes has no backlog, and `skip` empties it. So in such a log, or with a `skip` after every reading, the wagon takes 11 or 12 ns by `add`.
 
-The call that finds the log full rewrites it in place, which takes roughly 0.1 ms for 16 KiB. A query such as `cutoff()` works through the backlog each time, which usually takes a microsecond or two.
+The call that finds the log full rewrites it in place, which takes roughly 0.1 ms for 16 KiB. A query such as `cutoff()` usually takes a microsecond or two to empty the backlog.
 
 ## Memory
 
 - The backlog takes at most half of `bytes`, up to 8 KiB, and two bytes more.
 - The call that handles the backlog, and any query, needs about 20 KB of stack, and at most 24 KiB.
-- `replay()` allocates a few hundred bytes for the newest reversals, and at most 3 KB, unless it works on a copy.
-- `save()` and `restore()` each need one temporary copy of the packed reversals, and up to 1 KiB more.
-- A query works on a temporary copy of the log if space is about to run low, if the backlog has hundreds of reversals to keep, or if it closes a long run of shrinking swings. Then `cutoff()` asks the heap for `bytes` and up to 400 more, `replay()` for twice `bytes` and 400, and `save()` for twice what `replay()` does, on top of its usual needs. To avoid it, call `skip(0)` first, which empties the backlog.
+- In any state of a log, `cutoff()`, `tallied_count()` and `replay` take no heap, and `histogram()` takes only its list.
+- `kept_cycles()` takes its two lists, and a stack of the open reversals.
+- `save()` takes its result, one temporary copy of the packed reversals, and at most 4 KiB more.
+- `restore()` takes the new log, one temporary copy of the packed reversals, and up to 1 KiB more.
 
 ## What's proved and what's tested
 
-proved.stet proves the four promises for a log of any size and tick, after any mix of `add`, `add_all`, `skip`, and saving and restoring. They're about the readings that the log accepted, and the proof covers the code that ships, with its backlog, vector code and packing.
+proved.stet proves the four promises for a log of any size and tick, after any mix of `add`, `add_all`, `skip`, queries, and saving and restoring. They're about the readings that the log accepted, and the proof covers the code that ships, with its backlog, vector code and packing.
 - Every cycle larger than `cutoff()` is in `kept_cycles()`, with its exact peak and valley, as often as it happened. Every swing that hasn't closed is there too.
 - The kept cycles and `tallied_count()` add up to the original number of cycles.
 - The highest and the lowest strain are in the replay.
@@ -108,7 +114,7 @@ The original cycles are those of a plain four-point rainflow count, which is wri
 
 These are proved of single calls, in strainlog.stet, saved.stet and proofs/strainlog.stet:
 - None of the log's calls panics or loops forever, even `restore` of forged bytes. So a reading that's waiting is never refused. That leaves out running out of heap or stack. The built code still has run-time checks and calls of `panic`, which `stet add` counts, but none can be set off.
-- `add`, `add_all`, `skip` and each step of a replay never allocate.
+- `add`, `add_all`, `skip`, `cutoff`, `tallied_count` and a replay never allocate.
 - A refused `add` or `skip` changes nothing. `add_all` stops at a refusal, keeps just the readings before it, and moves the clock by that many.
 - A call only fails with `:full` if the reversals before the newest reading have no closed cycle and don't fit in `bytes`. It only fails with `:out_of_time` if the clock would pass its limit.
 - A packed reversal reads back with the same strain and tick.
@@ -122,7 +128,7 @@ The proofs stop short of these, which are only tested:
 - That each removed cycle is counted in its own range's bin.
 - That the cutoff is no higher than it has to be, in logging or in a restore: cycles go smallest first, and none until space runs low. A log that tallied every closed cycle would keep the four promises too.
 - That a full log accepts a reading that closes a cycle.
-- That the backlog changes no answer.
+- That the backlog changes no answer, and so that a query changes no later one.
 - That a log which is restored with the same `bytes`, or with none, fits and gives the same answers. With the same `bytes`, it carries on exactly as it would have.
 - That damaged bytes are refused.
 - The limits under Memory.

@@ -2,9 +2,9 @@
 
 import ./core/pile { strains_of }
 import ./core/promises { closed_cycles, is_count_of, is_in_order, reversals_of }
-import ./strainlog { Cycle, Cycles, Strain, StrainLog, Tick }
+import ./strainlog { Cycle, Cycles, Replay, Strain, StrainLog, Tick }
 
-pub type Call = add(Strain) | add_all(List<Strain>) | skip(Size) | save_and_restore(Size?)
+pub type Call = add(Strain) | add_all(List<Strain>) | skip(Size) | ask | save_and_restore(Size?)
 
 // The readings that a log accepted, and what it says of them.
 pub data Report {
@@ -50,10 +50,24 @@ pub fn report_after(calls: [Call], bytes: Size, tick: Tick) -> Report {
     make(call, edit log, edit accepted)
   }
 
-  proof strainlog.answers_keep_promises(log, accepted)
+  report = report_of(edit log, accepted)
+  proof promises.thinning_keeps_promises(report.accepted, log.summary())
+  report
+}
+
+// Asks a log every question.
+fn report_of(edit log: StrainLog, accepted: [Strain]) -> Report {
+  proved require log.has_logged(accepted)
+
+  claim log.has_logged(accepted) and result.accepted == accepted
+  claim result.replay == log.summary().strains and is_count_of(result.kept, result.replay)
+  claim result.tallied == log.summary().tallied and result.cutoff == log.summary().cutoff
+
+  _ = log.histogram()
+  proof strainlog.logging_goes_on(old log, accepted, [], log)
   Report {
     accepted,
-    replay: replayed(log),
+    replay: log.replay(strains_in),
     kept: log.kept_cycles(),
     tallied: log.tallied_count(),
     cutoff: log.cutoff(),
@@ -79,19 +93,22 @@ fn make(call: Call, edit log: StrainLog, edit accepted: List<Strain>) {
     :skip(periods) => {
       log.skip(periods) catch _ { return }
     }
+    :ask => _ = report_of(edit log, accepted)
     :save_and_restore(bytes) => {
-      proof strainlog.restoring_loses_nothing(log, accepted, bytes)
-      log = StrainLog.restore(log.save(), bytes) catch _ { return }
+      saved = log.save()
+      proof strainlog.logging_goes_on(old log, accepted, [], log)
+      proof strainlog.restoring_loses_nothing(log, accepted, saved, bytes)
+      log = StrainLog.restore(saved, bytes) catch _ { return }
     }
   }
 }
 
-fn replayed(log: StrainLog) -> List<Strain> {
-  spec points = log.replay().points()
+fn strains_in(reversals: Replay) -> List<Strain> {
+  spec points = reversals.points()
 
   claim result == strains_of(points)
 
-  var replay = log.replay(), strains = List<Strain>()
+  var replay = reversals, strains = List<Strain>()
   while replay.next() is some(reversal) {
     invariant strains.size <= points.size and replay.points() == points[strains.size..]
     invariant strains == strains_of(points)[..strains.size]

@@ -2,6 +2,7 @@ test "the example in ASTM E1049, through each kind of call" {
   calls: List<Call> = [
     :add(-2),
     :add_all([1, -3, 0, 5]),
+    :ask,
     :skip(9),
     :save_and_restore(64),
     :add_all([-1, 3, -4, 4, -2]),

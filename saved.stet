@@ -23,6 +23,9 @@ const magic = "SLG2"
 const old_magic = "SLG1"
 const checksum_size = 4
 
+// Enough for all but the histogram and the reversals.
+const max_frame_size = magic.size + 2 * varints.max_size + checksum_size
+
 // A save could be forged, so it only gets more memory than this if it's that long itself.
 const max_trusted_bytes = 16 * 1024 * 1024
 
@@ -87,20 +90,27 @@ spec fn fields_of(bytes: Size, now: Time, tally: Histogram, reversals: Archive) 
   varints.encoded(bytes) + varints.encoded(now) + tally.encoded() + reversals.encoded()
 }
 
-pub fn StrainLog.save(self) -> List<u8> {
-  claim never panics
-  claim terminates
-
-  // The bytes read back as the same size, clock, histogram and replay.
-  claim Saved.decode(result) returns saved
+// Whether some bytes read back as this log's size, clock, histogram and replay.
+pub spec fn StrainLog.is_saved_as(self, output: [u8]) -> Bool {
+  @now == @backlog.start
+    and output.size <= 1 << 48
+    and Saved.decode(output) returns saved
     and saved.bytes == @bytes()
     and saved.now == @now
-    and saved.tally == @tally()
-    and saved.reversals.points() == @replay().points()
-    and saved.reversals.tick == @replay().tick()
+    and saved.tally == @recorder.history.tally
+    and saved.reversals.points() == @recorder.points()
+    and saved.reversals.tick == @recorder.history.older.tick
     and saved.is_in_the_past()
+}
 
-  encode(@recorder.history.older.capacity(), @now, @tally(), @snapshot().joined())
+pub fn StrainLog.save(edit self) -> List<u8> {
+  claim never panics
+  claim terminates
+  claim (old self).catches_up_to(self) and @is_saved_as(result)
+
+  @catch_up()
+  kept = @recorder.history
+  encode(kept.older.capacity(), @now, kept.tally, @recorder.archived())
 }
 
 fn encode(bytes: Size, now: Time, tally: Histogram, reversals: Archive) -> List<u8> {
@@ -109,11 +119,13 @@ fn encode(bytes: Size, now: Time, tally: Histogram, reversals: Archive) -> List<
   claim never panics
   claim Saved.decode(result) returns saved and saved.has(bytes, now, tally, reversals)
 
-  var output = copy magic.bytes
+  // A list that grew would ask the heap for more than twice its size.
+  var output = List<u8>()
+  output.reserve(max_frame_size + tally.max_encoded_size() + reversals.max_encoded_size())
+  output.extend(magic)
   varints.put(edit output, bytes)
   varints.put(edit output, now)
   tally.encode(edit output)
-  output.reserve(reversals.max_encoded_size() + checksum_size)
   reversals.encode(edit output)
   spec contents = output
 

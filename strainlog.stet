@@ -19,7 +19,6 @@ import ./core/reach
 import ./core/recorder { Recorder, Trend }
 import ./core/shortcut
 import ./core/sieve { max_readings }
-import ./core/snapshot { Snapshot }
 import ./core/thinning { Summary }
 import ./core/turns { block_size }
 import ./core/varints
@@ -65,7 +64,7 @@ pub type StrainLog {
     and @now - @backlog.start <= @backlog.limit
 
 // What the log would hold if it kept every reversal in its backlog.
-spec fn StrainLog.summary(self) -> Summary { summary_of(@backlog, @recorder, @now) }
+internal spec fn StrainLog.summary(self) -> Summary { summary_of(@backlog, @recorder, @now) }
 
 spec fn summary_of(waiting: Backlog, settled: Recorder, now: Int) -> Summary {
   require 0 <= now - waiting.start < waiting.window.size
@@ -82,6 +81,14 @@ pub spec fn StrainLog.has_logged(self, readings: [Strain]) -> Bool {
 pub spec fn StrainLog.accepts(self, readings: [Strain], after: StrainLog) -> Bool {
   @summary().leads_to(readings, after.summary())
     and after.recorder.history.has_memory_of(@recorder.history)
+}
+
+// Whether `after` is this log with no readings left waiting. That's all that a question may change.
+pub spec fn StrainLog.catches_up_to(self, after: StrainLog) -> Bool {
+  @accepts([], after)
+    and after.now == @now
+    and after.now == after.backlog.start
+    and (@now > @backlog.start or identical(after, self))
 }
 
 // Whether the log is out of memory, and has no closed cycle to remove.
@@ -280,9 +287,15 @@ simd fn settle(edit waiting: Backlog, edit target: Recorder, now: Time) {
   waiting.reopen(now, edit target)
 }
 
-fn StrainLog.snapshot(self) -> Snapshot { Snapshot.of(@recorder, @backlog, @waiting()) }
+// Gives the recorder any readings that are waiting, so that it can answer for the whole log.
+fn StrainLog.catch_up(edit self) {
+  claim never allocates
+  claim never panics
+  claim (old self).catches_up_to(self)
 
-fn StrainLog.tally(self) -> Histogram { snapshot.tally(@recorder, @backlog, @waiting()) }
+  proof thinning.leads_to_itself(@summary())
+  if @waiting() > 0 { settle(edit @backlog, edit @recorder, @now) }
+}
 
 // Lets sample periods pass with no readings, as when the logger sleeps in a siding.
 pub fn StrainLog.skip(edit self, periods: Size) fails Refusal {
@@ -296,37 +309,48 @@ pub fn StrainLog.skip(edit self, periods: Size) fails Refusal {
   }
 
   if periods > max_time - @now { fail :out_of_time }
-  if @waiting() > 0 { settle(edit @backlog, edit @recorder, @now) }
+  @catch_up()
   @now += periods
   @backlog.close(@now)
 }
 
-// Iterates over the surviving reversals, oldest first, and ends with the newest reading.
-pub fn StrainLog.replay(self) -> Replay {
+// Lends `read` an iterator over the surviving reversals, and returns what `read` does. They come
+// oldest first, and end with the newest reading.
+//
+// The iterator borrows the log's memory, which a call that changes the log can't return.
+pub inline fn StrainLog.replay<R: Owned, E>(edit self, read: fn(Replay) -> R fails E) -> R fails E {
   claim never panics
   claim terminates
-  claim result.points() == @snapshot().points() and result.tick() == @recorder.history.older.tick
+  claim (old self).catches_up_to(self)
 
-  Replay { source: @snapshot() }
+  @catch_up()
+  read(Replay.of(@recorder))
 }
 
-pub type Replay {
-  source: Snapshot,
-  in_older: Bookmark = Bookmark.new(),
-  in_rest: Bookmark = Bookmark.new(),
-}
-  claim @in_older.index <= @source.shared.index and @in_rest.index <= @source.rest.size
-  claim @in_older.index == @source.shared.index or @in_rest.index == 0
-  claim @source.is_sound()
-    and @source.older.has_bookmark(@in_older)
-    and @source.rest.has_bookmark(@in_rest)
+pub type Replay { source: read Recorder, in_older: Bookmark = Bookmark.new(), in_rest: Size = 0 }
+  claim @source.is_sound() and @source.history.older.has_bookmark(@in_older)
+  claim @in_rest <= @source.unpacked_size()
+    and (@in_older.index == @source.history.older.size or @in_rest == 0)
 
-spec fn Replay.index(self) -> Int { @in_older.index + @in_rest.index }
+fn Replay.of(source: Recorder) -> Replay {
+  proved require source.is_sound()
+
+  claim never allocates
+  claim never panics
+  claim terminates
+  claim result.points() == source.points() and result.tick() == source.history.older.tick
+  claim strains_of(result.points()) == source.summary().strains
+
+  proof recorder.points_are_summary(source)
+  Replay { source }
+}
+
+spec fn Replay.index(self) -> Int { @in_older.index + @in_rest }
 
 // The reversals that are still to come, with their times in ticks.
 internal spec fn Replay.points(self) -> [Point] { @source.points()[@index()..] }
 
-internal spec fn Replay.tick(self) -> Tick { @source.older.tick }
+internal spec fn Replay.tick(self) -> Tick { @source.history.older.tick }
 
 pub Replay is Iterator {
   inline fn next(edit self) -> Reversal? {
@@ -345,44 +369,53 @@ pub Replay is Iterator {
       remaining.size == 0 and @points().size == 0
     }
 
-    if @in_older.index < @source.shared.index { return @source.older.read(edit @in_older) }
-    if @in_rest.index < @source.rest.size { @source.rest.read(edit @in_rest) } else { none }
+    older = @source.history.older
+    if @in_older.index < older.size { return older.read(edit @in_older) }
+    if @in_rest == @source.unpacked_size() { return none }
+    @in_rest += 1
+    older.rounded(@source.unpacked(@in_rest - 1))
   }
 }
 
 // Returns the rainflow count of the replay.
-pub simd fn StrainLog.kept_cycles(self) -> Cycles {
+pub simd fn StrainLog.kept_cycles(edit self) -> Cycles {
   claim never panics
   claim terminates
-  claim promises.is_count_of(result, strains_of(@replay().points()))
+  claim (old self).catches_up_to(self) and promises.is_count_of(result, @summary().strains)
 
-  @snapshot().cycles()
+  @catch_up()
+  @recorder.cycles()
 }
 
 // Returns the range of the largest cycle that has been removed, or 0 if none has. Every larger
 // cycle is in the replay.
-pub fn StrainLog.cutoff(self) -> StrainRange {
+pub fn StrainLog.cutoff(edit self) -> StrainRange {
   claim never allocates
   claim never panics
   claim terminates
+  claim (old self).catches_up_to(self) and result == @summary().cutoff
 
-  @tally().largest
+  @catch_up()
+  @recorder.history.cutoff()
 }
 
 // Returns how many cycles have been removed.
-pub fn StrainLog.tallied_count(self) -> Int {
+pub fn StrainLog.tallied_count(edit self) -> Int {
   claim never allocates
   claim never panics
   claim terminates
+  claim (old self).catches_up_to(self) and result == @summary().tallied
 
-  @tally().total()
+  @catch_up()
+  @recorder.history.tally.total()
 }
 
 // Returns the removed cycles by range, smallest first, without the empty bins.
-pub fn StrainLog.histogram(self) -> List<Bin> {
+pub fn StrainLog.histogram(edit self) -> List<Bin> {
   claim never panics
   claim terminates
-  claim result.sum(bin => bin.count) == @tallied_count()
+  claim (old self).catches_up_to(self) and result.sum(bin => bin.count) == @summary().tallied
 
-  @tally().bins()
+  @catch_up()
+  @recorder.history.tally.bins()
 }

@@ -7,8 +7,8 @@ fn logged(readings: [Strain], bytes: Size, tick: Tick = 1) -> StrainLog {
   log
 }
 
-fn StrainLog.points(self) -> List<(Int, Int)> {
-  @replay().map(reversal => (Int(reversal.time), Int(reversal.strain)))
+fn StrainLog.points(take self) -> List<(Int, Int)> {
+  @replay(all => all.list()).map(reversal => (Int(reversal.time), Int(reversal.strain)))
 }
 
 test "only the peaks, the valleys and the ends are kept" {
@@ -24,8 +24,8 @@ test "a run of equal readings is dated by its last" {
 
 test "nothing is removed while there's room" (readings: List<Strain>) {
   tick = each(1, 4)
-  log = logged(readings, 8 + 5 * readings.size, tick)
-  expect log.replay().list() == model.rounded(model.reversals(readings), tick)
+  var log = logged(readings, 8 + 5 * readings.size, tick)
+  expect log.replay(all => all.list()) == model.rounded(model.reversals(readings), tick)
 }
 
 test "time passes while the logger sleeps" {
@@ -86,7 +86,7 @@ test "a log that's full of growing swings can only turn again in more memory" {
 
   log = StrainLog.restore(log.save(), bytes: 128)
   log.add(32_767)
-  expect log.replay().count() == 55
+  expect log.replay(all => all.count()) == 55
 }
 
 test "a full log that recovers tallies every cycle up to its cutoff" {
@@ -101,7 +101,7 @@ test "one swing can close cycles that were packed long ago" {
   var log = logged(swinging(2000, _ => 600), 2000)
   expect log.cutoff() == 1200
   for strain in swinging(500, i => 500 - i) { log.add(strain) }
-  expect log.replay().count() == 502
+  expect log.replay(all => all.count()) == 502
 
   log.add(700)
   log.add(0)
@@ -148,7 +148,7 @@ test "readings that are held back stop where the clock does" {
   log.skip(max_time - left)
   for strain in swinging(left, _ => 5) { log.add(strain) }
   expect log.add(0) fails :out_of_time
-  expect log.now == max_time and log.replay().count() == left
+  expect log.now == max_time and log.replay(all => all.count()) == left
 }
 
 test "a log that holds readings back still refuses the first that doesn't fit" {

@@ -301,6 +301,13 @@ pub fn Archive.prefix(self, end: Bookmark, bytes: Size) -> Archive {
   }
 }
 
+// Returns a reversal as it would read back, with its time rounded down to a tick.
+pub fn Archive.rounded(self, reversal: Reversal) -> Reversal {
+  claim stands_for(result, in_ticks(reversal, @tick), @tick)
+
+  @reversal_at(@point_of(reversal))
+}
+
 pub fn Archive.last_strain(self) -> Strain {
   claim @size == 0 or result == @points()[@size - 1].strain
 

@@ -67,7 +67,9 @@ pub fn Histogram.total(self) -> Int {
 pub fn Histogram.bins(self) -> List<Bin> {
   claim result.sum(bin => bin.count) == @cycles()
 
-  var bins = List<Bin>()
+  // This takes just the room that it needs, where `reserve` would take at least two bins.
+  var bins = List.filled(@counts.count(count => count > 0), Bin { low: 0, high: 0, count: 0 })
+  bins.clear()
   for index, count in @counts {
     invariant bins.sum(bin => bin.count) == @counts[..index].sum()
 
@@ -77,6 +79,8 @@ pub fn Histogram.bins(self) -> List<Bin> {
 
   bins
 }
+
+pub fn Histogram.max_encoded_size(self) -> Int { 2 + varints.max_size * bin_of(@largest) }
 
 pub spec fn Histogram.encoded(self) -> [u8] {
   opaque

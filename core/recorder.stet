@@ -7,7 +7,8 @@ import ./history { History, Promise }
 import ./marks
 import ./packed
 import ./pile { can_follow }
-import ./rainflow { Point, Reversal, Strain, max_time }
+import ./promises { is_count_of }
+import ./rainflow { CycleCounter, Cycles, Point, Reversal, Strain, max_time }
 import ./sieve { Sieve, Sifting, count_below }
 import ./thinning { Summary, thins_to }
 import ./turns { heads_for, reversals_in, turns_in }
@@ -242,6 +243,54 @@ pub fn Recorder.move_to(edit self, reading: Reversal) {
     and identical(self, Recorder { ..old self, latest: reading })
 
   @latest = reading
+}
+
+pub fn Recorder.size(self) -> Int { @history.size + Int(@trend is not :no_readings) }
+
+// Returns how many reversals follow those that are packed. The last is the latest reading.
+pub fn Recorder.unpacked_size(self) -> Int { @size() - @history.older.size }
+
+pub fn Recorder.unpacked(self, index: Size) -> Reversal {
+  proved require @is_sound(), index < @unpacked_size()
+
+  claim in_ticks(result, @history.older.tick) == @points()[@history.older.size + index]
+
+  if index < @history.unpacked_size() { @history.unpacked(index) } else { @latest }
+}
+
+// Returns the rainflow count of the reversals.
+pub inline fn Recorder.cycles(self) -> Cycles {
+  spec all = @summary().strains
+
+  proved require @is_sound()
+
+  claim never panics
+  claim is_count_of(result, all)
+
+  proof points_are_summary(self)
+  older = @history.older
+  var counter = CycleCounter.new(@size())
+  older.each_strain((index, strain) => {
+    invariant 0 <= index <= older.size and counter.has_counted(all[..index])
+
+    prove strain == all[index]
+    proof promises.count_goes_on(all, index)
+    proof promises.stack_zigzags(all, index)
+    counter.push(strain)
+  })
+
+  for index in older.size..@size() {
+    invariant counter.has_counted(all[..index])
+
+    strain = @unpacked(index - older.size).strain
+    prove strain == all[index]
+    proof promises.count_goes_on(all, index)
+    proof promises.stack_zigzags(all, index)
+    counter.push(strain)
+  }
+
+  prove all[..@size()] == all
+  counter.finish()
 }
 
 // Packs the history and the latest reading into a new archive.

@@ -47,27 +47,16 @@ pub fn take_if_safe(backlog: Backlog, count: Count, edit recorder: Recorder) -> 
 }
 
 // The top of the history, as it would be after the backlog.
-pub type Outcome {
-  pub readonly tally: Histogram,
+type Outcome {
+  tally: Histogram,
 
   // The stack starts with the history's unpacked reversals, of which `kept` are left.
   strains: [Strain; stack_size] = [0; stack_size],
   kept: Size = 0,
-  pub readonly size: Size = 0,
+  size: Size = 0,
 
   // The places of the others in the backlog's window.
   offsets: [u16; stack_size] = [0; stack_size],
-}
-
-// Returns what the first `count` readings of a backlog would do, unless the shortcut can't tell.
-pub inline fn Outcome.of(backlog: Backlog, count: Count, recorder: Recorder) -> Outcome? {
-  proved require backlog.waits_for(recorder, count), count > 0
-
-  claim never panics
-  claim if result is some(outcome) { outcome.is_of(backlog, count, recorder) }
-
-  var outcome = Outcome { tally: recorder.history.tally }
-  if outcome.follow(backlog, count, recorder) { outcome } else { none }
 }
 
 simd fn Outcome.follow(edit self, backlog: Backlog, count: Count, recorder: Recorder) -> Bool {
@@ -112,16 +101,6 @@ inline fn Outcome.find_strains(
   if not history.has_room(highest + 2 * funnel.depth, @kept) { return false }
   proof less_needs_less_room(history, @size, highest + 2 * funnel.depth, @kept)
   not @has_growing_swing()
-}
-
-pub fn Outcome.reversal(self, index: Size, backlog: Backlog, recorder: Recorder) -> Reversal {
-  proved require @fits(recorder.history), index < @size
-  proved require index < @kept or backlog.has_reading(@offsets[index])
-
-  claim in_ticks(result, recorder.history.older.tick)
-    == @points(backlog, recorder.history)[recorder.history.older.size + index]
-
-  if index < @kept { recorder.history.unpacked(index) } else { backlog.reading(@offsets[index]) }
 }
 
 // Leaves a recorder as it would be after the readings that were followed.

@@ -3,6 +3,9 @@
 import cursor { Cursor }
 import leb128
 
+// The most bytes that a Size takes.
+pub const max_size = 9
+
 pub spec fn encoded(number: Size) -> [u8] { leb128.encoding(number) }
 
 pub spec fn encoded_pair(number: u16) -> [u8] { [u8.wrap(number), u8.wrap(number >> 8)] }

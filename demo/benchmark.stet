@@ -29,11 +29,11 @@ fn measure(name: Str, next_hour: fn() -> List<Strain>) {
   }
 
   Console.print("{name}, {batched.now.with_commas()} readings")
-  report("add_all", batched, batched_time)
-  report("add", single, single_time)
+  report("add_all", edit batched, batched_time)
+  report("add", edit single, single_time)
 }
 
-fn report(call: Str, log: StrainLog, time: Duration) {
+fn report(call: Str, edit log: StrainLog, time: Duration) {
   nanoseconds = (time.float_seconds() * 1e9 / F64(log.now)).to_fixed(2).pad_start(6)
   cycles = (log.tallied_count() + log.kept_cycles().closed.size).with_commas()
   Console.print("  {call.pad_end(7)}{nanoseconds} ns each, {cycles} cycles, cutoff {log.cutoff()}")

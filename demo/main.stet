@@ -15,17 +15,17 @@ fn main() {
   download = logger.save()
 
   // At the depot.
-  log = StrainLog.restore(download)
+  var log = StrainLog.restore(download)
   Console.print("{log.now.with_commas()} readings in {download.size.with_commas()} bytes")
   Console.print("Kept     {log.kept_cycles().closed.size.with_commas()} cycles")
   Console.print("Tallied  {log.tallied_count().with_commas()} of up to {log.cutoff()} microstrain")
-  print_damage(log)
-  print_replay(log, 8)
+  print_damage(edit log)
+  print_replay(edit log, 8)
 }
 
 fn damage(range: StrainRange) -> F64 { F64(range).powi(fatigue_exponent) }
 
-fn print_damage(log: StrainLog) {
+fn print_damage(edit log: StrainLog) {
   cycles = log.kept_cycles()
   var kept = 0.0, tallied = 0.0
   for cycle in cycles.closed { kept += damage(cycle.range()) }
@@ -38,8 +38,8 @@ fn print_damage(log: StrainLog) {
   Console.print("The replay holds at least {percent}% of the fatigue damage, and begins:")
 }
 
-fn print_replay(log: StrainLog, count: Size) {
-  for reversal in log.replay().list().first_items(count) {
+fn print_replay(edit log: StrainLog, count: Size) {
+  for reversal in log.replay(all => all.list()).first_items(count) {
     minutes = reversal.time / readings_per_second / 60
     clock = "{(minutes / 60 % 24).zero_pad(2)}:{(minutes % 60).zero_pad(2)}"
     Console.print("  day {1 + minutes / (24 * 60)} {clock} {"{reversal.strain}".pad_start(5)}")

@@ -35,7 +35,7 @@ fn main() {
     for edit trial in trials { trial.download() }
   }
 
-  for trial in trials { trial.report() }
+  for edit trial in trials { trial.report() }
 }
 
 fn Trial.record(edit self, readings: [Strain]) {
@@ -52,9 +52,12 @@ fn Trial.record(edit self, readings: [Strain]) {
 fn Trial.download(edit self) {
   start = Clock.monotonic()
   saved = @log.save()
-  log = StrainLog.restore(saved, @bytes)
+  var log = StrainLog.restore(saved, @bytes)
   var digest = @digest
-  for reversal in log.replay() { digest = mix(digest, reversal.time, reversal.strain) }
+  log.replay(reversals => {
+    for reversal in reversals { digest = mix(digest, reversal.time, reversal.strain) }
+  })
+
   cycles = log.kept_cycles()
   @downloading += Clock.monotonic() - start
 
@@ -65,7 +68,7 @@ fn Trial.download(edit self) {
 
 fn mix(digest: Int, a: Int, b: Int) -> Int { digest *% 1_000_003 +% (a *% 65_537 +% b) }
 
-fn Trial.report(self) {
+fn Trial.report(edit self) {
   call = if @is_batched { "add_all" } else { "add" }
   nanoseconds = (@logging.float_seconds() * 1e9 / F64(@log.now)).to_fixed(2)
   Console.print("{@bytes / 1024} KiB by {call}: cutoff {@log.cutoff()}, digest {@digest}")

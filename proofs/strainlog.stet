@@ -76,50 +76,27 @@ pub proof fn logging_goes_on(
   thinning.leads_on(promises.empty_log(), earlier, before.summary(), readings, after.summary())
 }
 
-pub proof fn answers_keep_promises(log: StrainLog, readings: [Strain]) {
-  require log.has_logged(readings)
-
-  spec answers = Summary {
-    strains: strains_of(log.replay().points()),
-    tallied: log.tallied_count(),
-    cutoff: log.cutoff(),
-  }
-
-  claim promises.keeps_promises(readings, answers)
-
-  thinning.readings_can_wait(
-    log.recorder.summary(),
-    log.backlog.window[1..log.waiting() + 1],
-    answers,
-  )
-  thinning.leads_on(promises.empty_log(), readings, log.summary(), [], answers)
-  promises.thinning_keeps_promises(readings, answers)
-}
-
 // A log's own save is only refused if it doesn't fit, and otherwise has had the same readings.
-pub proof fn restoring_loses_nothing(log: StrainLog, readings: [Strain], bytes: Size?) {
-  require log.has_logged(readings)
+pub proof fn restoring_loses_nothing(
+  log: StrainLog,
+  readings: [Strain],
+  saved: [u8],
+  bytes: Size?,
+) {
+  require log.has_logged(readings), log.is_saved_as(saved)
 
-  claim if StrainLog.restore(log.save(), bytes) fails problem { problem is :no_room }
-  claim if StrainLog.restore(log.save(), bytes) returns restored {
+  claim if StrainLog.restore(saved, bytes) fails problem { problem is :no_room }
+  claim if StrainLog.restore(saved, bytes) returns restored {
     restored.has_logged(readings) and restored.now == log.now
   }
 
   // Unless it's given other bytes, a log of up to 16 MiB carries on in the memory that it had.
-  claim if StrainLog.restore(log.save(), none) returns restored {
+  claim if StrainLog.restore(saved, none) returns restored {
     log.bytes() > 16 * 1024 * 1024 or restored.bytes() == log.bytes()
   }
 
-  answers = Summary {
-    strains: strains_of(log.replay().points()),
-    tallied: log.tallied_count(),
-    cutoff: log.cutoff(),
+  recorder.points_are_summary(log.recorder)
+  if StrainLog.restore(saved, bytes) returns restored {
+    thinning.leads_on(promises.empty_log(), readings, log.summary(), [], restored.summary())
   }
-
-  thinning.readings_can_wait(
-    log.recorder.summary(),
-    log.backlog.window[1..log.waiting() + 1],
-    answers,
-  )
-  thinning.leads_on(promises.empty_log(), readings, log.summary(), [], answers)
 }

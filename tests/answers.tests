@@ -37,12 +37,12 @@ fn Pair.restore(edit self, bytes: Size?) {
   @log = StrainLog.restore(@log.save(), bytes)
 }
 
-fn Pair.expect_same(self) {
+fn Pair.expect_same(edit self) {
   expect @log.now == @plain.now
   expect @log.cutoff() == @plain.cutoff
   expect @log.tallied_count() == @plain.tallied
   expect @log.histogram().sum(bin => bin.count) == @plain.tallied
-  expect @log.replay().list() == @plain.replay()
+  expect @log.replay(all => all.list()) == @plain.replay()
   expect @log.save() == @plain.save()
 }
 
@@ -58,7 +58,9 @@ fn expect_same_answers(readings: [i16], bytes: Size, tick: Int, feed: Feed, seed
       else => pair.add_all(piece)
     }
 
-    pair.expect_same()
+    // A question empties the backlog, so half of them go to a copy, and leave the readings waiting.
+    var twin = copy pair
+    if rng.below(2) == 0 { pair.expect_same() } else { twin.expect_same() }
     if feed is not :mixed { continue }
     match rng.below(12) {
       0 | 1 => pair.skip(rng.below(1 << rng.below(40)))

@@ -63,8 +63,13 @@ pub fn check(days: Size) {
     }
   }
 
-  for log in logs { check_cycles_and_extremes(log, copy original) }
-  check_order(logs.map(log => log.replay().list()), days)
+  var replays = List<List<Reversal>>()
+  for edit log in logs {
+    check_cycles_and_extremes(edit log, copy original)
+    replays.push(log.replay(all => all.list()))
+  }
+
+  check_order(replays, days)
 }
 
 fn record(edit log: StrainLog, readings: [i16], batch_size: Int) {
@@ -75,9 +80,9 @@ fn record(edit log: StrainLog, readings: [i16], batch_size: Int) {
   }
 }
 
-fn check_cycles_and_extremes(log: StrainLog, take original: Counter) {
+fn check_cycles_and_extremes(edit log: StrainLog, take original: Counter) {
   var kept = Counter {}
-  for reversal in log.replay() { kept.add(reversal.strain) }
+  for reversal in log.replay(all => all.list()) { kept.add(reversal.strain) }
   original.finish(log.cutoff())
   kept.finish(log.cutoff())
   if kept.large != original.large { panic("the cycles above the cutoff have changed") }

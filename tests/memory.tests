@@ -5,7 +5,7 @@ import sim { bytes_allocated }
 import strainlog { StrainLog }
 import ./signals { Shape }
 
-// What a replay may take, and a save on top of its result and one copy of the reversals.
+// What a save may take on top of its result and one copy of the reversals.
 const working_room = 4096
 
 // Three numbers.
@@ -25,11 +25,11 @@ fn heap_of(take log: StrainLog, ask: fn(edit StrainLog)) -> Int {
 
 fn expect_questions_within_limits(log: StrainLog) {
   var asked = copy log
-  (bins, saved, reversals) = (asked.histogram(), asked.save(), asked.replay().count())
+  (bins, saved, reversals) = (asked.histogram(), asked.save(), asked.replay(all => all.count()))
   expect heap_of(log, (edit it) => { _ = it.cutoff() }) == 0
   expect heap_of(log, (edit it) => { _ = it.tallied_count() }) == 0
   expect heap_of(log, (edit it) => { _ = it.histogram() }) <= bin_size * bins.size
-  expect heap_of(log, (edit it) => { _ = it.replay().count() }) <= working_room
+  expect heap_of(log, (edit it) => { _ = it.replay(all => all.count()) }) == 0
   expect heap_of(log, (edit it) => { _ = it.save() }) <= 2 * saved.size + working_room
   expect heap_of(log, (edit it) => { _ = it.kept_cycles() }) <= working_room + 32 * reversals
 }
@@ -64,20 +64,14 @@ test "every call keeps within its limit, however many reversals are waiting" {
   }
 }
 
-fn log_with_readings_waiting() -> StrainLog {
+test "a question doesn't copy a large log" {
   var log = StrainLog.new(262_144, tick: 100)
   for _ in 0..500 {
     log.add(100)
     log.add(300)
   }
 
-  log
-}
-
-test "a question doesn't copy a large log" {
-  var log = log_with_readings_waiting()
-  expect bytes_allocated(() => { expect log.cutoff() == 0 }) == 0
-
-  log = log_with_readings_waiting()
-  expect bytes_allocated(() => { expect log.replay().count() == 1000 }) <= 4096
+  expect heap_of(log, (edit it) => { _ = it.cutoff() }) == 0
+  expect heap_of(log, (edit it) => { _ = it.replay(all => all.count()) }) == 0
+  expect log.cutoff() == 0 and log.replay(all => all.count()) == 1000
 }

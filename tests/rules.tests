@@ -34,7 +34,8 @@ fn Trial.record(edit self, readings: [i16], batch_size: BatchSize) {
       taken = @log.now - start
 
       // A refusal is only allowed if no cycle has closed, even with the refused reading.
-      reversals = @log.replay().list() + [Reversal { time: @log.now, strain: batch[taken] }]
+      reversals =
+        @log.replay(all => all.list()) + [Reversal { time: @log.now, strain: batch[taken] }]
       expect model.without_cycles(reversals, 65_535) == reversals
       expect reversals.size >= (@bytes - 8) / 5
       at += 1
@@ -46,10 +47,10 @@ fn Trial.record(edit self, readings: [i16], batch_size: BatchSize) {
   }
 }
 
-fn Trial.expect_rules(self) {
+fn Trial.expect_rules(take self) {
   reversals = model.reversals(strains(@accepted)).map(found => @accepted[found.time])
   original = model.rounded(reversals, @tick)
-  replay = @log.replay().list()
+  replay = @log.replay(all => all.list())
   expect_cycles_add_up(@log, removed(model.half_cycles(original), model.half_cycles(replay)))
 
   expect strains(replay).max() == strains(@accepted).max()
@@ -87,7 +88,7 @@ fn removed<T: Equal + Copy>(original: [T], kept: [T]) -> List<T> {
   missing
 }
 
-fn expect_cycles_add_up(log: StrainLog, missing_halves: [Cycle]) {
+fn expect_cycles_add_up(take log: StrainLog, missing_halves: [Cycle]) {
   ranges = missing_halves.map(half => Int(half.peak) - half.valley)
   expect log.cutoff() == (ranges.max() else 0)
   expect ranges.size == 2 * log.histogram().sum(bin => bin.count)
@@ -163,7 +164,7 @@ test "a log that's restored into any memory only loses what it has no room for" 
     trial.record(signals.readings(shape, seed, rng.below(200)), 1)
   }
 
-  (saved, replay) = (trial.log.save(), trial.log.replay().list())
+  (saved, replay) = (trial.log.save(), trial.log.replay(all => all.list()))
   bytes = rng.below(1 + saved.size) >> rng.below(4)
 
   // No swing in these histories takes more than five bytes.

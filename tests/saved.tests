@@ -22,8 +22,8 @@ fn with_checksum(take contents: List<u8>) -> List<u8> {
   contents
 }
 
-fn expect_same(a: StrainLog, b: StrainLog) {
-  expect a.replay().list() == b.replay().list()
+fn expect_same(take a: StrainLog, take b: StrainLog) {
+  expect a.replay(all => all.list()) == b.replay(all => all.list())
   expect a.now == b.now and a.cutoff() == b.cutoff() and a.histogram() == b.histogram()
 }
 
@@ -40,7 +40,7 @@ test "the format, worked by hand" {
 test "an older save still opens" {
   var log = StrainLog.restore(try codec.from_hex("534c47310300006401000000020808f4f42b46c737"))
   expect log.now == 3 and log.cutoff() == 0 and log.tallied_count() == 0
-  expect log.replay().map(reversal => (Int(reversal.time), Int(reversal.strain)))
+  expect log.replay(all => all.list()).map(reversal => (Int(reversal.time), Int(reversal.strain)))
     == [(0, 0), (0, 500), (0, 0)]
 }
 
@@ -70,13 +70,13 @@ test "a log carries on in its own memory after a power cut" {
 }
 
 test "restoring into less memory removes more cycles" {
-  log = sample(1000)
-  smaller = StrainLog.restore(log.save(), bytes: 100)
+  var log = sample(1000)
+  var smaller = StrainLog.restore(log.save(), bytes: 100)
   expect smaller.cutoff() > log.cutoff()
   expect smaller.tallied_count() + smaller.kept_cycles().closed.size
     == log.tallied_count() + log.kept_cycles().closed.size
-  expect model.without_cycles(smaller.replay().list(), smaller.cutoff())
-    == model.without_cycles(log.replay().list(), smaller.cutoff())
+  expect model.without_cycles(smaller.replay(all => all.list()), smaller.cutoff())
+    == model.without_cycles(log.replay(all => all.list()), smaller.cutoff())
 }
 
 // Twenty loads, and a shunt that rings down over 400 swings. The end closes all but the first load.
@@ -89,8 +89,8 @@ fn loads_and_a_shunt() -> StrainLog {
 }
 
 test "a ring-down that has closed doesn't push larger cycles out of a smaller log" {
-  log = loads_and_a_shunt()
-  smaller = StrainLog.restore(log.save(), bytes: 1000)
+  var log = loads_and_a_shunt()
+  var smaller = StrainLog.restore(log.save(), bytes: 1000)
   for kept in [log.kept_cycles(), smaller.kept_cycles()] {
     expect kept.closed.count(cycle => cycle.range() >= 6000) == 19
   }
@@ -99,7 +99,7 @@ test "a ring-down that has closed doesn't push larger cycles out of a smaller lo
 }
 
 test "a ring-down that has closed doesn't count as open swings" {
-  log = loads_and_a_shunt()
+  var log = loads_and_a_shunt()
   expect log.kept_cycles().open.size == 3
   expect StrainLog.restore(log.save(), bytes: 500).kept_cycles().open == log.kept_cycles().open
 }
@@ -172,13 +172,13 @@ fn forged(tally: [u8], header: u8, body_bytes: Size) -> List<u8> {
 }
 
 test "ticks with leading zeros are packed again" {
-  log = StrainLog.restore(forged([0, 0], header: 0x10, body_bytes: 50))
+  var log = StrainLog.restore(forged([0, 0], header: 0x10, body_bytes: 50))
   expect log.save() == forged([0, 0], header: 0, body_bytes: 0)
 }
 
 test "saved cycles that are within the cutoff are tallied" {
-  log = StrainLog.restore(forged([1, 0, 1], header: 0, body_bytes: 0))
-  expect log.tallied_count() == 50 and log.replay().count() == 3
+  var log = StrainLog.restore(forged([1, 0, 1], header: 0, body_bytes: 0))
+  expect log.tallied_count() == 50 and log.replay(all => all.count()) == 3
 }
 
 test "a forged tally is refused, unless the log's own save would be accepted too" {
@@ -188,7 +188,7 @@ test "a forged tally is refused, unless the log's own save would be accepted too
   if tallied > 9 {
     expect StrainLog.restore(input) fails :damaged
   } else {
-    log = StrainLog.restore(input)
+    var log = StrainLog.restore(input)
     expect_same(StrainLog.restore(log.save()), log)
   }
 }
@@ -196,7 +196,7 @@ test "a forged tally is refused, unless the log's own save would be accepted too
 test "a log is restored even if every reading was a reversal" {
   var log = StrainLog.new(each(0, 1000))
   for _ in 0..100 { log.add_all([0, 1]) }
-  expect log.replay().count() + 2 * log.tallied_count() == log.now
+  expect log.replay(all => all.count()) + 2 * log.tallied_count() == log.now
   expect_same(StrainLog.restore(log.save()), log)
 }
 
@@ -207,5 +207,5 @@ test "swings that grow within a saved cutoff keep the first of two equal strains
   for _ in 0..200 { readings.extend([-2, 3]) }
   readings.push(0)
   record(edit log, readings)
-  expect log.replay().list() == model.without_cycles(model.reversals(readings), 9)
+  expect log.replay(all => all.list()) == model.without_cycles(model.reversals(readings), 9)
 }

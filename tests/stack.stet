@@ -12,7 +12,7 @@ export fn make_every_call(edit log: StrainLog, readings: [i16]) -> Int {
     + log.tallied_count()
     + log.histogram().size
     + log.kept_cycles().closed.size
-    + log.replay().count()
+    + log.replay(all => all.count())
   log = StrainLog.restore(log.save()) catch _ { return 0 }
   log.skip(1) catch _ {}
   answers

@@ -38,7 +38,7 @@ spec fn is_top_of(
     }
 }
 
-pub spec fn Outcome.fits(self, history: History) -> Bool {
+spec fn Outcome.fits(self, history: History) -> Bool {
   0 < @kept <= @size <= stack_size
     and (@kept >= 3 or history.older.size == 0)
     and starts_as(@strains, history, @kept)
@@ -85,7 +85,7 @@ spec fn Outcome.is_dated(self, window: [Strain], end: Int, first: Int, start: In
     }
 }
 
-pub spec fn Outcome.points(self, backlog: Backlog, history: History) -> [Point] {
+spec fn Outcome.points(self, backlog: Backlog, history: History) -> [Point] {
   opaque
 
   claim result.size == history.older.size + @size
@@ -104,7 +104,7 @@ spec fn Outcome.point_at(self, index: Int, backlog: Backlog, history: History) -
   }
 }
 
-pub spec fn Outcome.is_of(self, backlog: Backlog, count: Count, recorder: Recorder) -> Bool {
+spec fn Outcome.is_of(self, backlog: Backlog, count: Count, recorder: Recorder) -> Bool {
   points = @points(backlog, recorder.history)
   @has_strains_of(backlog, count, recorder)
     and @is_dated(backlog.window, count, @kept, 0)
