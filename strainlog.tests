@@ -178,3 +178,13 @@ test "a save that's longer than 16 MiB may have its own length, and an older sav
   expect Saved { ..saved, bytes: 18 << 20 }.default_bytes(20 << 20) == 18 << 20
   expect Saved { ..saved, bytes: none }.default_bytes(21) == 21
 }
+
+test "a log keeps going after a test rig's ramp" {
+  service = List.filled_by(1000, i => i16(100 + 10 * (i % 2)))
+  readings = swinging(7000, i => 1000 + i) + service + [-9000, 0, 9000, 0]
+  var log = StrainLog.new(16_384, tick: 100)
+  for batch in readings.chunks(each(1, readings.size)) { log.add_all(batch) }
+
+  expect log.points().last_items(3).map(point => point.1) == [-9000, 9000, 0]
+  expect log.kept_cycles().closed.size + log.tallied_count() == 500
+}
