@@ -91,6 +91,12 @@ pub spec fn StrainLog.catches_up_to(self, after: StrainLog) -> Bool {
     and (@now > @backlog.start or identical(after, self))
 }
 
+// Whether the log holds both a lower strain and a higher one, so that this is no new extreme.
+pub spec fn StrainLog.surrounds(self, strain: Strain) -> Bool {
+  kept = @summary().strains
+  (any low in kept { low < strain }) and (any high in kept { high > strain })
+}
+
 // Whether the log is out of memory, and has no closed cycle to remove.
 pub spec fn StrainLog.is_full(self) -> Bool {
   kept = @recorder.history
@@ -125,7 +131,7 @@ pub inline fn StrainLog.add(edit self, strain: Strain) fails Refusal {
   }
 
   claim if fails { identical(self, old self) }
-  claim if fails :full { @is_full() }
+  claim if fails :full { @is_full() and @surrounds(strain) }
   claim if fails :out_of_time { @now == max_time }
 
   waiting = @waiting()
@@ -173,7 +179,7 @@ pub inline fn StrainLog.add_all(edit self, readings: [Strain]) fails Refusal {
   claim 0 <= @now - old @now <= readings.size
     and (old self).accepts(readings[..@now - old @now], self)
   claim succeeds == (@now == old @now + readings.size)
-  claim if fails :full { @is_full() }
+  claim if fails :full { @is_full() and @surrounds(readings[@now - old @now]) }
   claim if fails :out_of_time { @now == max_time }
 
   waiting = @waiting()

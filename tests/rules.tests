@@ -38,6 +38,10 @@ fn Trial.record(edit self, readings: [i16], batch_size: BatchSize) {
         @log.replay(all => all.list()) + [Reversal { time: @log.now, strain: batch[taken] }]
       expect model.without_cycles(reversals, 65_535) == reversals
       expect reversals.size >= (@bytes - 8) / 5
+
+      // And never of a new highest or lowest strain.
+      earlier = strains(@accepted) + batch[..taken]
+      expect earlier.any(low => low < batch[taken]) and earlier.any(high => high > batch[taken])
       at += 1
     }
 
