@@ -393,6 +393,36 @@ pub fn Archive.remove_cycles(edit self, limit: StrainRange, edit tally: Histogra
   smallest
 }
 
+// Removes this many of the oldest reversals.
+pub fn Archive.remove_oldest(edit self, count: Size) {
+  spec before = (old self).points()
+
+  proved require count <= @size
+
+  claim @points() == before[count..]
+  claim @tick == old @tick and @capacity() == (old self).capacity() and @is_tight()
+
+  // This goes past the new first reversal too, since that needs no swing to lead to it.
+  var start = Bookmark.new()
+  for passed in 0..min(count + 1, @size) {
+    invariant @has_bookmark(start) and start.index == passed
+
+    _ = @read_point(edit start)
+  }
+
+  starts_rising = @starts_rising == (count % 2 == 0)
+  proof if count + 1 < @size {
+    packed.path_goes_on(@first, @starts_rising, @swings.items(), count)
+  }
+
+  @swings.remove_before(start.position)
+  (@size, @first, @starts_rising) = (@size - count, start.previous, starts_rising)
+  proof if @size > 0 {
+    pile.course_ends(before, count)
+    packed.path_is_unique(before[count..], @starts_rising, @swings.items())
+  }
+}
+
 // The swings come after three varints and three other bytes.
 pub fn Archive.max_encoded_size(self) -> Int { 3 * 8 + 3 + @end().bytes_needed() }
 

@@ -29,3 +29,22 @@ test "the count of closed reversals is never too high" (numbers: List<i16>) {
   closed = reversals.size - model.without_cycles(reversals, 65_535).size
   expect closed - 2 <= archive.count_closed() <= closed
 }
+
+test "the oldest reversals can be removed, which makes room for others" (
+  readings: List<i16>,
+  pick: u8,
+) {
+  reversals = model.reversals(readings)
+  (count, tick) = (pick % (reversals.size + 1), each(1, 3))
+  var archive = Archive.new(8 + 5 * reversals.size, tick), bookmark = Bookmark.new()
+  var without = copy archive
+  for reversal in reversals { expect archive.push(reversal) }
+  for reversal in reversals[count..] { expect without.push(reversal) }
+
+  archive.remove_oldest(count)
+  expect archive.size == without.size
+  expect archive.end().bytes_needed() == without.end().bytes_needed()
+  for reversal in model.rounded(reversals[count..], tick) {
+    expect archive.read(edit bookmark) == reversal
+  }
+}

@@ -289,6 +289,38 @@ pub simd fn PackedSwings.remove_cycles(
   StrainRange.of(smallest)
 }
 
+// Removes the swings before `start`, and moves the others down in place.
+pub fn PackedSwings.remove_before(edit self, start: Position) {
+  proved require @has_position(start)
+
+  claim @items() == (old self).items()[start.swings..]
+  claim @is_tight() and @capacity() == (old self).capacity()
+
+  count = @count()
+  var at = start
+  @rewind()
+  for index in start.swings..count {
+    invariant @items() == (old self).items()[start.swings..index] and @is_tight()
+
+    // Writing never gets ahead of reading.
+    invariant at.swings == index and at.bits == bits_before(old @memory, index)
+    invariant @count() <= index and @end.bits <= at.bits and @memory.size == old @memory.size
+    invariant has_same_bits(old @memory, @memory, at.bits, 8 * (@memory.size - index))
+
+    proof {
+      bits_grow(old @memory, index + 1, count)
+      same_headers(old @memory, @memory, index, index + 1)
+      same_body(old @memory, @memory, at.bits, header_at(@memory, index))
+    }
+
+    swing = read_next(@memory, edit at)
+    proof header_is_smallest(@memory, bits_before(old @memory, index), header_at(@memory, index))
+    prove swing == (old self).items()[index]
+    prove @end.after(swing).bytes_needed() <= @capacity()
+    if not @push(swing) { panic("swings that were packed before no longer fit") }
+  }
+}
+
 // Pops and tallies the cycles that a swing closes, and returns the swing that replaces them all.
 inline fn PackedSwings.pop_cycles(
   edit self,
