@@ -2,9 +2,11 @@
 //
 //   4 bytes   "SLG2"
 //   varint    the log's bytes
+//   2 bytes   the largest range of a tallied half cycle
+//   varints   the half cycles' counts, from range 1 to that range's bin
 //   varint    the time of the next reading
 //   2 bytes   the cutoff
-//   varints   the histogram's counts, from range 1 to the cutoff's bin
+//   varints   the whole cycles' counts, from range 1 to the cutoff's bin
 //   varint    the tick
 //   1 byte    0 if there are no reversals, 1 if the first swing rises, and otherwise 2
 //   varint    the first reversal's time, in ticks    (these five are left out after a 0)
@@ -23,7 +25,7 @@ const magic = "SLG2"
 const old_magic = "SLG1"
 const checksum_size = 4
 
-// Enough for all but the histogram and the reversals.
+// Enough for all but the histograms and the reversals.
 const max_frame_size = magic.size + 2 * varints.max_size + checksum_size
 
 // A save could be forged, so it only gets more memory than this if it's that long itself.
@@ -41,13 +43,26 @@ RestoreError is Shown {
   }
 }
 
-type Saved { bytes: Size?, now: Time, tally: Histogram, reversals: Archive, survey: Survey }
-  claim @reversals.size + 2 * @tally.cycles() <= @now and @reversals.is_surveyed(@survey)
+type Saved {
+  bytes: Size?,
+  now: Time,
+  tally: Histogram,
+  halves: Histogram,
+  reversals: Archive,
+  survey: Survey,
+}
+  claim can_add_up(@now, @tally, @halves, @reversals) and @reversals.is_surveyed(@survey)
+
+// Each reversal and each half cycle took a reading, and each whole cycle took two.
+spec fn can_add_up(now: Time, tally: Histogram, halves: Histogram, reversals: Archive) -> Bool {
+  reversals.size + 2 * tally.cycles() + halves.cycles() <= now and halves.largest <= tally.largest
+}
 
 spec fn Saved.summary(self) -> Summary {
   Summary {
     strains: strains_of(@reversals.points()),
     tallied: @tally.cycles(),
+    halves: @halves.cycles(),
     cutoff: @tally.largest,
   }
 }
@@ -68,10 +83,18 @@ spec fn Saved.is_tidy(self) -> Bool {
   @reversals.is_tight() and smallest_cycle(strains_of(@history())) > @tally.largest
 }
 
-spec fn Saved.has(self, bytes: Size, now: Time, tally: Histogram, reversals: Archive) -> Bool {
+spec fn Saved.has(
+  self,
+  bytes: Size,
+  now: Time,
+  tally: Histogram,
+  halves: Histogram,
+  reversals: Archive,
+) -> Bool {
   @bytes == bytes
     and @now == now
     and @tally == tally
+    and @halves == halves
     and @reversals.points() == reversals.points()
     and @reversals.tick == reversals.tick
 }
@@ -84,13 +107,23 @@ spec fn Saved.is_in_the_past(self) -> Bool {
   @reversals.size == 0 or @reversals.points()[@reversals.size - 1].ticks * @reversals.tick < @now
 }
 
-spec fn fields_of(bytes: Size, now: Time, tally: Histogram, reversals: Archive) -> [u8] {
+spec fn fields_of(
+  bytes: Size,
+  now: Time,
+  tally: Histogram,
+  halves: Histogram,
+  reversals: Archive,
+) -> [u8] {
   opaque
 
-  varints.encoded(bytes) + varints.encoded(now) + tally.encoded() + reversals.encoded()
+  varints.encoded(bytes)
+    + halves.encoded()
+    + varints.encoded(now)
+    + tally.encoded()
+    + reversals.encoded()
 }
 
-// Whether some bytes read back as this log's size, clock, histogram and replay.
+// Whether some bytes read back as this log's size, clock, histograms and replay.
 pub spec fn StrainLog.is_saved_as(self, output: [u8]) -> Bool {
   @now == @backlog.start
     and output.size <= 1 << 48
@@ -98,6 +131,7 @@ pub spec fn StrainLog.is_saved_as(self, output: [u8]) -> Bool {
     and saved.bytes == @bytes()
     and saved.now == @now
     and saved.tally == @recorder.history.tally
+    and saved.halves == @recorder.history.halves
     and saved.reversals.points() == @recorder.points()
     and saved.reversals.tick == @recorder.history.older.tick
     and saved.is_in_the_past()
@@ -110,27 +144,39 @@ pub fn StrainLog.save(edit self) -> List<u8> {
 
   @catch_up()
   kept = @recorder.history
-  encode(kept.older.capacity(), @now, kept.tally, @recorder.archived())
+  encode(kept.older.capacity(), @now, kept.tally, kept.halves, @recorder.archived())
 }
 
-fn encode(bytes: Size, now: Time, tally: Histogram, reversals: Archive) -> List<u8> {
-  proved require reversals.size + 2 * tally.cycles() <= now
+fn encode(
+  bytes: Size,
+  now: Time,
+  tally: Histogram,
+  halves: Histogram,
+  reversals: Archive,
+) -> List<u8> {
+  proved require can_add_up(now, tally, halves, reversals)
 
   claim never panics
-  claim Saved.decode(result) returns saved and saved.has(bytes, now, tally, reversals)
+  claim Saved.decode(result) returns saved and saved.has(bytes, now, tally, halves, reversals)
 
   // A list that grew would ask the heap for more than twice its size.
   var output = List<u8>()
-  output.reserve(max_frame_size + tally.max_encoded_size() + reversals.max_encoded_size())
+  output.reserve(
+    max_frame_size
+      + tally.max_encoded_size()
+      + halves.max_encoded_size()
+      + reversals.max_encoded_size()
+  )
   output.extend(magic)
   varints.put(edit output, bytes)
+  halves.encode(edit output)
   varints.put(edit output, now)
   tally.encode(edit output)
   reversals.encode(edit output)
   spec contents = output
 
   output.put_le32(crc.crc32(0, output))
-  prove output[magic.size..contents.size] == fields_of(bytes, now, tally, reversals)
+  prove output[magic.size..contents.size] == fields_of(bytes, now, tally, halves, reversals)
   output
 }
 
@@ -253,7 +299,7 @@ fn Saved.resumed(self, bytes: Size) -> Recorder fails RestoreError {
   }
 
   var end = @reversals.before_newest(1)
-  kept = History.resume(@reversals, end, bytes, @tally, @survey.smallest_closed)
+  kept = History.resume(@reversals, end, bytes, @tally, @halves, @survey.smallest_closed)
   if @reversals.size == 0 { return Recorder { history: kept } }
 
   proof history.next_point(@reversals.points(), end.index)
@@ -286,11 +332,15 @@ fn Saved.decode_fields(fields: [u8], is_old: Bool) -> Saved? {
   claim every size: Size {
     every time: Time {
       every counts: Histogram {
-        every kept: Archive {
-          if not is_old
-              and fields == fields_of(size, time, counts, kept)
-              and kept.size + 2 * counts.cycles() <= time {
-            succeeds and result is some(saved) and saved.has(size, time, counts, kept)
+        every half_counts: Histogram {
+          every kept: Archive {
+            if not is_old
+                and fields == fields_of(size, time, counts, half_counts, kept)
+                and can_add_up(time, counts, half_counts, kept) {
+              succeeds
+                and result is some(saved)
+                and saved.has(size, time, counts, half_counts, kept)
+            }
           }
         }
       }
@@ -299,14 +349,15 @@ fn Saved.decode_fields(fields: [u8], is_old: Bool) -> Saved? {
 
   var input = cursor.new(fields)
   bytes: Size? = if is_old { none } else { varints.read(edit input) }
+  halves = if is_old { Histogram.new() } else { Histogram.decode(edit input) }
   now = try Time.of(varints.read(edit input))
   tally = Histogram.decode(edit input)
   (reversals, survey) = try Archive.decode(edit input)
 
-  // Each reversal took a reading, and each cycle took two.
-  if reversals.size > now or tally.total() > (now - reversals.size) / 2 or not input.is_at_end() {
-    return none
-  }
+  if not input.is_at_end() or halves.largest > tally.largest { return none }
 
-  Saved { bytes, now, tally, reversals, survey }
+  // These are the readings that the whole cycles can have taken.
+  unexplained = now - reversals.size - halves.total()
+  if unexplained < 0 or tally.total() > unexplained / 2 { return none }
+  Saved { bytes, now, tally, halves, reversals, survey }
 }

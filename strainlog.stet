@@ -393,8 +393,8 @@ pub simd fn StrainLog.kept_cycles(edit self) -> Cycles {
   @recorder.cycles()
 }
 
-// Returns the range of the largest cycle that has been removed, or 0 if none has. Every larger
-// cycle is in the replay.
+// Returns the range of the largest cycle or half cycle that has been removed, or 0 if none has.
+// Every larger one is in the replay.
 pub fn StrainLog.cutoff(edit self) -> StrainRange {
   claim never allocates
   claim never panics
@@ -405,7 +405,7 @@ pub fn StrainLog.cutoff(edit self) -> StrainRange {
   @recorder.history.cutoff()
 }
 
-// Returns how many cycles have been removed.
+// Returns how many whole cycles have been removed.
 pub fn StrainLog.tallied_count(edit self) -> Int {
   claim never allocates
   claim never panics
@@ -416,7 +416,7 @@ pub fn StrainLog.tallied_count(edit self) -> Int {
   @recorder.history.tally.total()
 }
 
-// Returns the removed cycles by range, smallest first, without the empty bins.
+// Returns the removed whole cycles by range, smallest first, without the empty bins.
 pub fn StrainLog.histogram(edit self) -> List<Bin> {
   claim never panics
   claim terminates
@@ -424,4 +424,27 @@ pub fn StrainLog.histogram(edit self) -> List<Bin> {
 
   @catch_up()
   @recorder.history.tally.bins()
+}
+
+// Returns how many half cycles have been removed.
+pub fn StrainLog.tallied_half_count(edit self) -> Int {
+  claim never allocates
+  claim never panics
+  claim terminates
+  claim (old self).catches_up_to(self) and result == @summary().halves
+
+  @catch_up()
+  @recorder.history.halves.total()
+}
+
+// Returns the removed half cycles by range. Its bins have the same edges as those of `histogram`.
+pub fn StrainLog.half_histogram(edit self) -> List<Bin> {
+  claim never panics
+  claim terminates
+  claim (old self).catches_up_to(self) and result.sum(bin => bin.count) == @summary().halves
+
+  @catch_up()
+  var halves = copy @recorder.history.halves
+  halves.raise_to(@recorder.history.cutoff())
+  halves.bins()
 }

@@ -20,7 +20,7 @@ pub data Bin { low: StrainRange, high: StrainRange, count: Int }
 pub type Histogram {
   counts: [Size; bin_count] = [0; bin_count],
 
-  // The largest range that has been added, which ends the last bin.
+  // The end of the last bin. No range that has been added is larger.
   pub readonly largest: StrainRange = 0,
 }
   claim every i in 0..bin_count { @counts[i] == 0 or 1 <= i <= bin_of(@largest) }
@@ -55,6 +55,14 @@ pub inline fn Histogram.add_within(edit self, range: StrainRange, count: Size) {
 
   proof bins_are_in_order(min(range, @largest), @largest)
   @counts[bin_of(range)] += count
+}
+
+// Moves the end of the last bin up to this range, if it's lower, without counting a cycle.
+pub fn Histogram.raise_to(edit self, range: StrainRange) {
+  claim @cycles() == (old self).cycles() and @largest == max(old @largest, range)
+
+  proof bins_are_in_order(min(range, @largest), max(range, @largest))
+  @largest = max(@largest, range)
 }
 
 pub fn Histogram.total(self) -> Int {

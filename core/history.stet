@@ -25,7 +25,10 @@ pub const recent_size = 32
 
 pub type History {
   pub readonly size: Size = 0,
+
+  // The whole cycles and the half cycles that were removed. `tally.largest` is the cutoff of both.
   pub readonly tally: Histogram = Histogram.new(),
+  pub readonly halves: Histogram = Histogram.new(),
 
   // The range of the smallest closed cycle that's still here.
   smallest_closed: StrainRange? = none,
@@ -49,8 +52,8 @@ pub spec fn History.pile(self) -> Pile {
   Pile { points: @points(), tallied: @tally.cycles(), cutoff: @tally.largest }
 }
 
-// Every reversal is either kept, or is one of the two in a tallied cycle.
-pub spec fn History.reversals_seen(self) -> Int { @size + 2 * @tally.cycles() }
+// Every reversal is either kept, one of the two in a tallied cycle, or the start of a tallied half.
+pub spec fn History.reversals_seen(self) -> Int { @size + 2 * @tally.cycles() + @halves.cycles() }
 
 // What holds between calls.
 pub spec fn History.is_sound(self) -> Bool {
@@ -70,6 +73,7 @@ spec fn History.has_shape(self) -> Bool {
     and @older.is_tight()
     and is_course(@points())
     and @reversals_seen() <= max_time
+    and @halves.largest <= @tally.largest
 }
 
 pub spec fn History.smallest(self) -> Int { @smallest_closed else no_cycle }
@@ -113,29 +117,35 @@ pub spec fn History.tick_at(self, time: Time) -> Time {
 
 pub fn History.new(bytes: Size, tick: Tick) -> History {
   claim result.is_sound() and result.pile() == Pile { points: [], tallied: 0, cutoff: 0 }
+  claim result.halves.cycles() == 0
   claim result.older.tick == tick and result.older.capacity() == bytes
 
   History { older: Archive.new(bytes, tick) }
 }
 
 // Starts a history of this size with the reversals before a bookmark. It has already lost the
-// cycles in `tally`.
+// cycles in `tally` and `halves`.
 pub fn History.resume(
   source: Archive,
   end: Bookmark,
   bytes: Size,
   tally: Histogram,
+  halves: Histogram,
   smallest_closed: StrainRange?,
 ) -> History {
   spec points = source.points()[..end.index]
 
   proved require source.is_tight(), source.has_bookmark(end)
-  proved require end.index + 2 * tally.cycles() <= max_time
+  proved require end.index + 2 * tally.cycles() + halves.cycles() <= max_time,
+    halves.largest <= tally.largest
   proved require (smallest_closed else no_cycle) == smallest_cycle(strains_of(points))
   proved require (smallest_closed else no_cycle) > tally.largest
   proved require can_hold(points, bytes)
 
-  claim result.is_sound() and result.points() == points and result.tally == tally
+  claim result.is_sound()
+    and result.points() == points
+    and result.tally == tally
+    and result.halves == halves
   claim result.older.tick == source.tick and result.older.capacity() == bytes
 
   var packed_end = end, recent = [Reversal { time: 0, strain: 0 }; recent_size]
@@ -159,6 +169,7 @@ pub fn History.resume(
   History {
     size: end.index,
     tally,
+    halves,
     smallest_closed,
     older: source.prefix(packed_end, bytes),
     recent,
@@ -313,7 +324,8 @@ pub spec fn History.has_room_for(self, size: Int, kept: Int) -> Bool {
 // Drops all but `kept` of the unpacked reversals, given a tally that accounts for the others.
 pub fn History.cut_back(edit self, kept: Size, tally: Histogram) {
   require @older.size + kept <= @size, kept >= 3 or @older.size == 0
-  proved require @is_stack(), @older.size + kept + 2 * tally.cycles() <= max_time
+  proved require @is_stack(), @older.size + kept + 2 * tally.cycles() + @halves.cycles() <= max_time
+  proved require tally.largest >= @tally.largest
 
   claim identical(self, History { ..old self, size: @older.size + kept, tally })
   claim @points() == (old self).points()[..@size] and @is_stack()

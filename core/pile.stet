@@ -19,8 +19,8 @@ pub spec fn strains_of(points: [Point]) -> [Strain] {
   points.map(point => point.strain)
 }
 
-pub spec fn Pile.summary(self) -> Summary {
-  Summary { strains: strains_of(@points), tallied: @tallied, cutoff: @cutoff }
+pub spec fn Pile.summary(self, halves: Int) -> Summary {
+  Summary { strains: strains_of(@points), tallied: @tallied, halves, cutoff: @cutoff }
 }
 
 // Whether some points are peaks and valleys in turn, in order of time.

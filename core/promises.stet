@@ -87,7 +87,7 @@ pub spec fn keeps_promises(readings: [Strain], log: Summary) -> Bool {
     and is_in_order(log.strains, original)
 }
 
-pub spec fn empty_log() -> Summary { Summary { strains: [], tallied: 0, cutoff: 0 } }
+pub spec fn empty_log() -> Summary { Summary { strains: [], tallied: 0, halves: 0, cutoff: 0 } }
 
 pub proof fn thinning_keeps_promises(readings: [Strain], log: Summary) {
   require empty_log().leads_to(readings, log)

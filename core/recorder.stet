@@ -40,6 +40,7 @@ pub spec fn Recorder.summary(self) -> Summary {
   Summary {
     strains: if @trend is :no_readings { [] } else { @history.strains() + [@latest.strain] },
     tallied: @history.tally.cycles(),
+    halves: @history.halves.cycles(),
     cutoff: @history.tally.largest,
   }
 }

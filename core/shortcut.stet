@@ -154,7 +154,9 @@ inline fn Outcome.stack_up(edit self, survivors: [Strain], history: History) -> 
 
   claim never panics
   claim if result is some(highest) {
-    @fits(history) and @size <= highest <= stack_size and @summary(history) == goal.summary()
+    @fits(history)
+      and @size <= highest <= stack_size
+      and @summary(history) == goal.summary(history.halves.cycles())
   }
 
   var size = history.unpacked_size()

@@ -80,7 +80,7 @@ pub spec fn thins_to(original: [Strain], kept: [Strain], cutoff: Int) -> Bool {
 }
 
 // All that the promises say of a log.
-pub spec data Summary { strains: List<Strain>, tallied: Int, cutoff: Int }
+pub spec data Summary { strains: List<Strain>, tallied: Int, halves: Int, cutoff: Int }
 
 pub spec fn Summary.followed_by(self, readings: [Strain]) -> Summary {
   Summary { ..self, strains: followed_by(@strains, readings) }

@@ -29,6 +29,9 @@ fn expect_questions_within_limits(log: StrainLog) {
   expect heap_of(log, (edit it) => { _ = it.cutoff() }) == 0
   expect heap_of(log, (edit it) => { _ = it.tallied_count() }) == 0
   expect heap_of(log, (edit it) => { _ = it.histogram() }) <= bin_size * bins.size
+  expect heap_of(log, (edit it) => { _ = it.tallied_half_count() }) == 0
+  expect heap_of(log, (edit it) => { _ = it.half_histogram() })
+    <= bin_size * asked.half_histogram().size
   expect heap_of(log, (edit it) => { _ = it.replay(all => all.count()) }) == 0
   expect heap_of(log, (edit it) => { _ = it.save() }) <= 2 * saved.size + working_room
   expect heap_of(log, (edit it) => { _ = it.kept_cycles() }) <= working_room + 32 * reversals

@@ -21,6 +21,7 @@ pub type PlainLog {
   pub cutoff: Int = 0,
   pub tallied: Int = 0,
   counts: List<Int> = List.filled(112, 0),
+  pub half_ranges: List<Int> = [],
   trend: Int = 0,
   latest: Reversal? = none,
   stack: List<Entry> = [],
@@ -81,6 +82,13 @@ fn PlainLog.fits_without_top(self) -> Bool {
 pub fn PlainLog.save(self) -> List<u8> {
   var output = copy "SLG2".bytes
   leb128.put(edit output, u64(@bytes))
+  largest_half = @half_ranges.max() else 0
+  output.put_le16(u16(largest_half))
+  half_bins = @half_ranges.map(bin_of)
+  for bin in 1..=bin_of(largest_half) {
+    leb128.put(edit output, u64(half_bins.count(each => each == bin)))
+  }
+
   leb128.put(edit output, u64(@now))
   output.put_le16(u16(@cutoff))
   for bin in 1..=bin_of(@cutoff) { leb128.put(edit output, u64(@counts[bin])) }

@@ -1,6 +1,6 @@
 import codec
 import crc
-import strainlog { StrainLog }
+import strainlog { Bin, StrainLog }
 import ./model
 import ./signals { Shape }
 
@@ -25,21 +25,23 @@ fn with_checksum(take contents: List<u8>) -> List<u8> {
 fn expect_same(take a: StrainLog, take b: StrainLog) {
   expect a.replay(all => all.list()) == b.replay(all => all.list())
   expect a.now == b.now and a.cutoff() == b.cutoff() and a.histogram() == b.histogram()
+  expect a.half_histogram() == b.half_histogram()
 }
 
 test "the format, worked by hand" {
   var log = StrainLog.new(64)
-  expect log.save() == with_checksum(concat(["SLG2", [64, 0, 0, 0, 1, 0]]))
+  expect log.save() == with_checksum(concat(["SLG2", [64, 0, 0, 0, 0, 0, 1, 0]]))
 
   // The swings are 0b1_01 and 0b1_1, and each takes one tick.
   log.add_all([-1, 4, 1])
-  fields: List<u8> = [64, 3, 0, 0, 1, 1, 0, 0xff, 0xff, 2, 0x11, 0x12, 0b1_1_0001_01, 0]
+  fields: List<u8> = [64, 0, 0, 3, 0, 0, 1, 1, 0, 0xff, 0xff, 2, 0x11, 0x12, 0b1_1_0001_01, 0]
   expect log.save() == with_checksum(concat(["SLG2", fields]))
 }
 
 test "an older save still opens" {
   var log = StrainLog.restore(try codec.from_hex("534c47310300006401000000020808f4f42b46c737"))
-  expect log.now == 3 and log.cutoff() == 0 and log.tallied_count() == 0
+  expect log.now == 3 and log.cutoff() == 0
+  expect log.tallied_count() == 0 and log.tallied_half_count() == 0
   expect log.replay(all => all.list()).map(reversal => (Int(reversal.time), Int(reversal.strain)))
     == [(0, 0), (0, 500), (0, 0)]
 }
@@ -148,10 +150,30 @@ test "impossible fields are refused, even with a good checksum" {
     [9, 0, 0, 1, 1, 0, 0, 0, 0xff, 0xff, 0xff, 0xff, 0xff, 0x7f],  // Trillions of swings.
   ]
 
-  start = each(concat(["SLG1"]), concat(["SLG2", [64]]))
+  start = each(concat(["SLG1"]), concat(["SLG2", [64, 0, 0]]))
   for fields in cases {
     expect StrainLog.restore(with_checksum(start + fields)) fails :damaged
   }
+}
+
+// An empty log of 64 bytes, with two half cycles of range 16 and a whole cycle at its cutoff.
+fn with_halves(now: u8, cutoff: u8) -> List<u8> {
+  halves = concat([[16, 0], [0; 15], [2]])
+  whole = concat([[cutoff, 0], List.filled(min(cutoff, 16) - 1, u8(0)), [1]])
+  with_checksum(concat(["SLG2", [64], halves, [now], whole, [1, 0]]))
+}
+
+test "a save keeps its half cycles apart from the whole ones, in bins with the same edges" {
+  var log = StrainLog.restore(with_halves(now: 4, cutoff: 17))
+  expect log.tallied_half_count() == 2 and log.tallied_count() == 1
+  expect log.half_histogram() == [Bin { low: 16, high: 17, count: 2 }]
+  expect log.histogram() == [Bin { low: 16, high: 17, count: 1 }]
+  expect log.save() == with_halves(now: 4, cutoff: 17)
+}
+
+test "half cycles are refused if they had no readings, or are above the cutoff" {
+  expect StrainLog.restore(with_halves(now: each(u8(1), 3), cutoff: 17)) fails :damaged
+  expect StrainLog.restore(with_halves(now: 4, cutoff: 15)) fails :damaged
 }
 
 test "a forged log is either refused or usable" (changes: List<(u16, u8)>, more: List<i16>) {
@@ -168,7 +190,7 @@ test "a forged log is either refused or usable" (changes: List<(u16, u8)>, more:
 // A log of 127 bytes with 100 swings of 1 and these two fields, which are followed by zeros.
 fn forged(tally: [u8], header: u8, body_bytes: Size) -> List<u8> {
   swings = concat([[100], List.filled(100, header), List.filled(body_bytes, u8(0))])
-  with_checksum(concat(["SLG2", [127, 120], tally, [1, 1, 0, 0, 0], swings]))
+  with_checksum(concat(["SLG2", [127, 0, 0, 120], tally, [1, 1, 0, 0, 0], swings]))
 }
 
 test "ticks with leading zeros are packed again" {

@@ -11,6 +11,8 @@ export fn make_every_call(edit log: StrainLog, readings: [i16]) -> Int {
   answers = log.cutoff()
     + log.tallied_count()
     + log.histogram().size
+    + log.tallied_half_count()
+    + log.half_histogram().size
     + log.kept_cycles().closed.size
     + log.replay(all => all.count())
   log = StrainLog.restore(log.save()) catch _ { return 0 }

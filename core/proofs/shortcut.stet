@@ -51,6 +51,7 @@ spec fn Outcome.summary(self, history: History) -> Summary {
   Summary {
     strains: strains_of(history.older.points()) + @strains[..@size],
     tallied: @tally.cycles(),
+    halves: history.halves.cycles(),
     cutoff: @tally.largest,
   }
 }
@@ -63,7 +64,7 @@ spec fn may_become(recorder: Recorder, window: [Strain], count: Int, next: Summa
       .leads_to(window[1..count + 1], Summary { ..next, strains: next.strains + [window[count]] })
     and thinning.zigzags(next.strains)
     and thinning.turns_to(next.strains, window[count])
-    and next.strains.size + 2 * next.tallied <= history.reversals_seen() + count
+    and next.strains.size + 2 * next.tallied + next.halves <= history.reversals_seen() + count
     and next.cutoff < smallest_cycle(next.strains) <= smallest_cycle(history.strains())
     and closed_cycles(history.strains()).size <= closed_cycles(next.strains).size
 }
@@ -126,7 +127,7 @@ proof fn survivors_can_be_stacked(
   spec found = reversals_in(window, recorder.trend is :rising, count)
   spec start = Pile { points: history.points(), tallied, cutoff }
   spec more = at_the_end(survivors)
-  spec next = start.stacked_all(more, cutoff).summary()
+  spec next = start.stacked_all(more, cutoff).summary(history.halves.cycles())
 
   require recorder.is_sound(),
     recorder.has_moved(),
