@@ -80,13 +80,41 @@ test "a full log takes a new extreme in either direction" {
   expect log.points().last_items(2) == [(54, Int(extreme)), (55, 0)]
 }
 
-test "a log that's full of growing swings can only turn again in more memory" {
-  var log = logged(swinging(54, i => 1000 + i), 64)
-  expect log.add(each(i16(-1052), 0, 32_767)) fails :full
+// Expects what's left of the 100 readings 1000, -1001, 1002 and so on, once some were tallied.
+fn expect_end_of_ramp(take log: StrainLog) {
+  halves = log.tallied_half_count()
+  expect halves > 0 and log.tallied_count() == 0 and log.histogram() == []
+  expect log.cutoff() == 1999 + 2 * halves
+  expect log.half_histogram() == [
+    Bin { low: 1920, high: 2047, count: 24 },
+    Bin { low: 2048, high: log.cutoff(), count: halves - 24 },
+  ]
 
-  log = StrainLog.restore(log.save(), bytes: 128)
-  log.add(32_767)
-  expect log.replay(all => all.count()) == 55
+  ramp = swinging(100, i => 1000 + i)
+  expect log.points() == List.filled_by(100 - halves, i => (halves + i, Int(ramp[halves + i])))
+}
+
+test "a log that's full of growing swings tallies the oldest as half cycles" {
+  expect logged(swinging(54, i => 1000 + i), 64).tallied_half_count() == 0
+  expect_end_of_ramp(logged(swinging(100, i => 1000 + i), 64))
+}
+
+test "a log that's full of shrinking swings tallies no half cycle, and takes a new extreme" {
+  ring_down = swinging(54, i => 1100 - i)
+  var log = logged(ring_down[..53], 64)
+  expect log.add(ring_down[53]) fails :full
+  expect log.tallied_half_count() == 0
+  log.add(-9000)
+}
+
+test "a refusal tallies no half cycles, if those there are would make too little room" {
+  // The first swing takes one byte, and each of the others takes over two.
+  ring_down = [i16(999)] + swinging(100, i => 1000 - i)
+  var log = StrainLog.new(64, tick: 1000)
+  expect log.add_all(ring_down) fails :full
+  before = log
+  expect log.add(ring_down[log.now]) fails :full
+  expect log == before and log.tallied_half_count() == 0 and log.points()[0] == (0, 999)
 }
 
 test "a full log that recovers tallies every cycle up to its cutoff" {
@@ -187,4 +215,5 @@ test "a log keeps going after a test rig's ramp" {
 
   expect log.points().last_items(3).map(point => point.1) == [-9000, 9000, 0]
   expect log.kept_cycles().closed.size + log.tallied_count() == 500
+  expect log.kept_cycles().open.size + log.tallied_half_count() == 7001
 }

@@ -1,5 +1,7 @@
 // Stores reversals as packed swings, with exact strains and with times rounded down to a tick.
 
+part halves
+
 import cursor { Cursor }
 import ./extremes { Extremes }
 import ./histogram { Histogram }
@@ -7,7 +9,7 @@ import ./packed { PackedSwings, Position, Survey, Swing, bits_for, bytes_for, pa
 import ./pile { Pile, can_follow, is_course, smallest_cycle, strains_of }
 import ./promises { closed_cycles }
 import ./rainflow { Point, Reversal, Strain, StrainRange, Time, distance, max_time, no_cycle }
-import ./thinning
+import ./thinning { growing_swings, range_at }
 import ./varints
 
 // The number of sample periods in a tick.

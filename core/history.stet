@@ -5,6 +5,8 @@
 // since a cycle only ever waits for those inside it, which are no larger. So open swings need no
 // second stack, and share the memory with the cycles that are kept.
 //
+// If open swings fill the memory, the oldest are tallied as half cycles, as core/halves.stet says.
+//
 // Most cycles close within a few reversals, so the top of the stack is kept unpacked.
 
 part proofs/history
@@ -217,7 +219,7 @@ pub fn History.tick(self) -> Tick { @older.tick }
 pub fn History.cutoff(self) -> StrainRange { @tally.largest }
 
 // Adds a reversal, given the reading that followed it. Returns false, and changes nothing, if
-// there's no room and no closed cycle to remove.
+// there's no room, no closed cycle to remove, and too few half cycles.
 pub fn History.push(edit self, reversal: Reversal, next: Strain) -> Bool {
   spec point = in_ticks(reversal, old @older.tick)
 
@@ -246,6 +248,20 @@ pub fn History.push(edit self, reversal: Reversal, next: Strain) -> Bool {
     return @push_when_full(reversal, next)
   }
 
+  @push_into_slot(reversal, proof_only(next))
+  true
+}
+
+inline fn History.push_into_slot(edit self, reversal: Reversal, next: ProofOnly<Strain>) {
+  spec point = in_ticks(reversal, old @older.tick)
+
+  proved require @is_sound(), @has_free_slot(), @reversals_seen() < max_time, @can_take(point, next)
+
+  claim @is_sound() and @has_memory_of(old self) and (old self).takes(point, next, self)
+  claim every promise: Promise {
+    if (old self).is_sure(promise, reversal.time) { @is_sure(promise, reversal.time + 1) }
+  }
+
   @place(reversal, @cutoff())
   spec placed = self
   proof placing_is_taking(old self, point, next, self)
@@ -256,8 +272,6 @@ pub fn History.push(edit self, reversal: Reversal, next: Strain) -> Bool {
   } by {
     placing_keeps_promise(old self, reversal, placed, promise)
   }
-
-  true
 }
 
 // Whether a point can go on top, and the strain turns there to reach `next`.
@@ -404,7 +418,7 @@ fn History.sure_readings(self) -> Int {
   8 * (@older.capacity() - open_bytes) / packed.max_bits_per_reading
 }
 
-// A full history has no closed cycles, so the only way in is to close one.
+// A full history has no closed cycles, so the only way in is to close one, or else to shed halves.
 fn History.push_when_full(edit self, reversal: Reversal, next: Strain) -> Bool {
   spec point = in_ticks(reversal, old @older.tick)
 
@@ -433,14 +447,33 @@ fn History.push_when_full(edit self, reversal: Reversal, next: Strain) -> Bool {
 
   // The reversal's own cycle would usually wait for the next turn. Here that would refuse `next`,
   // even if it were the highest strain yet.
-  if not is_closed(@from_top(2), @from_top(1), reversal.strain, next) { return false }
-  @tally.add(distance(@from_top(1), reversal.strain))
-  @size -= 1
-  proof {
-    prove @points() == (old self).points()[..@size]
-    own_cycle_can_go((old self).points(), point, next, @tally.largest)
+  if is_closed(@from_top(2), @from_top(1), reversal.strain, next) {
+    @tally.add(distance(@from_top(1), reversal.strain))
+    @size -= 1
+    proof {
+      prove @points() == (old self).points()[..@size]
+      own_cycle_can_go((old self).points(), point, next, @tally.largest)
+    }
+
+    return true
   }
 
+  if not @shed() { return false }
+  @push_into_slot(reversal, proof_only(next))
+  true
+}
+
+// Frees a slot by tallying half cycles. Returns false, and changes nothing, if there are too few.
+fn History.shed(edit self) -> Bool {
+  newer = [@unpacked(0), @unpacked(1)]
+  if not @older.shed_for(newer, edit @halves, proof_only(@points())) { return false }
+  @tally.raise_to(@halves.largest)
+
+  // A reversal's slot goes by its index, and every index has come down.
+  (count, recent) = (@size - recent_size - @older.size, @recent)
+  for slot in 0..recent_size { @recent[slot] = recent[(slot + count) % recent_size] }
+  @size -= count
+  if not @free_slot() { panic("tallying half cycles made too little room") }
   true
 }
 

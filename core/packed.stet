@@ -46,6 +46,16 @@ pub inline fn Position.after(self, swing: Swing) -> Position {
   Position { swings: @swings + 1, bits: @bits + body_bits(header_of(swing)) }
 }
 
+// Returns where this position would be if a swing before it were removed.
+pub fn Position.without(self, swing: Swing) -> Position {
+  proved require @swings > 0, @bits >= bits_for_range(swing.range) + bits_for_ticks(swing.ticks)
+
+  claim result.swings == @swings - 1
+    and result.bits == @bits - bits_for_range(swing.range) - bits_for_ticks(swing.ticks)
+
+  Position { swings: @swings - 1, bits: @bits - body_bits(header_of(swing)) }
+}
+
 pub type PackedSwings { memory: List<u8>, pub readonly end: Position = Position {} }
   claim @end.bytes_needed() <= @memory.size and @end.bits == bits_before(@memory, @end.swings)
   claim every i in 0..@end.swings { tick_bits(header_at(@memory, i)) <= fields.max_width }

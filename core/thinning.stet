@@ -79,6 +79,29 @@ pub spec fn thins_to(original: [Strain], kept: [Strain], cutoff: Int) -> Bool {
   }
 }
 
+// Whether the swing from `at` is smaller than the next. If it's the oldest, it can never close.
+pub spec fn is_outgrown(strains: [Strain], at: Int) -> Bool {
+  0 <= at < strains.size - 2
+    and (strains[at + 1] < strains[at] < strains[at + 2]
+      or strains[at + 2] < strains[at] < strains[at + 1])
+}
+
+// Returns how many of the oldest swings are each smaller than the next.
+pub spec fn growing_swings(strains: [Strain]) -> Int {
+  opaque
+
+  claim 0 <= result <= max(strains.size - 2, 0) and not is_outgrown(strains, result)
+  claim every i in 0..result { is_outgrown(strains, i) }
+
+  for at in 0..strains.size {
+    invariant every i in 0..at { is_outgrown(strains, i) }
+
+    if not is_outgrown(strains, at) { return at }
+  }
+
+  0
+}
+
 // All that the promises say of a log.
 pub spec data Summary { strains: List<Strain>, tallied: Int, halves: Int, cutoff: Int }
 

@@ -42,6 +42,7 @@ fn Pair.expect_same(edit self) {
   expect @log.cutoff() == @plain.cutoff
   expect @log.tallied_count() == @plain.tallied
   expect @log.histogram().sum(bin => bin.count) == @plain.tallied
+  expect @log.tallied_half_count() == @plain.half_ranges.size
   expect @log.replay(all => all.list()) == @plain.replay()
   expect @log.save() == @plain.save()
 }

@@ -47,7 +47,9 @@ pub fn half_cycles(history: [Reversal]) -> List<Cycle> {
 
 pub fn sorted(cycles: [Cycle]) -> List<Cycle> { cycles.sorted_by(one => (one.valley, one.peak)) }
 
-fn span(a: Reversal, b: Reversal) -> Int { Int(max(a.strain, b.strain)) - min(a.strain, b.strain) }
+pub fn span(a: Reversal, b: Reversal) -> Int {
+  Int(max(a.strain, b.strain)) - min(a.strain, b.strain)
+}
 
 fn cycle(a: Reversal, b: Reversal) -> Cycle {
   Cycle { valley: min(a.strain, b.strain), peak: max(a.strain, b.strain) }

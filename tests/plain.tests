@@ -181,11 +181,49 @@ fn PlainLog.push(edit self, reversal: Reversal, next: i16) -> Bool {
     @place(reversal, max(@cutoff, range))
   } else {
     following = Reversal { time: 0, strain: next }
-    @count(closed_range([@top(2), @top(1), reversal, following]) else return false)
-    _ = @stack.pop()
+    if closed_range([@top(2), @top(1), reversal, following]) is some(range) {
+      @count(range)
+      _ = @stack.pop()
+    } else {
+      return @make_room_by_halves() and @push(reversal, next)
+    }
   }
 
   true
+}
+
+// Takes the half cycles that it needs, and then an eighth as many as there were packed reversals.
+fn PlainLog.make_room_by_halves(edit self) -> Bool {
+  (growing, packed) = (@growing_swings(), @stack.size - unpacked - 1)
+  for needed in 1..=growing {
+    if @without_halves(needed).is_full() { continue }
+    self = @without_halves(min(needed + packed / 8, min(growing, packed)))
+    return true
+  }
+
+  false
+}
+
+// Returns how many of the oldest swings are each smaller than the next.
+fn PlainLog.growing_swings(self) -> Int {
+  var count = 0
+  while count + 2 < @stack.size and @range(count) < @range(count + 1) { count += 1 }
+  count
+}
+
+fn PlainLog.without_halves(self, count: Int) -> PlainLog {
+  var log = PlainLog { ..self, stack: [] }
+  for entry in @stack[count..] { log.place(entry.reversal, 0) }
+  for swing in 0..count {
+    log.half_ranges.push(@range(swing))
+    log.cutoff = max(log.cutoff, @range(swing))
+  }
+
+  log
+}
+
+fn PlainLog.range(self, swing: Int) -> Int {
+  span(@stack[swing].reversal, @stack[swing + 1].reversal)
 }
 
 fn PlainLog.thin(edit self, limit: Int) {

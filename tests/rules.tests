@@ -1,7 +1,7 @@
 // Checks the rules in NOTES.md through the public calls.
 
 import random
-import strainlog { Cycle, Reversal, StrainLog }
+import strainlog { Bin, Reversal, StrainLog }
 import ./model
 import ./signals { Shape }
 
@@ -55,15 +55,27 @@ fn Trial.expect_rules(take self) {
   reversals = model.reversals(strains(@accepted)).map(found => @accepted[found.time])
   original = model.rounded(reversals, @tick)
   replay = @log.replay(all => all.list())
-  expect_cycles_add_up(@log, removed(model.half_cycles(original), model.half_cycles(replay)))
+
+  // The tallied half cycles are the oldest swings that never closed, each smaller than the next.
+  (open, halves) = (model.without_cycles(original, 65_535), @log.tallied_half_count())
+  half_ranges = List.filled_by(halves, i => model.span(open[i], open[i + 1]))
+  for i, range in half_ranges { expect range < model.span(open[i + 1], open[i + 2]) }
+  expect_bins(@log.half_histogram(), half_ranges)
+
+  // With those put back, only whole cycles are missing.
+  whole = open[..halves] + replay
+  missing = removed(model.half_cycles(original), model.half_cycles(whole))
+  ranges = missing.map(half => Int(half.peak) - half.valley)
+  expect_bins(@log.histogram().map(bin => Bin { ..bin, count: 2 * bin.count }), ranges)
+  expect @log.cutoff() == ((ranges + half_ranges).max() else 0)
 
   expect strains(replay).max() == strains(@accepted).max()
   expect strains(replay).min() == strains(@accepted).min()
-  expect removed(original, replay).size == 2 * @log.tallied_count()
-  expect replay.first() == original.first() and replay.last() == original.last()
+  expect removed(original, replay).size == 2 * @log.tallied_count() + halves
+  expect whole.first() == original.first() and replay.last() == original.last()
 
   // Where a removed cycle joins two equal strains, a batch may keep either, so times can differ.
-  kept = model.without_cycles(replay, @log.cutoff())
+  kept = model.without_cycles(whole, @log.cutoff())
   expected = model.without_cycles(original, @log.cutoff())
   expect strains(kept) == strains(expected)
   if not @has_had_batch { expect kept == expected }
@@ -92,12 +104,10 @@ fn removed<T: Equal + Copy>(original: [T], kept: [T]) -> List<T> {
   missing
 }
 
-fn expect_cycles_add_up(take log: StrainLog, missing_halves: [Cycle]) {
-  ranges = missing_halves.map(half => Int(half.peak) - half.valley)
-  expect log.cutoff() == (ranges.max() else 0)
-  expect ranges.size == 2 * log.histogram().sum(bin => bin.count)
-  for bin in log.histogram() {
-    expect ranges.count(range => bin.low <= range <= bin.high) == 2 * bin.count
+fn expect_bins(bins: [Bin], ranges: [Int]) {
+  expect ranges.size == bins.sum(bin => bin.count)
+  for bin in bins {
+    expect ranges.count(range => bin.low <= range <= bin.high) == bin.count
   }
 }
 
