@@ -181,7 +181,8 @@ fn encode(
 }
 
 // Reads a saved log, and carries on in the memory that it had, up to 16 MiB or the length of
-// `input`. Pass `bytes` for any other size. If that's too few, it removes the smallest cycles.
+// `input`. Pass `bytes` for any other size. If that's too few, it removes the smallest cycles, and
+// then the oldest half cycles.
 pub fn StrainLog.restore(input: [u8], bytes: Size? = none) -> StrainLog fails RestoreError {
   claim never panics
   claim terminates
@@ -240,7 +241,11 @@ fn Saved.shrink_to(edit self, bytes: Size) fails RestoreError {
 
     proof if smallest is none { only_open_swings_overflow(self, bytes) }
     spec before = self
-    range = smallest else fail :no_room
+    range = smallest else {
+      @shed(bytes)
+      return
+    }
+
     smallest = @thin(reach.thinning_limit(@reversals, [], range))
     proof thinning.leads_on((old self).summary(), [], before.summary(), [], @summary())
   }
@@ -272,6 +277,14 @@ fn Saved.thin(edit self, limit: StrainRange) -> StrainRange? {
   }
 
   smallest
+}
+
+// Tallies the oldest swings as half cycles until the rest fit, when no closed cycle is left.
+fn Saved.shed(edit self, bytes: Size) fails RestoreError {
+  packed_end = @reversals.before_newest(recent_size + 1)
+  if not @reversals.shed_to_fit(packed_end, bytes, edit @halves) { fail :no_room }
+  @tally.raise_to(@halves.largest)
+  @survey = @reversals.survey()
 }
 
 // The newest reading and all but one slot of a history's ring take none of a log's bytes. The last

@@ -99,6 +99,19 @@ test "a log that's full of growing swings tallies the oldest as half cycles" {
   expect_end_of_ramp(logged(swinging(100, i => 1000 + i), 64))
 }
 
+test "a restore into too little memory tallies half cycles, and a save keeps them" {
+  var log = logged(swinging(100, i => 1000 + i), 1000)
+  expect log.tallied_half_count() == 0 and log.tallied_count() == 0 and log.cutoff() == 0
+
+  log = StrainLog.restore(log.save(), bytes: 0)
+  expect_end_of_ramp(log)
+  expect log.tallied_half_count() == 100 - 34
+
+  var again = StrainLog.restore(log.save())
+  expect again.points() == log.points() and again.cutoff() == log.cutoff()
+  expect again.half_histogram() == log.half_histogram()
+}
+
 test "a log that's full of shrinking swings tallies no half cycle, and takes a new extreme" {
   ring_down = swinging(54, i => 1100 - i)
   var log = logged(ring_down[..53], 64)

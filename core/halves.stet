@@ -32,6 +32,26 @@ pub fn Archive.shed_for(
   @shed(newer, @swings.end.after(swing), @capacity(), @size / spare_divisor, edit halves, all)
 }
 
+// Tallies half cycles until the reversals that are left before a bookmark fit in `bytes`. Returns
+// false, and changes nothing, if too few swings are growing.
+pub fn Archive.shed_to_fit(edit self, end: Bookmark, bytes: Size, edit halves: Histogram) -> Bool {
+  spec all = (old self).points()
+
+  proved require @is_tight(), @has_bookmark(end), 0 < end.index < @size
+  proved require halves.cycles() + @size <= max_time
+
+  claim if result {
+    (old self).sheds_to(self, old halves, halves, all)
+      and old @size - @size < end.index
+      and bytes_for(all[old @size - @size..end.index]) <= bytes
+  } else {
+    identical(self, old self) and halves == old halves and not can_shed(all, end.index, bytes)
+  }
+
+  proof packed.tight_size_up_to(@swings, all, end.index - 1)
+  @shed([], end.position, bytes, 0, edit halves, proof_only(all))
+}
+
 // `end` is the room that the first reversals take, and has to come down to `bytes`. Once it has,
 // this takes up to `spare` more.
 fn Archive.shed(

@@ -65,9 +65,16 @@ pub fn PlainLog.restored(self, bytes: Int) -> PlainLog fails Full {
   var log = PlainLog { ..self, bytes, stack: [] }
   for reversal in @replay() { log.place(reversal, 0) }
   if not log.fits_without_top() { log.thin(log.cutoff) }
-  while not log.fits_without_top() { log.thin(log.thinning_limit() else fail Full {}) }
+  while not log.fits_without_top() and log.thinning_limit() is some(limit) { log.thin(limit) }
+  if not log.fits_without_top() { log = log.with_fewest_halves() else fail Full {} }
   _ = log.stack.pop()
   log
+}
+
+fn PlainLog.with_fewest_halves(self) -> PlainLog? {
+  counts = List.filled_by(@growing_swings() + 1, count => count)
+  fewest = counts.partition_point(count => not @without_halves(count).fits_without_top())
+  @without_halves(try counts.get(fewest))
 }
 
 fn PlainLog.fits_without_top(self) -> Bool {

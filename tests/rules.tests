@@ -181,10 +181,11 @@ test "a log that's restored into any memory only loses what it has no room for" 
   (saved, replay) = (trial.log.save(), trial.log.replay(all => all.list()))
   bytes = rng.below(1 + saved.size) >> rng.below(4)
 
-  // No swing in these histories takes more than five bytes.
+  // No swing in these histories takes more than five bytes, and those before the largest can go.
   sure_to_fit = (bytes - 8) / 5
   trial.log = StrainLog.restore(saved, bytes) catch :no_room {
-    expect trial.log.kept_cycles().open.size > sure_to_fit
+    open = trial.log.kept_cycles().open.map(half => half.range())
+    expect open.size - (open.find(open.max() else 0) else 0) > sure_to_fit
     return
   }
 

@@ -106,7 +106,7 @@ test "a ring-down that has closed doesn't count as open swings" {
   expect StrainLog.restore(log.save(), bytes: 500).kept_cycles().open == log.kept_cycles().open
 }
 
-test "open swings are never dropped to fit" {
+test "shrinking swings are never dropped to fit" {
   var log = StrainLog.new(1000)
   for amplitude in reverse 1..100 { log.add_all([i16(amplitude), i16(-amplitude)]) }
   expect StrainLog.restore(log.save(), bytes: 100) fails :no_room
