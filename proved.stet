@@ -1,7 +1,8 @@
 // The promises of SPEC.md, proved for any sequence of the public calls.
 
 import ./core/pile { strains_of }
-import ./core/promises { closed_cycles, is_count_of, is_in_order, reversals_of }
+import ./core/promises { closed_cycles, is_count_of, is_in_order, left_open, reversals_of }
+import ./core/thinning { range_at }
 import ./strainlog { Cycle, Cycles, Replay, Strain, StrainLog, Tick }
 
 pub type Call = add(Strain) | add_all(List<Strain>) | skip(Size) | ask | save_and_restore(Size?)
@@ -12,6 +13,7 @@ pub data Report {
   replay: List<Strain>,
   kept: Cycles,
   tallied: Int,
+  tallied_halves: Int,
   cutoff: Int,
 }
 
@@ -24,12 +26,20 @@ pub fn report_after(calls: [Call], bytes: Size, tick: Tick) -> Report {
     }
   }
 
-  // So does every swing that hasn't closed, whatever its size.
-  claim promises.left_open(result.replay) == promises.left_open(reversals_of(result.accepted))
+  // The swings that haven't closed are kept exactly too, apart from the oldest few. Those are the
+  // tallied half cycles, and none is larger than the cutoff.
+  claim 0 <= result.tallied_halves <= left_open(reversals_of(result.accepted)).size
+    and left_open(result.replay)
+      == left_open(reversals_of(result.accepted))[result.tallied_halves..]
+  claim every i in 0..result.tallied_halves {
+    range_at(left_open(reversals_of(result.accepted)), i) <= result.cutoff
+  }
 
-  // Kept and tallied cycles add up to the original cycle count.
+  // Kept and tallied cycles add up to the original count, for whole and half cycles separately.
   claim result.kept.closed.size + result.tallied
     == closed_cycles(reversals_of(result.accepted)).size
+  claim result.kept.open.size + result.tallied_halves
+    == max(left_open(reversals_of(result.accepted)).size - 1, 0)
 
   // The highest and lowest strains are never removed.
   claim every strain in result.accepted {
@@ -62,14 +72,17 @@ fn report_of(edit log: StrainLog, accepted: [Strain]) -> Report {
   claim log.has_logged(accepted) and result.accepted == accepted
   claim result.replay == log.summary().strains and is_count_of(result.kept, result.replay)
   claim result.tallied == log.summary().tallied and result.cutoff == log.summary().cutoff
+  claim result.tallied_halves == log.summary().halves
 
   _ = log.histogram()
+  _ = log.half_histogram()
   proof strainlog.logging_goes_on(old log, accepted, [], log)
   Report {
     accepted,
     replay: log.replay(strains_in),
     kept: log.kept_cycles(),
     tallied: log.tallied_count(),
+    tallied_halves: log.tallied_half_count(),
     cutoff: log.cutoff(),
   }
 }

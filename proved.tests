@@ -12,3 +12,11 @@ test "the example in ASTM E1049, through each kind of call" {
   expect report.replay == [-2, 1, -3, 5, -1, 3, -4, 4, -2]
   expect report.kept.closed == [Cycle { valley: -1, peak: 3 }]
 }
+
+test "a ramp's swings are all kept or tallied, through a power cut" {
+  ramp = List.filled_by(100, i => i16(i * (1 - 2 * (i % 2))))
+  calls: List<Call> = [:add_all(ramp[..70]), :save_and_restore(none), :add_all(ramp[70..])]
+  report = report_after(calls, bytes: 0, tick: 1)
+  expect report.accepted == ramp and report.replay == ramp[66..]
+  expect report.tallied_halves == 66 and report.tallied == 0
+}

@@ -67,12 +67,16 @@ spec fn Saved.summary(self) -> Summary {
   }
 }
 
-// Whether `after` is the same log, with only small cycles tallied.
-spec fn Saved.thins_to(self, after: Saved) -> Bool {
+// Whether `after` is the same log, with only small cycles and half cycles tallied.
+spec fn Saved.shrinks_to(self, after: Saved) -> Bool {
   @summary().leads_to([], after.summary())
     and after.now == @now
-    and after.open_swings() == @open_swings()
     and after.is_in_the_past() == @is_in_the_past()
+}
+
+// The same, with only whole cycles.
+spec fn Saved.thins_to(self, after: Saved) -> Bool {
+  @shrinks_to(after) and after.open() == @open()
 }
 
 // The reversals before the newest reading.
@@ -99,9 +103,10 @@ spec fn Saved.has(
     and @reversals.tick == reversals.tick
 }
 
-spec fn Saved.open_swings(self) -> Int {
-  promises.left_open(strains_of(@reversals.points())).size - 1
-}
+spec fn Saved.open(self) -> [Strain] { promises.left_open(strains_of(@reversals.points())) }
+
+// The open swings from the largest on, which can't be tallied as half cycles.
+spec fn Saved.shrinking_swings(self) -> Int { @open().size - 1 - thinning.growing_swings(@open()) }
 
 spec fn Saved.is_in_the_past(self) -> Bool {
   @reversals.size == 0 or @reversals.points()[@reversals.size - 1].ticks * @reversals.tick < @now
@@ -193,15 +198,18 @@ pub fn StrainLog.restore(input: [u8], bytes: Size? = none) -> StrainLog fails Re
       and result.bytes() == (bytes else saved.default_bytes(input.size))
   }
 
+  // Whatever the bytes say, they only get more than 16 MiB by being that long.
+  claim if succeeds and bytes is none { result.bytes() <= max(16 * 1024 * 1024, input.size) }
+
   // So a log's own save is never refused as damaged.
   claim if Saved.decode(input) returns saved and saved.is_in_the_past() {
     succeeds or fails :no_room
   }
 
-  // Only open swings can leave it short of room, and none of those takes more than ten bytes.
+  // Only shrinking swings can leave it short of room, and none of those takes more than ten bytes.
   claim if fails :no_room {
     Saved.decode(input) returns saved
-      and saved.open_swings() > recent_size + (bytes else saved.default_bytes(input.size)) / 10
+      and saved.shrinking_swings() > recent_size + (bytes else saved.default_bytes(input.size)) / 10
   }
 
   var saved = Saved.decode(input)
@@ -221,9 +229,11 @@ fn Saved.default_bytes(self, length: Size) -> Size {
 fn Saved.shrink_to(edit self, bytes: Size) fails RestoreError {
   claim never panics
   claim terminates
-  claim (old self).thins_to(self)
+  claim (old self).shrinks_to(self)
   claim if succeeds { @is_tidy() and history.can_hold(@history(), bytes) }
-  claim if fails { fails :no_room and @open_swings() > recent_size + bytes / 10 }
+  claim if fails {
+    fails :no_room and (old self).shrinking_swings() > recent_size + bytes / 10
+  }
 
   if @reversals.size == 0 { return }
   has_small_cycle = @survey.smallest_closed is some(range) and range <= @tally.largest
@@ -239,10 +249,11 @@ fn Saved.shrink_to(edit self, bytes: Size) fails RestoreError {
     invariant (smallest else no_cycle) > @tally.largest
     decreases @reversals.size
 
-    proof if smallest is none { only_open_swings_overflow(self, bytes) }
     spec before = self
     range = smallest else {
+      proof pile.start_has_no_smaller(@reversals.points(), @reversals.size - 1)
       @shed(bytes)
+      proof thinning.leads_on((old self).summary(), [], before.summary(), [], @summary())
       return
     }
 
@@ -281,10 +292,33 @@ fn Saved.thin(edit self, limit: StrainRange) -> StrainRange? {
 
 // Tallies the oldest swings as half cycles until the rest fit, when no closed cycle is left.
 fn Saved.shed(edit self, bytes: Size) fails RestoreError {
+  spec all = (old @reversals).points()
+
+  proved require @reversals.is_tight(),
+    smallest_cycle(strains_of(all)) == no_cycle,
+    @reversals.size > recent_size + 1
+
+  claim if succeeds {
+    (old self).shrinks_to(self) and @is_tidy() and history.can_hold(@history(), bytes)
+  } else {
+    fails :no_room and identical(self, old self) and @shrinking_swings() > recent_size + bytes / 10
+  }
+
   packed_end = @reversals.before_newest(recent_size + 1)
-  if not @reversals.shed_to_fit(packed_end, bytes, edit @halves) { fail :no_room }
+  if not @reversals.shed_to_fit(packed_end, bytes, edit @halves) {
+    proof only_shrinking_swings_overflow(self, bytes)
+    fail :no_room
+  }
+
   @tally.raise_to(@halves.largest)
   @survey = @reversals.survey()
+  proof {
+    count = all.size - @reversals.size
+    pile.end_has_no_cycle(all, count)
+    pile.start_has_no_smaller(all[count..], @reversals.size - 1)
+    thinning.growing_swings_can_go(strains_of(all), count, @tally.largest)
+    prove @history()[..@history().size - recent_size] == all[count..packed_end.index]
+  }
 }
 
 // The newest reading and all but one slot of a history's ring take none of a log's bytes. The last
@@ -369,8 +403,11 @@ fn Saved.decode_fields(fields: [u8], is_old: Bool) -> Saved? {
 
   if not input.is_at_end() or halves.largest > tally.largest { return none }
 
-  // These are the readings that the whole cycles can have taken.
-  unexplained = now - reversals.size - halves.total()
-  if unexplained < 0 or tally.total() > unexplained / 2 { return none }
+  // These are the readings that the tallied cycles can have taken.
+  tallied_readings = now - reversals.size
+  if halves.total() > tallied_readings or tally.total() > (tallied_readings - halves.total()) / 2 {
+    return none
+  }
+
   Saved { bytes, now, tally, halves, reversals, survey }
 }

@@ -97,13 +97,14 @@ pub spec fn StrainLog.surrounds(self, strain: Strain) -> Bool {
   (any low in kept { low < strain }) and (any high in kept { high > strain })
 }
 
-// Whether the log is out of memory, and has no closed cycle to remove.
+// Whether the log is out of memory, and has no closed cycle to remove, and too few growing swings.
 pub spec fn StrainLog.is_full(self) -> Bool {
   kept = @recorder.history
   @now == @backlog.start
     and smallest_cycle(kept.strains()) == no_cycle
     and kept.older.size < kept.size
     and bytes_for(kept.points()[..kept.older.size + 1]) > @bytes()
+    and not archive.can_shed(kept.points(), kept.older.size + 1, @bytes())
 }
 
 pub spec fn StrainLog.bytes(self) -> Size { @recorder.history.older.capacity() }
@@ -152,7 +153,7 @@ fn StrainLog.add_now(edit self, strain: Strain) fails Refusal {
   }
 
   claim if fails { identical(self, old self) }
-  claim if fails :full { @is_full() }
+  claim if fails :full { @is_full() and @surrounds(strain) }
   claim if fails :out_of_time { @now == max_time }
 
   if @backlog.limit > 0 {
@@ -164,7 +165,11 @@ fn StrainLog.add_now(edit self, strain: Strain) fails Refusal {
   }
 
   if @now == max_time { fail :out_of_time }
-  if not @recorder.add(Reversal { time: @now, strain }) { fail :full }
+  if not @recorder.add(Reversal { time: @now, strain }) {
+    proof refusal_is_surrounded(self, strain)
+    fail :full
+  }
+
   @now += 1
   @backlog.close(@now)
   if @now % reopen_interval == 0 { @backlog.reopen(@now, edit @recorder) }
@@ -203,7 +208,7 @@ simd fn StrainLog.add_in_runs(edit self, readings: [Strain]) fails Refusal {
   claim 0 <= @now - old @now <= readings.size
     and (old self).accepts(readings[..@now - old @now], self)
   claim succeeds == (@now == old @now + readings.size)
-  claim if fails :full { @is_full() }
+  claim if fails :full { @is_full() and @surrounds(readings[@now - old @now]) }
   claim if fails :out_of_time { @now == max_time }
 
   var at = 0
@@ -239,7 +244,8 @@ fn StrainLog.add_run(edit self, window: [Strain]) -> Size {
   claim result < window.size
     and (old self).accepts(window[1..result + 1], self)
     and @has_just_had(window[result])
-  claim @now == old @now + result and (result == window.size - 1 or @is_full())
+  claim @now == old @now + result
+  claim result == window.size - 1 or (@is_full() and @surrounds(window[result + 1]))
 
   (start, size) = (@now, window.size - 1)
   proof thinning.leads_to_itself(@summary())
@@ -257,6 +263,7 @@ fn StrainLog.add_run(edit self, window: [Strain]) -> Size {
   } else {
     @now += @recorder.add_run(window)
     @backlog.close(@now)
+    proof if @now - start < size { refusal_is_surrounded(self, window[@now - start + 1]) }
   }
 
   proof thinning.leads_on(

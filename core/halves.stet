@@ -80,6 +80,16 @@ fn Archive.shed(
   var bookmark = Bookmark.new(), counted = halves, left = end, spare_left = spare
   var first = @read_on(newer, 0, edit bookmark), second = @read_on(newer, 1, edit bookmark)
   while left.swings > 0 {
+    spec done = end.swings - left.swings
+
+    invariant 0 <= done <= growing_swings(strains)
+      and left.bits == bits_for(all[done..end.swings + 1])
+    invariant first == all[done] and second == all[done + 1]
+    invariant @has_bookmark(bookmark) and bookmark.index == min(done + 2, @size)
+    invariant counted.cycles() == halves.cycles() + done
+    invariant every i in 0..done { range_at(strains, i) <= counted.largest }
+    decreases left.swings
+
     count = end.swings - left.swings
     if left.bytes_needed() <= bytes {
       if spare_left == 0 { break }
@@ -88,6 +98,10 @@ fn Archive.shed(
 
     third = @read_on(newer, count + 2, edit bookmark)
     if not lies_between(first.strain, second.strain, third.strain) { break }
+    prove thinning.is_outgrown(strains, count)
+    proof pile.time_goes_on(all, count, count + 1)
+    proof packed.bits_after_first(all[count..end.swings + 1])
+    prove all[count..end.swings + 1][1..] == all[count + 1..end.swings + 1]
     swing = swing_between(first, second)
     counted.add(swing.range)
     (first, second, left) = (second, third, left.without(swing))

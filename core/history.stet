@@ -11,7 +11,7 @@
 
 part proofs/history
 
-import ./archive { Archive, Bookmark, Tick, in_ticks }
+import ./archive { Archive, Bookmark, Tick, can_shed, in_ticks }
 import ./burden as burdens { bits_per_reversal, burden }
 import ./histogram { Histogram }
 import ./packed { bytes_for }
@@ -21,7 +21,7 @@ import ./rainflow {
   Point, Reversal, Strain, StrainRange, Time, distance, is_closed, max_range, max_time, no_cycle,
 }
 import ./reach
-import ./thinning { Summary, thins_to, turns_to }
+import ./thinning { Summary, sheds_to, thins_to, turns_to }
 
 pub const recent_size = 32
 
@@ -229,7 +229,7 @@ pub fn History.push(edit self, reversal: Reversal, next: Strain) -> Bool {
   claim @is_sound() and @has_memory_of(old self)
   claim if result { (old self).takes(point, next, self) } else { identical(self, old self) }
 
-  claim result or not @has_free_slot()
+  claim result or @refuses(reversal.strain, next)
 
   // A promise is never broken.
   claim every promise: Promise {
@@ -279,9 +279,21 @@ pub spec fn History.can_take(self, point: Point, next: Strain) -> Bool {
   can_follow(@points(), point) and turns_to(@strains() + [point.strain], next)
 }
 
+// Whether there's no room even without the growing swings, and `next` is within the newest swing.
+pub spec fn History.refuses(self, strain: Strain, next: Strain) -> Bool {
+  @size - @older.size == recent_size
+    and not can_shed(@points(), @older.size + 1, @older.capacity())
+    and min(@strains()[@size - 1], strain) < next < max(@strains()[@size - 1], strain)
+}
+
 // Whether `after` is this history with one more point, and with only small cycles tallied.
 pub spec fn History.takes(self, point: Point, next: Strain, after: History) -> Bool {
-  thins_to(@strains() + [point.strain] + [next], after.strains() + [next], after.tally.largest)
+  sheds_to(
+    @strains() + [point.strain] + [next],
+    after.strains() + [next],
+    after.halves.cycles() - @halves.cycles(),
+    after.tally.largest,
+  )
     and after.reversals_seen() == @reversals_seen() + 1
     and after.tally.largest >= @tally.largest
     and after.size > 0
@@ -429,6 +441,7 @@ fn History.push_when_full(edit self, reversal: Reversal, next: Strain) -> Bool {
 
   claim @is_sound() and @has_memory_of(old self)
   claim if result { (old self).takes(point, next, self) } else { identical(self, old self) }
+  claim result or @refuses(reversal.strain, next)
 
   prove @known_closed == 0 by { burdens.all_are_open(@strains(), @size) }
 
@@ -458,21 +471,54 @@ fn History.push_when_full(edit self, reversal: Reversal, next: Strain) -> Bool {
     return true
   }
 
-  if not @shed() { return false }
+  if not @shed() {
+    proof refusal_is_no_extreme(self, point, next)
+    return false
+  }
+
+  spec shed = self
   @push_into_slot(reversal, proof_only(next))
+  proof shedding_then_taking(old self, shed, point, next, self)
   true
 }
 
 // Frees a slot by tallying half cycles. Returns false, and changes nothing, if there are too few.
 fn History.shed(edit self) -> Bool {
+  spec all = (old self).points()
+
+  proved require @is_sound(), not @has_free_slot(), @known_closed == 0
+
+  claim if result {
+    @is_sound() and @has_free_slot() and (old self).sheds_to(self)
+  } else {
+    identical(self, old self) and not can_shed(all, @older.size + 1, @older.capacity())
+  }
+
   newer = [@unpacked(0), @unpacked(1)]
   if not @older.shed_for(newer, edit @halves, proof_only(@points())) { return false }
   @tally.raise_to(@halves.largest)
 
   // A reversal's slot goes by its index, and every index has come down.
   (count, recent) = (@size - recent_size - @older.size, @recent)
-  for slot in 0..recent_size { @recent[slot] = recent[(slot + count) % recent_size] }
+  for slot in 0..recent_size {
+    invariant every i in 0..slot { @recent[i] == recent[(i + count) % recent_size] }
+
+    @recent[slot] = recent[(slot + count) % recent_size]
+  }
+
   @size -= count
+  proof {
+    prove every i in @older.size..@size {
+      @recent[i % recent_size] == recent[(i + count) % recent_size]
+    }
+
+    prove @points() == all[count..]
+    prove @points()[..@older.size + 1] == all[count..count + @older.size + 1]
+    pile.course_ends(all, count)
+    pile.end_has_no_cycle(all, count)
+    thinning.growing_swings_can_go(strains_of(all), count, @tally.largest)
+  }
+
   if not @free_slot() { panic("tallying half cycles made too little room") }
   true
 }

@@ -5,7 +5,8 @@ part proofs/pile
 import ./promises { closed_cycles, closes, has_no_cycle, left_open }
 import ./rainflow { Cycle, Point, Strain, StrainRange, max_range, no_cycle }
 import ./thinning {
-  Summary, first_cycle, followed_by, is_small_cycle, thins_to, turns_to, without_cycle, zigzags,
+  Summary, first_cycle, followed_by, growing_swings, is_outgrown, is_small_cycle, thins_to,
+  turns_to, without_cycle, zigzags,
 }
 
 pub spec data Pile { points: List<Point>, tallied: Int, cutoff: Int }

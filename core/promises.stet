@@ -1,10 +1,11 @@
 // The promises of SPEC.md, and a proof that any thinning keeps them. None of this is compiled.
 
-part proofs/promises
+part proofs/promises, proofs/halves
 
 import ./rainflow { Cycle, Cycles, Strain, max_range }
 import ./thinning {
-  Summary, encloses, first_cycle, followed_by, is_small_cycle, thins_to, without_cycle, zigzags,
+  Summary, encloses, first_cycle, followed_by, is_outgrown, is_small_cycle, last_shed, range_at,
+  sheds_to, thins_to, without_cycle, zigzags,
 }
 
 pub spec fn reversals_of(readings: [Strain]) -> [Strain] { followed_by([], readings) }
@@ -64,11 +65,29 @@ pub spec fn is_in_order(kept: [Strain], original: [Strain]) -> Bool {
 }
 
 pub spec fn keeps_large_cycles(original: [Strain], kept: [Strain], cutoff: Int) -> Bool {
-  left_open(kept) == left_open(original) and every cycle: Cycle {
+  left_open(kept) == left_open(original) and has_large_cycles(original, kept, cutoff)
+}
+
+pub spec fn has_large_cycles(original: [Strain], kept: [Strain], cutoff: Int) -> Bool {
+  every cycle: Cycle {
     if cycle.peak - cycle.valley > cutoff {
       closed_cycles(kept).count_of(cycle) == closed_cycles(original).count_of(cycle)
     }
   }
+}
+
+// Whether only the oldest `halves` of the open swings are gone, and none was above the cutoff.
+pub spec fn keeps_large_halves(
+  original: [Strain],
+  kept: [Strain],
+  halves: Int,
+  cutoff: Int,
+) -> Bool {
+  open = left_open(original)
+  0 <= halves <= open.size
+    and left_open(kept) == open[halves..]
+    and (halves == 0 or halves + 1 < open.size)
+    and every i in 0..halves { range_at(open, i) <= cutoff }
 }
 
 pub spec fn keeps_extremes(original: [Strain], kept: [Strain]) -> Bool {
@@ -81,7 +100,8 @@ pub spec fn is_spanned(strain: Strain, kept: [Strain]) -> Bool {
 
 pub spec fn keeps_promises(readings: [Strain], log: Summary) -> Bool {
   original = reversals_of(readings)
-  keeps_large_cycles(original, log.strains, log.cutoff)
+  has_large_cycles(original, log.strains, log.cutoff)
+    and keeps_large_halves(original, log.strains, log.halves, log.cutoff)
     and closed_cycles(log.strains).size + log.tallied == closed_cycles(original).size
     and keeps_extremes(readings, log.strains)
     and is_in_order(log.strains, original)
@@ -95,11 +115,12 @@ pub proof fn thinning_keeps_promises(readings: [Strain], log: Summary) {
   claim keeps_promises(readings, log)
 
   original = reversals_of(readings)
-  thinning_keeps_large_cycles(original, log.strains, log.cutoff)
+  shedding_keeps_large_cycles(original, log.strains, log.halves, log.cutoff)
   all_are_closed_or_open(original)
-  thinning_keeps_order(original, log.strains, log.cutoff)
+  all_are_closed_or_open(log.strains)
+  shedding_keeps_order(original, log.strains, log.halves, log.cutoff)
   prove every i in 0..readings.size { is_spanned(readings[i], log.strains) } by {
     reversals_span_readings(readings, i)
-    thinning_keeps_span(readings[i], original, log.strains, log.cutoff)
+    shedding_keeps_span(readings[i], original, log.strains, log.halves, log.cutoff)
   }
 }

@@ -10,7 +10,7 @@ import ./pile { can_follow }
 import ./promises { is_count_of }
 import ./rainflow { CycleCounter, Cycles, Point, Reversal, Strain, max_time }
 import ./sieve { Sieve, Sifting, count_below }
-import ./thinning { Summary, thins_to }
+import ./thinning { Summary, sheds_to, thins_to }
 import ./turns { heads_for, reversals_in, turns_in }
 
 // Which way the strain last moved. It's `level` until two readings have differed.
@@ -63,6 +63,10 @@ pub spec fn Recorder.is_sure(self, promise: Promise) -> Bool {
   @history.is_sure(promise, @latest.time)
 }
 
+pub spec fn Recorder.refuses(self, strain: Strain) -> Bool {
+  @history.refuses(@latest.strain, strain)
+}
+
 // Whether `after` is what this recorder may become by accepting these readings.
 pub spec fn Recorder.leads_to(self, readings: [Strain], after: Recorder) -> Bool {
   after.is_sound()
@@ -104,7 +108,7 @@ pub inline fn Recorder.add(edit self, reading: Reversal) -> Bool {
     @trend is :no_readings or @latest.time <= reading.time
 
   claim never panics
-  claim result or (identical(self, old self) and not @history.has_free_slot())
+  claim result or (identical(self, old self) and @refuses(reading.strain))
   claim not result or ((old self).leads_to([reading.strain], self) and @latest == reading)
   claim if result and old @trend is not :no_readings and reading.strain != old @latest.strain {
     @has_moved() and (@trend is :rising) == (reading.strain > old @latest.strain)
@@ -122,9 +126,10 @@ pub inline fn Recorder.add(edit self, reading: Reversal) -> Bool {
     trend = if reading.strain > @latest.strain { Trend.rising } else { :falling }
     if trend != @trend and not @history.push(@latest, reading.strain) { return false }
     proof if trend != @trend {
-      thinning.thinning_keeps_shape(
+      thinning.shedding_keeps_shape(
         (old self).summary().strains + [reading.strain],
         @history.strains() + [reading.strain],
+        @summary().halves - (old self).summary().halves,
         @history.tally.largest,
       )
       thinning.zigzag_grows((old @history).strains(), @latest.strain)
@@ -136,9 +141,10 @@ pub inline fn Recorder.add(edit self, reading: Reversal) -> Bool {
   }
 
   @latest = reading
-  prove thins_to(
+  prove sheds_to(
     thinning.extended((old self).summary().strains, reading.strain),
     @summary().strains,
+    @summary().halves - (old self).summary().halves,
     @history.tally.largest,
   ) by {
     if not thinning.turns_to((old self).summary().strains, reading.strain) {
@@ -159,7 +165,7 @@ pub fn Recorder.add_run(edit self, window: [Strain]) -> Size {
 
   claim never panics
   claim (old self).advances_to(self, window, result)
-  claim result == window.size - 1 or not @history.has_free_slot()
+  claim result == window.size - 1 or @refuses(window[result + 1])
   claim (old self).keeps_promises(self, old @latest.time + window.size - 1)
 
   var scratch = Sieve.new()
@@ -174,6 +180,8 @@ pub fn Recorder.add_run(edit self, window: [Strain]) -> Size {
     invariant @history.is_sound() and @history.points() == stacked.history.points()
     invariant @history.has_memory_of(stacked.history)
       and @history.tally.largest == stacked.history.tally.largest
+    invariant @history.halves == stacked.history.halves
+      and @history.older.size == stacked.history.older.size
     invariant @history.tally.cycles()
       == stacked.history.tally.cycles() + count_below(cycles, i, taken)
 
@@ -189,7 +197,7 @@ inline fn Recorder.add_survivors(edit self, scratch: Sieve, window: [Strain]) ->
 
   proved require @can_go_through(window), scratch.has_sifted(window, was_rising, cutoff)
 
-  claim result == window.size - 1 or not @history.has_free_slot()
+  claim result == window.size - 1 or @refuses(window[result + 1])
   claim (old self).skims_to(self, scratch.sifting(), window, result)
   claim (old self).keeps_promises(self, old @latest.time + window.size - 1)
 

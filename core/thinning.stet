@@ -1,9 +1,10 @@
 // What a log may do to a history, in words for claims. None of this is compiled.
 //
-// A log may only take out small closed cycles, one at a time and in any order, and has to tally
-// each. core/promises.stet shows that this is enough to keep the promises of SPEC.md.
+// A log may only take out small closed cycles, one at a time and in any order, and *shed* small
+// half cycles from its start. It has to tally each. core/promises.stet shows that this is enough to
+// keep the promises of SPEC.md.
 
-part proofs/thinning
+part proofs/thinning, proofs/shedding
 
 import ./rainflow { Strain, distance }
 
@@ -102,6 +103,26 @@ pub spec fn growing_swings(strains: [Strain]) -> Int {
   0
 }
 
+// Whether the oldest swing can never close, and has a range of up to `cutoff`.
+pub spec fn is_small_half(strains: [Strain], cutoff: Int) -> Bool {
+  is_outgrown(strains, 0) and range_at(strains, 0) <= cutoff
+}
+
+// Whether thinning `original`, and then taking this many small half cycles from its start, can
+// leave `kept`.
+pub spec fn sheds_to(original: [Strain], kept: [Strain], halves: Int, cutoff: Int) -> Bool {
+  opaque
+
+  decreases halves
+
+  claim halves > 0 or result == (halves == 0 and thins_to(original, kept, cutoff))
+
+  if halves <= 0 { return halves == 0 and thins_to(original, kept, cutoff) }
+  any first: Strain {
+    is_small_half([first] + kept, cutoff) and sheds_to(original, [first] + kept, halves - 1, cutoff)
+  }
+}
+
 // All that the promises say of a log.
 pub spec data Summary { strains: List<Strain>, tallied: Int, halves: Int, cutoff: Int }
 
@@ -114,7 +135,7 @@ pub spec fn Summary.leads_to(self, readings: [Strain], next: Summary) -> Bool {
   opaque
 
   original = followed_by(@strains, readings)
-  thins_to(original, next.strains, next.cutoff)
-    and original.size + 2 * @tallied == next.strains.size + 2 * next.tallied
+  sheds_to(original, next.strains, next.halves - @halves, next.cutoff)
+    and original.size + 2 * @tallied + @halves == next.strains.size + 2 * next.tallied + next.halves
     and @cutoff <= next.cutoff
 }

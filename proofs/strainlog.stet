@@ -51,15 +51,26 @@ proof fn accepts_more(
   thinning.leads_on(first, readings[..from], middle, readings[from..to], last)
 }
 
-proof fn only_open_swings_overflow(saved: Saved, bytes: Size) {
+proof fn refusal_is_surrounded(log: StrainLog, strain: Strain) {
+  require log.now == log.backlog.start, log.recorder.refuses(strain)
+
+  claim log.surrounds(strain)
+
+  (kept, size) = (log.summary().strains, log.recorder.history.size)
+  prove kept == log.recorder.summary().strains
+  prove min(kept[size - 1], kept[size]) < strain < max(kept[size - 1], kept[size])
+}
+
+proof fn only_shrinking_swings_overflow(saved: Saved, bytes: Size) {
   spec points = saved.reversals.points()
 
-  require smallest_cycle(strains_of(points)) == no_cycle,
-    not history.can_hold(saved.history(), bytes)
+  require smallest_cycle(strains_of(points)) == no_cycle, points.size > recent_size + 1
+  require not archive.can_shed(points, points.size - recent_size - 1, bytes)
 
-  claim saved.open_swings() > recent_size + bytes / 10
+  claim saved.shrinking_swings() > recent_size + bytes / 10
 
   burden.all_are_open(strains_of(points), points.size)
+  prove saved.open() == strains_of(points)
 }
 
 // Carries what a log has had through one call.

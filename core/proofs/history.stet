@@ -25,10 +25,21 @@ spec fn points_in(older: Archive, recent: [Reversal; recent_size], size: Size) -
 spec fn History.thins_to(self, after: History) -> Bool {
   thins_to(@strains(), after.strains(), after.tally.largest)
     and after.reversals_seen() == @reversals_seen()
+    and after.halves == @halves
     and after.tally.largest >= @tally.largest
     and after.has_memory_of(self)
     and (@size == 0 or (after.size > 0 and after.points()[after.size - 1] == @points()[@size - 1]))
     and every since: Time { burden(after.points(), since) <= burden(@points(), since) }
+}
+
+spec fn History.sheds_to(self, after: History) -> Bool {
+  count = after.halves.cycles() - @halves.cycles()
+  sheds_to(@strains(), after.strains(), count, after.tally.largest)
+    and 0 <= count <= @size - 2
+    and after.points() == @points()[count..]
+    and after.reversals_seen() == @reversals_seen()
+    and after.tally.largest >= @tally.largest
+    and after.has_memory_of(self)
 }
 
 pub proof fn next_point(points: [Point], at: Int) {
@@ -55,6 +66,7 @@ proof fn placing_is_taking(before: History, point: Point, next: Strain, after: H
   require before.is_sound(),
     before.can_take(point, next),
     after.pile() == before.pile().stacked(point, cutoff)
+  require after.halves == before.halves
   require after.smallest() == min(
     before.smallest(),
     top_cycle(strains_of(before.points()[..after.size - 1]), point.strain),
@@ -81,13 +93,63 @@ proof fn taking_then_thinning(
   claim before.takes(point, next, after)
 
   thinning.thins_before(placed.strains(), after.strains(), [next], after.tally.largest)
-  thinning.thins_twice(
+  thinning.sheds_twice(
     before.strains() + [point.strain] + [next],
     placed.strains() + [next],
     after.strains() + [next],
+    placed.halves.cycles() - before.halves.cycles(),
+    0,
     placed.tally.largest,
     after.tally.largest,
   )
+}
+
+proof fn shedding_then_taking(
+  before: History,
+  shed: History,
+  point: Point,
+  next: Strain,
+  after: History,
+) {
+  require before.sheds_to(shed), shed.takes(point, next, after)
+
+  claim before.takes(point, next, after)
+
+  (count, cutoff) = (shed.halves.cycles() - before.halves.cycles(), shed.tally.largest)
+  thinning.sheds_before(before.strains(), shed.strains(), [point.strain], count, cutoff)
+  thinning.sheds_before(
+    before.strains() + [point.strain],
+    shed.strains() + [point.strain],
+    [next],
+    count,
+    cutoff,
+  )
+  thinning.sheds_twice(
+    before.strains() + [point.strain] + [next],
+    shed.strains() + [point.strain] + [next],
+    after.strains() + [next],
+    count,
+    after.halves.cycles() - shed.halves.cycles(),
+    cutoff,
+    after.tally.largest,
+  )
+}
+
+// If `next` went further and still closed nothing, every swing would be growing, and could go.
+proof fn refusal_is_no_extreme(history: History, point: Point, next: Strain) {
+  spec strains = history.strains()
+  spec size = history.size
+
+  require history.is_sound(), not history.has_free_slot(), history.can_take(point, next)
+  require top_cycle(strains, point.strain) == no_cycle
+  require not is_closed(strains[size - 2], strains[size - 1], point.strain, next)
+  require not can_shed(history.points(), history.older.size + 1, history.older.capacity())
+
+  claim history.refuses(point.strain, next)
+
+  thinning.zigzag_turns(strains, size - 1)
+  thinning.zigzag_turns(strains, size - 2)
+  if thinning.is_outgrown(strains, size - 3) { pile.growth_goes_back(strains, size - 3) }
 }
 
 proof fn placing_keeps_promise(

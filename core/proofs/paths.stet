@@ -188,3 +188,17 @@ pub proof fn bytes_grow(points: [Point], early: Int, late: Int) {
   if early == late { return }
   bytes_grow(points, early, late - 1)
 }
+
+pub proof fn bits_after_first(points: [Point]) {
+  require points.size >= 2
+  decreases points.size
+
+  claim bits_for(points)
+    == bits_for(points[1..])
+      + bits_for_range(distance(points[0].strain, points[1].strain))
+      + bits_for_ticks(points[1].ticks - points[0].ticks)
+
+  if points.size == 2 { return }
+  bits_after_first(points[..points.size - 1])
+  prove points[..points.size - 1][1..] == points[1..][..points.size - 2]
+}

@@ -195,3 +195,29 @@ pub proof fn course_ends(points: [Point], start: Int) {
 
   claim is_course(points[start..])
 }
+
+pub proof fn end_has_no_cycle(points: [Point], start: Int) {
+  require smallest_cycle(strains_of(points)) == no_cycle, 0 <= start <= points.size
+
+  claim smallest_cycle(strains_of(points[start..])) == no_cycle
+  claim strains_of(points[start..]) == strains_of(points)[start..]
+
+  rest = strains_of(points[start..])
+  if smallest_cycle(rest) < no_cycle {
+    none_is_smaller(strains_of(points), start + smallest_at(rest), smallest_cycle(rest))
+  }
+}
+
+// With no closed cycle, a swing can only be smaller than the next if all those before it were too.
+pub proof fn growth_goes_back(strains: [Strain], at: Int) {
+  require zigzags(strains), smallest_cycle(strains) == no_cycle, is_outgrown(strains, at)
+  decreases at
+
+  claim growing_swings(strains) > at
+
+  if at == 0 { return }
+  if is_small_cycle(strains, at - 1, no_cycle) { none_is_smaller(strains, at - 1, no_cycle) }
+  thinning.zigzag_turns(strains, at + 1)
+  thinning.zigzag_turns(strains, at)
+  growth_goes_back(strains, at - 1)
+}

@@ -152,10 +152,12 @@ proof fn sieved_cycles_add_up(
   skimmed = start.skimmed(sifting, count, window[taken])
   thinning.thins_between(start.history.strains(), all, kept, [], cutoff)
   unfold skimmed.leads_to([], after.summary())
-  thinning.thins_twice(
+  thinning.sheds_twice(
     start.history.strains() + all,
     skimmed.strains,
     whole.strains,
+    0,
+    whole.halves - skimmed.halves,
     cutoff,
     whole.cutoff,
   )

@@ -86,9 +86,11 @@ pub proof fn thins_before(original: [Strain], kept: [Strain], after: [Strain], c
 
 // Whether two histories start and end at the same strains, and in the same directions.
 pub spec fn has_same_ends(a: [Strain], b: [Strain]) -> Bool {
+  has_same_end(a, b) and a[0] == b[0] and (a[0] < a[1]) == (b[0] < b[1])
+}
+
+pub spec fn has_same_end(a: [Strain], b: [Strain]) -> Bool {
   2 <= b.size <= a.size
-    and a[0] == b[0]
-    and (a[0] < a[1]) == (b[0] < b[1])
     and a[a.size - 1] == b[b.size - 1]
     and (a[a.size - 2] < a[a.size - 1]) == (b[b.size - 2] < b[b.size - 1])
 }
@@ -138,25 +140,6 @@ proof fn thins_when_extended(original: [Strain], kept: [Strain], reading: Strain
   prove without_cycle(extended(original, reading), at) == extended(shorter, reading)
 }
 
-proof fn thins_when_followed(original: [Strain], kept: [Strain], readings: [Strain], cutoff: Int) {
-  require thins_to(original, kept, cutoff)
-  decreases readings.size
-
-  claim thins_to(followed_by(original, readings), followed_by(kept, readings), cutoff)
-  claim followed_by(original, readings).size - followed_by(kept, readings).size
-    == original.size - kept.size
-
-  if readings.size == 0 { return }
-  earlier = readings[..readings.size - 1]
-  thins_when_followed(original, kept, earlier, cutoff)
-  thins_when_extended(
-    followed_by(original, earlier),
-    followed_by(kept, earlier),
-    readings[readings.size - 1],
-    cutoff,
-  )
-}
-
 pub proof fn followed_in_two_parts(strains: [Strain], first: [Strain], second: [Strain]) {
   decreases second.size
 
@@ -174,11 +157,19 @@ pub proof fn leads_on(a: Summary, first: [Strain], b: Summary, second: [Strain],
   claim a.leads_to(first + second, c)
 
   unfold a.leads_to(first + second, c)
-  thins_when_followed(followed_by(a.strains, first), b.strains, second, b.cutoff)
-  thins_twice(
+  sheds_when_followed(
+    followed_by(a.strains, first),
+    b.strains,
+    second,
+    b.halves - a.halves,
+    b.cutoff,
+  )
+  sheds_twice(
     followed_by(a.strains, first + second),
     followed_by(b.strains, second),
     c.strains,
+    b.halves - a.halves,
+    c.halves - b.halves,
     b.cutoff,
     c.cutoff,
   )
@@ -188,8 +179,9 @@ pub proof fn leads_by_one(before: Summary, reading: Strain, after: Summary) {
   spec all = extended(before.strains, reading)
 
   claim before.leads_to([reading], after)
-    == (thins_to(all, after.strains, after.cutoff)
-      and all.size + 2 * before.tallied == after.strains.size + 2 * after.tallied
+    == (sheds_to(all, after.strains, after.halves - before.halves, after.cutoff)
+      and all.size + 2 * before.tallied + before.halves
+        == after.strains.size + 2 * after.tallied + after.halves
       and before.cutoff <= after.cutoff)
 }
 
