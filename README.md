@@ -39,20 +39,23 @@ fn main() {
 
 | Call | What it does |
 |-|-|
-| `StrainLog.new(bytes, tick)` | Makes a log. It takes `bytes` of heap and a backlog of up to 8,194 more, once, and about 2 KB for itself |
+| `StrainLog.new(bytes, tick)` | Makes a log. It takes `bytes` of heap and a backlog of up to 8,194 more, once, and about 3 KB for itself |
 | `add(strain)`, `add_all(readings)` | Record i16 readings, taken at a steady rate |
 | `skip(periods)`, `now` | Move and read the clock, which counts sample periods |
 | `replay(reversals => …)` | Lends a closure an iterator over the surviving reversals, and returns what the closure does |
 | `kept_cycles()` | Pairs them into closed cycles and open half cycles |
-| `cutoff()`, `tallied_count()`, `histogram()` | Describe the cycles that were removed |
-| `save()`, `StrainLog.restore(saved, bytes)` | Convert to and from checksummed bytes. Pass `bytes` to change the log's size. If that's too few, the smallest cycles are tallied until the rest fit |
+| `cutoff()`, `tallied_count()`, `histogram()` | Describe the whole cycles that were removed. The cutoff covers half cycles too |
+| `tallied_half_count()`, `half_histogram()` | Describe the half cycles that were removed, with the same bin edges |
+| `save()`, `StrainLog.restore(saved, bytes)` | Convert to and from checksummed bytes. Pass `bytes` to change the log's size. If that's too few, the smallest cycles are tallied until the rest fit, and then half cycles |
 
 The calls from `replay` to `save` need a log that can be changed, such as a `var` or an `edit` parameter, because each first takes in the readings that are waiting. That changes no later answer. It's also why `replay` takes a closure, since a call that changes a log can't return a borrow of it. For a list, write `log.replay(all => all.list())`.
 
-Only closed cycles can be removed. If the memory fills with swings that haven't closed, `add` fails with `:full`, and `add_all` stops at that reading. In 16 KiB, that takes thousands of swings that keep growing or shrinking, not counting smaller cycles between them. By then every closed cycle has been tallied, however large, and the cutoff never comes back down.
+There's one cutoff for the whole log, and it never comes down. Every later cycle up to the cutoff is tallied as it closes, even if there's room again. So a history of equal cycles ends up almost all in the histogram: 16 KiB keeps 3,000 of them, but only one of 4,000. An hour of a faulty gauge, or a long ramp, can also lift the cutoff above every real cycle that follows.
 
-- If the last swings were shrinking, call `skip(1)` to keep the clock right, and carry on. A reading that closes a cycle is always accepted.
-- If they were all growing, no reading can close one, so the log refuses every later turn, even to a new highest or lowest strain. Save it, and then restore it into more `bytes` or start a new log.
+The memory can fill with swings that haven't closed. In 16 KiB, that takes thousands that keep growing or shrinking, not counting smaller cycles between them. By then every closed cycle has been tallied, however large.
+
+- The oldest swing can never close if it's smaller than the next. So rather than refuse a reading, the log tallies such swings as **half cycles**, oldest first. Each takes its first reversal out of the replay, and raises the cutoff to its range if that's lower. The log takes as many as it needs, and up to an eighth of its swings more.
+- If too few swings are growing, a turn that closes no cycle fails with `:full` and changes nothing, and `add_all` stops at that reading. Call `skip(1)` to keep the clock right, and carry on. A reading that closes a cycle is always accepted, and so is a new highest or lowest strain.
 
 A save records the log's `bytes`, and `restore` carries on in that much memory unless it's given another size. So that forged bytes can't demand any amount, it takes on its own no more than 16 MiB or the save's length, whichever is larger. Pass `bytes` to restore a larger log in full. An older save, which starts with `SLG1`, has no size in it, and gets only its own length.
 
@@ -61,7 +64,7 @@ A save records the log's `bytes`, and `restore` carries on in that much memory u
 demo/main.stet logs 90 days of a simulated wagon at 100 Hz in 16 KiB.
 
     $ stet build demo/main.stet -o tmp/demo && tmp/demo
-    777,600,000 readings in 13,942 bytes
+    777,600,000 readings in 13,947 bytes
     Kept     2,530 cycles
     Tallied  155,967,061 of up to 166 microstrain
     The replay holds at least 77% of the fatigue damage, and begins:
@@ -97,7 +100,7 @@ The call that finds the log full rewrites it in place, which takes roughly 0.1 m
 
 - The backlog takes at most half of `bytes`, up to 8 KiB, and two bytes more.
 - The call that handles the backlog, and any query, needs about 20 KB of stack, and at most 24 KiB.
-- In any state of a log, `cutoff()`, `tallied_count()` and `replay` take no heap, and `histogram()` takes only its list.
+- In any state of a log, `cutoff()`, the two tallied counts and `replay` take no heap, and a histogram takes only its list.
 - `kept_cycles()` takes its two lists, and a stack of the open reversals.
 - `save()` takes its result, one temporary copy of the packed reversals, and at most 4 KiB more.
 - `restore()` takes the new log, one temporary copy of the packed reversals, and up to 1 KiB more.
@@ -105,32 +108,34 @@ The call that finds the log full rewrites it in place, which takes roughly 0.1 m
 ## What's proved and what's tested
 
 proved.stet proves the four promises for a log of any size and tick, after any mix of `add`, `add_all`, `skip`, queries, and saving and restoring. They're about the readings that the log accepted, and the proof covers the code that ships, with its backlog, vector code and packing.
-- Every cycle larger than `cutoff()` is in `kept_cycles()`, with its exact peak and valley, as often as it happened. Every swing that hasn't closed is there too.
-- The kept cycles and `tallied_count()` add up to the original number of cycles.
+- Every cycle larger than `cutoff()` is in `kept_cycles()`, with its exact peak and valley, as often as it happened. So is every swing that hasn't closed, apart from the tallied half cycles. Those are the oldest, and none is larger than `cutoff()`.
+- The kept closed cycles and `tallied_count()` add up to the original number of whole cycles. The open swings and `tallied_half_count()` add up to the original number of half cycles.
 - The highest and the lowest strain are in the replay.
 - The replay's strains are those of real reversals, in their original order.
 
 The original cycles are those of a plain four-point rainflow count, which is written out in core/promises.stet.
 
 These are proved of single calls, in strainlog.stet, saved.stet and proofs/strainlog.stet:
-- None of the log's calls panics or loops forever, even `restore` of forged bytes. So a reading that's waiting is never refused. That leaves out running out of heap or stack. The built code still has run-time checks and calls of `panic`, which `stet add` counts, but none can be set off.
-- `add`, `add_all`, `skip`, `cutoff`, `tallied_count` and a replay never allocate.
+- None of the log's calls panics or loops forever, even `restore` of forged bytes. So a reading that's waiting is never refused. That leaves out running out of heap or stack, and the closure that you give `replay`. The built code still has run-time checks and calls of `panic`, which `stet add` counts, but none can be set off.
+- `add`, `add_all`, `skip`, `cutoff`, the tallied counts and each step of a replay never allocate.
 - A refused `add` or `skip` changes nothing. `add_all` stops at a refusal, keeps just the readings before it, and moves the clock by that many.
-- A call only fails with `:full` if the reversals before the newest reading have no closed cycle and don't fit in `bytes`. It only fails with `:out_of_time` if the clock would pass its limit.
+- A call only fails with `:full` if the reversals before the newest reading have no closed cycle, and don't fit in `bytes` even without the oldest swings that keep growing. The refused reading then lies between two strains that the log holds, so it's no new extreme. It only fails with `:out_of_time` if the clock would pass its limit.
 - A packed reversal reads back with the same strain and tick.
-- A save decodes to the same size, clock, histogram and replay, with the same times. `restore` never calls a log's own save damaged, and only changes its strains by tallying more cycles.
-- A log of up to 16 MiB that's restored without `bytes` has the `bytes` that it had.
-- `restore` only fails with `:no_room` if the save has more than 32 + `bytes` / 10 open swings.
-- The histogram's counts add up to `tallied_count()`. The bin that's chosen for a range contains it, and its edges are within an eighth of that range of each other.
+- A save decodes to the same size, clock, histograms and replay, with the same times. `restore` never calls a log's own save damaged, and only changes its strains by tallying more cycles and half cycles.
+- A log of up to 16 MiB that's restored without `bytes` has the `bytes` that it had. No save gets more on its own than 16 MiB or its length.
+- `restore` only fails with `:no_room` if the save has more than 32 + `bytes` / 10 open swings from the largest one on.
+- Each histogram's counts add up to its tallied count. The bin that's chosen for a range contains it, and its edges are within an eighth of that range of each other.
 
 The proofs stop short of these, which are only tested:
 - That each reversal has the right time, to within a tick.
-- That each removed cycle is counted in its own range's bin.
+- That each removed cycle or half cycle is counted in its own range's bin.
 - That the cutoff is no higher than it has to be, in logging or in a restore: cycles go smallest first, and none until space runs low. A log that tallied every closed cycle would keep the four promises too.
+- That half cycles are only tallied where a reading or a restore would be refused, and no more than an eighth of the swings beyond what's needed.
 - That a full log accepts a reading that closes a cycle.
 - That the backlog changes no answer, and so that a query changes no later one.
-- That a log which is restored with the same `bytes`, or with none, fits and gives the same answers. With the same `bytes`, it carries on exactly as it would have.
+- That a log which is restored with the same `bytes`, or with none, fits, and carries on exactly as it would have. With none, that's for a log of up to 16 MiB.
+- That an older save opens.
 - That damaged bytes are refused.
 - The limits under Memory.
 
-tests/rules.tests checks generated histories against the three-point method of ASTM E1049, in logs with and without a backlog. tests/answers.tests checks that the answers, refusals and saved bytes are exactly those of a plain log with no backlog. tests/memory.tests and test/stack.sh check the heap and the stack. test/week.stet checks the four promises and the times on the built code, fed singly, by the second and by the hour, and slow/months.stet does that for the full 90 days.
+tests/rules.tests checks generated histories against the three-point method of ASTM E1049, in logs with and without a backlog. tests/answers.tests checks that the answers, refusals and saved bytes are exactly those of a plain log with no backlog. tests/memory.tests and test/stack.sh check the heap and the stack. test/week.stet checks the four promises and the times on the built code, fed singly, by the second and by the hour, and slow/months.stet does that for the full 90 days. test/ramp.stet logs the longest ramp that strains allow.
