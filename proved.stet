@@ -109,7 +109,6 @@ fn make(call: Call, edit log: StrainLog, edit accepted: List<Strain>) {
     :ask => _ = report_of(edit log, accepted)
     :save_and_restore(bytes) => {
       saved = log.save()
-      proof strainlog.logging_goes_on(old log, accepted, [], log)
       proof strainlog.restoring_loses_nothing(log, accepted, saved, bytes)
       log = StrainLog.restore(saved, bytes) catch _ { return }
     }
@@ -124,7 +123,6 @@ fn strains_in(reversals: Replay) -> List<Strain> {
   var replay = reversals, strains = List<Strain>()
   while replay.next() is some(reversal) {
     invariant strains.size <= points.size and replay.points() == points[strains.size..]
-    invariant strains == strains_of(points)[..strains.size]
 
     strains.push(reversal.strain)
   }

@@ -251,14 +251,12 @@ fn Saved.shrink_to(edit self, bytes: Size) fails RestoreError {
 
     spec before = self
     range = smallest else {
-      proof pile.start_has_no_smaller(@reversals.points(), @reversals.size - 1)
       @shed(bytes)
       proof thinning.leads_on((old self).summary(), [], before.summary(), [], @summary())
       return
     }
 
     smallest = @thin(reach.thinning_limit(@reversals, [], range))
-    proof thinning.leads_on((old self).summary(), [], before.summary(), [], @summary())
   }
 }
 
@@ -317,7 +315,6 @@ fn Saved.shed(edit self, bytes: Size) fails RestoreError {
     pile.end_has_no_cycle(all, count)
     pile.start_has_no_smaller(all[count..], @reversals.size - 1)
     thinning.growing_swings_can_go(strains_of(all), count, @tally.largest)
-    prove @history()[..@history().size - recent_size] == all[count..packed_end.index]
   }
 }
 

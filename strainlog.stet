@@ -165,10 +165,7 @@ fn StrainLog.add_now(edit self, strain: Strain) fails Refusal {
   }
 
   if @now == max_time { fail :out_of_time }
-  if not @recorder.add(Reversal { time: @now, strain }) {
-    proof refusal_is_surrounded(self, strain)
-    fail :full
-  }
+  if not @recorder.add(Reversal { time: @now, strain }) { fail :full }
 
   @now += 1
   @backlog.close(@now)
@@ -216,7 +213,6 @@ simd fn StrainLog.add_in_runs(edit self, readings: [Strain]) fails Refusal {
     invariant 0 <= at <= readings.size
       and @now == old @now + at
       and (old self).accepts(readings[..at], self)
-    invariant at == 0 or @has_just_had(readings[at - 1])
 
     spec before = @summary()
     run_size = whole_blocks(min(min(readings.size - at, max_time - @now), max_readings))
@@ -306,7 +302,6 @@ fn StrainLog.catch_up(edit self) {
   claim never panics
   claim (old self).catches_up_to(self)
 
-  proof thinning.leads_to_itself(@summary())
   if @waiting() > 0 { settle(edit @backlog, edit @recorder, @now) }
 }
 
@@ -354,7 +349,6 @@ fn Replay.of(source: Recorder) -> Replay {
   claim result.points() == source.points() and result.tick() == source.history.older.tick
   claim strains_of(result.points()) == source.summary().strains
 
-  proof recorder.points_are_summary(source)
   Replay { source }
 }
 

@@ -25,7 +25,6 @@ pub fn Archive.shed_for(
     identical(self, old self) and halves == old halves and not can_shed(all, @size + 1, @capacity())
   }
 
-  proof pile.course_starts(all, @size)
   swing = swing_between(@last, @point_of(newer[0]))
   proof packed.tight_size(@swings, @points())
   proof packed.size_of_swing(@swings.end, swing)
@@ -85,7 +84,6 @@ fn Archive.shed(
     invariant 0 <= done <= growing_swings(strains)
       and left.bits == bits_for(all[done..end.swings + 1])
     invariant first == all[done] and second == all[done + 1]
-    invariant @has_bookmark(bookmark) and bookmark.index == min(done + 2, @size)
     invariant counted.cycles() == halves.cycles() + done
     invariant every i in 0..done { range_at(strains, i) <= counted.largest }
     decreases left.swings
@@ -101,7 +99,6 @@ fn Archive.shed(
     prove thinning.is_outgrown(strains, count)
     proof pile.time_goes_on(all, count, count + 1)
     proof packed.bits_after_first(all[count..end.swings + 1])
-    prove all[count..end.swings + 1][1..] == all[count + 1..end.swings + 1]
     swing = swing_between(first, second)
     counted.add(swing.range)
     (first, second, left) = (second, third, left.without(swing))

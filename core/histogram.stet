@@ -61,7 +61,6 @@ pub inline fn Histogram.add_within(edit self, range: StrainRange, count: Size) {
 pub fn Histogram.raise_to(edit self, range: StrainRange) {
   claim @cycles() == (old self).cycles() and @largest == max(old @largest, range)
 
-  proof bins_are_in_order(min(range, @largest), max(range, @largest))
   @largest = max(@largest, range)
 }
 

@@ -449,12 +449,6 @@ fn History.push_when_full(edit self, reversal: Reversal, next: Strain) -> Bool {
     proof pile.smallest_after_stacking(@pile(), point, max(@tally.largest, range))
     proof pile.stacking_thins(@pile(), point, max(@tally.largest, range))
     @place(reversal, max(@cutoff(), range))
-    proof thinning.thins_before(
-      (old self).strains() + [point.strain],
-      @strains(),
-      [next],
-      @tally.largest,
-    )
     return true
   }
 
@@ -500,11 +494,7 @@ fn History.shed(edit self) -> Bool {
 
   // A reversal's slot goes by its index, and every index has come down.
   (count, recent) = (@size - recent_size - @older.size, @recent)
-  for slot in 0..recent_size {
-    invariant every i in 0..slot { @recent[i] == recent[(i + count) % recent_size] }
-
-    @recent[slot] = recent[(slot + count) % recent_size]
-  }
+  for slot in 0..recent_size { @recent[slot] = recent[(slot + count) % recent_size] }
 
   @size -= count
   proof {
@@ -513,7 +503,6 @@ fn History.shed(edit self) -> Bool {
     }
 
     prove @points() == all[count..]
-    prove @points()[..@older.size + 1] == all[count..count + @older.size + 1]
     pile.course_ends(all, count)
     pile.end_has_no_cycle(all, count)
     thinning.growing_swings_can_go(strains_of(all), count, @tally.largest)

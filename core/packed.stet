@@ -310,6 +310,7 @@ pub fn PackedSwings.remove_before(edit self, start: Position) {
   var at = start
   @rewind()
   for index in start.swings..count {
+    // The swings that have been read are now at the bottom.
     invariant @items() == (old self).items()[start.swings..index] and @is_tight()
 
     // Writing never gets ahead of reading.
@@ -325,7 +326,6 @@ pub fn PackedSwings.remove_before(edit self, start: Position) {
 
     swing = read_next(@memory, edit at)
     proof header_is_smallest(@memory, bits_before(old @memory, index), header_at(@memory, index))
-    prove swing == (old self).items()[index]
     prove @end.after(swing).bytes_needed() <= @capacity()
     if not @push(swing) { panic("swings that were packed before no longer fit") }
   }

@@ -117,7 +117,6 @@ pub proof fn thinning_keeps_promises(readings: [Strain], log: Summary) {
   original = reversals_of(readings)
   shedding_keeps_large_cycles(original, log.strains, log.halves, log.cutoff)
   all_are_closed_or_open(original)
-  all_are_closed_or_open(log.strains)
   shedding_keeps_order(original, log.strains, log.halves, log.cutoff)
   prove every i in 0..readings.size { is_spanned(readings[i], log.strains) } by {
     reversals_span_readings(readings, i)

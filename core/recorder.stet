@@ -180,8 +180,6 @@ pub fn Recorder.add_run(edit self, window: [Strain]) -> Size {
     invariant @history.is_sound() and @history.points() == stacked.history.points()
     invariant @history.has_memory_of(stacked.history)
       and @history.tally.largest == stacked.history.tally.largest
-    invariant @history.halves == stacked.history.halves
-      and @history.older.size == stacked.history.older.size
     invariant @history.tally.cycles()
       == stacked.history.tally.cycles() + count_below(cycles, i, taken)
 
@@ -215,7 +213,6 @@ inline fn Recorder.add_survivors(edit self, scratch: Sieve, window: [Strain]) ->
     proof {
       turns.turns_zigzag(window, was_rising, offset)
       sieve.sifting_is_right_at(sifting, index, window, was_rising, cutoff)
-      unfold sifting.is_right_at(index, window, was_rising, cutoff)
     }
 
     spec earlier = self

@@ -55,10 +55,6 @@ proof fn refusal_is_surrounded(log: StrainLog, strain: Strain) {
   require log.now == log.backlog.start, log.recorder.refuses(strain)
 
   claim log.surrounds(strain)
-
-  (kept, size) = (log.summary().strains, log.recorder.history.size)
-  prove kept == log.recorder.summary().strains
-  prove min(kept[size - 1], kept[size]) < strain < max(kept[size - 1], kept[size])
 }
 
 proof fn only_shrinking_swings_overflow(saved: Saved, bytes: Size) {
@@ -70,7 +66,6 @@ proof fn only_shrinking_swings_overflow(saved: Saved, bytes: Size) {
   claim saved.shrinking_swings() > recent_size + bytes / 10
 
   burden.all_are_open(strains_of(points), points.size)
-  prove saved.open() == strains_of(points)
 }
 
 // Carries what a log has had through one call.

@@ -11,17 +11,9 @@ proof fn half_stays_below(first: Strain, stack: [Strain], strain: Strain) {
   claim closed_by([first] + stack, strain) == closed_by(stack, strain)
   claim is_outgrown([first] + popped(stack, strain) + [strain], 0)
 
-  prove closes([first] + stack, strain) == closes(stack, strain)
-
   if not closes(stack, strain) { return }
   lower = stack[..stack.size - 2]
-  prove ([first] + stack)[..stack.size - 1] == [first] + lower
-  if stack.size > 3 {
-    half_stays_below(first, lower, strain)
-  } else {
-    prove popped(lower, strain) == lower and popped([first] + lower, strain) == [first] + lower
-    prove closed_by(lower, strain).size == 0 and closed_by([first] + lower, strain).size == 0
-  }
+  if stack.size > 3 { half_stays_below(first, lower, strain) }
 }
 
 proof fn removal_takes_one_half(first: Strain, kept: [Strain]) {
@@ -34,16 +26,13 @@ proof fn removal_takes_one_half(first: Strain, kept: [Strain]) {
   claim is_outgrown([first] + left_open(kept), 0) and left_open(kept)[0] == kept[0]
 
   earlier = kept[..kept.size - 1]
-  prove all[..all.size - 1] == [first] + earlier
   if kept.size == 2 {
     few_are_all_open(kept)
-    few_are_all_open(all)
     return
   }
 
   removal_takes_one_half(first, earlier)
   half_stays_below(first, left_open(earlier), kept[kept.size - 1])
-  popping_leaves_one(left_open(earlier), kept[kept.size - 1])
 }
 
 proof fn few_are_all_open(strains: [Strain]) {
@@ -53,15 +42,6 @@ proof fn few_are_all_open(strains: [Strain]) {
   claim left_open(strains) == strains and closed_cycles(strains).size == 0
 
   if strains.size > 0 { few_are_all_open(strains[..strains.size - 1]) }
-}
-
-proof fn popping_leaves_one(stack: [Strain], strain: Strain) {
-  require stack.size > 0
-  decreases stack.size
-
-  claim popped(stack, strain).size > 0
-
-  if closes(stack, strain) { popping_leaves_one(stack[..stack.size - 2], strain) }
 }
 
 proof fn shedding_keeps_large_cycles(original: [Strain], kept: [Strain], halves: Int, cutoff: Int) {
@@ -79,10 +59,6 @@ proof fn shedding_keeps_large_cycles(original: [Strain], kept: [Strain], halves:
   first = last_shed(original, kept, halves, cutoff)
   shedding_keeps_large_cycles(original, [first] + kept, halves - 1, cutoff)
   removal_takes_one_half(first, kept)
-  open = left_open(original)
-  prove open[halves - 1..] == [first] + left_open(kept)
-  prove open[halves..] == open[halves - 1..][1..]
-  prove open[halves - 1] == first and open[halves] == kept[0]
 }
 
 proof fn shedding_keeps_span(
@@ -104,7 +80,6 @@ proof fn shedding_keeps_span(
 
   first = last_shed(original, kept, halves, cutoff)
   shedding_keeps_span(strain, original, [first] + kept, halves - 1, cutoff)
-  prove min(kept[0], kept[1]) < first < max(kept[0], kept[1])
 }
 
 proof fn order_survives_a_half(first: Strain, kept: [Strain], original: [Strain]) {
@@ -118,7 +93,6 @@ proof fn order_survives_a_half(first: Strain, kept: [Strain], original: [Strain]
   if is_in_order([first] + kept, earlier) {
     order_survives_a_half(first, kept, earlier)
   } else {
-    prove ([first] + kept)[..kept.size] == [first] + kept[..kept.size - 1]
     order_survives_a_half(first, kept[..kept.size - 1], earlier)
   }
 }

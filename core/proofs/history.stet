@@ -117,13 +117,6 @@ proof fn shedding_then_taking(
 
   (count, cutoff) = (shed.halves.cycles() - before.halves.cycles(), shed.tally.largest)
   thinning.sheds_before(before.strains(), shed.strains(), [point.strain], count, cutoff)
-  thinning.sheds_before(
-    before.strains() + [point.strain],
-    shed.strains() + [point.strain],
-    [next],
-    count,
-    cutoff,
-  )
   thinning.sheds_twice(
     before.strains() + [point.strain] + [next],
     shed.strains() + [point.strain] + [next],
@@ -148,7 +141,6 @@ proof fn refusal_is_no_extreme(history: History, point: Point, next: Strain) {
   claim history.refuses(point.strain, next)
 
   thinning.zigzag_turns(strains, size - 1)
-  thinning.zigzag_turns(strains, size - 2)
   if thinning.is_outgrown(strains, size - 3) { pile.growth_goes_back(strains, size - 3) }
 }
 

@@ -200,5 +200,4 @@ pub proof fn bits_after_first(points: [Point]) {
 
   if points.size == 2 { return }
   bits_after_first(points[..points.size - 1])
-  prove points[..points.size - 1][1..] == points[1..][..points.size - 2]
 }

@@ -128,7 +128,6 @@ pub proof fn smallest_after_stacking(pile: Pile, point: Point, limit: StrainRang
     cutoff: max(pile.cutoff, range),
   }
 
-  strains_start(pile.points, size - 2)
   smallest_after_stacking(lower, point, limit)
 }
 
@@ -201,11 +200,6 @@ pub proof fn end_has_no_cycle(points: [Point], start: Int) {
 
   claim smallest_cycle(strains_of(points[start..])) == no_cycle
   claim strains_of(points[start..]) == strains_of(points)[start..]
-
-  rest = strains_of(points[start..])
-  if smallest_cycle(rest) < no_cycle {
-    none_is_smaller(strains_of(points), start + smallest_at(rest), smallest_cycle(rest))
-  }
 }
 
 // With no closed cycle, a swing can only be smaller than the next if all those before it were too.
@@ -216,8 +210,8 @@ pub proof fn growth_goes_back(strains: [Strain], at: Int) {
   claim growing_swings(strains) > at
 
   if at == 0 { return }
-  if is_small_cycle(strains, at - 1, no_cycle) { none_is_smaller(strains, at - 1, no_cycle) }
-  thinning.zigzag_turns(strains, at + 1)
-  thinning.zigzag_turns(strains, at)
+
+  // If the swing before were no smaller than this one, this one would be a closed cycle.
+  prove is_outgrown(strains, at - 1)
   growth_goes_back(strains, at - 1)
 }

@@ -28,21 +28,6 @@ pub spec fn last_shed(original: [Strain], kept: [Strain], halves: Int, cutoff: I
   0
 }
 
-proof fn sheds_one_more(
-  original: [Strain],
-  first: Strain,
-  kept: [Strain],
-  halves: Int,
-  cutoff: Int,
-) {
-  require is_small_half([first] + kept, cutoff),
-    sheds_to(original, [first] + kept, halves - 1, cutoff)
-
-  claim sheds_to(original, kept, halves, cutoff)
-
-  unfold sheds_to(original, kept, halves, cutoff)
-}
-
 pub proof fn growing_swings_can_go(strains: [Strain], count: Int, cutoff: Int) {
   require 0 <= count <= growing_swings(strains)
   require every i in 0..count { range_at(strains, i) <= cutoff }
@@ -52,9 +37,7 @@ pub proof fn growing_swings_can_go(strains: [Strain], count: Int, cutoff: Int) {
 
   if count == 0 { return }
   growing_swings_can_go(strains, count - 1, cutoff)
-  prove is_outgrown(strains, count - 1) and range_at(strains, count - 1) <= cutoff
   prove [strains[count - 1]] + strains[count..] == strains[count - 1..]
-  sheds_one_more(strains, strains[count - 1], strains[count..], count, cutoff)
 }
 
 // Taking out a cycle can only make the swing after a half cycle larger.
@@ -92,14 +75,11 @@ pub proof fn sheds_twice(
   if late > 0 {
     first = last_shed(middle, kept, late, high)
     sheds_twice(original, middle, [first] + kept, early, late - 1, low, high)
-    sheds_one_more(original, first, kept, early + late, high)
   } else if early > 0 {
     first = last_shed(original, middle, early, low)
     thinning_keeps_half(first, middle, kept, low, high)
     thins_between([first], middle, kept, [], high)
-    prove thins_to([first] + middle, [first] + kept, high)
     sheds_twice(original, [first] + middle, [first] + kept, early - 1, 0, low, high)
-    sheds_one_more(original, first, kept, early, high)
   } else {
     thins_twice(original, middle, kept, low, high)
   }
@@ -124,8 +104,6 @@ pub proof fn sheds_before(
 
   first = last_shed(original, kept, halves, cutoff)
   sheds_before(original, [first] + kept, after, halves - 1, cutoff)
-  prove [first] + kept + after == [first] + (kept + after)
-  sheds_one_more(original + after, first, kept + after, halves, cutoff)
 }
 
 pub proof fn shedding_keeps_shape(original: [Strain], kept: [Strain], halves: Int, cutoff: Int) {
@@ -142,9 +120,6 @@ pub proof fn shedding_keeps_shape(original: [Strain], kept: [Strain], halves: In
 
   longer = [last_shed(original, kept, halves, cutoff)] + kept
   shedding_keeps_shape(original, longer, halves - 1, cutoff)
-  prove every i in 0..kept.size { kept[i] == longer[i + 1] }
-  unfold zigzags(longer)
-  unfold zigzags(kept)
 }
 
 // A half cycle stays smaller than the next swing, however the strain goes on.
@@ -169,7 +144,6 @@ proof fn sheds_when_extended(
   first = last_shed(original, kept, halves, cutoff)
   sheds_when_extended(original, [first] + kept, reading, halves - 1, cutoff)
   prove extended([first] + kept, reading) == [first] + extended(kept, reading)
-  sheds_one_more(extended(original, reading), first, extended(kept, reading), halves, cutoff)
 }
 
 proof fn sheds_when_followed(

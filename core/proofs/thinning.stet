@@ -137,7 +137,6 @@ proof fn thins_when_extended(original: [Strain], kept: [Strain], reading: Strain
   at = first_cycle(original, kept, cutoff)
   shorter = without_cycle(original, at)
   thins_when_extended(shorter, kept, reading, cutoff)
-  prove without_cycle(extended(original, reading), at) == extended(shorter, reading)
 }
 
 pub proof fn followed_in_two_parts(strains: [Strain], first: [Strain], second: [Strain]) {
@@ -156,7 +155,6 @@ pub proof fn leads_on(a: Summary, first: [Strain], b: Summary, second: [Strain],
 
   claim a.leads_to(first + second, c)
 
-  unfold a.leads_to(first + second, c)
   sheds_when_followed(
     followed_by(a.strains, first),
     b.strains,
