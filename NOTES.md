@@ -1,10 +1,10 @@
 # Notes
 
 ## Open questions
-- **Is it acceptable that `replay` takes a closure?** To stay within 4 KiB it has to change the log, and Stet doesn't let such a call return an iterator that borrows the log. So `log.replay().list()` is now `log.replay(all => all.list())`, and the compiler points out each old call. Keeping the old form would take a second implementation of the whole log that only reads.
+None.
 
 ## Rules that must always hold
-These are about the readings that the log accepted.
+Rules 1 to 4 are about the readings that were logged, and so neither refused nor screened out.
 
 1. Every cycle or half cycle larger than the reported cutoff is in the replay, with its exact peak and valley.
 2. No cycle is lost or counted twice: the kept and the tallied ones add up to the original count, for whole and half cycles separately.
@@ -17,6 +17,9 @@ These are about the readings that the log accepted.
 9. A log's own save is never refused as damaged.
 10. Asking a question changes no later answer. Nor does saving and restoring without `bytes`, in a log of up to 16 MiB.
 11. No question copies the log, apart from the one copy of its packed reversals that `save` makes.
+12. No reading vanishes unreported. Each one that isn't refused is either logged or counted in exactly one listed outage, whose times and strains enclose it.
+13. The same readings are screened out, and the same outages listed, however they're batched, and whenever the log is questioned, or saved and restored.
+14. A screened reading leaves the replay, the cutoff and the histograms just as a skipped period would.
 
 ## Other rules
 - A swing is a closed cycle if it's no larger than the swings on both sides of it. Ties close.
@@ -30,3 +33,8 @@ These are about the readings that the log accepted.
 - A save is refused as damaged, even with a good checksum, if it has too few readings for its contents: one for each reversal and each tallied half cycle, and two for each whole one. So is one with a half cycle above its cutoff.
 - The histogram counts by range alone. Each range below 16 has its own bin, and each doubling after that has eight. In both histograms, the bin that has the cutoff ends there.
 - The clock stops at 2^56 - 1 sample periods, and calls that would pass that fail with `:out_of_time`.
+- A reading that's refused is never the one that a step is measured from, and doesn't end an outage. A screen that's refused doesn't end a wait.
+- Only a logged reading ends an outage, so one goes on across a skip or a change of screen. A 17th outage that's merged as it begins goes on as part of the merged one.
+- Setting the screen that a log already has counts as replacing it.
+- A log with no screen and no outage is saved as `SLG2`, which older programs can read. Any other is saved as `SLG3`.
+- A save is also refused as damaged if its screen couldn't be set, its wait began in the future, or its outages couldn't have happened: they overlap, end in the future, or have more readings than periods.
