@@ -11,17 +11,21 @@ import ./core/backlog { Backlog }
 import ./core/burden
 import ./core/histogram { Histogram }
 import ./core/history { History, recent_size }
+import ./core/outages as outage_lists
 import ./core/packed { Survey, bytes_for }
 import ./core/pile { Pile, smallest_cycle, strains_of }
 import ./core/promises
 import ./core/rainflow { Point, max_time, no_cycle }
 import ./core/reach
 import ./core/recorder { Recorder, Trend }
+import ./core/screening as screens { Screening }
 import ./core/shortcut
 import ./core/sieve { max_readings }
 import ./core/thinning { Summary }
 import ./core/turns { block_size }
 import ./core/varints
+
+pub type Wait = screens.Wait
 
 pub type Strain = rainflow.Strain
 pub type StrainRange = rainflow.StrainRange
@@ -31,6 +35,8 @@ pub type Reversal = rainflow.Reversal
 pub type Cycle = rainflow.Cycle
 pub type Cycles = rainflow.Cycles
 pub type Bin = histogram.Bin
+pub type Screen = screens.Screen
+pub type Outage = outage_lists.Outage
 
 pub type Refusal = full | out_of_time
 
@@ -41,6 +47,12 @@ Refusal is Shown {
       :out_of_time => "the log's clock has reached its limit"
     }
   }
+}
+
+pub type ScreenError = lowest_above_highest
+
+ScreenError is Shown {
+  fn text(self) -> Text { "the screen's lowest strain is above its highest" }
 }
 
 // For fewer readings than this, setting up the shortcut takes longer than it saves.
@@ -58,6 +70,7 @@ pub type StrainLog {
 
   backlog: Backlog,
   recorder: Recorder,
+  screening: Screening = Screening.new(),
 }
   // The readings that wait are sure to be accepted.
   claim @backlog.waits_for(@recorder, @now - @backlog.start)
@@ -122,11 +135,31 @@ pub fn StrainLog.new(bytes: Size, tick: Tick = 1) -> StrainLog {
   }
 }
 
-// Records the next reading. A refusal changes nothing.
+// Records the next reading, or screens it out. A refusal changes nothing.
 pub inline fn StrainLog.add(edit self, strain: Strain) fails Refusal {
   claim never allocates
   claim never panics
   claim terminates
+
+  if @screening.stops(@now, strain) {
+    @screen_out(strain)
+    return
+  }
+
+  @log(strain)
+  @screening.note_logged(strain)
+}
+
+// Counts a reading in an outage, and lets its period pass.
+fn StrainLog.screen_out(edit self, strain: Strain) fails Refusal {
+  time = @now
+  @pass_time(1)
+  @screening.note_screened(Reversal { time, strain })
+}
+
+// Takes a reading that has passed the screen.
+inline fn StrainLog.log(edit self, strain: Strain) fails Refusal {
+  claim never panics
   claim if succeeds {
     (old self).accepts([strain], self) and @now == old @now + 1 and @has_just_had(strain)
   }
@@ -173,7 +206,8 @@ fn StrainLog.add_now(edit self, strain: Strain) fails Refusal {
 }
 
 // Records many readings, faster than `add` would. It stops at one that's refused, and keeps those
-// before it, so the change in `now` says how many it took.
+// before it, so the change in `now` says how many it took. It carries on past those that are
+// screened out.
 pub inline fn StrainLog.add_all(edit self, readings: [Strain]) fails Refusal {
   claim never allocates
   claim never panics
@@ -185,7 +219,8 @@ pub inline fn StrainLog.add_all(edit self, readings: [Strain]) fails Refusal {
   claim if fails :out_of_time { @now == max_time }
 
   waiting = @waiting()
-  if readings.size > min(@backlog.limit - waiting, max_readings) {
+  if readings.size > min(@backlog.limit - waiting, max_readings)
+      or @screening.count_passing(@now, readings) < readings.size {
     @add_in_runs(readings)
     return
   }
@@ -197,6 +232,7 @@ pub inline fn StrainLog.add_all(edit self, readings: [Strain]) fails Refusal {
   }
 
   @now += readings.size
+  if readings.last() is some(last) { @screening.note_logged(last) }
   proof waiting_is_accepting(old @backlog, @backlog, @recorder, waiting, readings)
 }
 
@@ -215,9 +251,10 @@ simd fn StrainLog.add_in_runs(edit self, readings: [Strain]) fails Refusal {
       and (old self).accepts(readings[..at], self)
 
     spec before = @summary()
-    run_size = whole_blocks(min(min(readings.size - at, max_time - @now), max_readings))
-    if at > 0 and run_size > 0 and @recorder.has_moved() {
+    run_size = if at > 0 { @next_run_size(readings[at..]) } else { 0 }
+    if run_size > 0 {
       accepted = @add_run(readings[at - 1..at + run_size])
+      @screening.note_logged(readings[at - 1 + accepted])
       proof accepts_more((old self).summary(), before, @summary(), readings, at, at + accepted)
       if accepted < run_size { fail :full }
       at += run_size
@@ -226,6 +263,14 @@ simd fn StrainLog.add_in_runs(edit self, readings: [Strain]) fails Refusal {
       at += 1
     }
   }
+}
+
+// Returns how many of these readings can be logged as a run. The runs between two outages are those
+// that a batch of just those readings would have.
+inline fn StrainLog.next_run_size(self, readings: [Strain]) -> Size {
+  size = whole_blocks(min(min(readings.size, max_time - @now), max_readings))
+  if size == 0 or not @recorder.has_moved() or @screening.outages.is_ongoing { return 0 }
+  whole_blocks(@screening.count_passing(@now, readings[..size]))
 }
 
 fn whole_blocks(size: Size) -> Size { size - size % block_size }
@@ -316,11 +361,36 @@ pub fn StrainLog.skip(edit self, periods: Size) fails Refusal {
     succeeds and (old self).accepts([], self) and @now == old @now + periods
   }
 
+  @pass_time(periods)
+  if periods > 0 { @screening.note_gap() }
+}
+
+fn StrainLog.pass_time(edit self, periods: Size) fails Refusal {
   if periods > max_time - @now { fail :out_of_time }
   @catch_up()
   @now += periods
   @backlog.close(@now)
 }
+
+// Sets or replaces the screen. That ends any wait, and the next reading's step isn't tested.
+pub fn StrainLog.set_screen(edit self, screen: Screen) fails ScreenError {
+  if screen.lowest > screen.highest { fail :lowest_above_highest }
+  @screening.set(screen)
+}
+
+// Removes any screen, and keeps the outages.
+pub fn StrainLog.remove_screen(edit self) { @screening.set(none) }
+
+pub fn StrainLog.screen(self) -> Screen? { @screening.screen() }
+
+// Returns how many readings have been screened out.
+pub fn StrainLog.screened_count(self) -> Int {
+  @screening.outages.listed().sum(outage => outage.count)
+}
+
+// Returns the outages, oldest first, with any that's still going on. There are 16 at most, since
+// the two closest become one when a 17th begins.
+pub fn StrainLog.outages(self) -> List<Outage> { copy @screening.outages.listed() }
 
 // Lends `read` an iterator over the surviving reversals, and returns what `read` does. They come
 // oldest first, and end with the newest reading.

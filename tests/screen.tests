@@ -1,0 +1,171 @@
+// Worked cases of the screen, each fed singly and in batches.
+
+import strainlog { Outage, Screen, StrainLog }
+
+type Feed = singly | batched
+
+fn screen(lowest: i16, highest: i16, step: u16, wait: Size) -> Screen {
+  Screen { lowest, highest, step, wait }
+}
+
+fn outage(first: Int, last: Int, count: Size, lowest: i16, highest: i16) -> Outage {
+  Outage { first, last, count, lowest, highest }
+}
+
+fn screened(chosen: Screen, bytes: Size = 1000, tick: Int = 1) -> StrainLog {
+  var log = StrainLog.new(bytes, tick)
+  log.set_screen(chosen)
+  log
+}
+
+fn Feed.add(self, edit log: StrainLog, readings: [i16]) {
+  match self {
+    :singly => for strain in readings { log.add(strain) }
+    :batched => log.add_all(readings)
+  }
+}
+
+// Returns each reversal's strain and time.
+fn replay(take log: StrainLog) -> List<(Int, Int)> {
+  log.replay(all => all.list()).map(reversal => (Int(reversal.strain), Int(reversal.time)))
+}
+
+test "a spike, the step back from it and the wait after that are one outage" {
+  tick = each(1, 100)
+  var log = screened(screen(-1000, 1000, 300, 2), tick: tick)
+  each(Feed.all).add(edit log, [0, 200, 100, 5000, 100, 120, 140, 160, 50])
+  expect log.now == 9 and log.screened_count() == 4
+  expect log.outages() == [outage(3, 6, 4, 100, 5000)]
+  if tick == 1 {
+    expect replay(log) == [(0, 0), (200, 1), (100, 2), (160, 7), (50, 8)]
+  }
+}
+
+test "a reading at a limit is logged, and one beyond it isn't" {
+  var log = screened(screen(-1000, 1000, 300, 0))
+  each(Feed.all).add(edit log, [700, 1000, 1001, 1000, 700, 399, 400])
+  expect replay(log) == [(700, 0), (1000, 3), (400, 6)]
+  expect log.outages() == [outage(2, 2, 1, 1001, 1001), outage(5, 5, 1, 399, 399)]
+}
+
+test "only the largest step lets the widest swing through" {
+  step = each(u16(65_534), 65_535)
+  var log = screened(screen(-32_768, 32_767, step, 0))
+  each(Feed.all).add(edit log, [-32_768, 32_767])
+  expect log.outages() == if step == 65_534 { [outage(1, 1, 1, 32_767, 32_767)] } else { [] }
+}
+
+test "a skip counts toward the wait, and leaves no reading to step from" {
+  (feed, periods) = (each(Feed.all), each(0, 1))
+  var log = screened(screen(-1000, 1000, 300, 2))
+  feed.add(edit log, [0, 5000])
+  log.skip(periods)
+  feed.add(edit log, [900, 900])
+  if periods == 1 {
+    expect replay(log) == [(0, 0), (900, 4)] and log.outages() == [outage(1, 3, 2, 900, 5000)]
+  } else {
+    expect replay(log) == [(0, 0)] and log.outages() == [outage(1, 3, 3, 900, 5000)]
+  }
+}
+
+test "18 outages are listed as 16" {
+  var log = screened(screen(-1000, 1000, 65_535, 0))
+  readings = List.filled_by(200, t => {
+    i16(if (t % 10 == 0 and 10 <= t <= 160) or t is 165 | 190 { 2000 + t } else { 0 })
+  })
+
+  each(Feed.all).add(edit log, readings)
+  singles = List.filled_by(13, i => 30 + 10 * i)
+  expect log.screened_count() == 18
+  expect log.outages()
+    == [outage(10, 20, 2, 2010, 2020)]
+      + singles.map(t => outage(t, t, 1, i16(2000 + t), i16(2000 + t)))
+      + [outage(160, 165, 2, 2160, 2165), outage(190, 190, 1, 2190, 2190)]
+}
+
+fn ring_down(size: Size) -> List<i16> {
+  List.filled_by(size, i => i16((1100 - i) * (1 - 2 * (i % 2))))
+}
+
+test "a full log screens a reading out, and still refuses the next" {
+  feed = each(Feed.all)
+  var log = screened(screen(-2000, 2000, 65_535, 0), bytes: 64)
+  feed.add(edit log, ring_down(53) + [-9000])
+  expect log.outages() == [outage(53, 53, 1, -9000, -9000)]
+  expect log.cutoff() == 0 and replay(log).size == 53
+
+  before = log
+  expect feed.add(edit log, [-1047]) fails :full
+  expect log.now == 54 and log == before
+}
+
+test "a step isn't measured from a refused reading" {
+  feed = each(Feed.all)
+  var log = screened(screen(-2000, 2000, 2200, 0), bytes: 64)
+  expect feed.add(edit log, ring_down(100)) fails :full
+  expect log.now == 53
+
+  // This is 2,248 from the last reading that was logged, and 153 from the refused one.
+  feed.add(edit log, [-1200])
+  expect log.outages() == [outage(53, 53, 1, -1200, -1200)]
+}
+
+test "only the clock's limit refuses a screened reading" {
+  var log = screened(screen(0, 0, 0, 0))
+  last = (1 << 56) - 2
+  log.skip(last)
+  expect each(Feed.all).add(edit log, [5, 6]) fails :out_of_time
+  expect log.now == last + 1 and log.outages() == [outage(last, last, 1, 5, 5)]
+}
+
+test "a wait can outlast the clock" {
+  var log = screened(Screen { lowest: 0, highest: 9, step: 9, wait: Int.max_value() })
+  log.add_all([1, 10])
+  log.skip(1 << 55)
+  log.add(1)
+  expect log.screened_count() == 2
+}
+
+test "a change of screen ends the wait and the step, but not the outage" {
+  (feed, chosen) = (each(Feed.all), screen(-1000, 1000, 300, 50))
+  var log = screened(chosen)
+  feed.add(edit log, [0, 5000])
+  if each(false, true) { log.remove_screen() }
+  log.set_screen(chosen)
+  feed.add(edit log, [6000])
+  log.set_screen(chosen)
+  feed.add(edit log, [900])
+  expect replay(log) == [(0, 0), (900, 3)] and log.outages() == [outage(1, 2, 2, 5000, 6000)]
+}
+
+test "a reading that's logged with no screen ends an outage" {
+  (feed, chosen) = (each(Feed.all), screen(-1000, 1000, 300, 50))
+  var log = screened(chosen)
+  feed.add(edit log, [5000])
+  log.remove_screen()
+  feed.add(edit log, [5000])
+  log.set_screen(chosen)
+  feed.add(edit log, [5000])
+  expect log.outages() == [outage(0, 0, 1, 5000, 5000), outage(2, 2, 1, 5000, 5000)]
+}
+
+test "a screen that's refused changes nothing" {
+  expect StrainLog.new(64).screen() is none
+
+  var log = screened(screen(7, 7, 0, 2))
+  log.add(8)
+  before = log
+  expect log.set_screen(screen(10, 9, 300, 2)) fails :lowest_above_highest
+  expect log == before and log.screen() == screen(7, 7, 0, 2)
+}
+
+test "two minutes of a loose lead leave the cutoff alone" {
+  var log = screened(screen(-3000, 3000, 400, 100), bytes: 16_384, tick: 100)
+  service = List.filled_by(1000, i => i16(100 + 200 * (i % 2)))
+  loose = List.filled_by(12_000, i => i16(7919 * i % 40_001 - 20_000))
+  each(Feed.all).add(edit log, service + loose + service)
+  expect log.now == 14_000 and log.cutoff() == 0
+  expect log.kept_cycles().closed.size == 948 and log.tallied_count() == 0
+  expect replay(log).size == 1898 and replay(log).all(point => point.0 is 100 | 300)
+  expect log.outages() == [outage(1000, 13_100, 12_101, -20_000, 20_000)]
+}
