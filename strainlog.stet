@@ -6,6 +6,7 @@ part saved, proofs/strainlog
 
 import crc
 import cursor
+import hint
 import ./core/archive { Archive, Bookmark, stands_for }
 import ./core/backlog { Backlog }
 import ./core/burden
@@ -140,26 +141,6 @@ pub inline fn StrainLog.add(edit self, strain: Strain) fails Refusal {
   claim never allocates
   claim never panics
   claim terminates
-
-  if @screening.stops(@now, strain) {
-    @screen_out(strain)
-    return
-  }
-
-  @log(strain)
-  @screening.note_logged(strain)
-}
-
-// Counts a reading in an outage, and lets its period pass.
-fn StrainLog.screen_out(edit self, strain: Strain) fails Refusal {
-  time = @now
-  @pass_time(1)
-  @screening.note_screened(Reversal { time, strain })
-}
-
-// Takes a reading that has passed the screen.
-inline fn StrainLog.log(edit self, strain: Strain) fails Refusal {
-  claim never panics
   claim if succeeds {
     (old self).accepts([strain], self) and @now == old @now + 1 and @has_just_had(strain)
   }
@@ -168,18 +149,32 @@ inline fn StrainLog.log(edit self, strain: Strain) fails Refusal {
   claim if fails :full { @is_full() and @surrounds(strain) }
   claim if fails :out_of_time { @now == max_time }
 
-  waiting = @waiting()
-  if not (0 <= waiting < @backlog.limit) {
+  // As it's unsigned, one compare shows that it's a place in the backlog.
+  waiting = u64.wrap(@waiting())
+  if waiting >= u64(@backlog.limit) or not @screening.admit(strain) {
+    hint.cold_path()
     @add_now(strain)
     return
   }
 
-  @backlog.put(waiting, strain)
+  @backlog.put(Int(waiting), strain)
   @now += 1
 }
 
-// Takes a reading that can't wait, because it fills the backlog or the backlog is closed.
+// Takes a reading that can't wait.
 fn StrainLog.add_now(edit self, strain: Strain) fails Refusal {
+  time = @now
+  if @screening.stops(time, strain) {
+    @pass_time(1)
+    @screening.note_screened(Reversal { time, strain })
+  } else {
+    @log_now(strain)
+    @screening.note_logged(strain)
+  }
+}
+
+// Logs a reading that fills the backlog, or finds it closed.
+inline fn StrainLog.log_now(edit self, strain: Strain) fails Refusal {
   claim never panics
   claim if succeeds {
     (old self).accepts([strain], self) and @now == old @now + 1 and @has_just_had(strain)
@@ -218,21 +213,40 @@ pub inline fn StrainLog.add_all(edit self, readings: [Strain]) fails Refusal {
   claim if fails :full { @is_full() and @surrounds(readings[@now - old @now]) }
   claim if fails :out_of_time { @now == max_time }
 
-  waiting = @waiting()
-  if readings.size > min(@backlog.limit - waiting, max_readings)
-      or @screening.count_passing(@now, readings) < readings.size {
-    @add_in_runs(readings)
+  if not (@can_hold(readings.size) and @screening.admit_few(readings)) {
+    hint.cold_path()
+    @add_many(readings)
     return
   }
 
-  // This has the same effect as `add_in_runs`, which would find at most one run.
+  @hold(readings)
+}
+
+// Takes a batch that needs vector code to screen it, or that can't all wait.
+simd fn StrainLog.add_many(edit self, readings: [Strain]) fails Refusal {
+  if @can_hold(readings.size) and @screening.admit_many(readings) {
+    @hold(readings)
+  } else {
+    @add_in_runs(readings)
+  }
+}
+
+inline fn StrainLog.can_hold(self, count: Size) -> Bool {
+  count <= max_readings and count <= @backlog.limit - @waiting()
+}
+
+// This has the same effect as `add_in_runs`, which would find at most one run.
+inline fn StrainLog.hold(edit self, readings: [Strain]) {
+  proved require @can_hold(readings.size)
+
+  waiting = @waiting()
+
   @backlog.put_all(waiting, readings)
   if readings.size > block_size {
     @backlog.mark_run(waiting + 1, whole_blocks(readings.size - 1))
   }
 
   @now += readings.size
-  if readings.last() is some(last) { @screening.note_logged(last) }
   proof waiting_is_accepting(old @backlog, @backlog, @recorder, waiting, readings)
 }
 
@@ -244,6 +258,9 @@ simd fn StrainLog.add_in_runs(edit self, readings: [Strain]) fails Refusal {
   claim if fails :full { @is_full() and @surrounds(readings[@now - old @now]) }
   claim if fails :out_of_time { @now == max_time }
 
+  // Inside `add_many`, this would slow down every short batch.
+  hint.no_inline()
+
   var at = 0
   while at < readings.size {
     invariant 0 <= at <= readings.size
@@ -251,7 +268,7 @@ simd fn StrainLog.add_in_runs(edit self, readings: [Strain]) fails Refusal {
       and (old self).accepts(readings[..at], self)
 
     spec before = @summary()
-    run_size = if at > 0 { @next_run_size(readings[at..]) } else { 0 }
+    run_size = if at > 0 { @next_run_size(readings[at - 1..]) } else { 0 }
     if run_size > 0 {
       accepted = @add_run(readings[at - 1..at + run_size])
       @screening.note_logged(readings[at - 1 + accepted])
@@ -265,12 +282,12 @@ simd fn StrainLog.add_in_runs(edit self, readings: [Strain]) fails Refusal {
   }
 }
 
-// Returns how many of these readings can be logged as a run. The runs between two outages are those
-// that a batch of just those readings would have.
-inline fn StrainLog.next_run_size(self, readings: [Strain]) -> Size {
-  size = whole_blocks(min(min(readings.size, max_time - @now), max_readings))
-  if size == 0 or not @recorder.has_moved() or @screening.outages.is_ongoing { return 0 }
-  whole_blocks(@screening.count_passing(@now, readings[..size]))
+// `window` is the latest reading, followed by new ones. Returns how many of those can be logged as
+// a run. Between two outages, the runs are those that a batch of just those readings would have.
+inline fn StrainLog.next_run_size(self, window: [Strain]) -> Size {
+  size = whole_blocks(min(min(window.size - 1, max_time - @now), max_readings))
+  if size == 0 or not @recorder.has_moved() or @screening.outages.is_ongoing(@now) { return 0 }
+  @screening.good_run_size(window[..size + 1])
 }
 
 fn whole_blocks(size: Size) -> Size { size - size % block_size }
@@ -362,7 +379,7 @@ pub fn StrainLog.skip(edit self, periods: Size) fails Refusal {
   }
 
   @pass_time(periods)
-  if periods > 0 { @screening.note_gap() }
+  @screening.note_skip(@now - periods, @now)
 }
 
 fn StrainLog.pass_time(edit self, periods: Size) fails Refusal {
@@ -375,11 +392,11 @@ fn StrainLog.pass_time(edit self, periods: Size) fails Refusal {
 // Sets or replaces the screen. That ends any wait, and the next reading's step isn't tested.
 pub fn StrainLog.set_screen(edit self, screen: Screen) fails ScreenError {
   if screen.lowest > screen.highest { fail :lowest_above_highest }
-  @screening.set(screen)
+  @screening.set(@now, screen)
 }
 
 // Removes any screen, and keeps the outages.
-pub fn StrainLog.remove_screen(edit self) { @screening.set(none) }
+pub fn StrainLog.remove_screen(edit self) { @screening.set(@now, none) }
 
 pub fn StrainLog.screen(self) -> Screen? { @screening.screen() }
 

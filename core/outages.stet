@@ -14,8 +14,9 @@ pub type Outages {
   slots: [Outage; max_outages + 1] = [unused; max_outages + 1],
   size: Size = 0,
 
-  // Whether no reading has been logged since the newest outage began.
-  pub readonly is_ongoing: Bool = false,
+  // The newest outage goes on if the reading at this time is screened out. A logged reading takes
+  // the clock past it, and so ends the outage at no cost.
+  next_time: Time = 0,
 }
 
 pub fn Outages.new() -> Outages { Outages {} }
@@ -23,22 +24,27 @@ pub fn Outages.new() -> Outages { Outages {} }
 // Returns the outages, oldest first.
 pub fn Outages.listed(self) -> [Outage] { @slots[..@size] }
 
+// Whether there's an outage, and no reading has been logged since it began.
+pub fn Outages.is_ongoing(self, now: Time) -> Bool { @size > 0 and @next_time == now }
+
 // Counts a reading that was screened out.
 pub fn Outages.record(edit self, reading: Reversal) {
   (time, strain) = (reading.time, reading.strain)
   outage = Outage { first: time, last: time, count: 1, lowest: strain, highest: strain }
-  if @is_ongoing {
+  if @is_ongoing(time) {
     @slots[@size - 1] = merged(@slots[@size - 1], outage)
-    return
+  } else {
+    @slots[@size] = outage
+    if @size < max_outages { @size += 1 } else { merge_closest(edit @slots) }
   }
 
-  @is_ongoing = true
-  @slots[@size] = outage
-  if @size < max_outages { @size += 1 } else { merge_closest(edit @slots) }
+  @next_time = time + 1
 }
 
-// Notes that a reading was logged.
-pub inline fn Outages.end(edit self) { @is_ongoing = false }
+// Notes that the clock has moved with no readings, which ends no outage.
+pub fn Outages.note_skip(edit self, from: Time, to: Time) {
+  if @is_ongoing(from) { @next_time = to }
+}
 
 // Makes the two closest neighbors one, or the oldest two on a tie, and so frees the last slot.
 fn merge_closest(edit slots: [Outage; max_outages + 1]) {

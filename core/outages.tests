@@ -1,11 +1,7 @@
 // Returns one outage for each time, whose strain is that time too.
 fn spikes_at(times: [Int]) -> Outages {
   var outages = Outages.new()
-  for time in times {
-    outages.end()
-    outages.record(Reversal { time, strain: i16(time) })
-  }
-
+  for time in times { outages.record(Reversal { time, strain: i16(time) }) }
   outages
 }
 
@@ -15,11 +11,11 @@ fn Outages.spans(self) -> List<(Int, Int)> {
 
 fn tens() -> List<Int> { List.filled_by(16, i => 10 * i) }
 
-test "readings form one outage until it's ended" {
+test "readings form one outage until a period passes that wasn't skipped" {
   var outages = spikes_at([3])
   outages.record(Reversal { time: 4, strain: -7 })
+  outages.note_skip(5, 9)
   outages.record(Reversal { time: 9, strain: 1 })
-  outages.end()
   outages.record(Reversal { time: 11, strain: 5 })
   expect outages.listed() == [
     Outage { first: 3, last: 9, count: 3, lowest: -7, highest: 3 },
@@ -45,8 +41,8 @@ test "the closest pair is merged, wherever it is" {
 
 test "closeness runs from the end of a long outage" {
   var outages = spikes_at(tens())
+  outages.note_skip(151, 500)
   outages.record(Reversal { time: 500, strain: 0 })
-  outages.end()
   outages.record(Reversal { time: 509, strain: 0 })
   expect outages.spans().last() == (150, 509)
 }

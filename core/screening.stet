@@ -1,9 +1,15 @@
 // Decides which readings to keep out of the log, and records them.
 //
-// Each reading is judged as it arrives, before it can wait in the backlog.
+// Each reading is judged as it arrives, before it can wait in the backlog. The state is mostly
+// times, which the clock passes by itself, so a logged reading only has to leave its strain here.
 
 import ./outages as outage_lists { Outages }
-import ./rainflow { Reversal, Strain, StrainRange, Time, distance }
+import ./rainflow { Reversal, Strain, StrainRange, Time, distance, max_time }
+import ./sieve { narrow_distance }
+import ./turns { block_size }
+
+// More readings than this are worth a call of vector code.
+const max_few = 8
 
 // A number of sample periods. It can outlast the clock.
 pub type Wait = Int where it >= 0
@@ -12,27 +18,54 @@ pub type Wait = Int where it >= 0
 // period earlier. It's screened out, and so are those in the `wait` periods after it.
 pub data Screen { lowest: Strain, highest: Strain, step: StrainRange, wait: Wait }
 
-inline fn Screen.is_bad(self, previous: Strain, strain: Strain) -> Bool {
-  strain < @lowest or strain > @highest or distance(previous, strain) > @step
+inline fn Screen.excludes(self, strain: Strain) -> Bool { strain < @lowest or strain > @highest }
+
+// Whether a reading is good, given the one before it.
+inline fn Screen.passes(self, previous: Strain, strain: Strain) -> Bool {
+  // One unsigned compare tests the step in both directions.
+  not @excludes(strain) and u64.wrap(@step + strain - previous) <= u64(2 * @step)
+}
+
+// Whether every reading after the first is good. It tests a row at a time, with no branches, and
+// the last row may overlap the one before it.
+inline fn Screen.passes_rest<lanes>(self, window: [Strain]) -> Bool {
+  require window.size > lanes
+
+  (lowest, highest, step) = (@lowest, @highest, u16(@step))
+  last = window.size - 1 - lanes
+  var faults = [u16(0); lanes], at = 0
+  loop {
+    row = window[at..at + lanes + 1]
+    for k in 0..lanes {
+      is_excluded = (row[k + 1] < lowest) | (row[k + 1] > highest)
+      faults[k] |= u16(Int(is_excluded | (narrow_distance(row[k], row[k + 1]) > step)))
+    }
+
+    if at == last { break }
+    at = min(at + lanes, last)
+  }
+
+  var any_fault: u16 = 0
+  for k in 0..lanes { any_fault |= faults[k] }
+  any_fault == 0
 }
 
 // A screen, and what it has seen since it was set.
 data Watch {
   screen: Screen,
 
-  // The reading one period ago, whether or not it was screened out.
-  previous: Strain? = none,
+  // When the screen was set, or the last skip ended. A reading at that time has no step.
+  since: Time,
 
-  last_bad: Time? = none,
+  // The last reading, whether or not it was screened out.
+  previous: Strain = 0,
+
+  // Readings before this time are screened out.
+  wait_end: Time = 0,
 }
 
-// With no previous reading, the step is measured from the reading itself.
-inline fn Watch.is_bad(self, strain: Strain) -> Bool {
-  @screen.is_bad(@previous else strain, strain)
-}
-
-inline fn Watch.is_waiting(self, now: Time) -> Bool {
-  @last_bad is some(time) and now - time <= @screen.wait
+inline fn Watch.is_bad(self, now: Time, strain: Strain) -> Bool {
+  @screen.excludes(strain) or (distance(@previous, strain) > @screen.step and now > @since)
 }
 
 pub type Screening { watch: Watch? = none, pub readonly outages: Outages = Outages.new() }
@@ -42,30 +75,76 @@ pub fn Screening.new() -> Screening { Screening {} }
 pub fn Screening.screen(self) -> Screen? { @watch?.screen }
 
 // Sets, replaces or removes the screen.
-pub fn Screening.set(edit self, screen: Screen?) {
-  @watch = screen.map(chosen => Watch { screen: chosen })
+pub fn Screening.set(edit self, now: Time, screen: Screen?) {
+  @watch = screen.map(chosen => Watch { screen: chosen, since: now })
 }
 
 // Whether a reading at this time has to be screened out.
 pub inline fn Screening.stops(self, now: Time, strain: Strain) -> Bool {
-  @watch is some(watch) and (watch.is_bad(strain) or watch.is_waiting(now))
+  @watch is some(watch) and (watch.is_bad(now, strain) or now < watch.wait_end)
 }
 
-// Returns how many readings in a row can be logged, if the first comes at this time.
-pub inline fn Screening.count_passing(self, now: Time, readings: [Strain]) -> Size {
-  watch = @watch else return readings.size
-  if readings.is_empty() or @stops(now, readings[0]) { return 0 }
+// The `admit` calls are for readings that can go in the backlog, which is closed during a wait. If
+// one returns true, they can all be logged, and it has noted them. Otherwise it has changed
+// nothing, and the caller asks `stops` about each, since these test a first step that may not
+// exist.
+pub inline fn Screening.admit(edit self, strain: Strain) -> Bool {
+  edit watch = @watch else return true
+  if not watch.screen.passes(watch.previous, strain) { return false }
+  watch.previous = strain
+  true
+}
 
-  for i in 1..readings.size {
-    if watch.screen.is_bad(readings[i - 1], readings[i]) { return i }
+pub inline fn Screening.admit_few(edit self, readings: [Strain]) -> Bool {
+  edit watch = @watch else return true
+  if readings.size > max_few { return false }
+
+  var previous = watch.previous
+  for strain in readings {
+    if not watch.screen.passes(previous, strain) { return false }
+    previous = strain
   }
 
-  readings.size
+  watch.previous = previous
+  true
+}
+
+pub inline fn Screening.admit_many(edit self, readings: [Strain]) -> Bool {
+  edit watch = @watch else return true
+  if readings.size <= max_few { return false }
+
+  screen = watch.screen
+  is_good = screen.passes(watch.previous, readings[0])
+    and if readings.size > 16 {
+      screen.passes_rest<16>(readings)
+    } else {
+      screen.passes_rest<8>(readings)
+    }
+
+  if is_good { watch.previous = readings[readings.size - 1] }
+  is_good
+}
+
+// `window` is a reading that was just logged, followed by some whole blocks of new ones. Returns
+// how many of those come before the first block that has a bad one.
+pub inline fn Screening.good_run_size(self, window: [Strain]) -> Size {
+  watch = @watch else return window.size - 1
+  var size = 0
+  while size + block_size < window.size
+      and watch.screen.passes_rest<16>(window[size..size + block_size + 1]) {
+    size += block_size
+  }
+
+  size
 }
 
 pub fn Screening.note_screened(edit self, reading: Reversal) {
   if edit @watch is some(watch) {
-    if watch.is_bad(reading.strain) { watch.last_bad = reading.time }
+    // No reading comes as late as `max_time`, so a wait needn't go further.
+    if watch.is_bad(reading.time, reading.strain) {
+      watch.wait_end = reading.time + 1 + min(watch.screen.wait, max_time - reading.time - 1)
+    }
+
     watch.previous = reading.strain
   }
 
@@ -75,10 +154,10 @@ pub fn Screening.note_screened(edit self, reading: Reversal) {
 // Notes that one or more readings were logged, of which this was the last.
 pub inline fn Screening.note_logged(edit self, strain: Strain) {
   if edit @watch is some(watch) { watch.previous = strain }
-  @outages.end()
 }
 
-// Notes that one or more periods had no reading.
-pub fn Screening.note_gap(edit self) {
-  if edit @watch is some(watch) { watch.previous = none }
+// Notes that the clock has moved with no readings.
+pub fn Screening.note_skip(edit self, from: Time, to: Time) {
+  if edit @watch is some(watch) and to > from { watch.since = to }
+  @outages.note_skip(from, to)
 }

@@ -169,3 +169,21 @@ test "two minutes of a loose lead leave the cutoff alone" {
   expect replay(log).size == 1898 and replay(log).all(point => point.0 is 100 | 300)
   expect log.outages() == [outage(1000, 13_100, 12_101, -20_000, 20_000)]
 }
+
+test "one bad reading is found wherever it is, in a batch of any size" {
+  size = each(1, 2, 8, 9, 15, 16, 17, 18, 32, 33, 64, 65, 100, 600)
+
+  // These break the lowest, the highest, and the step in each direction, by one.
+  (level, bad) = each((i16(-990), i16(-1001)), (990, 1001), (0, 301), (0, -301))
+  var ready = screened(screen(-1000, 1000, 300, 0), bytes: 16_384)
+  ready.add_all(List.filled_by(200, i => level + i16(i % 2)) + [level])
+  for place in 0..size {
+    var log = copy ready, batch = List.filled(size, level)
+    batch[place] = bad
+    log.add_all(batch)
+
+    // After a step that's too large, so is the step back.
+    count = if level == 0 and place < size - 1 { 2 } else { 1 }
+    expect log.screened_count() == count and log.outages()[0].first == 201 + place
+  }
+}
