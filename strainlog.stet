@@ -151,14 +151,22 @@ pub inline fn StrainLog.add(edit self, strain: Strain) fails Refusal {
 
   // As it's unsigned, one compare shows that it's a place in the backlog.
   waiting = u64.wrap(@waiting())
-  if waiting >= u64(@backlog.limit) or not @screening.admit(strain) {
-    hint.cold_path()
-    @add_now(strain)
+
+  // If these two shared a branch, a log with no screen would have to jump over the screen's code.
+  if waiting < u64(@backlog.limit) and @screening.is_off() {
+    @backlog.put(Int(waiting), strain)
+    @now += 1
     return
   }
 
-  @backlog.put(Int(waiting), strain)
-  @now += 1
+  if waiting < u64(@backlog.limit) and @screening.admit(strain) {
+    @backlog.put(Int(waiting), strain)
+    @now += 1
+    return
+  }
+
+  hint.cold_path()
+  @add_now(strain)
 }
 
 // Takes a reading that can't wait.
@@ -213,13 +221,14 @@ pub inline fn StrainLog.add_all(edit self, readings: [Strain]) fails Refusal {
   claim if fails :full { @is_full() and @surrounds(readings[@now - old @now]) }
   claim if fails :out_of_time { @now == max_time }
 
-  if not (@can_hold(readings.size) and @screening.admit_few(readings)) {
+  if @can_hold(readings.size) and @screening.is_off() {
+    @hold(readings)
+  } else if @can_hold(readings.size) and @screening.admit_few(readings) {
+    @hold(readings)
+  } else {
     hint.cold_path()
     @add_many(readings)
-    return
   }
-
-  @hold(readings)
 }
 
 // Takes a batch that needs vector code to screen it, or that can't all wait.

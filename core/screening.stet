@@ -74,6 +74,8 @@ pub fn Screening.new() -> Screening { Screening {} }
 
 pub fn Screening.screen(self) -> Screen? { @watch?.screen }
 
+pub inline fn Screening.is_off(self) -> Bool { @watch is none }
+
 // Sets, replaces or removes the screen.
 pub fn Screening.set(edit self, now: Time, screen: Screen?) {
   @watch = screen.map(chosen => Watch { screen: chosen, since: now })
