@@ -18,14 +18,28 @@
 //
 // Varints are LEB128, and other numbers are little-endian. An older save starts with "SLG1", and
 // goes straight on to the time.
+//
+// If the log has a screen or an outage, its save starts with "SLG3", and has these before its
+// bytes:
+//
+//   1 byte    1 if there's a screen, and otherwise 0
+//   6 bytes   its lowest strain, its highest and its step    (these five are left out after a 0)
+//   varint    its wait
+//   varint    when it was set, or the last skip ended
+//   2 bytes   the last reading
+//   varint    the first time after the latest wait
+//   varint    the number of outages
+//   varint    the time at which a screened reading would join the newest one
+//   each      its first time, last time and count as varints, and its lowest and highest strain
 
 part of strainlog
 
 const magic = "SLG2"
+const screened_magic = "SLG3"
 const old_magic = "SLG1"
 const checksum_size = 4
 
-// Enough for all but the histograms and the reversals.
+// Enough for all but the screening, the histograms and the reversals.
 const max_frame_size = magic.size + 2 * varints.max_size + checksum_size
 
 // A save could be forged, so it only gets more memory than this if it's that long itself.
@@ -50,8 +64,10 @@ type Saved {
   halves: Histogram,
   reversals: Archive,
   survey: Survey,
+  screening: Screening,
 }
   claim can_add_up(@now, @tally, @halves, @reversals) and @reversals.is_surveyed(@survey)
+  claim @screening.is_possible_at(@now)
 
 // Each reversal and each half cycle took a reading, and each whole cycle took two.
 spec fn can_add_up(now: Time, tally: Histogram, halves: Histogram, reversals: Archive) -> Bool {
@@ -149,7 +165,7 @@ pub fn StrainLog.save(edit self) -> List<u8> {
 
   @catch_up()
   kept = @recorder.history
-  encode(kept.older.capacity(), @now, kept.tally, kept.halves, @recorder.archived())
+  encode(kept.older.capacity(), @now, kept.tally, kept.halves, @recorder.archived(), @screening)
 }
 
 fn encode(
@@ -158,6 +174,7 @@ fn encode(
   tally: Histogram,
   halves: Histogram,
   reversals: Archive,
+  screening: Screening,
 ) -> List<u8> {
   proved require can_add_up(now, tally, halves, reversals)
 
@@ -168,11 +185,18 @@ fn encode(
   var output = List<u8>()
   output.reserve(
     max_frame_size
+      + screening.max_encoded_size()
       + tally.max_encoded_size()
       + halves.max_encoded_size()
       + reversals.max_encoded_size()
   )
-  output.extend(magic)
+  if screening == Screening.new() {
+    output.extend(magic)
+  } else {
+    output.extend(screened_magic)
+    screening.encode(edit output)
+  }
+
   varints.put(edit output, bytes)
   halves.encode(edit output)
   varints.put(edit output, now)
@@ -216,7 +240,12 @@ pub fn StrainLog.restore(input: [u8], bytes: Size? = none) -> StrainLog fails Re
   size = bytes else saved.default_bytes(input.size)
   saved.shrink_to(size)
   recorder = saved.resumed(size)
-  StrainLog { now: saved.now, backlog: Backlog.new(size, start: saved.now), recorder }
+  StrainLog {
+    now: saved.now,
+    backlog: Backlog.new(size, start: saved.now),
+    recorder,
+    screening: saved.screening,
+  }
 }
 
 // An older save doesn't say how much memory its log had, so it gets enough for what it holds.
@@ -361,18 +390,19 @@ fn Saved.decode(input: [u8]) -> Saved fails RestoreError {
   claim terminates
 
   is_old = input.starts_with(old_magic)
-  if not is_old and not input.starts_with(magic) { fail :not_a_log }
+  is_screened = input.starts_with(screened_magic)
+  if not is_old and not is_screened and not input.starts_with(magic) { fail :not_a_log }
   end = input.size - checksum_size
   if end < magic.size or input.le32(end) != crc.crc32(0, input[..end]) { fail :damaged }
 
-  saved = Saved.decode_fields(input[magic.size..end], is_old) catch cursor.Error(_) {
+  saved = Saved.decode_fields(input[magic.size..end], is_old, is_screened) catch cursor.Error(_) {
     fail :damaged
   }
 
   saved else fail :damaged
 }
 
-fn Saved.decode_fields(fields: [u8], is_old: Bool) -> Saved? {
+fn Saved.decode_fields(fields: [u8], is_old: Bool, is_screened: Bool) -> Saved? {
   claim every size: Size {
     every time: Time {
       every counts: Histogram {
@@ -392,6 +422,7 @@ fn Saved.decode_fields(fields: [u8], is_old: Bool) -> Saved? {
   }
 
   var input = cursor.new(fields)
+  screening = if is_screened { try Screening.decode(edit input) } else { Screening.new() }
   bytes: Size? = if is_old { none } else { varints.read(edit input) }
   halves = if is_old { Histogram.new() } else { Histogram.decode(edit input) }
   now = try Time.of(varints.read(edit input))
@@ -399,6 +430,7 @@ fn Saved.decode_fields(fields: [u8], is_old: Bool) -> Saved? {
   (reversals, survey) = try Archive.decode(edit input)
 
   if not input.is_at_end() or halves.largest > tally.largest { return none }
+  if not screening.is_possible_at(now) { return none }
 
   // These are the readings that the tallied cycles can have taken.
   tallied_readings = now - reversals.size
@@ -406,5 +438,5 @@ fn Saved.decode_fields(fields: [u8], is_old: Bool) -> Saved? {
     return none
   }
 
-  Saved { bytes, now, tally, halves, reversals, survey }
+  Saved { bytes, now, tally, halves, reversals, survey, screening }
 }

@@ -1,6 +1,8 @@
 // The record of the readings that were screened out, in a fixed amount of memory.
 
+import cursor { Cursor }
 import ./rainflow { Reversal, Strain, Time }
+import ./varints
 
 pub const max_outages = 16
 
@@ -71,3 +73,52 @@ fn merged(earlier: Outage, later: Outage) -> Outage {
     highest: max(earlier.highest, later.highest),
   }
 }
+
+// Whether the outages were all over by this time.
+pub fn Outages.are_before(self, now: Time) -> Bool { @next_time <= now }
+
+pub fn Outages.max_encoded_size(self) -> Int {
+  1 + varints.max_size + @size * (3 * varints.max_size + 4)
+}
+
+pub fn Outages.encode(self, edit output: List<u8>) {
+  varints.put(edit output, @size)
+  varints.put(edit output, @next_time)
+  for outage in @listed() { outage.encode(edit output) }
+}
+
+// Returns none if the outages couldn't have happened.
+pub fn Outages.decode(edit input: Cursor) -> Outages? {
+  size = varints.read(edit input)
+  next_time = try Time.of(varints.read(edit input))
+  if size > max_outages or (size == 0 and next_time > 0) { return none }
+
+  var slots = [unused; max_outages + 1]
+  for i in 0..size {
+    outage = try Outage.decode(edit input)
+    if outage.last >= next_time or (i > 0 and outage.first <= slots[i - 1].last) { return none }
+    slots[i] = outage
+  }
+
+  Outages { slots, size, next_time }
+}
+
+fn Outage.encode(self, edit output: List<u8>) {
+  varints.put(edit output, @first)
+  varints.put(edit output, @last)
+  varints.put(edit output, @count)
+  varints.put_strain(edit output, @lowest)
+  varints.put_strain(edit output, @highest)
+}
+
+fn Outage.decode(edit input: Cursor) -> Outage? {
+  first = try Time.of(varints.read(edit input))
+  last = try Time.of(varints.read(edit input))
+  count = varints.read(edit input)
+  lowest = varints.read_strain(edit input)
+  highest = varints.read_strain(edit input)
+  outage = Outage { first, last, count, lowest, highest }
+  if outage.is_possible() { outage } else { none }
+}
+
+fn Outage.is_possible(self) -> Bool { 0 < @count <= @last - @first + 1 and @lowest <= @highest }

@@ -3,10 +3,12 @@
 // Each reading is judged as it arrives, before it can wait in the backlog. The state is mostly
 // times, which the clock passes by itself, so a logged reading only has to leave its strain here.
 
+import cursor { Cursor }
 import ./outages as outage_lists { Outages }
 import ./rainflow { Reversal, Strain, StrainRange, Time, distance, max_time }
 import ./sieve { narrow_distance }
 import ./turns { block_size }
+import ./varints
 
 // More readings than this are worth a call of vector code.
 const max_few = 8
@@ -162,4 +164,58 @@ pub inline fn Screening.note_logged(edit self, strain: Strain) {
 pub fn Screening.note_skip(edit self, from: Time, to: Time) {
   if edit @watch is some(watch) and to > from { watch.since = to }
   @outages.note_skip(from, to)
+}
+
+// Whether a log could be in this state at this time.
+pub fn Screening.is_possible_at(self, now: Time) -> Bool {
+  @outages.are_before(now)
+    and if @watch is some(watch) {
+      watch.screen.lowest <= watch.screen.highest
+        and watch.since <= now
+        and watch.wait_end - now <= watch.screen.wait
+    } else {
+      true
+    }
+}
+
+pub fn Screening.max_encoded_size(self) -> Int {
+  1 + 4 * 2 + 3 * varints.max_size + @outages.max_encoded_size()
+}
+
+pub fn Screening.encode(self, edit output: List<u8>) {
+  varints.put(edit output, Int(@watch is not none))
+  if @watch is some(watch) { watch.encode(edit output) }
+  @outages.encode(edit output)
+}
+
+// Returns none if a field is out of range, or the outages couldn't have happened.
+pub fn Screening.decode(edit input: Cursor) -> Screening? {
+  watch: Watch? = match varints.read(edit input) {
+    0 => none
+    1 => try Watch.decode(edit input)
+    else => return none
+  }
+
+  Screening { watch, outages: try Outages.decode(edit input) }
+}
+
+fn Watch.encode(self, edit output: List<u8>) {
+  varints.put_strain(edit output, @screen.lowest)
+  varints.put_strain(edit output, @screen.highest)
+  output.put_le16(u16(@screen.step))
+  varints.put(edit output, @screen.wait)
+  varints.put(edit output, @since)
+  varints.put_strain(edit output, @previous)
+  varints.put(edit output, @wait_end)
+}
+
+fn Watch.decode(edit input: Cursor) -> Watch? {
+  lowest = varints.read_strain(edit input)
+  highest = varints.read_strain(edit input)
+  step = varints.read_pair(edit input)
+  wait = try varints.read_wide(edit input)
+  since = try Time.of(varints.read(edit input))
+  previous = varints.read_strain(edit input)
+  wait_end = try Time.of(varints.read(edit input))
+  Watch { screen: Screen { lowest, highest, step, wait }, since, previous, wait_end }
 }

@@ -3,10 +3,12 @@
 import cursor { Cursor }
 import leb128
 
-// The most bytes that a Size takes.
+// The most bytes that a number takes.
 pub const max_size = 9
 
-pub spec fn encoded(number: Size) -> [u8] { leb128.encoding(number) }
+pub type Wide = Int where it >= 0
+
+pub spec fn encoded(number: Wide) -> [u8] { leb128.encoding(number) }
 
 pub spec fn encoded_pair(number: u16) -> [u8] { [u8.wrap(number), u8.wrap(number >> 8)] }
 
@@ -15,7 +17,7 @@ pub spec fn has_read(before: Cursor, bytes: [u8], after: Cursor) -> Bool {
   before.rest == bytes + after.rest
 }
 
-pub inline fn put(edit output: List<u8>, number: Size) {
+pub inline fn put(edit output: List<u8>, number: Wide) {
   claim output == old output + encoded(number)
 
   leb128.put(edit output, u64(number))
@@ -31,6 +33,9 @@ pub inline fn read(edit input: Cursor) -> Size {
   input.varint_size()
 }
 
+// Reads a number that may be too large for a Size. Returns none if it's too large for an Int.
+pub inline fn read_wide(edit input: Cursor) -> Wide? { Wide.of(try Int.of(input.varint())) }
+
 // Reads a number that always takes two bytes.
 pub inline fn read_pair(edit input: Cursor) -> u16 {
   claim every number: u16 {
@@ -41,3 +46,7 @@ pub inline fn read_pair(edit input: Cursor) -> u16 {
 
   input.le16()
 }
+
+pub inline fn put_strain(edit output: List<u8>, strain: i16) { output.put_le16(u16.wrap(strain)) }
+
+pub inline fn read_strain(edit input: Cursor) -> i16 { i16.wrap(read_pair(edit input)) }

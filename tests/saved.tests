@@ -1,6 +1,6 @@
 import codec
 import crc
-import strainlog { Bin, StrainLog }
+import strainlog { Bin, Screen, StrainLog }
 import ./model
 import ./signals { Shape }
 
@@ -26,6 +26,7 @@ fn expect_same(take a: StrainLog, take b: StrainLog) {
   expect a.replay(all => all.list()) == b.replay(all => all.list())
   expect a.now == b.now and a.cutoff() == b.cutoff() and a.histogram() == b.histogram()
   expect a.half_histogram() == b.half_histogram()
+  expect a.screen() == b.screen() and a.outages() == b.outages()
 }
 
 test "the format, worked by hand" {
@@ -176,8 +177,67 @@ test "half cycles are refused if they had no readings, or are above the cutoff" 
   expect StrainLog.restore(with_halves(now: 4, cutoff: 15)) fails :damaged
 }
 
+// An empty log of 64 bytes, whose clock is at 9.
+fn with_screening(screen: [u8], outages: [u8]) -> List<u8> {
+  with_checksum(concat(["SLG3", screen, outages, [64, 0, 0, 9, 0, 0, 1, 0]]))
+}
+
+test "the format with a screen, worked by hand" {
+  var log = StrainLog.new(64)
+  log.set_screen(Screen { lowest: -1, highest: 2, step: 3, wait: 4 })
+  log.skip(7)
+  log.add_all([-2, 1])
+  outages: List<u8> = [1, 9, 7, 8, 2, 0xfe, 0xff, 1, 0]
+  expect log.save() == with_screening([1, 0xff, 0xff, 2, 0, 3, 0, 4, 7, 1, 0, 12], outages)
+  expect_same(StrainLog.restore(log.save()), log)
+
+  log.remove_screen()
+  expect log.save() == with_screening([0], outages)
+  expect_same(StrainLog.restore(log.save()), log)
+}
+
+test "an impossible screen is refused, even with a good checksum" {
+  cases: List<List<u8>> = [
+    [2],  // Neither a screen nor none.
+    [1, 3, 0, 2, 0, 3, 0, 4, 7, 1, 0, 12],  // Its lowest is above its highest.
+    [1, 0, 0, 2, 0, 3, 0, 4, 10, 1, 0, 12],  // It's set in the future.
+    [1, 0, 0, 2, 0, 3, 0, 4, 7, 1, 0, 14],  // Its wait begins in the future.
+    concat([[1, 0, 0, 2, 0, 3, 0], [0x80; 9], [1, 7, 1, 0, 12]]),  // A wait of 2^63.
+  ]
+
+  for screen in cases {
+    expect StrainLog.restore(with_screening(screen, [0, 0])) fails :damaged
+  }
+}
+
+test "impossible outages are refused, even with a good checksum" {
+  cases: List<List<u8>> = [
+    [17, 9],                                           // Too many.
+    [0, 9],                                            // None, but it goes on.
+    [1, 10, 7, 8, 2, 0, 0, 0, 0],                      // It goes on in the future.
+    [1, 9, 7, 9, 2, 0, 0, 0, 0],                       // It ends in the future.
+    [1, 9, 8, 7, 1, 0, 0, 0, 0],                       // It ends before it begins.
+    [1, 9, 7, 8, 0, 0, 0, 0, 0],                       // No readings.
+    [1, 9, 7, 8, 3, 0, 0, 0, 0],                       // Three readings in two periods.
+    [1, 9, 7, 8, 2, 1, 0, 0, 0],                       // Its lowest is above its highest.
+    [2, 9, 1, 7, 2, 0, 0, 0, 0, 7, 8, 2, 0, 0, 0, 0],  // Two overlap.
+  ]
+
+  for outages in cases {
+    expect StrainLog.restore(with_screening([0], outages)) fails :damaged
+  }
+}
+
+fn screened_sample() -> StrainLog {
+  var log = sample(40)
+  log.set_screen(Screen { lowest: -900, highest: 900, step: 1500, wait: 1 })
+  record(edit log, signals.readings(:noise, 1, 200))
+  log
+}
+
 test "a forged log is either refused or usable" (changes: List<(u16, u8)>, more: List<i16>) {
-  var contents = sample(40).save()
+  var original = if each(false, true) { screened_sample() } else { sample(40) }
+  var contents = original.save()
   contents.truncate(contents.size - 4)
   for (at, byte) in changes {
     contents[4 + at % (contents.size - 4)] = byte

@@ -1,5 +1,6 @@
 // Worked cases of the screen, each fed singly and in batches.
 
+import codec
 import strainlog { Outage, Screen, StrainLog }
 
 type Feed = singly | batched
@@ -39,6 +40,18 @@ test "a spike, the step back from it and the wait after that are one outage" {
   if tick == 1 {
     expect replay(log) == [(0, 0), (200, 1), (100, 2), (160, 7), (50, 8)]
   }
+}
+
+test "so they are if the log is restored into no memory after every reading" {
+  feed = each(Feed.all)
+  var log = screened(screen(-1000, 1000, 300, 2))
+  for strain in [i16(0), 200, 100, 5000, 100, 120, 140, 160, 50] {
+    feed.add(edit log, [strain])
+    log = StrainLog.restore(log.save(), bytes: 0)
+  }
+
+  expect log.now == 9 and log.outages() == [outage(3, 6, 4, 100, 5000)]
+  expect replay(log) == [(0, 0), (200, 1), (100, 2), (160, 7), (50, 8)]
 }
 
 test "a reading at a limit is logged, and one beyond it isn't" {
@@ -118,12 +131,13 @@ test "only the clock's limit refuses a screened reading" {
   expect log.now == last + 1 and log.outages() == [outage(last, last, 1, 5, 5)]
 }
 
-test "a wait can outlast the clock" {
+test "a wait can outlast the clock, and a power cut" {
   var log = screened(Screen { lowest: 0, highest: 9, step: 9, wait: Int.max_value() })
   log.add_all([1, 10])
+  log = StrainLog.restore(log.save())
   log.skip(1 << 55)
   log.add(1)
-  expect log.screened_count() == 2
+  expect log.screened_count() == 2 and log.screen()?.wait == Int.max_value()
 }
 
 test "a change of screen ends the wait and the step, but not the outage" {
@@ -157,6 +171,23 @@ test "a screen that's refused changes nothing" {
   before = log
   expect log.set_screen(screen(10, 9, 300, 2)) fails :lowest_above_highest
   expect log == before and log.screen() == screen(7, 7, 0, 2)
+}
+
+test "a save from before there were screens opens with none, and can be given one" {
+  feed = each(Feed.all)
+  saved = try codec.from_hex("534c4732e80700000300000101000000021818f4411f46bfd0d6")
+  var log = StrainLog.restore(saved)
+  expect log.now == 3 and replay(log) == [(0, 0), (500, 1), (0, 2)]
+  expect log.screen() is none and log.outages() == [] and log.screened_count() == 0
+  expect log.set_screen(screen(10, -10, 300, 2)) fails :lowest_above_highest
+  expect log.screen() is none and log.save() == saved
+
+  log.set_screen(screen(-1000, 1000, 300, 2))
+  feed.add(edit log, [900, 5000])
+  log.remove_screen()
+  feed.add(edit log, [5000])
+  expect replay(log) == [(0, 0), (500, 1), (0, 2), (5000, 5)]
+  expect log.outages() == [outage(4, 4, 1, 5000, 5000)]
 }
 
 test "two minutes of a loose lead leave the cutoff alone" {
