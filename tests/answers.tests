@@ -1,26 +1,57 @@
 // Checks that every answer is exactly the plain log's, however the calls are mixed.
 
 import random
-import strainlog { StrainLog }
+import strainlog { Reversal, Screen, StrainLog }
 import ../demo/wagon { Wagon }
 import ./model
 import ./plain { PlainLog }
+import ./plain_screen { PlainScreen }
 import ./signals { Shape }
 
 type Feed = singly | hundreds | large_batches | mixed
 
-type Pair { log: StrainLog, plain: PlainLog }
+// The plain log has no screen of its own, and skips the periods of the screened readings.
+type Pair { log: StrainLog, plain: PlainLog, screen: PlainScreen = PlainScreen.new() }
 
 fn Pair.add(edit self, strain: i16) {
   var is_refused = false
-  @plain.add(strain) catch _ { is_refused = true }
+  @add_plainly([strain]) catch _ { is_refused = true }
   if is_refused { expect @log.add(strain) fails :full } else { @log.add(strain) }
 }
 
 fn Pair.add_all(edit self, readings: [i16]) {
   var is_refused = false
-  @plain.add_all(readings) catch _ { is_refused = true }
+  @add_plainly(readings) catch _ { is_refused = true }
   if is_refused { expect @log.add_all(readings) fails :full } else { @log.add_all(readings) }
+}
+
+// Gives the plain log each stretch between screened readings as a batch.
+fn Pair.add_plainly(edit self, readings: [i16]) {
+  start = @plain.now
+  var ahead = copy @screen, from = 0
+  {
+    for i, strain in readings {
+      if ahead.add(Reversal { time: start + i, strain }) { continue }
+      @plain.add_all(readings[from..i])
+      @plain.now += 1
+      from = i + 1
+    }
+
+    @plain.add_all(readings[from..])
+  } catch e {
+    for i in 0..@plain.now - start {
+      _ = @screen.add(Reversal { time: start + i, strain: readings[i] })
+    }
+
+    fail e
+  }
+
+  @screen = ahead
+}
+
+fn Pair.set_screen(edit self, screen: Screen?) {
+  @screen.set(screen)
+  if screen is some(chosen) { @log.set_screen(chosen) } else { @log.remove_screen() }
 }
 
 fn Pair.skip(edit self, periods: Size) {
@@ -44,7 +75,16 @@ fn Pair.expect_same(edit self) {
   expect @log.histogram().sum(bin => bin.count) == @plain.tallied
   expect @log.tallied_half_count() == @plain.half_ranges.size
   expect @log.replay(all => all.list()) == @plain.replay()
-  expect @log.save() == @plain.save()
+  expect @log.screen() == @screen.screen and @log.outages() == @screen.outages
+  expect @log.screened_count() == @screen.screened.size
+
+  (saved, expected) = (@log.save(), @plain.save())
+  if @screen.screen is none and @screen.outages.is_empty() {
+    expect saved == expected
+  } else {
+    // These fields follow those of the screen, and come before the checksum.
+    expect saved[..saved.size - 4].ends_with(expected[4..expected.size - 4])
+  }
 }
 
 fn expect_same_answers(readings: [i16], bytes: Size, tick: Int, feed: Feed, seed: u32) {
@@ -107,4 +147,72 @@ test "a wagon gets the plain log's answers as it sets off, with full backlogs" {
   var gauge = Wagon.new(hour: 5)
   readings = gauge.next_hour().last_items(10_000) + gauge.next_hour().first_items(50_000)
   expect_same_answers(readings, 16_384, 100, each(Feed.all), 1)
+}
+
+// Returns a screen that stops from none to most of these readings.
+fn screen_for(readings: [i16], edit rng: random.Rng) -> Screen {
+  (strains, size) = (readings.sorted(), readings.size)
+  steps = List.filled_by(size, i => (Int(readings[i]) - readings[max(i - 1, 0)]).abs()).sorted()
+  cuts = List.filled_by(3, _ => rng.below(size / 2) >> rng.below(16))
+  Screen {
+    lowest: strains[cuts[0]],
+    highest: strains[size - 1 - cuts[1]],
+    step: steps[size - 1 - cuts[2]],
+    wait: rng.below(1 << rng.below(8)),
+  }
+}
+
+fn expect_same_screening(signal: [i16], bytes: Size, tick: Int, seed: u32) {
+  var pair = Pair { log: StrainLog.new(bytes, tick), plain: PlainLog.new(bytes, tick) }
+  var rng = random.new(seed), at = 0
+  pair.set_screen(screen_for(signal, edit rng))
+  while at < signal.size {
+    var piece = copy signal[at..].first_items(1 + rng.below(2 << rng.below(11)))
+    at += piece.size
+    if rng.below(3) == 0 {
+      piece[rng.below(piece.size)] = i16(rng.below(65_536) - 32_768)
+    }
+
+    if rng.below(4) == 0 {
+      for strain in piece { pair.add(strain) }
+    } else {
+      for batch in piece.chunks(1 + rng.below(4 << rng.below(11))) { pair.add_all(batch) }
+    }
+
+    match rng.below(20) {
+      0 | 1 => pair.skip(rng.below(1 << rng.below(9)))
+      2 => pair.restore(none)
+      3 => pair.restore(rng.below(1 + 2 * bytes))
+      4 | 5 => pair.set_screen(screen_for(signal, edit rng))
+      6 => pair.set_screen(none)
+      7 | 8 => pair.expect_same()
+      else => {}
+    }
+  }
+
+  pair.expect_same()
+
+  // Whatever was merged, no reading has vanished.
+  outages = pair.log.outages()
+  for reading in pair.screen.screened {
+    [home] = outages.filter(outage => outage.first <= reading.time <= outage.last) else {
+      panic("a screened reading isn't in exactly one outage")
+    }
+
+    expect home.lowest <= reading.strain <= home.highest
+  }
+}
+
+test "a screened log gets the answers of a plain one that skips instead" (shape: Shape, seed: u32) {
+  set_time_limit(120s)
+  var rng = random.new(seed)
+  signal = signals.readings(shape, seed, 2 + rng.below(5000))
+  (bytes, tick) = (rng.below(64 << rng.below(9)), 1 + rng.below(1 << rng.below(9)))
+  expect_same_screening(signal, bytes, tick, seed)
+}
+
+test "so does one that fills up, with a backlog" {
+  set_time_limit(120s)
+  seed = each(u32(1), 2, 3)
+  expect_same_screening(signals.readings(each(Shape.all), seed, 20_000), each(2000, 9000), 7, seed)
 }
