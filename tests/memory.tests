@@ -2,7 +2,7 @@
 // it frees some on the way, so they limit its peak too.
 
 import sim { bytes_allocated }
-import strainlog { StrainLog }
+import strainlog { Screen, StrainLog }
 import ./signals { Shape }
 
 // What a save may take on top of its result and one copy of the reversals.
@@ -10,6 +10,9 @@ const working_room = 4096
 
 // Three numbers.
 const bin_size = 24
+
+// Three numbers and two strains, with padding.
+const outage_size = 32
 
 test "a new log takes its bytes and a backlog" {
   bytes = each(0, 64, 511, 512, 2000, 16_384, 262_144)
@@ -77,4 +80,23 @@ test "a question doesn't copy a large log" {
   expect heap_of(log, (edit it) => { _ = it.cutoff() }) == 0
   expect heap_of(log, (edit it) => { _ = it.replay(all => all.count()) }) == 0
   expect log.cutoff() == 0 and log.replay(all => all.count()) == 1000
+}
+
+test "screening takes no heap, and the outages take only their list" {
+  bytes = each(0, 16_384)
+  var log = StrainLog.new(bytes)
+
+  // Late times make the save as long as it can be.
+  log.skip(1 << 55)
+  screen = Screen { lowest: -990, highest: 990, step: 1900, wait: 3 }
+  expect bytes_allocated(() => log.set_screen(screen)) == 0
+  for piece in signals.readings(:noise, 1, 3000).chunks(50) {
+    expect bytes_allocated(() => log.add_all(piece)) == 0
+    expect bytes_allocated(() => { _ = (log.screen(), log.screened_count()) }) == 0
+    expect bytes_allocated(() => { _ = log.outages() }) <= outage_size * log.outages().size
+    expect_questions_within_limits(log)
+    expect_restore_within_limit(log, bytes)
+  }
+
+  expect log.outages().size == 16
 }

@@ -1,8 +1,9 @@
 // Makes every public call, so that test/stack.sh can ask the compiler how much stack they take.
 
-import strainlog { StrainLog }
+import strainlog { Screen, StrainLog }
 
 export fn make_every_call(edit log: StrainLog, readings: [i16]) -> Int {
+  log.set_screen(Screen { lowest: -1000, highest: 1000, step: 300, wait: 2 }) catch _ {}
   log.add_all(readings) catch _ {}
   for strain in readings {
     log.add(strain) catch _ {}
@@ -13,9 +14,12 @@ export fn make_every_call(edit log: StrainLog, readings: [i16]) -> Int {
     + log.histogram().size
     + log.tallied_half_count()
     + log.half_histogram().size
+    + log.screened_count()
+    + log.outages().size
     + log.kept_cycles().closed.size
     + log.replay(all => all.count())
   log = StrainLog.restore(log.save()) catch _ { return 0 }
   log.skip(1) catch _ {}
+  if log.screen() is not none { log.remove_screen() }
   answers
 }
