@@ -4,11 +4,12 @@
 // times, which the clock passes by itself, so a logged reading only has to leave its strain here.
 
 import cursor { Cursor }
+import ./gauge { Gauge, are_rest_good, is_bad }
 import ./outages as outage_lists { Outages }
 import ./rainflow { Reversal, Strain, StrainRange, Time, distance, max_time }
 import ./sieve { narrow_distance }
 import ./turns { block_size }
-import ./varints
+import ./varints { encoded, encoded_strain, has_read }
 
 // More readings than this are worth a call of vector code.
 const max_few = 8
@@ -24,6 +25,8 @@ inline fn Screen.excludes(self, strain: Strain) -> Bool { strain < @lowest or st
 
 // Whether a reading is good, given the one before it.
 inline fn Screen.passes(self, previous: Strain, strain: Strain) -> Bool {
+  claim result == not is_bad(self, previous, strain)
+
   // One unsigned compare tests the step in both directions.
   not @excludes(strain) and u64.wrap(@step + strain - previous) <= u64(2 * @step)
 }
@@ -33,16 +36,24 @@ inline fn Screen.passes(self, previous: Strain, strain: Strain) -> Bool {
 inline fn Screen.passes_rest<lanes>(self, window: [Strain]) -> Bool {
   require window.size > lanes
 
+  claim result == are_rest_good(self, window)
+
   (lowest, highest, step) = (@lowest, @highest, u16(@step))
   last = window.size - 1 - lanes
   var faults = [u16(0); lanes], at = 0
+  spec var done = 0
   loop {
+    invariant 0 <= at <= last and at <= done <= at + lanes
+    invariant (every k in 0..lanes { faults[k] == 0 }) == are_rest_good(self, window[..done + 1])
+    decreases last - at
+
     row = window[at..at + lanes + 1]
     for k in 0..lanes {
       is_excluded = (row[k + 1] < lowest) | (row[k + 1] > highest)
       faults[k] |= u16(Int(is_excluded | (narrow_distance(row[k], row[k + 1]) > step)))
     }
 
+    spec done = at + lanes
     if at == last { break }
     at = min(at + lanes, last)
   }
@@ -72,6 +83,41 @@ inline fn Watch.is_bad(self, now: Time, strain: Strain) -> Bool {
 
 pub type Screening { watch: Watch? = none, pub readonly outages: Outages = Outages.new() }
 
+// The state in the words of core/gauge.stet.
+pub spec fn Screening.gauge(self, now: Time) -> Gauge {
+  Gauge {
+    now,
+    screen: @screen(),
+    previous: if @watch is some(watch) and now > watch.since { some(watch.previous) } else { none },
+    wait_end: @watch?.wait_end else 0,
+    is_in_outage: @outages.is_ongoing(now),
+    outages: @outages.listed(),
+  }
+}
+
+// Whether `after` is this, with one or more readings logged, of which this was the last.
+pub spec fn Screening.logs_to(self, strain: Strain, after: Screening) -> Bool {
+  after == Screening {
+    ..self,
+    watch: if @watch is some(watch) { some(Watch { ..watch, previous: strain }) } else { none },
+  }
+}
+
+// Whether an `admit` call kept its word.
+pub spec fn Screening.admits(self, readings: [Strain], result: Bool, after: Screening) -> Bool {
+  if result and readings.size > 0 {
+    @logs_to(readings[readings.size - 1], after)
+      and if @watch is some(watch) {
+        not is_bad(watch.screen, watch.previous, readings[0])
+          and are_rest_good(watch.screen, readings)
+      } else {
+        true
+      }
+  } else {
+    after == self
+  }
+}
+
 pub fn Screening.new() -> Screening { Screening {} }
 
 pub fn Screening.screen(self) -> Screen? { @watch?.screen }
@@ -85,6 +131,8 @@ pub fn Screening.set(edit self, now: Time, screen: Screen?) {
 
 // Whether a reading at this time has to be screened out.
 pub inline fn Screening.stops(self, now: Time, strain: Strain) -> Bool {
+  claim result == @gauge(now).stops(strain)
+
   @watch is some(watch) and (watch.is_bad(now, strain) or now < watch.wait_end)
 }
 
@@ -93,6 +141,8 @@ pub inline fn Screening.stops(self, now: Time, strain: Strain) -> Bool {
 // nothing, and the caller asks `stops` about each, since these test a first step that may not
 // exist.
 pub inline fn Screening.admit(edit self, strain: Strain) -> Bool {
+  claim (old self).admits([strain], result, self)
+
   edit watch = @watch else return true
   if not watch.screen.passes(watch.previous, strain) { return false }
   watch.previous = strain
@@ -100,11 +150,17 @@ pub inline fn Screening.admit(edit self, strain: Strain) -> Bool {
 }
 
 pub inline fn Screening.admit_few(edit self, readings: [Strain]) -> Bool {
+  claim (old self).admits(readings, result, self)
+
   edit watch = @watch else return true
   if readings.size > max_few { return false }
 
   var previous = watch.previous
-  for strain in readings {
+  for i, strain in readings {
+    invariant previous == (if i == 0 { watch.previous } else { readings[i - 1] })
+    invariant are_rest_good(watch.screen, readings[..i])
+      and (i == 0 or not is_bad(watch.screen, watch.previous, readings[0]))
+
     if not watch.screen.passes(previous, strain) { return false }
     previous = strain
   }
@@ -114,6 +170,8 @@ pub inline fn Screening.admit_few(edit self, readings: [Strain]) -> Bool {
 }
 
 pub inline fn Screening.admit_many(edit self, readings: [Strain]) -> Bool {
+  claim (old self).admits(readings, result, self)
+
   edit watch = @watch else return true
   if readings.size <= max_few { return false }
 
@@ -132,10 +190,19 @@ pub inline fn Screening.admit_many(edit self, readings: [Strain]) -> Bool {
 // `window` is a reading that was just logged, followed by some whole blocks of new ones. Returns
 // how many of those come before the first block that has a bad one.
 pub inline fn Screening.good_run_size(self, window: [Strain]) -> Size {
+  proved require window.size % block_size == 1
+
+  claim result < window.size and result % block_size == 0
+  claim if @screen() is some(screen) { are_rest_good(screen, window[..result + 1]) }
+
   watch = @watch else return window.size - 1
   var size = 0
   while size + block_size < window.size
       and watch.screen.passes_rest<16>(window[size..size + block_size + 1]) {
+    invariant size < window.size
+      and size % block_size == 0
+      and are_rest_good(watch.screen, window[..size + 1])
+
     size += block_size
   }
 
@@ -143,6 +210,12 @@ pub inline fn Screening.good_run_size(self, window: [Strain]) -> Size {
 }
 
 pub fn Screening.note_screened(edit self, reading: Reversal) {
+  proved require @is_possible_at(reading.time), reading.time < max_time
+  proved require @gauge(reading.time).stops(reading.strain)
+
+  claim @is_possible_at(reading.time + 1)
+  claim @gauge(reading.time + 1) == (old self).gauge(reading.time).after(reading.strain)
+
   if edit @watch is some(watch) {
     // No reading comes as late as `max_time`, so a wait needn't go further.
     if watch.is_bad(reading.time, reading.strain) {
@@ -162,6 +235,10 @@ pub inline fn Screening.note_logged(edit self, strain: Strain) {
 
 // Notes that the clock has moved with no readings.
 pub fn Screening.note_skip(edit self, from: Time, to: Time) {
+  proved require @is_possible_at(from), from <= to
+
+  claim @is_possible_at(to) and @gauge(to) == (old self).gauge(from).after_skip(to - from)
+
   if edit @watch is some(watch) and to > from { watch.since = to }
   @outages.note_skip(from, to)
 }
@@ -182,7 +259,16 @@ pub fn Screening.max_encoded_size(self) -> Int {
   1 + 4 * 2 + 3 * varints.max_size + @outages.max_encoded_size()
 }
 
+pub spec fn Screening.encoded(self) -> [u8] {
+  opaque
+
+  (if @watch is some(watch) { encoded(1) + watch.encoded() } else { encoded(0) })
+    + @outages.encoded()
+}
+
 pub fn Screening.encode(self, edit output: List<u8>) {
+  claim output == old output + @encoded()
+
   varints.put(edit output, Int(@watch is not none))
   if @watch is some(watch) { watch.encode(edit output) }
   @outages.encode(edit output)
@@ -190,6 +276,12 @@ pub fn Screening.encode(self, edit output: List<u8>) {
 
 // Returns none if a field is out of range, or the outages couldn't have happened.
 pub fn Screening.decode(edit input: Cursor) -> Screening? {
+  claim every original: Screening {
+    if original.encoded().is_prefix_of(old input.rest) {
+      succeeds and result == original and has_read(old input, original.encoded(), input)
+    }
+  }
+
   watch: Watch? = match varints.read(edit input) {
     0 => none
     1 => try Watch.decode(edit input)
@@ -199,7 +291,21 @@ pub fn Screening.decode(edit input: Cursor) -> Screening? {
   Screening { watch, outages: try Outages.decode(edit input) }
 }
 
+spec fn Watch.encoded(self) -> [u8] {
+  opaque
+
+  encoded_strain(@screen.lowest)
+    + encoded_strain(@screen.highest)
+    + varints.encoded_pair(u16(@screen.step))
+    + encoded(@screen.wait)
+    + encoded(@since)
+    + encoded_strain(@previous)
+    + encoded(@wait_end)
+}
+
 fn Watch.encode(self, edit output: List<u8>) {
+  claim output == old output + @encoded()
+
   varints.put_strain(edit output, @screen.lowest)
   varints.put_strain(edit output, @screen.highest)
   output.put_le16(u16(@screen.step))
@@ -210,6 +316,12 @@ fn Watch.encode(self, edit output: List<u8>) {
 }
 
 fn Watch.decode(edit input: Cursor) -> Watch? {
+  claim every original: Watch {
+    if original.encoded().is_prefix_of(old input.rest) {
+      succeeds and result == original and has_read(old input, original.encoded(), input)
+    }
+  }
+
   lowest = varints.read_strain(edit input)
   highest = varints.read_strain(edit input)
   step = varints.read_pair(edit input)

@@ -34,7 +34,15 @@ pub inline fn read(edit input: Cursor) -> Size {
 }
 
 // Reads a number that may be too large for a Size. Returns none if it's too large for an Int.
-pub inline fn read_wide(edit input: Cursor) -> Wide? { Wide.of(try Int.of(input.varint())) }
+pub inline fn read_wide(edit input: Cursor) -> Wide? {
+  claim every number: Wide {
+    if encoded(number).is_prefix_of(old input.rest) {
+      succeeds and result == number and has_read(old input, encoded(number), input)
+    }
+  }
+
+  Wide.of(try Int.of(input.varint()))
+}
 
 // Reads a number that always takes two bytes.
 pub inline fn read_pair(edit input: Cursor) -> u16 {
@@ -47,6 +55,16 @@ pub inline fn read_pair(edit input: Cursor) -> u16 {
   input.le16()
 }
 
+pub spec fn encoded_strain(strain: i16) -> [u8] { encoded_pair(u16.wrap(strain)) }
+
 pub inline fn put_strain(edit output: List<u8>, strain: i16) { output.put_le16(u16.wrap(strain)) }
 
-pub inline fn read_strain(edit input: Cursor) -> i16 { i16.wrap(read_pair(edit input)) }
+pub inline fn read_strain(edit input: Cursor) -> i16 {
+  claim every strain: i16 {
+    if encoded_strain(strain).is_prefix_of(old input.rest) {
+      succeeds and result == strain and has_read(old input, encoded_strain(strain), input)
+    }
+  }
+
+  i16.wrap(read_pair(edit input))
+}
