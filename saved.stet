@@ -87,6 +87,7 @@ spec fn Saved.summary(self) -> Summary {
 spec fn Saved.shrinks_to(self, after: Saved) -> Bool {
   @summary().leads_to([], after.summary())
     and after.now == @now
+    and after.screening == @screening
     and after.is_in_the_past() == @is_in_the_past()
 }
 
@@ -144,13 +145,14 @@ spec fn fields_of(
     + reversals.encoded()
 }
 
-// Whether some bytes read back as this log's size, clock, histograms and replay.
+// Whether some bytes read back as this log's size, clock, histograms, replay and screening.
 pub spec fn StrainLog.is_saved_as(self, output: [u8]) -> Bool {
   @now == @backlog.start
     and output.size <= 1 << 48
     and Saved.decode(output) returns saved
     and saved.bytes == @bytes()
     and saved.now == @now
+    and saved.screening == @screening
     and saved.tally == @recorder.history.tally
     and saved.halves == @recorder.history.halves
     and saved.reversals.points() == @recorder.points()
@@ -176,10 +178,12 @@ fn encode(
   reversals: Archive,
   screening: Screening,
 ) -> List<u8> {
-  proved require can_add_up(now, tally, halves, reversals)
+  proved require can_add_up(now, tally, halves, reversals), screening.is_possible_at(now)
 
   claim never panics
-  claim Saved.decode(result) returns saved and saved.has(bytes, now, tally, halves, reversals)
+  claim Saved.decode(result) returns saved
+    and saved.has(bytes, now, tally, halves, reversals)
+    and saved.screening == screening
 
   // A list that grew would ask the heap for more than twice its size.
   var output = List<u8>()
@@ -197,6 +201,7 @@ fn encode(
     screening.encode(edit output)
   }
 
+  spec start = output.size
   varints.put(edit output, bytes)
   halves.encode(edit output)
   varints.put(edit output, now)
@@ -205,7 +210,14 @@ fn encode(
   spec contents = output
 
   output.put_le32(crc.crc32(0, output))
-  prove output[magic.size..contents.size] == fields_of(bytes, now, tally, halves, reversals)
+  prove output[start..contents.size] == fields_of(bytes, now, tally, halves, reversals)
+  prove if screening == Screening.new() {
+    output.starts_with(magic) and start == magic.size
+  } else {
+    output.starts_with(screened_magic)
+      and output[magic.size..contents.size] == screening.encoded() + output[start..contents.size]
+  }
+
   output
 }
 
@@ -219,6 +231,7 @@ pub fn StrainLog.restore(input: [u8], bytes: Size? = none) -> StrainLog fails Re
     Saved.decode(input) returns saved
       and saved.summary().leads_to([], result.summary())
       and result.now == saved.now
+      and result.screening == saved.screening
       and result.bytes() == (bytes else saved.default_bytes(input.size))
   }
 
@@ -395,14 +408,18 @@ fn Saved.decode(input: [u8]) -> Saved fails RestoreError {
   end = input.size - checksum_size
   if end < magic.size or input.le32(end) != crc.crc32(0, input[..end]) { fail :damaged }
 
-  saved = Saved.decode_fields(input[magic.size..end], is_old, is_screened) catch cursor.Error(_) {
-    fail :damaged
+  var fields = cursor.new(input[magic.size..end])
+  screening = if is_screened {
+    (Screening.decode(edit fields) catch cursor.Error(_) { none }) else fail :damaged
+  } else {
+    Screening.new()
   }
 
+  saved = Saved.decode_fields(fields.rest, is_old, screening) catch cursor.Error(_) { none }
   saved else fail :damaged
 }
 
-fn Saved.decode_fields(fields: [u8], is_old: Bool, is_screened: Bool) -> Saved? {
+fn Saved.decode_fields(fields: [u8], is_old: Bool, screening: Screening) -> Saved? {
   claim every size: Size {
     every time: Time {
       every counts: Histogram {
@@ -410,10 +427,12 @@ fn Saved.decode_fields(fields: [u8], is_old: Bool, is_screened: Bool) -> Saved? 
           every kept: Archive {
             if not is_old
                 and fields == fields_of(size, time, counts, half_counts, kept)
-                and can_add_up(time, counts, half_counts, kept) {
+                and can_add_up(time, counts, half_counts, kept)
+                and screening.is_possible_at(time) {
               succeeds
                 and result is some(saved)
                 and saved.has(size, time, counts, half_counts, kept)
+                and saved.screening == screening
             }
           }
         }
@@ -422,7 +441,6 @@ fn Saved.decode_fields(fields: [u8], is_old: Bool, is_screened: Bool) -> Saved? 
   }
 
   var input = cursor.new(fields)
-  screening = if is_screened { try Screening.decode(edit input) } else { Screening.new() }
   bytes: Size? = if is_old { none } else { varints.read(edit input) }
   halves = if is_old { Histogram.new() } else { Histogram.decode(edit input) }
   now = try Time.of(varints.read(edit input))

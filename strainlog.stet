@@ -10,6 +10,7 @@ import hint
 import ./core/archive { Archive, Bookmark, stands_for }
 import ./core/backlog { Backlog }
 import ./core/burden
+import ./core/gauge as gauges { Gauge }
 import ./core/histogram { Histogram }
 import ./core/history { History, recent_size }
 import ./core/outages as outage_lists
@@ -77,6 +78,10 @@ pub type StrainLog {
   claim @backlog.waits_for(@recorder, @now - @backlog.start)
     and @now - @backlog.start <= @backlog.limit
 
+  // The backlog is closed during a wait.
+  claim @screening.is_possible_at(@now)
+    and (@backlog.limit == 0 or @screening.gauge(@now).wait_end <= @now)
+
 // What the log would hold if it kept every reversal in its backlog.
 internal spec fn StrainLog.summary(self) -> Summary { summary_of(@backlog, @recorder, @now) }
 
@@ -85,6 +90,9 @@ spec fn summary_of(waiting: Backlog, settled: Recorder, now: Int) -> Summary {
 
   settled.summary().followed_by(waiting.window[1..now - waiting.start + 1])
 }
+
+// The clock, the screen, what it remembers, and the outages.
+internal spec fn StrainLog.gauge(self) -> Gauge { @screening.gauge(@now) }
 
 // Whether the log has the reversals of these readings, apart from small cycles that it has tallied.
 pub spec fn StrainLog.has_logged(self, readings: [Strain]) -> Bool {
@@ -97,10 +105,23 @@ pub spec fn StrainLog.accepts(self, readings: [Strain], after: StrainLog) -> Boo
     and after.recorder.history.has_memory_of(@recorder.history)
 }
 
+// Whether `after` is what this log may become by screening these readings, and accepting the rest.
+pub spec fn StrainLog.takes(self, readings: [Strain], after: StrainLog) -> Bool {
+  @accepts(@gauge().logged(readings), after)
+    and after.gauge() == @gauge().after_all(readings)
+    and after.now == @now + readings.size
+}
+
+// Whether the log has no room for this reading, which is neither screened out nor a new extreme.
+pub spec fn StrainLog.refuses(self, strain: Strain) -> Bool {
+  @is_full() and @surrounds(strain) and not @gauge().stops(strain)
+}
+
 // Whether `after` is this log with no readings left waiting. That's all that a question may change.
 pub spec fn StrainLog.catches_up_to(self, after: StrainLog) -> Bool {
   @accepts([], after)
     and after.now == @now
+    and after.screening == @screening
     and after.now == after.backlog.start
     and (@now > @backlog.start or identical(after, self))
 }
@@ -129,6 +150,7 @@ pub fn StrainLog.new(bytes: Size, tick: Tick = 1) -> StrainLog {
   claim never panics
   claim terminates
   claim result.has_logged([]) and result.now == 0 and result.bytes() == bytes
+  claim result.gauge() == Gauge.new()
 
   StrainLog {
     backlog: Backlog.new(bytes, start: 0),
@@ -142,11 +164,11 @@ pub inline fn StrainLog.add(edit self, strain: Strain) fails Refusal {
   claim never panics
   claim terminates
   claim if succeeds {
-    (old self).accepts([strain], self) and @now == old @now + 1 and @has_just_had(strain)
+    (old self).takes([strain], self) and (@gauge().is_in_outage or @has_just_logged(strain))
   }
 
   claim if fails { identical(self, old self) }
-  claim if fails :full { @is_full() and @surrounds(strain) }
+  claim if fails :full { @refuses(strain) }
   claim if fails :out_of_time { @now == max_time }
 
   // As it's unsigned, one compare shows that it's a place in the backlog.
@@ -171,6 +193,15 @@ pub inline fn StrainLog.add(edit self, strain: Strain) fails Refusal {
 
 // Takes a reading that can't wait.
 fn StrainLog.add_now(edit self, strain: Strain) fails Refusal {
+  claim never panics
+  claim if succeeds {
+    (old self).takes([strain], self) and (@gauge().is_in_outage or @has_just_logged(strain))
+  }
+
+  claim if fails { identical(self, old self) }
+  claim if fails :full { @refuses(strain) }
+  claim if fails :out_of_time { @now == max_time }
+
   time = @now
   if @screening.stops(time, strain) {
     @pass_time(1)
@@ -183,6 +214,8 @@ fn StrainLog.add_now(edit self, strain: Strain) fails Refusal {
 
 // Logs a reading that fills the backlog, or finds it closed.
 inline fn StrainLog.log_now(edit self, strain: Strain) fails Refusal {
+  proved require @gauge().wait_end <= @now
+
   claim never panics
   claim if succeeds {
     (old self).accepts([strain], self) and @now == old @now + 1 and @has_just_had(strain)
@@ -216,9 +249,9 @@ pub inline fn StrainLog.add_all(edit self, readings: [Strain]) fails Refusal {
   claim never panics
   claim terminates
   claim 0 <= @now - old @now <= readings.size
-    and (old self).accepts(readings[..@now - old @now], self)
+    and (old self).takes(readings[..@now - old @now], self)
   claim succeeds == (@now == old @now + readings.size)
-  claim if fails :full { @is_full() and @surrounds(readings[@now - old @now]) }
+  claim if fails :full { @refuses(readings[@now - old @now]) }
   claim if fails :out_of_time { @now == max_time }
 
   if @can_hold(readings.size) and @screening.is_off() {
@@ -228,13 +261,24 @@ pub inline fn StrainLog.add_all(edit self, readings: [Strain]) fails Refusal {
   } else {
     hint.cold_path()
     @add_many(readings)
+    return
   }
+
+  proof admitting_is_taking(old self, readings, self)
 }
 
 // Takes a batch that needs vector code to screen it, or that can't all wait.
 simd fn StrainLog.add_many(edit self, readings: [Strain]) fails Refusal {
+  claim never panics
+  claim 0 <= @now - old @now <= readings.size
+    and (old self).takes(readings[..@now - old @now], self)
+  claim succeeds == (@now == old @now + readings.size)
+  claim if fails :full { @refuses(readings[@now - old @now]) }
+  claim if fails :out_of_time { @now == max_time }
+
   if @can_hold(readings.size) and @screening.admit_many(readings) {
     @hold(readings)
+    proof admitting_is_taking(old self, readings, self)
   } else {
     @add_in_runs(readings)
   }
@@ -247,6 +291,8 @@ inline fn StrainLog.can_hold(self, count: Size) -> Bool {
 // This has the same effect as `add_in_runs`, which would find at most one run.
 inline fn StrainLog.hold(edit self, readings: [Strain]) {
   proved require @can_hold(readings.size)
+
+  claim (old self).accepts(readings, self) and @now == old @now + readings.size
 
   waiting = @waiting()
 
@@ -262,9 +308,9 @@ inline fn StrainLog.hold(edit self, readings: [Strain]) {
 simd fn StrainLog.add_in_runs(edit self, readings: [Strain]) fails Refusal {
   claim never panics
   claim 0 <= @now - old @now <= readings.size
-    and (old self).accepts(readings[..@now - old @now], self)
+    and (old self).takes(readings[..@now - old @now], self)
   claim succeeds == (@now == old @now + readings.size)
-  claim if fails :full { @is_full() and @surrounds(readings[@now - old @now]) }
+  claim if fails :full { @refuses(readings[@now - old @now]) }
   claim if fails :out_of_time { @now == max_time }
 
   // Inside `add_many`, this would slow down every short batch.
@@ -272,20 +318,24 @@ simd fn StrainLog.add_in_runs(edit self, readings: [Strain]) fails Refusal {
 
   var at = 0
   while at < readings.size {
-    invariant 0 <= at <= readings.size
-      and @now == old @now + at
-      and (old self).accepts(readings[..at], self)
+    invariant 0 <= at <= readings.size and (old self).takes(readings[..at], self)
+    invariant at == 0 or @gauge().is_in_outage or @has_just_logged(readings[at - 1])
 
-    spec before = @summary()
+    spec before = self
     run_size = if at > 0 { @next_run_size(readings[at - 1..]) } else { 0 }
     if run_size > 0 {
       accepted = @add_run(readings[at - 1..at + run_size])
       @screening.note_logged(readings[at - 1 + accepted])
-      proof accepts_more((old self).summary(), before, @summary(), readings, at, at + accepted)
+      proof {
+        gauges.good_readings_are_logged(before.gauge(), readings[at..at + accepted])
+        takes_more(old self, before, self, readings, at, at + accepted)
+      }
+
       if accepted < run_size { fail :full }
       at += run_size
     } else {
       @add(readings[at])
+      proof takes_more(old self, before, self, readings, at, at + 1)
       at += 1
     }
   }
@@ -306,6 +356,7 @@ fn whole_blocks(size: Size) -> Size { size - size % block_size }
 fn StrainLog.add_run(edit self, window: [Strain]) -> Size {
   proved require window.size % block_size == 1, 1 < window.size <= max_readings + 1
   proved require @now + window.size - 1 <= max_time, @recorder.has_moved(), @has_just_had(window[0])
+  proved require @gauge().wait_end <= @now
 
   claim never panics
   claim result < window.size
@@ -387,11 +438,19 @@ pub fn StrainLog.skip(edit self, periods: Size) fails Refusal {
     succeeds and (old self).accepts([], self) and @now == old @now + periods
   }
 
+  claim @gauge() == (old self).gauge().after_skip(periods)
+
   @pass_time(periods)
   @screening.note_skip(@now - periods, @now)
 }
 
 fn StrainLog.pass_time(edit self, periods: Size) fails Refusal {
+  claim if old @now + periods > max_time {
+    fails :out_of_time and identical(self, old self)
+  } else {
+    succeeds and (old self).accepts([], self) and @now == old @now + periods and @backlog.limit == 0
+  }
+
   if periods > max_time - @now { fail :out_of_time }
   @catch_up()
   @now += periods
@@ -400,23 +459,57 @@ fn StrainLog.pass_time(edit self, periods: Size) fails Refusal {
 
 // Sets or replaces the screen. That ends any wait, and the next reading's step isn't tested.
 pub fn StrainLog.set_screen(edit self, screen: Screen) fails ScreenError {
+  claim never allocates
+  claim never panics
+  claim terminates
+  claim if screen.lowest > screen.highest {
+    fails and identical(self, old self)
+  } else {
+    succeeds and (old self).accepts([], self) and @gauge() == (old self).gauge().with_screen(screen)
+  }
+
   if screen.lowest > screen.highest { fail :lowest_above_highest }
   @screening.set(@now, screen)
 }
 
 // Removes any screen, and keeps the outages.
-pub fn StrainLog.remove_screen(edit self) { @screening.set(@now, none) }
+pub fn StrainLog.remove_screen(edit self) {
+  claim never allocates
+  claim never panics
+  claim terminates
+  claim (old self).accepts([], self) and @gauge() == (old self).gauge().with_screen(none)
 
-pub fn StrainLog.screen(self) -> Screen? { @screening.screen() }
+  @screening.set(@now, none)
+}
+
+pub fn StrainLog.screen(self) -> Screen? {
+  claim never allocates
+  claim never panics
+  claim terminates
+  claim result == @gauge().screen
+
+  @screening.screen()
+}
 
 // Returns how many readings have been screened out.
 pub fn StrainLog.screened_count(self) -> Int {
+  claim never allocates
+  claim never panics
+  claim terminates
+  claim result == @gauge().outages.sum(outage => outage.count)
+
   @screening.outages.listed().sum(outage => outage.count)
 }
 
 // Returns the outages, oldest first, with any that's still going on. There are 16 at most, since
 // the two closest become one when a 17th begins.
-pub fn StrainLog.outages(self) -> List<Outage> { copy @screening.outages.listed() }
+pub fn StrainLog.outages(self) -> List<Outage> {
+  claim never panics
+  claim terminates
+  claim result == @gauge().outages and result.size <= 16
+
+  copy @screening.outages.listed()
+}
 
 // Lends `read` an iterator over the surviving reversals, and returns what `read` does. They come
 // oldest first, and end with the newest reading.

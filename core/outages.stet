@@ -3,7 +3,7 @@
 import cursor { Cursor }
 import ./gauge { are_apart, closest_pair, joined, outage_of, recorded }
 import ./rainflow { Reversal, Strain, Time, max_time }
-import ./varints { encoded, encoded_strain, has_read }
+import ./varints { has_read }
 
 pub const max_outages = 16
 
@@ -107,7 +107,7 @@ pub fn Outages.max_encoded_size(self) -> Int {
 pub spec fn Outages.encoded(self) -> [u8] {
   opaque
 
-  encoded(@size) + encoded(@next_time) + @encoded_from(0)
+  varints.encoded(@size) + varints.encoded(@next_time) + @encoded_from(0)
 }
 
 spec fn Outages.encoded_from(self, index: Int) -> [u8] {
@@ -166,11 +166,11 @@ pub fn Outages.decode(edit input: Cursor) -> Outages? {
 spec fn Outage.encoded(self) -> [u8] {
   opaque
 
-  encoded(@first)
-    + encoded(@last)
-    + encoded(@count)
-    + encoded_strain(@lowest)
-    + encoded_strain(@highest)
+  varints.encoded(@first)
+    + varints.encoded(@last)
+    + varints.encoded(@count)
+    + varints.encoded_strain(@lowest)
+    + varints.encoded_strain(@highest)
 }
 
 fn Outage.encode(self, edit output: List<u8>) {

@@ -9,7 +9,7 @@ import ./outages as outage_lists { Outages }
 import ./rainflow { Reversal, Strain, StrainRange, Time, distance, max_time }
 import ./sieve { narrow_distance }
 import ./turns { block_size }
-import ./varints { encoded, encoded_strain, has_read }
+import ./varints { has_read }
 
 // More readings than this are worth a call of vector code.
 const max_few = 8
@@ -262,7 +262,7 @@ pub fn Screening.max_encoded_size(self) -> Int {
 pub spec fn Screening.encoded(self) -> [u8] {
   opaque
 
-  (if @watch is some(watch) { encoded(1) + watch.encoded() } else { encoded(0) })
+  (if @watch is some(watch) { varints.encoded(1) + watch.encoded() } else { varints.encoded(0) })
     + @outages.encoded()
 }
 
@@ -294,13 +294,13 @@ pub fn Screening.decode(edit input: Cursor) -> Screening? {
 spec fn Watch.encoded(self) -> [u8] {
   opaque
 
-  encoded_strain(@screen.lowest)
-    + encoded_strain(@screen.highest)
+  varints.encoded_strain(@screen.lowest)
+    + varints.encoded_strain(@screen.highest)
     + varints.encoded_pair(u16(@screen.step))
-    + encoded(@screen.wait)
-    + encoded(@since)
-    + encoded_strain(@previous)
-    + encoded(@wait_end)
+    + varints.encoded(@screen.wait)
+    + varints.encoded(@since)
+    + varints.encoded_strain(@previous)
+    + varints.encoded(@wait_end)
 }
 
 fn Watch.encode(self, edit output: List<u8>) {

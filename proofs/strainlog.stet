@@ -14,6 +14,22 @@ spec fn StrainLog.has_just_had(self, strain: Strain) -> Bool {
   reading.time == @now - 1 and reading.strain == strain
 }
 
+// The same, and the screen has let it through.
+spec fn StrainLog.has_just_logged(self, strain: Strain) -> Bool {
+  @has_just_had(strain)
+    and @gauge().wait_end <= @now
+    and (@gauge().screen is none or @gauge().previous == strain)
+}
+
+proof fn admitting_is_taking(before: StrainLog, readings: [Strain], after: StrainLog) {
+  require before.can_hold(readings.size), before.screening.admits(readings, true, after.screening)
+  require before.accepts(readings, after), after.now == before.now + readings.size
+
+  claim before.takes(readings, after)
+
+  gauges.good_readings_are_logged(before.gauge(), readings)
+}
+
 proof fn waiting_is_accepting(
   before: Backlog,
   after: Backlog,
@@ -35,20 +51,27 @@ proof fn waiting_is_accepting(
   claim earlier.leads_to(readings, later)
 }
 
-proof fn accepts_more(
-  first: Summary,
-  middle: Summary,
-  last: Summary,
+proof fn takes_more(
+  first: StrainLog,
+  middle: StrainLog,
+  last: StrainLog,
   readings: [Strain],
   from: Int,
   to: Int,
 ) {
   require 0 <= from <= to <= readings.size
-  require first.leads_to(readings[..from], middle), middle.leads_to(readings[from..to], last)
+  require first.takes(readings[..from], middle), middle.takes(readings[from..to], last)
 
-  claim first.leads_to(readings[..to], last)
+  claim first.takes(readings[..to], last)
 
-  thinning.leads_on(first, readings[..from], middle, readings[from..to], last)
+  gauges.batches_join(first.gauge(), readings, from, to)
+  thinning.leads_on(
+    first.summary(),
+    first.gauge().logged(readings[..from]),
+    middle.summary(),
+    middle.gauge().logged(readings[from..to]),
+    last.summary(),
+  )
 }
 
 proof fn refusal_is_surrounded(log: StrainLog, strain: Strain) {
@@ -93,7 +116,7 @@ pub proof fn restoring_loses_nothing(
 
   claim if StrainLog.restore(saved, bytes) fails problem { problem is :no_room }
   claim if StrainLog.restore(saved, bytes) returns restored {
-    restored.has_logged(readings) and restored.now == log.now
+    restored.has_logged(readings) and restored.now == log.now and restored.gauge() == log.gauge()
   }
 
   // Unless it's given other bytes, a log of up to 16 MiB carries on in the memory that it had.
