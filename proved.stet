@@ -158,13 +158,11 @@ fn make(call: Call, edit log: StrainLog, edit events: List<Event>) {
     :add(strain) => {
       log.add(strain) catch _ { return }
       note_readings(edit events, [strain])
-      proof strainlog.logging_goes_on(old log, logged, (old log).gauge().logged([strain]), log)
     }
     :add_all(readings) => {
       log.add_all(readings) catch _ {}
       taken = readings[..log.now - start]
       note_readings(edit events, taken)
-      proof strainlog.logging_goes_on(old log, logged, (old log).gauge().logged(taken), log)
     }
     :skip(periods) => {
       log.skip(periods) catch _ { return }
@@ -199,8 +197,6 @@ fn note_readings(edit events: List<Event>, readings: [Strain]) {
 
   for i, strain in readings {
     invariant is_reported(story_of(events)) and story_of(events).gauge.now == before.gauge.now + i
-    invariant story_of(events).gauge == before.gauge.after_all(readings[..i])
-    invariant story_of(events).logged == before.logged + before.gauge.logged(readings[..i])
 
     spec story = story_of(events)
     proof gauges.recording_loses_nothing(

@@ -377,6 +377,7 @@ fn Saved.resumed(self, bytes: Size) -> Recorder fails RestoreError {
   proved require @is_tidy(), history.can_hold(@history(), bytes)
 
   claim fails == not @is_in_the_past()
+  claim if fails { fails :damaged }
   claim if succeeds {
     result.is_sound()
       and result.summary() == @summary()

@@ -212,7 +212,7 @@ fn StrainLog.add_now(edit self, strain: Strain) fails Refusal {
   }
 }
 
-// Logs a reading that fills the backlog, or finds it closed.
+// Logs a reading that has passed the screen, and leaves none waiting.
 inline fn StrainLog.log_now(edit self, strain: Strain) fails Refusal {
   proved require @gauge().wait_end <= @now
 
@@ -295,7 +295,6 @@ inline fn StrainLog.hold(edit self, readings: [Strain]) {
   claim (old self).accepts(readings, self) and @now == old @now + readings.size
 
   waiting = @waiting()
-
   @backlog.put_all(waiting, readings)
   if readings.size > block_size {
     @backlog.mark_run(waiting + 1, whole_blocks(readings.size - 1))

@@ -156,11 +156,7 @@ pub inline fn Screening.admit_few(edit self, readings: [Strain]) -> Bool {
   if readings.size > max_few { return false }
 
   var previous = watch.previous
-  for i, strain in readings {
-    invariant previous == (if i == 0 { watch.previous } else { readings[i - 1] })
-    invariant are_rest_good(watch.screen, readings[..i])
-      and (i == 0 or not is_bad(watch.screen, watch.previous, readings[0]))
-
+  for strain in readings {
     if not watch.screen.passes(previous, strain) { return false }
     previous = strain
   }
@@ -199,10 +195,6 @@ pub inline fn Screening.good_run_size(self, window: [Strain]) -> Size {
   var size = 0
   while size + block_size < window.size
       and watch.screen.passes_rest<16>(window[size..size + block_size + 1]) {
-    invariant size < window.size
-      and size % block_size == 0
-      and are_rest_good(watch.screen, window[..size + 1])
-
     size += block_size
   }
 

@@ -48,16 +48,8 @@ pub proof fn recording_loses_nothing(
   claim every outage in next { outage.last <= reading.time }
 
   all = listed + [outage_of(reading)]
-  a_new_outage_counts(listed, screened, reading)
   joining_loses_nothing(all, screened + [reading], all.size - 2)
   joining_loses_nothing(all, screened + [reading], closest_pair(all))
-  unfold recorded(listed, is_in_outage, reading)
-}
-
-proof fn a_new_outage_counts(listed: [Outage], screened: [Reversal], reading: Reversal) {
-  require accounts_for(listed, screened), every outage in listed { outage.last < reading.time }
-
-  claim accounts_for(listed + [outage_of(reading)], screened + [reading])
 }
 
 proof fn joining_loses_nothing(listed: [Outage], screened: [Reversal], at: Int) {
