@@ -1,7 +1,7 @@
 # Notes
 
 ## Open questions
-None.
+- **Does the limit of twice the time have to hold for batches of 4 to 16 readings?** It holds singly and for other batches. These take about 1 ns a reading more with a screen, which is up to twice as long for the wagon, but up to three times for a signal that hardly turns. Closing the gap would mean screening in the backlog, after readings have been accepted, which is a much larger change.
 
 ## Rules that must always hold
 Rules 1 to 4 are about the readings that were logged, and so neither refused nor screened out.
@@ -34,6 +34,7 @@ Rules 1 to 4 are about the readings that were logged, and so neither refused nor
 - The histogram counts by range alone. Each range below 16 has its own bin, and each doubling after that has eight. In both histograms, the bin that has the cutoff ends there.
 - The clock stops at 2^56 - 1 sample periods, and calls that would pass that fail with `:out_of_time`.
 - A reading that's refused is never the one that a step is measured from, and doesn't end an outage. A screen that's refused doesn't end a wait.
+- Rule 13 is about the readings that weren't refused. A nearly full log may refuse other readings if they're batched differently, or if it's restored into other memory.
 - Only a logged reading ends an outage, so one goes on across a skip or a change of screen. A 17th outage that's merged as it begins goes on as part of the merged one.
 - Setting the screen that a log already has counts as replacing it.
 - A log with no screen and no outage is saved as `SLG2`, which older programs can read. Any other is saved as `SLG3`.

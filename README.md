@@ -39,9 +39,11 @@ fn main() {
 
 | Call | What it does |
 |-|-|
-| `StrainLog.new(bytes, tick)` | Makes a log. It takes `bytes` of heap and a backlog of up to 8,194 more, once, and about 3 KB for itself |
+| `StrainLog.new(bytes, tick)` | Makes a log. It takes `bytes` of heap and a backlog of up to 8,194 more, once, and about 4 KB for itself |
 | `add(strain)`, `add_all(readings)` | Record i16 readings, taken at a steady rate |
 | `skip(periods)`, `now` | Move and read the clock, which counts sample periods |
+| `set_screen(screen)`, `remove_screen()`, `screen()` | Set or replace, remove and read the screen, which keeps out a faulty gauge's readings |
+| `outages()`, `screened_count()` | Describe the readings that were screened out |
 | `replay(reversals => …)` | Lends a closure an iterator over the surviving reversals, and returns what the closure does |
 | `kept_cycles()` | Pairs them into closed cycles and open half cycles |
 | `cutoff()`, `tallied_count()`, `histogram()` | Describe the whole cycles that were removed. The cutoff covers half cycles too |
@@ -50,7 +52,7 @@ fn main() {
 
 The calls from `replay` to `save` need a log that can be changed, such as a `var` or an `edit` parameter, because each first takes in the readings that are waiting. That changes no later answer. It's also why `replay` takes a closure, since a call that changes a log can't return a borrow of it. For a list, write `log.replay(all => all.list())`.
 
-There's one cutoff for the whole log, and it never comes down. Every later cycle up to the cutoff is tallied as it closes, even if there's room again. So a history of equal cycles ends up almost all in the histogram: 16 KiB keeps 3,000 of them, but only one of 4,000. An hour of a faulty gauge, or a long ramp, can also lift the cutoff above every real cycle that follows.
+There's one cutoff for the whole log, and it never comes down. Every later cycle up to the cutoff is tallied as it closes, even if there's room again. So a history of equal cycles ends up almost all in the histogram: 16 KiB keeps 3,000 of them, but only one of 4,000. A long ramp, or a faulty gauge that isn't screened out, can also lift the cutoff above every real cycle that follows.
 
 The memory can fill with swings that haven't closed. In 16 KiB, that takes thousands that keep growing or shrinking, not counting smaller cycles between them. By then every closed cycle has been tallied, however large.
 
@@ -58,6 +60,47 @@ The memory can fill with swings that haven't closed. In 16 KiB, that takes thous
 - If too few swings are growing, a turn that closes no cycle fails with `:full` and changes nothing, and `add_all` stops at that reading. Call `skip(1)` to keep the clock right, and carry on. A reading that closes a cycle is always accepted, and so is a new highest or lowest strain.
 
 A save records the log's `bytes`, and `restore` carries on in that much memory unless it's given another size. So that forged bytes can't demand any amount, it takes on its own no more than 16 MiB or the save's length, whichever is larger. Pass `bytes` to restore a larger log in full. An older save, which starts with `SLG1`, has no size in it, and gets only its own length.
+
+## Screening out a faulty gauge
+
+A new log believes every reading. A **screen** keeps out those that can't be real, and lists them as **outages**.
+
+```stet
+import wagon/strainlog { Screen, StrainLog }
+
+fn main() {
+  var log = StrainLog.new(1000)
+  log.set_screen(Screen { lowest: -1000, highest: 1000, step: 300, wait: 2 })
+  log.add_all([0, 200, 100, 5000, 100, 120, 140, 160, 50])
+
+  for reversal in log.replay(all => all.list()) {
+    Console.print("{reversal.strain} at {reversal.time}")
+  }
+
+  for outage in log.outages() {
+    Console.print("{outage.count} readings screened out from {outage.first} to {outage.last}")
+    Console.print("  with strains from {outage.lowest} to {outage.highest}")
+  }
+}
+```
+```text
+0 at 0
+200 at 1
+100 at 2
+160 at 7
+50 at 8
+4 readings screened out from 3 to 6
+  with strains from 100 to 5000
+```
+
+**A screen can't tell a fault from a load.** A fault that stays within the screen is logged as real, and a real load beyond it, such as a hard shunting blow, appears only in an outage. So read the outages at the depot.
+
+- A reading is bad if it's below `lowest` or above `highest`, or more than `step` from the reading one period earlier, even if that one was screened out. So the 100 after the 5000 is bad too. After a skip of one period or more, there's no step to test.
+- A bad reading is screened out, and so is every reading in the `wait` periods after it. Another bad one starts the wait again, and skipped periods count toward it.
+- A screened reading moves the clock by one, and leaves the replay, the cutoff and the histograms as a skip would. It isn't a refusal, even in a full log, and `add_all` carries on past it.
+- Setting, replacing or removing the screen ends any wait, and the next reading's step isn't tested. A screen whose lowest is above its highest fails with `:lowest_above_highest`.
+- Screened readings with no logged reading between them are one outage, whose times are exact whatever the tick. The log lists 16. When a 17th begins, the two closest neighbors become one, or the oldest two on a tie. So an outage can span readings that were logged.
+- A save keeps the screen, any wait, the last reading and the outages, whatever memory it's restored into. An older save opens with no screen and no outage.
 
 ## The demo
 
@@ -92,7 +135,9 @@ With only AVX2, logging takes about 0.15 s longer. demo/benchmark.stet gives the
 | The wagon, with a noisy gauge | 40% | 1.2 ns | 0.8 ns |
 | White noise | 67% | 2.6 ns | 2.4 ns |
 
-A log of a few hundred bytes has no backlog, and `skip` empties it. So in such a log, or with a `skip` after every reading, the wagon takes 11 or 12 ns by `add`.
+With a screen and a healthy gauge, those three signals take 1.2 to 1.7 times as long by `add`, and up to 1.4 times by `add_all`. Batches of about 4 to 16 readings are the worst case, at up to twice as long for the wagon and about three times for a signal that hardly turns. That's still no slower than `add`.
+
+A log of a few hundred bytes has no backlog, and `skip` empties it, as does a screened reading. So in such a log, or with a `skip` after every reading, the wagon takes 12 to 14 ns by `add`.
 
 The call that finds the log full rewrites it in place, which takes roughly 0.1 ms for 16 KiB. A query such as `cutoff()` usually takes a microsecond or two to empty the backlog.
 
@@ -100,6 +145,7 @@ The call that finds the log full rewrites it in place, which takes roughly 0.1 m
 
 - The backlog takes at most half of `bytes`, up to 8 KiB, and two bytes more.
 - The call that handles the backlog, and any query, needs about 20 KB of stack, and at most 24 KiB.
+- The screen and the outages take under 1 KiB of the log itself, and no heap. `outages()` takes only its list.
 - In any state of a log, `cutoff()`, the two tallied counts and `replay` take no heap, and a histogram takes only its list.
 - `kept_cycles()` takes its two lists, and a stack of the open reversals.
 - `save()` takes its result, one temporary copy of the packed reversals, and at most 4 KiB more.
@@ -107,7 +153,7 @@ The call that finds the log full rewrites it in place, which takes roughly 0.1 m
 
 ## What's proved and what's tested
 
-proved.stet proves the four promises for a log of any size and tick, after any mix of `add`, `add_all`, `skip`, queries, and saving and restoring. They're about the readings that the log accepted, and the proof covers the code that ships, with its backlog, vector code and packing.
+proved.stet proves the four promises for a log of any size and tick, after any mix of `add`, `add_all`, `skip`, changes of screen, queries, and saving and restoring. They're about the readings that were logged, and the proof covers the code that ships, with its backlog, vector code and packing.
 - Every cycle larger than `cutoff()` is in `kept_cycles()`, with its exact peak and valley, as often as it happened. So is every swing that hasn't closed, apart from the tallied half cycles. Those are the oldest, and none is larger than `cutoff()`.
 - The kept closed cycles and `tallied_count()` add up to the original number of whole cycles. The open swings and `tallied_half_count()` add up to the original number of half cycles.
 - The highest and the lowest strain are in the replay.
@@ -115,13 +161,17 @@ proved.stet proves the four promises for a log of any size and tick, after any m
 
 The original cycles are those of a plain four-point rainflow count, which is written out in core/promises.stet.
 
+It proves these too, after the same calls:
+- Each reading that isn't refused is logged, or else counted in exactly one listed outage, whose times and strains enclose it. The outages' counts add up to `screened_count()`, which is the number screened out.
+- The readings that are screened out, and the outages, are exactly those of the rules in core/gauge.stet, which take one reading at a time. So they depend only on the readings, skips and changes of screen that weren't refused, and not on batches, queries or saves.
+
 These are proved of single calls, in strainlog.stet, saved.stet and proofs/strainlog.stet:
 - None of the log's calls panics or loops forever, even `restore` of forged bytes. So a reading that's waiting is never refused. That leaves out running out of heap or stack, and the closure that you give `replay`. The built code still has run-time checks and calls of `panic`, which `stet add` counts, but none can be set off.
-- `add`, `add_all`, `skip`, `cutoff`, the tallied counts and each step of a replay never allocate.
-- A refused `add` or `skip` changes nothing. `add_all` stops at a refusal, keeps just the readings before it, and moves the clock by that many.
-- A call only fails with `:full` if the reversals before the newest reading have no closed cycle, and don't fit in `bytes` even without the oldest swings that keep growing. The refused reading then lies between two strains that the log holds, so it's no new extreme. It only fails with `:out_of_time` if the clock would pass its limit.
+- `add`, `add_all`, `skip`, `cutoff`, the tallied counts, the calls that change or read the screen, `screened_count` and each step of a replay never allocate.
+- A refused `add`, `skip` or `set_screen` changes nothing. `add_all` stops at a refusal, takes just the readings before it, and moves the clock by that many.
+- A call only fails with `:full` if the reversals before the newest reading have no closed cycle, and don't fit in `bytes` even without the oldest swings that keep growing. The refused reading then lies between two strains that the log holds, so it's no new extreme, and it isn't one that the screen stops. It only fails with `:out_of_time` if the clock would pass its limit.
 - A packed reversal reads back with the same strain and tick.
-- A save decodes to the same size, clock, histograms and replay, with the same times. `restore` never calls a log's own save damaged, and only changes its strains by tallying more cycles and half cycles.
+- A save decodes to the same size, clock, histograms and replay, with the same times, and to the same screen, wait, last reading and outages. `restore` never calls a log's own save damaged, and only changes its strains by tallying more cycles and half cycles.
 - A log of up to 16 MiB that's restored without `bytes` has the `bytes` that it had. No save gets more on its own than 16 MiB or its length.
 - `restore` only fails with `:no_room` if the save has more than 32 + `bytes` / 10 open swings from the largest one on.
 - Each histogram's counts add up to its tallied count. The bin that's chosen for a range contains it, and its edges are within an eighth of that range of each other.
@@ -132,10 +182,11 @@ The proofs stop short of these, which are only tested:
 - That the cutoff is no higher than it has to be, in logging or in a restore: cycles go smallest first, and none until space runs low. A log that tallied every closed cycle would keep the four promises too.
 - That half cycles are only tallied where a reading or a restore would be refused, and no more than an eighth of the swings beyond what's needed.
 - That a full log accepts a reading that closes a cycle.
+- That a screened reading leaves the same times, cutoff and histograms as a skip, and that a screen changes none of those for a healthy gauge.
 - That the backlog changes no answer, and so that a query changes no later one.
 - That a log which is restored with the same `bytes`, or with none, fits, and carries on exactly as it would have. With none, that's for a log of up to 16 MiB.
 - That an older save opens.
 - That damaged bytes are refused.
 - The limits under Memory.
 
-tests/rules.tests checks generated histories against the three-point method of ASTM E1049, in logs with and without a backlog. tests/answers.tests checks that the answers, refusals and saved bytes are exactly those of a plain log with no backlog. tests/memory.tests and test/stack.sh check the heap and the stack. test/week.stet checks the four promises and the times on the built code, fed singly, by the second and by the hour, and slow/months.stet does that for the full 90 days. test/ramp.stet logs the longest ramp that strains allow.
+tests/rules.tests checks generated histories against the three-point method of ASTM E1049, in logs with and without a backlog. tests/answers.tests checks that the answers, refusals and saved bytes are exactly those of a plain log with no backlog, which skips the readings that a plain screen stops. tests/screen.tests has worked cases of the screen. tests/memory.tests and test/stack.sh check the heap and the stack. test/week.stet checks the four promises and the times on the built code, fed singly, by the second and by the hour, and slow/months.stet does that for the full 90 days. test/ramp.stet logs the longest ramp that strains allow, and test/faults.stet screens a day of a failing gauge.
