@@ -1,7 +1,7 @@
 # Notes
 
 ## Open questions
-- **Does the limit of twice the time have to hold for batches of 4 to 16 readings?** It holds singly and for other batches. These take about 1 ns a reading more with a screen, which is up to twice as long for the wagon, but up to three times for a signal that hardly turns. Closing the gap would mean screening in the backlog, after readings have been accepted, which is a much larger change.
+- **Does the limit of twice the time have to hold for batches of 2 to 16 readings?** It holds singly and for other batches. These take about 1 ns a reading more with a screen, which is up to twice as long for the wagon, but up to three times for a signal that hardly turns. Closing the gap would mean screening in the backlog, after readings have been accepted, which is a much larger change.
 
 ## Rules that must always hold
 Rules 1 to 4 are about the readings that were logged, and so neither refused nor screened out.

@@ -135,7 +135,7 @@ With only AVX2, logging takes about 0.15 s longer. demo/benchmark.stet gives the
 | The wagon, with a noisy gauge | 40% | 1.2 ns | 0.8 ns |
 | White noise | 67% | 2.6 ns | 2.4 ns |
 
-With a screen and a healthy gauge, those three signals take 1.2 to 1.7 times as long by `add`, and up to 1.4 times by `add_all`. Batches of about 4 to 16 readings are the worst case, at up to twice as long for the wagon and about three times for a signal that hardly turns. That's still no slower than `add`.
+With a screen and a healthy gauge, those three signals take 1.3 to 1.8 times as long by `add`, and up to 1.4 times by `add_all`. Batches of 2 to 16 readings are the worst case, at up to twice as long for the wagon and up to three times for a signal that hardly turns.
 
 A log of a few hundred bytes has no backlog, and `skip` empties it, as does a screened reading. So in such a log, or with a `skip` after every reading, the wagon takes 12 to 14 ns by `add`.
 

@@ -6,7 +6,6 @@ part saved, proofs/strainlog
 
 import crc
 import cursor
-import hint
 import ./core/archive { Archive, Bookmark, stands_for }
 import ./core/backlog { Backlog }
 import ./core/burden
@@ -187,7 +186,6 @@ pub inline fn StrainLog.add(edit self, strain: Strain) fails Refusal {
     return
   }
 
-  hint.cold_path()
   @add_now(strain)
 }
 
@@ -259,7 +257,6 @@ pub inline fn StrainLog.add_all(edit self, readings: [Strain]) fails Refusal {
   } else if @can_hold(readings.size) and @screening.admit_few(readings) {
     @hold(readings)
   } else {
-    hint.cold_path()
     @add_many(readings)
     return
   }
@@ -311,9 +308,6 @@ simd fn StrainLog.add_in_runs(edit self, readings: [Strain]) fails Refusal {
   claim succeeds == (@now == old @now + readings.size)
   claim if fails :full { @refuses(readings[@now - old @now]) }
   claim if fails :out_of_time { @now == max_time }
-
-  // Inside `add_many`, this would slow down every short batch.
-  hint.no_inline()
 
   var at = 0
   while at < readings.size {
