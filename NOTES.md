@@ -1,7 +1,7 @@
 # Notes
 
 ## Open questions
-- **Does the limit of twice the time have to hold for batches of 2 to 16 readings?** It holds singly and for other batches. These take about 1 ns a reading more with a screen, which is up to twice as long for the wagon, but up to three times for a signal that hardly turns. Closing the gap would mean screening in the backlog, after readings have been accepted, which is a much larger change.
+- **Should a restore take a tick that would make the times wrong?** The ticket allows any tick, but rule 4 wants each time to within a tick. A reversal at 19, saved with a tick of 10, reads 10. With a tick of 15 it would read 0, and with a tick of 1 it would still read 10. So just those restores fail, with `:uncertain_times`. A multiple of the save's tick never does. To allow them, rule 4 would have to be weakened.
 
 ## Rules that must always hold
 Rules 1 to 4 are about the readings that were logged, and so neither refused nor screened out.
@@ -9,13 +9,13 @@ Rules 1 to 4 are about the readings that were logged, and so neither refused nor
 1. Every cycle or half cycle larger than the reported cutoff is in the replay, with its exact peak and valley.
 2. No cycle is lost or counted twice: the kept and the tallied ones add up to the original count, for whole and half cycles separately.
 3. The highest and the lowest strain are always in the replay, and a new one is never refused for lack of room.
-4. The replay has only real reversals, in the order they happened, each with its time to within a tick.
+4. The replay has only real reversals, in the order they happened, each with its time to within a tick. That's the tick that the log has now.
 5. The log's memory never grows, however long it runs.
 6. Closed cycles are removed smallest first, and none until space has run low. A half cycle is only removed if it can never close, and a reading or a restore would otherwise be refused.
 7. Holding readings back changes no answer, and delays no refusal.
 8. No call panics or runs forever, whatever it's given.
 9. A log's own save is never refused as damaged.
-10. Asking a question changes no later answer. Nor does saving and restoring without `bytes`, in a log of up to 16 MiB.
+10. Asking a question changes no later answer. Nor does saving and restoring without `bytes` or `tick`, in a log of up to 16 MiB.
 11. No question copies the log, apart from the one copy of its packed reversals that `save` makes.
 12. No reading vanishes unreported. Each one that isn't refused is either logged or counted in exactly one listed outage, whose times and strains enclose it.
 13. The same readings are screened out, and the same outages listed, however they're batched, and whenever the log is questioned, or saved and restored.
@@ -31,6 +31,9 @@ Rules 1 to 4 are about the readings that were logged, and so neither refused nor
 - When it tallies half cycles, a log takes those that it needs, and then one more for each eight reversals that were packed, as far as the swings keep growing. A restore takes only those that it needs. If all the growing swings would make too little room, none is tallied.
 - `add_all` may run out of space a little later than `add`, and may keep the other of two equal strains. So the cutoff and some times can depend on how the readings were batched.
 - A save is refused as damaged, even with a good checksum, if it has too few readings for its contents: one for each reversal and each tallied half cycle, and two for each whole one. So is one with a half cycle above its cutoff.
+- A restore that's given a tick rounds the times down to it before it tallies anything. Where the log fits, only the replay's times change. The clock, a wait and the outages stay in sample periods.
+- A save places each reversal within one of its ticks, and before its clock. A restore fails with `:uncertain_times` if a new tick begins partway through that stretch, even for a reversal that it would then have tallied. An empty log takes any tick.
+- A save with a reversal in the future is damaged, even if a new tick would round that into the past.
 - The histogram counts by range alone. Each range below 16 has its own bin, and each doubling after that has eight. In both histograms, the bin that has the cutoff ends there.
 - The clock stops at 2^56 - 1 sample periods, and calls that would pass that fail with `:out_of_time`.
 - A reading that's refused is never the one that a step is measured from, and doesn't end an outage. A screen that's refused doesn't end a wait.
