@@ -40,6 +40,7 @@ fn main() {
 | Call | What it does |
 |-|-|
 | `StrainLog.new(bytes, tick)` | Makes a log. It takes `bytes` of heap and a backlog of up to 8,194 more, once, and about 4 KB for itself |
+| `tick()` | Reads the tick, in sample periods |
 | `add(strain)`, `add_all(readings)` | Record i16 readings, taken at a steady rate |
 | `skip(periods)`, `now` | Move and read the clock, which counts sample periods |
 | `set_screen(screen)`, `remove_screen()`, `screen()` | Set or replace, remove and read the screen, which keeps out a faulty gauge's readings |

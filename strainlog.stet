@@ -149,12 +149,21 @@ pub fn StrainLog.new(bytes: Size, tick: Tick = 1) -> StrainLog {
   claim never panics
   claim terminates
   claim result.has_logged([]) and result.now == 0 and result.bytes() == bytes
-  claim result.gauge() == Gauge.new()
+  claim result.tick() == tick and result.gauge() == Gauge.new()
 
   StrainLog {
     backlog: Backlog.new(bytes, start: 0),
     recorder: Recorder { history: History.new(bytes, tick) },
   }
+}
+
+// Returns the number of sample periods that the replay's times are rounded down to a multiple of.
+pub fn StrainLog.tick(self) -> Tick {
+  claim never allocates
+  claim never panics
+  claim terminates
+
+  @recorder.history.tick()
 }
 
 // Records the next reading, or screens it out. A refusal changes nothing.

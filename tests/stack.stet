@@ -10,6 +10,7 @@ export fn make_every_call(edit log: StrainLog, readings: [i16]) -> Int {
   }
 
   answers = log.cutoff()
+    + log.tick()
     + log.tallied_count()
     + log.histogram().size
     + log.tallied_half_count()
