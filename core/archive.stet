@@ -1,6 +1,6 @@
 // Stores reversals as packed swings, with exact strains and with times rounded down to a tick.
 
-part halves
+part halves, ticks
 
 import cursor { Cursor }
 import ./extremes { Extremes }

@@ -48,3 +48,42 @@ test "the oldest reversals can be removed, which makes room for others" (
     expect archive.read(edit bookmark) == reversal
   }
 }
+
+fn archive_of(reversals: [Reversal], tick: Tick) -> Archive {
+  var archive = Archive.new(8 + 10 * reversals.size, tick)
+  for reversal in reversals { expect archive.push(reversal) }
+  archive
+}
+
+test "rounding to a longer tick packs the reversals as that tick would have" (
+  readings: List<i16>,
+  gaps: [u32; 3],
+  ticks: (u16, u16),
+) {
+  (tick, longer) = (1 + Int(ticks.0), 1 + Int(ticks.0) + ticks.1)
+  var reversals = model.reversals(readings), time = 0
+  for i, edit reversal in reversals {
+    time += gaps[i % 3]
+    reversal.time = time
+  }
+
+  var archive = archive_of(reversals, tick), encoded = List<u8>(), expected = List<u8>()
+  archive.round_to(longer)
+
+  // A save starts from a copy too, which clears any bits that are left after the last swing.
+  archive.prefix(archive.end(), archive.capacity()).encode(edit encoded)
+  archive_of(model.rounded(reversals, tick), longer).encode(edit expected)
+  expect encoded == expected
+  for reversal in reverse model.rounded(model.rounded(reversals, tick), longer) {
+    expect archive.pop() == reversal
+  }
+}
+
+test "a new tick is allowed just if every time that a reversal could have had rounds alike" {
+  (tick, new_tick, now) = (each(1..=6), each(1..=9), each(1..=20))
+  for time in 0..now {
+    alike = List.filled_by(now, i => i).filter(other => other / tick == time / tick)
+    expect archive_of([Reversal { time, strain: 0 }], tick).can_round_to(new_tick, now)
+      == alike.all(other => other / new_tick == time / new_tick)
+  }
+}

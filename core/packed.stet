@@ -10,6 +10,7 @@
 part proofs/packed, proofs/paths
 
 import cursor { Cursor }
+import ./archive { Tick, recounted }
 import ./fields { has_same_bits, is_readable, ones, value_at }
 import ./histogram { Histogram }
 import ./pile { Pile, can_follow, is_course, smallest_cycle, strains_of, top_cycle }
@@ -328,6 +329,24 @@ pub fn PackedSwings.remove_before(edit self, start: Position) {
     proof header_is_smallest(@memory, bits_before(old @memory, index), header_at(@memory, index))
     prove @end.after(swing).bytes_needed() <= @capacity()
     if not @push(swing) { panic("swings that were packed before no longer fit") }
+  }
+}
+
+// Counts the swings in ticks of another length, in place. The first swing begins at `start`. It's
+// the points that are rounded, since the errors of rounded swings would add up.
+pub fn PackedSwings.recount(edit self, start: Time, from: Tick, to: Tick) {
+  count = @count()
+  var at = Position {}, ticks = start, new_ticks = recounted(start, from, to)
+  @rewind()
+  for _ in 0..count {
+    swing = read_next(@memory, edit at)
+    ticks += swing.ticks
+    next = recounted(ticks, from, to)
+    if not @push(Swing { range: swing.range, ticks: next - new_ticks }) {
+      panic("swings that were packed before no longer fit")
+    }
+
+    new_ticks = next
   }
 }
 
