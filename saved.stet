@@ -45,7 +45,7 @@ const max_frame_size = magic.size + 2 * varints.max_size + checksum_size
 // A save could be forged, so it only gets more memory than this if it's that long itself.
 const max_trusted_bytes = 16 * 1024 * 1024
 
-pub type RestoreError = not_a_log | damaged | no_room
+pub type RestoreError = not_a_log | damaged | no_room | uncertain_times
 
 RestoreError is Shown {
   fn text(self) -> Text {
@@ -53,6 +53,7 @@ RestoreError is Shown {
       :not_a_log => "these bytes aren't a strain log"
       :damaged => "the saved log is damaged"
       :no_room => "the saved log's open swings don't fit in the memory given"
+      :uncertain_times => "the saved times are too rough for that tick; use a multiple of the log's"
     }
   }
 }
@@ -224,7 +225,11 @@ fn encode(
 // Reads a saved log, and carries on in the memory that it had, up to 16 MiB or the length of
 // `input`. Pass `bytes` for any other size. If that's too few, it removes the smallest cycles, and
 // then the oldest half cycles.
-pub fn StrainLog.restore(input: [u8], bytes: Size? = none) -> StrainLog fails RestoreError {
+//
+// Pass `tick` to round the times down to another tick first. A multiple of the saved tick always
+// works. Any other fails if the save doesn't tell which new tick some reversal was in.
+pub fn StrainLog.restore(input: [u8], bytes: Size? = none, tick: Tick? = none) -> StrainLog
+    fails RestoreError {
   claim never panics
   claim terminates
   claim if succeeds {
@@ -251,6 +256,7 @@ pub fn StrainLog.restore(input: [u8], bytes: Size? = none) -> StrainLog fails Re
 
   var saved = Saved.decode(input)
   size = bytes else saved.default_bytes(input.size)
+  if tick is some(new_tick) { saved.round_to(new_tick) }
   saved.shrink_to(size)
   recorder = saved.resumed(size)
   StrainLog {
@@ -264,6 +270,15 @@ pub fn StrainLog.restore(input: [u8], bytes: Size? = none) -> StrainLog fails Re
 // An older save doesn't say how much memory its log had, so it gets enough for what it holds.
 fn Saved.default_bytes(self, length: Size) -> Size {
   min(@bytes else length, max(max_trusted_bytes, length))
+}
+
+fn Saved.round_to(edit self, tick: Tick) fails RestoreError {
+  // Rounding could move a forged time out of the future, where `resumed` would have found it.
+  if not @reversals.ends_before(@now) { fail :damaged }
+  if not @reversals.can_round_to(tick, @now) { fail :uncertain_times }
+
+  @reversals.round_to(tick)
+  if @reversals.size > 0 { @survey = @reversals.survey() }
 }
 
 // Removes the smallest closed cycles until a log of this size can hold the rest. It thins the whole

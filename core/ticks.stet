@@ -8,6 +8,8 @@ part of archive
 // Returns the new tick that an old one begins in.
 pub fn recounted(ticks: Time, from: Tick, to: Tick) -> Time { ticks * from / to }
 
+pub fn Archive.ends_before(self, now: Time) -> Bool { @size == 0 or @reversal_at(@last).time < now }
+
 // Whether it's known which new tick each reversal is in, given that they all came before `now`.
 pub fn Archive.can_round_to(self, tick: Tick, now: Time) -> Bool {
   var bookmark = Bookmark.new()

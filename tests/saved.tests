@@ -154,6 +154,7 @@ test "impossible fields are refused, even with a good checksum" {
   start = each(concat(["SLG1"]), concat(["SLG2", [64, 0, 0]]))
   for fields in cases {
     expect StrainLog.restore(with_checksum(start + fields)) fails :damaged
+    expect StrainLog.restore(with_checksum(start + fields), tick: 100) fails :damaged
   }
 }
 

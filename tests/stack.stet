@@ -20,6 +20,7 @@ export fn make_every_call(edit log: StrainLog, readings: [i16]) -> Int {
     + log.kept_cycles().closed.size
     + log.replay(all => all.count())
   log = StrainLog.restore(log.save()) catch _ { return 0 }
+  log = StrainLog.restore(log.save(), tick: 100) catch _ { return 0 }
   log.skip(1) catch _ {}
   if log.screen() is not none { log.remove_screen() }
   answers
