@@ -1,7 +1,7 @@
 // Checks that every answer is exactly the plain log's, however the calls are mixed.
 
 import random
-import strainlog { Reversal, Screen, StrainLog }
+import strainlog { Reversal, Screen, StrainLog, Tick }
 import ../demo/wagon { Wagon }
 import ./model
 import ./plain { PlainLog }
@@ -59,17 +59,22 @@ fn Pair.skip(edit self, periods: Size) {
   @log.skip(periods)
 }
 
-fn Pair.restore(edit self, bytes: Size?) {
-  @plain = @plain.restored(bytes else @plain.bytes) catch _ {
-    expect StrainLog.restore(@log.save(), bytes) fails :no_room
+fn Pair.restore(edit self, bytes: Size?, tick: Tick? = none) {
+  if tick is some(new_tick) and not @plain.can_take(new_tick) {
+    expect StrainLog.restore(@log.save(), bytes, tick) fails :uncertain_times
     return
   }
 
-  @log = StrainLog.restore(@log.save(), bytes)
+  @plain = @plain.restored(bytes else @plain.bytes, tick else @plain.tick) catch _ {
+    expect StrainLog.restore(@log.save(), bytes, tick) fails :no_room
+    return
+  }
+
+  @log = StrainLog.restore(@log.save(), bytes, tick)
 }
 
 fn Pair.expect_same(edit self) {
-  expect @log.now == @plain.now
+  expect @log.now == @plain.now and @log.tick() == @plain.tick
   expect @log.cutoff() == @plain.cutoff
   expect @log.tallied_count() == @plain.tallied
   expect @log.histogram().sum(bin => bin.count) == @plain.tallied
@@ -215,4 +220,24 @@ test "so does one that fills up, with a backlog" {
   set_time_limit(120s)
   seed = each(u32(1), 2, 3)
   expect_same_screening(signals.readings(each(Shape.all), seed, 20_000), each(2000, 9000), 7, seed)
+}
+
+test "a log whose tick keeps changing gets the plain log's answers" (shape: Shape, seed: u32) {
+  set_time_limit(120s)
+  var rng = random.new(seed)
+  signal = signals.readings(shape, seed, 2 + rng.below(4000))
+  (bytes, tick) = (rng.below(64 << rng.below(8)), 1 + rng.below(1 << rng.below(5)))
+  var pair = Pair { log: StrainLog.new(bytes, tick), plain: PlainLog.new(bytes, tick) }
+  if rng.below(3) == 0 { pair.set_screen(screen_for(signal, edit rng)) }
+  for piece in signal.chunks(1 + signal.size / 6) {
+    for batch in piece.chunks(1 + rng.below(1 << rng.below(11))) {
+      pair.add_all(batch)
+      if rng.below(8) == 0 { pair.skip(rng.below(1 << rng.below(24))) }
+    }
+
+    // Most are multiples of the tick that it has.
+    new_tick = (1 + rng.below(6)) * pair.log.tick() + if rng.below(4) == 0 { -1 } else { 0 }
+    pair.restore(if rng.below(2) == 0 { none } else { rng.below(1 + 2 * bytes) }, max(new_tick, 1))
+    pair.expect_same()
+  }
 }

@@ -16,7 +16,7 @@ type Entry { reversal: Reversal, bits: Int }
 
 pub type PlainLog {
   pub bytes: Int,
-  tick: Int,
+  pub tick: Int,
   pub now: Int = 0,
   pub cutoff: Int = 0,
   pub tallied: Int = 0,
@@ -60,9 +60,17 @@ pub fn PlainLog.replay(self) -> List<Reversal> {
   kept.map(reversal => Reversal { ..reversal, time: reversal.time / @tick * @tick })
 }
 
-pub fn PlainLog.restored(self, bytes: Int) -> PlainLog fails Full {
+// Whether every time that a reversal could have had is in the same tick of this length.
+pub fn PlainLog.can_take(self, tick: Int) -> Bool {
+  @replay().all(reversal => {
+    next_tick = reversal.time - reversal.time % tick + tick
+    next_tick >= reversal.time + @tick or next_tick >= @now
+  })
+}
+
+pub fn PlainLog.restored(self, bytes: Int, tick: Int) -> PlainLog fails Full {
   // Until it fits, the newest reading is on the stack with the rest.
-  var log = PlainLog { ..self, bytes, stack: [] }
+  var log = PlainLog { ..self, bytes, tick, stack: [] }
   for reversal in @replay() { log.place(reversal, 0) }
   if not log.fits_without_top() { log.thin(log.cutoff) }
   while not log.fits_without_top() and log.thinning_limit() is some(limit) { log.thin(limit) }

@@ -1,7 +1,7 @@
 // Checks the rules in NOTES.md through the public calls.
 
 import random
-import strainlog { Bin, Reversal, StrainLog }
+import strainlog { Bin, Reversal, StrainLog, Tick }
 import ./model
 import ./signals { Shape }
 
@@ -13,7 +13,7 @@ type Length = Int where 0 <= it <= 1500
 type Trial {
   log: StrainLog,
   bytes: Size,
-  tick: SmallTick,
+  tick: Tick,
   accepted: List<Reversal> = [],
   has_had_batch: Bool = false,
 }
@@ -193,5 +193,35 @@ test "a log that's restored into any memory only loses what it has no room for" 
   // apart from those at the cutoff itself.
   cutoff = trial.log.cutoff()
   expect cutoff == 0 or 4 * model.without_cycles(replay, cutoff - 1).size >= 3 * sure_to_fit
+  trial.expect_rules()
+}
+
+test "the rules hold through a restore with any tick, unless it's refused" (
+  shape: Shape,
+  seed: u32,
+  tick: SmallTick,
+) {
+  var rng = random.new(seed), trial = Trial.new(rng.below(1000), tick)
+  trial.log.skip(rng.below(100))
+  trial.record(signals.readings(shape, seed, rng.below(1 << rng.below(11))), 1)
+  trial.log.skip(rng.below(2) * rng.below(100))
+
+  new_tick = each(tick * (1 + rng.below(20)), 1 + rng.below(1 << rng.below(13)))
+  var before = copy trial.log
+  trial.log = StrainLog.restore(before.save(), tick: new_tick) catch :uncertain_times {
+    expect new_tick % tick != 0
+    return
+  }
+
+  // It fits in the memory that it had, so only the times change.
+  expect trial.log.replay(all => all.list())
+    == model.rounded(before.replay(all => all.list()), new_tick)
+  expect trial.log.now == before.now and trial.log.cutoff() == before.cutoff()
+  expect trial.log.histogram() == before.histogram()
+  expect trial.log.half_histogram() == before.half_histogram()
+
+  trial.tick = new_tick
+  trial.expect_rules()
+  trial.record(signals.readings(shape, seed, rng.below(500)), 1 + rng.below(2) * 99)
   trial.expect_rules()
 }

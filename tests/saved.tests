@@ -1,6 +1,6 @@
 import codec
 import crc
-import strainlog { Bin, Screen, StrainLog }
+import strainlog { Bin, Screen, StrainLog, Tick }
 import ./model
 import ./signals { Shape }
 
@@ -248,6 +248,27 @@ test "a forged log is either refused or usable" (changes: List<(u16, u8)>, more:
   }
 }
 
+test "so is one that's given a tick" (changes: List<(u16, u8)>, tick: Tick, more: List<i16>) {
+  var contents = sample(40).save()
+  contents.truncate(contents.size - 4)
+  for (at, byte) in changes {
+    contents[4 + at % (contents.size - 4)] = byte
+    input = with_checksum(contents)
+    var plain = StrainLog.restore(input) catch :damaged {
+      expect StrainLog.restore(input, tick: tick) fails :damaged
+      continue
+    }
+
+    var log = StrainLog.restore(input, tick: tick) catch :uncertain_times {
+      expect tick % plain.tick() != 0
+      continue
+    }
+
+    record(edit log, more)
+    expect_same(StrainLog.restore(log.save()), log)
+  }
+}
+
 // A log of 127 bytes with 100 swings of 1 and these two fields, which are followed by zeros.
 fn forged(tally: [u8], header: u8, body_bytes: Size) -> List<u8> {
   swings = concat([[100], List.filled(100, header), List.filled(body_bytes, u8(0))])
@@ -255,7 +276,8 @@ fn forged(tally: [u8], header: u8, body_bytes: Size) -> List<u8> {
 }
 
 test "ticks with leading zeros are packed again" {
-  var log = StrainLog.restore(forged([0, 0], header: 0x10, body_bytes: 50))
+  tick: Tick? = each(none, some(1))
+  var log = StrainLog.restore(forged([0, 0], header: 0x10, body_bytes: 50), tick: tick)
   expect log.save() == forged([0, 0], header: 0, body_bytes: 0)
 }
 
