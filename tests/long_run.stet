@@ -70,6 +70,16 @@ pub fn check(days: Size) {
   }
 
   check_order(replays, days)
+  check_radio_copy(edit logs[2], original)
+}
+
+// Half the memory keeps more cycles if they're timed to the hour.
+fn check_radio_copy(edit log: StrainLog, take original: Counter) {
+  saved = log.save()
+  var by_second = StrainLog.restore(saved, bytes / 2)
+  var by_hour = StrainLog.restore(saved, bytes / 2, tick: readings_per_hour)
+  check_cycles_and_extremes(edit by_hour, original)
+  if by_hour.tallied_count() >= by_second.tallied_count() { panic("rougher times saved no cycles") }
 }
 
 fn record(edit log: StrainLog, readings: [i16], batch_size: Int) {

@@ -44,9 +44,11 @@ fn expect_restore_within_limit(take log: StrainLog, bytes: Size) {
   saved = log.save()
   one_copy = saved.size + 1024
   for room in [bytes, bytes / 4] {
-    expect bytes_allocated(() => {
-      _ = StrainLog.restore(saved, room) catch :no_room { return }
-    }) <= heap_of_log(room) + one_copy
+    for tick in [none, some(10 * log.tick())] {
+      expect bytes_allocated(() => {
+        _ = StrainLog.restore(saved, room, tick) catch :no_room { return }
+      }) <= heap_of_log(room) + one_copy
+    }
   }
 }
 
