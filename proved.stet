@@ -14,7 +14,7 @@ pub type Call =
   | set_screen(Screen)
   | remove_screen
   | ask
-  | save_and_restore(Size?)
+  | save_and_restore(Size?, Tick?)
 
 // Something that a log didn't refuse. Batches, questions and saves leave no mark on these.
 pub type Event = reading(Strain) | skip(Size) | screen(Screen?)
@@ -177,10 +177,10 @@ fn make(call: Call, edit log: StrainLog, edit events: List<Event>) {
       events.push(:screen(none))
     }
     :ask => _ = report_of(edit log, events)
-    :save_and_restore(bytes) => {
+    :save_and_restore(bytes, tick) => {
       saved = log.save()
-      proof strainlog.restoring_loses_nothing(log, logged, saved, bytes)
-      log = StrainLog.restore(saved, bytes) catch _ { return }
+      proof strainlog.restoring_loses_nothing(log, logged, saved, bytes, tick)
+      log = StrainLog.restore(saved, bytes, tick) catch _ { return }
     }
   }
 }

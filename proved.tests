@@ -8,7 +8,8 @@ test "the example in ASTM E1049, through each kind of call" {
     :add_all([1, -3, 0, 5]),
     :ask,
     :skip(9),
-    :save_and_restore(64),
+    :save_and_restore(64, none),
+    :save_and_restore(none, 4),
     :add_all([-1, 3, -4, 4, -2]),
   ]
   report = report_after(calls, bytes: 64, tick: 1)
@@ -19,7 +20,7 @@ test "the example in ASTM E1049, through each kind of call" {
 
 test "a ramp's swings are all kept or tallied, through a power cut" {
   ramp = List.filled_by(100, i => i16(i * (1 - 2 * (i % 2))))
-  calls: List<Call> = [:add_all(ramp[..70]), :save_and_restore(none), :add_all(ramp[70..])]
+  calls: List<Call> = [:add_all(ramp[..70]), :save_and_restore(none, none), :add_all(ramp[70..])]
   report = report_after(calls, bytes: 0, tick: 1)
   expect readings_in(report) == ramp and report.replay == ramp[66..]
   expect report.tallied_halves == 66 and report.tallied == 0
@@ -31,7 +32,7 @@ test "a spike is screened out, through each kind of call" {
     :add_all([0, 5000]),
     :ask,
     :skip(1),
-    :save_and_restore(0),
+    :save_and_restore(0, none),
     :add(900),
     :remove_screen,
     :add(4000),

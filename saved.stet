@@ -89,6 +89,7 @@ spec fn Saved.shrinks_to(self, after: Saved) -> Bool {
   @summary().leads_to([], after.summary())
     and after.now == @now
     and after.screening == @screening
+    and after.reversals.tick == @reversals.tick
     and after.is_in_the_past() == @is_in_the_past()
 }
 
@@ -238,6 +239,7 @@ pub fn StrainLog.restore(input: [u8], bytes: Size? = none, tick: Tick? = none) -
       and result.now == saved.now
       and result.screening == saved.screening
       and result.bytes() == (bytes else saved.default_bytes(input.size))
+      and result.tick() == (tick else saved.reversals.tick)
   }
 
   // Whatever the bytes say, they only get more than 16 MiB by being that long.
@@ -245,7 +247,15 @@ pub fn StrainLog.restore(input: [u8], bytes: Size? = none, tick: Tick? = none) -
 
   // So a log's own save is never refused as damaged.
   claim if Saved.decode(input) returns saved and saved.is_in_the_past() {
-    succeeds or fails :no_room
+    succeeds or fails :no_room or fails :uncertain_times
+  }
+
+  // A multiple of the saved tick is never refused, and nor is any tick for an empty log.
+  claim if fails :uncertain_times {
+    Saved.decode(input) returns saved
+      and tick is some(new_tick)
+      and new_tick % saved.reversals.tick != 0
+      and saved.reversals.size > 0
   }
 
   // Only shrinking swings can leave it short of room, and none of those takes more than ten bytes.
@@ -273,11 +283,32 @@ fn Saved.default_bytes(self, length: Size) -> Size {
 }
 
 fn Saved.round_to(edit self, tick: Tick) fails RestoreError {
+  claim never panics
+  claim terminates
+
+  // Only the times change, and each is what a log that had always had this tick would have kept.
+  claim identical(self, Saved { ..old self, reversals: @reversals, survey: @survey })
+    and @summary() == (old self).summary()
+  claim if succeeds {
+    (old @reversals).rounds_to(@reversals, @now) and @reversals.tick == tick and @is_in_the_past()
+  }
+
+  claim if fails {
+    if (old self).is_in_the_past() {
+      fails :uncertain_times and tick % old @reversals.tick != 0 and old @reversals.size > 0
+    } else {
+      fails :damaged
+    }
+  }
+
   // Rounding could move a forged time out of the future, where `resumed` would have found it.
   if not @reversals.ends_before(@now) { fail :damaged }
+  proof if tick % @reversals.tick == 0 { archive.multiple_is_certain(@reversals, tick, @now) }
   if not @reversals.can_round_to(tick, @now) { fail :uncertain_times }
 
+  proof archive.shorter_tick_has_equal_times(@reversals, tick, @now)
   @reversals.round_to(tick)
+  proof archive.certain_times_are_right(old @reversals, @reversals, @now)
   if @reversals.size > 0 { @survey = @reversals.survey() }
 }
 
@@ -397,6 +428,7 @@ fn Saved.resumed(self, bytes: Size) -> Recorder fails RestoreError {
     result.is_sound()
       and result.summary() == @summary()
       and result.history.older.capacity() == bytes
+      and result.history.older.tick == @reversals.tick
       and (result.trend is :no_readings or result.latest.time < @now)
   }
 

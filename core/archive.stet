@@ -1,6 +1,6 @@
 // Stores reversals as packed swings, with exact strains and with times rounded down to a tick.
 
-part halves, ticks
+part halves, ticks, proofs/ticks
 
 import cursor { Cursor }
 import ./extremes { Extremes }

@@ -10,7 +10,7 @@
 part proofs/packed, proofs/paths
 
 import cursor { Cursor }
-import ./archive { Tick, recounted }
+import ./archive { Tick, can_recount, recounted, recounted_path }
 import ./fields { has_same_bits, is_readable, ones, value_at }
 import ./histogram { Histogram }
 import ./pile { Pile, can_follow, is_course, smallest_cycle, strains_of, top_cycle }
@@ -334,18 +334,46 @@ pub fn PackedSwings.remove_before(edit self, start: Position) {
 
 // Counts the swings in ticks of another length, in place. The first swing begins at `start`. It's
 // the points that are rounded, since the errors of rounded swings would add up.
-pub fn PackedSwings.recount(edit self, start: Time, from: Tick, to: Tick) {
+pub fn PackedSwings.recount(
+  edit self,
+  start: Time,
+  from: Tick,
+  to: Tick,
+  path: ProofOnly<List<Point>>,
+) {
+  spec after = recounted_path(path, from, to)
+
+  proved require spans(@items(), path), start == path[0].ticks, can_recount(path, from, to)
+
+  claim spans(@items(), after)
+
   count = @count()
   var at = Position {}, ticks = start, new_ticks = recounted(start, from, to)
   @rewind()
-  for _ in 0..count {
-    swing = read_next(@memory, edit at)
-    ticks += swing.ticks
-    next = recounted(ticks, from, to)
-    if not @push(Swing { range: swing.range, ticks: next - new_ticks }) {
-      panic("swings that were packed before no longer fit")
+  for index in 0..count {
+    invariant @count() == index and spans(@items(), after[..index + 1])
+    invariant ticks == path[index].ticks and new_ticks == after[index].ticks
+
+    // Writing never gets ahead of reading.
+    invariant at.swings == index and at.bits == bits_before(old @memory, index)
+    invariant @end.bits <= at.bits and @memory.size == old @memory.size
+    invariant has_same_bits(old @memory, @memory, at.bits, 8 * (@memory.size - index))
+
+    proof {
+      bits_grow(old @memory, index + 1, count)
+      same_headers(old @memory, @memory, index, index + 1)
+      same_body(old @memory, @memory, at.bits, header_at(@memory, index))
     }
 
+    swing = read_next(@memory, edit at)
+    proof header_is_smallest(@memory, bits_before(old @memory, index), header_at(@memory, index))
+    prove swing == (old self).items()[index]
+    ticks += swing.ticks
+    next = recounted(ticks, from, to)
+    rounded = Swing { range: swing.range, ticks: next - new_ticks }
+    proof fewer_ticks_need_no_more_room(swing, rounded)
+    prove @end.after(rounded).bytes_needed() <= @capacity()
+    if not @push(rounded) { panic("swings that were packed before no longer fit") }
     new_ticks = next
   }
 }
@@ -594,6 +622,12 @@ pub proof fn joining_needs_no_more_room(before: Swing, cycle: Swing, after: Swin
 
   claim body_bits(header_of(joined))
     <= body_bits(header_of(before)) + body_bits(header_of(cycle)) + body_bits(header_of(after))
+}
+
+proof fn fewer_ticks_need_no_more_room(swing: Swing, rounded: Swing) {
+  require rounded.range == swing.range, rounded.ticks <= swing.ticks
+
+  claim body_bits(header_of(rounded)) <= body_bits(header_of(swing))
 }
 
 fn header_of(swing: Swing) -> u8 {

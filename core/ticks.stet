@@ -6,16 +6,35 @@
 part of archive
 
 // Returns the new tick that an old one begins in.
-pub fn recounted(ticks: Time, from: Tick, to: Tick) -> Time { ticks * from / to }
+pub fn recounted(ticks: Time, from: Tick, to: Tick) -> Time {
+  proved require ticks <= max_time / from
 
-pub fn Archive.ends_before(self, now: Time) -> Bool { @size == 0 or @reversal_at(@last).time < now }
+  claim result == new_ticks(ticks, from, to)
+
+  ticks * from / to
+}
+
+pub fn Archive.ends_before(self, now: Time) -> Bool {
+  claim result == (@size == 0 or @points()[@size - 1].ticks * @tick < now)
+
+  @size == 0 or @reversal_at(@last).time < now
+}
 
 // Whether it's known which new tick each reversal is in, given that they all came before `now`.
 pub fn Archive.can_round_to(self, tick: Tick, now: Time) -> Bool {
+  proved require @ends_before(now)
+
+  claim result == @is_certain(tick, now)
+
   var bookmark = Bookmark.new()
-  for _ in 0..@size {
+  for index in 0..@size {
+    invariant @has_bookmark(bookmark) and bookmark.index == index
+    invariant every i in 0..index { is_in_one_tick(@points()[i].ticks, @tick, tick, now) }
+
     earliest = @read(edit bookmark).time
     latest = min(earliest + @tick, now) - 1
+    prove is_in_one_tick(@points()[index].ticks, @tick, tick, now)
+      == (earliest / tick == latest / tick)
     if earliest / tick != latest / tick { return false }
   }
 
@@ -25,10 +44,25 @@ pub fn Archive.can_round_to(self, tick: Tick, now: Time) -> Bool {
 // Rounds the times down to a new tick, in place. That needs no more room if the tick is longer, or
 // if the times are all equal.
 pub fn Archive.round_to(edit self, tick: Tick) {
+  spec before = (old self).points()
+  spec after = recounted_path(before, old @tick, tick)
+
+  proved require tick >= @tick or @size == 0 or before[0].ticks == before[@size - 1].ticks
+
+  claim @points() == after and strains_of(after) == strains_of(before) and @tick == tick
+
+  proof recounting_takes_no_room(before, @tick, tick)
   if @size > 0 {
-    @swings.recount(@first.ticks, @tick, tick)
+    @swings.recount(@first.ticks, @tick, tick, proof_only(before))
     @first.ticks = recounted(@first.ticks, @tick, tick)
     @last.ticks = recounted(@last.ticks, @tick, tick)
+    proof {
+      if @size > 1 {
+        packed.path_goes_on(old @first, @starts_rising, (old @swings).items(), 0)
+      }
+
+      packed.path_is_unique(after, @starts_rising, @swings.items())
+    }
   }
 
   @tick = tick

@@ -105,27 +105,36 @@ pub proof fn logging_goes_on(
   thinning.leads_on(promises.empty_log(), earlier, before.summary(), readings, after.summary())
 }
 
-// A log's own save is only refused if it doesn't fit, and otherwise has had the same readings.
+// A log's own save is only refused if it doesn't fit, or for a tick that's no multiple of its own.
+// Otherwise it has had the same readings.
 pub proof fn restoring_loses_nothing(
   log: StrainLog,
   readings: [Strain],
   saved: [u8],
   bytes: Size?,
+  tick: Tick?,
 ) {
   require log.has_logged(readings), log.is_saved_as(saved)
 
-  claim if StrainLog.restore(saved, bytes) fails problem { problem is :no_room }
-  claim if StrainLog.restore(saved, bytes) returns restored {
-    restored.has_logged(readings) and restored.now == log.now and restored.gauge() == log.gauge()
+  claim if StrainLog.restore(saved, bytes, tick) fails problem {
+    problem is :no_room
+      or (problem is :uncertain_times and (tick else log.tick()) % log.tick() != 0)
+  }
+
+  claim if StrainLog.restore(saved, bytes, tick) returns restored {
+    restored.has_logged(readings)
+      and restored.now == log.now
+      and restored.gauge() == log.gauge()
+      and restored.tick() == (tick else log.tick())
   }
 
   // Unless it's given other bytes, a log of up to 16 MiB carries on in the memory that it had.
-  claim if StrainLog.restore(saved, none) returns restored {
+  claim if StrainLog.restore(saved, none, tick) returns restored {
     log.bytes() > 16 * 1024 * 1024 or restored.bytes() == log.bytes()
   }
 
   recorder.points_are_summary(log.recorder)
-  if StrainLog.restore(saved, bytes) returns restored {
+  if StrainLog.restore(saved, bytes, tick) returns restored {
     thinning.leads_on(promises.empty_log(), readings, log.summary(), [], restored.summary())
   }
 }

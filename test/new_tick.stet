@@ -18,16 +18,14 @@ fn main() {
 }
 
 fn check(take log: StrainLog, tick: Tick) {
-  var time = 0
-  log.replay(all => {
-    for reversal in all {
-      if reversal.strain != time % 2 or reversal.time != time - time % tick {
-        panic("a reversal has changed by more than its rounding")
-      }
+  replay = log.replay(all => all.list())
+  if replay.size != reversals or log.tick() != tick {
+    panic("the log isn't the one that was saved")
+  }
 
-      time += 1
+  for time, reversal in replay {
+    if reversal.strain != time % 2 or reversal.time != time - time % tick {
+      panic("a reversal has changed by more than its rounding")
     }
-  })
-
-  if time != reversals or log.tick() != tick { panic("the log isn't the one that was saved") }
+  }
 }
