@@ -306,6 +306,7 @@ fn Saved.round_to(edit self, tick: Tick) fails RestoreError {
   proof if tick % @reversals.tick == 0 { archive.multiple_is_certain(@reversals, tick, @now) }
   if not @reversals.can_round_to(tick, @now) { fail :uncertain_times }
 
+  // So even a shorter tick needs no more room, and the times can be changed in place.
   proof archive.shorter_tick_has_equal_times(@reversals, tick, @now)
   @reversals.round_to(tick)
   proof archive.certain_times_are_right(old @reversals, @reversals, @now)

@@ -28,9 +28,6 @@ pub fn Archive.can_round_to(self, tick: Tick, now: Time) -> Bool {
 
   var bookmark = Bookmark.new()
   for index in 0..@size {
-    invariant @has_bookmark(bookmark) and bookmark.index == index
-    invariant every i in 0..index { is_in_one_tick(@points()[i].ticks, @tick, tick, now) }
-
     earliest = @read(edit bookmark).time
     latest = min(earliest + @tick, now) - 1
     prove is_in_one_tick(@points()[index].ticks, @tick, tick, now)

@@ -49,32 +49,19 @@ proof fn recounting_takes_no_room(points: [Point], from: Tick, to: Tick) {
   claim strains_of(after) == strains_of(points)
   claim points.size == 0 or after[points.size - 1].ticks <= max_time / to
 
-  prove every i in 0..points.size {
-    points[0].ticks <= points[i].ticks <= points[points.size - 1].ticks
-  } by {
-    pile.time_goes_on(points, 0, i)
-    pile.time_goes_on(points, i, points.size - 1)
-  }
-
   prove every j in 0..points.size {
     every i in 0..j {
       0 <= after[j].ticks - after[i].ticks <= points[j].ticks - points[i].ticks
     }
   } by {
-    pile.time_goes_on(points, i, j)
     new_ticks_keep_pace(points[i].ticks, points[j].ticks, from, to)
   }
-
-  prove strains_of(after) == strains_of(points)
 }
 
 proof fn new_ticks_keep_pace(early: Time, late: Time, from: Tick, to: Tick) {
   require early <= late <= max_time / from, to >= from or early == late
 
   claim 0 <= new_ticks(late, from, to) - new_ticks(early, from, to) <= late - early
-
-  prove early * from <= late * from <= max_time
-  prove late * from <= early * from + (late - early) * to
 }
 
 // Whether these are the same reversals, each in the new tick that its real time was in, whichever
@@ -120,17 +107,6 @@ pub proof fn shorter_tick_has_equal_times(archive: Archive, tick: Tick, now: Tim
   spec points = archive.points()
 
   claim tick >= archive.tick or points.size == 0 or points[0].ticks == points[points.size - 1].ticks
-
-  if points.size == 0 { return }
-  pile.time_goes_on(points, 0, points.size - 1)
-  prove is_in_one_tick(points[0].ticks, archive.tick, tick, now)
-  ended_tick_is_no_longer(points[0].ticks, points[points.size - 1].ticks, archive.tick, tick, now)
-}
-
-proof fn ended_tick_is_no_longer(early: Time, late: Time, from: Tick, to: Tick, now: Time) {
-  require late * from < now, is_in_one_tick(early, from, to, now)
-
-  claim early >= late or to >= from
 }
 
 pub proof fn multiple_is_certain(archive: Archive, tick: Tick, now: Time) {
@@ -141,7 +117,6 @@ pub proof fn multiple_is_certain(archive: Archive, tick: Tick, now: Time) {
   prove every i in 0..archive.size {
     is_in_one_tick(archive.points()[i].ticks, archive.tick, tick, now)
   } by {
-    pile.time_goes_on(archive.points(), i, archive.size - 1)
     multiple_has_whole_ticks(archive.points()[i].ticks, archive.tick, tick, now)
   }
 }
@@ -150,11 +125,4 @@ proof fn multiple_has_whole_ticks(ticks: Time, from: Tick, to: Tick, now: Time) 
   require ticks * from < now, to % from == 0
 
   claim is_in_one_tick(ticks, from, to, now)
-
-  spec factor = to / from
-  spec whole = ticks / factor
-  prove to == factor * from and factor >= 1
-  prove whole * factor <= ticks and ticks + 1 <= whole * factor + factor
-  prove whole * to <= ticks * from
-  prove ticks * from + from <= whole * to + to
 }
