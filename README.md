@@ -49,7 +49,7 @@ fn main() {
 | `kept_cycles()` | Pairs them into closed cycles and open half cycles |
 | `cutoff()`, `tallied_count()`, `histogram()` | Describe the whole cycles that were removed. The cutoff covers half cycles too |
 | `tallied_half_count()`, `half_histogram()` | Describe the half cycles that were removed, with the same bin edges |
-| `save()`, `StrainLog.restore(saved, bytes)` | Convert to and from checksummed bytes. Pass `bytes` to change the log's size. If that's too few, the smallest cycles are tallied until the rest fit, and then half cycles |
+| `save()`, `StrainLog.restore(saved, bytes, tick)` | Convert to and from checksummed bytes. Pass `bytes` to change the log's size, `tick` to change its tick, or both. If the bytes are too few, the smallest cycles are tallied until the rest fit, and then half cycles |
 
 The calls from `replay` to `save` need a log that can be changed, such as a `var` or an `edit` parameter, because each first takes in the readings that are waiting. That changes no later answer. It's also why `replay` takes a closure, since a call that changes a log can't return a borrow of it. For a list, write `log.replay(all => all.list())`.
 
@@ -61,6 +61,37 @@ The memory can fill with swings that haven't closed. In 16 KiB, that takes thous
 - If too few swings are growing, a turn that closes no cycle fails with `:full` and changes nothing, and `add_all` stops at that reading. Call `skip(1)` to keep the clock right, and carry on. A reading that closes a cycle is always accepted, and so is a new highest or lowest strain.
 
 A save records the log's `bytes`, and `restore` carries on in that much memory unless it's given another size. So that forged bytes can't demand any amount, it takes on its own no more than 16 MiB or the save's length, whichever is larger. Pass `bytes` to restore a larger log in full. An older save, which starts with `SLG1`, has no size in it, and gets only its own length.
+
+## Trading times for cycles
+
+Rougher times take fewer bits. A restore that's given a `tick` rounds the times down to it first, and only tallies cycles if the log still doesn't fit. The demo's wagon keeps 1,320 of its 2,530 cycles in 8 KiB when they're timed to the second, and 2,027 when they're timed to the hour.
+
+```stet
+import wagon/strainlog { StrainLog }
+
+fn main() {
+  var log = StrainLog.new(4096, tick: 1)
+  for i in 0..100 {
+    for strain in [0, i16(100 + 37 * i % 100)] {
+      log.add(strain)
+      log.skip(99_999)
+    }
+  }
+
+  for tick in [log.tick(), 1_000_000 * log.tick()] {
+    var small = StrainLog.restore(log.save(), bytes: 400, tick: tick)
+    Console.print("A tick of {small.tick()} keeps {small.replay(all => all.count())} reversals")
+  }
+}
+```
+```text
+A tick of 1 keeps 114 reversals
+A tick of 1000000 keeps 200 reversals
+```
+
+The log has the new tick from then on, for later readings and in its saves. The clock, a screen's wait and the outages still count sample periods, and stay exact.
+
+**Choose a multiple of the log's tick.** A save only knows which of its ticks each reversal was in. With a tick of 10, one that reads 10 came at any time from 10 to 19, so with a tick of 15 it could belong at 0 or at 15. Rather than guess, the restore fails with `:uncertain_times`. A tick that's no multiple, or a shorter one, only works if it leaves no reversal in doubt, as in an empty log.
 
 ## Screening out a faulty gauge
 
@@ -150,11 +181,11 @@ The call that finds the log full rewrites it in place, which takes roughly 0.1 m
 - In any state of a log, `cutoff()`, the two tallied counts and `replay` take no heap, and a histogram takes only its list.
 - `kept_cycles()` takes its two lists, and a stack of the open reversals.
 - `save()` takes its result, one temporary copy of the packed reversals, and at most 4 KiB more.
-- `restore()` takes the new log, one temporary copy of the packed reversals, and up to 1 KiB more.
+- `restore()` takes the new log, one temporary copy of the packed reversals, and up to 1 KiB more, with or without a new tick.
 
 ## What's proved and what's tested
 
-proved.stet proves the four promises for a log of any size and tick, after any mix of `add`, `add_all`, `skip`, changes of screen, queries, and saving and restoring. They're about the readings that were logged, and the proof covers the code that ships, with its backlog, vector code and packing.
+proved.stet proves the four promises for a log of any size and tick, after any mix of `add`, `add_all`, `skip`, changes of screen, queries, and saving and restoring with any size and tick. They're about the readings that were logged, and the proof covers the code that ships, with its backlog, vector code and packing.
 - Every cycle larger than `cutoff()` is in `kept_cycles()`, with its exact peak and valley, as often as it happened. So is every swing that hasn't closed, apart from the tallied half cycles. Those are the oldest, and none is larger than `cutoff()`.
 - The kept closed cycles and `tallied_count()` add up to the original number of whole cycles. The open swings and `tallied_half_count()` add up to the original number of half cycles.
 - The highest and the lowest strain are in the replay.
@@ -168,11 +199,14 @@ It proves these too, after the same calls:
 
 These are proved of single calls, in strainlog.stet, saved.stet and proofs/strainlog.stet:
 - None of the log's calls panics or loops forever, even `restore` of forged bytes. So a reading that's waiting is never refused. That leaves out running out of heap or stack, and the closure that you give `replay`. The built code still has run-time checks and calls of `panic`, which `stet add` counts, but none can be set off.
-- `add`, `add_all`, `skip`, `cutoff`, the tallied counts, the calls that change or read the screen, `screened_count` and each step of a replay never allocate.
+- `add`, `add_all`, `skip`, `tick`, `cutoff`, the tallied counts, the calls that change or read the screen, `screened_count` and each step of a replay never allocate.
 - A refused `add`, `skip` or `set_screen` changes nothing. `add_all` stops at a refusal, takes just the readings before it, and moves the clock by that many.
 - A call only fails with `:full` if the reversals before the newest reading have no closed cycle, and don't fit in `bytes` even without the oldest swings that keep growing. The refused reading then lies between two strains that the log holds, so it's no new extreme, and it isn't one that the screen stops. It only fails with `:out_of_time` if the clock would pass its limit.
 - A packed reversal reads back with the same strain and tick.
 - A save decodes to the same size, clock, histograms and replay, with the same times, and to the same screen, wait, last reading and outages. `restore` never calls a log's own save damaged, and only changes its strains by tallying more cycles and half cycles.
+- A restored log has the tick that it was given, or else the save's. Adding, skipping and asking never change it.
+- The step of a restore that rounds the times changes no strain, histogram, clock, screen or outage. Whenever in its old tick a reversal really came, its new time is that one rounded down to the new tick.
+- `restore` never fails with `:uncertain_times` for a multiple of the save's tick, or for an empty log.
 - A log of up to 16 MiB that's restored without `bytes` has the `bytes` that it had. No save gets more on its own than 16 MiB or its length.
 - `restore` only fails with `:no_room` if the save has more than 32 + `bytes` / 10 open swings from the largest one on.
 - Each histogram's counts add up to its tallied count. The bin that's chosen for a range contains it, and its edges are within an eighth of that range of each other.
@@ -185,9 +219,11 @@ The proofs stop short of these, which are only tested:
 - That a full log accepts a reading that closes a cycle.
 - That a screened reading leaves the same times, cutoff and histograms as a skip, and that a screen changes none of those for a healthy gauge.
 - That the backlog changes no answer, and so that a query changes no later one.
-- That a log which is restored with the same `bytes`, or with none, fits, and carries on exactly as it would have. With none, that's for a log of up to 16 MiB.
+- That a log which is restored with no new tick, and with the same `bytes` or none, fits, and carries on exactly as it would have. With none, that's for a log of up to 16 MiB.
+- That the rest of a restore with a tick changes nothing more where the log fits, and otherwise gives the room that was saved to cycles.
+- That a tick which is no multiple is accepted if it leaves no reversal in doubt.
 - That an older save opens.
 - That damaged bytes are refused.
 - The limits under Memory.
 
-tests/rules.tests checks generated histories against the three-point method of ASTM E1049, in logs with and without a backlog. tests/answers.tests checks that the answers, refusals and saved bytes are exactly those of a plain log with no backlog, which skips the readings that a plain screen stops. tests/screen.tests has worked cases of the screen. tests/memory.tests and test/stack.sh check the heap and the stack. test/week.stet checks the four promises and the times on the built code, fed singly, by the second and by the hour, and slow/months.stet does that for the full 90 days. test/ramp.stet logs the longest ramp that strains allow, and test/faults.stet screens a day of a failing gauge.
+tests/rules.tests checks generated histories against the three-point method of ASTM E1049, in logs with and without a backlog. tests/answers.tests checks that the answers, refusals and saved bytes are exactly those of a plain log with no backlog, which skips the readings that a plain screen stops. tests/screen.tests has worked cases of the screen, and tests/tick.tests of a new tick. tests/memory.tests and test/stack.sh check the heap and the stack. test/week.stet checks the four promises and the times on the built code, fed singly, by the second and by the hour, and slow/months.stet does that for the full 90 days. test/ramp.stet logs the longest ramp that strains allow, test/faults.stet screens a day of a failing gauge, and test/new_tick.stet changes the tick of a 16 MiB log.
