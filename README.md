@@ -185,45 +185,53 @@ The call that finds the log full rewrites it in place, which takes roughly 0.1 m
 
 ## What's proved and what's tested
 
-proved.stet proves the four promises for a log of any size and tick, after any mix of `add`, `add_all`, `skip`, changes of screen, queries, and saving and restoring with any size and tick. They're about the readings that were logged, and the proof covers the code that ships, with its backlog, vector code and packing.
-- Every cycle larger than `cutoff()` is in `kept_cycles()`, with its exact peak and valley, as often as it happened. So is every swing that hasn't closed, apart from the tallied half cycles. Those are the oldest, and none is larger than `cutoff()`.
-- The kept closed cycles and `tallied_count()` add up to the original number of whole cycles. The open swings and `tallied_half_count()` add up to the original number of half cycles.
+The proofs are of the code that ships, with its backlog, vector code and packing.
+
+**The four promises are proved** in proved.stet. They hold for a log of any size and tick, after any mix of readings, skips, changes of screen, queries, and saves and restores with any size and tick. They cover only the readings that were logged, so a cycle among refused or screened readings is missing, whatever the cutoff. Cycles are those of the plain four-point rainflow count in core/promises.stet.
+- Every closed cycle larger than `cutoff()` is in `kept_cycles()`, with its exact peak and valley, as often as it happened. So is every open swing, apart from the tallied half cycles. Those are the oldest, and none is larger than `cutoff()`.
+- Kept and tallied cycles add up to the original count, for whole and half cycles separately.
 - The highest and the lowest strain are in the replay.
 - The replay's strains are those of real reversals, in their original order.
 
-The original cycles are those of a plain four-point rainflow count, which is written out in core/promises.stet.
-
-It proves these too, after the same calls:
+**The screen's rules are proved** there too, after the same calls.
 - Each reading that isn't refused is logged, or else counted in exactly one listed outage, whose times and strains enclose it. The outages' counts add up to `screened_count()`, which is the number screened out.
-- The readings that are screened out, and the outages, are exactly those of the rules in core/gauge.stet, which take one reading at a time. So they depend only on the readings, skips and changes of screen that weren't refused, and not on batches, queries or saves.
+- The screen stops just the readings that its rules say, and lists just those outages. Batches, queries and saves make no difference, unless they change which readings are refused. core/gauge.stet states the rules.
 
-These are proved of single calls, in strainlog.stet, saved.stet and proofs/strainlog.stet:
-- None of the log's calls panics or loops forever, even `restore` of forged bytes. So a reading that's waiting is never refused. That leaves out running out of heap or stack, and the closure that you give `replay`. The built code still has run-time checks and calls of `panic`, which `stet add` counts, but none can be set off.
+**These are proved of logging and queries,** in strainlog.stet:
+- A refused `add`, `skip` or `set_screen` changes nothing. `add_all` stops at a refusal, takes just the readings before it, and moves the clock by that many. A reading that was accepted is never refused later.
+- A reading only fails with `:full` if the reversals before the newest reading have no closed cycle, and wouldn't fit in `bytes` even with every possible half cycle tallied. It's never a new highest or lowest strain, or one that the screen stops.
+- A call only fails with `:out_of_time` if the clock would pass its limit.
+- Each histogram's counts add up to its tallied count.
+- Only a restore changes the tick.
 - `add`, `add_all`, `skip`, `tick`, `cutoff`, the tallied counts, the calls that change or read the screen, `screened_count` and each step of a replay never allocate.
-- A refused `add`, `skip` or `set_screen` changes nothing. `add_all` stops at a refusal, takes just the readings before it, and moves the clock by that many.
-- A call only fails with `:full` if the reversals before the newest reading have no closed cycle, and don't fit in `bytes` even without the oldest swings that keep growing. The refused reading then lies between two strains that the log holds, so it's no new extreme, and it isn't one that the screen stops. It only fails with `:out_of_time` if the clock would pass its limit.
-- A packed reversal reads back with the same strain and tick.
-- A save decodes to the same size, clock, histograms and replay, with the same times, and to the same screen, wait, last reading and outages. `restore` never calls a log's own save damaged, and only changes its strains by tallying more cycles and half cycles.
-- A restored log has the tick that it was given, or else the save's. Adding, skipping and asking never change it.
-- The step of a restore that rounds the times changes no strain, histogram, clock, screen or outage. Whenever in its old tick a reversal really came, its new time is that one rounded down to the new tick.
-- `restore` never fails with `:uncertain_times` for a multiple of the save's tick, or for an empty log.
-- A log of up to 16 MiB that's restored without `bytes` has the `bytes` that it had. No save gets more on its own than 16 MiB or its length.
-- `restore` only fails with `:no_room` if the save has more than 32 + `bytes` / 10 open swings from the largest one on.
-- Each histogram's counts add up to its tallied count. The bin that's chosen for a range contains it, and its edges are within an eighth of that range of each other.
 
-The proofs stop short of these, which are only tested:
-- That each reversal has the right time, to within a tick.
-- That each removed cycle or half cycle is counted in its own range's bin.
-- That the cutoff is no higher than it has to be, in logging or in a restore: cycles go smallest first, and none until space runs low. A log that tallied every closed cycle would keep the four promises too.
-- That half cycles are only tallied where a reading or a restore would be refused, and no more than an eighth of the swings beyond what's needed.
+**These are proved of saving and restoring,** in saved.stet and proofs/strainlog.stet:
+- A save holds the log's exact times and histograms, and `restore` never calls it damaged.
+- A restored log has the same clock, screen, wait and outages. It only loses reversals by tallying them as cycles or half cycles.
+- It has the `bytes` and the tick that it was given, or else those of the save. Without `bytes`, it takes no more than 16 MiB or the save's length, whichever is larger.
+- Rounding to a new tick changes only the times, and turns a time that was right into one that's right for the new tick. That's proved of the rounding alone, and not of the rest of the restore.
+- `restore` never fails with `:uncertain_times` for a multiple of the save's tick, or for an empty log.
+- `restore` only fails with `:no_room` if the save has more than 32 + `bytes` / 10 open swings from the largest one on.
+
+**No call panics or loops forever,** even `restore` of forged bytes. `stet add` counts the package's run-time checks and calls of `panic`, but it's proved that none can be set off. Three things can still stop your program:
+- An argument that's out of range, so check any that comes from outside. A tick is from 1 to 2^56 - 1, a size or a skip from 0 to 2^56, a screen's step from 0 to 65,535, and its wait 0 or more.
+- Running out of heap or stack.
+- The closure that you give `replay`.
+
+**These are only tested:**
+- That each reversal in a replay has the right time, to within a tick, whether or not the log has been restored.
+- That a histogram has each removed cycle in the right bin, and reports that bin's edges, also after a restore. The rule that chooses a bin is proved: the bin contains the range, and its edges are at most an eighth of that range apart.
+- That no more is removed than has to be, in logging or in a restore. A log that tallied every closed cycle would keep the four promises too.
+  - The cutoff is the range of the largest cycle or half cycle removed.
+  - Cycles go smallest first, and none until space runs low. So the room that a new tick saves goes to cycles.
+  - Half cycles only go where a reading or a restore would be refused, and no more than an eighth of the swings beyond what's needed.
 - That a full log accepts a reading that closes a cycle.
 - That a screened reading leaves the same times, cutoff and histograms as a skip, and that a screen changes none of those for a healthy gauge.
 - That the backlog changes no answer, and so that a query changes no later one.
-- That a log which is restored with no new tick, and with the same `bytes` or none, fits, and carries on exactly as it would have. With none, that's for a log of up to 16 MiB.
-- That the rest of a restore with a tick changes nothing more where the log fits, and otherwise gives the room that was saved to cycles.
+- That a restore succeeds whenever the log can be made to fit. In particular, with its own size and tick, a log carries on exactly as it would have.
+- That where the log fits, a restore with a new tick changes only the replay's times.
 - That a tick which is no multiple is accepted if it leaves no reversal in doubt.
-- That an older save opens.
-- That damaged bytes are refused.
+- That an older save opens, and that damaged bytes are refused.
 - The limits under Memory.
 
 tests/rules.tests checks generated histories against the three-point method of ASTM E1049, in logs with and without a backlog. tests/answers.tests checks that the answers, refusals and saved bytes are exactly those of a plain log with no backlog, which skips the readings that a plain screen stops. tests/screen.tests has worked cases of the screen, and tests/tick.tests of a new tick. tests/memory.tests and test/stack.sh check the heap and the stack. test/week.stet checks the four promises and the times on the built code, fed singly, by the second and by the hour, and slow/months.stet does that for the full 90 days. test/ramp.stet logs the longest ramp that strains allow, test/faults.stet screens a day of a failing gauge, and test/new_tick.stet changes the tick of a 16 MiB log.
