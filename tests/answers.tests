@@ -25,6 +25,21 @@ fn Pair.add_all(edit self, readings: [i16]) {
   if is_refused { expect @log.add_all(readings) fails :full } else { @log.add_all(readings) }
 }
 
+// Carries on past a full log, as README.md advises.
+fn Pair.add_lossy(edit self, readings: [i16]) {
+  start = @plain.now
+  while @plain.now < start + readings.size {
+    @add_plainly(readings[@plain.now - start..]) catch _ {
+      @screen.lose(Reversal { time: @plain.now, strain: readings[@plain.now - start] })
+      @plain.now += 1
+    }
+  }
+
+  (if readings is [strain] { @log.add(strain) } else { @log.add_all(readings) }) catch :full {
+    @log.skip(1)
+  }
+}
+
 // Gives the plain log each stretch between screened readings as a batch.
 fn Pair.add_plainly(edit self, readings: [i16]) {
   start = @plain.now
@@ -84,9 +99,11 @@ fn Pair.expect_same(edit self) {
   expect @log.screened_count() == @screen.screened.size
 
   (saved, expected) = (@log.save(), @plain.save())
-  if @screen.screen is none and @screen.outages.is_empty() {
+  if @screen.screen is none and @screen.outages.is_empty() and @screen.lost.is_empty() {
     expect saved == expected
   } else {
+    expect saved.size > expected.size
+
     // These fields follow those of the screen, and come before the checksum.
     expect saved[..saved.size - 4].ends_with(expected[4..expected.size - 4])
   }
@@ -240,4 +257,62 @@ test "a log whose tick keeps changing gets the plain log's answers" (shape: Shap
     pair.restore(if rng.below(2) == 0 { none } else { rng.below(1 + 2 * bytes) }, max(new_tick, 1))
     pair.expect_same()
   }
+}
+
+// Returns ring-downs that are too long for a log of this size, each followed by another signal.
+fn overflowing(shape: Shape, bytes: Size, edit rng: random.Rng) -> List<i16> {
+  var signal = List<i16>()
+  for seed in u32(0)..3 {
+    size = 40 + bytes / 2 + rng.below(20)
+    from = size + rng.below(1 << rng.below(13))
+    signal.extend(List.filled_by(size, i => i16((from - i) * (1 - 2 * (i % 2)))))
+    signal.extend(signals.readings(shape, seed, rng.below(200 + bytes / 2)))
+  }
+
+  signal
+}
+
+// Returns how many readings were lost.
+fn expect_same_losses(shape: Shape, bytes: Size, seed: u32) -> Int {
+  var rng = random.new(seed), at = 0
+  (signal, tick) = (overflowing(shape, bytes, edit rng), 1 + rng.below(1 << rng.below(5)))
+  var pair = Pair { log: StrainLog.new(bytes, tick), plain: PlainLog.new(bytes, tick) }
+  while at < signal.size {
+    var piece = copy signal[at..].first_items(1 + rng.below(2 << rng.below(9)))
+    at += piece.size
+    if rng.below(20 + bytes / 8) < 8 {
+      piece[rng.below(piece.size)] = i16(rng.below(65_536) - 32_768)
+    }
+
+    for batch in piece.chunks(1 + rng.below(1 << rng.below(11))) { pair.add_lossy(batch) }
+    expect pair.log.now == pair.plain.now
+    match rng.below(20) {
+      0 => pair.skip(rng.below(1 << rng.below(9)))
+      1 => pair.restore(none, pair.log.tick() * (1 + rng.below(3)))
+      2 => pair.restore(bytes - rng.below(1 + bytes / 4))
+      3 | 4 | 5 => pair.set_screen(screen_for(signal, edit rng))
+      6 => pair.set_screen(none)
+      7 => pair.add_all(piece.last_items(40))
+      8 | 9 => pair.expect_same()
+      else => {}
+    }
+  }
+
+  pair.expect_same()
+  pair.screen.lost.size
+}
+
+test "a log that carries on when it's full accounts for every reading" (
+  shape: Shape,
+  bytes: u8,
+  seed: u32,
+) {
+  set_time_limit(120s)
+  _ = expect_same_losses(shape, bytes, seed)
+}
+
+test "so does one with a backlog" {
+  set_time_limit(120s)
+  shape = each(Shape.all)
+  expect [u32(1), 2, 3].sum(seed => expect_same_losses(shape, 2000, seed)) > 0
 }

@@ -6,6 +6,7 @@ pub type PlainScreen {
   pub screen: Screen? = none,
   pub outages: List<Outage> = [],
   pub screened: List<Reversal> = [],
+  pub lost: List<Reversal> = [],
   previous: Reversal? = none,
   last_bad: Int? = none,
   is_in_outage: Bool = false,
@@ -34,6 +35,12 @@ pub fn PlainScreen.add(edit self, reading: Reversal) -> Bool {
   if is_screened { @record(reading) }
   (@previous, @is_in_outage) = (reading, is_screened)
   not is_screened
+}
+
+// Takes a reading that passes the screen, but that the log has no room for.
+pub fn PlainScreen.lose(edit self, reading: Reversal) {
+  @lost.push(reading)
+  @previous = reading
 }
 
 fn PlainScreen.record(edit self, reading: Reversal) {
