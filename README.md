@@ -42,6 +42,8 @@ fn main() {
 | `StrainLog.new(bytes, tick)` | Makes a log. It takes `bytes` of heap and a backlog of up to 8,194 more, once, and about 4 KB for itself |
 | `tick()` | Reads the tick, in sample periods |
 | `add(strain)`, `add_all(readings)` | Record i16 readings, taken at a steady rate |
+| `add_lossy(strain)`, `add_all_lossy(readings)` | Do the same, but carry on when the log is full |
+| `loss()` | Describes the readings that those two had no room for, if any |
 | `skip(periods)`, `now` | Move and read the clock, which counts sample periods |
 | `set_screen(screen)`, `remove_screen()`, `screen()` | Set or replace, remove and read the screen, which keeps out a faulty gauge's readings |
 | `outages()`, `screened_count()` | Describe the readings that were screened out |
@@ -58,9 +60,49 @@ There's one cutoff for the whole log, and it never comes down. Every later cycle
 The memory can fill with swings that haven't closed. In 16 KiB, that takes thousands that keep growing or shrinking, not counting smaller cycles between them. By then every closed cycle has been tallied, however large.
 
 - The oldest swing can never close if it's smaller than the next. So rather than refuse a reading, the log tallies such swings as **half cycles**, oldest first. Each takes its first reversal out of the replay, and raises the cutoff to its range if that's lower. The log takes as many as it needs, and up to an eighth of its swings more.
-- If too few swings are growing, a turn that closes no cycle fails with `:full` and changes nothing, and `add_all` stops at that reading. Call `skip(1)` to keep the clock right, and carry on. A reading that closes a cycle is always accepted, and so is a new highest or lowest strain.
+- If too few swings are growing, a turn that closes no cycle fails with `:full` and changes nothing, and `add_all` stops at that reading. A reading that closes a cycle is always accepted, and so is a new highest or lowest strain. To carry on, log with `add_lossy` or `add_all_lossy` instead, as below.
 
 A save records the log's `bytes`, and `restore` carries on in that much memory unless it's given another size. So that forged bytes can't demand any amount, it takes on its own no more than 16 MiB or the save's length, whichever is larger. Pass `bytes` to restore a larger log in full. An older save, which starts with `SLG1`, has no size in it, and gets only its own length.
+
+## Carrying on when the log is full
+
+A logger that can't stop should use `add_lossy` and `add_all_lossy`. A reading that the log has no room for is then **lost**, and the log says what's missing.
+
+```stet
+import wagon/strainlog { StrainLog }
+
+fn main() {
+  var log = StrainLog.new(64)
+
+  // A ring-down that's too long for 64 bytes, and then a heavy load.
+  ring_down = List.filled_by(60, i => i16(if i % 2 == 0 { 1100 - i } else { i - 1100 }))
+  log.add_all_lossy(ring_down + [5000])
+  log.add_lossy(0)
+
+  for reversal in log.replay(all => all.list()).last_items(3) {
+    Console.print("{reversal.strain} at {reversal.time}")
+  }
+
+  if log.loss() is some(loss) {
+    Console.print("{loss.count} readings lost from {loss.first} to {loss.last}")
+    Console.print("  with strains from {loss.lowest} to {loss.highest}")
+  }
+}
+```
+```text
+-1049 at 51
+5000 at 60
+0 at 61
+7 readings lost from 53 to 59
+  with strains from -1047 to 1046
+```
+
+**Cycles among lost readings are in neither the replay nor the histograms,** whatever the cutoff. So read the loss at the depot.
+
+- A lost reading moves the clock by one, and leaves the replay, the cutoff and the histograms as a skip would. It neither joins nor ends an outage, and a screen measures the next step from it.
+- A batch carries on past it. These calls only fail with `:out_of_time`, at the clock's limit.
+- A log has one loss for its whole life, so it can span readings that were logged. Its times are exact whatever the tick. A reading that `add` or `add_all` refused isn't in it.
+- A save keeps the loss, whatever size or tick it's restored with. An older save opens with none.
 
 ## Trading times for cycles
 
@@ -127,7 +169,7 @@ fn main() {
 
 **A screen can't tell a fault from a load.** A fault that stays within the screen is logged as real, and a real load beyond it, such as a hard shunting blow, appears only in an outage. So read the outages at the depot.
 
-- A reading is bad if it's below `lowest` or above `highest`, or more than `step` from the reading one period earlier, even if that one was screened out. So the 100 after the 5000 is bad too. After a skip of one period or more, there's no step to test.
+- A reading is bad if it's below `lowest` or above `highest`, or more than `step` from the reading one period earlier, even if that one was screened out or lost. So the 100 after the 5000 is bad too. After a skip of one period or more, there's no step to test.
 - A bad reading is screened out, and so is every reading in the `wait` periods after it. Another bad one starts the wait again, and skipped periods count toward it.
 - A screened reading moves the clock by one, and leaves the replay, the cutoff and the histograms as a skip would. It isn't a refusal, even in a full log, and `add_all` carries on past it.
 - Setting, replacing or removing the screen ends any wait, and the next reading's step isn't tested. A screen whose lowest is above its highest fails with `:lowest_above_highest`.
@@ -177,7 +219,7 @@ The call that finds the log full rewrites it in place, which takes roughly 0.1 m
 
 - The backlog takes at most half of `bytes`, up to 8 KiB, and two bytes more.
 - The call that handles the backlog, and any query, needs about 20 KB of stack, and at most 24 KiB.
-- The screen and the outages take under 1 KiB of the log itself, and no heap. `outages()` takes only its list.
+- The screen, the outages and the loss take under 1 KiB of the log itself, and no heap. `outages()` takes only its list.
 - In any state of a log, `cutoff()`, the two tallied counts and `replay` take no heap, and a histogram takes only its list.
 - `kept_cycles()` takes its two lists, and a stack of the open reversals.
 - `save()` takes its result, one temporary copy of the packed reversals, and at most 4 KiB more.

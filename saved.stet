@@ -31,11 +31,15 @@
 //   varint    the number of outages
 //   varint    the time at which a screened reading would join the newest one
 //   each      its first time, last time and count as varints, and its lowest and highest strain
+//
+// If the log has a loss, its save starts with "SLG4", and has the fields of "SLG3". The loss comes
+// after the outages, and is written like one.
 
 part of strainlog
 
 const magic = "SLG2"
 const screened_magic = "SLG3"
+const lossy_magic = "SLG4"
 const old_magic = "SLG1"
 const checksum_size = 4
 
@@ -199,7 +203,7 @@ fn encode(
   if screening == Screening.new() {
     output.extend(magic)
   } else {
-    output.extend(screened_magic)
+    output.extend(if screening.loss is none { screened_magic } else { lossy_magic })
     screening.encode(edit output)
   }
 
@@ -216,7 +220,7 @@ fn encode(
   prove if screening == Screening.new() {
     output.starts_with(magic) and start == magic.size
   } else {
-    output.starts_with(screened_magic)
+    output.starts_with(if screening.loss is none { screened_magic } else { lossy_magic })
       and output[magic.size..contents.size] == screening.encoded() + output[start..contents.size]
   }
 
@@ -452,14 +456,15 @@ fn Saved.decode(input: [u8]) -> Saved fails RestoreError {
   claim terminates
 
   is_old = input.starts_with(old_magic)
-  is_screened = input.starts_with(screened_magic)
-  if not is_old and not is_screened and not input.starts_with(magic) { fail :not_a_log }
+  has_loss = input.starts_with(lossy_magic)
+  has_screening = has_loss or input.starts_with(screened_magic)
+  if not is_old and not has_screening and not input.starts_with(magic) { fail :not_a_log }
   end = input.size - checksum_size
   if end < magic.size or input.le32(end) != crc.crc32(0, input[..end]) { fail :damaged }
 
   var fields = cursor.new(input[magic.size..end])
-  screening = if is_screened {
-    (Screening.decode(edit fields) catch cursor.Error(_) { none }) else fail :damaged
+  screening = if has_screening {
+    (Screening.decode(edit fields, has_loss) catch cursor.Error(_) { none }) else fail :damaged
   } else {
     Screening.new()
   }

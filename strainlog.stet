@@ -38,6 +38,7 @@ pub type Cycles = rainflow.Cycles
 pub type Bin = histogram.Bin
 pub type Screen = screens.Screen
 pub type Outage = outage_lists.Outage
+pub type Loss = outage_lists.Loss
 
 pub type Refusal = full | out_of_time
 
@@ -90,7 +91,7 @@ spec fn summary_of(waiting: Backlog, settled: Recorder, now: Int) -> Summary {
   settled.summary().followed_by(waiting.window[1..now - waiting.start + 1])
 }
 
-// The clock, the screen, what it remembers, and the outages.
+// The clock, the screen, what it remembers, the outages and the loss.
 internal spec fn StrainLog.gauge(self) -> Gauge { @screening.gauge(@now) }
 
 // Whether the log has the reversals of these readings, apart from small cycles that it has tallied.
@@ -396,6 +397,35 @@ fn StrainLog.add_run(edit self, window: [Strain]) -> Size {
   @now - start
 }
 
+// Records the next reading as `add` does. If the log has no room for it, it's counted in `loss()`
+// instead, and the clock moves on. So this only fails at the clock's limit.
+pub inline fn StrainLog.add_lossy(edit self, strain: Strain) fails Refusal {
+  claim never allocates
+  claim never panics
+  claim terminates
+
+  @add(strain) catch :full { @lose(strain) }
+}
+
+// Records many readings as `add_all` does, but carries on past those that the log has no room for,
+// and counts them in `loss()`. It only stops at the clock's limit.
+pub inline fn StrainLog.add_all_lossy(edit self, readings: [Strain]) fails Refusal {
+  claim never allocates
+  claim never panics
+  claim terminates
+
+  start = @now
+  while @now - start < readings.size {
+    @add_all(readings[@now - start..]) catch :full { @lose(readings[@now - start]) }
+  }
+}
+
+fn StrainLog.lose(edit self, strain: Strain) fails Refusal {
+  time = @now
+  @pass_time(1)
+  @screening.note_lost(Reversal { time, strain })
+}
+
 // Returns how many readings are in the backlog.
 fn StrainLog.waiting(self) -> Int { @now - @backlog.start }
 
@@ -511,6 +541,16 @@ pub fn StrainLog.outages(self) -> List<Outage> {
   claim result == @gauge().outages and result.size <= 16
 
   copy @screening.outages.listed()
+}
+
+// Describes all the readings that `add_lossy` and `add_all_lossy` have had no room for, if any.
+pub fn StrainLog.loss(self) -> Loss? {
+  claim never allocates
+  claim never panics
+  claim terminates
+  claim result == @gauge().loss
+
+  @screening.loss
 }
 
 // Lends `read` an iterator over the surviving reversals, and returns what `read` does. They come

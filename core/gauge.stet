@@ -1,8 +1,9 @@
-// The rules of the screen, one reading at a time, in words for claims. None of this is compiled.
+// The rules of the screen and the loss, one reading at a time, in words for claims. None of this is
+// compiled.
 
 part proofs/gauge
 
-import ./outages { Outage }
+import ./outages { Loss, Outage }
 import ./rainflow { Reversal, Strain, Time, max_time }
 import ./screening { Screen }
 
@@ -21,10 +22,19 @@ pub spec data Gauge {
   is_in_outage: Bool,
 
   outages: List<Outage>,
+  loss: Loss?,
 }
 
 pub spec fn Gauge.new() -> Gauge {
-  Gauge { now: 0, screen: none, previous: none, wait_end: 0, is_in_outage: false, outages: [] }
+  Gauge {
+    now: 0,
+    screen: none,
+    previous: none,
+    wait_end: 0,
+    is_in_outage: false,
+    outages: [],
+    loss: none,
+  }
 }
 
 pub spec fn is_bad(screen: Screen, previous: Strain?, strain: Strain) -> Bool {
@@ -65,6 +75,19 @@ pub spec fn Gauge.after(self, strain: Strain) -> Gauge {
     } else {
       @outages
     },
+    loss: @loss,
+  }
+}
+
+// The same, for a reading that passes the screen and is lost.
+pub spec fn Gauge.after_loss(self, strain: Strain) -> Gauge {
+  if @now == max_time { return self }
+  newest = outage_of(Reversal { time: @now, strain })
+  Gauge {
+    ..self,
+    now: @now + 1,
+    previous: if @screen is none { none } else { some(strain) },
+    loss: if @loss is some(loss) { joined([loss, newest], 0)[0] } else { newest },
   }
 }
 

@@ -1,4 +1,4 @@
-// The record of the readings that were screened out, in a fixed amount of memory.
+// The record of the readings that were screened out or lost, in a fixed amount of memory.
 
 import cursor { Cursor }
 import ./gauge { are_apart, closest_pair, joined, outage_of, recorded }
@@ -7,8 +7,14 @@ import ./varints { has_read }
 
 pub const max_outages = 16
 
+// The most bytes that an outage or a loss takes in a save.
+pub const max_outage_size = 3 * varints.max_size + 4
+
 // `count` readings were screened out from time `first` to time `last`, inclusive.
 pub data Outage { first: Time, last: Time, count: Size, lowest: Strain, highest: Strain }
+
+// The same five numbers, for all the readings that a log had no room for.
+pub type Loss = Outage
 
 const unused = Outage { first: 0, last: 0, count: 0, lowest: 0, highest: 0 }
 
@@ -45,8 +51,7 @@ pub fn Outages.record(edit self, reading: Reversal) {
   claim @listed() == recorded((old self).listed(), (old self).is_ongoing(reading.time), reading)
   claim @is_ongoing(reading.time + 1)
 
-  (time, strain) = (reading.time, reading.strain)
-  outage = Outage { first: time, last: time, count: 1, lowest: strain, highest: strain }
+  (time, outage) = (reading.time, single(reading))
   if @is_ongoing(time) {
     @slots[@size - 1] = merged(@slots[@size - 1], outage)
   } else {
@@ -87,6 +92,18 @@ fn gap_after(outages: [Outage], index: Size) -> Int {
   outages[index + 1].first - outages[index].last
 }
 
+// Returns the loss after one more reading.
+pub fn widened(loss: Loss?, reading: Reversal) -> Loss {
+  proved require loss is none or (loss is some(earlier) and earlier.is_possible_at(reading.time))
+
+  if loss is some(earlier) { merged(earlier, single(reading)) } else { single(reading) }
+}
+
+fn single(reading: Reversal) -> Outage {
+  (time, strain) = (reading.time, reading.strain)
+  Outage { first: time, last: time, count: 1, lowest: strain, highest: strain }
+}
+
 fn merged(earlier: Outage, later: Outage) -> Outage {
   Outage {
     first: earlier.first,
@@ -100,9 +117,7 @@ fn merged(earlier: Outage, later: Outage) -> Outage {
 // Whether the outages were all over by this time.
 pub fn Outages.are_before(self, now: Time) -> Bool { @next_time <= now }
 
-pub fn Outages.max_encoded_size(self) -> Int {
-  1 + varints.max_size + @size * (3 * varints.max_size + 4)
-}
+pub fn Outages.max_encoded_size(self) -> Int { 1 + varints.max_size + @size * max_outage_size }
 
 pub spec fn Outages.encoded(self) -> [u8] {
   opaque
@@ -155,7 +170,7 @@ pub fn Outages.decode(edit input: Cursor) -> Outages? {
     }
 
     outage = try Outage.decode(edit input)
-    if not outage.is_possible() or outage.last >= next_time { return none }
+    if not outage.is_possible_at(next_time) { return none }
     if i > 0 and outage.first <= slots[i - 1].last { return none }
     slots[i] = outage
   }
@@ -163,7 +178,7 @@ pub fn Outages.decode(edit input: Cursor) -> Outages? {
   Outages { slots, size, next_time }
 }
 
-spec fn Outage.encoded(self) -> [u8] {
+internal spec fn Outage.encoded(self) -> [u8] {
   opaque
 
   varints.encoded(@first)
@@ -173,7 +188,7 @@ spec fn Outage.encoded(self) -> [u8] {
     + varints.encoded_strain(@highest)
 }
 
-fn Outage.encode(self, edit output: List<u8>) {
+internal fn Outage.encode(self, edit output: List<u8>) {
   claim output == old output + @encoded()
 
   varints.put(edit output, @first)
@@ -183,7 +198,7 @@ fn Outage.encode(self, edit output: List<u8>) {
   varints.put_strain(edit output, @highest)
 }
 
-fn Outage.decode(edit input: Cursor) -> Outage? {
+internal fn Outage.decode(edit input: Cursor) -> Outage? {
   claim every original: Outage {
     if original.encoded().is_prefix_of(old input.rest) {
       succeeds and result == original and has_read(old input, original.encoded(), input)
@@ -197,5 +212,7 @@ fn Outage.decode(edit input: Cursor) -> Outage? {
   highest = varints.read_strain(edit input)
   Outage { first, last, count, lowest, highest }
 }
+
+internal fn Outage.is_possible_at(self, now: Time) -> Bool { @is_possible() and @last < now }
 
 fn Outage.is_possible(self) -> Bool { 0 < @count <= @last - @first + 1 and @lowest <= @highest }

@@ -1,11 +1,11 @@
-// Decides which readings to keep out of the log, and records them.
+// Decides which readings to keep out of the log, and records them, and any that were lost.
 //
 // Each reading is judged as it arrives, before it can wait in the backlog. The state is mostly
 // times, which the clock passes by itself, so a logged reading only has to leave its strain here.
 
 import cursor { Cursor }
 import ./gauge { Gauge, are_rest_good, is_bad }
-import ./outages as outage_lists { Outages }
+import ./outages as outage_lists { Loss, Outages }
 import ./rainflow { Reversal, Strain, StrainRange, Time, distance, max_time }
 import ./sieve { narrow_distance }
 import ./turns { block_size }
@@ -70,7 +70,7 @@ data Watch {
   // When the screen was set, or the last skip ended. A reading at that time has no step.
   since: Time,
 
-  // The last reading, whether or not it was screened out.
+  // The last reading, even if it was screened out or lost.
   previous: Strain = 0,
 
   // Readings before this time are screened out.
@@ -81,7 +81,11 @@ inline fn Watch.is_bad(self, now: Time, strain: Strain) -> Bool {
   @screen.excludes(strain) or (distance(@previous, strain) > @screen.step and now > @since)
 }
 
-pub type Screening { watch: Watch? = none, pub readonly outages: Outages = Outages.new() }
+pub type Screening {
+  watch: Watch? = none,
+  pub readonly outages: Outages = Outages.new(),
+  pub readonly loss: Loss? = none,
+}
 
 // The state in the words of core/gauge.stet.
 pub spec fn Screening.gauge(self, now: Time) -> Gauge {
@@ -92,6 +96,7 @@ pub spec fn Screening.gauge(self, now: Time) -> Gauge {
     wait_end: @watch?.wait_end else 0,
     is_in_outage: @outages.is_ongoing(now),
     outages: @outages.listed(),
+    loss: @loss,
   }
 }
 
@@ -225,6 +230,18 @@ pub inline fn Screening.note_logged(edit self, strain: Strain) {
   if edit @watch is some(watch) { watch.previous = strain }
 }
 
+// Notes a reading that passed the screen, but that the log had no room for.
+pub fn Screening.note_lost(edit self, reading: Reversal) {
+  proved require @is_possible_at(reading.time), reading.time < max_time
+
+  claim @is_possible_at(reading.time + 1)
+  claim @gauge(reading.time + 1) == (old self).gauge(reading.time).after_loss(reading.strain)
+
+  if edit @watch is some(watch) { watch.previous = reading.strain }
+  @outages.note_skip(reading.time, reading.time + 1)
+  @loss = outage_lists.widened(@loss, reading)
+}
+
 // Notes that the clock has moved with no readings.
 pub fn Screening.note_skip(edit self, from: Time, to: Time) {
   proved require @is_possible_at(from), from <= to
@@ -238,6 +255,7 @@ pub fn Screening.note_skip(edit self, from: Time, to: Time) {
 // Whether a log could be in this state at this time.
 pub fn Screening.is_possible_at(self, now: Time) -> Bool {
   @outages.are_before(now)
+    and (if @loss is some(loss) { loss.is_possible_at(now) } else { true })
     and if @watch is some(watch) {
       watch.screen.lowest <= watch.screen.highest
         and watch.since <= now
@@ -248,7 +266,7 @@ pub fn Screening.is_possible_at(self, now: Time) -> Bool {
 }
 
 pub fn Screening.max_encoded_size(self) -> Int {
-  1 + 4 * 2 + 3 * varints.max_size + @outages.max_encoded_size()
+  1 + 4 * 2 + 3 * varints.max_size + @outages.max_encoded_size() + outage_lists.max_outage_size
 }
 
 pub spec fn Screening.encoded(self) -> [u8] {
@@ -256,6 +274,7 @@ pub spec fn Screening.encoded(self) -> [u8] {
 
   (if @watch is some(watch) { varints.encoded(1) + watch.encoded() } else { varints.encoded(0) })
     + @outages.encoded()
+    + (if @loss is some(loss) { loss.encoded() } else { [] })
 }
 
 pub fn Screening.encode(self, edit output: List<u8>) {
@@ -264,12 +283,13 @@ pub fn Screening.encode(self, edit output: List<u8>) {
   varints.put(edit output, Int(@watch is not none))
   if @watch is some(watch) { watch.encode(edit output) }
   @outages.encode(edit output)
+  if @loss is some(loss) { loss.encode(edit output) }
 }
 
 // Returns none if a field is out of range, or the outages couldn't have happened.
-pub fn Screening.decode(edit input: Cursor) -> Screening? {
+pub fn Screening.decode(edit input: Cursor, has_loss: Bool) -> Screening? {
   claim every original: Screening {
-    if original.encoded().is_prefix_of(old input.rest) {
+    if original.encoded().is_prefix_of(old input.rest) and has_loss == (original.loss is not none) {
       succeeds and result == original and has_read(old input, original.encoded(), input)
     }
   }
@@ -280,7 +300,9 @@ pub fn Screening.decode(edit input: Cursor) -> Screening? {
     else => return none
   }
 
-  Screening { watch, outages: try Outages.decode(edit input) }
+  outages = try Outages.decode(edit input)
+  loss: Loss? = if has_loss { try Loss.decode(edit input) } else { none }
+  Screening { watch, outages, loss }
 }
 
 spec fn Watch.encoded(self) -> [u8] {

@@ -25,7 +25,7 @@ fn Pair.add_all(edit self, readings: [i16]) {
   if is_refused { expect @log.add_all(readings) fails :full } else { @log.add_all(readings) }
 }
 
-// Carries on past a full log, as README.md advises.
+// The plain log skips the period of each reading that it refuses, and takes the rest as a batch.
 fn Pair.add_lossy(edit self, readings: [i16]) {
   start = @plain.now
   while @plain.now < start + readings.size {
@@ -35,9 +35,7 @@ fn Pair.add_lossy(edit self, readings: [i16]) {
     }
   }
 
-  (if readings is [strain] { @log.add(strain) } else { @log.add_all(readings) }) catch :full {
-    @log.skip(1)
-  }
+  if readings is [strain] { @log.add_lossy(strain) } else { @log.add_all_lossy(readings) }
 }
 
 // Gives the plain log each stretch between screened readings as a batch.
@@ -96,7 +94,7 @@ fn Pair.expect_same(edit self) {
   expect @log.tallied_half_count() == @plain.half_ranges.size
   expect @log.replay(all => all.list()) == @plain.replay()
   expect @log.screen() == @screen.screen and @log.outages() == @screen.outages
-  expect @log.screened_count() == @screen.screened.size
+  expect @log.screened_count() == @screen.screened.size and @log.loss() == @screen.loss()
 
   (saved, expected) = (@log.save(), @plain.save())
   if @screen.screen is none and @screen.outages.is_empty() and @screen.lost.is_empty() {

@@ -102,3 +102,12 @@ test "screening takes no heap, and the outages take only their list" {
 
   expect log.outages().size == 16
 }
+
+test "a loss takes no heap" {
+  var log = StrainLog.new(64)
+  log.skip(1 << 55)
+  ring_down = List.filled_by(100, i => i16((1100 - i) * (1 - 2 * (i % 2))))
+  expect bytes_allocated(() => log.add_all_lossy(ring_down)) == 0 and log.loss() is not none
+  expect_questions_within_limits(log)
+  expect_restore_within_limit(log, 64)
+}

@@ -1,6 +1,6 @@
-// The screen and its outages, written plainly. It calls none of the package's functions.
+// The screen, its outages and the loss, written plainly. It calls none of the package's functions.
 
-import strainlog { Outage, Reversal, Screen }
+import strainlog { Loss, Outage, Reversal, Screen }
 
 pub type PlainScreen {
   pub screen: Screen? = none,
@@ -41,6 +41,17 @@ pub fn PlainScreen.add(edit self, reading: Reversal) -> Bool {
 pub fn PlainScreen.lose(edit self, reading: Reversal) {
   @lost.push(reading)
   @previous = reading
+}
+
+pub fn PlainScreen.loss(self) -> Loss? {
+  (times, strains) = (@lost.map(reading => reading.time), @lost.map(reading => reading.strain))
+  Loss {
+    first: try times.min(),
+    last: try times.max(),
+    count: @lost.size,
+    lowest: try strains.min(),
+    highest: try strains.max(),
+  }
 }
 
 fn PlainScreen.record(edit self, reading: Reversal) {

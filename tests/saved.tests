@@ -1,14 +1,11 @@
 import codec
 import crc
-import strainlog { Bin, Screen, StrainLog, Tick }
+import strainlog { Bin, Loss, Screen, StrainLog, Tick }
 import ./model
 import ./signals { Shape }
 
-// Like a real logger, this lets a refused reading's time pass.
 fn record(edit log: StrainLog, readings: [i16]) {
-  for strain in readings {
-    log.add(strain) catch :full { log.skip(1) }
-  }
+  for strain in readings { log.add_lossy(strain) }
 }
 
 fn sample(bytes: Size) -> StrainLog {
@@ -26,7 +23,7 @@ fn expect_same(take a: StrainLog, take b: StrainLog) {
   expect a.replay(all => all.list()) == b.replay(all => all.list())
   expect a.now == b.now and a.cutoff() == b.cutoff() and a.histogram() == b.histogram()
   expect a.half_histogram() == b.half_histogram()
-  expect a.screen() == b.screen() and a.outages() == b.outages()
+  expect a.screen() == b.screen() and a.outages() == b.outages() and a.loss() == b.loss()
 }
 
 test "the format, worked by hand" {
@@ -226,6 +223,45 @@ test "impossible outages are refused, even with a good checksum" {
 
   for outages in cases {
     expect StrainLog.restore(with_screening([0], outages)) fails :damaged
+  }
+}
+
+// An empty log of 64 bytes with no screen and no outage, whose clock is at 9.
+fn with_loss(loss: [u8]) -> List<u8> {
+  with_checksum(concat(["SLG4", [0, 0, 0], loss, [64, 0, 0, 9, 0, 0, 1, 0]]))
+}
+
+test "the format with a loss, worked by hand" {
+  saved = with_loss([5, 8, 3, 0xfe, 0xff, 1, 0])
+  var log = StrainLog.restore(saved)
+  expect log.loss() == Loss { first: 5, last: 8, count: 3, lowest: -2, highest: 1 }
+  expect log.save() == saved
+}
+
+test "an impossible loss is refused, even with a good checksum" {
+  cases: List<List<u8>> = [
+    [],                     // It's missing.
+    [7, 9, 2, 0, 0, 0, 0],  // It ends in the future.
+    [8, 7, 1, 0, 0, 0, 0],  // It ends before it begins.
+    [7, 8, 0, 0, 0, 0, 0],  // No readings.
+    [7, 8, 3, 0, 0, 0, 0],  // Three readings in two periods.
+    [7, 8, 2, 1, 0, 0, 0],  // Its lowest is above its highest.
+  ]
+
+  for loss in cases { expect StrainLog.restore(with_loss(loss)) fails :damaged }
+}
+
+test "a forged loss is either refused or can grow" (changes: List<(u8, u8)>, more: List<i16>) {
+  var original = StrainLog.new(0)
+  record(edit original, List.filled_by(100, i => i16((1100 - i) * (1 - 2 * (i % 2)))))
+  var contents = original.save()
+  contents.truncate(contents.size - 4)
+  for (at, byte) in changes {
+    // The loss takes seven bytes, and seven come before it.
+    contents[7 + at % 7] = byte
+    var log = StrainLog.restore(with_checksum(contents), bytes: 0) catch :damaged { continue }
+    record(edit log, more)
+    expect_same(StrainLog.restore(log.save()), log)
   }
 }
 

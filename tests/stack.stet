@@ -5,8 +5,10 @@ import strainlog { Screen, StrainLog }
 export fn make_every_call(edit log: StrainLog, readings: [i16]) -> Int {
   log.set_screen(Screen { lowest: -1000, highest: 1000, step: 300, wait: 2 }) catch _ {}
   log.add_all(readings) catch _ {}
+  log.add_all_lossy(readings) catch _ {}
   for strain in readings {
     log.add(strain) catch _ {}
+    log.add_lossy(strain) catch _ {}
   }
 
   answers = log.cutoff()
@@ -17,6 +19,7 @@ export fn make_every_call(edit log: StrainLog, readings: [i16]) -> Int {
     + log.half_histogram().size
     + log.screened_count()
     + log.outages().size
+    + (log.loss()?.count else 0)
     + log.kept_cycles().closed.size
     + log.replay(all => all.count())
   log = StrainLog.restore(log.save()) catch _ { return 0 }
