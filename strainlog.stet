@@ -117,6 +117,31 @@ pub spec fn StrainLog.refuses(self, strain: Strain) -> Bool {
   @is_full() and @surrounds(strain) and not @gauge().stops(strain)
 }
 
+// Whether `after` is what this log may become by losing a reading that it has no room for.
+pub spec fn StrainLog.loses(self, strain: Strain, after: StrainLog) -> Bool {
+  @refuses(strain)
+    and @accepts([], after)
+    and after.gauge() == @gauge().after_loss(strain)
+    and after.now == @now + 1
+}
+
+// Whether `after` is what this log may become by taking or losing each of these readings.
+pub spec fn StrainLog.takes_or_loses(self, readings: [Strain], after: StrainLog) -> Bool {
+  opaque
+
+  decreases readings.size
+
+  @takes(readings, after) or any at in 0..readings.size {
+    any full: StrainLog {
+      any next: StrainLog {
+        @takes_or_loses(readings[..at], full)
+          and full.loses(readings[at], next)
+          and next.takes(readings[at + 1..], after)
+      }
+    }
+  }
+}
+
 // Whether `after` is this log with no readings left waiting. That's all that a question may change.
 pub spec fn StrainLog.catches_up_to(self, after: StrainLog) -> Bool {
   @accepts([], after)
@@ -403,6 +428,11 @@ pub inline fn StrainLog.add_lossy(edit self, strain: Strain) fails Refusal {
   claim never allocates
   claim never panics
   claim terminates
+  claim if old @now == max_time {
+    fails :out_of_time and identical(self, old self)
+  } else {
+    succeeds and ((old self).takes([strain], self) or (old self).loses(strain, self))
+  }
 
   @add(strain) catch :full { @lose(strain) }
 }
@@ -413,14 +443,35 @@ pub inline fn StrainLog.add_all_lossy(edit self, readings: [Strain]) fails Refus
   claim never allocates
   claim never panics
   claim terminates
+  claim @now == min(old @now + readings.size, max_time)
+  claim (old self).takes_or_loses(readings[..@now - old @now], self)
+  claim if old @now + readings.size > max_time { fails :out_of_time } else { succeeds }
 
   start = @now
   while @now - start < readings.size {
-    @add_all(readings[@now - start..]) catch :full { @lose(readings[@now - start]) }
+    invariant 0 <= @now - start <= readings.size
+    invariant (old self).takes_or_loses(readings[..@now - start], self)
+    invariant @now - start == readings.size or can_go_on(old self, self, readings, @now - start)
+    decreases readings.size - (@now - start)
+
+    @add_all(readings[@now - start..]) catch :full {
+      spec full = self
+      @lose(readings[@now - start])
+      proof losing_goes_on(old self, full, self, readings, full.now - start)
+    }
   }
 }
 
 fn StrainLog.lose(edit self, strain: Strain) fails Refusal {
+  proved require @refuses(strain)
+
+  claim never panics
+  claim if old @now == max_time {
+    fails :out_of_time and identical(self, old self)
+  } else {
+    succeeds and (old self).loses(strain, self)
+  }
+
   time = @now
   @pass_time(1)
   @screening.note_lost(Reversal { time, strain })

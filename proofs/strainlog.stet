@@ -74,6 +74,56 @@ proof fn takes_more(
   )
 }
 
+// Whether a log that has got this far through a lossy batch can take any more of it.
+spec fn can_go_on(first: StrainLog, middle: StrainLog, readings: [Strain], at: Int) -> Bool {
+  0 <= at <= readings.size and every last: StrainLog {
+    if 0 <= last.now - middle.now <= readings.size - at
+        and middle.takes(readings[at..][..last.now - middle.now], last) {
+      first.takes_or_loses(readings[..at + last.now - middle.now], last)
+    }
+  }
+}
+
+proof fn losing_goes_on(
+  first: StrainLog,
+  full: StrainLog,
+  next: StrainLog,
+  readings: [Strain],
+  at: Int,
+) {
+  require 0 <= at < readings.size
+  require first.takes_or_loses(readings[..at], full), full.loses(readings[at], next)
+
+  claim first.takes_or_loses(readings[..at + 1], next) and can_go_on(first, next, readings, at + 1)
+
+  thinning.leads_to_itself(next.summary())
+  losing_then_taking(first, full, next, next, readings[..at + 1], at)
+  prove every last: StrainLog {
+    if 0 <= last.now - next.now <= readings.size - (at + 1)
+        and next.takes(readings[at + 1..][..last.now - next.now], last) {
+      first.takes_or_loses(readings[..at + 1 + last.now - next.now], last)
+    }
+  } by {
+    losing_then_taking(first, full, next, last, readings[..at + 1 + last.now - next.now], at)
+  }
+}
+
+proof fn losing_then_taking(
+  first: StrainLog,
+  full: StrainLog,
+  next: StrainLog,
+  last: StrainLog,
+  readings: [Strain],
+  at: Int,
+) {
+  require 0 <= at < readings.size, first.takes_or_loses(readings[..at], full)
+  require full.loses(readings[at], next), next.takes(readings[at + 1..], last)
+
+  claim first.takes_or_loses(readings, last)
+
+  unfold first.takes_or_loses(readings, last)
+}
+
 proof fn refusal_is_surrounded(log: StrainLog, strain: Strain) {
   require log.now == log.backlog.start, log.recorder.refuses(strain)
 
