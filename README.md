@@ -229,27 +229,29 @@ The call that finds the log full rewrites it in place, which takes roughly 0.1 m
 
 The proofs are of the code that ships, with its backlog, vector code and packing.
 
-**The four promises are proved** in proved.stet. They hold for a log of any size and tick, after any mix of readings, skips, changes of screen, queries, and saves and restores with any size and tick. They cover only the readings that were logged, so a cycle among refused or screened readings is missing, whatever the cutoff. Cycles are those of the plain four-point rainflow count in core/promises.stet.
+**The four promises are proved** in proved.stet. They hold for a log of any size and tick, after any mix of readings by all four calls, skips, changes of screen, queries, and saves and restores with any size and tick. They cover only the readings that were logged, so a cycle among refused, screened or lost readings is missing, whatever the cutoff. Cycles are those of the plain four-point rainflow count in core/promises.stet.
 - Every closed cycle larger than `cutoff()` is in `kept_cycles()`, with its exact peak and valley, as often as it happened. So is every open swing, apart from the tallied half cycles. Those are the oldest, and none is larger than `cutoff()`.
 - Kept and tallied cycles add up to the original count, for whole and half cycles separately.
 - The highest and the lowest strain are in the replay.
 - The replay's strains are those of real reversals, in their original order.
 
-**The screen's rules are proved** there too, after the same calls.
-- Each reading that isn't refused is logged, or else counted in exactly one listed outage, whose times and strains enclose it. The outages' counts add up to `screened_count()`, which is the number screened out.
-- The screen stops just the readings that its rules say, and lists just those outages. Batches, queries and saves make no difference, unless they change which readings are refused. core/gauge.stet states the rules.
+**The rules of the screen and the loss are proved** there too, after the same calls.
+- Each reading that isn't refused is logged, or counted in exactly one listed outage, whose times and strains enclose it, or counted in the loss, and only one of these. The outages' counts add up to `screened_count()`, which is the number screened out.
+- `loss()` has the number of lost readings, the exact times of the first and the last, and their lowest and highest strain. Only the two lossy calls lose one, and never a new highest or lowest strain.
+- The screen stops just the readings that its rules say, and lists just those outages. Batches, queries and saves make no difference, unless they change which readings are refused or lost. core/gauge.stet states the rules.
 
 **These are proved of logging and queries,** in strainlog.stet:
 - A refused `add`, `skip` or `set_screen` changes nothing. `add_all` stops at a refusal, takes just the readings before it, and moves the clock by that many. A reading that was accepted is never refused later.
 - A reading only fails with `:full` if the reversals before the newest reading have no closed cycle, and wouldn't fit in `bytes` even with every possible half cycle tallied. It's never a new highest or lowest strain, or one that the screen stops.
+- `add_lossy` and `add_all_lossy` only lose a reading on those same terms, and only stop at the clock's limit.
 - A call only fails with `:out_of_time` if the clock would pass its limit.
 - Each histogram's counts add up to its tallied count.
 - Only a restore changes the tick.
-- `add`, `add_all`, `skip`, `tick`, `cutoff`, the tallied counts, the calls that change or read the screen, `screened_count` and each step of a replay never allocate.
+- The four calls that log, `loss`, `skip`, `tick`, `cutoff`, the tallied counts, the calls that change or read the screen, `screened_count` and each step of a replay never allocate.
 
 **These are proved of saving and restoring,** in saved.stet and proofs/strainlog.stet:
 - A save holds the log's exact times and histograms, and `restore` never calls it damaged.
-- A restored log has the same clock, screen, wait and outages. It only loses reversals by tallying them as cycles or half cycles.
+- A restored log has the same clock, screen, wait, outages and loss. It only loses reversals by tallying them as cycles or half cycles.
 - It has the `bytes` and the tick that it was given, or else those of the save. Without `bytes`, it takes no more than 16 MiB or the save's length, whichever is larger.
 - Rounding to a new tick changes only the times, and turns a time that was right into one that's right for the new tick. That's proved of the rounding alone, and not of the rest of the restore.
 - `restore` never fails with `:uncertain_times` for a multiple of the save's tick, or for an empty log.
@@ -268,7 +270,7 @@ The proofs are of the code that ships, with its backlog, vector code and packing
   - Cycles go smallest first, and none until space runs low. So the room that a new tick saves goes to cycles.
   - Half cycles only go where a reading or a restore would be refused, and no more than an eighth of the swings beyond what's needed.
 - That a full log accepts a reading that closes a cycle.
-- That a screened reading leaves the same times, cutoff and histograms as a skip, and that a screen changes none of those for a healthy gauge.
+- That a screened or lost reading leaves the same times, cutoff and histograms as a skip, and that a screen changes none of those for a healthy gauge.
 - That the backlog changes no answer, and so that a query changes no later one.
 - That a restore succeeds whenever the log can be made to fit. In particular, with its own size and tick, a log carries on exactly as it would have.
 - That where the log fits, a restore with a new tick changes only the replay's times.
@@ -276,4 +278,4 @@ The proofs are of the code that ships, with its backlog, vector code and packing
 - That an older save opens, and that damaged bytes are refused.
 - The limits under Memory.
 
-tests/rules.tests checks generated histories against the three-point method of ASTM E1049, in logs with and without a backlog. tests/answers.tests checks that the answers, refusals and saved bytes are exactly those of a plain log with no backlog, which skips the readings that a plain screen stops. tests/screen.tests has worked cases of the screen, and tests/tick.tests of a new tick. tests/memory.tests and test/stack.sh check the heap and the stack. test/week.stet checks the four promises and the times on the built code, fed singly, by the second and by the hour, and slow/months.stet does that for the full 90 days. test/ramp.stet logs the longest ramp that strains allow, test/faults.stet screens a day of a failing gauge, and test/new_tick.stet changes the tick of a 16 MiB log.
+tests/rules.tests checks generated histories against the three-point method of ASTM E1049, in logs with and without a backlog. tests/answers.tests checks that the answers, refusals and saved bytes are exactly those of a plain log with no backlog, which skips the readings that a plain screen stops, and those that are lost. tests/screen.tests has worked cases of the screen, tests/loss.tests of the loss, and tests/tick.tests of a new tick. tests/memory.tests and test/stack.sh check the heap and the stack. test/week.stet checks the four promises and the times on the built code, fed singly, by the second and by the hour, and slow/months.stet does that for the full 90 days. test/ramp.stet logs the longest ramp that strains allow, test/faults.stet screens a day of a failing gauge, and test/new_tick.stet changes the tick of a 16 MiB log.

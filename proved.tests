@@ -41,3 +41,18 @@ test "a spike is screened out, through each kind of call" {
   expect report.replay == [0, 4000] and report.screened_count == 2
   expect report.outages == [Outage { first: 1, last: 3, count: 2, lowest: 900, highest: 5000 }]
 }
+
+test "a full log's readings are lost, through each kind of call" {
+  ring_down = List.filled_by(60, i => i16((1100 - i) * (1 - 2 * (i % 2))))
+  calls: List<Call> = [
+    :add_all_lossy(ring_down),
+    :add(1),
+    :ask,
+    :save_and_restore(none, none),
+    :add_lossy(2),
+    :add_lossy(5000),
+  ]
+  report = report_after(calls, bytes: 64, tick: 1)
+  expect report.replay == ring_down[..52] + [5000]
+  expect report.loss == Loss { first: 53, last: 60, count: 8, lowest: -1047, highest: 1046 }
+}

@@ -186,3 +186,15 @@ pub spec fn accounts_for(listed: [Outage], screened: [Reversal]) -> Bool {
     })
     and listed.sum(outage => outage.count) == screened.size
 }
+
+// Whether a loss is that of just these readings, which are in order of time.
+pub spec fn sums_up(loss: Loss?, lost: [Reversal]) -> Bool {
+  found = loss else return lost.size == 0
+  0 < lost.size
+    and found.count == lost.size
+    and found.first == lost[0].time
+    and found.last == lost[lost.size - 1].time
+    and (every reading in lost { found.lowest <= reading.strain <= found.highest })
+    and (any reading in lost { reading.strain == found.lowest })
+    and any reading in lost { reading.strain == found.highest }
+}
