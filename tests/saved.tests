@@ -79,6 +79,17 @@ test "restoring into less memory removes more cycles" {
     == model.without_cycles(log.replay(all => all.list()), smaller.cutoff())
 }
 
+test "one byte too few costs just the smallest cycle" {
+  var log = StrainLog.new(16_384)
+  log.add_all_lossy(List.filled_by(3000, i => i16((8000 - i) * (1 - 2 * (i % 2)))))
+  for range in reverse 1..=200 { log.add_all_lossy([1000, i16(1000 - range)]) }
+  log.add_lossy(1001)
+
+  (bytes, kept, cutoff) = each((10_214, 200, 0), (10_213, 199, 1), (10_000, 149, 51))
+  log = StrainLog.restore(log.save(), bytes)
+  expect log.kept_cycles().closed.size == kept and log.cutoff() == cutoff
+}
+
 // Twenty loads, and a shunt that rings down over 400 swings. The end closes all but the first load.
 fn loads_and_a_shunt() -> StrainLog {
   var log = StrainLog.new(16_384)

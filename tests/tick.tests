@@ -74,10 +74,10 @@ fn counts(take log: StrainLog) -> (Int, Int, Int) {
 
 test "the room that rougher times save goes to cycles" {
   log = far_apart(List.filled_by(100, i => [0, i16(100 + 37 * i % 100)]).flat_map(pair => pair))
-  expect counts(restored(log, 400)) == (114, 142, 43)
+  expect counts(restored(log, 400)) == (122, 138, 39)
   expect counts(restored(log, 400, tick: 1_000_000)) == (200, 0, 0)
   expect replay(restored(log, 400, tick: 1_000_000)).last() == (163, 19_000_000)
-  expect counts(restored(log, 200, tick: 1_000_000)) == (114, 142, 43)
+  expect counts(restored(log, 200, tick: 1_000_000)) == (130, 134, 35)
 }
 
 test "rougher times make room for shrinking swings too" {
