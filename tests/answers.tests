@@ -314,3 +314,25 @@ test "so does one with a backlog" {
   shape = each(Shape.all)
   expect [u32(1), 2, 3].sum(seed => expect_same_losses(shape, 2000, seed)) > 0
 }
+
+test "a restore into any smaller memory ends with the lowest cutoff that fits" (
+  shapes: [Shape; 2],
+  seed: u32,
+) {
+  set_time_limit(120s)
+  var rng = random.new(seed)
+  (bytes, tick) = (rng.below(600), 1 + rng.below(3))
+  var pair = Pair { log: StrainLog.new(bytes, tick), plain: PlainLog.new(bytes, tick) }
+  for shape in shapes {
+    for strain in signals.readings(shape, seed, rng.below(150)) {
+      pair.add_lossy([strain])
+      if rng.below(4) == 0 { pair.skip(rng.below(1 << rng.below(20))) }
+    }
+  }
+
+  for _ in 0..5 {
+    var smaller = copy pair
+    smaller.restore(bytes - (rng.below(1 + bytes) >> rng.below(4)), tick << (4 * rng.below(2)))
+    smaller.expect_same()
+  }
+}

@@ -73,7 +73,7 @@ pub fn PlainLog.restored(self, bytes: Int, tick: Int) -> PlainLog fails Full {
   var log = PlainLog { ..self, bytes, tick, stack: [] }
   for reversal in @replay() { log.place(reversal, 0) }
   if not log.fits_without_top() { log.thin(log.cutoff) }
-  while not log.fits_without_top() and log.thinning_limit() is some(limit) { log.thin(limit) }
+  while not log.fits_without_top() and log.smallest_closed() is some(range) { log.thin(range) }
   if not log.fits_without_top() { log = log.with_fewest_halves() else fail Full {} }
   _ = log.stack.pop()
   log
@@ -89,7 +89,7 @@ fn PlainLog.fits_without_top(self) -> Bool {
   var log = copy self
   _ = log.stack.pop()
   if not log.is_full() { return true }
-  has_no_cycle = log.thinning_limit() is none
+  has_no_cycle = log.smallest_closed() is none
   _ = log.stack.pop()
   has_no_cycle and not log.is_full()
 }
@@ -266,11 +266,15 @@ fn PlainLog.is_full(self) -> Bool {
   swings > 0 and 8 + swings + @stack[swings].bits.ceil_div(8) > @bytes
 }
 
-fn PlainLog.thinning_limit(self) -> Int? {
+fn PlainLog.smallest_closed(self) -> Int? {
   kept = @stack.map(entry => entry.reversal)
   closed = List.filled_by(kept.size - 3, i => closed_range(kept[i..i + 4]))
-  smallest = try closed.filter_map(range => range).min()
-  ranges = List.filled_by(kept.size - 1, i => span(kept[i], kept[i + 1]))
+  closed.filter_map(range => range).min()
+}
+
+fn PlainLog.thinning_limit(self) -> Int? {
+  smallest = try @smallest_closed()
+  ranges = List.filled_by(@stack.size - 1, swing => @range(swing))
   candidates = ranges.filter(range => range >= smallest).sorted()
   candidates[(candidates.size - 1) / 8]
 }
