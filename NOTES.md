@@ -20,6 +20,7 @@ Rules 1 to 4 are about the readings that were logged, by any call, and so not re
 12. No reading vanishes unreported. Each one that isn't refused is logged, or counted in exactly one listed outage, whose times and strains enclose it, or counted in the loss, and only one of these. `add_lossy` and `add_all_lossy` refuse none within the clock's limit.
 13. The same readings are screened out, and the same outages listed, however they're batched, and whenever the log is questioned, or saved and restored.
 14. A screened or lost reading leaves the replay, the cutoff and the histograms just as a skipped period would.
+15. A restore never raises the cutoff higher than it has to, given rule 6, and never lowers it.
 
 ## Other rules
 - A swing is a closed cycle if it's no larger than the swings on both sides of it. Ties close.
@@ -27,7 +28,7 @@ Rules 1 to 4 are about the readings that were logged, by any call, and so not re
 - A run of equal readings is dated by its last.
 - If a strain, even the highest or lowest, is reached twice with only removed cycles in between, one of the two times is kept.
 - A small cycle that only the newest reading has closed stays in the replay until the strain next turns, or the log is restored into too little memory to hold it as it is.
-- Each time space runs out, the log removes the closed cycles up to the range that's an eighth of the way up its swings, counting from the smallest closed one.
+- Each time space runs out in logging, the log removes the closed cycles up to the range that's an eighth of the way up its swings, counting from the smallest closed one.
 - When it tallies half cycles, a log takes those that it needs, and then one more for each eight reversals that were packed, as far as the swings keep growing. A restore takes only those that it needs. If all the growing swings would make too little room, none is tallied.
 - `add_all` may run out of space a little later than `add`, and may keep the other of two equal strains. So the cutoff and some times can depend on how the readings were batched.
 - A save is refused as damaged, even with a good checksum, if it has too few readings for its contents: one for each reversal and each tallied half cycle, and two for each whole one. So is one with a half cycle above its cutoff.

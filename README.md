@@ -51,7 +51,7 @@ fn main() {
 | `kept_cycles()` | Pairs them into closed cycles and open half cycles |
 | `cutoff()`, `tallied_count()`, `histogram()` | Describe the whole cycles that were removed. The cutoff covers half cycles too |
 | `tallied_half_count()`, `half_histogram()` | Describe the half cycles that were removed, with the same bin edges |
-| `save()`, `StrainLog.restore(saved, bytes, tick)` | Convert to and from checksummed bytes. Pass `bytes` to change the log's size, `tick` to change its tick, or both. If the bytes are too few, the smallest cycles are tallied until the rest fit, and then half cycles |
+| `save()`, `StrainLog.restore(saved, bytes, tick)` | Convert to and from checksummed bytes. Pass `bytes` to change the log's size, `tick` to change its tick, or both. If the bytes are too few, the cutoff rises just until the log fits. Once every closed cycle is tallied, half cycles go too |
 
 The calls from `replay` to `save` need a log that can be changed, such as a `var` or an `edit` parameter, because each first takes in the readings that are waiting. That changes no later answer. It's also why `replay` takes a closure, since a call that changes a log can't return a borrow of it. For a list, write `log.replay(all => all.list())`.
 
@@ -61,6 +61,8 @@ The memory can fill with swings that haven't closed. In 16 KiB, that takes thous
 
 - The oldest swing can never close if it's smaller than the next. So rather than refuse a reading, the log tallies such swings as **half cycles**, oldest first. Each takes its first reversal out of the replay, and raises the cutoff to its range if that's lower. The log takes as many as it needs, and up to an eighth of its swings more.
 - If too few swings are growing, a turn that closes no cycle fails with `:full` and changes nothing, and `add_all` stops at that reading. A reading that closes a cycle is always accepted, and so is a new highest or lowest strain. To carry on, log with `add_lossy` or `add_all_lossy` instead, as below.
+
+A restore ends with the lowest cutoff at which the log fits, and never one below the save's. All the closed cycles up to that cutoff go, so equal cycles go all at once.
 
 A save records the log's `bytes`, and `restore` carries on in that much memory unless it's given another size. So that forged bytes can't demand any amount, it takes on its own no more than 16 MiB or the save's length, whichever is larger. Pass `bytes` to restore a larger log in full. An older save, which starts with `SLG1`, has no size in it, and gets only its own length.
 
@@ -106,7 +108,7 @@ fn main() {
 
 ## Trading times for cycles
 
-Rougher times take fewer bits. A restore that's given a `tick` rounds the times down to it first, and only tallies cycles if the log still doesn't fit. The demo's wagon keeps 1,320 of its 2,530 cycles in 8 KiB when they're timed to the second, and 2,027 when they're timed to the hour.
+Rougher times take fewer bits. A restore that's given a `tick` rounds the times down to it first, and only tallies cycles if the log still doesn't fit. The demo's wagon keeps 1,504 of its 2,530 cycles in 8 KiB when they're timed to the second, and 2,027 when they're timed to the hour.
 
 ```stet
 import wagon/strainlog { StrainLog }
@@ -127,7 +129,7 @@ fn main() {
 }
 ```
 ```text
-A tick of 1 keeps 114 reversals
+A tick of 1 keeps 122 reversals
 A tick of 1000000 keeps 200 reversals
 ```
 
@@ -214,6 +216,8 @@ With a screen and a healthy gauge, those three signals take 1.3 to 1.8 times as 
 A log of a few hundred bytes has no backlog, and `skip` empties it, as does a screened reading. So in such a log, or with a `skip` after every reading, the wagon takes 12 to 14 ns by `add`.
 
 The call that finds the log full rewrites it in place, which takes roughly 0.1 ms for 16 KiB. A query such as `cutoff()` usually takes a microsecond or two to empty the backlog.
+
+A restore that has to tally searches for its cutoff, which takes up to about 5 s for a log of 16 MiB.
 
 ## Memory
 

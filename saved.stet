@@ -228,8 +228,8 @@ fn encode(
 }
 
 // Reads a saved log, and carries on in the memory that it had, up to 16 MiB or the length of
-// `input`. Pass `bytes` for any other size. If that's too few, it removes the smallest cycles, and
-// then the oldest half cycles.
+// `input`. Pass `bytes` for any other size. If that's too few, it raises the cutoff just until
+// the log fits. If no closed cycle is left, it then removes the oldest half cycles.
 //
 // Pass `tick` to round the times down to another tick first. A multiple of the saved tick always
 // works. Any other fails if the save doesn't tell which new tick some reversal was in.
@@ -268,10 +268,9 @@ pub fn StrainLog.restore(input: [u8], bytes: Size? = none, tick: Tick? = none) -
       and saved.shrinking_swings() > recent_size + (bytes else saved.default_bytes(input.size)) / 10
   }
 
-  var saved = Saved.decode(input)
+  var saved = Saved.load(input, tick, [])
   size = bytes else saved.default_bytes(input.size)
-  if tick is some(new_tick) { saved.round_to(new_tick) }
-  saved.shrink_to(size)
+  saved = saved.shrunk_to(size, input, tick)
   recorder = saved.resumed(size)
   StrainLog {
     now: saved.now,
@@ -279,6 +278,12 @@ pub fn StrainLog.restore(input: [u8], bytes: Size? = none, tick: Tick? = none) -
     recorder,
     screening: saved.screening,
   }
+}
+
+fn Saved.load(input: [u8], tick: Tick?, take spare: List<u8>) -> Saved fails RestoreError {
+  var saved = Saved.decode(input, spare)
+  if tick is some(new_tick) { saved.round_to(new_tick) }
+  saved
 }
 
 // An older save doesn't say how much memory its log had, so it gets enough for what it holds.
@@ -317,40 +322,46 @@ fn Saved.round_to(edit self, tick: Tick) fails RestoreError {
   if @reversals.size > 0 { @survey = @reversals.survey() }
 }
 
-// Removes the smallest closed cycles until a log of this size can hold the rest. It thins the whole
-// save at once, so a long ring-down that has since closed needs no room.
-fn Saved.shrink_to(edit self, bytes: Size) fails RestoreError {
+// Removes the closed cycles up to the lowest cutoff at which a log of this size can hold the rest.
+// It thins the whole save at once, so a long ring-down that has since closed needs no room.
+//
+// It closes in on that cutoff from both sides. There's no memory for a second copy of the
+// reversals, so after a guess that may be too high, it loads them again from `input`.
+fn Saved.shrunk_to(take self, bytes: Size, input: [u8], tick: Tick?) -> Saved fails RestoreError {
+  proved require Saved.load(input, tick, []) returns loaded and identical(loaded, self)
+
   claim never panics
   claim terminates
-  claim (old self).shrinks_to(self)
-  claim if succeeds { @is_tidy() and history.can_hold(@history(), bytes) }
-  claim if fails {
+  claim if succeeds {
+    (old self).shrinks_to(result) and result.is_tidy() and history.can_hold(result.history(), bytes)
+  } else {
     fails :no_room and (old self).shrinking_swings() > recent_size + bytes / 10
   }
 
-  if @reversals.size == 0 { return }
+  if @reversals.size == 0 { return self }
   has_small_cycle = @survey.smallest_closed is some(range) and range <= @tally.largest
-  if not has_small_cycle and not @survey.is_padded and @fits(bytes) { return }
+  if not has_small_cycle and not @survey.is_padded and @fits(bytes) { return self }
 
-  // This first pass tidies a forged save, and takes in the cycles that the newest reading closed.
-  var smallest = @thin(@tally.largest)
-  while not @fits(bytes) {
-    invariant (old self).thins_to(self) and @is_tidy() and @reversals.size > 0
+  // The first pass tidies a forged save, and takes in the cycles that the newest reading closed.
+  var low = @tally.largest, high = max_range, guess = low
+  loop {
+    decreases high - low
 
-    // So each pass removes a cycle, and the last finds only open swings.
-    invariant (smallest else no_cycle) == smallest_cycle(@summary().strains)
-    invariant (smallest else no_cycle) > @tally.largest
-    decreases @reversals.size
-
-    spec before = self
-    range = smallest else {
-      @shed(bytes)
-      proof thinning.leads_on((old self).summary(), [], before.summary(), [], @summary())
-      return
+    smallest = @thin(guess)
+    if @fits(bytes) {
+      high = @tally.largest
+      if high <= low { return self }
+      self = Saved.load(input, tick, (take @reversals).into_memory())
+    } else {
+      low = smallest else break
     }
 
-    smallest = @thin(reach.thinning_limit(@reversals, [], range))
+    // A high guess costs far more than a low one, so this makes at most eight.
+    guess = low + (high - low) / 4
   }
+
+  @shed(bytes)
+  self
 }
 
 // Removes every closed cycle up to a range of `limit`, and returns the smallest that's left.
@@ -451,7 +462,8 @@ fn Saved.resumed(self, bytes: Size) -> Recorder fails RestoreError {
   Recorder { trend, latest, history: kept }
 }
 
-fn Saved.decode(input: [u8]) -> Saved fails RestoreError {
+// The reversals go in `spare`, if it has the room.
+fn Saved.decode(input: [u8], take spare: List<u8> = []) -> Saved fails RestoreError {
   claim never panics
   claim terminates
 
@@ -469,11 +481,16 @@ fn Saved.decode(input: [u8]) -> Saved fails RestoreError {
     Screening.new()
   }
 
-  saved = Saved.decode_fields(fields.rest, is_old, screening) catch cursor.Error(_) { none }
+  saved = Saved.decode_fields(fields.rest, is_old, screening, spare) catch cursor.Error(_) { none }
   saved else fail :damaged
 }
 
-fn Saved.decode_fields(fields: [u8], is_old: Bool, screening: Screening) -> Saved? {
+fn Saved.decode_fields(
+  fields: [u8],
+  is_old: Bool,
+  screening: Screening,
+  take spare: List<u8>,
+) -> Saved? {
   claim every size: Size {
     every time: Time {
       every counts: Histogram {
@@ -499,7 +516,7 @@ fn Saved.decode_fields(fields: [u8], is_old: Bool, screening: Screening) -> Save
   halves = if is_old { Histogram.new() } else { Histogram.decode(edit input) }
   now = try Time.of(varints.read(edit input))
   tally = Histogram.decode(edit input)
-  (reversals, survey) = try Archive.decode(edit input)
+  (reversals, survey) = try Archive.decode(edit input, spare)
 
   if not input.is_at_end() or halves.largest > tally.largest { return none }
   if not screening.is_possible_at(now) { return none }

@@ -16,8 +16,7 @@ import ./core/outages as outage_lists
 import ./core/packed { Survey, bytes_for }
 import ./core/pile { Pile, smallest_cycle, strains_of }
 import ./core/promises
-import ./core/rainflow { Point, max_time, no_cycle }
-import ./core/reach
+import ./core/rainflow { Point, max_range, max_time, no_cycle }
 import ./core/recorder { Recorder, Trend }
 import ./core/screening as screens { Screening }
 import ./core/shortcut

@@ -469,8 +469,10 @@ pub fn Archive.survey(self) -> Survey {
   @swings.survey(@first, @starts_rising) else panic("an archive's swings lead out of range")
 }
 
+pub fn Archive.into_memory(take self) -> List<u8> { (take @swings).into_memory() }
+
 // Returns none if a field is impossible, or the swings lead out of the range of a strain or a time.
-pub fn Archive.decode(edit input: Cursor) -> (Archive, Survey)? {
+pub fn Archive.decode(edit input: Cursor, take spare: List<u8>) -> (Archive, Survey)? {
   claim if succeeds and result is some((decoded, survey)) { decoded.is_surveyed(survey) }
   claim every original: Archive {
     if old input.rest == original.encoded() {
@@ -507,7 +509,7 @@ pub fn Archive.decode(edit input: Cursor) -> (Archive, Survey)? {
     }
   }
 
-  swings = try PackedSwings.decode(edit input)
+  swings = try PackedSwings.decode(edit input, spare)
   survey = try swings.survey(first, starts_rising)
   last = survey.last
   if last.ticks > max_time / tick { return none }

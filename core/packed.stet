@@ -187,14 +187,15 @@ pub fn PackedSwings.prefix(self, end: Position, bytes: Size) -> PackedSwings {
 }
 
 // Makes a block of this size in one allocation, since a list that grew would take up to twice that.
-fn lay_out(bodies: [u8], headers: [u8], bytes: Size) -> List<u8> {
+// It takes none if `memory` has the room.
+fn lay_out(bodies: [u8], headers: [u8], bytes: Size, take memory: List<u8> = []) -> List<u8> {
   proved require bodies.size + headers.size <= bytes
 
   claim result.size == bytes
   claim every i in 0..bodies.size { result[i] == bodies[i] }
   claim every i in bytes - headers.size..bytes { result[i] == headers[i - (bytes - headers.size)] }
 
-  var memory = List<u8>()
+  memory.clear()
   memory.reserve(bytes)
   memory.extend(bodies)
   memory.grow_to(bytes - headers.size, 0)
@@ -485,8 +486,17 @@ pub fn PackedSwings.encode(self, edit output: List<u8>) {
   output.extend(@memory[..@end.bits.ceil_div(8)])
 }
 
+// Returns an empty list that has this block's room, for `decode` to use again.
+pub fn PackedSwings.into_memory(take self) -> List<u8> {
+  claim result == []
+
+  var memory = take @memory
+  memory.clear()
+  memory
+}
+
 // Returns none if a header is impossible.
-pub simd fn PackedSwings.decode(edit input: Cursor) -> PackedSwings? {
+pub simd fn PackedSwings.decode(edit input: Cursor, take spare: List<u8>) -> PackedSwings? {
   claim every original: PackedSwings {
     if old input.rest == original.encoded() {
       succeeds
@@ -531,7 +541,7 @@ pub simd fn PackedSwings.decode(edit input: Cursor) -> PackedSwings? {
 
   if tick_bits(largest) > fields.max_width { return none }
   bodies = input.bytes(bits.ceil_div(8))
-  memory = lay_out(bodies, headers, bodies.size + spare_bytes + headers.size)
+  memory = lay_out(bodies, headers, bodies.size + spare_bytes + headers.size, spare)
   proof bits_in_headers(memory, headers, headers.size)
   prove every original: PackedSwings {
     if old input.rest == original.encoded() { swings_in(memory, headers.size) == original.items() }

@@ -189,10 +189,9 @@ test "a log that's restored into any memory only loses what it has no room for" 
     return
   }
 
-  // A thinning reaches an eighth of the swings, so it stops within a quarter of the reversals,
-  // apart from those at the cutoff itself.
+  // A lower cutoff would have left too many reversals.
   cutoff = trial.log.cutoff()
-  expect cutoff == 0 or 4 * model.without_cycles(replay, cutoff - 1).size >= 3 * sure_to_fit
+  expect cutoff == 0 or model.without_cycles(replay, cutoff - 1).size > sure_to_fit
   trial.expect_rules()
 }
 
