@@ -256,6 +256,7 @@ The proofs are of the code that ships, with its backlog, vector code and packing
 **These are proved of saving and restoring,** in saved.stet and proofs/strainlog.stet:
 - A save holds the log's exact times and histograms, and `restore` never calls it damaged.
 - A restored log has the same clock, screen, wait, outages and loss. It only loses reversals by tallying them as cycles or half cycles.
+- Its cutoff is at least the save's, and no lower such cutoff would have let it fit by tallying closed cycles. core/fitting.stet says what fits.
 - It has the `bytes` and the tick that it was given, or else those of the save. Without `bytes`, it takes no more than 16 MiB or the save's length, whichever is larger.
 - Rounding to a new tick changes only the times, and turns a time that was right into one that's right for the new tick. That's proved of the rounding alone, and not of the rest of the restore.
 - `restore` never fails with `:uncertain_times` for a multiple of the save's tick, or for an empty log.
@@ -269,9 +270,9 @@ The proofs are of the code that ships, with its backlog, vector code and packing
 **These are only tested:**
 - That each reversal in a replay has the right time, to within a tick, whether or not the log has been restored.
 - That a histogram has each removed cycle in the right bin, and reports that bin's edges, also after a restore. The rule that chooses a bin is proved: the bin contains the range, and its edges are at most an eighth of that range apart.
-- That no more is removed than has to be, in logging or in a restore. A log that tallied every closed cycle would keep the four promises too.
+- The other limits on what's removed. A log that tallied every closed cycle would keep the four promises too.
   - The cutoff is the range of the largest cycle or half cycle removed.
-  - Cycles go smallest first, and none until space runs low. So the room that a new tick saves goes to cycles.
+  - Cycles go smallest first, and none until space runs low. Logging then raises the cutoff by an eighth of the swings.
   - Half cycles only go where a reading or a restore would be refused, and no more than an eighth of the swings beyond what's needed.
 - That a full log accepts a reading that closes a cycle.
 - That a screened or lost reading leaves the same times, cutoff and histograms as a skip, and that a screen changes none of those for a healthy gauge.
@@ -282,4 +283,4 @@ The proofs are of the code that ships, with its backlog, vector code and packing
 - That an older save opens, and that damaged bytes are refused.
 - The limits under Memory.
 
-tests/rules.tests checks generated histories against the three-point method of ASTM E1049, in logs with and without a backlog. tests/answers.tests checks that the answers, refusals and saved bytes are exactly those of a plain log with no backlog, which skips the readings that a plain screen stops, and those that are lost. tests/screen.tests has worked cases of the screen, tests/loss.tests of the loss, and tests/tick.tests of a new tick. tests/memory.tests and test/stack.sh check the heap and the stack. test/week.stet checks the four promises and the times on the built code, fed singly, by the second and by the hour, and slow/months.stet does that for the full 90 days. test/ramp.stet logs the longest ramp that strains allow, test/faults.stet screens a day of a failing gauge, and test/new_tick.stet changes the tick of a 16 MiB log.
+tests/rules.tests checks generated histories against the three-point method of ASTM E1049, in logs with and without a backlog. tests/answers.tests checks that the answers, refusals and saved bytes are exactly those of a plain log with no backlog, which skips the readings that a plain screen stops, and those that are lost. tests/screen.tests has worked cases of the screen, tests/loss.tests of the loss, and tests/tick.tests of a new tick. tests/memory.tests and test/stack.sh check the heap and the stack. test/week.stet checks the four promises and the times on the built code, fed singly, by the second and by the hour, and slow/months.stet does that for the full 90 days. test/ramp.stet logs the longest ramp that strains allow, test/faults.stet screens a day of a failing gauge, test/new_tick.stet changes the tick of a 16 MiB log, and test/shrink.stet restores such logs into less memory.

@@ -131,6 +131,16 @@ spec fn Saved.open(self) -> [Strain] { promises.left_open(strains_of(@reversals.
 // The open swings from the largest on, which can't be tallied as half cycles.
 spec fn Saved.shrinking_swings(self) -> Int { @open().size - 1 - thinning.growing_swings(@open()) }
 
+// Whether a cutoff is at least this save's, and no lower such cutoff lets it fit.
+spec fn Saved.needs_cutoff(self, cutoff: Int, bytes: Size, tick: Tick?) -> Bool {
+  cutoff >= @tally.largest and overflows_below(@points_with(tick), bytes, @tally.largest, cutoff)
+}
+
+spec fn Saved.points_with(self, tick: Tick?) -> [Point] {
+  new_tick = tick else return @reversals.points()
+  archive.recounted_path(@reversals.points(), @reversals.tick, new_tick)
+}
+
 spec fn Saved.is_in_the_past(self) -> Bool {
   @reversals.size == 0 or @reversals.points()[@reversals.size - 1].ticks * @reversals.tick < @now
 }
@@ -246,6 +256,12 @@ pub fn StrainLog.restore(input: [u8], bytes: Size? = none, tick: Tick? = none) -
       and result.tick() == (tick else saved.reversals.tick)
   }
 
+  // The cutoff never comes down, and rises no higher than it has to.
+  claim if succeeds {
+    Saved.decode(input) returns saved
+      and saved.needs_cutoff(result.summary().cutoff, result.bytes(), tick)
+  }
+
   // Whatever the bytes say, they only get more than 16 MiB by being that long.
   claim if succeeds and bytes is none { result.bytes() <= max(16 * 1024 * 1024, input.size) }
 
@@ -281,6 +297,14 @@ pub fn StrainLog.restore(input: [u8], bytes: Size? = none, tick: Tick? = none) -
 }
 
 fn Saved.load(input: [u8], tick: Tick?, take spare: List<u8>) -> Saved fails RestoreError {
+  claim never panics
+  claim terminates
+  claim if succeeds {
+    Saved.decode(input, spare) returns decoded
+      and result.reversals.points() == decoded.points_with(tick)
+      and result.tally == decoded.tally
+  }
+
   var saved = Saved.decode(input, spare)
   if tick is some(new_tick) { saved.round_to(new_tick) }
   saved
@@ -338,29 +362,56 @@ fn Saved.shrunk_to(take self, bytes: Size, input: [u8], tick: Tick?) -> Saved fa
     fails :no_room and (old self).shrinking_swings() > recent_size + bytes / 10
   }
 
+  claim if succeeds { (old self).needs_cutoff(result.tally.largest, bytes, none) }
+
   if @reversals.size == 0 { return self }
   has_small_cycle = @survey.smallest_closed is some(range) and range <= @tally.largest
   if not has_small_cycle and not @survey.is_padded and @fits(bytes) { return self }
 
   // The first pass tidies a forged save, and takes in the cycles that the newest reading closed.
-  var low = @tally.largest, high = max_range, guess = low
+  var low = @tally.largest, high: StrainRange = max_range, guess = low
+  spec all = @reversals.points()
+  spec var tried = guess
   loop {
+    invariant (old self).thins_to(self) and @reversals.size > 0
+    invariant @reversals.points() == all
+      or (tried <= low and @reversals.points() == thinned(all, tried))
+    invariant @tally.largest <= low <= guess <= high and (guess < high or guess == low)
+
+    // The cutoff that it's looking for is from `low` to `high`, if there's any.
+    invariant overflows_below(all, bytes, old @tally.largest, low)
+    invariant high == max_range or fitting.fits(thinned(all, high), bytes)
     decreases high - low
 
+    spec before = self
+    spec gap = high - low
+    proof if tried <= guess { fitting.thinning_twice(all, tried, guess) }
     smallest = @thin(guess)
+    proof {
+      thinning.leads_on((old self).summary(), [], before.summary(), [], @summary())
+      prove @reversals.points() == thinned(all, guess) and old @tally.largest <= @tally.largest
+      if tried <= @tally.largest { fitting.thinning_twice(all, tried, @tally.largest) }
+    }
+
+    spec tried = guess
     if @fits(bytes) {
       high = @tally.largest
       if high <= low { return self }
       self = Saved.load(input, tick, (take @reversals).into_memory())
     } else {
+      proof fitting.lower_cutoffs_overflow(all, bytes, old @tally.largest, guess)
       low = smallest else break
     }
+
+    prove 0 <= high - low < gap
 
     // A high guess costs far more than a low one, so this makes at most eight.
     guess = low + (high - low) / 4
   }
 
+  spec open = self
   @shed(bytes)
+  proof thinning.leads_on((old self).summary(), [], open.summary(), [], @summary())
   self
 }
 
@@ -371,8 +422,9 @@ fn Saved.thin(edit self, limit: StrainRange) -> StrainRange? {
   claim (old self).thins_to(self) and @is_tidy() and @reversals.size > 0
   claim (result else no_cycle) == smallest_cycle(@summary().strains)
     and (result else no_cycle) > @tally.largest
-  claim @reversals.size < old @reversals.size
-    or smallest_cycle((old self).summary().strains) > limit
+  claim @tally.largest <= limit
+    and @reversals.points() == thinned((old @reversals).points(), limit)
+    and @reversals.points() == thinned((old @reversals).points(), @tally.largest)
 
   proof history.restacking_thins(
     Pile { points: @reversals.points(), tallied: @tally.cycles(), cutoff: @tally.largest },
@@ -381,6 +433,9 @@ fn Saved.thin(edit self, limit: StrainRange) -> StrainRange? {
   smallest = @reversals.remove_cycles(limit, edit @tally)
   @survey = @reversals.survey()
   proof {
+    empty = Pile { points: [], tallied: (old @tally).cycles(), cutoff: old @tally.largest }
+    fitting.stacking_is_thinning(empty, (old @reversals).points(), limit, limit)
+    fitting.stacking_is_thinning(empty, (old @reversals).points(), limit, @tally.largest)
     pile.start_has_no_smaller(@reversals.points(), @reversals.size - 1)
     promises.thinning_keeps_large_cycles(
       (old self).summary().strains,

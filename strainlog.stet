@@ -9,6 +9,7 @@ import cursor
 import ./core/archive { Archive, Bookmark, stands_for }
 import ./core/backlog { Backlog }
 import ./core/burden
+import ./core/fitting { overflows_below, thinned }
 import ./core/gauge as gauges { Gauge }
 import ./core/histogram { Histogram }
 import ./core/history { History, recent_size }

@@ -19,7 +19,7 @@ proof fn joined_range_needs_less(
   claim bits_for_range(joined) <= bits_for_range(before) + bits_for_range(after)
 }
 
-spec fn without_pair(points: [Point], at: Int) -> [Point] {
+pub spec fn without_pair(points: [Point], at: Int) -> [Point] {
   opaque
 
   require 0 <= at < points.size - 3
@@ -136,7 +136,7 @@ proof fn open_goes_on(strains: [Strain], at: Int) {
     == popped(stack, strains[at]).size + 1 + Int(ties(stack, strains[at]))
 }
 
-proof fn removal_keeps_course(points: [Point], at: Int) {
+pub proof fn removal_keeps_course(points: [Point], at: Int) {
   require is_course(points), is_small_cycle(strains_of(points), at, no_cycle)
 
   spec kept = without_pair(points, at)
@@ -239,6 +239,17 @@ proof fn weight_is_size(points: [Point], since: Time) {
 
   if points.size == 1 { return }
   weight_is_size(points[..points.size - 1], since)
+}
+
+pub proof fn removal_needs_no_room(points: [Point], at: Int) {
+  require is_course(points), is_small_cycle(strains_of(points), at, no_cycle)
+
+  claim packed.bytes_for(without_pair(points, at)) <= packed.bytes_for(points)
+
+  removal_frees_headers(points, at, rainflow.max_time)
+  removal_keeps_course(points, at)
+  weight_is_size(points, rainflow.max_time)
+  weight_is_size(without_pair(points, at), rainflow.max_time)
 }
 
 pub proof fn all_are_open(strains: [Strain], size: Int) {
