@@ -19,13 +19,15 @@ fn main() {
   Console.print("{log.now.with_commas()} readings in {download.size.with_commas()} bytes")
   Console.print("Kept     {log.kept_cycles().closed.size.with_commas()} cycles")
   Console.print("Tallied  {log.tallied_count().with_commas()} of up to {log.cutoff()} microstrain")
-  print_damage(edit log)
+  percent = kept_percent(edit log)
+  Console.print("The replay holds at least {percent}% of the fatigue damage, and begins:")
   print_replay(edit log, 8)
 }
 
 fn damage(range: StrainRange) -> F64 { F64(range).powi(fatigue_exponent) }
 
-fn print_damage(edit log: StrainLog) {
+// Returns a percentage of the logged readings' damage that the replay is sure to hold.
+fn kept_percent(edit log: StrainLog) -> F64 {
   cycles = log.kept_cycles()
   var kept = 0.0, tallied = 0.0
   for cycle in cycles.closed { kept += damage(cycle.range()) }
@@ -34,8 +36,7 @@ fn print_damage(edit log: StrainLog) {
   // Charging each tallied cycle at the top of its bin errs on the safe side.
   for bin in log.histogram() { tallied += F64(bin.count) * damage(bin.high) }
 
-  percent = (100.0 * kept / (kept + tallied)).floor()
-  Console.print("The replay holds at least {percent}% of the fatigue damage, and begins:")
+  (100.0 * kept / (kept + tallied)).floor()
 }
 
 fn print_replay(edit log: StrainLog, count: Size) {
