@@ -192,6 +192,8 @@ demo/main.stet logs 90 days of a simulated wagon at 100 Hz in 16 KiB.
       day 1 06:16   645
       ...
 
+Its sum of the damage charges each tallied cycle at the top of its bin, and each tallied half cycle as half of that. It covers only the readings that were logged.
+
 ## Speed
 
 `add` and `add_all` usually just store their readings in a backlog. The log then handles up to 4,096 at once, with vector code. A reading only waits if it's sure to be accepted, and every query empties the backlog first, so the wait changes no answer.

@@ -33,8 +33,9 @@ fn kept_percent(edit log: StrainLog) -> F64 {
   for cycle in cycles.closed { kept += damage(cycle.range()) }
   for half in cycles.open { kept += damage(half.range()) / 2.0 }
 
-  // Charging each tallied cycle at the top of its bin errs on the safe side.
+  // Charging each tallied cycle and half cycle at the top of its bin errs on the safe side.
   for bin in log.histogram() { tallied += F64(bin.count) * damage(bin.high) }
+  for bin in log.half_histogram() { tallied += F64(bin.count) * damage(bin.high) / 2.0 }
 
   (100.0 * kept / (kept + tallied)).floor()
 }
