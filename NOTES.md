@@ -1,7 +1,7 @@
 # Notes
 
 ## Open questions
-- **Should a restore take a tick that would make the times wrong?** The ticket allows any tick, but rule 4 wants each time to within a tick. A reversal at 19, saved with a tick of 10, reads 10. With a tick of 15 it would read 0, and with a tick of 1 it would still read 10. So just those restores fail, with `:uncertain_times`. A multiple of the save's tick never does. To allow them, rule 4 would have to be weakened.
+None.
 
 ## Rules that must always hold
 Rules 1 to 4 are about the readings that were logged, by any call, and so not refused, screened out or lost.
