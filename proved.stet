@@ -250,10 +250,7 @@ fn note_readings(edit events: List<Event>, no_room: ProofOnly<List<Bool>>, readi
   claim story_of(events, no_room).gauge == before.gauge.after_all(readings)
   claim story_of(events, no_room).logged == before.logged + before.gauge.logged(readings)
 
-  for i, strain in readings {
-    invariant is_reported(story_of(events, no_room))
-      and story_of(events, no_room).gauge.now == before.gauge.now + i
-
+  for strain in readings {
     proof reporting_goes_on(story_of(events, no_room), strain, false)
     events.push(:reading(strain))
   }

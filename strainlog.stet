@@ -449,7 +449,6 @@ pub inline fn StrainLog.add_all_lossy(edit self, readings: [Strain]) fails Refus
 
   start = @now
   while @now - start < readings.size {
-    invariant 0 <= @now - start <= readings.size
     invariant (old self).takes_or_loses(readings[..@now - start], self)
     invariant @now - start == readings.size or can_go_on(old self, self, readings, @now - start)
     decreases readings.size - (@now - start)

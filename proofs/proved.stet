@@ -50,24 +50,6 @@ proof fn reporting_goes_on(story: Story, strain: Strain, has_no_room: Bool) {
   )
 }
 
-proof fn later_readings_change_nothing(
-  story: Story,
-  count: Int,
-  readings: [Strain],
-  no_room: [Bool],
-  end: Int,
-) {
-  require 0 <= count <= end <= min(readings.size, no_room.size)
-  decreases count
-
-  claim story.after_first(count, readings, no_room)
-    == story.after_first(count, readings[..end], no_room[..end])
-
-  if count > 0 {
-    later_readings_change_nothing(story, count - 1, readings, no_room, end)
-  }
-}
-
 proof fn room_loses_nothing(story: Story, readings: [Strain], no_room: [Bool], from: Int, to: Int) {
   spec before = story.after_first(from, readings, no_room)
   spec after = story.after_first(to, readings, no_room)
@@ -102,11 +84,9 @@ proof fn taking_is_explained(
     if explains(story, readings[..at], known, middle) { is_explained(story, readings, after) }
   } by {
     no_room = known + readings[at..].map(_ => false)
-    later_readings_change_nothing(story, at, readings, no_room, at)
     room_loses_nothing(story, readings, no_room, at, readings.size)
     logged = story.after_first(at, readings, no_room).logged
     strainlog.logging_goes_on(middle, logged, middle.gauge().logged(readings[at..]), after)
-    prove explains(story, readings, no_room, after)
   }
 }
 
@@ -122,7 +102,6 @@ proof fn losing_is_explained(story: Story, readings: [Strain], full: StrainLog, 
     if explains(story, readings[..at], known, full) { is_explained(story, readings, after) }
   } by {
     no_room = known + [true]
-    later_readings_change_nothing(story, at, readings, no_room, at)
     loss_is_told(story.after_first(at, readings, no_room), full, readings[at], after)
     prove explains(story, readings, no_room, after)
   }
@@ -137,7 +116,6 @@ proof fn loss_is_told(story: Story, full: StrainLog, strain: Strain, after: Stra
   kept_are_real(full.summary().strains, reversals_of(story.logged))
   reversals_are_real(story.logged)
   prove is_surrounded(strain, story.logged)
-  reporting_goes_on(story, strain, true)
   strainlog.logging_goes_on(full, story.logged, [], after)
 }
 
@@ -186,7 +164,6 @@ proof fn batch_is_explained(story: Story, before: StrainLog, readings: [Strain],
     return
   }
 
-  unfold before.takes_or_loses(readings, after)
   prove every at in 0..readings.size {
     every full: StrainLog {
       every next: StrainLog {
@@ -200,7 +177,6 @@ proof fn batch_is_explained(story: Story, before: StrainLog, readings: [Strain],
   } by {
     batch_is_explained(story, before, readings[..at], full)
     losing_is_explained(story, readings[..at + 1], full, next)
-    taking_is_explained(story, readings, at + 1, next, after)
   }
 }
 

@@ -96,16 +96,7 @@ proof fn losing_goes_on(
 
   claim first.takes_or_loses(readings[..at + 1], next) and can_go_on(first, next, readings, at + 1)
 
-  thinning.leads_to_itself(next.summary())
   losing_then_taking(first, full, next, next, readings[..at + 1], at)
-  prove every last: StrainLog {
-    if 0 <= last.now - next.now <= readings.size - (at + 1)
-        and next.takes(readings[at + 1..][..last.now - next.now], last) {
-      first.takes_or_loses(readings[..at + 1 + last.now - next.now], last)
-    }
-  } by {
-    losing_then_taking(first, full, next, last, readings[..at + 1 + last.now - next.now], at)
-  }
 }
 
 proof fn losing_then_taking(
@@ -120,8 +111,6 @@ proof fn losing_then_taking(
   require full.loses(readings[at], next), next.takes(readings[at + 1..], last)
 
   claim first.takes_or_loses(readings, last)
-
-  unfold first.takes_or_loses(readings, last)
 }
 
 proof fn refusal_is_surrounded(log: StrainLog, strain: Strain) {

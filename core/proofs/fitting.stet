@@ -33,7 +33,6 @@ pub proof fn stacking_is_thinning(
 
   last = points.last() else return
   earlier = points[..points.size - 1]
-  unfold empty.stacked_all(points, limit)
   stacking_is_thinning(empty, earlier, limit, cutoff)
   stacking_is_popping(empty.stacked_all(earlier, limit), last, limit, cutoff)
 }
@@ -41,8 +40,6 @@ pub proof fn stacking_is_thinning(
 proof fn thinning_goes_on(points: [Point], last: Point, cutoff: StrainRange) {
   claim thinned(points + [last], cutoff)
     == popped(thinned(points, cutoff), last.strain, cutoff) + [last]
-
-  prove (points + [last])[..points.size] == points
 }
 
 proof fn no_small_cycle_is_left(points: [Point], cutoff: StrainRange) {
@@ -71,8 +68,6 @@ proof fn large_cycles_stay(points: [Point], cutoff: StrainRange) {
   claim thinned(points, cutoff) == points
 
   if points.size == 0 { return }
-  pile.smallest_goes_on(points, points.size - 1)
-  prove points[..points.size] == points
   large_cycles_stay(points[..points.size - 1], cutoff)
 }
 
@@ -106,8 +101,6 @@ proof fn smallest_can_go_first(below: [Point], b: Point, c: Point, d: Point, cut
   (a, start) = (below[below.size - 1], thinned(below, cutoff))
   rest = popped(start, b.strain, cutoff)
   prove encloses(a.strain, b.strain, c.strain, d.strain) and range == distance(b.strain, c.strain)
-  prove start.size > 0 and start[start.size - 1] == a
-  thinning_goes_on(below, b, cutoff)
   thinning_goes_on(below + [b], c, cutoff)
   prove thinned(stack, cutoff) == rest + [b] + [c]
       and rest.size > 0
@@ -117,19 +110,12 @@ proof fn smallest_can_go_first(below: [Point], b: Point, c: Point, d: Point, cut
       only_growth_is_below(stack, range)
       large_cycles_stay(stack, cutoff)
       pile.start_has_no_smaller(stack, below.size)
-      prove stack[..below.size] == below
-      large_cycles_stay(below, cutoff)
-      prove rest == below
     } else {
       further_pops_more(start, b.strain, c.strain, d.strain, cutoff)
-      prove popped(rest + [b], c.strain, cutoff) == rest + [b]
     }
   }
 
-  prove (rest + [b] + [c])[..rest.size] == rest
   prove popped(rest + [b] + [c], d.strain, cutoff) == popped(rest, d.strain, cutoff)
-  thinning_goes_on(stack, d, cutoff)
-  thinning_goes_on(below, d, cutoff)
 }
 
 // A small swing that isn't closed, though the next is as large, has only smaller ones before it.
@@ -144,10 +130,6 @@ proof fn only_growth_is_below(points: [Point], range: Int) {
   claim smallest_cycle(strains_of(points)) == no_cycle
 
   if size == 3 { return }
-  prove points[..size] == points
-  pile.smallest_goes_on(points, size - 1)
-  pile.course_starts(points, size - 1)
-  pile.top_by_ranges(points[..size - 1], points[size - 1])
   only_growth_is_below(points[..size - 1], range)
 }
 
@@ -162,7 +144,6 @@ proof fn popping_can_go_first(stack: [Point], point: Point, low: StrainRange, hi
   prove stack == stack[..size] + [stack[size]] + [stack[size + 1]]
   smallest_can_go_first(stack[..size], stack[size], stack[size + 1], point, high)
   pile.course_starts(stack, size)
-  pile.start_has_no_smaller(stack, size)
   popping_can_go_first(stack[..size], point, low, high)
 }
 
@@ -175,12 +156,10 @@ pub proof fn thinning_twice(points: [Point], low: StrainRange, high: StrainRange
 
   last = points.last() else return
   earlier = points[..points.size - 1]
-  pile.course_starts(points, earlier.size)
   thinning_twice(earlier, low, high)
   thinning_keeps_course(points, earlier.size, low)
   no_small_cycle_is_left(earlier, low)
   popping_can_go_first(thinned(earlier, low), last, low, high)
-  thinning_goes_on(thinned(earlier, low), last, high)
 }
 
 proof fn removal_shortens_start(points: [Point], at: Int, size: Int) {
@@ -191,14 +170,7 @@ proof fn removal_shortens_start(points: [Point], at: Int, size: Int) {
 
   claim bytes_for(start) <= bytes_for(points[..size])
 
-  if at + 3 < size {
-    pile.course_starts(points, size)
-    burden.removal_needs_no_room(points[..size], at)
-    prove start == without_pair(points[..size], at)
-  } else {
-    packed.bytes_grow(points, start.size, size)
-    prove start == points[..start.size]
-  }
+  if at + 3 < size { burden.removal_needs_no_room(points[..size], at) }
 }
 
 proof fn removal_still_fits(points: [Point], at: Int, bytes: Int) {
@@ -211,22 +183,12 @@ proof fn removal_still_fits(points: [Point], at: Int, bytes: Int) {
   before = points[..points.size - 1]
   has_cycle = smallest_cycle(strains_of(before)) < no_cycle
   size = max(before.size - recent_size + Int(has_cycle), 0)
-  prove before[..size] == points[..size]
   removal_shortens_start(points, at, size)
 
   after = kept[..kept.size - 1]
   prove has_cycle or smallest_cycle(strains_of(after)) == no_cycle by {
-    if at + 4 < points.size {
-      pile.none_is_smaller(strains_of(before), at, no_cycle)
-    } else {
-      prove after == before[..at + 1]
-      pile.start_has_no_smaller(before, at + 1)
-    }
+    if at + 4 < points.size { pile.none_is_smaller(strains_of(before), at, no_cycle) }
   }
-
-  left = max(after.size - recent_size + Int(smallest_cycle(strains_of(after)) < no_cycle), 0)
-  prove after[..left] == kept[..left]
-  packed.bytes_grow(kept, left, max(size - 2, 0))
 }
 
 proof fn popping_still_fits(stack: [Point], rest: [Point], cutoff: StrainRange, bytes: Int) {
@@ -240,7 +202,6 @@ proof fn popping_still_fits(stack: [Point], rest: [Point], cutoff: StrainRange, 
   if top_cycle(strains_of(stack), rest[0].strain) > cutoff { return }
   burden.removal_keeps_course(stack + rest, stack.size - 3)
   removal_still_fits(stack + rest, stack.size - 3, bytes)
-  prove without_pair(stack + rest, stack.size - 3) == stack[..stack.size - 2] + rest
   popping_still_fits(stack[..stack.size - 2], rest, cutoff, bytes)
 }
 
@@ -252,15 +213,11 @@ proof fn thinning_still_fits(points: [Point], at: Int, cutoff: StrainRange, byte
 
   claim is_course(left) and fits(left, bytes)
 
-  if at == 0 {
-    prove left == points
-    return
-  }
+  if at == 0 { return }
 
   stack = thinned(points[..at - 1], cutoff)
   thinning_still_fits(points, at - 1, cutoff, bytes)
   popping_still_fits(stack, points[at - 1..], cutoff, bytes)
-  prove left == popped(stack, points[at - 1].strain, cutoff) + points[at - 1..]
 }
 
 // If one cutoff leaves too much, so does any below the smallest cycle that it leaves.
@@ -279,11 +236,10 @@ pub proof fn lower_cutoffs_overflow(points: [Point], bytes: Int, low: Int, tried
       thinning_twice(points, tried, cutoff)
       large_cycles_stay(left, cutoff)
     } else if fits(more, bytes) {
+      // Then `left` would fit too, since it's a thinning of `more`.
       thinning_twice(points, cutoff, tried)
       thinning_keeps_course(points, points.size, cutoff)
-      prove points[..points.size] == points
       thinning_still_fits(more, more.size, tried, bytes)
-      prove thinned(more[..more.size], tried) + more[more.size..] == left
     }
   }
 }
