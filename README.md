@@ -79,9 +79,8 @@ fn main() {
   // A ring-down that's too long for 64 bytes, and then a heavy load.
   ring_down = List.filled_by(60, i => i16(if i % 2 == 0 { 1100 - i } else { i - 1100 }))
   log.add_all_lossy(ring_down + [5000])
-  log.add_lossy(0)
 
-  for reversal in log.replay(all => all.list()).last_items(3) {
+  for reversal in log.replay(all => all.list()).last_items(2) {
     Console.print("{reversal.strain} at {reversal.time}")
   }
 
@@ -94,7 +93,6 @@ fn main() {
 ```text
 -1049 at 51
 5000 at 60
-0 at 61
 7 readings lost from 53 to 59
   with strains from -1047 to 1046
 ```
