@@ -1,3 +1,5 @@
+import ./tests/signals
+
 fn readings_in(report: Report) -> List<Strain> {
   report.events.filter_map(event => if event is :reading(strain) { strain } else { none })
 }
@@ -19,7 +21,7 @@ test "the example in ASTM E1049, through each kind of call" {
 }
 
 test "a ramp's swings are all kept or tallied, through a power cut" {
-  ramp = List.filled_by(100, i => i16(i * (1 - 2 * (i % 2))))
+  ramp = signals.ramp(0, 100)
   calls: List<Call> = [:add_all(ramp[..70]), :save_and_restore(none, none), :add_all(ramp[70..])]
   report = report_after(calls, bytes: 0, tick: 1)
   expect readings_in(report) == ramp and report.replay == ramp[66..]
@@ -43,7 +45,7 @@ test "a spike is screened out, through each kind of call" {
 }
 
 test "a full log's readings are lost, through each kind of call" {
-  ring_down = List.filled_by(60, i => i16((1100 - i) * (1 - 2 * (i % 2))))
+  ring_down = signals.ring_down(1100, 60)
   calls: List<Call> = [
     :add_all_lossy(ring_down),
     :add(1),

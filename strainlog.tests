@@ -1,5 +1,5 @@
 import ./tests/model
-import ./tests/signals { Shape }
+import ./tests/signals { Shape, ramp, ring_down, swinging }
 
 fn logged(readings: [Strain], bytes: Size, tick: Tick = 1) -> StrainLog {
   var log = StrainLog.new(bytes, tick)
@@ -45,11 +45,6 @@ test "the clock never overflows" {
   expect log.points() == [(0, 0), (max_time - 1, 7)]
 }
 
-// Returns readings that swing across zero, with these amplitudes.
-fn swinging(count: Size, amplitude: fn(Int) -> Int) -> List<Strain> {
-  List.filled_by(count, i => i16(amplitude(i) * (1 - 2 * (i % 2))))
-}
-
 test "the first thinning takes only the smallest cycles, even if the rest are close" {
   var log = logged([-5000, 2000], 1000), cycles = 0
   while log.cutoff() == 0 {
@@ -65,16 +60,16 @@ test "the first thinning takes only the smallest cycles, even if the rest are cl
 
 test "a log that's full of open swings refuses a reading, and is unchanged" {
   // There's room for 21 packed reversals, 32 unpacked ones and the newest reading.
-  ring_down = swinging(100, i => 1000 - i)
-  var log = logged(ring_down[..54], 64)
+  readings = ring_down(1000, 100)
+  var log = logged(readings[..54], 64)
   before = log
-  expect log.add(ring_down[54]) fails :full
+  expect log.add(readings[54]) fails :full
   expect log == before and log.cutoff() == 0
 }
 
 test "a full log takes a new extreme in either direction" {
   extreme = each(i16(2000), -2000)
-  var log = logged(swinging(54, i => 1000 - i), 64)
+  var log = logged(ring_down(1000, 54), 64)
   log.add(extreme)
   log.add(0)
   expect log.points().last_items(2) == [(54, Int(extreme)), (55, 0)]
@@ -90,17 +85,17 @@ fn expect_end_of_ramp(take log: StrainLog) {
     Bin { low: 2048, high: log.cutoff(), count: halves - 24 },
   ]
 
-  ramp = swinging(100, i => 1000 + i)
-  expect log.points() == List.filled_by(100 - halves, i => (halves + i, Int(ramp[halves + i])))
+  readings = ramp(1000, 100)
+  expect log.points() == List.filled_by(100 - halves, i => (halves + i, Int(readings[halves + i])))
 }
 
 test "a log that's full of growing swings tallies the oldest as half cycles" {
-  expect logged(swinging(54, i => 1000 + i), 64).tallied_half_count() == 0
-  expect_end_of_ramp(logged(swinging(100, i => 1000 + i), 64))
+  expect logged(ramp(1000, 54), 64).tallied_half_count() == 0
+  expect_end_of_ramp(logged(ramp(1000, 100), 64))
 }
 
 test "a restore into too little memory tallies half cycles, and a save keeps them" {
-  var log = logged(swinging(100, i => 1000 + i), 1000)
+  var log = logged(ramp(1000, 100), 1000)
   expect log.tallied_half_count() == 0 and log.tallied_count() == 0 and log.cutoff() == 0
 
   log = StrainLog.restore(log.save(), bytes: 0)
@@ -113,25 +108,25 @@ test "a restore into too little memory tallies half cycles, and a save keeps the
 }
 
 test "a log that's full of shrinking swings tallies no half cycle, and takes a new extreme" {
-  ring_down = swinging(54, i => 1100 - i)
-  var log = logged(ring_down[..53], 64)
-  expect log.add(ring_down[53]) fails :full
+  readings = ring_down(1100, 54)
+  var log = logged(readings[..53], 64)
+  expect log.add(readings[53]) fails :full
   expect log.tallied_half_count() == 0
   log.add(-9000)
 }
 
 test "a refusal tallies no half cycles, if those there are would make too little room" {
   // The first swing takes one byte, and each of the others takes over two.
-  ring_down = [i16(999)] + swinging(100, i => 1000 - i)
+  readings = [i16(999)] + ring_down(1000, 100)
   var log = StrainLog.new(64, tick: 1000)
-  expect log.add_all(ring_down) fails :full
+  expect log.add_all(readings) fails :full
   before = log
-  expect log.add(ring_down[log.now]) fails :full
+  expect log.add(readings[log.now]) fails :full
   expect log == before and log.tallied_half_count() == 0 and log.points()[0] == (0, 999)
 }
 
 test "a full log that recovers tallies every cycle up to its cutoff" {
-  var log = logged(swinging(100, _ => 1000) + swinging(32, i => 500 - i), 0)
+  var log = logged(swinging(100, _ => 1000) + ring_down(500, 32), 0)
   expect log.add(0) fails :full
   log.add(-600)
   log.add(0)
@@ -141,7 +136,7 @@ test "a full log that recovers tallies every cycle up to its cutoff" {
 test "one swing can close cycles that were packed long ago" {
   var log = logged(swinging(2000, _ => 600), 2000)
   expect log.cutoff() == 1200
-  for strain in swinging(500, i => 500 - i) { log.add(strain) }
+  for strain in ring_down(500, 500) { log.add(strain) }
   expect log.replay(all => all.count()) == 502
 
   log.add(700)
@@ -162,7 +157,7 @@ test "add_all does just what add does, until space runs low" (shape: Shape, seed
 }
 
 test "add_all tallies nothing that comes after a refusal" {
-  accepted = swinging(100, _ => 1000) + swinging(32, i => 500 - i)
+  accepted = swinging(100, _ => 1000) + ring_down(500, 32)
   var log = logged(accepted[..50], 0)
   expect log.add_all(accepted[50..] + swinging(400, _ => 5)) fails :full
   expect log.now == accepted.size
@@ -195,9 +190,9 @@ test "readings that are held back stop where the clock does" {
 test "a log that holds readings back still refuses the first that doesn't fit" {
   // Each swing takes 27 bits, so 590 fit, after the first reversal and before 32 more and the
   // newest reading.
-  ring_down = swinging(700, i => 32_767 - i)
-  var log = logged(ring_down[..624], 2000)
-  expect log.add(ring_down[624]) fails :full
+  readings = ring_down(32_767, 700)
+  var log = logged(readings[..624], 2000)
+  expect log.add(readings[624]) fails :full
 }
 
 fn StrainLog.capacity(self) -> Size { @recorder.history.older.capacity() }
@@ -222,7 +217,7 @@ test "a save that's longer than 16 MiB may have its own length, and an older sav
 
 test "a log keeps going after a test rig's ramp" {
   service = List.filled_by(1000, i => i16(100 + 10 * (i % 2)))
-  readings = swinging(7000, i => 1000 + i) + service + [-9000, 0, 9000, 0]
+  readings = ramp(1000, 7000) + service + [-9000, 0, 9000, 0]
   var log = StrainLog.new(16_384, tick: 100)
   for batch in readings.chunks(each(1, readings.size)) { log.add_all(batch) }
 

@@ -1,5 +1,5 @@
 import ../tests/model
-import ../tests/signals { Shape }
+import ../tests/signals { Shape, ring_down }
 
 test "the thinning limit is the range that sorting would give" (shape: Shape, seed: u32, pick: u8) {
   reversals = model.reversals(signals.readings(shape, seed, 200))
@@ -23,8 +23,7 @@ test "a promise holds for the widest swings that never close" (shape: Shape, see
     _ = history.promise(10_000)
   }
 
-  for i in 0..history.promise(10_000) {
-    strain = i16((32_767 - i) * (1 - 2 * (i % 2)))
+  for i, strain in ring_down(32_767, history.promise(10_000)) {
     expect history.push(Reversal { time: time + 1 + i, strain }, next: 0)
   }
 }

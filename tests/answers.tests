@@ -6,7 +6,7 @@ import ../demo/wagon { Wagon }
 import ./model
 import ./plain { PlainLog }
 import ./plain_screen { PlainScreen }
-import ./signals { Shape }
+import ./signals { Shape, ring_down }
 
 type Feed = singly | hundreds | large_batches | mixed
 
@@ -263,7 +263,7 @@ fn overflowing(shape: Shape, bytes: Size, edit rng: random.Rng) -> List<i16> {
   for seed in u32(0)..3 {
     size = 40 + bytes / 2 + rng.below(20)
     from = size + rng.below(1 << rng.below(13))
-    signal.extend(List.filled_by(size, i => i16((from - i) * (1 - 2 * (i % 2)))))
+    signal.extend(ring_down(from, size))
     signal.extend(signals.readings(shape, seed, rng.below(200 + bytes / 2)))
   }
 

@@ -2,6 +2,7 @@
 
 import codec
 import strainlog { Loss, Outage, Screen, StrainLog }
+import ./signals { ring_down, swinging }
 
 type Feed = singly | batched
 
@@ -14,10 +15,6 @@ fn Feed.add(self, edit log: StrainLog, readings: [i16]) {
 
 fn loss(first: Int, last: Int, count: Size, lowest: i16, highest: i16) -> Loss {
   Loss { first, last, count, lowest, highest }
-}
-
-fn ring_down(from: Int, size: Size) -> List<i16> {
-  List.filled_by(size, i => i16((from - i) * (1 - 2 * (i % 2))))
 }
 
 // Returns each reversal's strain and time.
@@ -34,7 +31,7 @@ fn screened() -> StrainLog {
 
 test "a log that a ring-down has filled says what's missing" {
   var log = StrainLog.new(16_384, tick: 100), asleep = copy log
-  wave = List.filled_by(100_000, i => i16(300 - 600 * (i % 2)))
+  wave = swinging(100_000, _ => 300)
   each(Feed.all).add(edit log, ring_down(8000, 7000) + wave)
   expect log.now == 107_000 and replay(log).size == 6397
   expect log.cutoff() == 0 and log.outages() == []

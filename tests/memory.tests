@@ -3,7 +3,7 @@
 
 import sim { bytes_allocated }
 import strainlog { Screen, StrainLog }
-import ./signals { Shape }
+import ./signals { Shape, ring_down }
 
 // What a save may take on top of its result and one copy of the reversals.
 const working_room = 4096
@@ -106,8 +106,8 @@ test "screening takes no heap, and the outages take only their list" {
 test "a loss takes no heap" {
   var log = StrainLog.new(64)
   log.skip(1 << 55)
-  ring_down = List.filled_by(100, i => i16((1100 - i) * (1 - 2 * (i % 2))))
-  expect bytes_allocated(() => log.add_all_lossy(ring_down)) == 0 and log.loss() is not none
+  readings = ring_down(1100, 100)
+  expect bytes_allocated(() => log.add_all_lossy(readings)) == 0 and log.loss() is not none
   expect_questions_within_limits(log)
   expect_restore_within_limit(log, 64)
 }

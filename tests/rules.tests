@@ -3,7 +3,7 @@
 import random
 import strainlog { Bin, Reversal, StrainLog, Tick }
 import ./model
-import ./signals { Shape }
+import ./signals { Shape, ring_down }
 
 type SmallTick = Int where 1 <= it <= 50
 type BatchSize = Int where 1 <= it <= 1500
@@ -174,7 +174,7 @@ test "a log that's restored into any memory only loses what it has no room for" 
   for shape in shapes {
     // What comes next usually closes this ring-down, but it was open while it was being logged.
     swings = rng.below(400)
-    trial.record(List.filled_by(swings, i => i16((swings - i) * (1 - 2 * (i % 2)) / 2)), 1)
+    trial.record(ring_down(swings, swings).map(strain => strain / 2), 1)
     trial.record(signals.readings(shape, seed, rng.below(200)), 1)
   }
 

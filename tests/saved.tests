@@ -2,7 +2,7 @@ import codec
 import crc
 import strainlog { Bin, Loss, Screen, StrainLog, Tick }
 import ./model
-import ./signals { Shape }
+import ./signals { Shape, ring_down, swinging }
 
 fn record(edit log: StrainLog, readings: [i16]) {
   for strain in readings { log.add_lossy(strain) }
@@ -81,7 +81,7 @@ test "restoring into less memory removes more cycles" {
 
 test "one byte too few costs just the smallest cycle" {
   var log = StrainLog.new(16_384)
-  log.add_all_lossy(List.filled_by(3000, i => i16((8000 - i) * (1 - 2 * (i % 2)))))
+  log.add_all_lossy(ring_down(8000, 3000))
   for range in reverse 1..=200 { log.add_all_lossy([1000, i16(1000 - range)]) }
   log.add_lossy(1001)
 
@@ -94,7 +94,7 @@ test "one byte too few costs just the smallest cycle" {
 fn loads_and_a_shunt() -> StrainLog {
   var log = StrainLog.new(16_384)
   for load in 3000..3020 { log.add_all([i16(-load), 3000]) }
-  for amplitude in reverse 300..500 { log.add_all([i16(-amplitude), i16(amplitude)]) }
+  for pair in swinging(400, i => i / 2 - 499).chunks(2) { log.add_all(pair) }
   log.add_all([-4000, 0])
   log
 }
@@ -117,13 +117,13 @@ test "a ring-down that has closed doesn't count as open swings" {
 
 test "shrinking swings are never dropped to fit" {
   var log = StrainLog.new(1000)
-  for amplitude in reverse 1..100 { log.add_all([i16(amplitude), i16(-amplitude)]) }
+  for pair in swinging(198, i => 99 - i / 2).chunks(2) { log.add_all(pair) }
   expect StrainLog.restore(log.save(), bytes: 100) fails :no_room
 }
 
 test "a full log is restored as it was, even if its newest reading has closed a cycle" {
   var log = StrainLog.new(64)
-  for i in 0..54 { log.add(i16((1000 - i) * (1 - 2 * (i % 2)))) }
+  for strain in ring_down(1000, 54) { log.add(strain) }
   expect log.add(0) fails :full
   log.add(-2000)
   expect_same(StrainLog.restore(log.save(), bytes: 64), log)
@@ -264,7 +264,7 @@ test "an impossible loss is refused, even with a good checksum" {
 
 test "a forged loss is either refused or can grow" (changes: List<(u8, u8)>, more: List<i16>) {
   var original = StrainLog.new(0)
-  record(edit original, List.filled_by(100, i => i16((1100 - i) * (1 - 2 * (i % 2)))))
+  record(edit original, ring_down(1100, 100))
   var contents = original.save()
   contents.truncate(contents.size - 4)
   for (at, byte) in changes {

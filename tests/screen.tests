@@ -2,6 +2,7 @@
 
 import codec
 import strainlog { Outage, Screen, StrainLog }
+import ./signals { ring_down }
 
 type Feed = singly | batched
 
@@ -96,14 +97,10 @@ test "18 outages are listed as 16" {
       + [outage(160, 165, 2, 2160, 2165), outage(190, 190, 1, 2190, 2190)]
 }
 
-fn ring_down(size: Size) -> List<i16> {
-  List.filled_by(size, i => i16((1100 - i) * (1 - 2 * (i % 2))))
-}
-
 test "a full log screens a reading out, and still refuses the next" {
   feed = each(Feed.all)
   var log = screened(screen(-2000, 2000, 65_535, 0), bytes: 64)
-  feed.add(edit log, ring_down(53) + [-9000])
+  feed.add(edit log, ring_down(1100, 53) + [-9000])
   expect log.outages() == [outage(53, 53, 1, -9000, -9000)]
   expect log.cutoff() == 0 and replay(log).size == 53
 
@@ -115,7 +112,7 @@ test "a full log screens a reading out, and still refuses the next" {
 test "a step isn't measured from a refused reading" {
   feed = each(Feed.all)
   var log = screened(screen(-2000, 2000, 2200, 0), bytes: 64)
-  expect feed.add(edit log, ring_down(100)) fails :full
+  expect feed.add(edit log, ring_down(1100, 100)) fails :full
   expect log.now == 53
 
   // This is 2,248 from the last reading that was logged, and 153 from the refused one.

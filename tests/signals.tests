@@ -1,6 +1,17 @@
-// Makes histories that are long enough to fill a small log many times over.
+// Makes the readings that tests log.
 
 import random
+
+// Returns readings that swing across zero with these amplitudes. Every second one is negated.
+pub fn swinging(size: Size, amplitude: fn(Int) -> Int) -> List<i16> {
+  List.filled_by(size, i => i16(amplitude(i) * (1 - 2 * (i % 2))))
+}
+
+// Returns shrinking swings, such as 1100, -1099, 1098 and so on. None of them closes.
+pub fn ring_down(from: Int, size: Size) -> List<i16> { swinging(size, i => from - i) }
+
+// Returns growing swings, such as 1000, -1001, 1002 and so on. None of them can ever close.
+pub fn ramp(from: Int, size: Size) -> List<i16> { swinging(size, i => from + i) }
 
 pub type Shape =
   | noise
@@ -13,6 +24,7 @@ pub type Shape =
   | bounce
   | ramps
 
+// Returns a history that can be long enough to fill a small log many times over.
 pub fn readings(shape: Shape, seed: u32, size: Size) -> List<i16> {
   var rng = random.new(seed), level = 0, output = List<i16>()
   period = 20 + rng.below(200)

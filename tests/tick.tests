@@ -2,6 +2,7 @@
 
 import codec
 import strainlog { Bin, Outage, Screen, StrainLog, Tick }
+import ./signals { ring_down }
 
 const longest_tick = (1 << 56) - 1
 
@@ -81,7 +82,7 @@ test "the room that rougher times save goes to cycles" {
 }
 
 test "rougher times make room for shrinking swings too" {
-  log = far_apart(List.filled_by(60, i => i16((1100 - i) * (1 - 2 * (i % 2)))))
+  log = far_apart(ring_down(1100, 60))
   expect restored(log, 100) fails :no_room
   expect counts(restored(log, 100, tick: 1_000_000)) == (60, 0, 0)
 }
