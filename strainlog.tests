@@ -1,3 +1,4 @@
+import ./tests/logs { replay }
 import ./tests/model
 import ./tests/signals { Shape, ramp, ring_down, swinging }
 
@@ -7,19 +8,15 @@ fn logged(readings: [Strain], bytes: Size, tick: Tick = 1) -> StrainLog {
   log
 }
 
-fn StrainLog.points(take self) -> List<(Int, Int)> {
-  @replay(all => all.list()).map(reversal => (Int(reversal.time), Int(reversal.strain)))
-}
-
 test "only the peaks, the valleys and the ends are kept" {
-  expect logged([], 64).points() == []
-  expect logged([5], 64).points() == [(0, 5)]
-  expect logged([0, 4, 9, 3, -2, 1, 6], 64).points() == [(0, 0), (2, 9), (4, -2), (6, 6)]
+  expect replay(logged([], 64)) == []
+  expect replay(logged([5], 64)) == [(5, 0)]
+  expect replay(logged([0, 4, 9, 3, -2, 1, 6], 64)) == [(0, 0), (9, 2), (-2, 4), (6, 6)]
 }
 
 test "a run of equal readings is dated by its last" {
-  expect logged([5, 5, 5], 64).points() == [(2, 5)]
-  expect logged([0, 0, 4, 4, 9, 9, 9, 3], 64).points() == [(1, 0), (6, 9), (7, 3)]
+  expect replay(logged([5, 5, 5], 64)) == [(5, 2)]
+  expect replay(logged([0, 0, 4, 4, 9, 9, 9, 3], 64)) == [(0, 1), (9, 6), (3, 7)]
 }
 
 test "nothing is removed while there's room" (readings: List<Strain>) {
@@ -32,7 +29,7 @@ test "time passes while the logger sleeps" {
   var log = logged([0, 9], 64, tick: 100)
   log.skip(1000)
   log.add(3)
-  expect log.points() == [(0, 0), (0, 9), (1000, 3)]
+  expect replay(log) == [(0, 0), (9, 0), (3, 1000)]
   expect log.now == 1003
 }
 
@@ -42,7 +39,7 @@ test "the clock never overflows" {
   log.skip(max_time - 2)
   log.add(7)
   expect log.add(8) fails :out_of_time
-  expect log.points() == [(0, 0), (max_time - 1, 7)]
+  expect replay(log) == [(0, 0), (7, max_time - 1)]
 }
 
 test "the first thinning takes only the smallest cycles, even if the rest are close" {
@@ -72,7 +69,7 @@ test "a full log takes a new extreme in either direction" {
   var log = logged(ring_down(1000, 54), 64)
   log.add(extreme)
   log.add(0)
-  expect log.points().last_items(2) == [(54, Int(extreme)), (55, 0)]
+  expect replay(log).last_items(2) == [(Int(extreme), 54), (0, 55)]
 }
 
 // Expects what's left of the 100 readings 1000, -1001, 1002 and so on, once some were tallied.
@@ -86,7 +83,7 @@ fn expect_end_of_ramp(take log: StrainLog) {
   ]
 
   readings = ramp(1000, 100)
-  expect log.points() == List.filled_by(100 - halves, i => (halves + i, Int(readings[halves + i])))
+  expect replay(log) == List.filled_by(100 - halves, i => (Int(readings[halves + i]), halves + i))
 }
 
 test "a log that's full of growing swings tallies the oldest as half cycles" {
@@ -103,7 +100,7 @@ test "a restore into too little memory tallies half cycles, and a save keeps the
   expect log.tallied_half_count() == 100 - 34
 
   var again = StrainLog.restore(log.save())
-  expect again.points() == log.points() and again.cutoff() == log.cutoff()
+  expect replay(again) == replay(log) and again.cutoff() == log.cutoff()
   expect again.half_histogram() == log.half_histogram()
 }
 
@@ -122,7 +119,7 @@ test "a refusal tallies no half cycles, if those there are would make too little
   expect log.add_all(readings) fails :full
   before = log
   expect log.add(readings[log.now]) fails :full
-  expect log == before and log.tallied_half_count() == 0 and log.points()[0] == (0, 999)
+  expect log == before and log.tallied_half_count() == 0 and replay(log)[0] == (999, 0)
 }
 
 test "a full log that recovers tallies every cycle up to its cutoff" {
@@ -130,7 +127,7 @@ test "a full log that recovers tallies every cycle up to its cutoff" {
   expect log.add(0) fails :full
   log.add(-600)
   log.add(0)
-  expect log.points() == [(0, 1000), (99, -1000), (100, 500), (132, -600), (133, 0)]
+  expect replay(log) == [(1000, 0), (-1000, 99), (500, 100), (-600, 132), (0, 133)]
 }
 
 test "one swing can close cycles that were packed long ago" {
@@ -141,7 +138,7 @@ test "one swing can close cycles that were packed long ago" {
 
   log.add(700)
   log.add(0)
-  expect log.points() == [(0, 600), (1999, -600), (2500, 700), (2501, 0)]
+  expect replay(log) == [(600, 0), (-600, 1999), (700, 2500), (0, 2501)]
   expect log.tallied_count() == 999 + 250
 }
 
@@ -168,7 +165,7 @@ test "add_all follows a trend across whole blocks of equal readings" {
   var log = StrainLog.new(64)
   levels: List<Strain> = [3, 5, 9, 2, 1, 4]
   log.add_all(levels.flat_map(level => List.filled(100, level)))
-  expect log.points() == [(99, 3), (299, 9), (499, 1), (599, 4)]
+  expect replay(log) == [(3, 99), (9, 299), (1, 499), (4, 599)]
 }
 
 test "add_all stops where the clock does" {
@@ -221,7 +218,7 @@ test "a log keeps going after a test rig's ramp" {
   var log = StrainLog.new(16_384, tick: 100)
   for batch in readings.chunks(each(1, readings.size)) { log.add_all(batch) }
 
-  expect log.points().last_items(3).map(point => point.1) == [-9000, 9000, 0]
+  expect replay(log).last_items(3).map(point => point.0) == [-9000, 9000, 0]
   expect log.kept_cycles().closed.size + log.tallied_count() == 500
   expect log.kept_cycles().open.size + log.tallied_half_count() == 7001
 }

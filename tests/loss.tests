@@ -1,38 +1,14 @@
 // Worked cases of carrying on when a log is full, each fed singly and as a batch.
 
-import codec
-import strainlog { Loss, Outage, Screen, StrainLog }
+import strainlog { StrainLog }
+import ./logs { Feed, loss, outage, replay, screen, screened }
+import ./old_saves
 import ./signals { ring_down, swinging }
-
-type Feed = singly | batched
-
-fn Feed.add(self, edit log: StrainLog, readings: [i16]) {
-  match self {
-    :singly => for strain in readings { log.add_lossy(strain) }
-    :batched => log.add_all_lossy(readings)
-  }
-}
-
-fn loss(first: Int, last: Int, count: Size, lowest: i16, highest: i16) -> Loss {
-  Loss { first, last, count, lowest, highest }
-}
-
-// Returns each reversal's strain and time.
-fn replay(take log: StrainLog) -> List<(Int, Int)> {
-  log.replay(all => all.list()).map(reversal => (Int(reversal.strain), Int(reversal.time)))
-}
-
-// A log of 64 bytes, which 53 readings of a ring-down from 1100 will fill.
-fn screened() -> StrainLog {
-  var log = StrainLog.new(64)
-  log.set_screen(Screen { lowest: -30_000, highest: 30_000, step: 2500, wait: 0 })
-  log
-}
 
 test "a log that a ring-down has filled says what's missing" {
   var log = StrainLog.new(16_384, tick: 100), asleep = copy log
   wave = swinging(100_000, _ => 300)
-  each(Feed.all).add(edit log, ring_down(8000, 7000) + wave)
+  each(Feed.all).add_lossy(edit log, ring_down(8000, 7000) + wave)
   expect log.now == 107_000 and replay(log).size == 6397
   expect log.cutoff() == 0 and log.outages() == []
   expect log.loss() == loss(6397, 106_999, 100_603, -1603, 1602)
@@ -44,21 +20,22 @@ test "a log that a ring-down has filled says what's missing" {
 
 test "a batch carries on past the readings that there's no room for" {
   var log = StrainLog.new(64)
-  each(Feed.all).add(edit log, ring_down(1100, 60) + [5000])
+  each(Feed.all).add_lossy(edit log, ring_down(1100, 60) + [5000])
   expect log.now == 61 and log.loss() == loss(53, 59, 7, -1047, 1046)
   expect replay(log).size == 53 and replay(log).last_items(2) == [(-1049, 51), (5000, 60)]
 }
 
 test "a step is measured from a reading that there was no room for" {
-  var log = screened()
+  // 53 readings of the ring-down fill this log.
+  var log = screened(screen(-30_000, 30_000, 2500, 0), bytes: 64)
   last = each(i16(20_000), 2000, -3000)
-  each(Feed.all).add(edit log, ring_down(1100, 54) + [last])
+  each(Feed.all).add_lossy(edit log, ring_down(1100, 54) + [last])
   expect log.now == 55 and replay(log).map(point => point.0).max() == 1100
   expect log.loss() == loss(53, 53, 1, -1047, -1047)
   if last == -3000 {
     expect log.outages() == [] and replay(log).last() == (-3000, 54)
   } else {
-    expect log.outages() == [Outage { first: 54, last: 54, count: 1, lowest: last, highest: last }]
+    expect log.outages() == [outage(54, 54, 1, last, last)]
   }
 }
 
@@ -70,25 +47,21 @@ test "a refusal is no loss" {
 }
 
 test "a lost reading neither joins nor ends an outage" {
-  var log = StrainLog.new(64)
-  log.set_screen(Screen { lowest: -2000, highest: 2000, step: 65_535, wait: 0 })
-  each(Feed.all).add(edit log, ring_down(1100, 53) + [9000, 7, 9001, -8, 1500, 9002])
+  var log = screened(screen(-2000, 2000, 65_535, 0), bytes: 64)
+  each(Feed.all).add_lossy(edit log, ring_down(1100, 53) + [9000, 7, 9001, -8, 1500, 9002])
   expect log.loss() == loss(54, 56, 2, -8, 7)
-  expect log.outages() == [
-    Outage { first: 53, last: 55, count: 2, lowest: 9000, highest: 9001 },
-    Outage { first: 58, last: 58, count: 1, lowest: 9002, highest: 9002 },
-  ]
+  expect log.outages() == [outage(53, 55, 2, 9000, 9001), outage(58, 58, 1, 9002, 9002)]
 }
 
 test "only the clock's limit stops a full log, and a reading past it isn't counted" {
   (feed, last) = (each(Feed.all), (1 << 56) - 2)
   var log = StrainLog.new(64)
-  feed.add(edit log, ring_down(1100, 53))
+  feed.add_lossy(edit log, ring_down(1100, 53))
   log.skip(last - 53)
-  expect feed.add(edit log, [5, 6]) fails :out_of_time
+  expect feed.add_lossy(edit log, [5, 6]) fails :out_of_time
   expect log.now == last + 1 and log.loss() == loss(last, last, 1, 5, 5)
 
-  feed.add(edit log, [])
+  feed.add_lossy(edit log, [])
   expect StrainLog.restore(log.save()).loss() == log.loss()
 }
 
@@ -100,7 +73,7 @@ test "a save keeps the loss, whatever size or tick it's restored with" {
 }
 
 test "a save from before there were losses opens with none, and is saved as it was" {
-  saved = try codec.from_hex("534c4732e80700000300000101000000021818f4411f46bfd0d6")
+  saved = old_saves.slg2()
   var log = StrainLog.restore(saved)
   expect log.loss() is none and log.save() == saved
 }

@@ -1,12 +1,9 @@
-import codec
 import crc
 import strainlog { Bin, Loss, Screen, StrainLog, Tick }
+import ./logs { Feed, replay }
 import ./model
+import ./old_saves
 import ./signals { Shape, ring_down, swinging }
-
-fn record(edit log: StrainLog, readings: [i16]) {
-  for strain in readings { log.add_lossy(strain) }
-}
 
 fn sample(bytes: Size) -> StrainLog {
   var log = StrainLog.new(bytes, tick: 3)
@@ -37,11 +34,10 @@ test "the format, worked by hand" {
 }
 
 test "an older save still opens" {
-  var log = StrainLog.restore(try codec.from_hex("534c47310300006401000000020808f4f42b46c737"))
+  var log = StrainLog.restore(old_saves.slg1())
   expect log.now == 3 and log.cutoff() == 0
   expect log.tallied_count() == 0 and log.tallied_half_count() == 0
-  expect log.replay(all => all.list()).map(reversal => (Int(reversal.time), Int(reversal.strain)))
-    == [(0, 0), (0, 500), (0, 0)]
+  expect replay(log) == [(0, 0), (500, 0), (0, 0)]
 }
 
 test "a restored log carries on as if it had never stopped" (
@@ -52,11 +48,11 @@ test "a restored log carries on as if it had never stopped" (
 ) {
   readings = signals.readings(shape, seed, 1000)
   var log = StrainLog.new(bytes, tick: 5)
-  record(edit log, readings[..cut % 1000])
+  Feed.singly.add_lossy(edit log, readings[..cut % 1000])
   var restored = StrainLog.restore(log.save(), each(none, some(Size(bytes))))
   expect_same(restored, log)
-  record(edit log, readings[cut % 1000..])
-  record(edit restored, readings[cut % 1000..])
+  Feed.singly.add_lossy(edit log, readings[cut % 1000..])
+  Feed.singly.add_lossy(edit restored, readings[cut % 1000..])
   expect_same(restored, log)
 }
 
@@ -264,14 +260,14 @@ test "an impossible loss is refused, even with a good checksum" {
 
 test "a forged loss is either refused or can grow" (changes: List<(u8, u8)>, more: List<i16>) {
   var original = StrainLog.new(0)
-  record(edit original, ring_down(1100, 100))
+  Feed.singly.add_lossy(edit original, ring_down(1100, 100))
   var contents = original.save()
   contents.truncate(contents.size - 4)
   for (at, byte) in changes {
     // The loss takes seven bytes, and seven come before it.
     contents[7 + at % 7] = byte
     var log = StrainLog.restore(with_checksum(contents), bytes: 0) catch :damaged { continue }
-    record(edit log, more)
+    Feed.singly.add_lossy(edit log, more)
     expect_same(StrainLog.restore(log.save()), log)
   }
 }
@@ -279,7 +275,7 @@ test "a forged loss is either refused or can grow" (changes: List<(u8, u8)>, mor
 fn screened_sample() -> StrainLog {
   var log = sample(40)
   log.set_screen(Screen { lowest: -900, highest: 900, step: 1500, wait: 1 })
-  record(edit log, signals.readings(:noise, 1, 200))
+  Feed.singly.add_lossy(edit log, signals.readings(:noise, 1, 200))
   log
 }
 
@@ -290,7 +286,7 @@ test "a forged log is either refused or usable" (changes: List<(u16, u8)>, more:
   for (at, byte) in changes {
     contents[4 + at % (contents.size - 4)] = byte
     var log = StrainLog.restore(with_checksum(contents)) catch :damaged { continue }
-    record(edit log, more)
+    Feed.singly.add_lossy(edit log, more)
     expect_same(StrainLog.restore(log.save()), log)
   }
 }
@@ -311,7 +307,7 @@ test "so is one that's given a tick" (changes: List<(u16, u8)>, tick: Tick, more
       continue
     }
 
-    record(edit log, more)
+    Feed.singly.add_lossy(edit log, more)
     expect_same(StrainLog.restore(log.save()), log)
   }
 }
@@ -358,6 +354,6 @@ test "swings that grow within a saved cutoff keep the first of two equal strains
   readings.grow_by(100, 1)
   for _ in 0..200 { readings.extend([-2, 3]) }
   readings.push(0)
-  record(edit log, readings)
+  Feed.singly.add_lossy(edit log, readings)
   expect log.replay(all => all.list()) == model.without_cycles(model.reversals(readings), 9)
 }

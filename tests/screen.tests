@@ -1,36 +1,9 @@
 // Worked cases of the screen, each fed singly and in batches.
 
-import codec
-import strainlog { Outage, Screen, StrainLog }
+import strainlog { Screen, StrainLog }
+import ./logs { Feed, outage, replay, screen, screened }
+import ./old_saves
 import ./signals { ring_down }
-
-type Feed = singly | batched
-
-fn screen(lowest: i16, highest: i16, step: u16, wait: Size) -> Screen {
-  Screen { lowest, highest, step, wait }
-}
-
-fn outage(first: Int, last: Int, count: Size, lowest: i16, highest: i16) -> Outage {
-  Outage { first, last, count, lowest, highest }
-}
-
-fn screened(chosen: Screen, bytes: Size = 1000, tick: Int = 1) -> StrainLog {
-  var log = StrainLog.new(bytes, tick)
-  log.set_screen(chosen)
-  log
-}
-
-fn Feed.add(self, edit log: StrainLog, readings: [i16]) {
-  match self {
-    :singly => for strain in readings { log.add(strain) }
-    :batched => log.add_all(readings)
-  }
-}
-
-// Returns each reversal's strain and time.
-fn replay(take log: StrainLog) -> List<(Int, Int)> {
-  log.replay(all => all.list()).map(reversal => (Int(reversal.strain), Int(reversal.time)))
-}
 
 test "a spike, the step back from it and the wait after that are one outage" {
   tick = each(1, 100)
@@ -172,7 +145,7 @@ test "a screen that's refused changes nothing" {
 
 test "a save from before there were screens opens with none, and can be given one" {
   feed = each(Feed.all)
-  saved = try codec.from_hex("534c4732e80700000300000101000000021818f4411f46bfd0d6")
+  saved = old_saves.slg2()
   var log = StrainLog.restore(saved)
   expect log.now == 3 and replay(log) == [(0, 0), (500, 1), (0, 2)]
   expect log.screen() is none and log.outages() == [] and log.screened_count() == 0

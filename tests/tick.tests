@@ -1,19 +1,11 @@
 // Worked cases of reading a log's tick, and of changing it in a restore.
 
-import codec
 import strainlog { Bin, Outage, Screen, StrainLog, Tick }
+import ./logs { replay, restored }
+import ./old_saves
 import ./signals { ring_down }
 
 const longest_tick = (1 << 56) - 1
-
-// Returns each reversal's strain and time.
-fn replay(take log: StrainLog) -> List<(Int, Int)> {
-  log.replay(all => all.list()).map(reversal => (Int(reversal.strain), Int(reversal.time)))
-}
-
-fn restored(take log: StrainLog, bytes: Size? = none, tick: Tick? = none) -> StrainLog {
-  StrainLog.restore(log.save(), bytes, tick)
-}
 
 test "a log's tick can be read, and a save keeps it" (tick: Tick) {
   var log = StrainLog.new(64, tick)
@@ -98,13 +90,13 @@ test "a wait and an outage still count sample periods" {
 }
 
 test "an earlier program's save can be given a tick, up to the longest" {
-  saved = try codec.from_hex("534c4732e80700000300000101000000021818f4411f46bfd0d6")
+  saved = old_saves.slg2()
   expect replay(StrainLog.restore(saved, tick: 2)) == [(0, 0), (500, 0), (0, 2)]
   expect replay(StrainLog.restore(saved, tick: longest_tick)) == [(0, 0), (500, 0), (0, 0)]
 }
 
 test "so can one in the oldest format" {
-  saved = try codec.from_hex("534c47310300006401000000020808f4f42b46c737")
+  saved = old_saves.slg1()
   log = StrainLog.restore(saved, tick: 200)
   expect log.tick() == 200 and replay(log) == [(0, 0), (500, 0), (0, 0)]
 }
