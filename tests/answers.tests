@@ -19,7 +19,7 @@ test "generated histories get the plain log's answers" (
   expect_same_answers(readings, bytes, tick, batching, seed)
 }
 
-test "so do those that are long enough to fill a log with a backlog" (
+test "generated histories that fill a log with a backlog get the plain log's answers" (
   shape: Shape,
   batching: Batching,
   seed: u32,
@@ -51,7 +51,7 @@ test "a screened log gets the answers of a plain one that skips instead" (shape:
   expect_same_screening(signal, bytes, tick, seed)
 }
 
-test "so does one that fills up, with a backlog" {
+test "a screened log that fills up, with a backlog, gets the plain log's answers" {
   set_time_limit(120s)
   seed = each(u32(1), 2, 3)
   expect_same_screening(signals.readings(each(Shape.all), seed, 20_000), each(2000, 9000), 7, seed)
@@ -71,7 +71,7 @@ test "a log that carries on when it's full accounts for every reading" (
   _ = expect_same_losses(shape, bytes, seed)
 }
 
-test "so does one with a backlog" {
+test "a log with a backlog accounts for every reading when it's full" {
   set_time_limit(120s)
   shape = each(Shape.all)
   expect [u32(1), 2, 3].sum(seed => expect_same_losses(shape, 2000, seed)) > 0

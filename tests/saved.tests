@@ -291,7 +291,11 @@ test "a forged log is either refused or usable" (changes: List<(u16, u8)>, more:
   }
 }
 
-test "so is one that's given a tick" (changes: List<(u16, u8)>, tick: Tick, more: List<i16>) {
+test "a forged log that's given a tick is either refused or usable" (
+  changes: List<(u16, u8)>,
+  tick: Tick,
+  more: List<i16>,
+) {
   var contents = sample(40).save()
   contents.truncate(contents.size - 4)
   for (at, byte) in changes {

@@ -16,7 +16,7 @@ test "a spike, the step back from it and the wait after that are one outage" {
   }
 }
 
-test "so they are if the log is restored into no memory after every reading" {
+test "a spike's outage is the same if the log is restored into no memory after every reading" {
   feed = each(Feed.all)
   var log = screened(screen(-1000, 1000, 300, 2))
   for strain in [i16(0), 200, 100, 5000, 100, 120, 140, 160, 50] {

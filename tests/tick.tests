@@ -95,7 +95,7 @@ test "an earlier program's save can be given a tick, up to the longest" {
   expect replay(StrainLog.restore(saved, tick: longest_tick)) == [(0, 0), (500, 0), (0, 0)]
 }
 
-test "so can one in the oldest format" {
+test "a save in the oldest format can be given a tick" {
   saved = old_saves.slg1()
   log = StrainLog.restore(saved, tick: 200)
   expect log.tick() == 200 and replay(log) == [(0, 0), (500, 0), (0, 0)]
