@@ -1,7 +1,7 @@
 // Worked cases of carrying on when a log is full, each fed singly and as a batch.
 
 import strainlog { StrainLog }
-import ./logs { Feed, loss, outage, replay, screen, screened }
+import ./logs { Feed, loss, outage, replay, restored, screen, screened }
 import ./old_saves
 import ./signals { ring_down, swinging }
 
@@ -37,6 +37,27 @@ test "a step is measured from a reading that there was no room for" {
   } else {
     expect log.outages() == [outage(54, 54, 1, last, last)]
   }
+}
+
+test "no step is tested after a skip, even one that follows a lost reading" {
+  feed = each(Feed.all)
+  var log = screened(screen(-30_000, 30_000, 2500, 0), bytes: 64)
+  feed.add_lossy(edit log, ring_down(1100, 54))
+  log.skip(1)
+  feed.add_lossy(edit log, [20_000])
+  expect log.now == 56 and replay(log).last() == (20_000, 55)
+  expect log.outages() == [] and log.loss() == loss(53, 53, 1, -1047, -1047)
+}
+
+test "the one loss spans the readings that were logged after a restore into more memory" {
+  feed = each(Feed.all)
+  var log = StrainLog.new(64)
+  feed.add_lossy(edit log, ring_down(1100, 55))
+  log = restored(log, 128)
+  feed.add_lossy(edit log, ring_down(1047, 30))
+  expect log.now == 85 and log.cutoff() == 0
+  expect replay(log).size == 75 and replay(log).last() == (1025, 77)
+  expect log.loss() == loss(53, 84, 9, -1047, 1046)
 }
 
 test "a refusal is no loss" {

@@ -1,6 +1,6 @@
 import crc
 import strainlog { Bin, Loss, Screen, StrainLog, Tick }
-import ./logs { Feed, replay }
+import ./logs { Feed, loss, outage, replay, restored, screen, screened }
 import ./model
 import ./old_saves
 import ./signals { Shape, ring_down, swinging }
@@ -84,6 +84,39 @@ test "one byte too few costs just the smallest cycle" {
   (bytes, kept, cutoff) = each((10_214, 200, 0), (10_213, 199, 1), (10_000, 149, 51))
   log = StrainLog.restore(log.save(), bytes)
   expect log.kept_cycles().closed.size == kept and log.cutoff() == cutoff
+}
+
+// Six closed cycles, with ranges of 10 to 30, and then 40 shrinking swings.
+fn cycles_and_a_ring_down(feed: Feed) -> StrainLog {
+  var log = StrainLog.new(4096)
+  cycles = [i16(10), 10, 10, 20, 20, 30].flat_map(range => [1000 - range, 1000])
+  feed.add_lossy(edit log, [i16(0), 1000] + cycles + ring_down(900, 40))
+  log
+}
+
+test "ever less memory costs equal cycles all at once, and then a half cycle" {
+  (bytes, kept, cutoff, halves) = each(
+    (54, 6, 0, 0),
+    (53, 3, 10, 0),
+    (41, 1, 20, 0),
+    (33, 0, 30, 0),
+    (27, 0, 1000, 1),
+    (25, 0, 1000, 1),
+  )
+  var log = restored(cycles_and_a_ring_down(each(Feed.all)), bytes)
+  expect log.kept_cycles().closed.size == kept and log.cutoff() == cutoff
+  expect log.tallied_half_count() == halves
+}
+
+test "a restore fails if tallying every cycle and half cycle would leave too much" {
+  expect restored(cycles_and_a_ring_down(each(Feed.all)), 24) fails :no_room
+}
+
+test "a save can be longer than the log's bytes" {
+  var log = StrainLog.new(64)
+  each(Feed.all).add_lossy(edit log, ring_down(1100, 53))
+  saved = log.save()
+  expect log.loss() is none and saved.size == 170 and saved.starts_with("SLG2")
 }
 
 // Twenty loads, and a shunt that rings down over 400 swings. The end closes all but the first load.
@@ -243,6 +276,30 @@ test "the format with a loss, worked by hand" {
   var log = StrainLog.restore(saved)
   expect log.loss() == Loss { first: 5, last: 8, count: 3, lowest: -2, highest: 1 }
   expect log.save() == saved
+}
+
+test "a log with a screen, an outage and a loss is saved as it always was, and opens the same" {
+  var log = screened(screen(-2000, 2000, 2500, 1), bytes: 0, tick: 10)
+  each(Feed.all).add_lossy(edit log, ring_down(1100, 36) + [9000, 0, 1500])
+  expect log.now == 39 and replay(log).size == 34
+  expect log.loss() == loss(34, 35, 2, -1065, 1066)
+  expect log.outages() == [outage(36, 38, 3, 0, 9000)]
+  expect log.save() == old_saves.slg4()
+
+  var opened = StrainLog.restore(old_saves.slg4())
+  expect_same(opened, log)
+  expect opened.save() == old_saves.slg4()
+}
+
+// The fields of a save that has a loss, after another start and with a good checksum.
+fn relabeled(start: Str) -> List<u8> {
+  saved = old_saves.slg4()
+  with_checksum(concat([start, saved[4..saved.size - 4]]))
+}
+
+test "a save that's labeled as another format is damaged, and one with an unknown label is no log" {
+  expect StrainLog.restore(relabeled(each("SLG1", "SLG2", "SLG3"))) fails :damaged
+  expect StrainLog.restore(relabeled(each("SLG0", "SLG5"))) fails :not_a_log
 }
 
 test "an impossible loss is refused, even with a good checksum" {
