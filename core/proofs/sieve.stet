@@ -211,33 +211,65 @@ proof fn pass_keeps_survivor_right(
 
   claim after.is_right_at(index, window, was_rising, cutoff)
 
+  // The proof passes here with fewer steps, but then reaches the search's limit in a caller's
+  // release. The comments below keep `stet prove --prune` from removing them.
   (picks, size) = (picks_in(before.strains, cutoff), before.strains.size)
   at = place(spared_by(picks), index)
   marks.place_is_marked(spared_by(picks), index, size)
+
+  // A pass only takes out small cycles.
+  picks_are_fair(before.strains, cutoff)
   sifting_thins(before, window, was_rising, cutoff)
   sifting_is_right_at(before, at, window, was_rising, cutoff)
   unfold before.is_right_at(at, window, was_rising, cutoff)
   passes.pass_thins_up_to(picks, before.strains, cutoff, at)
+
+  // The survivor is the same turn as before the pass.
   offset = Int(before.offsets[at])
-  prove after.offsets[index] == offset and after.strains[index] == before.strains[at]
-  thinning.thins_twice(
-    reversals_in(window, was_rising, offset + 1),
-    before.strains[..at + 1],
-    after.strains[..index + 1],
-    cutoff,
-    cutoff,
-  )
-  if at + 1 < size {
-    passes.survivor_goes_further(picks, before.strains, cutoff, before.strains[at], at + 1)
+  prove after.offsets.size == after.strains.size
+    and after.offsets[index] == offset
+    and after.strains[index] == before.strains[at]
+
+  // The reversals up to it have been thinned twice.
+  original = reversals_in(window, was_rising, offset + 1)
+  prove thins_to(original, after.strains[..index + 1], cutoff) by {
+    // These are what the pass leaves of them.
+    prove after.strains[..index + 1] == selected(before.strains, spared_by(picks), at + 1)
+    thinning.thins_twice(
+      original,
+      before.strains[..at + 1],
+      after.strains[..index + 1],
+      cutoff,
+      cutoff,
+    )
   }
 
+  // The swing from it goes at least as far as it did.
+  next = after.strains.get(index + 1) else window[window.size - 1]
+  prove passes_through(window[offset], window[offset + 1], next) by {
+    if at + 1 < size {
+      passes.survivor_goes_further(picks, before.strains, cutoff, before.strains[at], at + 1)
+    }
+  }
+
+  // The cycles that this pass took out before it are the first that it noted.
+  early = rank(picks, at - 1)
   prove every i in before.cycles.size..after.cycles.size {
-    (after.cycles[i] < offset) == (i < before.cycles.size + rank(picks, at - 1))
+    (after.cycles[i] < offset) == (i < before.cycles.size + early)
   } by {
     marks.place_is_before(picks, i - before.cycles.size, size, at - 1)
   }
 
-  count_after_pass(before.cycles, after.cycles, after.cycles.size, offset, rank(picks, at - 1))
+  // So each turn before it is still a survivor, or in a noted cycle.
+  prove rank(turns_in(window, was_rising), offset)
+      == index + 2 * count_below(after.cycles, after.cycles.size, offset) by {
+    // The pass noted all of those.
+    marks.rank_grows(picks, at - 1, size)
+    count_after_pass(before.cycles, after.cycles, after.cycles.size, offset, early)
+  }
+
+  // Those are all the parts of the claim.
+  unfold after.is_right_at(index, window, was_rising, cutoff)
 }
 
 proof fn pass_keeps_sifting(
