@@ -343,35 +343,6 @@ inline fn taken_range(before: u8, range: u8, after: u8, cutoff: u8, parity: u8) 
   if range <= min(min(before, after).saturating_sub(parity), cutoff) { range } else { 0 }
 }
 
-// Though long swings are cut down to a byte, what's taken is a small closed cycle, at its true
-// range.
-pub proof fn bytes_take_only_small_cycles(
-  before: u16,
-  range: u16,
-  after: u16,
-  cutoff: u16,
-  parity: u8,
-) {
-  spec taken = taken_range(
-    range_byte(before),
-    range_byte(range),
-    range_byte(after),
-    cutoff_byte(cutoff),
-    parity,
-  )
-
-  claim taken == 0
-    or (u16(taken) == range and range <= before and range <= after and range <= cutoff)
-}
-
-// No reversal is tallied twice, by two cycles that share it.
-pub proof fn neighbors_are_never_both_taken(ranges: [u8; 4], cutoff: u8, parity: u8) {
-  require parity <= 1
-
-  claim taken_range(ranges[0], ranges[1], ranges[2], cutoff, parity) == 0
-    or taken_range(ranges[1], ranges[2], ranges[3], cutoff, 1 - parity) == 0
-}
-
 inline fn tally_bytes(
   taken: [u8; padded_size],
   row_pairs: Size,

@@ -55,6 +55,27 @@ proof fn byte_picks_are_fair(strains: [Strain], cutoff: StrainRange) {
   claim are_fair(picks, strains, cutoff) and are_apart(picks)
 }
 
+// Though long swings are cut down to a byte, what's taken is a small closed cycle, at its true
+// range. No proof needs this, but nothing else says that the range which is tallied is right.
+pub proof fn bytes_take_only_small_cycles(
+  before: u16,
+  range: u16,
+  after: u16,
+  cutoff: u16,
+  parity: u8,
+) {
+  spec taken = taken_range(
+    range_byte(before),
+    range_byte(range),
+    range_byte(after),
+    cutoff_byte(cutoff),
+    parity,
+  )
+
+  claim taken == 0
+    or (u16(taken) == range and range <= before and range <= after and range <= cutoff)
+}
+
 proof fn places_in_byte(bytes: [u8], size: Int, kept: [Bool], end: Int, at: Int) {
   require has_marks(bytes, size, kept, end), 0 <= at < bytes.size, 8 * at + 8 <= size
 

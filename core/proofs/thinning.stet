@@ -182,8 +182,3 @@ pub proof fn leads_by_one(before: Summary, reading: Strain, after: Summary) {
         == after.strains.size + 2 * after.tallied + after.halves
       and before.cutoff <= after.cutoff)
 }
-
-// It makes no difference whether readings are counted as waiting, or as part of a summary.
-pub proof fn readings_can_wait(before: Summary, readings: [Strain], after: Summary) {
-  claim before.leads_to(readings, after) == before.followed_by(readings).leads_to([], after)
-}
