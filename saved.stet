@@ -43,7 +43,7 @@ const lossy_magic = "SLG4"
 const old_magic = "SLG1"
 const checksum_size = 4
 
-// Enough for all but the screening, the histograms and the reversals.
+// Enough for all but the intake, the histograms and the reversals.
 const max_frame_size = magic.size + 2 * varints.max_size + checksum_size
 
 // A save could be forged, so it only gets more memory than this if it's that long itself.
@@ -69,10 +69,10 @@ type Saved {
   halves: Histogram,
   reversals: Archive,
   survey: Survey,
-  screening: Screening,
+  intake: Intake,
 }
   claim can_add_up(@now, @tally, @halves, @reversals) and @reversals.is_surveyed(@survey)
-  claim @screening.is_possible_at(@now)
+  claim @intake.is_possible_at(@now)
 
 // Each reversal and each half cycle took a reading, and each whole cycle took two.
 spec fn can_add_up(now: Time, tally: Histogram, halves: Histogram, reversals: Archive) -> Bool {
@@ -92,7 +92,7 @@ spec fn Saved.summary(self) -> Summary {
 spec fn Saved.shrinks_to(self, after: Saved) -> Bool {
   @summary().leads_to([], after.summary())
     and after.now == @now
-    and after.screening == @screening
+    and after.intake == @intake
     and after.reversals.tick == @reversals.tick
     and after.is_in_the_past() == @is_in_the_past()
 }
@@ -161,14 +161,14 @@ spec fn fields_of(
     + reversals.encoded()
 }
 
-// Whether some bytes read back as this log's size, clock, histograms, replay and screening.
+// Whether some bytes read back as this log's size, clock, histograms, replay and intake.
 pub spec fn StrainLog.is_saved_as(self, output: [u8]) -> Bool {
   @now == @backlog.start
     and output.size <= 1 << 48
     and Saved.decode(output) returns saved
     and saved.bytes == @bytes()
     and saved.now == @now
-    and saved.screening == @screening
+    and saved.intake == @intake
     and saved.tally == @recorder.history.tally
     and saved.halves == @recorder.history.halves
     and saved.reversals.points() == @recorder.points()
@@ -183,7 +183,7 @@ pub fn StrainLog.save(edit self) -> List<u8> {
 
   @catch_up()
   kept = @recorder.history
-  encode(kept.older.capacity(), @now, kept.tally, kept.halves, @recorder.archived(), @screening)
+  encode(kept.older.capacity(), @now, kept.tally, kept.halves, @recorder.archived(), @intake)
 }
 
 fn encode(
@@ -192,29 +192,29 @@ fn encode(
   tally: Histogram,
   halves: Histogram,
   reversals: Archive,
-  screening: Screening,
+  intake: Intake,
 ) -> List<u8> {
-  proved require can_add_up(now, tally, halves, reversals), screening.is_possible_at(now)
+  proved require can_add_up(now, tally, halves, reversals), intake.is_possible_at(now)
 
   claim never panics
   claim Saved.decode(result) returns saved
     and saved.has(bytes, now, tally, halves, reversals)
-    and saved.screening == screening
+    and saved.intake == intake
 
   // A list that grew would ask the heap for more than twice its size.
   var output = List<u8>()
   output.reserve(
     max_frame_size
-      + screening.max_encoded_size()
+      + intake.max_encoded_size()
       + tally.max_encoded_size()
       + halves.max_encoded_size()
       + reversals.max_encoded_size()
   )
-  if screening == Screening.new() {
+  if intake == Intake.new() {
     output.extend(magic)
   } else {
-    output.extend(if screening.loss is none { screened_magic } else { lossy_magic })
-    screening.encode(edit output)
+    output.extend(if intake.loss is none { screened_magic } else { lossy_magic })
+    intake.encode(edit output)
   }
 
   spec start = output.size
@@ -227,11 +227,11 @@ fn encode(
 
   output.put_le32(crc.crc32(0, output))
   prove output[start..contents.size] == fields_of(bytes, now, tally, halves, reversals)
-  prove if screening == Screening.new() {
+  prove if intake == Intake.new() {
     output.starts_with(magic) and start == magic.size
   } else {
-    output.starts_with(if screening.loss is none { screened_magic } else { lossy_magic })
-      and output[magic.size..contents.size] == screening.encoded() + output[start..contents.size]
+    output.starts_with(if intake.loss is none { screened_magic } else { lossy_magic })
+      and output[magic.size..contents.size] == intake.encoded() + output[start..contents.size]
   }
 
   output
@@ -251,7 +251,7 @@ pub fn StrainLog.restore(input: [u8], bytes: Size? = none, tick: Tick? = none) -
     Saved.decode(input) returns saved
       and saved.summary().leads_to([], result.summary())
       and result.now == saved.now
-      and result.screening == saved.screening
+      and result.intake == saved.intake
       and result.bytes() == (bytes else saved.default_bytes(input.size))
       and result.tick() == (tick else saved.reversals.tick)
   }
@@ -292,7 +292,7 @@ pub fn StrainLog.restore(input: [u8], bytes: Size? = none, tick: Tick? = none) -
     now: saved.now,
     backlog: Backlog.new(size, start: saved.now),
     recorder,
-    screening: saved.screening,
+    intake: saved.intake,
   }
 }
 
@@ -530,22 +530,17 @@ fn Saved.decode(input: [u8], take spare: List<u8> = []) -> Saved fails RestoreEr
   if end < magic.size or input.le32(end) != crc.crc32(0, input[..end]) { fail :damaged }
 
   var fields = cursor.new(input[magic.size..end])
-  screening = if has_screening {
-    (Screening.decode(edit fields, has_loss) catch cursor.Error(_) { none }) else fail :damaged
+  intake = if has_screening {
+    (Intake.decode(edit fields, has_loss) catch cursor.Error(_) { none }) else fail :damaged
   } else {
-    Screening.new()
+    Intake.new()
   }
 
-  saved = Saved.decode_fields(fields.rest, is_old, screening, spare) catch cursor.Error(_) { none }
+  saved = Saved.decode_fields(fields.rest, is_old, intake, spare) catch cursor.Error(_) { none }
   saved else fail :damaged
 }
 
-fn Saved.decode_fields(
-  fields: [u8],
-  is_old: Bool,
-  screening: Screening,
-  take spare: List<u8>,
-) -> Saved? {
+fn Saved.decode_fields(fields: [u8], is_old: Bool, intake: Intake, take spare: List<u8>) -> Saved? {
   claim every size: Size {
     every time: Time {
       every counts: Histogram {
@@ -554,11 +549,11 @@ fn Saved.decode_fields(
             if not is_old
                 and fields == fields_of(size, time, counts, half_counts, kept)
                 and can_add_up(time, counts, half_counts, kept)
-                and screening.is_possible_at(time) {
+                and intake.is_possible_at(time) {
               succeeds
                 and result is some(saved)
                 and saved.has(size, time, counts, half_counts, kept)
-                and saved.screening == screening
+                and saved.intake == intake
             }
           }
         }
@@ -574,7 +569,7 @@ fn Saved.decode_fields(
   (reversals, survey) = try Archive.decode(edit input, spare)
 
   if not input.is_at_end() or halves.largest > tally.largest { return none }
-  if not screening.is_possible_at(now) { return none }
+  if not intake.is_possible_at(now) { return none }
 
   // These are the readings that the tallied cycles can have taken.
   tallied_readings = now - reversals.size
@@ -582,5 +577,5 @@ fn Saved.decode_fields(
     return none
   }
 
-  Saved { bytes, now, tally, halves, reversals, survey, screening }
+  Saved { bytes, now, tally, halves, reversals, survey, intake }
 }

@@ -13,20 +13,20 @@ import ./core/fitting { overflows_below, thinned }
 import ./core/gauge as gauges { Gauge }
 import ./core/histogram { Histogram }
 import ./core/history { History, recent_size }
+import ./core/intake as intakes { Intake }
 import ./core/outages as outage_lists
 import ./core/packed { Survey, bytes_for }
 import ./core/pile { Pile, smallest_cycle, strains_of }
 import ./core/promises
 import ./core/rainflow { Point, max_range, max_time, no_cycle }
 import ./core/recorder { Recorder, Trend }
-import ./core/screening as screens { Screening }
 import ./core/shortcut
 import ./core/sieve { max_readings }
 import ./core/thinning { Summary }
 import ./core/turns { block_size }
 import ./core/varints
 
-pub type Wait = screens.Wait
+pub type Wait = intakes.Wait
 
 pub type Strain = rainflow.Strain
 pub type StrainRange = rainflow.StrainRange
@@ -36,7 +36,7 @@ pub type Reversal = rainflow.Reversal
 pub type Cycle = rainflow.Cycle
 pub type Cycles = rainflow.Cycles
 pub type Bin = histogram.Bin
-pub type Screen = screens.Screen
+pub type Screen = intakes.Screen
 pub type Outage = outage_lists.Outage
 pub type Loss = outage_lists.Loss
 
@@ -72,15 +72,15 @@ pub type StrainLog {
 
   backlog: Backlog,
   recorder: Recorder,
-  screening: Screening = Screening.new(),
+  intake: Intake = Intake.new(),
 }
   // The readings that wait are sure to be accepted.
   claim @backlog.waits_for(@recorder, @now - @backlog.start)
     and @now - @backlog.start <= @backlog.limit
 
   // The backlog is closed during a wait.
-  claim @screening.is_possible_at(@now)
-    and (@backlog.limit == 0 or @screening.gauge(@now).wait_end <= @now)
+  claim @intake.is_possible_at(@now)
+    and (@backlog.limit == 0 or @intake.gauge(@now).wait_end <= @now)
 
 // What the log would hold if it kept every reversal in its backlog.
 internal spec fn StrainLog.summary(self) -> Summary { summary_of(@backlog, @recorder, @now) }
@@ -92,7 +92,7 @@ spec fn summary_of(waiting: Backlog, settled: Recorder, now: Int) -> Summary {
 }
 
 // The clock, the screen, what it remembers, the outages and the loss.
-internal spec fn StrainLog.gauge(self) -> Gauge { @screening.gauge(@now) }
+internal spec fn StrainLog.gauge(self) -> Gauge { @intake.gauge(@now) }
 
 // Whether the log has the reversals of these readings, apart from small cycles that it has tallied.
 pub spec fn StrainLog.has_logged(self, readings: [Strain]) -> Bool {
@@ -146,7 +146,7 @@ pub spec fn StrainLog.takes_or_loses(self, readings: [Strain], after: StrainLog)
 pub spec fn StrainLog.catches_up_to(self, after: StrainLog) -> Bool {
   @accepts([], after)
     and after.now == @now
-    and after.screening == @screening
+    and after.intake == @intake
     and after.now == after.backlog.start
     and (@now > @backlog.start or identical(after, self))
 }
@@ -209,13 +209,13 @@ pub inline fn StrainLog.add(edit self, strain: Strain) fails Refusal {
   waiting = u64.wrap(@waiting())
 
   // If these two shared a branch, a log with no screen would have to jump over the screen's code.
-  if waiting < u64(@backlog.limit) and @screening.is_off() {
+  if waiting < u64(@backlog.limit) and @intake.has_no_screen() {
     @backlog.put(Int(waiting), strain)
     @now += 1
     return
   }
 
-  if waiting < u64(@backlog.limit) and @screening.admit(strain) {
+  if waiting < u64(@backlog.limit) and @intake.admit(strain) {
     @backlog.put(Int(waiting), strain)
     @now += 1
     return
@@ -236,12 +236,12 @@ fn StrainLog.add_now(edit self, strain: Strain) fails Refusal {
   claim if fails :out_of_time { @now == max_time }
 
   time = @now
-  if @screening.stops(time, strain) {
+  if @intake.stops(time, strain) {
     @pass_time(1)
-    @screening.note_screened(Reversal { time, strain })
+    @intake.note_screened(Reversal { time, strain })
   } else {
     @log_now(strain)
-    @screening.note_logged(strain)
+    @intake.note_logged(strain)
   }
 }
 
@@ -287,9 +287,9 @@ pub inline fn StrainLog.add_all(edit self, readings: [Strain]) fails Refusal {
   claim if fails :full { @refuses(readings[@now - old @now]) }
   claim if fails :out_of_time { @now == max_time }
 
-  if @can_hold(readings.size) and @screening.is_off() {
+  if @can_hold(readings.size) and @intake.has_no_screen() {
     @hold(readings)
-  } else if @can_hold(readings.size) and @screening.admit_few(readings) {
+  } else if @can_hold(readings.size) and @intake.admit_few(readings) {
     @hold(readings)
   } else {
     @add_many(readings)
@@ -308,7 +308,7 @@ simd fn StrainLog.add_many(edit self, readings: [Strain]) fails Refusal {
   claim if fails :full { @refuses(readings[@now - old @now]) }
   claim if fails :out_of_time { @now == max_time }
 
-  if @can_hold(readings.size) and @screening.admit_many(readings) {
+  if @can_hold(readings.size) and @intake.admit_many(readings) {
     @hold(readings)
     proof admitting_is_taking(old self, readings, self)
   } else {
@@ -353,7 +353,7 @@ simd fn StrainLog.add_in_runs(edit self, readings: [Strain]) fails Refusal {
     run_size = if at > 0 { @next_run_size(readings[at - 1..]) } else { 0 }
     if run_size > 0 {
       accepted = @add_run(readings[at - 1..at + run_size])
-      @screening.note_logged(readings[at - 1 + accepted])
+      @intake.note_logged(readings[at - 1 + accepted])
       proof {
         gauges.good_readings_are_logged(before.gauge(), readings[at..at + accepted])
         takes_more(old self, before, self, readings, at, at + accepted)
@@ -373,8 +373,8 @@ simd fn StrainLog.add_in_runs(edit self, readings: [Strain]) fails Refusal {
 // a run. Between two outages, the runs are those that a batch of just those readings would have.
 inline fn StrainLog.next_run_size(self, window: [Strain]) -> Size {
   size = whole_blocks(min(min(window.size - 1, max_time - @now), max_readings))
-  if size == 0 or not @recorder.has_moved() or @screening.outages.is_ongoing(@now) { return 0 }
-  @screening.good_run_size(window[..size + 1])
+  if size == 0 or not @recorder.has_moved() or @intake.outages.is_ongoing(@now) { return 0 }
+  @intake.good_run_size(window[..size + 1])
 }
 
 fn whole_blocks(size: Size) -> Size { size - size % block_size }
@@ -473,7 +473,7 @@ fn StrainLog.lose(edit self, strain: Strain) fails Refusal {
 
   time = @now
   @pass_time(1)
-  @screening.note_lost(Reversal { time, strain })
+  @intake.note_lost(Reversal { time, strain })
 }
 
 // Returns how many readings are in the backlog.
@@ -523,7 +523,7 @@ pub fn StrainLog.skip(edit self, periods: Size) fails Refusal {
   claim @gauge() == (old self).gauge().after_skip(periods)
 
   @pass_time(periods)
-  @screening.note_skip(@now - periods, @now)
+  @intake.note_skip(@now - periods, @now)
 }
 
 fn StrainLog.pass_time(edit self, periods: Size) fails Refusal {
@@ -551,7 +551,7 @@ pub fn StrainLog.set_screen(edit self, screen: Screen) fails ScreenError {
   }
 
   if screen.lowest > screen.highest { fail :lowest_above_highest }
-  @screening.set(@now, screen)
+  @intake.set_screen(@now, screen)
 }
 
 // Removes any screen, and keeps the outages.
@@ -561,7 +561,7 @@ pub fn StrainLog.remove_screen(edit self) {
   claim terminates
   claim (old self).accepts([], self) and @gauge() == (old self).gauge().with_screen(none)
 
-  @screening.set(@now, none)
+  @intake.set_screen(@now, none)
 }
 
 pub fn StrainLog.screen(self) -> Screen? {
@@ -570,7 +570,7 @@ pub fn StrainLog.screen(self) -> Screen? {
   claim terminates
   claim result == @gauge().screen
 
-  @screening.screen()
+  @intake.screen()
 }
 
 // Returns how many readings have been screened out.
@@ -580,7 +580,7 @@ pub fn StrainLog.screened_count(self) -> Int {
   claim terminates
   claim result == @gauge().outages.sum(outage => outage.count)
 
-  @screening.outages.listed().sum(outage => outage.count)
+  @intake.outages.listed().sum(outage => outage.count)
 }
 
 // Returns the outages, oldest first, with any that's still going on. There are 16 at most, since
@@ -590,7 +590,7 @@ pub fn StrainLog.outages(self) -> List<Outage> {
   claim terminates
   claim result == @gauge().outages and result.size <= 16
 
-  copy @screening.outages.listed()
+  copy @intake.outages.listed()
 }
 
 // Describes all the readings that `add_lossy` and `add_all_lossy` have had no room for, if any.
@@ -600,7 +600,7 @@ pub fn StrainLog.loss(self) -> Loss? {
   claim terminates
   claim result == @gauge().loss
 
-  @screening.loss
+  @intake.loss
 }
 
 // Lends `read` an iterator over the surviving reversals, and returns what `read` does. They come

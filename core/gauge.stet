@@ -3,9 +3,9 @@
 
 part proofs/gauge
 
+import ./intake { Screen }
 import ./outages { Loss, Outage }
 import ./rainflow { Reversal, Strain, Time, max_time }
-import ./screening { Screen }
 
 // All that decides what becomes of the next reading.
 pub spec data Gauge {
@@ -58,6 +58,7 @@ pub spec fn are_rest_good(screen: Screen, window: [Strain]) -> Bool {
   every i in 1..window.size { not is_bad(screen, window[i - 1], window[i]) }
 }
 
+// The state after a reading that's screened out if the screen stops it, and is otherwise logged.
 pub spec fn Gauge.after(self, strain: Strain) -> Gauge {
   if @now == max_time { return self }
   Gauge {
@@ -79,15 +80,26 @@ pub spec fn Gauge.after(self, strain: Strain) -> Gauge {
   }
 }
 
-// The same, for a reading that passes the screen and is lost.
+// The state after a reading that passes the screen and is lost.
 pub spec fn Gauge.after_loss(self, strain: Strain) -> Gauge {
   if @now == max_time { return self }
-  newest = outage_of(Reversal { time: @now, strain })
   Gauge {
     ..self,
     now: @now + 1,
     previous: if @screen is none { none } else { some(strain) },
-    loss: if @loss is some(loss) { joined([loss, newest], 0)[0] } else { newest },
+    loss: loss_with(@loss, Reversal { time: @now, strain }),
+  }
+}
+
+// Returns the loss after one more lost reading.
+spec fn loss_with(loss: Loss?, reading: Reversal) -> Loss {
+  (time, strain) = (reading.time, reading.strain)
+  Loss {
+    first: loss?.first else time,
+    last: time,
+    count: (loss?.count else 0).plus_capped(1),
+    lowest: min(loss?.lowest else strain, strain),
+    highest: max(loss?.highest else strain, strain),
   }
 }
 

@@ -10,10 +10,12 @@ pub const max_outages = 16
 // The most bytes that an outage or a loss takes in a save.
 pub const max_outage_size = 3 * varints.max_size + 4
 
-// `count` readings were screened out from time `first` to time `last`, inclusive.
+// Describes `count` readings that weren't logged, from time `first` to time `last`, inclusive. In
+// `outages()` they were screened out, and in `loss()` the log had no room for them.
 pub data Outage { first: Time, last: Time, count: Size, lowest: Strain, highest: Strain }
 
-// The same five numbers, for all the readings that a log had no room for.
+// Describes all the readings that a log had no room for. It's the same record, since callers may
+// pass one for the other, and see its name when they print it.
 pub type Loss = Outage
 
 const unused = Outage { first: 0, last: 0, count: 0, lowest: 0, highest: 0 }
@@ -62,8 +64,8 @@ pub fn Outages.record(edit self, reading: Reversal) {
   @next_time = time + 1
 }
 
-// Notes that the clock has moved with no readings, which ends no outage.
-pub fn Outages.note_skip(edit self, from: Time, to: Time) {
+// Keeps any outage going while the clock moves with no reading logged or screened out.
+pub fn Outages.go_on_across(edit self, from: Time, to: Time) {
   proved require from <= to
 
   if @is_ongoing(from) { @next_time = to }

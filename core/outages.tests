@@ -14,7 +14,7 @@ fn tens() -> List<Int> { List.filled_by(16, i => 10 * i) }
 test "readings form one outage until a period passes that wasn't skipped" {
   var outages = spikes_at([3])
   outages.record(Reversal { time: 4, strain: -7 })
-  outages.note_skip(5, 9)
+  outages.go_on_across(5, 9)
   outages.record(Reversal { time: 9, strain: 1 })
   outages.record(Reversal { time: 11, strain: 5 })
   expect outages.listed() == [
@@ -41,7 +41,7 @@ test "the closest pair is merged, wherever it is" {
 
 test "closeness runs from the end of a long outage" {
   var outages = spikes_at(tens())
-  outages.note_skip(151, 500)
+  outages.go_on_across(151, 500)
   outages.record(Reversal { time: 500, strain: 0 })
   outages.record(Reversal { time: 509, strain: 0 })
   expect outages.spans().last() == (150, 509)

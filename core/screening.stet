@@ -1,15 +1,9 @@
-// Decides which readings to keep out of the log, and records them, and any that were lost.
+// Decides which readings to keep out of the log.
 //
 // Each reading is judged as it arrives, before it can wait in the backlog. The state is mostly
 // times, which the clock passes by itself, so a logged reading only has to leave its strain here.
 
-import cursor { Cursor }
-import ./gauge { Gauge, are_rest_good, is_bad }
-import ./outages as outage_lists { Loss, Outages }
-import ./rainflow { Reversal, Strain, StrainRange, Time, distance, max_time }
-import ./sieve { narrow_distance }
-import ./turns { block_size }
-import ./varints { has_read }
+part of intake
 
 // More readings than this are worth a call of vector code.
 const max_few = 8
@@ -81,35 +75,26 @@ inline fn Watch.is_bad(self, now: Time, strain: Strain) -> Bool {
   @screen.excludes(strain) or (distance(@previous, strain) > @screen.step and now > @since)
 }
 
-pub type Screening {
-  watch: Watch? = none,
-  pub readonly outages: Outages = Outages.new(),
-  pub readonly loss: Loss? = none,
-}
+// A bad reading starts the wait, or starts it again.
+inline fn Watch.start_wait_if_bad(edit self, reading: Reversal) {
+  proved require reading.time < max_time
 
-// The state in the words of core/gauge.stet.
-pub spec fn Screening.gauge(self, now: Time) -> Gauge {
-  Gauge {
-    now,
-    screen: @screen(),
-    previous: if @watch is some(watch) and now > watch.since { some(watch.previous) } else { none },
-    wait_end: @watch?.wait_end else 0,
-    is_in_outage: @outages.is_ongoing(now),
-    outages: @outages.listed(),
-    loss: @loss,
+  // No reading comes as late as `max_time`, so a wait needn't go further.
+  if @is_bad(reading.time, reading.strain) {
+    @wait_end = reading.time + 1 + min(@screen.wait, max_time - reading.time - 1)
   }
 }
 
 // Whether `after` is this, with one or more readings logged, of which this was the last.
-pub spec fn Screening.logs_to(self, strain: Strain, after: Screening) -> Bool {
-  after == Screening {
+pub spec fn Intake.logs_to(self, strain: Strain, after: Intake) -> Bool {
+  after == Intake {
     ..self,
     watch: if @watch is some(watch) { some(Watch { ..watch, previous: strain }) } else { none },
   }
 }
 
 // Whether an `admit` call kept its word.
-pub spec fn Screening.admits(self, readings: [Strain], result: Bool, after: Screening) -> Bool {
+pub spec fn Intake.admits(self, readings: [Strain], result: Bool, after: Intake) -> Bool {
   if result and readings.size > 0 {
     @logs_to(readings[readings.size - 1], after)
       and if @watch is some(watch) {
@@ -123,29 +108,27 @@ pub spec fn Screening.admits(self, readings: [Strain], result: Bool, after: Scre
   }
 }
 
-pub fn Screening.new() -> Screening { Screening {} }
+pub fn Intake.screen(self) -> Screen? { @watch?.screen }
 
-pub fn Screening.screen(self) -> Screen? { @watch?.screen }
-
-pub inline fn Screening.is_off(self) -> Bool { @watch is none }
+pub inline fn Intake.has_no_screen(self) -> Bool { @watch is none }
 
 // Sets, replaces or removes the screen.
-pub fn Screening.set(edit self, now: Time, screen: Screen?) {
+pub fn Intake.set_screen(edit self, now: Time, screen: Screen?) {
   @watch = screen.map(chosen => Watch { screen: chosen, since: now })
 }
 
 // Whether a reading at this time has to be screened out.
-pub inline fn Screening.stops(self, now: Time, strain: Strain) -> Bool {
+pub inline fn Intake.stops(self, now: Time, strain: Strain) -> Bool {
   claim result == @gauge(now).stops(strain)
 
   @watch is some(watch) and (watch.is_bad(now, strain) or now < watch.wait_end)
 }
 
 // The `admit` calls are for readings that can go in the backlog, which is closed during a wait. If
-// one returns true, they can all be logged, and it has noted them. Otherwise it has changed
-// nothing, and the caller asks `stops` about each, since these test a first step that may not
-// exist.
-pub inline fn Screening.admit(edit self, strain: Strain) -> Bool {
+// one returns true, they can all be logged, and it has done the job of `note_logged`. Otherwise it
+// has changed nothing, and the caller asks `stops` about each, since these test a first step that
+// may not exist.
+pub inline fn Intake.admit(edit self, strain: Strain) -> Bool {
   claim (old self).admits([strain], result, self)
 
   edit watch = @watch else return true
@@ -154,7 +137,7 @@ pub inline fn Screening.admit(edit self, strain: Strain) -> Bool {
   true
 }
 
-pub inline fn Screening.admit_few(edit self, readings: [Strain]) -> Bool {
+pub inline fn Intake.admit_few(edit self, readings: [Strain]) -> Bool {
   claim (old self).admits(readings, result, self)
 
   edit watch = @watch else return true
@@ -170,7 +153,7 @@ pub inline fn Screening.admit_few(edit self, readings: [Strain]) -> Bool {
   true
 }
 
-pub inline fn Screening.admit_many(edit self, readings: [Strain]) -> Bool {
+pub inline fn Intake.admit_many(edit self, readings: [Strain]) -> Bool {
   claim (old self).admits(readings, result, self)
 
   edit watch = @watch else return true
@@ -190,7 +173,7 @@ pub inline fn Screening.admit_many(edit self, readings: [Strain]) -> Bool {
 
 // `window` is a reading that was just logged, followed by some whole blocks of new ones. Returns
 // how many of those come before the first block that has a bad one.
-pub inline fn Screening.good_run_size(self, window: [Strain]) -> Size {
+pub inline fn Intake.good_run_size(self, window: [Strain]) -> Size {
   proved require window.size % block_size == 1
 
   claim result < window.size and result % block_size == 0
@@ -204,105 +187,6 @@ pub inline fn Screening.good_run_size(self, window: [Strain]) -> Size {
   }
 
   size
-}
-
-pub fn Screening.note_screened(edit self, reading: Reversal) {
-  proved require @is_possible_at(reading.time), reading.time < max_time
-  proved require @gauge(reading.time).stops(reading.strain)
-
-  claim @is_possible_at(reading.time + 1)
-  claim @gauge(reading.time + 1) == (old self).gauge(reading.time).after(reading.strain)
-
-  if edit @watch is some(watch) {
-    // No reading comes as late as `max_time`, so a wait needn't go further.
-    if watch.is_bad(reading.time, reading.strain) {
-      watch.wait_end = reading.time + 1 + min(watch.screen.wait, max_time - reading.time - 1)
-    }
-
-    watch.previous = reading.strain
-  }
-
-  @outages.record(reading)
-}
-
-// Notes that one or more readings were logged, of which this was the last.
-pub inline fn Screening.note_logged(edit self, strain: Strain) {
-  if edit @watch is some(watch) { watch.previous = strain }
-}
-
-// Notes a reading that passed the screen, but that the log had no room for.
-pub fn Screening.note_lost(edit self, reading: Reversal) {
-  proved require @is_possible_at(reading.time), reading.time < max_time
-
-  claim @is_possible_at(reading.time + 1)
-  claim @gauge(reading.time + 1) == (old self).gauge(reading.time).after_loss(reading.strain)
-
-  if edit @watch is some(watch) { watch.previous = reading.strain }
-  @outages.note_skip(reading.time, reading.time + 1)
-  @loss = outage_lists.widened(@loss, reading)
-}
-
-// Notes that the clock has moved with no readings.
-pub fn Screening.note_skip(edit self, from: Time, to: Time) {
-  proved require @is_possible_at(from), from <= to
-
-  claim @is_possible_at(to) and @gauge(to) == (old self).gauge(from).after_skip(to - from)
-
-  if edit @watch is some(watch) and to > from { watch.since = to }
-  @outages.note_skip(from, to)
-}
-
-// Whether a log could be in this state at this time.
-pub fn Screening.is_possible_at(self, now: Time) -> Bool {
-  @outages.are_before(now)
-    and (if @loss is some(loss) { loss.is_possible_at(now) } else { true })
-    and if @watch is some(watch) {
-      watch.screen.lowest <= watch.screen.highest
-        and watch.since <= now
-        and watch.wait_end - now <= watch.screen.wait
-    } else {
-      true
-    }
-}
-
-pub fn Screening.max_encoded_size(self) -> Int {
-  1 + 4 * 2 + 3 * varints.max_size + @outages.max_encoded_size() + outage_lists.max_outage_size
-}
-
-pub spec fn Screening.encoded(self) -> [u8] {
-  opaque
-
-  (if @watch is some(watch) { varints.encoded(1) + watch.encoded() } else { varints.encoded(0) })
-    + @outages.encoded()
-    + (if @loss is some(loss) { loss.encoded() } else { [] })
-}
-
-pub fn Screening.encode(self, edit output: List<u8>) {
-  claim output == old output + @encoded()
-
-  varints.put(edit output, Int(@watch is not none))
-  if @watch is some(watch) { watch.encode(edit output) }
-  @outages.encode(edit output)
-  if @loss is some(loss) { loss.encode(edit output) }
-}
-
-// Returns none if a field is out of range, or the outages couldn't have happened.
-pub fn Screening.decode(edit input: Cursor, has_loss: Bool) -> Screening? {
-  claim every original: Screening {
-    if original.encoded().is_prefix_of(old input.rest) and has_loss == (original.loss is not none) {
-      succeeds and result == original and has_read(old input, original.encoded(), input)
-    }
-  }
-
-  watch: Watch? = match varints.read(edit input) {
-    0 => none
-    1 => try Watch.decode(edit input)
-    else => return none
-  }
-
-  outages = try Outages.decode(edit input)
-  loss: Loss? = if has_loss { try Loss.decode(edit input) } else { none }
-  Screening { watch, outages, loss }
 }
 
 spec fn Watch.encoded(self) -> [u8] {
