@@ -2,7 +2,7 @@
 
 pub module
 
-part saved, proofs/strainlog
+part saved, restore, proofs/strainlog
 
 import crc
 import cursor
