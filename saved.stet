@@ -1,50 +1,12 @@
-// A log as bytes, for downloading it or for carrying on after a power cut.
-//
-//   4 bytes   "SLG2"
-//   varint    the log's bytes
-//   2 bytes   the largest range of a tallied half cycle
-//   varints   the half cycles' counts, from range 1 to that range's bin
-//   varint    the time of the next reading
-//   2 bytes   the cutoff
-//   varints   the whole cycles' counts, from range 1 to the cutoff's bin
-//   varint    the tick
-//   1 byte    0 if there are no reversals, 1 if the first swing rises, and otherwise 2
-//   varint    the first reversal's time, in ticks    (these five are left out after a 0)
-//   2 bytes   its strain
-//   varint    the number of swings
-//   bytes     their headers, last first, as in core/packed.stet
-//   bytes     their bodies, padded to a whole byte
-//   4 bytes   the CRC-32 of all the above
-//
-// Varints are LEB128, and other numbers are little-endian. An older save starts with "SLG1", and
-// goes straight on to the time.
-//
-// If the log has a screen or an outage, its save starts with "SLG3", and has these before its
-// bytes:
-//
-//   1 byte    1 if there's a screen, and otherwise 0
-//   6 bytes   its lowest strain, its highest and its step    (these five are left out after a 0)
-//   varint    its wait
-//   varint    when it was set, or the last skip ended
-//   2 bytes   the last reading
-//   varint    the first time after the latest wait
-//   varint    the number of outages
-//   varint    the time at which a screened reading would join the newest one
-//   each      its first time, last time and count as varints, and its lowest and highest strain
-//
-// If the log has a loss, its save starts with "SLG4", and has the fields of "SLG3". The loss comes
-// after the outages, and is written like one.
+// Writes a log as bytes, for downloading it or for carrying on after a power cut, and reads those
+// back. core/format.stet has their layout, and restore.stet makes a log of what was read.
 
 part of strainlog
 
-const magic = "SLG2"
-const screened_magic = "SLG3"
-const lossy_magic = "SLG4"
-const old_magic = "SLG1"
 const checksum_size = 4
 
 // Enough for all but the intake, the histograms and the reversals.
-const max_frame_size = magic.size + 2 * varints.max_size + checksum_size
+const max_frame_size = magic_size + 2 * varints.max_size + checksum_size
 
 pub type RestoreError = not_a_log | damaged | no_room | uncertain_times
 
@@ -161,12 +123,9 @@ fn encode(
       + halves.max_encoded_size()
       + reversals.max_encoded_size()
   )
-  if intake == Intake.new() {
-    output.extend(magic)
-  } else {
-    output.extend(if intake.loss is none { screened_magic } else { lossy_magic })
-    intake.encode(edit output)
-  }
+  format = intake.format()
+  output.extend(format.magic)
+  intake.encode(format, edit output)
 
   spec start = output.size
   varints.put(edit output, bytes)
@@ -178,13 +137,8 @@ fn encode(
 
   output.put_le32(crc.crc32(0, output))
   prove output[start..contents.size] == fields_of(bytes, now, tally, halves, reversals)
-  prove if intake == Intake.new() {
-    output.starts_with(magic) and start == magic.size
-  } else {
-    output.starts_with(if intake.loss is none { screened_magic } else { lossy_magic })
-      and output[magic.size..contents.size] == intake.encoded() + output[start..contents.size]
-  }
-
+  prove Format.at_start_of(output) == format
+  prove output[magic_size..contents.size] == intake.encoded() + output[start..contents.size]
   output
 }
 
@@ -193,31 +147,28 @@ fn Saved.decode(input: [u8], take spare: List<u8> = []) -> Saved fails RestoreEr
   claim never panics
   claim terminates
 
-  is_old = input.starts_with(old_magic)
-  has_loss = input.starts_with(lossy_magic)
-  has_screening = has_loss or input.starts_with(screened_magic)
-  if not is_old and not has_screening and not input.starts_with(magic) { fail :not_a_log }
+  format = Format.at_start_of(input) else fail :not_a_log
   end = input.size - checksum_size
-  if end < magic.size or input.le32(end) != crc.crc32(0, input[..end]) { fail :damaged }
+  if end < magic_size or input.le32(end) != crc.crc32(0, input[..end]) { fail :damaged }
 
-  var fields = cursor.new(input[magic.size..end])
-  intake = if has_screening {
-    (Intake.decode(edit fields, has_loss) catch cursor.Error(_) { none }) else fail :damaged
-  } else {
-    Intake.new()
-  }
-
-  saved = Saved.decode_fields(fields.rest, is_old, intake, spare) catch cursor.Error(_) { none }
+  var fields = cursor.new(input[magic_size..end])
+  intake = (Intake.decode(edit fields, format) catch cursor.Error(_) { none }) else fail :damaged
+  saved = Saved.decode_fields(fields.rest, format, intake, spare) catch cursor.Error(_) { none }
   saved else fail :damaged
 }
 
-fn Saved.decode_fields(fields: [u8], is_old: Bool, intake: Intake, take spare: List<u8>) -> Saved? {
+fn Saved.decode_fields(
+  fields: [u8],
+  format: Format,
+  intake: Intake,
+  take spare: List<u8>,
+) -> Saved? {
   claim every size: Size {
     every time: Time {
       every counts: Histogram {
         every half_counts: Histogram {
           every kept: Archive {
-            if not is_old
+            if format.has_bytes_and_halves
                 and fields == fields_of(size, time, counts, half_counts, kept)
                 and can_add_up(time, counts, half_counts, kept)
                 and intake.is_possible_at(time) {
@@ -233,8 +184,8 @@ fn Saved.decode_fields(fields: [u8], is_old: Bool, intake: Intake, take spare: L
   }
 
   var input = cursor.new(fields)
-  bytes: Size? = if is_old { none } else { varints.read(edit input) }
-  halves = if is_old { Histogram.new() } else { Histogram.decode(edit input) }
+  bytes: Size? = if format.has_bytes_and_halves { varints.read(edit input) } else { none }
+  halves = if format.has_bytes_and_halves { Histogram.decode(edit input) } else { Histogram.new() }
   now = try Time.of(varints.read(edit input))
   tally = Histogram.decode(edit input)
   (reversals, survey) = try Archive.decode(edit input, spare)

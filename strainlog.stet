@@ -10,6 +10,7 @@ import ./core/archive { Archive, Bookmark, stands_for }
 import ./core/backlog { Backlog }
 import ./core/burden
 import ./core/fitting { overflows_below, thinned }
+import ./core/format as formats { Format, magic_size }
 import ./core/gauge as gauges { Gauge }
 import ./core/histogram { Histogram }
 import ./core/history { History, recent_size }

@@ -10,6 +10,7 @@
 part screening
 
 import cursor { Cursor }
+import ./format as formats { Format }
 import ./gauge { Gauge, are_rest_good, is_bad }
 import ./outages as outage_lists { Loss, Outages }
 import ./rainflow { Reversal, Strain, StrainRange, Time, distance, max_time }
@@ -96,6 +97,13 @@ pub fn Intake.is_possible_at(self, now: Time) -> Bool {
     }
 }
 
+// Returns the oldest format that can hold this and is still written, so that as many programs as
+// possible can read the save.
+pub fn Intake.format(self) -> Format {
+  if @loss is not none { return :slg4 }
+  if self == Intake.new() { :slg2 } else { :slg3 }
+}
+
 pub fn Intake.max_encoded_size(self) -> Int {
   1 + 4 * 2 + 3 * varints.max_size + @outages.max_encoded_size() + outage_lists.max_outage_size
 }
@@ -103,14 +111,19 @@ pub fn Intake.max_encoded_size(self) -> Int {
 pub spec fn Intake.encoded(self) -> [u8] {
   opaque
 
+  if not @format().has_screening { return [] }
   (if @watch is some(watch) { varints.encoded(1) + watch.encoded() } else { varints.encoded(0) })
     + @outages.encoded()
     + (if @loss is some(loss) { loss.encoded() } else { [] })
 }
 
-pub fn Intake.encode(self, edit output: List<u8>) {
+// Writes the fields that its format has.
+pub fn Intake.encode(self, format: Format, edit output: List<u8>) {
+  proved require format == @format()
+
   claim output == old output + @encoded()
 
+  if not format.has_screening { return }
   varints.put(edit output, Int(@watch is not none))
   if @watch is some(watch) { watch.encode(edit output) }
   @outages.encode(edit output)
@@ -118,13 +131,14 @@ pub fn Intake.encode(self, edit output: List<u8>) {
 }
 
 // Returns none if a field is out of range, or the outages couldn't have happened.
-pub fn Intake.decode(edit input: Cursor, has_loss: Bool) -> Intake? {
+pub fn Intake.decode(edit input: Cursor, format: Format) -> Intake? {
   claim every original: Intake {
-    if original.encoded().is_prefix_of(old input.rest) and has_loss == (original.loss is not none) {
+    if original.encoded().is_prefix_of(old input.rest) and format == original.format() {
       succeeds and result == original and has_read(old input, original.encoded(), input)
     }
   }
 
+  if not format.has_screening { return Intake.new() }
   watch: Watch? = match varints.read(edit input) {
     0 => none
     1 => try Watch.decode(edit input)
@@ -132,6 +146,6 @@ pub fn Intake.decode(edit input: Cursor, has_loss: Bool) -> Intake? {
   }
 
   outages = try Outages.decode(edit input)
-  loss: Loss? = if has_loss { try Loss.decode(edit input) } else { none }
+  loss: Loss? = if format.has_loss { try Loss.decode(edit input) } else { none }
   Intake { watch, outages, loss }
 }
