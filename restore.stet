@@ -53,9 +53,10 @@ pub fn StrainLog.restore(input: [u8], bytes: Size? = none, tick: Tick? = none) -
       and saved.shrinking_swings() > recent_size + (bytes else saved.default_bytes(input.size)) / 10
   }
 
-  var saved = Saved.load(input, tick, [])
+  var saved = Saved.decode(input)
+  if tick is some(new_tick) { saved.round_to(new_tick) }
   size = bytes else saved.default_bytes(input.size)
-  saved = saved.shrunk_to(size, input, tick)
+  saved.shrink_to(size)
   recorder = saved.resumed(size)
   StrainLog {
     now: saved.now,
@@ -65,26 +66,14 @@ pub fn StrainLog.restore(input: [u8], bytes: Size? = none, tick: Tick? = none) -
   }
 }
 
-fn Saved.load(input: [u8], tick: Tick?, take spare: List<u8>) -> Saved fails RestoreError {
-  claim never panics
-  claim terminates
-  claim if succeeds {
-    Saved.decode(input, spare) returns decoded
-      and result.reversals.points() == decoded.points_with(tick)
-      and result.tally == decoded.tally
-  }
-
-  var saved = Saved.decode(input, spare)
-  if tick is some(new_tick) { saved.round_to(new_tick) }
-  saved
-}
-
 // An older save doesn't say how much memory its log had, so it gets enough for what it holds.
 fn Saved.default_bytes(self, length: Size) -> Size {
   min(@bytes else length, max(max_trusted_bytes, length))
 }
 
-fn Saved.round_to(edit self, tick: Tick) fails RestoreError {
+simd fn Saved.round_to(edit self, tick: Tick) fails RestoreError {
+  proved require identical(@reversals, @as_read)
+
   claim never panics
   claim terminates
 
@@ -93,6 +82,10 @@ fn Saved.round_to(edit self, tick: Tick) fails RestoreError {
     and @summary() == (old self).summary()
   claim if succeeds {
     (old @reversals).rounds_to(@reversals, @now) and @reversals.tick == tick and @is_in_the_past()
+  }
+
+  claim if succeeds {
+    @reversals.points() == (old self).points_with(tick) and @can_reload(@reversals.points())
   }
 
   claim if fails {
@@ -119,30 +112,32 @@ fn Saved.round_to(edit self, tick: Tick) fails RestoreError {
 // It thins the whole save at once, so a long ring-down that has since closed needs no room.
 //
 // It closes in on that cutoff from both sides. There's no memory for a second copy of the
-// reversals, so after a guess that may be too high, it loads them again from `input`.
-fn Saved.shrunk_to(take self, bytes: Size, input: [u8], tick: Tick?) -> Saved fails RestoreError {
-  proved require Saved.load(input, tick, []) returns loaded and identical(loaded, self)
+// reversals, so after a guess that may be too high, it reads them again from the save.
+fn Saved.shrink_to(edit self, bytes: Size) fails RestoreError {
+  proved require @can_reload(@reversals.points())
 
   claim never panics
   claim terminates
   claim if succeeds {
-    (old self).shrinks_to(result) and result.is_tidy() and history.can_hold(result.history(), bytes)
+    (old self).shrinks_to(self) and @is_tidy() and history.can_hold(@history(), bytes)
   } else {
     fails :no_room and (old self).shrinking_swings() > recent_size + bytes / 10
   }
 
-  claim if succeeds { (old self).needs_cutoff(result.tally.largest, bytes, none) }
+  claim if succeeds { (old self).needs_cutoff(@tally.largest, bytes, none) }
 
-  if @reversals.size == 0 { return self }
+  if @reversals.size == 0 { return }
   has_small_cycle = @survey.smallest_closed is some(range) and range <= @tally.largest
-  if not has_small_cycle and not @survey.is_padded and @fits(bytes) { return self }
+  if not has_small_cycle and not @survey.is_padded and @fits(bytes) { return }
 
   // The first pass tidies a forged save, and takes in the cycles that the newest reading closed.
   var low = @tally.largest, high: StrainRange = max_range, guess = low
-  spec all = @reversals.points()
+  saved_tally = copy @tally
+  all: ProofOnly<List<Point>> = proof_only(@reversals.points())
   spec var tried = guess
   loop {
     invariant (old self).thins_to(self) and @reversals.size > 0
+    invariant @can_reload(all) and @halves == old @halves
     invariant @reversals.points() == all
       or (tried <= low and @reversals.points() == thinned(all, tried))
     invariant @tally.largest <= low <= guess <= high and (guess < high or guess == low)
@@ -165,8 +160,8 @@ fn Saved.shrunk_to(take self, bytes: Size, input: [u8], tick: Tick?) -> Saved fa
     spec tried = guess
     if @fits(bytes) {
       high = @tally.largest
-      if high <= low { return self }
-      self = Saved.load(input, tick, (take @reversals).into_memory())
+      if high <= low { return }
+      @reload(saved_tally, all)
     } else {
       proof fitting.lower_cutoffs_overflow(all, bytes, old @tally.largest, guess)
       low = smallest else break
@@ -181,7 +176,28 @@ fn Saved.shrunk_to(take self, bytes: Size, input: [u8], tick: Tick?) -> Saved fa
   spec open = self
   @shed(bytes)
   proof thinning.leads_on((old self).summary(), [], open.summary(), [], @summary())
-  self
+}
+
+// Puts back the cycles that have been removed, given the tally from before that. It reads the
+// reversals into the memory that they have now.
+fn Saved.reload(edit self, tally: Histogram, all: ProofOnly<List<Point>>) {
+  proved require @can_reload(all), all.size > 0
+  proved require all.size + 2 * tally.cycles() + @halves.cycles() <= @now,
+    @halves.largest <= tally.largest
+
+  claim never panics
+  claim @reversals.points() == all and @reversals.tick == old @reversals.tick
+  claim identical(self, Saved { ..old self, tally, reversals: @reversals, survey: @survey })
+
+  tick = @reversals.tick
+  memory = replace(edit @reversals, Archive.new(0, tick)).into_memory()
+  decoded = Archive.decode(@encoded_reversals, memory) catch cursor.Error(_) { none }
+  (@reversals, @survey) = take decoded else panic("reversals that were read before are damaged")
+  @tally = tally
+  if @reversals.tick != tick {
+    @reversals.round_to(tick)
+    @survey = @reversals.survey()
+  }
 }
 
 // Removes every closed cycle up to a range of `limit`, and returns the smallest that's left.
@@ -330,4 +346,12 @@ spec fn Saved.needs_cutoff(self, cutoff: Int, bytes: Size, tick: Tick?) -> Bool 
 spec fn Saved.points_with(self, tick: Tick?) -> [Point] {
   new_tick = tick else return @reversals.points()
   archive.recounted_path(@reversals.points(), @reversals.tick, new_tick)
+}
+
+// Whether the save's own bytes have these reversals, once they're rounded to the tick it has now.
+spec fn Saved.can_reload(self, all: [Point]) -> Bool {
+  tick = @reversals.tick
+  if @as_read.tick == tick { return all == @as_read.points() }
+  @as_read.has_room_for_tick(tick)
+    and all == archive.recounted_path(@as_read.points(), @as_read.tick, tick)
 }

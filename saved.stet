@@ -29,9 +29,20 @@ type Saved {
   reversals: Archive,
   survey: Survey,
   intake: Intake,
+
+  // Where the reversals are in the caller's bytes, so that they can be read again, and what those
+  // bytes hold.
+  encoded_reversals: [u8],
+  as_read: ProofOnly<Archive>,
 }
   claim can_add_up(@now, @tally, @halves, @reversals) and @reversals.is_surveyed(@survey)
   claim @intake.is_possible_at(@now)
+
+  // Reading them again gives the same. With no `if`, each proof would assume that the call returns.
+  claim if Archive.decode(@encoded_reversals) returns decoded {
+    decoded is some((first, _)) and identical(first, @as_read)
+  }
+  claim if Archive.decode(@encoded_reversals) fails _ { false }
 
 // Each reversal and each half cycle took a reading, and each whole cycle took two.
 spec fn can_add_up(now: Time, tally: Histogram, halves: Histogram, reversals: Archive) -> Bool {
@@ -142,10 +153,10 @@ fn encode(
   output
 }
 
-// The reversals go in `spare`, if it has the room.
-fn Saved.decode(input: [u8], take spare: List<u8> = []) -> Saved fails RestoreError {
+fn Saved.decode(input: [u8]) -> Saved fails RestoreError {
   claim never panics
   claim terminates
+  claim if succeeds { identical(result.reversals, result.as_read) }
 
   format = Format.at_start_of(input) else fail :not_a_log
   end = input.size - checksum_size
@@ -153,16 +164,13 @@ fn Saved.decode(input: [u8], take spare: List<u8> = []) -> Saved fails RestoreEr
 
   var fields = cursor.new(input[magic_size..end])
   intake = (Intake.decode(edit fields, format) catch cursor.Error(_) { none }) else fail :damaged
-  saved = Saved.decode_fields(fields.rest, format, intake, spare) catch cursor.Error(_) { none }
+  saved = Saved.decode_fields(fields.rest, format, intake) catch cursor.Error(_) { none }
   saved else fail :damaged
 }
 
-fn Saved.decode_fields(
-  fields: [u8],
-  format: Format,
-  intake: Intake,
-  take spare: List<u8>,
-) -> Saved? {
+// Reads the fields that follow the intake's. Returns none if they're impossible.
+inline fn Saved.decode_fields(fields: [u8], format: Format, intake: Intake) -> Saved? {
+  claim if succeeds and result is some(saved) { identical(saved.reversals, saved.as_read) }
   claim every size: Size {
     every time: Time {
       every counts: Histogram {
@@ -188,10 +196,10 @@ fn Saved.decode_fields(
   halves = if format.has_bytes_and_halves { Histogram.decode(edit input) } else { Histogram.new() }
   now = try Time.of(varints.read(edit input))
   tally = Histogram.decode(edit input)
-  (reversals, survey) = try Archive.decode(edit input, spare)
+  encoded_reversals = input.rest
+  (reversals, survey) = try Archive.decode(encoded_reversals)
 
-  if not input.is_at_end() or halves.largest > tally.largest { return none }
-  if not intake.is_possible_at(now) { return none }
+  if halves.largest > tally.largest or not intake.is_possible_at(now) { return none }
 
   // These are the readings that the tallied cycles can have taken.
   tallied_readings = now - reversals.size
@@ -199,5 +207,6 @@ fn Saved.decode_fields(
     return none
   }
 
-  Saved { bytes, now, tally, halves, reversals, survey, intake }
+  as_read: ProofOnly<Archive> = proof_only(reversals)
+  Saved { bytes, now, tally, halves, reversals, survey, intake, encoded_reversals, as_read }
 }

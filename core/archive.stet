@@ -2,7 +2,7 @@
 
 part halves, ticks, proofs/ticks
 
-import cursor { Cursor }
+import cursor
 import ./extremes { Extremes }
 import ./histogram { Histogram }
 import ./packed { PackedSwings, Position, Survey, Swing, bits_for, bytes_for, path_from, spans }
@@ -471,19 +471,22 @@ pub fn Archive.survey(self) -> Survey {
 
 pub fn Archive.into_memory(take self) -> List<u8> { (take @swings).into_memory() }
 
-// Returns none if a field is impossible, or the swings lead out of the range of a strain or a time.
-pub fn Archive.decode(edit input: Cursor, take spare: List<u8>) -> (Archive, Survey)? {
+// Returns none if a field is impossible, there are bytes left over, or the swings lead out of the
+// range of a strain or a time. The swings go in `reused`, if it has the room.
+pub fn Archive.decode(encoded: [u8], take reused: List<u8> = []) -> (Archive, Survey)? {
+  claim never panics
+  claim terminates
   claim if succeeds and result is some((decoded, survey)) { decoded.is_surveyed(survey) }
   claim every original: Archive {
-    if old input.rest == original.encoded() {
+    if encoded == original.encoded() {
       succeeds
         and result is some((decoded, _))
         and decoded.points() == original.points()
         and decoded.tick == original.tick
-        and input.rest.size == 0
     }
   }
 
+  var input = cursor.new(encoded)
   prove every original: Archive {
     if input.rest == original.encoded() {
       varints.encoded(original.tick).is_prefix_of(input.rest)
@@ -494,7 +497,7 @@ pub fn Archive.decode(edit input: Cursor, take spare: List<u8>) -> (Archive, Sur
   tick = try Tick.of(varints.read(edit input))
 
   starts_rising = match input.u8() {
-    0 => return (Archive.new(0, tick), Survey {})
+    0 => return if input.is_at_end() { (Archive.new(0, tick), Survey {}) } else { none }
     1 => true
     2 => false
     else => return none
@@ -504,15 +507,15 @@ pub fn Archive.decode(edit input: Cursor, take spare: List<u8>) -> (Archive, Sur
 
   first = Point { ticks, strain: i16.wrap(varints.read_pair(edit input)) }
   prove every original: Archive {
-    if old input.rest == original.encoded() {
+    if encoded == original.encoded() {
       first == original.first and input.rest == original.swings.encoded()
     }
   }
 
-  swings = try PackedSwings.decode(edit input, spare)
+  swings = try PackedSwings.decode(edit input, reused)
   survey = try swings.survey(first, starts_rising)
   last = survey.last
-  if last.ticks > max_time / tick { return none }
+  if last.ticks > max_time / tick or not input.is_at_end() { return none }
   (Archive { tick, size: swings.count() + 1, first, last, starts_rising, swings }, survey)
 }
 

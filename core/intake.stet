@@ -101,7 +101,7 @@ pub fn Intake.is_possible_at(self, now: Time) -> Bool {
 // possible can read the save.
 pub fn Intake.format(self) -> Format {
   if @loss is not none { return :slg4 }
-  if self == Intake.new() { :slg2 } else { :slg3 }
+  if @watch is none and @outages.listed().is_empty() { :slg2 } else { :slg3 }
 }
 
 pub fn Intake.max_encoded_size(self) -> Int {

@@ -335,7 +335,7 @@ pub fn PackedSwings.remove_before(edit self, start: Position) {
 
 // Counts the swings in ticks of another length, in place. The first swing begins at `start`. It's
 // the points that are rounded, since the errors of rounded swings would add up.
-pub fn PackedSwings.recount(
+pub inline fn PackedSwings.recount(
   edit self,
   start: Time,
   from: Tick,
@@ -495,8 +495,8 @@ pub fn PackedSwings.into_memory(take self) -> List<u8> {
   memory
 }
 
-// Returns none if a header is impossible.
-pub simd fn PackedSwings.decode(edit input: Cursor, take spare: List<u8>) -> PackedSwings? {
+// Returns none if a header is impossible. The swings go in `reused`, if it has the room.
+pub simd fn PackedSwings.decode(edit input: Cursor, take reused: List<u8>) -> PackedSwings? {
   claim every original: PackedSwings {
     if old input.rest == original.encoded() {
       succeeds
@@ -541,7 +541,7 @@ pub simd fn PackedSwings.decode(edit input: Cursor, take spare: List<u8>) -> Pac
 
   if tick_bits(largest) > fields.max_width { return none }
   bodies = input.bytes(bits.ceil_div(8))
-  memory = lay_out(bodies, headers, bodies.size + spare_bytes + headers.size, spare)
+  memory = lay_out(bodies, headers, bodies.size + spare_bytes + headers.size, reused)
   proof bits_in_headers(memory, headers, headers.size)
   prove every original: PackedSwings {
     if old input.rest == original.encoded() { swings_in(memory, headers.size) == original.items() }

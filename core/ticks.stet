@@ -38,13 +38,17 @@ pub fn Archive.can_round_to(self, tick: Tick, now: Time) -> Bool {
   true
 }
 
-// Rounds the times down to a new tick, in place. That needs no more room if the tick is longer, or
-// if the times are all equal.
-pub fn Archive.round_to(edit self, tick: Tick) {
+// A new tick needs no more room if it's longer, or if the times are all equal.
+pub spec fn Archive.has_room_for_tick(self, tick: Tick) -> Bool {
+  tick >= @tick or @size == 0 or @points()[0].ticks == @points()[@size - 1].ticks
+}
+
+// Rounds the times down to a new tick, in place.
+pub inline fn Archive.round_to(edit self, tick: Tick) {
   spec before = (old self).points()
   spec after = recounted_path(before, old @tick, tick)
 
-  proved require tick >= @tick or @size == 0 or before[0].ticks == before[@size - 1].ticks
+  proved require @has_room_for_tick(tick)
 
   claim @points() == after and strains_of(after) == strains_of(before) and @tick == tick
 
