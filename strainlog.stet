@@ -22,7 +22,7 @@ import ./core/promises
 import ./core/rainflow { Point, max_range, max_time, no_cycle }
 import ./core/recorder { Recorder, Trend }
 import ./core/shortcut
-import ./core/sieve { max_readings }
+import ./core/sieve { max_run_size }
 import ./core/thinning { Summary }
 import ./core/turns { block_size }
 import ./core/varints
@@ -95,7 +95,8 @@ spec fn summary_of(waiting: Backlog, settled: Recorder, now: Int) -> Summary {
 // The clock, the screen, what it remembers, the outages and the loss.
 internal spec fn StrainLog.gauge(self) -> Gauge { @intake.gauge(@now) }
 
-// Whether the log has the reversals of these readings, apart from small cycles that it has tallied.
+// Whether the log has the reversals of these readings, apart from the small cycles and half cycles
+// that it has tallied.
 pub spec fn StrainLog.has_logged(self, readings: [Strain]) -> Bool {
   promises.empty_log().leads_to(readings, @summary())
 }
@@ -288,10 +289,10 @@ pub inline fn StrainLog.add_all(edit self, readings: [Strain]) fails Refusal {
   claim if fails :full { @refuses(readings[@now - old @now]) }
   claim if fails :out_of_time { @now == max_time }
 
-  if @can_hold(readings.size) and @intake.has_no_screen() {
-    @hold(readings)
-  } else if @can_hold(readings.size) and @intake.admit_few(readings) {
-    @hold(readings)
+  if @can_wait(readings.size) and @intake.has_no_screen() {
+    @let_wait(readings)
+  } else if @can_wait(readings.size) and @intake.admit_few(readings) {
+    @let_wait(readings)
   } else {
     @add_many(readings)
     return
@@ -309,21 +310,22 @@ simd fn StrainLog.add_many(edit self, readings: [Strain]) fails Refusal {
   claim if fails :full { @refuses(readings[@now - old @now]) }
   claim if fails :out_of_time { @now == max_time }
 
-  if @can_hold(readings.size) and @intake.admit_many(readings) {
-    @hold(readings)
+  if @can_wait(readings.size) and @intake.admit_many(readings) {
+    @let_wait(readings)
     proof admitting_is_taking(old self, readings, self)
   } else {
     @add_in_runs(readings)
   }
 }
 
-inline fn StrainLog.can_hold(self, count: Size) -> Bool {
-  count <= max_readings and count <= @backlog.limit - @waiting()
+// Whether the backlog has room for a batch of this size.
+inline fn StrainLog.can_wait(self, count: Size) -> Bool {
+  count <= max_run_size and count <= @backlog.limit - @waiting()
 }
 
 // This has the same effect as `add_in_runs`, which would find at most one run.
-inline fn StrainLog.hold(edit self, readings: [Strain]) {
-  proved require @can_hold(readings.size)
+inline fn StrainLog.let_wait(edit self, readings: [Strain]) {
+  proved require @can_wait(readings.size)
 
   claim (old self).accepts(readings, self) and @now == old @now + readings.size
 
@@ -373,7 +375,7 @@ simd fn StrainLog.add_in_runs(edit self, readings: [Strain]) fails Refusal {
 // `window` is the latest reading, followed by new ones. Returns how many of those can be logged as
 // a run. Between two outages, the runs are those that a batch of just those readings would have.
 inline fn StrainLog.next_run_size(self, window: [Strain]) -> Size {
-  size = whole_blocks(min(min(window.size - 1, max_time - @now), max_readings))
+  size = whole_blocks(min(min(window.size - 1, max_time - @now), max_run_size))
   if size == 0 or not @recorder.has_moved() or @intake.outages.is_ongoing(@now) { return 0 }
   @intake.good_run_size(window[..size + 1])
 }
@@ -383,7 +385,7 @@ fn whole_blocks(size: Size) -> Size { size - size % block_size }
 // `window` is the latest reading, followed by some whole blocks of new ones. Returns how many of
 // those it took before the log was full.
 fn StrainLog.add_run(edit self, window: [Strain]) -> Size {
-  proved require window.size % block_size == 1, 1 < window.size <= max_readings + 1
+  proved require window.size % block_size == 1, 1 < window.size <= max_run_size + 1
   proved require @now + window.size - 1 <= max_time, @recorder.has_moved(), @has_just_had(window[0])
   proved require @gauge().wait_end <= @now
 

@@ -1,14 +1,14 @@
 // Readings that the log has accepted, but hasn't yet looked at.
 //
 // Whether a noisy reading is a reversal can't be predicted, so it's far quicker to handle thousands
-// together. They only wait here if the history has promised to accept them all.
+// together. They only wait here if the history guarantees to accept them all.
 
 part proofs/backlog
 
 import masks
 import ./archive { Tick }
 import ./funnel { Count }
-import ./history { Promise }
+import ./history { Guarantee }
 import ./marks { rank }
 import ./rainflow { Reversal, Strain, Time, max_time }
 import ./recorder { Recorder }
@@ -18,7 +18,7 @@ import ./turns { block_size, rises_at, turns_in }
 
 const max_size = funnel.max_readings
 
-// A small log could never promise many readings, so its backlog is smaller too.
+// A small log could never guarantee many readings, so its backlog is smaller too.
 const log_bytes_per_reading = 4
 
 // It isn't worth holding back fewer than this.
@@ -57,7 +57,7 @@ pub spec fn Backlog.waits_for(self, recorder: Recorder, size: Int) -> Bool {
         and recorder.has_moved()
         and recorder.latest.time == @start - 1
         and recorder.latest.strain == @window[0]
-        and recorder.is_sure(@promise())
+        and recorder.is_sure(@guarantee())
     }
 }
 
@@ -65,8 +65,8 @@ pub spec fn Backlog.has_whole_rows(self) -> Bool {
   @window.size % min_size == 1 and @window.size <= max_size + 1
 }
 
-spec fn Backlog.promise(self) -> Promise {
-  Promise { since: max(@start - 1, 0), until: @start + @limit }
+spec fn Backlog.guarantee(self) -> Guarantee {
+  Guarantee { since: max(@start - 1, 0), until: @start + @limit }
 }
 
 // Whether the runs are in order, and among the first `size` readings.
@@ -79,7 +79,7 @@ pub spec fn Backlog.has_runs_in(self, size: Int) -> Bool {
 }
 
 pub spec fn Run.can_be_sieved(self) -> Bool {
-  0 < Int(@end) - @start <= sieve.max_readings and (Int(@end) - @start) % block_size == 0
+  0 < Int(@end) - @start <= sieve.max_run_size and (Int(@end) - @start) % block_size == 0
 }
 
 pub fn Backlog.new(log_bytes: Size, start: Time) -> Backlog {
@@ -103,8 +103,8 @@ pub inline fn Backlog.reopen(edit self, now: Time, edit recorder: Recorder) {
 
   var limit = 0
   if @window.size > min_size and recorder.has_moved() and recorder.latest.time == now - 1 {
-    promised = recorder.history.promise(min(@window.size - 1, max_time - now))
-    if promised >= min_size { limit = promised - 1 }
+    guaranteed = recorder.history.guarantee(min(@window.size - 1, max_time - now))
+    if guaranteed >= min_size { limit = guaranteed - 1 }
   }
 
   (@start, @limit, @run_count) = (now, limit, 0)
@@ -145,7 +145,7 @@ inline fn copy_block(source: [Strain], start: Size, edit target: [Strain]) {
 
 pub inline fn Backlog.mark_run(edit self, start: Count, size: Count) {
   proved require @has_runs_in(start), start + size <= max_size
-  proved require 0 < size <= sieve.max_readings, size % block_size == 0
+  proved require 0 < size <= sieve.max_run_size, size % block_size == 0
 
   claim @has_runs_in(start + size)
 
@@ -195,12 +195,12 @@ pub fn Backlog.settle(self, size: Count, edit recorder: Recorder) {
   var at = 0
   for index, run in @runs[..@run_count] {
     invariant at == (if index == 0 { 0 } else { @runs[index - 1].end }) and at <= size
-    invariant (old recorder).advances_to(recorder, @window, at) and recorder.is_sure(@promise())
+    invariant (old recorder).advances_to(recorder, @window, at) and recorder.is_sure(@guarantee())
 
     spec before = recorder
     add_each(@window[at..run.start + 1], edit recorder)
     proof advances_on(old recorder, before, recorder, @window, at, run.start)
-    keep_promise(recorder.add_run(@window[run.start..run.end + 1]) == run.end - run.start)
+    keep_guarantee(recorder.add_run(@window[run.start..run.end + 1]) == run.end - run.start)
     at = run.end
   }
 
@@ -211,11 +211,11 @@ pub fn Backlog.settle(self, size: Count, edit recorder: Recorder) {
 simd fn add_each(window: [Strain], edit recorder: Recorder) {
   spec end = old recorder.latest.time + window.size - 1
 
-  proved require is_promised(recorder, window)
+  proved require is_guaranteed(recorder, window)
 
   claim never panics
   claim (old recorder).advances_to(recorder, window, window.size - 1)
-  claim (old recorder).keeps_promises(recorder, end)
+  claim (old recorder).keeps_guarantees(recorder, end)
 
   start = recorder.latest.time
   spec was_rising = old recorder.trend is :rising
@@ -256,10 +256,10 @@ simd fn add_each(window: [Strain], edit recorder: Recorder) {
   proof following_moves(old recorder, at_last_turn, recorder, window, at)
   for offset in at + 1..window.size {
     invariant (old recorder).advances_to(recorder, window, offset - 1)
-    invariant (old recorder).keeps_promises(recorder, recorder.latest.time)
+    invariant (old recorder).keeps_guarantees(recorder, recorder.latest.time)
 
     spec before = recorder
-    keep_promise(recorder.add(Reversal { time: start + offset, strain: window[offset] }))
+    keep_guarantee(recorder.add(Reversal { time: start + offset, strain: window[offset] }))
     proof advances_by_one(old recorder, before, recorder, window, offset - 1)
   }
 }
@@ -274,7 +274,7 @@ inline fn add_turn(
 ) {
   spec found = turns_in(window, first.trend is :rising)
 
-  proved require is_promised(first, window), start == first.latest.time
+  proved require is_guaranteed(first, window), start == first.latest.time
   proved require marks.is_marked(found, offset),
     has_followed(first, recorder, window, rank(found, offset))
 
@@ -285,19 +285,19 @@ inline fn add_turn(
   proof following_keeps_trend(first, recorder, window, offset)
   recorder.move_to(Reversal { time: start + offset, strain: window[offset] })
   proof following_moves(first, old recorder, recorder, window, offset)
-  keep_promise(recorder.add(Reversal { time: start + offset + 1, strain: window[offset + 1] }))
+  keep_guarantee(recorder.add(Reversal { time: start + offset + 1, strain: window[offset + 1] }))
 }
 
-spec fn is_promised(recorder: Recorder, window: [Strain]) -> Bool {
-  recorder.can_go_through(window) and any promise: Promise {
-    recorder.is_sure(promise) and recorder.latest.time + window.size - 1 <= promise.until
+spec fn is_guaranteed(recorder: Recorder, window: [Strain]) -> Bool {
+  recorder.can_go_through(window) and any guarantee: Guarantee {
+    recorder.is_sure(guarantee) and recorder.latest.time + window.size - 1 <= guarantee.until
   }
 }
 
-fn keep_promise(is_accepted: Bool) {
+fn keep_guarantee(is_accepted: Bool) {
   proved require is_accepted
 
   if not is_accepted {
-    panic("the history refused a reading that it had promised to accept")
+    panic("the history refused a reading that it had guaranteed to accept")
   }
 }

@@ -102,14 +102,14 @@ spec fn History.is_repacked(self, other: History) -> Bool {
 }
 
 // The times of some readings that have to be accepted: those after `since`, up to `until`.
-pub data Promise { since: Time, until: Time }
+pub data Guarantee { since: Time, until: Time }
 
-// Whether the history has room for a reversal at each time that's left of a promise.
-pub spec fn History.is_sure(self, promise: Promise, next: Int) -> Bool {
-  promise.since <= next
-    and burden(@points(), @tick_at(promise.since))
-        + bits_per_reversal * (promise.until - next)
-        + 4 * (promise.until - promise.since)
+// Whether the history has room for a reversal at each time that's left of a guarantee.
+pub spec fn History.is_sure(self, guarantee: Guarantee, next: Int) -> Bool {
+  guarantee.since <= next
+    and burden(@points(), @tick_at(guarantee.since))
+        + bits_per_reversal * (guarantee.until - next)
+        + 4 * (guarantee.until - guarantee.since)
       <= 8 * @older.capacity()
 }
 
@@ -215,7 +215,7 @@ pub fn History.archived(self, extra: Size) -> Archive {
 
 pub fn History.tick(self) -> Tick { @older.tick }
 
-// Returns the range of the largest cycle that has been removed.
+// Returns the range of the largest cycle or half cycle that has been removed.
 pub fn History.cutoff(self) -> StrainRange { @tally.largest }
 
 // Adds a reversal, given the reading that followed it. Returns false, and changes nothing, if
@@ -231,18 +231,18 @@ pub fn History.push(edit self, reversal: Reversal, next: Strain) -> Bool {
 
   claim result or @refuses(reversal.strain, next)
 
-  // A promise is never broken.
-  claim every promise: Promise {
-    if (old self).is_sure(promise, reversal.time) and reversal.time < promise.until {
-      result and @is_sure(promise, reversal.time + 1)
+  // A guarantee is never broken.
+  claim every guarantee: Guarantee {
+    if (old self).is_sure(guarantee, reversal.time) and reversal.time < guarantee.until {
+      result and @is_sure(guarantee, reversal.time + 1)
     }
   }
 
   if @is_ring_full() {
-    prove every promise: Promise {
-      not @is_sure(promise, reversal.time) or reversal.time >= promise.until
+    prove every guarantee: Guarantee {
+      not @is_sure(guarantee, reversal.time) or reversal.time >= guarantee.until
     } by {
-      full_is_never_sure(self, promise, reversal)
+      full_is_never_sure(self, guarantee, reversal)
     }
 
     return @push_when_full(reversal, next)
@@ -258,8 +258,8 @@ inline fn History.push_into_slot(edit self, reversal: Reversal, next: ProofOnly<
   proved require @is_sound(), @has_free_slot(), @reversals_seen() < max_time, @can_take(point, next)
 
   claim @is_sound() and @has_memory_of(old self) and (old self).takes(point, next, self)
-  claim every promise: Promise {
-    if (old self).is_sure(promise, reversal.time) { @is_sure(promise, reversal.time + 1) }
+  claim every guarantee: Guarantee {
+    if (old self).is_sure(guarantee, reversal.time) { @is_sure(guarantee, reversal.time + 1) }
   }
 
   @place(reversal, @cutoff())
@@ -267,10 +267,10 @@ inline fn History.push_into_slot(edit self, reversal: Reversal, next: ProofOnly<
   proof placing_is_taking(old self, point, next, self)
   if @is_ring_full() { @make_room() }
   proof taking_then_thinning(old self, point, next, placed, self)
-  prove every promise: Promise {
-    if (old self).is_sure(promise, reversal.time) { @is_sure(promise, reversal.time + 1) }
+  prove every guarantee: Guarantee {
+    if (old self).is_sure(guarantee, reversal.time) { @is_sure(guarantee, reversal.time + 1) }
   } by {
-    placing_keeps_promise(old self, reversal, placed, promise)
+    placing_keeps_guarantee(old self, reversal, placed, guarantee)
   }
 }
 
@@ -381,7 +381,7 @@ pub fn History.push_into_room(edit self, reversal: Reversal) {
 }
 
 // Returns how many more readings in a row are sure to be accepted, up to `wanted`.
-pub fn History.promise(edit self, wanted: Size) -> Size {
+pub fn History.guarantee(edit self, wanted: Size) -> Size {
   proved require @is_sound()
 
   claim @is_sound()

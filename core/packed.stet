@@ -21,7 +21,7 @@ import ./thinning
 import ./varints
 
 // With these, even the last field can be reached by a single 64-bit load.
-const spare_bytes = 8
+const slack_bytes = 8
 
 // A header, 15 bits of range and 56 of ticks.
 const max_swing_bytes = 10
@@ -38,7 +38,7 @@ pub data Position { swings: Size = 0, bits: Size = 0 }
 
 // Returns the size of the smallest block that holds all that comes before this position.
 pub fn Position.bytes_needed(self) -> Int {
-  if @swings == 0 { 0 } else { @bits.ceil_div(8) + spare_bytes + @swings }
+  if @swings == 0 { 0 } else { @bits.ceil_div(8) + slack_bytes + @swings }
 }
 
 pub inline fn Position.after(self, swing: Swing) -> Position {
@@ -78,7 +78,7 @@ pub spec fn PackedSwings.is_tight(self) -> Bool {
 pub fn room_for(swings: Size) -> Size {
   proved require swings <= 1 << 50
 
-  spare_bytes + swings * max_swing_bytes
+  slack_bytes + swings * max_swing_bytes
 }
 
 pub fn PackedSwings.new(bytes: Size) -> PackedSwings {
@@ -541,7 +541,7 @@ pub simd fn PackedSwings.decode(edit input: Cursor, take reused: List<u8>) -> Pa
 
   if tick_bits(largest) > fields.max_width { return none }
   bodies = input.bytes(bits.ceil_div(8))
-  memory = lay_out(bodies, headers, bodies.size + spare_bytes + headers.size, reused)
+  memory = lay_out(bodies, headers, bodies.size + slack_bytes + headers.size, reused)
   proof bits_in_headers(memory, headers, headers.size)
   prove every original: PackedSwings {
     if old input.rest == original.encoded() { swings_in(memory, headers.size) == original.items() }

@@ -3,7 +3,7 @@
 part proofs/recorder
 
 import ./archive { Archive, in_ticks }
-import ./history { History, Promise }
+import ./history { History, Guarantee }
 import ./marks
 import ./packed
 import ./pile { can_follow }
@@ -59,8 +59,8 @@ pub spec fn Recorder.reversals_seen(self) -> Int {
   @history.reversals_seen() + Int(@trend is not :no_readings)
 }
 
-pub spec fn Recorder.is_sure(self, promise: Promise) -> Bool {
-  @history.is_sure(promise, @latest.time)
+pub spec fn Recorder.is_sure(self, guarantee: Guarantee) -> Bool {
+  @history.is_sure(guarantee, @latest.time)
 }
 
 pub spec fn Recorder.refuses(self, strain: Strain) -> Bool {
@@ -84,11 +84,11 @@ pub spec fn Recorder.advances_to(self, after: Recorder, window: [Strain], taken:
     and after.latest.strain == window[taken]
 }
 
-// Whether it kept any promise that covered the readings up to this time.
-pub spec fn Recorder.keeps_promises(self, after: Recorder, time: Int) -> Bool {
-  every promise: Promise {
-    if @is_sure(promise) and time <= promise.until {
-      after.latest.time == time and after.is_sure(promise)
+// Whether it kept any guarantee that covered the readings up to this time.
+pub spec fn Recorder.keeps_guarantees(self, after: Recorder, time: Int) -> Bool {
+  every guarantee: Guarantee {
+    if @is_sure(guarantee) and time <= guarantee.until {
+      after.latest.time == time and after.is_sure(guarantee)
     }
   }
 }
@@ -114,7 +114,7 @@ pub inline fn Recorder.add(edit self, reading: Reversal) -> Bool {
     @has_moved() and (@trend is :rising) == (reading.strain > old @latest.strain)
   }
 
-  claim reading.time <= old @latest.time or (old self).keeps_promises(self, reading.time)
+  claim reading.time <= old @latest.time or (old self).keeps_guarantees(self, reading.time)
 
   proof if @latest.time <= reading.time {
     archive.ticks_keep_pace(@latest, reading, @history.older.tick)
@@ -161,12 +161,12 @@ pub inline fn Recorder.add(edit self, reading: Reversal) -> Bool {
 pub fn Recorder.add_run(edit self, window: [Strain]) -> Size {
   proved require @can_go_through(window),
     window.size % turns.block_size == 1,
-    window.size <= sieve.max_readings + 1
+    window.size <= sieve.max_run_size + 1
 
   claim never panics
   claim (old self).advances_to(self, window, result)
   claim result == window.size - 1 or @refuses(window[result + 1])
-  claim (old self).keeps_promises(self, old @latest.time + window.size - 1)
+  claim (old self).keeps_guarantees(self, old @latest.time + window.size - 1)
 
   var scratch = Sieve.new()
   scratch.sift(window, @trend is :rising, @history.cutoff())
@@ -197,14 +197,14 @@ inline fn Recorder.add_survivors(edit self, scratch: Sieve, window: [Strain]) ->
 
   claim result == window.size - 1 or @refuses(window[result + 1])
   claim (old self).skims_to(self, scratch.sifting(), window, result)
-  claim (old self).keeps_promises(self, old @latest.time + window.size - 1)
+  claim (old self).keeps_guarantees(self, old @latest.time + window.size - 1)
 
   start = @latest.time
   spec sifting = scratch.sifting()
   proof skimming_starts(self, sifting, window)
   for index, offset in scratch.offsets[..scratch.size] {
     invariant (old self).has_skimmed(self, sifting, index)
-      and (old self).keeps_promises(self, @latest.time)
+      and (old self).keeps_guarantees(self, @latest.time)
     invariant @latest.time
       == start + if index == 0 { 0 } else { Int(sifting.offsets[index - 1]) + 1 }
     invariant @is_short_of(sifting.strains.get(index) else window[window.size - 1])

@@ -113,7 +113,7 @@ fn Outcome.apply(self, backlog: Backlog, count: Count, edit recorder: Recorder) 
   spec before = recorder.history
   spec all = @points(backlog, before)
   spec base = before.older.size
-  proof backlogs.promise_leaves_a_slot(backlog, recorder, count)
+  proof backlogs.guarantee_leaves_a_slot(backlog, recorder, count)
   recorder.history.cut_back(@kept, @tally)
   prove recorder.history.points() == all[..base + @kept]
   proof pile.start_has_no_smaller(before.points(), base + @kept)

@@ -13,10 +13,11 @@ import ./rainflow { Strain, StrainRange, distance, is_closed }
 import ./thinning { is_small_cycle, thins_to, zigzags }
 import ./turns { block_size, each_set_bit, reversals_in, turns_in }
 
-pub const max_readings = 512
+// The most readings that are sieved together.
+pub const max_run_size = 512
 
 // The last compare of a pass reads past the last reversal, and its extra lanes are ignored.
-const padded_size = max_readings + block_size + 3
+const padded_size = max_run_size + block_size + 3
 
 const max_passes = 4
 
@@ -27,20 +28,20 @@ pub type Sieve {
   strains: [Strain; padded_size] = [0; padded_size],
   pub readonly offsets: [u16; padded_size] = [0; padded_size],
   pub readonly cycle_count: Size = 0,
-  pub readonly cycle_ranges: [u16; max_readings / 2] = [0; max_readings / 2],
-  pub readonly cycle_offsets: [u16; max_readings / 2] = [0; max_readings / 2],
+  pub readonly cycle_ranges: [u16; max_run_size / 2] = [0; max_run_size / 2],
+  pub readonly cycle_offsets: [u16; max_run_size / 2] = [0; max_run_size / 2],
 }
 
 pub fn Sieve.new() -> Sieve { Sieve {} }
 
 pub spec fn Sieve.has_sifted(self, window: [Strain], was_rising: Bool, cutoff: Int) -> Bool {
-  @size + 2 * @cycle_count <= max_readings
+  @size + 2 * @cycle_count <= max_run_size
     and (every i in 0..@cycle_count { 0 < @cycle_ranges[i] <= cutoff })
     and @sifting().is_of(window, was_rising, cutoff)
 }
 
 pub spec fn Sieve.sifting(self) -> Sifting {
-  require @size + 2 * @cycle_count <= max_readings
+  require @size + 2 * @cycle_count <= max_run_size
 
   Sifting {
     strains: @strains[..@size],
@@ -52,7 +53,7 @@ pub spec fn Sieve.sifting(self) -> Sifting {
 // Finds a run's reversals, and takes out most of its closed cycles up to a range of `cutoff`.
 // `window` is some whole blocks of readings, with the one before them in front.
 pub simd fn Sieve.sift(edit self, window: [Strain], was_rising: Bool, cutoff: StrainRange) {
-  require window.size % block_size == 1, window.size <= max_readings + 1
+  require window.size % block_size == 1, window.size <= max_run_size + 1
 
   claim never panics
   claim @has_sifted(window, was_rising, cutoff)
@@ -73,7 +74,7 @@ pub simd fn Sieve.sift(edit self, window: [Strain], was_rising: Bool, cutoff: St
 inline fn Sieve.collect_reversals(edit self, window: [Strain], was_rising: Bool) {
   spec found = turns_in(window, was_rising)
 
-  proved require window.size % block_size == 1, window.size <= max_readings + 1
+  proved require window.size % block_size == 1, window.size <= max_run_size + 1
 
   claim @size == rank(found, window.size - 1)
   claim every i in 0..@size {
@@ -106,10 +107,10 @@ inline fn Sieve.collect_reversals(edit self, window: [Strain], was_rising: Bool)
 }
 
 inline fn Sieve.remove_innermost_cycles(edit self, cutoff: u16) {
-  proved require @size + 2 * @cycle_count <= max_readings, zigzags(@strains[..@size])
+  proved require @size + 2 * @cycle_count <= max_run_size, zigzags(@strains[..@size])
   proved require every i in 0..@cycle_count { 0 < @cycle_ranges[i] <= cutoff }
 
-  claim @size + 2 * @cycle_count <= max_readings
+  claim @size + 2 * @cycle_count <= max_run_size
     and @sifting().is_pass_over((old self).sifting(), cutoff)
   claim every i in 0..@cycle_count { 0 < @cycle_ranges[i] <= cutoff }
 

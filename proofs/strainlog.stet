@@ -22,7 +22,7 @@ spec fn StrainLog.has_just_logged(self, strain: Strain) -> Bool {
 }
 
 proof fn admitting_is_taking(before: StrainLog, readings: [Strain], after: StrainLog) {
-  require before.can_hold(readings.size), before.intake.admits(readings, true, after.intake)
+  require before.can_wait(readings.size), before.intake.admits(readings, true, after.intake)
   require before.accepts(readings, after), after.now == before.now + readings.size
 
   claim before.takes(readings, after)

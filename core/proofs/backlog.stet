@@ -47,7 +47,7 @@ spec fn has_followed(start: Recorder, after: Recorder, window: [Strain], count: 
   taken = after.latest.time - start.latest.time
   start.has_moved()
     and start.advances_to(after, window, taken)
-    and start.keeps_promises(after, after.latest.time)
+    and start.keeps_guarantees(after, after.latest.time)
     and rank(turns_in(window, start.trend is :rising), taken) == count
     and (after.trend is :rising) == rises_at(window, start.trend is :rising, taken)
 }
@@ -95,12 +95,12 @@ proof fn following_moves(
   turns.trend_goes_on(window, start.trend is :rising, taken, at)
 }
 
-pub proof fn promise_leaves_a_slot(backlog: Backlog, recorder: Recorder, size: Int) {
+pub proof fn guarantee_leaves_a_slot(backlog: Backlog, recorder: Recorder, size: Int) {
   require backlog.waits_for(recorder, size), size > 0
 
   claim recorder.history.has_free_slot()
 
   if not recorder.history.has_free_slot() {
-    history.full_is_never_sure(recorder.history, backlog.promise(), recorder.latest)
+    history.full_is_never_sure(recorder.history, backlog.guarantee(), recorder.latest)
   }
 }

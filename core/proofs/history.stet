@@ -48,15 +48,19 @@ pub proof fn next_point(points: [Point], at: Int) {
   claim can_follow(points[..at], points[at]) and points[..at] + [points[at]] == points[..at + 1]
 }
 
-pub proof fn full_is_never_sure(history: History, promise: Promise, reversal: Reversal) {
+pub proof fn full_is_never_sure(history: History, guarantee: Guarantee, reversal: Reversal) {
   require history.is_sound(), not history.has_free_slot()
   require can_follow(history.points(), in_ticks(reversal, history.older.tick))
 
-  claim not history.is_sure(promise, reversal.time) or reversal.time >= promise.until
+  claim not history.is_sure(guarantee, reversal.time) or reversal.time >= guarantee.until
 
-  if reversal.time < promise.since { return }
-  archive.ticks_keep_pace(Reversal { time: promise.since, strain: 0 }, reversal, history.older.tick)
-  burdens.burden_holds_open_swings(history.points(), history.tick_at(promise.since))
+  if reversal.time < guarantee.since { return }
+  archive.ticks_keep_pace(
+    Reversal { time: guarantee.since, strain: 0 },
+    reversal,
+    history.older.tick,
+  )
+  burdens.burden_holds_open_swings(history.points(), history.tick_at(guarantee.since))
   packed.bytes_grow(history.points(), history.older.size + 1, history.size)
 }
 
@@ -144,23 +148,23 @@ proof fn refusal_is_no_extreme(history: History, point: Point, next: Strain) {
   if thinning.is_outgrown(strains, size - 3) { pile.growth_goes_back(strains, size - 3) }
 }
 
-proof fn placing_keeps_promise(
+proof fn placing_keeps_guarantee(
   before: History,
   reversal: Reversal,
   after: History,
-  promise: Promise,
+  guarantee: Guarantee,
 ) {
   spec point = in_ticks(reversal, before.older.tick)
 
   require before.is_sound(),
     can_follow(before.points(), point),
-    before.is_sure(promise, reversal.time)
+    before.is_sure(guarantee, reversal.time)
   require after.pile() == before.pile().stacked(point, before.tally.largest),
     after.has_memory_of(before)
 
-  claim after.is_sure(promise, reversal.time + 1)
+  claim after.is_sure(guarantee, reversal.time + 1)
 
-  since = before.tick_at(promise.since)
+  since = before.tick_at(guarantee.since)
   pile.course_grows(before.points(), point)
   burdens.burden_of_new_point(before.points(), point, since)
   burdens.stacking_adds_no_burden(before.pile(), point, [], before.tally.largest, since)

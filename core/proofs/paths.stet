@@ -149,7 +149,7 @@ pub spec fn bits_for(points: [Point]) -> Int {
 
 // Returns the size of the smallest block that holds the swings between some points.
 pub spec fn bytes_for(points: [Point]) -> Int {
-  if points.size < 2 { 0 } else { (bits_for(points) + 7) / 8 + spare_bytes + points.size - 1 }
+  if points.size < 2 { 0 } else { (bits_for(points) + 7) / 8 + slack_bytes + points.size - 1 }
 }
 
 pub proof fn size_of_swing(at: Position, swing: Swing) {
@@ -183,7 +183,7 @@ pub proof fn bytes_grow(points: [Point], early: Int, late: Int) {
   claim 0 <= bits_for(points[..late]) - bits_for(points[..early]) <= 71 * (late - early)
   claim 0
     <= bytes_for(points[..late]) - bytes_for(points[..early])
-    <= spare_bytes + max_swing_bytes * (late - early)
+    <= slack_bytes + max_swing_bytes * (late - early)
 
   if early == late { return }
   bytes_grow(points, early, late - 1)
