@@ -105,10 +105,20 @@ pub inline fn PackedSwings.push(edit self, swing: Swing) -> Bool {
   // The free space is left alone.
   claim has_same_bits(old @memory, @memory, @end.bits, 8 * (@memory.size - @end.swings))
 
+  if @end.after(swing).bytes_needed() > @memory.size { return false }
+  @push_into_room(swing)
+  true
+}
+
+inline fn PackedSwings.push_into_room(edit self, swing: Swing) {
+  proved require @end.after(swing).bytes_needed() <= @capacity()
+
+  claim @items() == (old self).items() + [swing] and @end == (old @end).after(swing)
+  claim @capacity() == (old self).capacity() and (@is_tight() or not (old self).is_tight())
+  claim has_same_bits(old @memory, @memory, @end.bits, 8 * (@memory.size - @end.swings))
+
   header = header_of(swing)
   end = @end.after(swing)
-  if end.bytes_needed() > @memory.size { return false }
-
   @memory[@memory.size - end.swings] = header
   spec with_header = @memory
   write_body(edit @memory, @end.bits, header, swing)
@@ -118,7 +128,6 @@ pub inline fn PackedSwings.push(edit self, swing: Swing) -> Bool {
   }
 
   @end = end
-  true
 }
 
 pub inline fn PackedSwings.pop(edit self) -> Swing {
@@ -228,6 +237,69 @@ pub inline fn PackedSwings.each_range_back(self, visit: fn(Int, StrainRange)) {
   }
 }
 
+// How far a rewrite in place has read. It reads each of the original swings in turn, and writes
+// what should replace it lower down in the same memory.
+data Rewrite { at: Position, original: ProofOnly<PackedSwings> }
+
+// Whether writing hasn't got ahead of reading, so that the swings still to be read are intact.
+spec fn PackedSwings.is_behind(self, rewrite: Rewrite) -> Bool {
+  (at, original) = (rewrite.at, rewrite.original)
+  original.has_position(at)
+    and @count() <= at.swings
+    and @end.bits <= at.bits
+    and @memory.size == original.memory.size
+    and has_same_bits(original.memory, @memory, at.bits, 8 * (@memory.size - at.swings))
+}
+
+// Whether writing would still be behind after this swing.
+spec fn PackedSwings.stays_behind(self, rewrite: Rewrite, swing: Swing) -> Bool {
+  @count() < rewrite.at.swings and @end.bits + body_bits(header_of(swing)) <= rewrite.at.bits
+}
+
+// Empties the stack, and starts to rewrite the swings that it had from `start` on.
+inline fn PackedSwings.rewind(edit self, start: Position) -> Rewrite {
+  proved require @has_position(start)
+
+  claim @count() == 0 and @is_behind(result)
+  claim result.at == start and identical(result.original, old self)
+
+  rewrite = Rewrite { at: start, original: proof_only(self) }
+  @end = Position {}
+  rewrite
+}
+
+// Returns the next of the original swings, which leaves room to write one that's no larger.
+inline fn PackedSwings.read_original(self, edit rewrite: Rewrite) -> Swing {
+  spec index = old rewrite.at.swings
+  spec original = old rewrite.original
+
+  proved require @is_behind(rewrite), rewrite.at.swings < rewrite.original.count()
+
+  claim result == original.items()[index] and rewrite.at.swings == index + 1
+  claim @is_behind(rewrite) and @stays_behind(rewrite, result)
+  claim identical(rewrite.original, original)
+
+  proof {
+    bits_grow(original.memory, index + 1, original.count())
+    same_headers(original.memory, @memory, index, index + 1)
+    same_body(original.memory, @memory, rewrite.at.bits, header_at(@memory, index))
+    header_is_smallest(@memory, rewrite.at.bits, header_at(@memory, index))
+  }
+
+  read_next(@memory, edit rewrite.at)
+}
+
+// Pushes a swing into the room that reading has left.
+inline fn PackedSwings.write_behind(edit self, rewrite: Rewrite, swing: Swing) {
+  proved require @is_behind(rewrite), @stays_behind(rewrite, swing)
+
+  claim @items() == (old self).items() + [swing] and @is_behind(rewrite)
+  claim @is_tight() or not (old self).is_tight()
+
+  proof bits_grow(rewrite.original.memory, rewrite.at.swings, rewrite.original.count())
+  @push_into_room(swing)
+}
+
 // Moves every closed cycle up to a range of `limit` to `tally`, by running the stack through
 // itself. Returns the range of the smallest closed cycle that's left.
 pub simd fn PackedSwings.remove_cycles(
@@ -249,11 +321,10 @@ pub simd fn PackedSwings.remove_cycles(
   claim @is_tight() and @capacity() == (old self).capacity()
 
   count = @count()
-  @rewind()
+  var rewrite = @rewind(Position {})
 
-  // These are the ranges of the top two swings. While there aren't two, `under` is less than `top`.
-  var under = -1, top = 0
-  var at = Position {}, smallest = no_cycle
+  // `under` and `top` are the top two swings' ranges. Until there are two, `under` is the lower.
+  var under = -1, top = 0, smallest = no_cycle
   proof pile.stacking_goes_on(empty, path, 0, limit)
   proof unfold empty.stacked(path[0], limit)
   for index in 0..count {
@@ -264,24 +335,16 @@ pub simd fn PackedSwings.remove_cycles(
       and tally.largest == done.cutoff
     invariant @has_on_top(under, top) and @is_tight()
     invariant smallest == smallest_cycle(strains_of(done.points)) and smallest > limit
-
-    // Writing never gets ahead of reading.
-    invariant at.swings == index and at.bits == bits_before(old @memory, index)
-    invariant @count() <= index and @end.bits <= at.bits and @memory.size == old @memory.size
-    invariant has_same_bits(old @memory, @memory, at.bits, 8 * (@memory.size - index))
+    invariant @is_behind(rewrite) and rewrite.at.swings == index
+    invariant identical(rewrite.original, old self)
 
     proof {
-      bits_grow(old @memory, index + 1, count)
-      same_headers(old @memory, @memory, index, index + 1)
-      same_body(old @memory, @memory, at.bits, header_at(@memory, index))
       pile.stacking_all_thins(empty, path, index + 1, limit)
       pile.stacking_goes_on(empty, path, index + 1, limit)
       pile.smallest_after_stacking(done, path[index + 1], limit)
     }
 
-    swing = read_next(@memory, edit at)
-    proof header_is_smallest(@memory, bits_before(old @memory, index), header_at(@memory, index))
-    prove swing == (old self).items()[index]
+    swing = @read_original(edit rewrite)
     joined = @pop_cycles(
       swing,
       limit,
@@ -292,8 +355,7 @@ pub simd fn PackedSwings.remove_cycles(
       proof_only(path[index + 1]),
     )
     smallest = min(smallest, closed_range(under, top, joined.range))
-    prove @end.after(joined).bytes_needed() <= @capacity()
-    if not @push(joined) { panic("swings that were packed before no longer fit") }
+    @write_behind(rewrite, joined)
     (under, top) = (top, joined.range)
   }
 
@@ -309,27 +371,15 @@ pub fn PackedSwings.remove_before(edit self, start: Position) {
   claim @is_tight() and @capacity() == (old self).capacity()
 
   count = @count()
-  var at = start
-  @rewind()
+  var rewrite = @rewind(start)
   for index in start.swings..count {
     // The swings that have been read are now at the bottom.
     invariant @items() == (old self).items()[start.swings..index] and @is_tight()
+    invariant @is_behind(rewrite) and rewrite.at.swings == index
+    invariant identical(rewrite.original, old self)
 
-    // Writing never gets ahead of reading.
-    invariant at.swings == index and at.bits == bits_before(old @memory, index)
-    invariant @count() <= index and @end.bits <= at.bits and @memory.size == old @memory.size
-    invariant has_same_bits(old @memory, @memory, at.bits, 8 * (@memory.size - index))
-
-    proof {
-      bits_grow(old @memory, index + 1, count)
-      same_headers(old @memory, @memory, index, index + 1)
-      same_body(old @memory, @memory, at.bits, header_at(@memory, index))
-    }
-
-    swing = read_next(@memory, edit at)
-    proof header_is_smallest(@memory, bits_before(old @memory, index), header_at(@memory, index))
-    prove @end.after(swing).bytes_needed() <= @capacity()
-    if not @push(swing) { panic("swings that were packed before no longer fit") }
+    swing = @read_original(edit rewrite)
+    @write_behind(rewrite, swing)
   }
 }
 
@@ -349,32 +399,19 @@ pub inline fn PackedSwings.recount(
   claim spans(@items(), after)
 
   count = @count()
-  var at = Position {}, ticks = start, new_ticks = recounted(start, from, to)
-  @rewind()
+  var rewrite = @rewind(Position {}), ticks = start, new_ticks = recounted(start, from, to)
   for index in 0..count {
     invariant @count() == index and spans(@items(), after[..index + 1])
     invariant ticks == path[index].ticks and new_ticks == after[index].ticks
+    invariant @is_behind(rewrite) and rewrite.at.swings == index
+    invariant identical(rewrite.original, old self)
 
-    // Writing never gets ahead of reading.
-    invariant at.swings == index and at.bits == bits_before(old @memory, index)
-    invariant @end.bits <= at.bits and @memory.size == old @memory.size
-    invariant has_same_bits(old @memory, @memory, at.bits, 8 * (@memory.size - index))
-
-    proof {
-      bits_grow(old @memory, index + 1, count)
-      same_headers(old @memory, @memory, index, index + 1)
-      same_body(old @memory, @memory, at.bits, header_at(@memory, index))
-    }
-
-    swing = read_next(@memory, edit at)
-    proof header_is_smallest(@memory, bits_before(old @memory, index), header_at(@memory, index))
-    prove swing == (old self).items()[index]
+    swing = @read_original(edit rewrite)
     ticks += swing.ticks
     next = recounted(ticks, from, to)
     rounded = Swing { range: swing.range, ticks: next - new_ticks }
     proof fewer_ticks_need_no_more_room(swing, rounded)
-    prove @end.after(rounded).bytes_needed() <= @capacity()
-    if not @push(rounded) { panic("swings that were packed before no longer fit") }
+    @write_behind(rewrite, rounded)
     new_ticks = next
   }
 }
@@ -450,10 +487,6 @@ spec fn PackedSwings.has_on_top(self, under: Int, top: Int) -> Bool {
   top == (if count > 0 { items[count - 1].range } else { 0 })
     and under == if count > 1 { items[count - 2].range } else { count - 1 }
 }
-
-// Empties the stack, but leaves its swings readable until pushes overwrite them. So a caller can
-// rewrite them in place, provided that it never pushes more bits or swings than it has read.
-fn PackedSwings.rewind(edit self) { @end = Position {} }
 
 inline fn PackedSwings.top_ranges(self) -> (Int, Int) {
   claim @has_on_top(result.0, result.1)

@@ -38,11 +38,11 @@ test "every width of both fields reads back" {
 }
 
 test "a rewrite doesn't disturb what it hasn't read" (swings: List<Swing>) {
-  var packed = PackedSwings.new(8 + 10 * swings.size), at = Position {}
+  var packed = PackedSwings.new(8 + 10 * swings.size)
   for swing in swings { expect packed.push(swing) }
-  packed.rewind()
+  var rewrite = packed.rewind(Position {})
   for swing in swings {
-    expect packed.read(edit at) == swing
-    expect packed.push(swing)
+    expect packed.read_original(edit rewrite) == swing
+    packed.write_behind(rewrite, swing)
   }
 }
