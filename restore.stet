@@ -137,10 +137,12 @@ fn Saved.shrink_to(edit self, bytes: Size) fails RestoreError {
   spec var tried = guess
   loop {
     invariant (old self).thins_to(self) and @reversals.size > 0
-    invariant @can_reload(all) and @halves == old @halves
     invariant @reversals.points() == all
       or (tried <= low and @reversals.points() == thinned(all, tried))
     invariant @tally.largest <= low <= guess <= high and (guess < high or guess == low)
+
+    // The cycles can always be put back.
+    invariant @can_reload(all) and @halves == old @halves
 
     // The cutoff that it's looking for is from `low` to `high`, if there's any.
     invariant overflows_below(all, bytes, old @tally.largest, low)

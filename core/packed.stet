@@ -283,7 +283,6 @@ inline fn PackedSwings.read_original(self, edit rewrite: Rewrite) -> Swing {
     bits_grow(original.memory, index + 1, original.count())
     same_headers(original.memory, @memory, index, index + 1)
     same_body(original.memory, @memory, rewrite.at.bits, header_at(@memory, index))
-    header_is_smallest(@memory, rewrite.at.bits, header_at(@memory, index))
   }
 
   read_next(@memory, edit rewrite.at)
@@ -296,7 +295,6 @@ inline fn PackedSwings.write_behind(edit self, rewrite: Rewrite, swing: Swing) {
   claim @items() == (old self).items() + [swing] and @is_behind(rewrite)
   claim @is_tight() or not (old self).is_tight()
 
-  proof bits_grow(rewrite.original.memory, rewrite.at.swings, rewrite.original.count())
   @push_into_room(swing)
 }
 
@@ -336,7 +334,6 @@ pub simd fn PackedSwings.remove_cycles(
     invariant @has_on_top(under, top) and @is_tight()
     invariant smallest == smallest_cycle(strains_of(done.points)) and smallest > limit
     invariant @is_behind(rewrite) and rewrite.at.swings == index
-    invariant identical(rewrite.original, old self)
 
     proof {
       pile.stacking_all_thins(empty, path, index + 1, limit)
@@ -375,8 +372,9 @@ pub fn PackedSwings.remove_before(edit self, start: Position) {
   for index in start.swings..count {
     // The swings that have been read are now at the bottom.
     invariant @items() == (old self).items()[start.swings..index] and @is_tight()
+
+    // Writing never gets ahead of reading.
     invariant @is_behind(rewrite) and rewrite.at.swings == index
-    invariant identical(rewrite.original, old self)
 
     swing = @read_original(edit rewrite)
     @write_behind(rewrite, swing)
@@ -404,7 +402,6 @@ pub inline fn PackedSwings.recount(
     invariant @count() == index and spans(@items(), after[..index + 1])
     invariant ticks == path[index].ticks and new_ticks == after[index].ticks
     invariant @is_behind(rewrite) and rewrite.at.swings == index
-    invariant identical(rewrite.original, old self)
 
     swing = @read_original(edit rewrite)
     ticks += swing.ticks

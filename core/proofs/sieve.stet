@@ -198,6 +198,8 @@ proof fn count_after_pass(before: [u16], after: [u16], size: Int, limit: Int, ea
   if size > 0 { count_after_pass(before, after, size - 1, limit, early) }
 }
 
+// This passes here with fewer steps, but then reaches the search's limit in a caller's release. The
+// steps' comments keep `stet prove --prune` from removing them.
 proof fn pass_keeps_survivor_right(
   before: Sifting,
   after: Sifting,
@@ -211,21 +213,25 @@ proof fn pass_keeps_survivor_right(
 
   claim after.is_right_at(index, window, was_rising, cutoff)
 
-  // The proof passes here with fewer steps, but then reaches the search's limit in a caller's
-  // release. The comments below keep `stet prove --prune` from removing them.
   (picks, size) = (picks_in(before.strains, cutoff), before.strains.size)
   at = place(spared_by(picks), index)
+
+  // The survivor was at `at` before the pass.
   marks.place_is_marked(spared_by(picks), index, size)
 
-  // A pass only takes out small cycles.
+  // The pass only takes out small cycles.
   picks_are_fair(before.strains, cutoff)
+
+  // The reversals that it starts from zigzag, and their offsets rise.
   sifting_thins(before, window, was_rising, cutoff)
   sifting_is_right_at(before, at, window, was_rising, cutoff)
+
+  // Each part of the claim follows from the same part before the pass.
   unfold before.is_right_at(at, window, was_rising, cutoff)
   passes.pass_thins_up_to(picks, before.strains, cutoff, at)
-
-  // The survivor is the same turn as before the pass.
   offset = Int(before.offsets[at])
+
+  // The survivor is the same turn as before.
   prove after.offsets.size == after.strains.size
     and after.offsets[index] == offset
     and after.strains[index] == before.strains[at]
