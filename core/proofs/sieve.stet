@@ -224,6 +224,8 @@ proof fn pass_keeps_survivor_right(
 
   // The reversals that it starts from zigzag, and their offsets rise.
   sifting_thins(before, window, was_rising, cutoff)
+
+  // The survivor was right then.
   sifting_is_right_at(before, at, window, was_rising, cutoff)
 
   // Each part of the claim follows from the same part before the pass.
