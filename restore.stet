@@ -167,6 +167,12 @@ fn Saved.shrink_to(edit self, bytes: Size) fails RestoreError {
     } else {
       proof fitting.lower_cutoffs_overflow(all, bytes, old @tally.largest, guess)
       low = smallest else break
+
+      // No cutoff below `low` fits, and `high` does.
+      prove low <= high by {
+        prove overflows_below(all, bytes, old @tally.largest, low)
+        unfold overflows_below(all, bytes, old @tally.largest, low)
+      }
     }
 
     prove 0 <= high - low < gap
@@ -188,6 +194,7 @@ fn Saved.reload(edit self, tally: Histogram, all: ProofOnly<List<Point>>) {
     @halves.largest <= tally.largest
 
   claim never panics
+  claim terminates
   claim @reversals.points() == all and @reversals.tick == old @reversals.tick
   claim identical(self, Saved { ..old self, tally, reversals: @reversals, survey: @survey })
 
@@ -196,6 +203,9 @@ fn Saved.reload(edit self, tally: Histogram, all: ProofOnly<List<Point>>) {
   decoded = Archive.decode(@encoded_reversals, memory) catch cursor.Error(_) { none }
   (@reversals, @survey) = take decoded else panic("reversals that were read before are damaged")
   @tally = tally
+
+  // Without this step, the proof takes a long search, which a caller's release has to repeat.
+  prove identical(@reversals, @as_read)
   if @reversals.tick != tick {
     @reversals.round_to(tick)
     @survey = @reversals.survey()
